@@ -1,0 +1,39 @@
+# Notes
+
+## Open questions
+The brief is silent on these. Each says what the app does today.
+
+- **How recent is "recently changed"?** A fighter counts from the moment that it's changed or added until somebody reports on that version. There's no time limit, so an untested change never drops off the list.
+- **Does a later "sound" clear a "broken"?** No. One tester missing a problem doesn't mean that it's gone. The pairing is broken until a fighter in it is changed, or the report is withdrawn.
+- **What does a change do to a pairing that nobody has tried?** It stays "never tried", since there's nothing to outdate. A broken one becomes outdated, and is marked as a fix to confirm.
+- **Is a mirror match a pairing?** Yes. It's the grid's diagonal.
+- **What if "short" and "neglected longest" pull apart?** Neglect wins, with at most one bout for each changed fighter. A tester who is short of time can ask for the fewest bouts instead.
+
+## Rules that must always hold
+
+### Who may do what
+| | Waiting | Tester | Designer | Lead |
+|-|-|-|-|-|
+| See the fighters, change notes, reports and board | | yes | yes | yes |
+| Take a bout, check in, and withdraw their own report | | yes | yes | yes |
+| Add, rename and retire fighters, post a change, and correct their own note | | | yes | yes |
+| Withdraw anyone's report, let people in, give roles and see email addresses | | | | yes |
+
+Anyone can make an account, and learns nothing about the game until a lead lets them in.
+
+### The board
+- Changing a fighter outdates exactly the pairings that include it.
+- A pairing is the same whichever fighter is named first.
+- A report belongs to the versions that the tester was shown, even if a designer posts a change before it's saved.
+- A pairing is never fresh unless somebody has played both fighters as they are now.
+- A pairing is never fresh while a report says that it's broken as it is now.
+- The session list gets every recently changed fighter played, and starts with the pairings neglected longest.
+
+### The record
+- A fighter's version goes up by one with each change note, and in no other way.
+- No fighter, change or report is ever erased. A note's wording can be corrected, and a report can be withdrawn.
+- Nobody can post, report or take a bout in someone else's name.
+- Nobody can report on a version that doesn't exist yet.
+
+## Other rules
+- No two fighters have the same name, whatever its capitals.
