@@ -1,0 +1,51 @@
+// The list of fighters, where a designer adds one.
+import icons { Icon }
+import extra/data_table { DataTable }
+import widgets/dialog
+import widgets/toasts
+import ../../src/account
+import ../../src/fighters
+import ./layout { Field, Shell }
+
+view RosterScreen() at "/" in Shell {
+  live me = await Server.account.me()
+  live roster = await Server.fighters.list()
+  live columns = [data_table.column("name", "Fighter"), data_table.column("style", "Style")]
+  live table = data_table.table(@roster, fighter => "{fighter.id}", @columns, default_sort: "name")
+  var is_adding = false
+
+  <title>"Fighters"</title>
+  <header>
+    <h1>"Fighters"</h1>
+    if @me.may_design {
+      <button class="primary" on.click={@is_adding = true}>
+        <Icon name={icons.plus}/>"Add a fighter"
+      </button>
+    }
+  </header>
+  <DataTable table={@table} label="Fighters" empty="There are no fighters yet."/>
+  if @is_adding { <AddFighterDialog on.close={@is_adding = false}/> }
+}
+
+// It stays open after each one, since a new team has a whole roster to enter.
+view AddFighterDialog(on.close) {
+  <dialog.Dialog aria-label="New fighter" on.close={on.close()}>
+    <h2>"New fighter"</h2>
+    <form
+      key={1}
+      on.submit={
+        _ = await Server.fighters.add(form)
+        form.reset()
+        toasts.show("Added to the roster.", kind: :success)
+        Window.focus("new-fighter-name")
+      }
+    >
+      <Field label="Name" id="new-fighter-name" name="name" required autocomplete="off" autofocus/>
+      <Field label="Style (optional)" name="style" placeholder="Muay Thai" autocomplete="off"/>
+      <footer>
+        <button type="button" on.click={on.close()}>"Done"</button>
+        <button class="primary">"Add"</button>
+      </footer>
+    </form>
+  </dialog.Dialog>
+}

@@ -1,0 +1,24 @@
+// The rows that the server saves. A form shows the message that follows each `where`.
+import unicode
+import server/store
+
+pub type UserName = Text
+  where not it.is_blank() and it.char_count() <= 100, "Enter a name of up to 100 characters."
+
+// ## Fighters
+
+pub type FighterName = Text
+  where not unicode.trim(it).is_empty() and it.char_count() <= 30,
+    "Enter a name of up to 30 characters."
+
+pub type Style = Text where it.char_count() <= 40, "Keep the style to 40 characters."
+
+pub data Profile { name: FighterName, style: Style }
+pub data Fighter { profile: Profile }
+pub data FighterIndexes { name: store.Index<Text> }
+
+pub FighterIndexes is store.Indexes<Int, Fighter> {
+  fn add_keys(edit self, _id: Int, fighter: Fighter) {
+    @name.add_unique(unicode.name_key(fighter.profile.name))
+  }
+}
