@@ -1,6 +1,8 @@
 // The rows that the server saves. A form shows the message that follows each `where`.
 import unicode
 import server/store
+import ../share/pairing { Matchup }
+import ../share/status { Verdict }
 
 pub type UserName = Text
   where not it.is_blank() and it.char_count() <= 100, "Enter a name of up to 100 characters."
@@ -21,4 +23,17 @@ pub FighterIndexes is store.Indexes<Int, Fighter> {
   fn add_keys(edit self, _id: Int, fighter: Fighter) {
     @name.add_unique(unicode.name_key(fighter.profile.name))
   }
+}
+
+// ## Reports
+
+pub type Remark = Text where it.char_count() <= 2_000, "Keep it to 2,000 characters."
+
+pub data Report {
+  played: Matchup,
+  verdict: Verdict,
+  note: Remark,
+  tester_id: Text,
+  saved_at: Moment,
+  withdrawn_by: Text? = none,  // a user's id
 }

@@ -1,0 +1,97 @@
+// How a pairing stands. That's never saved, but worked out from the reports and the fighters'
+// versions, so a change has nothing to mark, and can't miss a pairing or mark a wrong one.
+import ../share/pairing { Matchup, Side }
+import ../share/status { Status }
+import ./rows { Report }
+
+pub data Standing {
+  matchup: Matchup,  // with both fighters as they are now
+  status: Status,
+  last_played: Moment?,      // at any versions
+  has_fix_to_confirm: Bool,  // It's outdated, and was broken at the last versions that were played.
+}
+
+// `reports` may be in any order, and may include withdrawn ones and those on other pairings.
+pub fn Standing.of(current: Matchup, reports: [Report]) -> Standing {
+  claim result.matchup == current and result.status == status_of(current, reports)
+
+  counted = reports.filter(report => counts_for(report, current))
+  status = status_of(current, reports)
+  Standing {
+    matchup: current,
+    status,
+    last_played: counted.map(report => report.saved_at).max(),
+    has_fix_to_confirm: status is :outdated and was_left_broken(counted),
+  }
+}
+
+pub fn status_of(current: Matchup, reports: [Report]) -> Status {
+  spec tried =
+    reports.any(it => it.withdrawn_by is none and it.played.pairing() == current.pairing())
+  spec played_now = reports.any(it => it.withdrawn_by is none and it.played == current)
+  spec broken_now =
+    reports.any(it => it.withdrawn_by is none and it.played == current and it.verdict is :broken)
+
+  claim (result is :never_tried) == not tried
+  claim (result is :outdated) == (tried and not played_now)
+  claim (result is :broken) == broken_now
+
+  // The harm would be to ship a pairing that looked fine.
+  claim if result is :fresh { played_now and not broken_now }
+
+  var status = Status.never_tried
+  for report in reports {
+    if not counts_for(report, current) { continue }
+    if report.played == current {
+      if report.verdict is :broken { return :broken }
+      status = :fresh
+    } else if status is :never_tried {
+      status = :outdated
+    }
+  }
+
+  status
+}
+
+fn counts_for(report: Report, current: Matchup) -> Bool {
+  report.withdrawn_by is none and report.played.pairing() == current.pairing()
+}
+
+// This goes by versions and not by time, since a report on old versions can be saved late.
+fn was_left_broken(reports: [Report]) -> Bool {
+  reports.any(report => {
+    report.verdict is :broken and not reports.any(other => is_newer(other.played, report.played))
+  })
+}
+
+fn is_newer(a: Matchup, b: Matchup) -> Bool {
+  a != b and a.low.version >= b.low.version and a.high.version >= b.high.version
+}
+
+// `before` and `after` are one pairing, on either side of a change to the fighter `changed`.
+// State.rules keeps a report from naming a version that doesn't exist yet.
+pub proof fn a_change_outdates_exactly_its_pairings(
+  before: Matchup,
+  after: Matchup,
+  changed: Int,
+  reports: [Report],
+) {
+  require follows(before.low, after.low, changed) and follows(before.high, after.high, changed)
+  require every report in reports {
+    if report.played.pairing() == before.pairing() {
+      report.played.low.version <= before.low.version
+        and report.played.high.version <= before.high.version
+    }
+  }
+
+  claim if before.pairing().includes(changed) and status_of(before, reports) != :never_tried {
+    status_of(after, reports) == :outdated
+  } else {
+    status_of(after, reports) == status_of(before, reports)
+  }
+}
+
+spec fn follows(before: Side, after: Side, changed: Int) -> Bool {
+  after.fighter == before.fighter
+    and after.version == before.version + (if before.fighter == changed { 1 } else { 0 })
+}

@@ -1,0 +1,43 @@
+import ../share/status { Verdict }
+
+// Fighter 1 against fighter 2, at these versions.
+fn at(low: Int, high: Int) -> Matchup {
+  Matchup { low: Side { fighter: 1, version: low }, high: Side { fighter: 2, version: high } }
+}
+
+fn on_day(day: Int) -> Moment { Moment.epoch() + 24h * day }
+
+fn report(played: Matchup, verdict: Verdict, day: Int = 1) -> Report {
+  Report { played, verdict, note: "", tester_id: "tom", saved_at: on_day(day) }
+}
+
+test "a pairing is fresh only at the versions that were played" {
+  expect status_of(at(1, 1), []) is :never_tried
+  expect status_of(at(2, 3), [report(at(2, 3), :sound)]) is :fresh
+  expect status_of(each(at(3, 3), at(2, 4), at(3, 2)), [report(at(2, 3), :sound)]) is :outdated
+}
+
+test "one broken report outweighs any sound ones, before it or after" {
+  (sound, broken) = (report(at(1, 1), :sound), report(at(1, 1), :broken))
+  expect status_of(at(1, 1), [sound, broken, sound]) is :broken
+}
+
+test "a withdrawn report counts for nothing" {
+  withdrawn = Report { ..report(at(1, 1), :broken), withdrawn_by: "tom" }
+  standing = Standing.of(at(1, 1), [withdrawn])
+  expect standing.status is :never_tried and standing.last_played is none
+}
+
+test "a broken pairing has a fix to confirm from its change until it's played again" {
+  broken = report(at(1, 1), :broken)
+  expect not Standing.of(at(1, 1), [broken]).has_fix_to_confirm
+  expect Standing.of(at(2, 1), [broken]).has_fix_to_confirm
+  expect not Standing.of(at(3, 1), [broken, report(at(2, 1), :sound)]).has_fix_to_confirm
+}
+
+test "a late report on old versions doesn't undo what was found on newer ones" {
+  reports = [report(at(1, 1), :broken, day: 5), report(at(2, 1), :sound, day: 3)]
+  standing = Standing.of(at(2, 1), reports)
+  expect standing.status is :fresh and standing.last_played == on_day(5)
+  expect not Standing.of(at(3, 1), reports).has_fix_to_confirm
+}
