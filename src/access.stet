@@ -31,3 +31,31 @@ fn check_designer(rank: Int) {
 pub fn State.roster(self, _viewer: Teammate) -> List<(Int, Fighter)> {
   @fighters.all_by(it => it.name).to_list()
 }
+
+pub fn State.fighter(self, _viewer: Teammate, id: Int) -> Fighter { @find_fighter(id) }
+
+fn State.find_fighter(self, id: Int) -> Fighter {
+  @fighters.get(id) else fail calls.not_found("There's no such fighter.")
+}
+
+// ## Changes
+
+// Gives the newest first.
+pub fn State.changes_to(self, _viewer: Teammate, fighter: Int) -> List<(Side, Change)> {
+  @changes.all().under(fighter).reversed().map(row => (side_at(row.key()), row.value()))
+}
+
+fn side_at(key: (Int, Int)) -> Side { Side { fighter: key.0, version: key.1 } }
+
+pub fn State.change(self, _viewer: Teammate, side: Side) -> Change { @find_change(side) }
+
+fn State.find_change(self, side: Side) -> Change {
+  @changes.get((side.fighter, side.version))
+    else fail calls.not_found("That fighter has no such version.")
+}
+
+pub fn Teammate.may_correct(self, change: Change) -> Bool { may_correct(@id, @rank, change) }
+
+fn may_correct(user_id: Str, rank: Int, change: Change) -> Bool {
+  may_design(rank) and change.author_id == user_id
+}

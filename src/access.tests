@@ -12,6 +12,7 @@ test "each route keeps users apart" with scenarios {
   access_test.run(play, set_up_users, [
     :shared("/_calls/account/join"),
     :shared("/_calls/reset/*"),
+    :shared("/_calls/changes/*"),
     :shared("/_calls/fighters/*"),
   ])
 }
@@ -36,7 +37,10 @@ const not_for_strangers = """
   /_calls/* except /_calls/account/* /_calls/reset/* /_calls/session /_calls/sign_out
   """
 
-const not_for_testers = "/_calls/fighters/* except /_calls/fighters/list"
+const not_for_testers = """
+  /_calls/fighters/* /_calls/changes/* except /_calls/fighters/list /_calls/fighters/one
+  /_calls/changes/of_fighter
+  """
 
 // This is called for each of two users, on one server.
 fn set_up_users(name: Str) -> Customer {

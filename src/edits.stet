@@ -10,6 +10,7 @@ pub fn State.add_fighter(edit self, tx: Tx, profile: Profile) -> Int {
   id = @fighters.size() + 1
   @check_name_is_free(id, profile.name)
   @fighters.insert(id, Fighter { profile })
+  @changes.insert((id, 1), signed(tx, "Joined the roster."))
   id
 }
 
@@ -18,4 +19,34 @@ fn State.check_name_is_free(self, id: Int, name: Str) {
   if holder_id != id {
     fail calls.invalid("There's already a fighter called {holder.profile.name}.", field: "name")
   }
+}
+
+// ## Changes
+
+// Returns the fighter's new version.
+pub fn State.post_change(edit self, tx: Tx, id: Int, note: ChangeNote) -> Version {
+  claim if succeeds { @version_of(id) == old @version_of(id) + 1 }
+  claim every other: Int { other == id or @version_of(other) == old @version_of(other) }
+
+  check_designer(tx.role)
+  var fighter = @find_fighter(id)
+  fighter.version += 1
+  @fighters.put(id, fighter)
+  @changes.insert((id, fighter.version), signed(tx, note))
+  fighter.version
+}
+
+fn signed(tx: Tx, note: ChangeNote) -> Change {
+  Change { note, author_id: tx.user_id, posted_at: tx.now }
+}
+
+pub fn State.correct_change(edit self, tx: Tx, side: Side, note: ChangeNote) {
+  check_designer(tx.role)
+  change = @find_change(side)
+  if not may_correct(tx.user_id, tx.role, change) {
+    fail calls.forbidden("Only the designer who posted a note can reword it.")
+  }
+
+  if note == change.note { return }
+  @changes.put((side.fighter, side.version), Change { ..change, note, is_corrected: true })
 }

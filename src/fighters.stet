@@ -1,19 +1,38 @@
 // The roster, which designers keep.
 import fields
 import server/backend { Tx, User }
-import ./rows { Profile }
-import ./state { State, teammate }
+import ../share/pairing { Side, Version }
+import ./rows { Fighter, Profile }
+import ./state { State, Teammate, teammate }
 
-pub data ListedFighter { key id: Int, name: Text, style: Text }
+pub data ListedFighter {
+  key id: Int,
+  name: Text,
+  style: Text,
+  version: Version,
+  changed_at: Moment,
+}
 
 pub ListedFighter is fields.Fields
 
-export query list(user: User, db: State) -> List<ListedFighter> {
-  db.roster(teammate(user)).map(((id, fighter)) => ListedFighter {
+fn listed(db: State, viewer: Teammate, id: Int, fighter: Fighter) -> ListedFighter {
+  ListedFighter {
     id,
     name: fighter.profile.name,
     style: fighter.profile.style,
-  })
+    version: fighter.version,
+    changed_at: db.change(viewer, Side { fighter: id, version: fighter.version }).posted_at,
+  }
+}
+
+export query list(user: User, db: State) -> List<ListedFighter> {
+  viewer = teammate(user)
+  db.roster(viewer).map(((id, fighter)) => listed(db, viewer, id, fighter))
+}
+
+export query one(user: User, db: State, id: Int) -> ListedFighter {
+  viewer = teammate(user)
+  listed(db, viewer, id, db.fighter(viewer, id))
 }
 
 // Returns the new fighter's id.

@@ -1,7 +1,7 @@
 // The rows that the server saves. A form shows the message that follows each `where`.
 import unicode
 import server/store
-import ../share/pairing { Matchup }
+import ../share/pairing { Matchup, Version }
 import ../share/status { Verdict }
 
 pub type UserName = Text
@@ -16,7 +16,7 @@ pub type FighterName = Text
 pub type Style = Text where it.char_count() <= 40, "Keep the style to 40 characters."
 
 pub data Profile { name: FighterName, style: Style }
-pub data Fighter { profile: Profile }
+pub data Fighter { profile: Profile, version: Version = 1 }
 pub data FighterIndexes { name: store.Index<Text> }
 
 pub FighterIndexes is store.Indexes<Int, Fighter> {
@@ -24,6 +24,14 @@ pub FighterIndexes is store.Indexes<Int, Fighter> {
     @name.add_unique(unicode.name_key(fighter.profile.name))
   }
 }
+
+// ## Changes
+
+pub type ChangeNote = Text
+  where not it.is_blank() and it.char_count() <= 2_000,
+    "Say what changed, in up to 2,000 characters."
+
+pub data Change { note: ChangeNote, author_id: Text, posted_at: Moment, is_corrected: Bool = false }
 
 // ## Reports
 

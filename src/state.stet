@@ -9,8 +9,9 @@ import server/backend { User }
 import server/members
 import server/saved_state { Tx }
 import server/store
+import ../share/pairing { Side, Version }
 import ./roles { Role }
-import ./rows { Fighter, FighterIndexes, Profile, UserName }
+import ./rows { Change, ChangeNote, Fighter, FighterIndexes, Profile, UserName }
 
 pub type State {
   // By user id. Show these to others, and not email addresses.
@@ -18,6 +19,9 @@ pub type State {
 
   // By id, which counts up from 1.
   fighters: store.Table<Int, Fighter, store.InMemory, FighterIndexes> = store.Table(),
+
+  // By the fighter's id and the version that the change made.
+  changes: store.Table<(Int, Int), Change> = store.Table(),
 }
 
 pub State is store.Tables
@@ -41,7 +45,7 @@ pub State is saved_state.Stored {
   // This runs after every change, and nothing is saved if a rule is broken. Each `proved require`
   // also shows that no mutation can break its rule.
   fn rules(before: State, after: State, edit tx: Tx) {
-    State { names, fighters } = after
+    State { names, fighters, changes } = after
 
     only_own_name = names.all_changes(before.names, (member_id, _, _) => member_id == tx.user_id)
     tx.guard_rule(
@@ -56,5 +60,32 @@ pub State is saved_state.Stored {
     kept_roster =
       tx.keeps_rule("only a designer edits a fighter, and nobody erases one", roster_is_designed)
     proved require kept_roster
+
+    versions_follow_notes = fighters.all_changes(before.fighters, (id, _, _) => {
+      (was, is_now) = (before.version_of(id), after.version_of(id))
+      is_now == was or (is_now == was + 1 and changes.has((id, is_now)))
+    })
+      and changes.all_changes(before.changes, ((id, version), old_change, _) => {
+        old_change is not none or before.version_of(id) < version == after.version_of(id)
+      })
+
+    kept_versions =
+      tx.keeps_rule("each change note, and nothing else, adds a version", versions_follow_notes)
+    proved require kept_versions
+
+    notes_are_signed = changes.all_changes(before.changes, (_, old_change, new_change) => {
+      change = new_change else return false
+      tx.role >= Role.designer.rank()
+        and change.author_id == tx.user_id
+        and change.author_id == (old_change?.author_id else tx.user_id)
+        and change.posted_at == (old_change?.posted_at else tx.now)
+    })
+
+    kept_notes =
+      tx.keeps_rule("a designer posts in their own name, and can only reword it", notes_are_signed)
+    proved require kept_notes
   }
 }
+
+// It's 0 for a fighter that doesn't exist.
+fn State.version_of(self, fighter: Int) -> Int { @fighters.get(fighter)?.version else 0 }

@@ -1,11 +1,18 @@
 // These tests break each rule in `State.rules` on purpose. The mutations never do, so nothing else
 // would notice if a rule were weakened or removed.
 
-fn fighter(name: Str) -> Fighter { Fighter { profile: Profile { name, style: "" } } }
+fn fighter(name: Str, version: Version = 1) -> Fighter {
+  Fighter { profile: Profile { name, style: "" }, version }
+}
+
+fn note_by(author_id: Str, note: ChangeNote = "Faster jab") -> Change {
+  Change { note, author_id, posted_at: Moment.epoch() }
+}
 
 fn sample() -> State {
   var saved = State {}
   saved.fighters.insert(1, fighter("Mara"))
+  saved.changes.insert((1, 1), note_by("dee"))
   saved
 }
 
@@ -28,4 +35,26 @@ test "only a designer edits a fighter, and nobody erases one" {
   expect is_allowed("dee", :designer, db => db.fighters.put(1, fighter("Marah")))
   expect not is_allowed("tom", :tester, db => db.fighters.put(1, fighter("Marah")))
   expect not is_allowed("lee", :lead, db => db.fighters.remove(1))
+}
+
+fn post(edit db: State, version: Version, change: Change) {
+  db.fighters.put(1, fighter("Mara", version))
+  db.changes.put((1, version), change)
+}
+
+test "each change note, and nothing else, adds a version" {
+  expect is_allowed("dee", :designer, db => post(edit db, 2, note_by("dee")))
+  expect not is_allowed("dee", :designer, db => post(edit db, 3, note_by("dee")))
+  expect not is_allowed("dee", :designer, db => db.fighters.put(1, fighter("Mara", 2)))
+  expect not is_allowed("dee", :designer, db => db.changes.put((1, 2), note_by("dee")))
+}
+
+test "a designer posts in their own name, and can only reword it" {
+  backdated = Change { ..note_by("dee"), posted_at: Moment.epoch() - 1h }
+  expect not is_allowed("dee", :designer, db => post(edit db, each(1, 2), backdated))
+  expect not is_allowed("dan", :designer, db => post(edit db, 2, note_by("dee")))
+  expect is_allowed("dee", :designer, db => db.changes.put((1, 1), note_by("dee", "Slower")))
+  expect not is_allowed("dee", :tester, db => db.changes.put((1, 1), note_by("dee", "Slower")))
+  expect not is_allowed("dan", :designer, db => db.changes.put((1, 1), note_by("dan")))
+  expect not is_allowed("dee", :lead, db => db.changes.remove((1, 1)))
 }

@@ -2,6 +2,7 @@
 import icons { Icon }
 import extra/data_table { DataTable }
 import widgets/dialog
+import widgets/relative_time { RelativeTime }
 import widgets/toasts
 import ../../src/account
 import ../../src/fighters
@@ -10,7 +11,12 @@ import ./layout { Field, Shell }
 view RosterScreen() at "/" in Shell {
   live me = await Server.account.me()
   live roster = await Server.fighters.list()
-  live columns = [data_table.column("name", "Fighter"), data_table.column("style", "Style")]
+  live columns = [
+    data_table.column("name", "Fighter"),
+    data_table.column("style", "Style"),
+    data_table.column("version", "Version"),
+    data_table.column("changed_at", "Last changed"),
+  ]
   live table = data_table.table(@roster, fighter => "{fighter.id}", @columns, default_sort: "name")
   var is_adding = false
 
@@ -23,7 +29,16 @@ view RosterScreen() at "/" in Shell {
       </button>
     }
   </header>
-  <DataTable table={@table} label="Fighters" empty="There are no fighters yet."/>
+  <DataTable table={@table} label="Fighters" empty="There are no fighters yet.">
+    view cell(fighter, field) {
+      match field {
+        "name" => <a class="row-link" href="/fighters/{fighter.id}">{fighter.name}</a>
+        "version" => "v{fighter.version}"
+        "changed_at" => <RelativeTime at={fighter.changed_at} is_past={true}/>
+        else => "{@table.cell_text(fighter, field)}"
+      }
+    }
+  </DataTable>
   if @is_adding { <AddFighterDialog on.close={@is_adding = false}/> }
 }
 

@@ -1,0 +1,67 @@
+import tasks
+import test_tabs { css }
+import server/scenarios { TestClient, kill, start }
+import ./fighters { add_fighter }
+import ./main { play }
+import ./people { designer, tester }
+
+pub fn change(designer: TestClient, fighter: Int, note: ChangeNote = "Faster jab") {
+  _ = designer.send(Server.changes.post(fighter, note))
+}
+
+test "a designer posts a change, and rewords it without making a version"
+    with scenarios, test_tabs {
+  play(() => {
+    dee = designer("dee")
+    tab = dee.open_tab("/fighters/{add_fighter(dee, "Mara")}")
+    tab.click("Post a change")
+    tab.type("What changed?", " ")
+    tab.click("Post")
+    expect tab.is_visible("Say what changed, in up to 2,000 characters.")
+    tab.type("What changed?", "Faster jba")
+    tab.click("Post")
+    tab.click("Reword Mara v2")
+    tab.type("Note", "Faster jab")
+    tab.click("Save")
+
+    expect tab.texts(css("h1")) == ["Mara v2"]
+    expect tab.texts(css(".change .note")) == ["Faster jab", "Joined the roster."]
+    expect tab.count(css(".change"), showing: "reworded") == 1
+  })
+}
+
+test "a tester can't post a change, and only its author can reword one" with scenarios, test_tabs {
+  play(() => {
+    (dee, dan, tom) = (designer("dee"), designer("dan"), tester("tom"))
+    mara = add_fighter(dee, "Mara")
+    expect not tom.open_tab("/fighters/{mara}").is_visible("Post a change")
+    expect change(tom, mara) fails e and e.message == "Only a designer can do that."
+    expect change(dee, 99) fails e and e.message == "There's no such fighter."
+
+    expect not dan.open_tab("/fighters/{mara}", browser: "dan").is_visible("Reword Mara v1")
+    rewording = Edit<ChangeNote>.of("Joined the roster.", "Mine now")
+    expect dan.send(Server.changes.correct(Side { fighter: mara, version: 1 }, rewording)) fails e
+      and e.message == "Only the designer who posted a note can reword it."
+  })
+}
+
+test "designers who post at once each get a version of their own" with scenarios {
+  play(() => {
+    designers = ["dee", "dan", "di"].map(name => designer(name))
+    mara = add_fighter(designers[0], "Mara")
+    versions = tasks.map_index(3, i => designers[i].send(Server.changes.post(mara, "Change {i}")))
+    expect versions.sorted() == [2, 3, 4]
+  })
+}
+
+test "a change that's sent again after a restart is posted once" with scenarios {
+  play(() => {
+    dee = designer("dee")
+    (mara, same_call) = (add_fighter(dee, "Mara"), dee.with_header("idempotency-key", "k1"))
+    change(same_call, mara)
+    kill()
+    start([])
+    change(same_call, mara)
+    expect dee.send(Server.fighters.one(mara)).version == 2
+  })
+}
