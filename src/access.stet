@@ -59,3 +59,15 @@ pub fn Teammate.may_correct(self, change: Change) -> Bool { may_correct(@id, @ra
 fn may_correct(user_id: Str, rank: Int, change: Change) -> Bool {
   may_design(rank) and change.author_id == user_id
 }
+
+// ## Reports
+
+pub fn State.standing(self, viewer: Teammate, pairing: Pairing) -> Standing {
+  current = Matchup { low: @latest(viewer, pairing.low), high: @latest(viewer, pairing.high) }
+  on_pairing = @reports.all_with_key(it => it.pairing, (pairing.low, pairing.high))
+  Standing.of(current, on_pairing.values())
+}
+
+fn State.latest(self, viewer: Teammate, fighter: Int) -> Side {
+  Side { fighter, version: @fighter(viewer, fighter).version }
+}

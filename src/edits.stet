@@ -50,3 +50,37 @@ pub fn State.correct_change(edit self, tx: Tx, side: Side, note: ChangeNote) {
   if note == change.note { return }
   @changes.put((side.fighter, side.version), Change { ..change, note, is_corrected: true })
 }
+
+// ## Reports
+
+// Returns the report's id.
+pub fn State.add_report(
+  edit self,
+  edit tx: Tx,
+  played: Matchup,
+  verdict: Verdict,
+  note: Remark,
+) -> Text {
+  // It's saved for the versions that were given, and a newer one is no reason to refuse it.
+  claim succeeds == (old tx.role >= Role.tester.rank() and old @has_had(played))
+  claim if succeeds {
+    @reports.row(result) is some(saved) and saved.played == played and saved.verdict == verdict
+  }
+
+  check_on_team(tx.role)
+  @check_has_had(played)
+  id = tx.new_id()
+  @reports.insert(id, Report { played, verdict, note, tester_id: tx.user_id, saved_at: tx.now })
+  id
+}
+
+fn State.check_has_had(self, matchup: Matchup) {
+  @check_version(matchup.low)
+  @check_version(matchup.high)
+}
+
+fn State.check_version(self, side: Side) {
+  if side.version > @find_fighter(side.fighter).version {
+    fail calls.not_found("That fighter has no such version.")
+  }
+}

@@ -45,3 +45,11 @@ pub data Report {
   saved_at: Moment,
   withdrawn_by: Text? = none,  // a user's id
 }
+
+pub data ReportIndexes { pairing: store.Index<(Int, Int)> }
+
+pub ReportIndexes is store.Indexes<Text, Report> {
+  fn add_keys(edit self, _id: Text, report: Report) {
+    @pairing.add((report.played.low.fighter, report.played.high.fighter))
+  }
+}

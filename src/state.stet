@@ -9,9 +9,13 @@ import server/backend { User }
 import server/members
 import server/saved_state { Tx }
 import server/store
-import ../share/pairing { Side, Version }
+import ../share/pairing { Matchup, Pairing, Side, Version }
+import ../share/status { Verdict }
 import ./roles { Role }
-import ./rows { Change, ChangeNote, Fighter, FighterIndexes, Profile, UserName }
+import ./rows {
+  Change, ChangeNote, Fighter, FighterIndexes, Profile, Remark, Report, ReportIndexes, UserName,
+}
+import ./standing { Standing }
 
 pub type State {
   // By user id. Show these to others, and not email addresses.
@@ -22,6 +26,9 @@ pub type State {
 
   // By the fighter's id and the version that the change made.
   changes: store.Table<(Int, Int), Change> = store.Table(),
+
+  // By id, which sorts after those of earlier reports.
+  reports: store.Table<Text, Report, store.InMemory, ReportIndexes> = store.Table(),
 }
 
 pub State is store.Tables
@@ -45,7 +52,7 @@ pub State is saved_state.Stored {
   // This runs after every change, and nothing is saved if a rule is broken. Each `proved require`
   // also shows that no mutation can break its rule.
   fn rules(before: State, after: State, edit tx: Tx) {
-    State { names, fighters, changes } = after
+    State { names, fighters, changes, reports } = after
 
     only_own_name = names.all_changes(before.names, (member_id, _, _) => member_id == tx.user_id)
     tx.guard_rule(
@@ -84,8 +91,38 @@ pub State is saved_state.Stored {
     kept_notes =
       tx.keeps_rule("a designer posts in their own name, and can only reword it", notes_are_signed)
     proved require kept_notes
+
+    versions_exist =
+      reports.all_new_values(before.reports, it => it.played, it => after.has_had(it))
+    kept_versions_exist =
+      tx.keeps_rule("nobody reports on a version that doesn't exist", versions_exist)
+    proved require kept_versions_exist
+
+    reports_are_signed = reports.all_changes(before.reports, (_, old_report, new_report) => {
+      report = new_report else return false
+      old_report is none and is_signed(report, tx)
+    })
+
+    kept_reports = tx.keeps_rule(
+      "a tester reports in their own name, and it's never altered",
+      reports_are_signed,
+    )
+    proved require kept_reports
   }
 }
 
 // It's 0 for a fighter that doesn't exist.
 fn State.version_of(self, fighter: Int) -> Int { @fighters.get(fighter)?.version else 0 }
+
+// Whether both fighters have been at these versions.
+fn State.has_had(self, matchup: Matchup) -> Bool {
+  matchup.low.version <= @version_of(matchup.low.fighter)
+    and matchup.high.version <= @version_of(matchup.high.fighter)
+}
+
+fn is_signed(report: Report, tx: Tx) -> Bool {
+  tx.role >= Role.tester.rank()
+    and report.tester_id == tx.user_id
+    and report.saved_at == tx.now
+    and report.withdrawn_by is none
+}

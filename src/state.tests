@@ -9,10 +9,26 @@ fn note_by(author_id: Str, note: ChangeNote = "Faster jab") -> Change {
   Change { note, author_id, posted_at: Moment.epoch() }
 }
 
+// Mara's mirror match.
+fn mirror(version: Version) -> Matchup {
+  Matchup { low: Side { fighter: 1, version }, high: Side { fighter: 1, version } }
+}
+
+fn report_by(tester_id: Str, version: Version = 1) -> Report {
+  Report {
+    played: mirror(version),
+    verdict: :broken,
+    note: "",
+    tester_id,
+    saved_at: Moment.epoch(),
+  }
+}
+
 fn sample() -> State {
   var saved = State {}
   saved.fighters.insert(1, fighter("Mara"))
   saved.changes.insert((1, 1), note_by("dee"))
+  saved.reports.insert("r1", report_by("tom"))
   saved
 }
 
@@ -57,4 +73,21 @@ test "a designer posts in their own name, and can only reword it" {
   expect not is_allowed("dee", :tester, db => db.changes.put((1, 1), note_by("dee", "Slower")))
   expect not is_allowed("dan", :designer, db => db.changes.put((1, 1), note_by("dan")))
   expect not is_allowed("dee", :lead, db => db.changes.remove((1, 1)))
+}
+
+test "nobody reports on a version that doesn't exist" {
+  expect is_allowed("tom", :tester, db => db.reports.put("r2", report_by("tom", 1)))
+  expect not is_allowed("tom", :tester, db => db.reports.put("r2", report_by("tom", 2)))
+}
+
+test "a tester reports in their own name, and it's never altered" {
+  expect not is_allowed("tom", :waiting, db => db.reports.put("r2", report_by("tom")))
+  expect not is_allowed("lee", :lead, db => db.reports.put("r2", report_by("tom")))
+  expect not is_allowed("tom", :lead, db => db.reports.remove("r1"))
+
+  backdated = Report { ..report_by("tom"), saved_at: Moment.epoch() - 1h }
+  expect not is_allowed("tom", :tester, db => db.reports.put("r2", backdated))
+
+  softened = Report { ..report_by("tom"), verdict: :sound }
+  expect not is_allowed("tom", :tester, db => db.reports.put("r1", softened))
 }

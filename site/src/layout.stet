@@ -50,6 +50,9 @@ view Sections(me: Me) {
     <a href="/" aria-current={if @section == "" { "page" }}>
       <Icon name={icons.swords}/>"Fighters"
     </a>
+    <a href="/check-in" aria-current={if @section == "check-in" { "page" }}>
+      <Icon name={icons.clipboard_check}/>"Check in"
+    </a>
     if me.may_lead {
       <a href="/people" aria-current={if @section == "people" { "page" }}>
         <Icon name={icons.users}/>"People"

@@ -1,0 +1,83 @@
+// Where a tester says how a bout went.
+import icons { Icon }
+import router
+import widgets/toasts
+import ../../share/pairing { Side, Version }
+import ../../share/status { Verdict }
+import ../../src/fighters
+import ../../src/reports
+import ./corner { Corner }
+import ./layout { Shell }
+
+// The versions are in the address, and only the tester changes them. So neither a designer's post
+// nor a reload can move a report to a version that wasn't played.
+view CheckInScreen(
+  edit a: Int? = none,
+  edit av: Int? = none,
+  edit b: Int? = none,
+  edit bv: Int? = none,
+) at "/check-in" in Shell {
+  live roster = await Server.fighters.list()
+  live left = side_of(@a, @av)
+  live right = side_of(@b, @bv)
+
+  // A mirror match has one version, so choosing it for one corner chooses it for both.
+  fn choose_left(side: Side) {
+    (@a, @av) = (side.fighter, side.version)
+    if @b == @a { @bv = @av }
+  }
+
+  fn choose_right(side: Side) {
+    (@b, @bv) = (side.fighter, side.version)
+    if @a == @b { @av = @bv }
+  }
+
+  <title>"Check in"</title>
+  <form
+    class="check-in"
+    key={1}
+    on.submit={
+      (some(first), some(second)) = (@left, @right) else return
+      status = await Server.reports.check_in(first, second, form)
+      toasts.show("Checked in. That pairing is {status.label.lower_ascii()}.", kind: :success)
+      router.push("/")
+    }
+  >
+    <hgroup><h1>"Check in"</h1><p>"Who did you play, and how did it feel?"</p></hgroup>
+    <div class="versus">
+      <Corner label="First" roster={@roster} side={@left} on.choose={choose_left(value)}/>
+      <span class="vs">"vs"</span>
+      <Corner label="Second" roster={@roster} side={@right} on.choose={choose_right(value)}/>
+    </div>
+    <VerdictChoice/>
+    <label>
+      "Notes (optional)"
+      <textarea
+        name="note"
+        rows="3"
+        placeholder="If it broke, how can a designer see it too?"
+      ></textarea>
+    </label>
+    <footer><button class="primary">"Save report"</button></footer>
+  </form>
+}
+
+fn side_of(fighter: Int?, version: Int?) -> Side? {
+  Side { fighter: try fighter, version: try Version.of(try version) }
+}
+
+view VerdictChoice() {
+  <fieldset name="verdict" class="verdicts">
+    <legend>"Verdict"</legend>
+    <label class="verdict" data-status="fresh">
+      <input type="radio" name="verdict" value={Verdict.sound} aria-label="Sound" required/>
+      <Icon name={icons.check}/>
+      <span><strong>"Sound"</strong><small>"It plays as it should."</small></span>
+    </label>
+    <label class="verdict" data-status="broken">
+      <input type="radio" name="verdict" value={Verdict.broken} aria-label="Broken" required/>
+      <Icon name={icons.x}/>
+      <span><strong>"Broken"</strong><small>"A designer needs to look."</small></span>
+    </label>
+  </fieldset>
+}

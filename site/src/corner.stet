@@ -1,0 +1,59 @@
+// One half of the check-in form: a fighter, the version that was played, and what changed in it.
+import widgets/relative_time { RelativeTime }
+import ../../share/pairing { Side, Version }
+import ../../src/changes
+import ../../src/fighters { ListedFighter }
+
+pub view Corner(label: Str, roster: List<ListedFighter>, side: Side?, on.choose: Side) {
+  live chosen = roster.first_where(fighter => fighter.id == side?.fighter)
+
+  fn choose_fighter(id: Int?) {
+    fighter = roster.first_where(it => it.id == id) else return
+    on.choose(Side { fighter: fighter.id, version: fighter.version })
+  }
+
+  <div class="corner card stack">
+    <label>
+      "{label} fighter"
+      <select value={@chosen?.id} on.change={choose_fighter(value)} required>
+        if @chosen is none { <option value="">"Choose…"</option> }
+        for fighter in roster { <option value="{fighter.id}">{fighter.name}</option> }
+      </select>
+    </label>
+    if @chosen is some(fighter) and side is some(played) {
+      <VersionChoice fighter={fighter} played={played} label={label} on.choose={on.choose(value)}/>
+    }
+  </div>
+}
+
+view VersionChoice(fighter: ListedFighter, played: Side, label: Str, on.choose: Side) {
+  live history = Server.changes.of_fighter(fighter.id)
+
+  <label>
+    "Version played"
+    <select
+      aria-label="{label} fighter's version"
+      value={played.version}
+      on.change={on.choose(Side { fighter: fighter.id, version: value })}
+    >
+      for version in reverse 1..=fighter.version {
+        <option value="{version}">
+          if version == fighter.version { "v{version} (latest)" } else { "v{version}" }
+        </option>
+      }
+    </select>
+  </label>
+  if @history?.first_where(change => change.side == played) is some(change) {
+    <div>
+      <p class="note">{change.note}</p>
+      <small class="muted">
+        "{change.author} · " <RelativeTime at={change.posted_at} is_past={true}/>
+      </small>
+    </div>
+  }
+  if played.version < fighter.version {
+    <p class="alert warning" role="status">
+      "{fighter.name} is now at v{fighter.version}. Your report will be saved for v{played.version}, unless you choose another version."
+    </p>
+  }
+}

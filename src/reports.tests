@@ -1,0 +1,119 @@
+import test_tabs { BrowserTab, css }
+import server/scenarios { TestClient, becomes_true, wait }
+import ./account { joined }
+import ./changes { change }
+import ./fighters { add_fighter }
+import ./main { play }
+import ./people { designer, tester }
+
+// The fighter as it is now.
+pub fn latest(client: TestClient, fighter: Int) -> Side {
+  Side { fighter, version: client.send(Server.fighters.one(fighter)).version }
+}
+
+// Checks in on both fighters as they are now.
+pub fn spar(tester: TestClient, a: Int, b: Int, verdict: Verdict = :sound, note: Remark = "") {
+  _ = tester.send(Server.reports.check_in(latest(tester, a), latest(tester, b), verdict, note))
+}
+
+// Dee has added Mara and Bruno, who are fighters 1 and 2. Returns Dee and Tom.
+pub fn small_team() -> (TestClient, TestClient) {
+  dee = designer("dee")
+  for name in ["Mara", "Bruno"] { _ = add_fighter(dee, name) }
+  (dee, tester("tom"))
+}
+
+pub fn filled_in(tester: TestClient, first: Str, second: Str, verdict: Str) -> BrowserTab {
+  tab = tester.open_tab("/check-in")
+  tab.type("First fighter", first)
+  tab.type("Second fighter", second)
+  tab.click(verdict)
+  tab
+}
+
+test "a tester checks in, and is told how the pairing stands" with scenarios, test_tabs {
+  play(() => {
+    (_, tom) = small_team()
+    tab = filled_in(tom, "Mara", "Bruno", "Broken")
+    tab.click("Save report")
+    expect tab.is_visible("Checked in. That pairing is broken.")
+
+    // It's the same pairing the other way round, and Sound doesn't clear it.
+    again = filled_in(tom, "Bruno", "Mara", "Sound")
+    again.click("Save report")
+    expect again.is_visible("Checked in. That pairing is broken.")
+  })
+}
+
+test "a change that's posted while the form is open doesn't move the report, even after a reload"
+    with scenarios, test_tabs {
+  play(() => {
+    (dee, tom) = small_team()
+    tab = filled_in(tom, "Mara", "Bruno", "Sound")
+    change(dee, 1)
+    wait(5s)
+    if each(false, true) {
+      tab.reload()
+      tab.click("Sound")
+    }
+
+    expect tab.has_text(css(".alert"), "Mara is now at v2. Your report will be saved for v1")
+    tab.click("Save report")
+    expect tab.is_visible("Checked in. That pairing is outdated.")
+  })
+}
+
+test "a change that overtakes a report on its way doesn't move it" with scenarios, test_tabs {
+  play(() => {
+    (dee, tom) = small_team()
+    tab = filled_in(tom, "Mara", "Bruno", "Sound")
+    tab.set_network(:late_request(2s))
+    tab.click("Save report")
+    change(dee, 2)
+    expect becomes_true(5s, () => tab.is_visible("Checked in. That pairing is outdated."))
+  })
+}
+
+test "a tester who did play the new version says so, once for both sides of a mirror match"
+    with scenarios, test_tabs {
+  play(() => {
+    (dee, tom) = small_team()
+    tab = filled_in(tom, "Mara", "Mara", "Sound")
+    change(dee, 1, "Faster jab")
+    wait(5s)
+    tab.type(each("First fighter's version", "Second fighter's version"), "v2 (latest)")
+    expect tab.texts(css(".corner .note")) == ["Faster jab", "Faster jab"]
+    tab.click("Save report")
+    expect tab.is_visible("Checked in. That pairing is fresh.")
+  })
+}
+
+test "a report needs two fighters and a verdict" with scenarios, test_tabs {
+  play(() => {
+    tab = small_team().1.open_tab("/check-in")
+    tab.type("First fighter", "Mara")
+    if each(false, true) { tab.click("Sound") } else { tab.type("Second fighter", "Bruno") }
+    tab.click("Save report")
+    expect tab.count(css(".field-error")) == 1 and tab.address().starts_with("/check-in")
+  })
+}
+
+test "a report on versions that were never in the game is refused, as is a stranger's"
+    with scenarios {
+  play(() => {
+    (dee, tom) = small_team()
+    change(dee, 1)
+    mara = latest(tom, 1)
+    for (other, refusal) in [
+      (Side { fighter: 2, version: 2 }, "That fighter has no such version."),
+      (Side { fighter: 3, version: 1 }, "There's no such fighter."),
+      (Side { fighter: 1, version: 1 }, "A mirror match has the same version on both sides."),
+    ] {
+      expect tom.send(Server.reports.check_in(mara, other, :sound, "")) fails e
+        and e.message == refusal
+    }
+
+    expect joined("mal").send(Server.reports.check_in(mara, mara, :sound, "")) fails e
+      and e.kind is :forbidden
+  })
+}
