@@ -26,7 +26,10 @@ fn listed(db: State, viewer: Teammate, id: Int, fighter: Fighter) -> ListedFight
 }
 
 export query list(user: User, db: State) -> List<ListedFighter> {
-  viewer = teammate(user)
+  listed_roster(db, teammate(user))
+}
+
+pub fn listed_roster(db: State, viewer: Teammate) -> List<ListedFighter> {
   db.roster(viewer).map(((id, fighter)) => listed(db, viewer, id, fighter))
 }
 

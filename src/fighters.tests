@@ -11,7 +11,7 @@ pub fn add_fighter(designer: TestClient, name: Str) -> Int {
 
 test "a designer adds fighters, and can't use a name twice" with scenarios, test_tabs {
   play(() => {
-    tab = designer("dee").open_tab("/")
+    tab = designer("dee").open_tab("/fighters")
     expect tab.is_visible("There are no fighters yet.")
     tab.click("Add a fighter")
     for name in ["Mara", "Bruno", " mara"] {
@@ -28,7 +28,7 @@ test "a designer adds fighters, and can't use a name twice" with scenarios, test
 test "only a designer adds a fighter, and only the team sees the roster" with scenarios, test_tabs {
   play(() => {
     (tom, stranger) = (tester("tom"), joined("mal"))
-    expect not tom.open_tab("/").is_visible("Add a fighter")
+    expect not tom.open_tab("/fighters").is_visible("Add a fighter")
     expect add_fighter(tom, "Mara") fails e and e.message == "Only a designer can do that."
     expect add_fighter(stranger, "Mara") fails e and e.kind is :forbidden
     expect stranger.send(Server.fighters.list()) fails e and e.kind is :forbidden

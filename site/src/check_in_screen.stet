@@ -38,6 +38,8 @@ view CheckInScreen(
     key={1}
     on.submit={
       (some(first), some(second)) = (@left, @right) else return
+
+      // allow(unchecked-edit): this only adds a report, and its named fields start out blank.
       status = await Server.reports.check_in(first, second, form)
       toasts.show("Checked in. That pairing is {status.label.lower_ascii()}.", kind: :success)
       router.push("/")

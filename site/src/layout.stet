@@ -44,21 +44,19 @@ pub view Shell(children: view()) in Layout {
 }
 
 view Sections(me: Me) {
-  live section = router.segments().first() else ""
-
   <nav>
-    <a href="/" aria-current={if @section == "" { "page" }}>
-      <Icon name={icons.swords}/>"Fighters"
-    </a>
-    <a href="/check-in" aria-current={if @section == "check-in" { "page" }}>
-      <Icon name={icons.clipboard_check}/>"Check in"
-    </a>
+    <Section href="/" segment=""><Icon name={icons.grid_3x3}/>"Board"</Section>
+    <Section href="/fighters" segment="fighters"><Icon name={icons.swords}/>"Fighters"</Section>
     if me.may_lead {
-      <a href="/people" aria-current={if @section == "people" { "page" }}>
-        <Icon name={icons.users}/>"People"
-      </a>
+      <Section href="/people" segment="people"><Icon name={icons.users}/>"People"</Section>
     }
   </nav>
+}
+
+view Section(segment: Str, children: view(), ...a) {
+  <a aria-current={if (router.segments().first() else "") == segment { "page" }} ...>
+    children()
+  </a>
 }
 
 view AccountMenu(me: Me) {

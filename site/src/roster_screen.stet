@@ -8,7 +8,7 @@ import ../../src/account
 import ../../src/fighters
 import ./layout { Field, Shell }
 
-view RosterScreen() at "/" in Shell {
+view RosterScreen() at "/fighters" in Shell {
   live me = await Server.account.me()
   live roster = await Server.fighters.list()
   live columns = [

@@ -1,0 +1,97 @@
+import test_tabs { BrowserTab, css }
+import server/scenarios { TestClient, kill, start, wait }
+import ./changes { change }
+import ./fighters { add_fighter }
+import ./main { play }
+import ./people { designer, tester }
+import ./reports { small_team, spar }
+
+// The grid as it's drawn, with each status's first letter.
+pub fn drawn(tab: BrowserTab) -> List<Text> {
+  size = tab.count(css(".grid tbody tr"))
+  List.filled_by(
+    size,
+    row => List
+      .filled_by(size, column => {
+        status = tab.attribute(css("#square-{row}-{column}"), "data-status") else panic("no status")
+        Text(status.first_bytes(1))
+      })
+      .join(""),
+  )
+}
+
+// The rows are Aiko, Bruno and Mara, whose ids are 3, 2 and 1.
+pub fn three_fighters() -> (TestClient, TestClient) {
+  (dee, tom) = small_team()
+  _ = add_fighter(dee, "Aiko")
+  (dee, tom)
+}
+
+test "a change outdates its fighter's row and column, and nothing else" with scenarios, test_tabs {
+  play(() => {
+    (dee, tom) = three_fighters()
+    tab = tom.open_tab("/")
+    expect drawn(tab) == ["nnn", "nnn", "nnn"]
+    spar(tom, 1, 2)
+    spar(tom, 3, 2)
+    spar(tom, 3, 1, :broken)
+    spar(tom, 3, 3)
+    wait(5s)
+    expect tab.texts(css(".grid tbody a:not(.square)")) == ["Aiko", "Bruno", "Mara"]
+    expect tab.texts(css(".grid thead th")) == ["Aiko", "Bruno", "Mara"]
+    expect drawn(tab) == ["ffb", "fnf", "bfn"]
+    expect tab.texts(css(".tally button")) == ["3 Fresh", "0 Outdated", "1 Broken", "2 Never tried"]
+    expect tab.is_visible("Fresh: 3 of 6 pairings")
+
+    change(dee, 1)
+    wait(5s)
+    expect drawn(tab) == ["ffo", "fno", "oon"]
+    expect tab.texts(css(".grid tbody small")) == ["v1", "v1", "v2"]
+    expect tab.is_visible("Mara vs Aiko: Outdated, was broken")
+    expect tab.is_visible("Bruno vs Mara: Outdated")
+
+    kill()
+    start([])
+    tab.reload()
+    expect drawn(tab) == ["ffo", "fno", "oon"]
+  })
+}
+
+test "a designer posts a change from the board" with scenarios, test_tabs {
+  play(() => {
+    (dee, tom) = small_team()
+    spar(tom, 1, 1)
+    spar(tom, 2, 2)
+    tab = dee.open_tab("/")
+    tab.click("Post a change")
+    tab.type("Fighter", "Mara")
+    tab.type("What changed?", "Faster jab")
+    tab.click("Post")
+    expect drawn(tab) == ["fn", "no"]
+  })
+}
+
+test "pressing a count picks out its squares, and the arrows move among them"
+    with scenarios, test_tabs {
+  play(() => {
+    (_, tom) = three_fighters()
+    spar(tom, 1, 2)
+    tab = tom.open_tab("/")
+    tab.click("1 Fresh")
+    expect tab.count(css(".dimmed")) == 7 and tab.count(css(".dimmed[data-status=fresh]")) == 0
+    tab.click("1 Fresh")
+    expect tab.count(css(".dimmed")) == 0
+
+    tab.focus("Aiko vs Aiko: Never tried")
+    for key in ["up", "down", "right", "right", "right"] { tab.press(key) }
+    expect tab.is_focused("Bruno vs Mara: Fresh")
+  })
+}
+
+test "an empty board says what comes first" with scenarios, test_tabs {
+  play(() => {
+    expect designer("dee").open_tab("/").is_visible("Set up the roster")
+    tab = tester("tom").open_tab("/")
+    expect tab.is_visible("The mat is empty") and not tab.is_visible("Set up the roster")
+  })
+}
