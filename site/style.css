@@ -68,6 +68,20 @@
 .grid tbody th small { display: inline-block; min-width: 1.7rem; font-weight: 400 }
 .grid tbody tr:hover th a { color: var(--primary-text); text-decoration: underline }
 
+/* ## One pairing */
+
+h1 { overflow-wrap: anywhere }
+h1 a { color: inherit; text-decoration: none }
+h1 a:hover { text-decoration: underline }
+.banner {
+  display: flex; flex-wrap: wrap; align-items: center; gap: 0.5rem 1rem; padding: 1rem;
+  border: 1px solid var(--border); border-radius: var(--radius);
+  background: color-mix(in srgb, var(--fill) 14%, var(--card));
+}
+.banner .square { width: 2.75rem }
+.banner > div { flex: 1 1 12rem }
+.banner p { margin: 0 }
+
 /* ## Changes and reports */
 
 .timeline { margin: 0; padding: 0; list-style: none }
@@ -78,6 +92,8 @@
 .entry h3 a { color: inherit; text-decoration: none }
 .entry h3 a:hover { text-decoration: underline }
 .entry small { color: var(--muted-foreground) }
+.withdrawn :is(h3, .note) { color: var(--muted-foreground); text-decoration: line-through }
+.withdrawn .square { opacity: 0.35 }
 .marker {
   display: grid; place-items: center; flex: none; width: 1.9rem; aspect-ratio: 1; border-radius: 50%;
   background: color-mix(in srgb, var(--primary) 14%, transparent); color: var(--primary-text);

@@ -27,10 +27,8 @@ fn check_designer(rank: Int) {
 
 // ## Fighters
 
-// Every fighter and its id, in the order of their names.
-pub fn State.roster(self, _viewer: Teammate) -> List<(Int, Fighter)> {
-  @fighters.all_by(it => it.name).to_list()
-}
+// The fighters' ids, in the order of their names.
+pub fn State.roster(self, _viewer: Teammate) -> List<Int> { @fighters.all_by(it => it.name).keys() }
 
 pub fn State.fighter(self, _viewer: Teammate, id: Int) -> Fighter { @find_fighter(id) }
 
@@ -63,11 +61,26 @@ fn may_correct(user_id: Str, rank: Int, change: Change) -> Bool {
 // ## Reports
 
 pub fn State.standing(self, viewer: Teammate, pairing: Pairing) -> Standing {
-  current = Matchup { low: @latest(viewer, pairing.low), high: @latest(viewer, pairing.high) }
   on_pairing = @reports.all_with_key(it => it.pairing, (pairing.low, pairing.high))
-  Standing.of(current, on_pairing.values())
+  Standing.of(@current(viewer, pairing), on_pairing.values())
+}
+
+// The pairing with both fighters as they are now.
+pub fn State.current(self, viewer: Teammate, pairing: Pairing) -> Matchup {
+  Matchup { low: @latest(viewer, pairing.low), high: @latest(viewer, pairing.high) }
 }
 
 fn State.latest(self, viewer: Teammate, fighter: Int) -> Side {
   Side { fighter, version: @fighter(viewer, fighter).version }
+}
+
+// Gives each with its id, and the newest first.
+pub fn State.reports_on(self, _viewer: Teammate, pairing: Pairing) -> List<(Text, Report)> {
+  @reports.all_with_key(it => it.pairing, (pairing.low, pairing.high)).reversed().to_list()
+}
+
+pub fn Teammate.may_withdraw(self, report: Report) -> Bool { may_withdraw(@id, @rank, report) }
+
+fn may_withdraw(user_id: Str, rank: Int, report: Report) -> Bool {
+  may_lead(rank) or (is_on_team(rank) and report.tester_id == user_id)
 }

@@ -2,8 +2,10 @@ import server/access_test { Customer }
 import server/scenarios { anonymous }
 import server/two_worlds
 import ./account { joined, signed_in }
+import ./fighters { add_fighter }
 import ./main { play }
 import ./people { designer, invited, tester }
+import ./reports { spar }
 
 // The team shares the whole game, so this is about who is kept out: visitors, those who are
 // waiting, those who have left, and each role from what's above it. It finds each export by itself.
@@ -15,6 +17,7 @@ test "each route keeps users apart" with scenarios {
     :shared("/_calls/board/*"),
     :shared("/_calls/changes/*"),
     :shared("/_calls/fighters/*"),
+    :shared("/_calls/pairings/*"),
     :shared("/_calls/reports/*"),
   ])
 }
@@ -49,8 +52,11 @@ fn set_up_users(name: Str) -> Customer {
   (signed_out, lead) = (tester("old-{name}"), signed_in("admin"))
   expect signed_out.post("/_calls/sign_out", "").status() == 204
   (leaver, leaver_id) = invited("left-{name}", :lead)
+  member = designer(name)
+  fighter = add_fighter(member, "Fighter {name}")
+  spar(member, fighter, fighter)
   Customer {
-    people: [designer(name)],
+    people: [member],
     staff: [copy lead],
     staff_only: ["/_calls/people/*"],
     refused: [

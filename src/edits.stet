@@ -74,6 +74,18 @@ pub fn State.add_report(
   id
 }
 
+pub fn State.withdraw_report(edit self, tx: Tx, id: Str) {
+  check_on_team(tx.role)
+  report = @reports.get(id) else fail calls.not_found("There's no such report.")
+  if not may_withdraw(tx.user_id, tx.role, report) {
+    fail calls.forbidden("Only its tester or a lead can withdraw a report.")
+  }
+
+  if report.withdrawn_by is none {
+    @reports.put(id, Report { ..report, withdrawn_by: tx.user_id })
+  }
+}
+
 fn State.check_has_had(self, matchup: Matchup) {
   @check_version(matchup.low)
   @check_version(matchup.high)

@@ -2,7 +2,7 @@
 import fields
 import server/backend { Tx, User }
 import ../share/pairing { Side, Version }
-import ./rows { Fighter, Profile }
+import ./rows { Profile }
 import ./state { State, Teammate, teammate }
 
 pub data ListedFighter {
@@ -15,7 +15,8 @@ pub data ListedFighter {
 
 pub ListedFighter is fields.Fields
 
-fn listed(db: State, viewer: Teammate, id: Int, fighter: Fighter) -> ListedFighter {
+pub fn listed(db: State, viewer: Teammate, id: Int) -> ListedFighter {
+  fighter = db.fighter(viewer, id)
   ListedFighter {
     id,
     name: fighter.profile.name,
@@ -30,13 +31,10 @@ export query list(user: User, db: State) -> List<ListedFighter> {
 }
 
 pub fn listed_roster(db: State, viewer: Teammate) -> List<ListedFighter> {
-  db.roster(viewer).map(((id, fighter)) => listed(db, viewer, id, fighter))
+  db.roster(viewer).map(id => listed(db, viewer, id))
 }
 
-export query one(user: User, db: State, id: Int) -> ListedFighter {
-  viewer = teammate(user)
-  listed(db, viewer, id, db.fighter(viewer, id))
-}
+export query one(user: User, db: State, id: Int) -> ListedFighter { listed(db, teammate(user), id) }
 
 // Returns the new fighter's id.
 export mutation add(edit db: State, edit tx: Tx, profile: Profile) -> Int {

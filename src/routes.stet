@@ -6,6 +6,7 @@ import ./account_mail
 import ./board
 import ./changes
 import ./fighters
+import ./pairings
 import ./people
 import ./reports
 import ./reset
@@ -24,6 +25,7 @@ pub fn add(edit router: backend.Router) {
   board.add_routes(edit router)
   changes.add_routes(edit router)
   fighters.add_routes(edit router)
+  pairings.add_routes(edit router)
   people.add_routes(edit router)
   reports.add_routes(edit router)
   reset.add_routes(edit router)

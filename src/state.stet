@@ -100,11 +100,11 @@ pub State is saved_state.Stored {
 
     reports_are_signed = reports.all_changes(before.reports, (_, old_report, new_report) => {
       report = new_report else return false
-      old_report is none and is_signed(report, tx)
+      if old_report is some(was) { is_withdrawal(was, report, tx) } else { is_signed(report, tx) }
     })
 
     kept_reports = tx.keeps_rule(
-      "a tester reports in their own name, and it's never altered",
+      "a tester reports in their own name, and it can only be withdrawn",
       reports_are_signed,
     )
     proved require kept_reports
@@ -125,4 +125,10 @@ fn is_signed(report: Report, tx: Tx) -> Bool {
     and report.tester_id == tx.user_id
     and report.saved_at == tx.now
     and report.withdrawn_by is none
+}
+
+fn is_withdrawal(was: Report, report: Report, tx: Tx) -> Bool {
+  (was.tester_id == tx.user_id or tx.role >= Role.lead.rank())
+    and was.withdrawn_by is none
+    and report == Report { ..was, withdrawn_by: tx.user_id }
 }

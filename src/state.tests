@@ -80,7 +80,7 @@ test "nobody reports on a version that doesn't exist" {
   expect not is_allowed("tom", :tester, db => db.reports.put("r2", report_by("tom", 2)))
 }
 
-test "a tester reports in their own name, and it's never altered" {
+test "a tester reports in their own name, and it can only be withdrawn" {
   expect not is_allowed("tom", :waiting, db => db.reports.put("r2", report_by("tom")))
   expect not is_allowed("lee", :lead, db => db.reports.put("r2", report_by("tom")))
   expect not is_allowed("tom", :lead, db => db.reports.remove("r1"))
@@ -90,4 +90,11 @@ test "a tester reports in their own name, and it's never altered" {
 
   softened = Report { ..report_by("tom"), verdict: :sound }
   expect not is_allowed("tom", :tester, db => db.reports.put("r1", softened))
+
+  by_tom = Report { ..report_by("tom"), withdrawn_by: "tom" }
+  by_lee = Report { ..report_by("tom"), withdrawn_by: "lee" }
+  expect is_allowed("tom", :tester, db => db.reports.put("r1", by_tom))
+  expect is_allowed("lee", :lead, db => db.reports.put("r1", by_lee))
+  expect not is_allowed("lee", :designer, db => db.reports.put("r1", by_lee))
+  expect not is_allowed("lee", :lead, db => db.reports.put("r1", by_tom))
 }

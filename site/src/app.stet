@@ -8,6 +8,7 @@ import ./roster_screen
 import ./board_screen
 import ./check_in_screen
 import ./fighter_screen
+import ./pairing_screen
 import ./people_screen
 import ./reset_screens
 import ./sign_in { SignInForm }

@@ -1,5 +1,6 @@
 // A status always has a shape as well as a color, so that it can be read without the color.
 import icons { Icon }
+import widgets/relative_time { RelativeTime }
 import ../../share/status { Status }
 import ../../src/standing { Standing }
 
@@ -22,4 +23,12 @@ pub view StandingIcon(standing: Standing) {
 
 pub fn describe(standing: Standing) -> Str {
   if standing.has_fix_to_confirm { "Outdated, was broken" } else { standing.status.label }
+}
+
+pub view LastPlayed(standing: Standing) {
+  if standing.last_played is some(moment) {
+    "Last played " <RelativeTime at={moment} is_past={true}/>
+  } else {
+    "Never tried"
+  }
 }

@@ -1,0 +1,12 @@
+// The addresses that several screens link to.
+import ../../share/pairing { Matchup }
+
+// The link has the versions in it, so the report is for the ones that were on the screen.
+pub fn check_in(matchup: Matchup) -> Href {
+  (a, b) = (matchup.low, matchup.high)
+  "/check-in?a={a.fighter}&av={a.version}&b={b.fighter}&bv={b.version}"
+}
+
+pub fn pairing(matchup: Matchup) -> Href {
+  "/pairings/{matchup.low.fighter}/{matchup.high.fighter}"
+}

@@ -1,0 +1,63 @@
+// One pairing: how it stands, why, and what testers have said of it.
+import icons { Icon }
+import ../../share/status { Status }
+import ../../src/fighters { ListedFighter }
+import ../../src/pairings
+import ./change_views { ChangeEntry }
+import ./layout { Shell }
+import ./links
+import ./report_views { ReportEntry }
+import ./status_views { LastPlayed, StandingIcon, describe }
+
+view PairingScreen(a: Int, b: Int) at "/pairings/{a}/{b}" in Shell {
+  live record = await Server.pairings.record(a, b)
+  live standing = @record.standing
+
+  <title>"{@record.first.name} vs {@record.second.name}"</title>
+  <header>
+    <h1>
+      <FighterLink fighter={@record.first}/>
+      <span class="vs">" vs "</span>
+      <FighterLink fighter={@record.second}/>
+    </h1>
+    <a class="button primary" href={links.check_in(@standing.matchup)}>
+      <Icon name={icons.clipboard_check}/>"Check in"
+    </a>
+  </header>
+  <div class="banner" data-status={@standing.status.name}>
+    <span class="square" class.was-broken={@standing.has_fix_to_confirm}>
+      <StandingIcon standing={@standing}/>
+    </span>
+    <div><strong>{describe(@standing)}</strong><p>{explain(@standing.status)}</p></div>
+    if @standing.last_played is not none { <small><LastPlayed standing={@standing}/></small> }
+  </div>
+  <div class="columns">
+    if not @record.unplayed_changes.is_empty() {
+      <section>
+        <h2>"Changed since they last met"</h2>
+        <ol class="timeline">
+          for change in @record.unplayed_changes { <ChangeEntry change={change}/> }
+        </ol>
+      </section>
+    }
+    <section>
+      <h2>"Reports"</h2>
+      if @record.reports.is_empty() { <p class="empty">"Nobody has checked in yet."</p> }
+      <ol class="timeline">
+        for report in @record.reports { <ReportEntry report={report}/> }
+      </ol>
+    </section>
+  </div>
+}
+
+view FighterLink(fighter: ListedFighter) {
+  <a href="/fighters/{fighter.id}">{fighter.name}</a>
+  <span class="version">" v{fighter.version}"</span>
+}
+
+table explain(status: Status) -> Str {
+  :fresh       => "It has been played as both fighters are now, and nobody found it broken."
+  :outdated    => "Nobody has played it since a fighter in it was changed."
+  :broken      => "It stays broken until a fighter in it is changed, or the report is withdrawn."
+  :never_tried => "There's no report on it, at any version."
+}

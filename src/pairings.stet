@@ -1,0 +1,52 @@
+// All that's known about one pairing.
+import server/backend { User }
+import ../share/pairing { Pairing }
+import ./changes { ShownChange }
+import ./fighters { ListedFighter }
+import ./reports { ShownReport }
+import ./rows { Report }
+import ./standing { Standing }
+import ./state { State, Teammate, teammate }
+
+// The lists have the newest first.
+pub data PairingRecord {
+  first: ListedFighter,
+  second: ListedFighter,
+  standing: Standing,
+  unplayed_changes: List<ShownChange>,
+  reports: List<ShownReport>,
+}
+
+export query record(user: User, db: State, a: Int, b: Int) -> PairingRecord {
+  (viewer, pairing) = (teammate(user), Pairing.between(a, b))
+  PairingRecord {
+    first: fighters.listed(db, viewer, a),
+    second: fighters.listed(db, viewer, b),
+    standing: db.standing(viewer, pairing),
+    unplayed_changes: unplayed_changes(db, viewer, pairing),
+    reports: db.reports_on(viewer, pairing).map(((id, it)) => reports.shown(db, viewer, id, it)),
+  }
+}
+
+// What has been changed in either fighter since they last met. If they never have, that's nothing.
+pub fn unplayed_changes(db: State, viewer: Teammate, pairing: Pairing) -> List<ShownChange> {
+  counted = db.reports_on(viewer, pairing)
+    .map(((_, report)) => copy report)
+    .filter(report => report.withdrawn_by is none)
+
+  var unplayed = List<ShownChange>()
+  for fighter in Set.of([pairing.low, pairing.high]) {
+    newest_played = counted.map(report => version_in(report, fighter)).max() else continue
+    for (side, change) in db.changes_to(viewer, fighter) {
+      if side.version > newest_played { unplayed.push(changes.shown(db, viewer, side, change)) }
+    }
+  }
+
+  unplayed.sort_by(change => -change.posted_at.ms())
+  unplayed
+}
+
+fn version_in(report: Report, fighter: Int) -> Int {
+  played = report.played
+  if played.low.fighter == fighter { played.low.version } else { played.high.version }
+}

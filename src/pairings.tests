@@ -1,0 +1,95 @@
+import test_tabs { css }
+import server/scenarios { wait }
+import ./account { signed_in }
+import ./changes { change }
+import ./main { play }
+import ./people { tester }
+import ./reports { filled_in, small_team, spar }
+
+test "a pairing lists its own reports, and just the changes since they last met"
+    with scenarios, test_tabs {
+  play(() => {
+    (dee, tom) = small_team()
+    spar(tom, 1, 2)
+    change(dee, 1, "Played already")
+    spar(dee, 2, 1, :broken, "Endless knee")
+    change(dee, 2, "Taller")
+    wait(48h)
+    change(dee, 1, "Slower knee")
+    spar(tom, 1, 1)
+
+    tab = tom.open_tab("/")
+    tab.click(each("Mara vs Bruno: Outdated, was broken", "Bruno vs Mara: Outdated, was broken"))
+    expect tab.texts(css(".banner strong")) == ["Outdated, was broken"]
+    expect tab.texts(css(".banner small")) == ["Last played 2 days ago"]
+    expect tab.texts(css(".change .note")) == ["Slower knee", "Taller"]
+    expect tab.texts(css(".report h3"))
+      == ["Broken: Mara v2 vs Bruno v1", "Sound: Mara v1 vs Bruno v1"]
+    expect tab.count(css(".report"), showing: "superseded") == 2
+
+    tab.click("Check in")
+    tab.click("Sound")
+    tab.click("Save report")
+    tab.visit("/pairings/2/1")
+    expect tab.texts(css("h1")) == ["Bruno v2 vs Mara v3"]
+    expect tab.texts(css(".banner strong")) == ["Fresh"] and tab.count(css(".change")) == 0
+    expect tab.count(css(".report"), showing: "superseded") == 2
+  })
+}
+
+test "withdrawing a mistaken report puts the pairing back as it was" with scenarios, test_tabs {
+  play(() => {
+    (dee, tom) = small_team()
+    spar(dee, 1, 2)
+    change(dee, 1)
+    spar(tom, 1, 2, :broken)
+    tab = tom.open_tab("/pairings/1/2")
+    tab.click("Withdraw tom's report on Mara v2 vs Bruno v1")
+    tab.click("Withdraw it")
+    expect tab.texts(css(".banner strong")) == ["Outdated"] and tab.count(css(".change")) == 1
+    expect tab.has_text(css(".withdrawn"), "withdrawn by tom")
+    expect tab.count(css(".report button")) == 0
+  })
+}
+
+test "only its tester or a lead can withdraw a report, and the first to do so is named"
+    with scenarios {
+  play(() => {
+    (dee, tom) = small_team()
+    spar(tom, 1, 2, :broken)
+    for other in [dee, tester("noor")] {
+      report = copy other.send(Server.pairings.record(1, 2)).reports[0]
+      expect not report.may_withdraw
+      expect other.send(Server.reports.withdraw(report.id)) fails e
+        and e.message == "Only its tester or a lead can withdraw a report."
+    }
+
+    withdrawing = Server.reports.withdraw(tom.send(Server.pairings.record(1, 2)).reports[0].id)
+    signed_in("admin").send(withdrawing)
+    tom.send(withdrawing)
+    expect tom.send(Server.pairings.record(1, 2)).reports[0].withdrawn_by == "Team lead"
+  })
+}
+
+test "a report is saved once, whatever the network does" with scenarios, test_tabs {
+  play(() => {
+    (_, tom) = small_team()
+    tab = filled_in(tom, "Mara", "Bruno", "Sound")
+    tab.set_network(each(:lost_request(1), :lost_reply(1), :repeat(5s)))
+    tab.click("Save report")
+    wait(45s)
+    expect tom.send(Server.pairings.record(1, 2)).reports.size == 1 and tab.address() == "/"
+  })
+}
+
+test "a report is saved once, even if the server crashes or its disk fails" with scenarios {
+  play(() => {
+    (_, tom) = small_team()
+    mara = reports.latest(tom, 1)
+    (same_call, checking_in) =
+      (tom.with_header("idempotency-key", "k1"), Server.reports.check_in(mara, mara, :sound, ""))
+    _ = simulate(() => same_call.post_call(checking_in))
+    _ = same_call.send(checking_in)
+    expect tom.send(Server.pairings.record(1, 1)).reports.size == 1
+  })
+}
