@@ -19,6 +19,15 @@
 .footnote { font-size: 0.85em }
 .footnote svg { display: inline; margin-inline-end: 0.35em; vertical-align: -0.15em }
 
+/* A main column, with a narrower one beside it if there's room. */
+.beside { display: grid; grid-template-columns: minmax(0, 1fr); align-items: start; gap: 2rem }
+.beside > aside { display: grid; gap: 1.75rem }
+.beside > aside :is(h2, section > p) { margin: 0 }
+.beside > aside h2 { font-size: 1.15rem }
+@media (width >= 64rem) {
+  .beside { grid-template-columns: minmax(0, 1fr) var(--aside-width, 20rem) }
+}
+
 /* ## The board */
 
 .square {
@@ -67,6 +76,22 @@
 }
 .grid tbody th small { display: inline-block; min-width: 1.7rem; font-weight: 400 }
 .grid tbody tr:hover th a { color: var(--primary-text); text-decoration: underline }
+
+/* ## A session */
+
+.bouts { display: grid; gap: 0.75rem; margin: 0; padding: 0; list-style: none }
+.bout { display: flex; flex-wrap: wrap; align-items: start; gap: 0.75rem 1rem; margin: 0 }
+.bout > div { flex: 1 1 14rem; min-width: 0 }
+.bout h3 { margin: 0; font: 700 1.2rem var(--font-heading); overflow-wrap: anywhere }
+.bout h3 a { color: inherit; text-decoration: none }
+.bout h3 a:hover { text-decoration: underline }
+.bout dl { display: grid; gap: 0.5rem; margin: 0.75rem 0 0 }
+.bout dl > div { padding-inline-start: 0.75rem; border-inline-start: 2px solid var(--primary) }
+.bout dt { color: var(--primary-text); font-size: 0.85em; font-weight: 600 }
+.bout-number {
+  display: grid; place-items: center; width: 2.25rem; aspect-ratio: 1; border-radius: 50%;
+  background: var(--primary); color: var(--primary-foreground); font-weight: 700;
+}
 
 /* ## One pairing */
 

@@ -74,6 +74,11 @@ fn State.latest(self, viewer: Teammate, fighter: Int) -> Side {
   Side { fighter, version: @fighter(viewer, fighter).version }
 }
 
+// Whether nobody has played the fighter at this version, against anyone.
+pub fn State.is_unplayed(self, _viewer: Teammate, side: Side) -> Bool {
+  @reports.count_by(it => it.version, (side.fighter, side.version)) == 0
+}
+
 // Gives each with its id, and the newest first.
 pub fn State.reports_on(self, _viewer: Teammate, pairing: Pairing) -> List<(Text, Report)> {
   @reports.all_with_key(it => it.pairing, (pairing.low, pairing.high)).reversed().to_list()

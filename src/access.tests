@@ -19,6 +19,7 @@ test "each route keeps users apart" with scenarios {
     :shared("/_calls/fighters/*"),
     :shared("/_calls/pairings/*"),
     :shared("/_calls/reports/*"),
+    :shared("/_calls/session/*"),
   ])
 }
 

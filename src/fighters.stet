@@ -11,18 +11,21 @@ pub data ListedFighter {
   style: Text,
   version: Version,
   changed_at: Moment,
+  is_unplayed: Bool,  // since that change
 }
 
 pub ListedFighter is fields.Fields
 
 pub fn listed(db: State, viewer: Teammate, id: Int) -> ListedFighter {
   fighter = db.fighter(viewer, id)
+  latest = Side { fighter: id, version: fighter.version }
   ListedFighter {
     id,
     name: fighter.profile.name,
     style: fighter.profile.style,
     version: fighter.version,
-    changed_at: db.change(viewer, Side { fighter: id, version: fighter.version }).posted_at,
+    changed_at: db.change(viewer, latest).posted_at,
+    is_unplayed: db.is_unplayed(viewer, latest),
   }
 }
 

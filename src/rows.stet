@@ -46,10 +46,15 @@ pub data Report {
   withdrawn_by: Text? = none,  // a user's id
 }
 
-pub data ReportIndexes { pairing: store.Index<(Int, Int)> }
+// `version` has each fighter and version that was played, and leaves out withdrawn reports.
+pub data ReportIndexes { pairing: store.Index<(Int, Int)>, version: store.Index<(Int, Int)> }
 
 pub ReportIndexes is store.Indexes<Text, Report> {
   fn add_keys(edit self, _id: Text, report: Report) {
-    @pairing.add((report.played.low.fighter, report.played.high.fighter))
+    Matchup { low, high } = report.played
+    @pairing.add((low.fighter, high.fighter))
+    if report.withdrawn_by is not none { return }
+    @version.add((low.fighter, low.version))
+    if high != low { @version.add((high.fighter, high.version)) }
   }
 }

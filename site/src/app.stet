@@ -11,6 +11,7 @@ import ./fighter_screen
 import ./pairing_screen
 import ./people_screen
 import ./reset_screens
+import ./session_screen
 import ./sign_in { SignInForm }
 
 const config = site.Config {}

@@ -3,7 +3,9 @@ import icons { Icon }
 import ../../share/status { Status }
 import ../../src/account
 import ../../src/board
+import ../../src/session
 import ../../src/standing { Standing }
+import ./board_aside { BrokenNow, NextSession }
 import ./change_views { PostChangeButton }
 import ./grid { Grid }
 import ./layout { Shell }
@@ -12,6 +14,7 @@ import ./status_views { StatusIcon }
 view BoardScreen(edit show: Status? = none) at "/" in Shell {
   live me = await Server.account.me()
   live current = await Server.board.grid()
+  live plan = await Server.session.plan(false)
   live fresh = @current.standings.count(it => it.status is :fresh)
 
   <title>"Board"</title>
@@ -26,7 +29,7 @@ view BoardScreen(edit show: Status? = none) at "/" in Shell {
       if @me.may_design { <PostChangeButton choices={@current.fighters}/> }
       <a class="button primary" href="/check-in"><Icon name={icons.clipboard_check}/>"Check in"</a>
     </header>
-    <div class="board">
+    <div class="beside">
       <div class="stack">
         <Tally standings={@current.standings} highlight={edit @show}/>
         <Grid board={@current} highlight={@show}/>
@@ -35,6 +38,7 @@ view BoardScreen(edit show: Status? = none) at "/" in Shell {
           "marks an outdated pairing that was broken before the change. Mirror matches are round."
         </p>
       </div>
+      <aside><NextSession plan={@plan}/><BrokenNow board={@current}/></aside>
     </div>
   }
 }

@@ -8,6 +8,7 @@ import ../../src/fighters
 import ../../src/reports
 import ./corner { Corner }
 import ./layout { Shell }
+import ./links { Next }
 
 // The versions are in the address, and only the tester changes them. So neither a designer's post
 // nor a reload can move a report to a version that wasn't played.
@@ -16,6 +17,7 @@ view CheckInScreen(
   edit av: Int? = none,
   edit b: Int? = none,
   edit bv: Int? = none,
+  then: Next = :board,
 ) at "/check-in" in Shell {
   live roster = await Server.fighters.list()
   live left = side_of(@a, @av)
@@ -42,7 +44,7 @@ view CheckInScreen(
       // allow(unchecked-edit): this only adds a report, and its named fields start out blank.
       status = await Server.reports.check_in(first, second, form)
       toasts.show("Checked in. That pairing is {status.label.lower_ascii()}.", kind: :success)
-      router.push("/")
+      if then is :session { router.push("/session") } else { router.push("/") }
     }
   >
     <hgroup><h1>"Check in"</h1><p>"Who did you play, and how did it feel?"</p></hgroup>

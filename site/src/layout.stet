@@ -46,6 +46,7 @@ pub view Shell(children: view()) in Layout {
 view Sections(me: Me) {
   <nav>
     <Section href="/" segment=""><Icon name={icons.grid_3x3}/>"Board"</Section>
+    <Section href="/session" segment="session"><Icon name={icons.list_ordered}/>"Session"</Section>
     <Section href="/fighters" segment="fighters"><Icon name={icons.swords}/>"Fighters"</Section>
     if me.may_lead {
       <Section href="/people" segment="people"><Icon name={icons.users}/>"People"</Section>

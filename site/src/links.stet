@@ -1,10 +1,13 @@
 // The addresses that several screens link to.
 import ../../share/pairing { Matchup }
 
+// Where a tester goes once they've checked in.
+pub type Next = board | session
+
 // The link has the versions in it, so the report is for the ones that were on the screen.
-pub fn check_in(matchup: Matchup) -> Href {
+pub fn check_in(matchup: Matchup, then: Next = :board) -> Href {
   (a, b) = (matchup.low, matchup.high)
-  "/check-in?a={a.fighter}&av={a.version}&b={b.fighter}&bv={b.version}"
+  "/check-in?a={a.fighter}&av={a.version}&b={b.fighter}&bv={b.version}&then={then.name}"
 }
 
 pub fn pairing(matchup: Matchup) -> Href {

@@ -7,7 +7,7 @@ import ./change_views { ChangeEntry }
 import ./layout { Shell }
 import ./links
 import ./report_views { ReportEntry }
-import ./status_views { LastPlayed, StandingIcon, describe }
+import ./status_views { LastPlayed, StandingSquare, describe }
 
 view PairingScreen(a: Int, b: Int) at "/pairings/{a}/{b}" in Shell {
   live record = await Server.pairings.record(a, b)
@@ -25,9 +25,7 @@ view PairingScreen(a: Int, b: Int) at "/pairings/{a}/{b}" in Shell {
     </a>
   </header>
   <div class="banner" data-status={@standing.status.name}>
-    <span class="square" class.was-broken={@standing.has_fix_to_confirm}>
-      <StandingIcon standing={@standing}/>
-    </span>
+    <StandingSquare standing={@standing}/>
     <div><strong>{describe(@standing)}</strong><p>{explain(@standing.status)}</p></div>
     if @standing.last_played is not none { <small><LastPlayed standing={@standing}/></small> }
   </div>

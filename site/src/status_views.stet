@@ -21,6 +21,18 @@ pub view StandingIcon(standing: Standing) {
   }
 }
 
+pub view StandingSquare(standing: Standing) {
+  <span
+    class="square"
+    class.was-broken={standing.has_fix_to_confirm}
+    data-status={standing.status.name}
+    role="img"
+    aria-label={describe(standing)}
+  >
+    <StandingIcon standing={standing}/>
+  </span>
+}
+
 pub fn describe(standing: Standing) -> Str {
   if standing.has_fix_to_confirm { "Outdated, was broken" } else { standing.status.label }
 }

@@ -1,0 +1,59 @@
+// The list that a tester works down.
+import icons { Icon }
+import ../../src/session { Plan, Proposal }
+import ./layout { Shell }
+import ./proposal_views { ProposalCard, ProposalLine }
+
+view SessionScreen(edit fewest: Bool = false) at "/session" in Shell {
+  live plan = await Server.session.plan(@fewest)
+
+  <title>"Next session"</title>
+  <header>
+    <hgroup><h1>"Next session"</h1><p>{summary(@plan)}</p></hgroup>
+    if @fewest or @plan.fewest_count < @plan.bouts.size {
+      <div class="segmented" role="group" aria-label="Kind of list">
+        <button aria-pressed={not @fewest} on.click={@fewest = false}>"Most neglected"</button>
+        <button aria-pressed={@fewest} on.click={@fewest = true}>
+          "Fewest bouts ({@plan.fewest_count})"
+        </button>
+      </div>
+    }
+  </header>
+  <div class="beside">
+    <div class="stack">
+      if @plan.bouts.is_empty() {
+        <div class="empty card">
+          <Icon name={icons.circle_check}/>
+          <p>"When a designer next changes a fighter, a bout for them appears here."</p>
+        </div>
+      } else {
+        <ol class="bouts">
+          for position, bout in @plan.bouts {
+            <ProposalCard proposal={bout} number={position + 1}/>
+          }
+        </ol>
+      }
+    </div>
+    <aside>
+      <Backlog class="fixes" heading="Fixes to confirm" proposals={@plan.fixes}/>
+      <Backlog class="extras" heading="If there's time" proposals={@plan.extras}/>
+    </aside>
+  </div>
+}
+
+pub fn summary(plan: Plan) -> Text {
+  if plan.changed_count == 0 { return "No fighter is waiting to be played." }
+  fighters = plan.changed_count.with_noun("changed fighter", "changed fighters")
+  "{plan.bouts.size.with_noun("bout", "bouts")} to play {fighters}."
+}
+
+view Backlog(heading: Str, proposals: List<Proposal>, ...section) {
+  if not proposals.is_empty() {
+    <section ...>
+      <h2>{heading}</h2>
+      <ol class="timeline">
+        for proposal in proposals { <ProposalLine proposal={proposal}/> }
+      </ol>
+    </section>
+  }
+}

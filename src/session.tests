@@ -1,0 +1,78 @@
+import test_tabs { BrowserTab, css }
+import server/scenarios { TestClient, wait }
+import ./changes { change }
+import ./fighters { add_fighter }
+import ./main { play }
+import ./reports { small_team, spar }
+import ./pairings
+
+// Mara, Bruno, Aiko and Ilya have played every pairing, a day apart in this order. Mara and Bruno
+// have been changed since.
+pub fn after_a_patch() -> (TestClient, TestClient) {
+  (dee, tom) = small_team()
+  for name in ["Aiko", "Ilya"] { _ = add_fighter(dee, name) }
+  for (a, b) in [(3, 4), (4, 2), (2, 3), (1, 3), (1, 2), (1, 4), (1, 1), (2, 2), (3, 3), (4, 4)] {
+    spar(tom, a, b, if (a, b) == (1, 4) { :broken } else { :sound })
+    wait(24h)
+  }
+
+  change(dee, 1, "Slower knee")
+  change(dee, 2, "Taller")
+  (dee, tom)
+}
+
+pub fn listed(tab: BrowserTab) -> List<Text> { tab.texts(css(".bouts h3")) }
+
+test "a tester works down the list until every changed fighter is played"
+    with scenarios, test_tabs {
+  play(() => {
+    tab = after_a_patch().1.open_tab("/")
+    expect tab.texts(css(".next-session h3")) == ["Bruno v2 vs Ilya v1", "Mara v2 vs Aiko v1"]
+    tab.click("Open the session list")
+    expect tab.is_visible("2 bouts to play 2 changed fighters.")
+    expect listed(tab) == ["Bruno v2 vs Ilya v1", "Mara v2 vs Aiko v1"]
+    expect tab.texts(css(".bouts .note")) == ["Taller", "Slower knee"]
+    expect tab.texts(css(".fixes h3")) == ["Mara v2 vs Ilya v1"]
+    expect tab.texts(css(".extras h3")) == [
+      "Bruno v2 vs Aiko v1",
+      "Mara v2 vs Bruno v2",
+      "Mara v2 vs Mara v2",
+      "Bruno v2 vs Bruno v2",
+    ]
+
+    for (title, verdict) in [("Bruno v2 vs Ilya v1", "Sound"), ("Mara v2 vs Aiko v1", "Broken")] {
+      expect listed(tab)[0] == title
+      tab.click("Check in {title}")
+      tab.click(verdict)
+      tab.click("Save report")
+    }
+
+    expect tab.is_visible("No fighter is waiting to be played.") and listed(tab).is_empty()
+    tab.click("Board")
+    expect tab.texts(css(".broken-now h3")) == ["Mara vs Aiko"]
+  })
+}
+
+test "a tester who is short of time gets the fewest bouts" with scenarios, test_tabs {
+  play(() => {
+    tab = after_a_patch().1.open_tab("/session")
+    tab.click("Fewest bouts (1)")
+    expect listed(tab) == ["Mara v2 vs Bruno v2"]
+    expect tab.is_visible("1 bout to play 2 changed fighters.")
+  })
+}
+
+test "neither a report on an old version nor a withdrawn one takes a fighter off the list"
+    with scenarios {
+  play(() => {
+    (_, tom) = after_a_patch()
+    _ = tom.send(
+      Server.reports.check_in(Side { fighter: 1, version: 1 }, reports.latest(tom, 2), :sound, "")
+    )
+    plan = tom.send(Server.session.plan(false))
+    expect plan.bouts.map(bout => copy bout.title) == ["Mara v2 vs Aiko v1"]
+
+    tom.send(Server.reports.withdraw(tom.send(Server.pairings.record(1, 2)).reports[0].id))
+    expect tom.send(Server.session.plan(false)).changed_count == 2
+  })
+}
