@@ -79,6 +79,7 @@
 
 /* ## A session */
 
+.session { --aside-width: 26rem }
 .bouts { display: grid; gap: 0.75rem; margin: 0; padding: 0; list-style: none }
 .bout { display: flex; flex-wrap: wrap; align-items: start; gap: 0.75rem 1rem; margin: 0 }
 .bout > div { flex: 1 1 14rem; min-width: 0 }
@@ -88,6 +89,13 @@
 .bout dl { display: grid; gap: 0.5rem; margin: 0.75rem 0 0 }
 .bout dl > div { padding-inline-start: 0.75rem; border-inline-start: 2px solid var(--primary) }
 .bout dt { color: var(--primary-text); font-size: 0.85em; font-weight: 600 }
+.own-bouts { padding-block: 1rem 0.25rem; border-color: var(--primary) }
+.own-bouts h2 { margin: 0; font-size: 1.15rem }
+.own-bouts .entry { flex-wrap: wrap; align-items: center }
+.own-bouts .entry > div { flex-basis: 12rem }
+:is(.bout, .entry) > .row { --gap: 0.25rem; flex-wrap: nowrap }
+.takers { justify-self: start }
+.bout .takers { margin-inline-start: 0.5rem }
 .bout-number {
   display: grid; place-items: center; width: 2.25rem; aspect-ratio: 1; border-radius: 50%;
   background: var(--primary); color: var(--primary-foreground); font-weight: 700;
@@ -113,7 +121,7 @@ h1 a:hover { text-decoration: underline }
 .entry { display: flex; align-items: start; gap: 0.75rem; margin: 0; padding-block: 0.75rem }
 .entry + .entry { border-top: 1px solid var(--border) }
 .entry > div { display: grid; flex: 1; gap: 0.15rem; min-width: 0 }
-.entry h3 { font: 600 1em var(--font-sans); overflow-wrap: anywhere }
+.entry h3 { margin: 0; font: 600 1em var(--font-sans); overflow-wrap: anywhere }
 .entry h3 a { color: inherit; text-decoration: none }
 .entry h3 a:hover { text-decoration: underline }
 .entry small { color: var(--muted-foreground) }

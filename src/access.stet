@@ -89,3 +89,16 @@ pub fn Teammate.may_withdraw(self, report: Report) -> Bool { may_withdraw(@id, @
 fn may_withdraw(user_id: Str, rank: Int, report: Report) -> Bool {
   may_lead(rank) or (is_on_team(rank) and report.tester_id == user_id)
 }
+
+// ## Bouts
+
+pub fn State.own_bouts(self, viewer: Teammate) -> List<Bout> {
+  @bouts.all().under(viewer.id).values()
+}
+
+// Gives each with the id of its tester.
+pub fn State.bouts_on(self, _viewer: Teammate, pairing: Pairing) -> List<(Text, Bout)> {
+  @bouts
+    .all_with_key(it => it.pairing, (pairing.low, pairing.high))
+    .map(row => (row.key().0, row.value()))
+}

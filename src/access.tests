@@ -5,7 +5,8 @@ import ./account { joined, signed_in }
 import ./fighters { add_fighter }
 import ./main { play }
 import ./people { designer, invited, tester }
-import ./reports { spar }
+import ./reports { latest, matchup_of, spar }
+import ./bouts
 
 // The team shares the whole game, so this is about who is kept out: visitors, those who are
 // waiting, those who have left, and each role from what's above it. It finds each export by itself.
@@ -15,6 +16,7 @@ test "each route keeps users apart" with scenarios {
     :shared("/_calls/account/join"),
     :shared("/_calls/reset/*"),
     :shared("/_calls/board/*"),
+    :shared("/_calls/bouts/take_on"),
     :shared("/_calls/changes/*"),
     :shared("/_calls/fighters/*"),
     :shared("/_calls/pairings/*"),
@@ -56,6 +58,7 @@ fn set_up_users(name: Str) -> Customer {
   member = designer(name)
   fighter = add_fighter(member, "Fighter {name}")
   spar(member, fighter, fighter)
+  member.send(Server.bouts.take_on(matchup_of(latest(member, fighter), latest(member, fighter))))
   Customer {
     people: [member],
     staff: [copy lead],

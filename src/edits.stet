@@ -96,3 +96,18 @@ fn State.check_version(self, side: Side) {
     fail calls.not_found("That fighter has no such version.")
   }
 }
+
+// ## Bouts
+
+// If the tester has this pairing already, it stays at the versions that they first took.
+pub fn State.take_bout(edit self, tx: Tx, matchup: Matchup) {
+  check_on_team(tx.role)
+  @check_has_had(matchup)
+  key = (tx.user_id, matchup.low.fighter, matchup.high.fighter)
+  if not @bouts.has(key) { @bouts.insert(key, Bout { matchup, taken_at: tx.now }) }
+}
+
+pub fn State.drop_bout(edit self, tx: Tx, pairing: Pairing) {
+  check_on_team(tx.role)
+  @bouts.remove((tx.user_id, pairing.low, pairing.high))
+}

@@ -56,6 +56,7 @@ export mutation check_in(
   viewer = teammate(user)
   played = matchup_of(a, b)
   _ = db.add_report(edit tx, played, verdict, note)
+  db.drop_bout(tx, played.pairing())
   db.standing(viewer, played.pairing()).status
 }
 

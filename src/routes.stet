@@ -4,6 +4,7 @@ import server/http
 import ./account
 import ./account_mail
 import ./board
+import ./bouts
 import ./changes
 import ./fighters
 import ./pairings
@@ -24,6 +25,7 @@ pub fn config() -> http.Config {
 pub fn add(edit router: backend.Router) {
   account.add_routes(edit router)
   board.add_routes(edit router)
+  bouts.add_routes(edit router)
   changes.add_routes(edit router)
   fighters.add_routes(edit router)
   pairings.add_routes(edit router)

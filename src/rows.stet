@@ -58,3 +58,13 @@ pub ReportIndexes is store.Indexes<Text, Report> {
     if high != low { @version.add((high.fighter, high.version)) }
   }
 }
+
+// ## Bouts
+
+// A bout that a tester has taken, and not yet checked in.
+pub data Bout { matchup: Matchup, taken_at: Moment }
+pub data BoutIndexes { pairing: store.Index<(Int, Int)> }
+
+pub BoutIndexes is store.Indexes<(Text, Int, Int), Bout> {
+  fn add_keys(edit self, key: (Text, Int, Int), _bout: Bout) { @pairing.add((key.1, key.2)) }
+}

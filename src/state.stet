@@ -13,7 +13,8 @@ import ../share/pairing { Matchup, Pairing, Side, Version }
 import ../share/status { Verdict }
 import ./roles { Role }
 import ./rows {
-  Change, ChangeNote, Fighter, FighterIndexes, Profile, Remark, Report, ReportIndexes, UserName,
+  Bout, BoutIndexes, Change, ChangeNote, Fighter, FighterIndexes, Profile, Remark, Report,
+  ReportIndexes, UserName,
 }
 import ./standing { Standing }
 
@@ -29,6 +30,9 @@ pub type State {
 
   // By id, which sorts after those of earlier reports.
   reports: store.Table<Text, Report, store.InMemory, ReportIndexes> = store.Table(),
+
+  // By the tester's id and the pairing.
+  bouts: store.Table<(Text, Int, Int), Bout, store.InMemory, BoutIndexes> = store.Table(),
 }
 
 pub State is store.Tables
@@ -52,7 +56,7 @@ pub State is saved_state.Stored {
   // This runs after every change, and nothing is saved if a rule is broken. Each `proved require`
   // also shows that no mutation can break its rule.
   fn rules(before: State, after: State, edit tx: Tx) {
-    State { names, fighters, changes, reports } = after
+    State { names, fighters, changes, reports, bouts } = after
 
     only_own_name = names.all_changes(before.names, (member_id, _, _) => member_id == tx.user_id)
     tx.guard_rule(
@@ -108,6 +112,13 @@ pub State is saved_state.Stored {
       reports_are_signed,
     )
     proved require kept_reports
+
+    only_own_bouts = bouts.all_changes(before.bouts, (key, _, _) => {
+      key.0 == tx.user_id and tx.role >= Role.tester.rank()
+    })
+
+    kept_bouts = tx.keeps_rule("a tester takes and puts back only their own bouts", only_own_bouts)
+    proved require kept_bouts
   }
 }
 

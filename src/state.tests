@@ -98,3 +98,10 @@ test "a tester reports in their own name, and it can only be withdrawn" {
   expect not is_allowed("lee", :designer, db => db.reports.put("r1", by_lee))
   expect not is_allowed("lee", :lead, db => db.reports.put("r1", by_tom))
 }
+
+test "a tester takes and puts back only their own bouts" {
+  bout = Bout { matchup: mirror(1), taken_at: Moment.epoch() }
+  expect is_allowed("noor", :tester, db => db.bouts.put(("noor", 1, 1), bout))
+  expect not is_allowed("noor", :waiting, db => db.bouts.put(("noor", 1, 1), bout))
+  expect not is_allowed("lee", :lead, db => db.bouts.put(("noor", 1, 1), bout))
+}

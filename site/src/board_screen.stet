@@ -3,18 +3,21 @@ import icons { Icon }
 import ../../share/status { Status }
 import ../../src/account
 import ../../src/board
+import ../../src/bouts
 import ../../src/session
 import ../../src/standing { Standing }
 import ./board_aside { BrokenNow, NextSession }
 import ./change_views { PostChangeButton }
 import ./grid { Grid }
 import ./layout { Shell }
+import ./own_bouts { OwnBouts }
 import ./status_views { StatusIcon }
 
 view BoardScreen(edit show: Status? = none) at "/" in Shell {
   live me = await Server.account.me()
   live current = await Server.board.grid()
   live plan = await Server.session.plan(false)
+  live taken = await Server.bouts.mine()
   live fresh = @current.standings.count(it => it.status is :fresh)
 
   <title>"Board"</title>
@@ -38,7 +41,11 @@ view BoardScreen(edit show: Status? = none) at "/" in Shell {
           "marks an outdated pairing that was broken before the change. Mirror matches are round."
         </p>
       </div>
-      <aside><NextSession plan={@plan}/><BrokenNow board={@current}/></aside>
+      <aside>
+        <OwnBouts taken={@taken} then={:board}/>
+        <NextSession plan={@plan}/>
+        <BrokenNow board={@current}/>
+      </aside>
     </div>
   }
 }

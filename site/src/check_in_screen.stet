@@ -2,8 +2,9 @@
 import icons { Icon }
 import router
 import widgets/toasts
-import ../../share/pairing { Side, Version }
+import ../../share/pairing { Matchup, Side, Version }
 import ../../share/status { Verdict }
+import ../../src/bouts { OwnBout }
 import ../../src/fighters
 import ../../src/reports
 import ./corner { Corner }
@@ -20,6 +21,7 @@ view CheckInScreen(
   then: Next = :board,
 ) at "/check-in" in Shell {
   live roster = await Server.fighters.list()
+  live taken = await Server.bouts.mine()
   live left = side_of(@a, @av)
   live right = side_of(@b, @bv)
 
@@ -53,6 +55,21 @@ view CheckInScreen(
       <span class="vs">"vs"</span>
       <Corner label="Second" roster={@roster} side={@right} on.choose={choose_right(value)}/>
     </div>
+    if taken_at_other_versions(@taken, @left, @right) is some(bout) {
+      <div class="alert warning row">
+        <span>"You took this bout as {bout.title}."</span>
+        <button
+          type="button"
+          class="small end"
+          on.click={
+            choose_left(bout.matchup.low)
+            choose_right(bout.matchup.high)
+          }
+        >
+          "Use those versions"
+        </button>
+      </div>
+    }
     <VerdictChoice/>
     <label>
       "Notes (optional)"
@@ -68,6 +85,11 @@ view CheckInScreen(
 
 fn side_of(fighter: Int?, version: Int?) -> Side? {
   Side { fighter: try fighter, version: try Version.of(try version) }
+}
+
+fn taken_at_other_versions(taken: [OwnBout], left: Side?, right: Side?) -> read OwnBout? {
+  chosen = try Matchup.between(try left, try right)
+  taken.first_where(bout => bout.matchup.pairing() == chosen.pairing() and bout.matchup != chosen)
 }
 
 view VerdictChoice() {

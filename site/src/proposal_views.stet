@@ -1,4 +1,6 @@
 // A pairing that's worth playing, as a card with its reasons or as one line.
+import locale
+import ../../src/bouts
 import ../../src/session { Proposal }
 import ./links
 import ./status_views { LastPlayed, StandingSquare }
@@ -32,16 +34,33 @@ pub view ProposalLine(proposal: Proposal, has_buttons: Bool = true) {
 view Heading(proposal: Proposal) {
   <h3><a href={links.pairing(proposal.standing.matchup)}>{proposal.title}</a></h3>
   <small class="muted"><LastPlayed standing={proposal.standing}/></small>
+  if not proposal.taken_by.is_empty() {
+    <span class="badge primary takers">"Taken by {locale.list(proposal.taken_by)}"</span>
+  }
 }
 
+// A bout that's been taken is checked in from the tester's own list, which has its versions.
 view Buttons(proposal: Proposal) {
-  <span class="row">
-    <a
-      class="button small"
-      href={links.check_in(proposal.standing.matchup, then: :session)}
-      aria-label="Check in {proposal.title}"
-    >
-      "Check in"
-    </a>
+  live matchup = proposal.standing.matchup
+
+  <span class="row" tabindex="-1">
+    if proposal.is_mine {
+      <span class="badge primary">"Yours"</span>
+    } else {
+      <button
+        class="small"
+        aria-label="Take {proposal.title}"
+        on.click={await Server.bouts.take_on(@matchup)}
+      >
+        "Take"
+      </button>
+      <a
+        class="button ghost small"
+        href={links.check_in(@matchup, then: :session)}
+        aria-label="Check in {proposal.title}"
+      >
+        "Check in"
+      </a>
+    }
   </span>
 }

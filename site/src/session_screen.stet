@@ -1,11 +1,14 @@
 // The list that a tester works down.
 import icons { Icon }
+import ../../src/bouts
 import ../../src/session { Plan, Proposal }
 import ./layout { Shell }
+import ./own_bouts { OwnBouts }
 import ./proposal_views { ProposalCard, ProposalLine }
 
 view SessionScreen(edit fewest: Bool = false) at "/session" in Shell {
   live plan = await Server.session.plan(@fewest)
+  live taken = await Server.bouts.mine()
 
   <title>"Next session"</title>
   <header>
@@ -19,8 +22,9 @@ view SessionScreen(edit fewest: Bool = false) at "/session" in Shell {
       </div>
     }
   </header>
-  <div class="beside">
+  <div class="beside session">
     <div class="stack">
+      <OwnBouts taken={@taken} then={:session}/>
       if @plan.bouts.is_empty() {
         <div class="empty card">
           <Icon name={icons.circle_check}/>
@@ -32,6 +36,9 @@ view SessionScreen(edit fewest: Bool = false) at "/session" in Shell {
             <ProposalCard proposal={bout} number={position + 1}/>
           }
         </ol>
+        <p class="muted footnote">
+          "Take a bout before you play it. The others see that you're on it, and your report keeps these versions even if a designer posts a change meanwhile."
+        </p>
       }
     </div>
     <aside>
