@@ -101,6 +101,20 @@
   background: var(--primary); color: var(--primary-foreground); font-weight: 700;
 }
 
+/* ## One fighter */
+
+.opponents {
+  display: grid; grid-template-columns: repeat(auto-fill, minmax(14rem, 1fr)); gap: 0.25rem;
+  padding: 0; list-style: none;
+}
+.opponents li { margin: 0 }
+.opponents a {
+  display: flex; align-items: center; gap: 0.75rem; padding: 0.5rem;
+  border-radius: var(--radius); color: inherit; text-decoration: none;
+}
+.opponents a:hover { background: var(--accent) }
+.opponents .square + span { display: grid; line-height: 1.3; overflow-wrap: anywhere }
+
 /* ## One pairing */
 
 h1 { overflow-wrap: anywhere }

@@ -1,3 +1,4 @@
+import calls { Edit }
 import server/access_test { Customer }
 import server/scenarios { anonymous }
 import server/two_worlds
@@ -6,6 +7,7 @@ import ./fighters { add_fighter }
 import ./main { play }
 import ./people { designer, invited, tester }
 import ./reports { latest, matchup_of, spar }
+import ./rows { Profile }
 import ./bouts
 
 // The team shares the whole game, so this is about who is kept out: visitors, those who are
@@ -57,6 +59,12 @@ fn set_up_users(name: Str) -> Customer {
   (leaver, leaver_id) = invited("left-{name}", :lead)
   member = designer(name)
   fighter = add_fighter(member, "Fighter {name}")
+  profile = Profile { name: "Fighter {name}", style: "" }
+  _ = member.send(Server.fighters.update(fighter, Edit.of(profile, Profile {
+    ..profile,
+    style: name,
+  })))
+
   spar(member, fighter, fighter)
   member.send(Server.bouts.take_on(matchup_of(latest(member, fighter), latest(member, fighter))))
   Customer {

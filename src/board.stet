@@ -1,4 +1,4 @@
-// The grid of all pairings.
+// The grid of all pairings, which leaves out retired fighters.
 import server/backend { User }
 import ../share/pairing { Pairing }
 import ./fighters { ListedFighter }
@@ -11,7 +11,7 @@ pub data Board { fighters: List<ListedFighter>, standings: List<Standing> }
 export query grid(user: User, db: State) -> Board { current(db, teammate(user)) }
 
 pub fn current(db: State, viewer: Teammate) -> Board {
-  roster = fighters.listed_roster(db, viewer)
+  roster = active_roster(db, viewer)
   var standings = List<Standing>()
   for position, fighter in roster {
     for opponent in roster[position..] {
@@ -20,4 +20,20 @@ pub fn current(db: State, viewer: Teammate) -> Board {
   }
 
   Board { fighters: roster, standings }
+}
+
+pub data Opponent { key id: Int, name: Text, standing: Standing }
+
+// One fighter's row of the grid.
+export query opponents(user: User, db: State, fighter: Int) -> List<Opponent> {
+  viewer = teammate(user)
+  active_roster(db, viewer).map(opponent => Opponent {
+    id: opponent.id,
+    name: opponent.name,
+    standing: db.standing(viewer, Pairing.between(fighter, opponent.id)),
+  })
+}
+
+fn active_roster(db: State, viewer: Teammate) -> List<ListedFighter> {
+  fighters.listed_roster(db, viewer).filter(fighter => not fighter.is_retired)
 }

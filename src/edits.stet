@@ -14,6 +14,19 @@ pub fn State.add_fighter(edit self, tx: Tx, profile: Profile) -> Int {
   id
 }
 
+pub fn State.set_profile(edit self, tx: Tx, id: Int, profile: Profile) {
+  check_designer(tx.role)
+  fighter = @find_fighter(id)
+  @check_name_is_free(id, profile.name)
+  @fighters.put(id, Fighter { ..fighter, profile })
+}
+
+pub fn State.set_retired(edit self, tx: Tx, id: Int, is_retired: Bool) {
+  check_designer(tx.role)
+  fighter = @find_fighter(id)
+  @fighters.put(id, Fighter { ..fighter, is_retired })
+}
+
 fn State.check_name_is_free(self, id: Int, name: Str) {
   (holder_id, holder) = @fighters.find(it => it.name, unicode.name_key(name)) else return
   if holder_id != id {

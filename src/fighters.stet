@@ -1,17 +1,19 @@
 // The roster, which designers keep.
+import calls { Edit }
 import fields
 import server/backend { Tx, User }
 import ../share/pairing { Side, Version }
-import ./rows { Profile }
+import ./rows { FighterName, Profile, Style }
 import ./state { State, Teammate, teammate }
 
 pub data ListedFighter {
   key id: Int,
-  name: Text,
-  style: Text,
+  name: FighterName,
+  style: Style,
   version: Version,
   changed_at: Moment,
   is_unplayed: Bool,  // since that change
+  is_retired: Bool,
 }
 
 pub ListedFighter is fields.Fields
@@ -26,6 +28,7 @@ pub fn listed(db: State, viewer: Teammate, id: Int) -> ListedFighter {
     version: fighter.version,
     changed_at: db.change(viewer, latest).posted_at,
     is_unplayed: db.is_unplayed(viewer, latest),
+    is_retired: fighter.is_retired,
   }
 }
 
@@ -42,4 +45,21 @@ export query one(user: User, db: State, id: Int) -> ListedFighter { listed(db, t
 // Returns the new fighter's id.
 export mutation add(edit db: State, edit tx: Tx, profile: Profile) -> Int {
   db.add_fighter(tx, profile)
+}
+
+export mutation update(
+  user: User,
+  edit db: State,
+  edit tx: Tx,
+  id: Int,
+  change: Edit<Profile>,
+) -> Profile {
+  profile = change.over(db.fighter(teammate(user), id).profile)
+  db.set_profile(tx, id, profile)
+  profile
+}
+
+// A retired fighter is off the board, but a tester who was already playing them can still check in.
+export mutation set_retired(edit db: State, edit tx: Tx, id: Int, is_retired: Bool) {
+  db.set_retired(tx, id, is_retired)
 }

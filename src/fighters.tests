@@ -1,8 +1,12 @@
 import test_tabs { css }
-import server/scenarios { TestClient, anonymous }
+import server/scenarios { TestClient, anonymous, wait }
 import ./account { joined }
+import ./board { drawn, three_fighters }
+import ./changes { change }
 import ./main { play }
 import ./people { designer, tester }
+import ./reports { filled_in, small_team, spar }
+import ./session
 
 // Returns the new fighter's id.
 pub fn add_fighter(designer: TestClient, name: Str) -> Int {
@@ -34,5 +38,78 @@ test "only a designer adds a fighter, and only the team sees the roster" with sc
     expect stranger.send(Server.fighters.list()) fails e and e.kind is :forbidden
     expect anonymous().send(Server.fighters.list()) fails e and e.kind is :signed_out
     expect tom.send(Server.fighters.list()).is_empty()
+  })
+}
+
+test "the roster and a fighter's screen show what has been played" with scenarios, test_tabs {
+  play(() => {
+    (dee, tom) = three_fighters()
+    spar(tom, 1, 2)
+    change(dee, 1)
+    spar(tom, 1, 3, :broken)
+    change(dee, 2)
+    tab = tom.open_tab("/fighters")
+    expect tab.texts(css("tbody td:nth-child(3)")) == ["v1", "v2", "v2"]
+    expect tab.texts(css("tbody .badge")) == ["Played", "Not played", "Played"]
+
+    tab.click("Mara")
+    expect tab.texts(css(".opponents strong")) == ["Aiko", "Bruno", "Mirror match"]
+    for position, status in ["Broken", "Outdated", "Never tried"] {
+      expect tab.name_of(css(".opponents li:nth-child({position + 1}) .square")) == status
+    }
+  })
+}
+
+test "renaming a fighter outdates nothing, and doesn't undo another designer's edit"
+    with scenarios, test_tabs {
+  play(() => {
+    (dee, tom) = small_team()
+    spar(tom, 1, 2)
+    tab = dee.open_tab("/fighters/1")
+    tab.click("More for Mara")
+    tab.click("Edit name and style")
+    tab.type("Name", "BRUNO")
+    tab.click("Save")
+    expect tab.has_text(css("dialog"), "There's already a fighter called Bruno.")
+    tab.type("Name", "Ama")
+    tab.click("Save")
+    expect tab.texts(css("h1")) == ["Ama v1"] and drawn(tom.open_tab("/")) == ["nf", "fn"]
+
+    late = Edit.of(Profile { name: "Mara", style: "" }, Profile { name: "Marah", style: "" })
+    expect designer("dan").send(Server.fighters.update(1, late)) fails e
+      and e.code == "changed_elsewhere"
+  })
+}
+
+test "a retired fighter leaves the board, and comes back with a report that arrived meanwhile"
+    with scenarios, test_tabs {
+  play(() => {
+    (dee, tom) = small_team()
+    (toms, dees) =
+      (filled_in(tom, "Mara", "Bruno", "Sound"), dee.open_tab("/fighters/1", browser: "dee"))
+    dees.click("More for Mara")
+    dees.click("Retire")
+    dees.click("Retire Mara")
+    wait(5s)
+    expect toms.value("First fighter") == "1"
+    expect tom.send(Server.session.plan(false)).bouts.map(it => copy it.title)
+      == ["Bruno v1 vs Bruno v1"]
+    toms.click("Save report")
+    expect drawn(toms) == ["n"]
+
+    dees.click("More for Mara")
+    dees.click("Bring back")
+    wait(5s)
+    expect drawn(toms) == ["nf", "fn"]
+  })
+}
+
+test "a tester can't rename or retire a fighter" with scenarios, test_tabs {
+  play(() => {
+    (_, tom) = small_team()
+    expect not tom.open_tab("/fighters/1").is_visible("More for Mara")
+    renaming = Edit.of(Profile { name: "Mara", style: "" }, Profile { name: "Tom", style: "" })
+    expect tom.send(Server.fighters.update(1, renaming)) fails e and e.kind is :forbidden
+    expect tom.send(Server.fighters.set_retired(1, true)) fails e and e.kind is :forbidden
   })
 }

@@ -16,7 +16,7 @@ pub type FighterName = Text
 pub type Style = Text where it.char_count() <= 40, "Keep the style to 40 characters."
 
 pub data Profile { name: FighterName, style: Style }
-pub data Fighter { profile: Profile, version: Version = 1 }
+pub data Fighter { profile: Profile, version: Version = 1, is_retired: Bool = false }
 pub data FighterIndexes { name: store.Index<Text> }
 
 pub FighterIndexes is store.Indexes<Int, Fighter> {

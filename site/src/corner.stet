@@ -17,7 +17,9 @@ pub view Corner(label: Str, roster: List<ListedFighter>, side: Side?, on.choose:
       "{label} fighter"
       <select value={@chosen?.id} on.change={choose_fighter(value)} required>
         if @chosen is none { <option value="">"Choose…"</option> }
-        for fighter in roster { <option value="{fighter.id}">{fighter.name}</option> }
+        for fighter in roster if not fighter.is_retired or fighter.id == side?.fighter {
+          <option value="{fighter.id}">{fighter.name}</option>
+        }
       </select>
     </label>
     if @chosen is some(fighter) and side is some(played) {

@@ -5,7 +5,7 @@ import widgets/dialog
 import widgets/relative_time { RelativeTime }
 import widgets/toasts
 import ../../src/account
-import ../../src/fighters
+import ../../src/fighters { ListedFighter }
 import ./layout { Field, Shell }
 
 view RosterScreen() at "/fighters" in Shell {
@@ -16,6 +16,7 @@ view RosterScreen() at "/fighters" in Shell {
     data_table.column("style", "Style"),
     data_table.column("version", "Version"),
     data_table.column("changed_at", "Last changed"),
+    data_table.column("is_unplayed", "Since then"),
   ]
   live table = data_table.table(@roster, fighter => "{fighter.id}", @columns, default_sort: "name")
   var is_adding = false
@@ -35,11 +36,22 @@ view RosterScreen() at "/fighters" in Shell {
         "name" => <a class="row-link" href="/fighters/{fighter.id}">{fighter.name}</a>
         "version" => "v{fighter.version}"
         "changed_at" => <RelativeTime at={fighter.changed_at} is_past={true}/>
+        "is_unplayed" => <PlayedBadge fighter={fighter}/>
         else => "{@table.cell_text(fighter, field)}"
       }
     }
   </DataTable>
   if @is_adding { <AddFighterDialog on.close={@is_adding = false}/> }
+}
+
+view PlayedBadge(fighter: ListedFighter) {
+  if fighter.is_retired {
+    <span class="badge">"Retired"</span>
+  } else if fighter.is_unplayed {
+    <span class="badge warning">"Not played"</span>
+  } else {
+    <span class="badge success">"Played"</span>
+  }
 }
 
 // It stays open after each one, since a new team has a whole roster to enter.
