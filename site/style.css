@@ -131,6 +131,7 @@ h1 a:hover { text-decoration: underline }
 
 /* ## Changes and reports */
 
+.activity { width: 100%; max-width: 48rem; margin-inline: auto }
 .timeline { margin: 0; padding: 0; list-style: none }
 .entry { display: flex; align-items: start; gap: 0.75rem; margin: 0; padding-block: 0.75rem }
 .entry + .entry { border-top: 1px solid var(--border) }

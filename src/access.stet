@@ -43,6 +43,16 @@ pub fn State.changes_to(self, _viewer: Teammate, fighter: Int) -> List<(Side, Ch
   @changes.all().under(fighter).reversed().map(row => (side_at(row.key()), row.value()))
 }
 
+pub fn State.recent_changes(
+  self,
+  _viewer: Teammate,
+  cursor: Str,
+  limit: Int,
+) -> store.Page<(Side, Change)> {
+  newest_first = @changes.all_by(it => it.time).reversed()
+  newest_first.page(cursor, limit, (key, change) => some((side_at(key), copy change)))
+}
+
 fn side_at(key: (Int, Int)) -> Side { Side { fighter: key.0, version: key.1 } }
 
 pub fn State.change(self, _viewer: Teammate, side: Side) -> Change { @find_change(side) }
@@ -82,6 +92,15 @@ pub fn State.is_unplayed(self, _viewer: Teammate, side: Side) -> Bool {
 // Gives each with its id, and the newest first.
 pub fn State.reports_on(self, _viewer: Teammate, pairing: Pairing) -> List<(Text, Report)> {
   @reports.all_with_key(it => it.pairing, (pairing.low, pairing.high)).reversed().to_list()
+}
+
+pub fn State.recent_reports(
+  self,
+  _viewer: Teammate,
+  cursor: Str,
+  limit: Int,
+) -> store.Page<(Text, Report)> {
+  @reports.all().reversed().page(cursor, limit, (id, report) => some((copy id, copy report)))
 }
 
 pub fn Teammate.may_withdraw(self, report: Report) -> Bool { may_withdraw(@id, @rank, report) }

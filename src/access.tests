@@ -17,6 +17,7 @@ test "each route keeps users apart" with scenarios {
   access_test.run(play, set_up_users, [
     :shared("/_calls/account/join"),
     :shared("/_calls/reset/*"),
+    :shared("/_calls/activity/*"),
     :shared("/_calls/board/*"),
     :shared("/_calls/bouts/take_on"),
     :shared("/_calls/changes/*"),

@@ -33,6 +33,12 @@ pub type ChangeNote = Text
 
 pub data Change { note: ChangeNote, author_id: Text, posted_at: Moment, is_corrected: Bool = false }
 
+pub data ChangeIndexes { time: store.Index<Moment> }
+
+pub ChangeIndexes is store.Indexes<(Int, Int), Change> {
+  fn add_keys(edit self, _key: (Int, Int), change: Change) { @time.add(change.posted_at) }
+}
+
 // ## Reports
 
 pub type Remark = Text where it.char_count() <= 2_000, "Keep it to 2,000 characters."

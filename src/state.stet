@@ -13,8 +13,8 @@ import ../share/pairing { Matchup, Pairing, Side, Version }
 import ../share/status { Verdict }
 import ./roles { Role }
 import ./rows {
-  Bout, BoutIndexes, Change, ChangeNote, Fighter, FighterIndexes, Profile, Remark, Report,
-  ReportIndexes, UserName,
+  Bout, BoutIndexes, Change, ChangeIndexes, ChangeNote, Fighter, FighterIndexes, Profile, Remark,
+  Report, ReportIndexes, UserName,
 }
 import ./standing { Standing }
 
@@ -26,7 +26,7 @@ pub type State {
   fighters: store.Table<Int, Fighter, store.InMemory, FighterIndexes> = store.Table(),
 
   // By the fighter's id and the version that the change made.
-  changes: store.Table<(Int, Int), Change> = store.Table(),
+  changes: store.Table<(Int, Int), Change, store.InMemory, ChangeIndexes> = store.Table(),
 
   // By id, which sorts after those of earlier reports.
   reports: store.Table<Text, Report, store.InMemory, ReportIndexes> = store.Table(),

@@ -5,6 +5,7 @@ import site
 import ./layout { Layout }
 import ./account_screen
 import ./roster_screen
+import ./activity_screen
 import ./board_screen
 import ./check_in_screen
 import ./fighter_screen

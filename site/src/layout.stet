@@ -48,6 +48,9 @@ view Sections(me: Me) {
     <Section href="/" segment=""><Icon name={icons.grid_3x3}/>"Board"</Section>
     <Section href="/session" segment="session"><Icon name={icons.list_ordered}/>"Session"</Section>
     <Section href="/fighters" segment="fighters"><Icon name={icons.swords}/>"Fighters"</Section>
+    <Section href="/activity" segment="activity">
+      <Icon name={icons.scroll_text}/>"Activity"
+    </Section>
     if me.may_lead {
       <Section href="/people" segment="people"><Icon name={icons.users}/>"People"</Section>
     }

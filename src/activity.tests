@@ -1,0 +1,36 @@
+import test_tabs { css }
+import server/scenarios { wait }
+import ./changes { change }
+import ./main { play }
+import ./reports { small_team, spar }
+
+test "changes are listed newest first, and the second page starts where the first ends"
+    with scenarios, test_tabs {
+  play(() => {
+    (dee, tom) = small_team()
+    for number in 1..=30 {
+      wait(1s)
+      change(dee, 1 + number % 2, "Change {number}")
+    }
+
+    tab = tom.open_tab("/activity")
+    expect tab.texts(css(".note")) == List.filled_by(30, i => Text("Change {30 - i}"))
+    tab.click("Older")
+    expect tab.texts(css(".change h3")) == ["Bruno v1", "Mara v1"] and not tab.is_visible("Older")
+  })
+}
+
+test "reports are listed newest first, as they come in" with scenarios, test_tabs {
+  play(() => {
+    (dee, tom) = small_team()
+    tab = dee.open_tab("/activity")
+    tab.click("Reports")
+    expect tab.is_visible("There are no reports yet.")
+    spar(tom, 2, 2)
+    spar(dee, 2, 1, :broken)
+    wait(5s)
+    expect tab.texts(css(".report h3"))
+      == ["Broken: Mara v1 vs Bruno v1", "Sound: Bruno v1 vs Bruno v1"]
+    expect tab.texts(css(".report small")).map(line => Text(line.cut(' ').0)) == ["dee", "tom"]
+  })
+}
