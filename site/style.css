@@ -176,6 +176,16 @@ h1 a:hover { text-decoration: underline }
 
 /* ## Signing in */
 
+.welcome {
+  display: grid; grid-template-columns: repeat(auto-fit, minmax(min(20rem, 100%), 1fr));
+  align-content: center; align-items: center; gap: 2rem 3rem;
+  max-width: 56rem; min-height: 100dvh; margin-inline: auto; padding: 1.5rem;
+}
+.welcome h1 { font-size: 2.5rem; line-height: 1.1 }
+.welcome h1 + p { font-size: 1.1rem }
+.emblem { display: grid; grid-template-columns: repeat(3, max-content); gap: 4px }
+.emblem .square { width: 2.75rem }
+.account { width: 100%; max-width: 28rem; margin-inline: auto }
 .sign-in { width: 100%; max-width: 24rem; margin-inline: auto }
 .signed-out { visibility: hidden }
 .sign-in-again { width: 26rem; border: 0; background: none; box-shadow: none }

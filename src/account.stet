@@ -1,5 +1,5 @@
 // Joining, signing in, and a user's own account.
-import calls
+import calls { Edit }
 import server/backend { Password, Session, User }
 import ../share/joining { anyone_may_join }
 import ./account_mail
@@ -11,17 +11,27 @@ pub type UserName = rows.UserName
 
 pub fn name_of(db: State, user_id: Str) -> Text { db.names.get(user_id) else "" }
 
+fn own_name(db: State, user: User) -> UserName {
+  db.names.get(user.id) else panic("every account has a name")
+}
+
 // The page draws its buttons from these answers, and doesn't test the role itself.
-pub data Me { name: Text, role: Role, is_on_team: Bool, may_design: Bool, may_lead: Bool }
+pub data Me { name: UserName, role: Role, is_on_team: Bool, may_design: Bool, may_lead: Bool }
 
 export query me(user: User, db: State) -> Me {
   Me {
-    name: name_of(db, user.id),
+    name: own_name(db, user),
     role: roles.with_rank(user.role),
     is_on_team: state.is_on_team(user.role),
     may_design: state.may_design(user.role),
     may_lead: state.may_lead(user.role),
   }
+}
+
+export mutation rename(user: User, edit db: State, name: Edit<UserName>) -> UserName {
+  new_name = name.over(own_name(db, user))
+  db.names.put(user.id, new_name)
+  new_name
 }
 
 // The page calls this twice: the first call mails a code, and the second brings it. Without that, a

@@ -80,3 +80,19 @@ test "nobody joins without the code that was mailed to their address" with scena
     expect anonymous().send(Server.account.sign_in("bo@example.com", "a-password")) fails _
   })
 }
+
+test "the first lead gives their own name, and a sign-out clears every tab"
+    with scenarios, test_tabs {
+  play(() => {
+    tab = open_tab("/account")
+    sign_in_by_form(tab, "admin", "a-password")
+    tab.type("Your name", "Lee")
+    tab.click("Change name")
+    expect signed_in("admin").send(Server.account.me()).name == "Lee"
+
+    other = open_tab("/")
+    other.click("Account menu")
+    other.click("Sign out")
+    expect tab.is_visible("Sign in") and not tab.is_visible("Lee")
+  })
+}

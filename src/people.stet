@@ -3,6 +3,7 @@
 //
 // Nothing here sets a password or an address, since whoever can do that can sign in as anyone, and
 // read what's private to them. People choose their own passwords, by a link that's mailed to them.
+import fields
 import server/backend { After, Staff, Tx }
 import server/members
 import server/password_reset
@@ -30,10 +31,13 @@ pub data Person {
   name: Text,
   email: Text,
   role: Role,
+  is_waiting: Bool,
   is_invited: Bool,
   is_disabled: Bool,
   may_change: Bool,
 }
+
+pub Person is fields.Fields
 
 export query list(staff: Staff) -> List<Person> {
   database.members().list().items.map(member => Person {
@@ -41,6 +45,7 @@ export query list(staff: Staff) -> List<Person> {
     name: account.name_of(database.state(), member.id),
     email: member.name,
     role: roles.with_rank(member.role),
+    is_waiting: not state.is_on_team(member.role) and not member.disabled,
     is_invited: member.invited,
     is_disabled: member.disabled,
     may_change: member.id != staff.id,

@@ -1,6 +1,6 @@
-import test_tabs { open_tab }
-import server/scenarios { TestClient, anonymous, checkpoint }
-import ./account { mailed_code, signed_in }
+import test_tabs { css, open_tab }
+import server/scenarios { TestClient, anonymous, becomes_true, checkpoint }
+import ./account { join_by_form, joined, mailed_code, signed_in }
 import ./main { play }
 import ./people
 import ./reset
@@ -26,6 +26,7 @@ test "a lead invites someone as a lead, demotes them, and disables them" with sc
   play(() => {
     (office, since) = (signed_in("admin").open_tab("/"), checkpoint())
     office.click("People")
+    office.click("Invite someone")
     office.type("Their name", "ann")
     office.type("Their email", "ann@example.com")
     office.type("Their role", "lead")
@@ -34,9 +35,11 @@ test "a lead invites someone as a lead, demotes them, and disables them" with sc
 
     ann = signed_in("ann")
     expect ann.send(Server.people.list()).size == 2
-    office.click("Make ann@example.com tester")
+    office.click("Manage ann@example.com")
+    office.click("Make a tester")
     expect ann.send(Server.people.list()) fails e and e.kind is :forbidden
-    office.click("Disable ann@example.com")
+    office.click("Manage ann@example.com")
+    office.click("Disable")
     expect ann.send(Server.people.list()) fails e and e.kind is :signed_out
   })
 }
@@ -57,5 +60,21 @@ test "a lead can disable another, even the first, but not themselves" with scena
     ann.send(Server.people.set_disabled(id_of(ann, "admin"), true))
     expect first.send(Server.people.list()) fails e and e.kind is :signed_out
     expect ann.send(Server.people.set_disabled(ann_id, true)) fails e and e.kind is :forbidden
+  })
+}
+
+test "a newcomer waits, and gets the board as soon as a lead lets them in"
+    with scenarios, test_tabs {
+  play(() => {
+    (tab, _) = (open_tab("/"), joined("mal"))
+    join_by_form(tab, "ann")
+    expect tab.is_visible("A team lead has to let you in first.")
+
+    office = signed_in("admin").open_tab("/people", browser: "office")
+    expect office.texts(css(".waiting-count")) == ["2"]
+    office.click("Turn mal@example.com away")
+    office.click("Let ann@example.com in as a designer")
+    expect office.count(css(".waiting-count")) == 0
+    expect becomes_true(15s, () => tab.is_visible("Set up the roster"))
   })
 }

@@ -2,6 +2,7 @@
 // import that file here.
 import calls { CallError }
 import site
+import ./doorway { Refusal, Welcome }
 import ./layout { Layout }
 import ./account_screen
 import ./roster_screen
@@ -13,7 +14,6 @@ import ./pairing_screen
 import ./people_screen
 import ./reset_screens
 import ./session_screen
-import ./sign_in { SignInForm }
 
 const config = site.Config {}
 
@@ -22,9 +22,8 @@ const config = site.Config {}
 view ErrorPage(error: CallError) at else in Layout {
   // If a session has just ended, the layout is already offering a sign-in.
   if error.kind is :signed_out and not Server.session_ended {
-    <SignInForm/>
+    <Welcome/>
   } else {
-    <h1>{error.message}</h1>
-    <a href="/">"Go to the board"</a>
+    <Refusal error={error}/>
   }
 }

@@ -7,6 +7,7 @@ import widgets/menus
 import widgets/toasts
 import widgets/tooltips
 import ../../src/account { Me }
+import ../../src/people
 import ./sign_in { SignInAgain }
 
 // Goes around every screen.
@@ -52,9 +53,20 @@ view Sections(me: Me) {
       <Icon name={icons.scroll_text}/>"Activity"
     </Section>
     if me.may_lead {
-      <Section href="/people" segment="people"><Icon name={icons.users}/>"People"</Section>
+      <Section href="/people" segment="people">
+        <Icon name={icons.users}/>"People"<WaitingCount/>
+      </Section>
     }
   </nav>
+}
+
+view WaitingCount() {
+  live everyone = Server.people.list()
+  live waiting = @everyone?.count(person => person.is_waiting) else 0
+
+  if @waiting > 0 {
+    <span class="badge primary waiting-count">"{@waiting}"</span>
+  }
 }
 
 view Section(segment: Str, children: view(), ...a) {

@@ -1,72 +1,138 @@
 // The leads' list of accounts. For anyone else the query is refused, and they get the error page.
+import avatar { Avatar }
+import icons { Icon }
+import extra/data_table
+import widgets/dialog
+import widgets/menus
+import widgets/toasts
 import ../../src/people { Person }
 import ../../src/roles { Role }
 import ./layout { Field, Shell }
 
+const team_roles: [Role] = [:tester, :designer, :lead]
+
 view PeopleScreen() at "/people" in Shell {
   live everyone = await Server.people.list()
+  live newcomers = @everyone.filter(person => person.is_waiting)
+  var is_inviting = false
 
   <title>"People"</title>
-  <h1>"People"</h1>
-  <ul class="list">
-    for person in @everyone { <PersonRow person={person}/> }
-  </ul>
-  <h2>"Invite someone"</h2>
-  <form
-    class="card"
-    on.submit={
-      await Server.people.invite(form)
-      form.reset()
-    }
-  >
-    <Field label="Their name" name="name" required autocomplete="off"/>
-    <Field label="Their email" name="email" type="email" required autocomplete="off"/>
-    <label>
-      "Their role"
-      <select name="role">
-        for role in Role.all.filter(it => it != :waiting) key role {
-          <option value={role}>{role.name}</option>
-        }
-      </select>
-    </label>
-    <p class="muted">"A lead can demote or disable any other lead, including you."</p>
-    <button class="primary">"Invite"</button>
-  </form>
+  <header>
+    <hgroup>
+      <h1>"People"</h1>
+      <p>
+        "Testers check in. Designers also keep the roster and post changes. Leads also run this list."
+      </p>
+    </hgroup>
+    <button class="primary" on.click={@is_inviting = true}>
+      <Icon name={icons.mail}/>"Invite someone"
+    </button>
+  </header>
+  if not @newcomers.is_empty() {
+    <section>
+      <h2>"Waiting to be let in"</h2>
+      <ul class="list">
+        for person in @newcomers { <Newcomer person={person}/> }
+      </ul>
+    </section>
+  }
+  <TeamTable team={@everyone.filter(person => not person.is_waiting)}/>
+  if @is_inviting { <InviteDialog on.close={@is_inviting = false}/> }
 }
 
-view PersonRow(person: Person) {
+view Newcomer(person: Person) {
   <li tabindex="-1">
-    <div>
-      "{person.name} ({person.email})"
-      <small>
-        {person.role.name}
-        if person.is_invited { ", invited" }
-      </small>
-    </div>
-    if person.may_change {
-      for role in Role.all.filter(it => it != person.role) key role {
-        <button
-          aria-label="Make {person.email} {role.name}"
-          on.click={await Server.people.set_role(person.id, role)}
-        >
-          "Make {role.name}"
-        </button>
-      }
-      verb = if person.is_disabled { "Enable" } else { "Disable" }
+    <div>{person.name} <small>{person.email}</small></div>
+    for role in [Role.tester, Role.designer] key role {
       <button
-        aria-label="{verb} {person.email}"
-        on.click={await Server.people.set_disabled(person.id, not person.is_disabled)}
+        aria-label="Let {person.email} in as a {role.name}"
+        on.click={await Server.people.set_role(person.id, role)}
       >
-        {verb}
+        "Let in as {role.name}"
       </button>
-      if person.is_invited {
-        <button
-          aria-label="Delete {person.email}"
-          on.click={await Server.people.withdraw(person.id)}
-        >
-          "Delete"
-        </button>
+    }
+    <button
+      class="ghost"
+      aria-label="Turn {person.email} away"
+      on.click={await Server.people.set_disabled(person.id, true)}
+    >
+      "Turn away"
+    </button>
+  </li>
+}
+
+view TeamTable(team: List<Person>) {
+  live columns = [
+    data_table.column("name", "Name"),
+    data_table.column("email", "Email"),
+    data_table.column("role", "Role"),
+    data_table.actions_column("Actions"),
+  ]
+  live table = data_table.table(team, person => person.id, @columns, default_sort: "name")
+
+  <data_table.DataTable table={@table} label="The team">
+    view cell(person, field) {
+      match field {
+        "name" => <span class="row"><Avatar name={person.name}/>{person.name}</span>
+        "role" => <RoleCell person={person}/>
+        "actions" => if person.may_change { <PersonMenu person={person}/> }
+        else => "{@table.cell_text(person, field)}"
       }
     }
-  </li>
+  </data_table.DataTable>
+}
+
+view RoleCell(person: Person) {
+  <span class="row">
+    {person.role.name}
+    if person.is_invited { <span class="badge">"Invited"</span> }
+    if person.is_disabled { <span class="badge danger">"Disabled"</span> }
+  </span>
+}
+
+view PersonMenu(person: Person) {
+  <menus.Menu class="ghost icon small" aria-label="Manage {person.email}">
+    view label() { <Icon name={icons.ellipsis}/> }
+    for role in team_roles.filter(it => it != person.role) key role {
+      <menus.MenuItem on.click={await Server.people.set_role(person.id, role)}>
+        "Make a {role.name}"
+      </menus.MenuItem>
+    }
+    <menus.MenuItem on.click={await Server.people.set_disabled(person.id, not person.is_disabled)}>
+      if person.is_disabled { "Enable" } else { "Disable" }
+    </menus.MenuItem>
+    if person.is_invited {
+      <menus.MenuItem on.click={await Server.people.withdraw(person.id)}>
+        "Withdraw the invitation"
+      </menus.MenuItem>
+    }
+  </menus.Menu>
+}
+
+view InviteDialog(on.close) {
+  <dialog.Dialog aria-label="Invitation" on.close={on.close()}>
+    <h2>"Invitation"</h2>
+    <form
+      key={1}
+      on.submit={
+        await Server.people.invite(form)
+        toasts.show("They'll get an email with a link.", kind: :success)
+        on.close()
+      }
+    >
+      <Field label="Their name" name="name" required autocomplete="off"/>
+      <Field label="Their email" name="email" type="email" required autocomplete="off"/>
+      <label>
+        "Their role"
+        <select name="role">
+          for role in team_roles key role { <option value={role}>{role.name}</option> }
+        </select>
+      </label>
+      <p class="muted">"A lead can demote or disable any other lead, including you."</p>
+      <footer>
+        <button type="button" on.click={on.close()}>"Cancel"</button>
+        <button class="primary">"Invite"</button>
+      </footer>
+    </form>
+  </dialog.Dialog>
 }
