@@ -1,14 +1,16 @@
 import calls { Edit }
 import server/access_test { Customer }
-import server/scenarios { anonymous }
+import server/scenarios { TestClient, anonymous }
 import server/two_worlds
+import ../share/pairing { Side }
 import ./account { joined, signed_in }
 import ./fighters { add_fighter }
 import ./main { play }
 import ./people { designer, invited, tester }
 import ./reports { latest, matchup_of, spar }
-import ./rows { Profile }
+import ./rows { ChangeNote, Profile }
 import ./bouts
+import ./changes
 
 // The team shares the whole game, so this is about who is kept out: visitors, those who are
 // waiting, those who have left, and each role from what's above it. It finds each export by itself.
@@ -40,7 +42,33 @@ test "only a lead can tell what a member's email address is" with scenarios {
       () => admin.post_call(Server.people.invite("Ann", "ann@example.com", :tester)),
       () => admin.post_call(Server.people.invite("Ann", "amy@example.com", :tester)),
     )
+    try_the_fussy_calls([bo, anonymous()])
   })
+}
+
+test "someone who hasn't been let in learns nothing about the game" with scenarios {
+  set_time_limit(5m)
+  two_worlds.run(play, worlds => {
+    (dee, mal) = (designer("dee"), joined("mal"))
+    _ = worlds.secretly(owner: dee, outsiders: [mal, anonymous()], () => {
+      mara = add_fighter(dee, "Mara")
+      spar(dee, mara, mara, :broken, "Endless knee")
+      dee.post_call(Server.changes.post(mara, "Slower knee"))
+    })
+
+    try_the_fussy_calls([mal, anonymous()])
+  })
+}
+
+// two_worlds can't make up arguments that agree with each other, as these need.
+fn try_the_fussy_calls(outsiders: [TestClient]) {
+  side = Side { fighter: 1, version: 1 }
+  for outsider in outsiders {
+    _ = outsider.post_call(Server.reports.check_in(side, side, :sound, ""))
+    _ = outsider.post_call(
+      Server.changes.correct(side, Edit<ChangeNote>.of("Joined the roster.", "Mine"))
+    )
+  }
 }
 
 // These list what a role may use after `except`, so that a route that's added later is refused too.
