@@ -14,6 +14,7 @@
 [data-status=broken] { --fill: light-dark(#c5302b, #cf3b35); --ink: #fff }
 [data-status=never_tried] { --fill: var(--muted); --ink: var(--muted-foreground) }
 
+p.alert { max-width: none }
 .note { margin: 0; white-space: pre-wrap; overflow-wrap: anywhere }
 .version { color: var(--muted-foreground); font-weight: 400 }
 .footnote { font-size: 0.85em }
@@ -52,9 +53,11 @@
 .tally strong + span { color: var(--muted-foreground); font-size: 0.85rem; white-space: nowrap }
 
 .grid-frame {
-  overflow: auto; padding: 0 0.75rem 0.75rem 0; background: var(--card);
+  isolation: isolate; overflow: auto; padding: 0 0.75rem 0.75rem 0; background: var(--card);
   border: 1px solid var(--border); border-radius: var(--radius);
 }
+.grid-frame.crowded { --square-size: 1.6rem }
+@media screen { .grid-frame.crowded { max-height: 80dvh } }
 .grid { display: table; width: auto; margin-inline: auto; border-collapse: separate; border-spacing: 0 }
 .grid :is(th, td) { padding: 1.5px; border: 0; color: var(--foreground); font-weight: 500 }
 .grid .square { width: var(--square-size, 2.4rem); transition: opacity 0.15s }
@@ -103,6 +106,8 @@
 
 /* ## One fighter */
 
+.strip { display: inline-flex; gap: 1px; width: 8rem; height: 0.7rem; margin-inline-end: 0.6rem }
+.strip > span { flex: 1; border-radius: 1px; background: var(--fill) }
 .opponents {
   display: grid; grid-template-columns: repeat(auto-fill, minmax(14rem, 1fr)); gap: 0.25rem;
   padding: 0; list-style: none;
@@ -169,7 +174,10 @@ h1 a:hover { text-decoration: underline }
 
 @media (width < 40rem) {
   .tally { grid-template-columns: 1fr 1fr }
-  .grid { --square-size: 1.9rem }
+  .grid { --square-size: 1.6rem }
+  .grid thead span, .grid tbody th a { max-inline-size: 4.5rem }
+  .grid tbody th small { display: none }
+  .newcomer > div { flex-basis: 100% }
   .versus, .verdicts { grid-template-columns: 1fr }
   .vs { text-align: center; line-height: 1 }
 }

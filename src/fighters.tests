@@ -48,9 +48,11 @@ test "the roster and a fighter's screen show what has been played" with scenario
     change(dee, 1)
     spar(tom, 1, 3, :broken)
     change(dee, 2)
+    spar(tom, 3, 3)
     tab = tom.open_tab("/fighters")
     expect tab.texts(css("tbody td:nth-child(3)")) == ["v1", "v2", "v2"]
     expect tab.texts(css("tbody .badge")) == ["Played", "Not played", "Played"]
+    expect tab.texts(css(".coverage")) == ["1 of 3 fresh", "0 of 3 fresh", "0 of 3 fresh"]
 
     tab.click("Mara")
     expect tab.texts(css(".opponents strong")) == ["Aiko", "Bruno", "Mirror match"]

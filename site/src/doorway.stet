@@ -34,28 +34,24 @@ view Emblem() {
   </div>
 }
 
+// If they're signed in, this is drawn inside the Shell. That follows changes, so the screen that
+// was refused opens by itself once a lead has let them in.
 pub view Refusal(error: CallError) {
-  <main class="flow narrow">
-    if error.kind is :forbidden {
-      <Forbidden message={error.message}/>
-    } else {
-      <DeadEnd message={error.message}/>
-    }
-  </main>
+  if error.kind is :forbidden {
+    <Forbidden message={error.message}/>
+  } else {
+    <DeadEnd message={error.message}/>
+  }
 }
 
 view Forbidden(message: Str) {
   live me = Server.account.me()
-
-  // The screen that was refused opens by itself once a lead has let them in.
-  task live { await Server.follow_changes() }
 
   if @me?.is_on_team == false {
     <div class="empty">
       <Icon name={icons.door_closed}/>
       <h1>{message}</h1>
       <p>"They'll find you on their People screen. This page opens as soon as they do."</p>
-      <button on.click={Server.sign_out("/")}>"Sign out"</button>
     </div>
   } else {
     <DeadEnd message={message}/>

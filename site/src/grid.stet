@@ -6,6 +6,9 @@ import ../../src/board { Board }
 import ../../src/standing { Standing }
 import ./status_views { StandingIcon, describe }
 
+// With more fighters than this, the squares shrink, and the grid scrolls under its headings.
+const roomy_size = 14
+
 // The squares are one stop for the Tab key, and the arrows move among them.
 pub view Grid(board: Board, highlight: Status?) {
   live standings = Map.of(board.standings, it => (it.matchup.pairing(), copy it))
@@ -18,7 +21,7 @@ pub view Grid(board: Board, highlight: Status?) {
     )
   }
 
-  <div class="grid-frame">
+  <div class="grid-frame" class.crowded={board.fighters.size > roomy_size}>
     <table class="grid" aria-label="Pairings">
       <thead>
         <tr>

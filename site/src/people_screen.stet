@@ -36,12 +36,15 @@ view PeopleScreen() at "/people" in Shell {
       </ul>
     </section>
   }
-  <TeamTable team={@everyone.filter(person => not person.is_waiting)}/>
+  <section>
+    <h2>"The team"</h2>
+    <TeamTable team={@everyone.filter(person => not person.is_waiting)}/>
+  </section>
   if @is_inviting { <InviteDialog on.close={@is_inviting = false}/> }
 }
 
 view Newcomer(person: Person) {
-  <li tabindex="-1">
+  <li class="newcomer" tabindex="-1">
     <div>{person.name} <small>{person.email}</small></div>
     for role in [Role.tester, Role.designer] key role {
       <button

@@ -5,18 +5,22 @@ import widgets/dialog
 import widgets/relative_time { RelativeTime }
 import widgets/toasts
 import ../../src/account
+import ../../src/board
 import ../../src/fighters { ListedFighter }
+import ../../src/standing { Standing }
 import ./layout { Field, Shell }
 
 view RosterScreen() at "/fighters" in Shell {
   live me = await Server.account.me()
   live roster = await Server.fighters.list()
+  live grid = await Server.board.grid()
   live columns = [
     data_table.column("name", "Fighter"),
     data_table.column("style", "Style"),
     data_table.column("version", "Version"),
     data_table.column("changed_at", "Last changed"),
     data_table.column("is_unplayed", "Since then"),
+    data_table.column("pairings", "Pairings", has_data: false),
   ]
   live table = data_table.table(@roster, fighter => "{fighter.id}", @columns, default_sort: "name")
   var is_adding = false
@@ -37,6 +41,9 @@ view RosterScreen() at "/fighters" in Shell {
         "version" => "v{fighter.version}"
         "changed_at" => <RelativeTime at={fighter.changed_at} is_past={true}/>
         "is_unplayed" => <PlayedBadge fighter={fighter}/>
+        "pairings" => if not fighter.is_retired {
+          <Strip fighter={fighter.id} standings={@grid.standings}/>
+        }
         else => "{@table.cell_text(fighter, field)}"
       }
     }
@@ -52,6 +59,18 @@ view PlayedBadge(fighter: ListedFighter) {
   } else {
     <span class="badge success">"Played"</span>
   }
+}
+
+// The fighter's row of the grid, in small.
+view Strip(fighter: Int, standings: List<Standing>) {
+  live row = standings.filter(it => it.matchup.pairing().includes(fighter)).map(it => it.status)
+
+  <span class="coverage">
+    <span class="strip" aria-hidden="true">
+      for position, status in @row key position { <span data-status={status.name}></span> }
+    </span>
+    "{@row.count(status => status is :fresh)} of {@row.size} fresh"
+  </span>
 }
 
 // It stays open after each one, since a new team has a whole roster to enter.
