@@ -90,3 +90,17 @@ test "taking a bout again doesn't move it, and one that never existed can't be t
 fn mara_mirror(version: Int) -> Matchup {
   Matchup { low: Side { fighter: 1, version }, high: Side { fighter: 1, version } }
 }
+
+test "any pairing can be taken from its own screen" with scenarios, test_tabs {
+  play(() => {
+    (dee, tom) = after_a_patch()
+    tom.send(Server.bouts.take_on(mara_mirror(2)))
+    tab = tom.open_tab("/pairings/4/3")
+    tab.click("Take this bout")
+    change(dee, 4)
+    wait(5s)
+    expect tab.texts(css("h1")) == ["Ilya v2 vs Aiko v1"]
+    expect tab.texts(css(".own-bouts h3")) == ["Aiko v1 vs Ilya v1"]
+      and tab.count(css("main > header .button")) == 0
+  })
+}

@@ -117,3 +117,16 @@ test "a report on versions that were never in the game is refused, as is a stran
       and e.kind is :forbidden
   })
 }
+
+test "a tester is warned of a version that may be newer than their bout" with scenarios, test_tabs {
+  play(() => {
+    (dee, tom) = small_team()
+    change(dee, 1)
+    wait(2h)
+    change(dee, 2)
+    wait(10m)
+    expect filled_in(tom, "Mara", "Bruno", "Sound").texts(css(".corner:last-child .alert"))
+      == ["v2 is less than an hour old. If you played before it was posted, choose v1."]
+    expect filled_in(tom, "Mara", "Mara", "Sound").count(css(".alert")) == 0
+  })
+}

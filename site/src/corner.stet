@@ -28,8 +28,12 @@ pub view Corner(label: Str, roster: List<ListedFighter>, side: Side?, on.choose:
   </div>
 }
 
+// A tester who has just finished sparring may have begun before a change that's this new.
+const longest_bout = 1h
+
 view VersionChoice(fighter: ListedFighter, played: Side, label: Str, on.choose: Side) {
   live history = Server.changes.of_fighter(fighter.id)
+  var opened_at = Clock.now()
 
   <label>
     "Version played"
@@ -56,6 +60,10 @@ view VersionChoice(fighter: ListedFighter, played: Side, label: Str, on.choose: 
   if played.version < fighter.version {
     <p class="alert warning" role="status">
       "{fighter.name} is now at v{fighter.version}. Your report will be saved for v{played.version}, unless you choose another version."
+    </p>
+  } else if fighter.version > 1 and @opened_at - fighter.changed_at < longest_bout {
+    <p class="alert">
+      "v{fighter.version} is less than an hour old. If you played before it was posted, choose v{fighter.version - 1}."
     </p>
   }
 }

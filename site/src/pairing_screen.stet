@@ -1,17 +1,21 @@
 // One pairing: how it stands, why, and what testers have said of it.
 import icons { Icon }
 import ../../share/status { Status }
+import ../../src/bouts
 import ../../src/fighters { ListedFighter }
 import ../../src/pairings
 import ./change_views { ChangeEntry }
 import ./layout { Shell }
 import ./links
+import ./own_bouts { OwnBouts }
 import ./report_views { ReportEntry }
 import ./status_views { LastPlayed, StandingSquare, describe }
 
 view PairingScreen(a: Int, b: Int) at "/pairings/{a}/{b}" in Shell {
   live record = await Server.pairings.record(a, b)
+  live all_taken = await Server.bouts.mine()
   live standing = @record.standing
+  live taken = @all_taken.filter(bout => bout.matchup.pairing() == @standing.matchup.pairing())
 
   <title>"{@record.first.name} vs {@record.second.name}"</title>
   <header>
@@ -20,10 +24,14 @@ view PairingScreen(a: Int, b: Int) at "/pairings/{a}/{b}" in Shell {
       <span class="vs">" vs "</span>
       <FighterLink fighter={@record.second}/>
     </h1>
-    <a class="button primary" href={links.check_in(@standing.matchup)}>
-      <Icon name={icons.clipboard_check}/>"Check in"
-    </a>
+    if @taken.is_empty() {
+      <button on.click={await Server.bouts.take_on(@standing.matchup)}>"Take this bout"</button>
+      <a class="button primary" href={links.check_in(@standing.matchup)}>
+        <Icon name={icons.clipboard_check}/>"Check in"
+      </a>
+    }
   </header>
+  <OwnBouts taken={@taken} then={:board}/>
   <div class="banner" data-status={@standing.status.name}>
     <StandingSquare standing={@standing}/>
     <div><strong>{describe(@standing)}</strong><p>{explain(@standing.status)}</p></div>
