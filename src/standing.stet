@@ -15,6 +15,15 @@ pub data Standing {
 pub fn Standing.of(current: Matchup, reports: [Report]) -> Standing {
   claim result.matchup == current and result.status == status_of(current, reports)
 
+  // The session list goes by `last_played`, so it has to be the time of the newest report.
+  claim every report in reports {
+    if counts_for(report, current) { result.last_played is some(last) and report.saved_at <= last }
+  }
+
+  claim if result.last_played is some(last) {
+    reports.any(report => counts_for(report, current) and report.saved_at == last)
+  }
+
   counted = reports.filter(report => counts_for(report, current))
   status = status_of(current, reports)
   Standing {

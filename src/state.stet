@@ -2,6 +2,7 @@
 // private to this module: access.stet reads them for the team, and edits.stet changes them.
 part access
 part edits
+part rules
 
 import calls
 import unicode
@@ -56,90 +57,45 @@ pub State is saved_state.Stored {
   // This runs after every change, and nothing is saved if a rule is broken. Each `proved require`
   // also shows that no mutation can break its rule.
   fn rules(before: State, after: State, edit tx: Tx) {
-    State { names, fighters, changes, reports, bouts } = after
+    // A new table won't compile until it's listed here, which is a reminder to give it a rule.
+    State { names: _, fighters: _, changes: _, reports: _, bouts: _ } = after
 
-    only_own_name = names.all_changes(before.names, (member_id, _, _) => member_id == tx.user_id)
-    tx.guard_rule(
-      "only a lead can set someone else's name",
-      only_own_name or tx.role >= Role.lead.rank(),
+    tx.guard_rule("only a lead can set someone else's name", names_are_own(before, after, tx))
+
+    kept_roster = tx.keeps_rule(
+      "only a designer edits a fighter, and nobody erases one",
+      roster_is_designed(before, after, tx),
     )
-
-    roster_is_designed = fighters.all_changes(before.fighters, (_, _, fighter) => {
-      tx.role >= Role.designer.rank() and fighter is not none
-    })
-
-    kept_roster =
-      tx.keeps_rule("only a designer edits a fighter, and nobody erases one", roster_is_designed)
     proved require kept_roster
 
-    versions_follow_notes = fighters.all_changes(before.fighters, (id, _, _) => {
-      (was, is_now) = (before.version_of(id), after.version_of(id))
-      is_now == was or (is_now == was + 1 and changes.has((id, is_now)))
-    })
-      and changes.all_changes(before.changes, ((id, version), old_change, _) => {
-        old_change is not none or before.version_of(id) < version == after.version_of(id)
-      })
-
-    kept_versions =
-      tx.keeps_rule("each change note, and nothing else, adds a version", versions_follow_notes)
+    kept_versions = tx.keeps_rule(
+      "each change note, and nothing else, adds a version",
+      versions_follow_notes(before, after),
+    )
     proved require kept_versions
 
-    notes_are_signed = changes.all_changes(before.changes, (_, old_change, new_change) => {
-      change = new_change else return false
-      tx.role >= Role.designer.rank()
-        and change.author_id == tx.user_id
-        and change.author_id == (old_change?.author_id else tx.user_id)
-        and change.posted_at == (old_change?.posted_at else tx.now)
-    })
-
-    kept_notes =
-      tx.keeps_rule("a designer posts in their own name, and can only reword it", notes_are_signed)
+    kept_notes = tx.keeps_rule(
+      "a designer posts in their own name, and can only reword it",
+      notes_are_signed(before, after, tx),
+    )
     proved require kept_notes
 
-    versions_exist =
-      reports.all_new_values(before.reports, it => it.played, it => after.has_had(it))
-    kept_versions_exist =
-      tx.keeps_rule("nobody reports on a version that doesn't exist", versions_exist)
-    proved require kept_versions_exist
-
-    reports_are_signed = reports.all_changes(before.reports, (_, old_report, new_report) => {
-      report = new_report else return false
-      if old_report is some(was) { is_withdrawal(was, report, tx) } else { is_signed(report, tx) }
-    })
+    kept_played = tx.keeps_rule(
+      "nobody reports on a version that doesn't exist",
+      played_versions_exist(before, after),
+    )
+    proved require kept_played
 
     kept_reports = tx.keeps_rule(
       "a tester reports in their own name, and it can only be withdrawn",
-      reports_are_signed,
+      reports_are_signed(before, after, tx),
     )
     proved require kept_reports
 
-    only_own_bouts = bouts.all_changes(before.bouts, (key, _, _) => {
-      key.0 == tx.user_id and tx.role >= Role.tester.rank()
-    })
-
-    kept_bouts = tx.keeps_rule("a tester takes and puts back only their own bouts", only_own_bouts)
+    kept_bouts = tx.keeps_rule(
+      "a tester takes and puts back only their own bouts",
+      bouts_are_own(before, after, tx),
+    )
     proved require kept_bouts
   }
-}
-
-// It's 0 for a fighter that doesn't exist.
-fn State.version_of(self, fighter: Int) -> Int { @fighters.get(fighter)?.version else 0 }
-
-// Whether both fighters have been at these versions.
-fn State.has_had(self, matchup: Matchup) -> Bool {
-  matchup.low.version <= @version_of(matchup.low.fighter)
-    and matchup.high.version <= @version_of(matchup.high.fighter)
-}
-
-fn is_signed(report: Report, tx: Tx) -> Bool {
-  tx.role >= Role.tester.rank()
-    and report.tester_id == tx.user_id
-    and report.saved_at == tx.now
-    and report.withdrawn_by is none
-}
-
-fn is_withdrawal(was: Report, report: Report, tx: Tx) -> Bool {
-  (was.tester_id == tx.user_id or tx.role >= Role.lead.rank())
-    and was.withdrawn_by is none
-    and report == Report { ..was, withdrawn_by: tx.user_id }
 }
