@@ -1,0 +1,82 @@
+#!/usr/bin/env python3
+# Runs the built server with a roster as large as any fighting game's and thousands of reports, and
+# checks that the board is still right, and quick enough to follow live.
+import http.client, json, os, random, subprocess, time, uuid
+
+FIGHTERS, REPORTS, SLOWEST_SECONDS = 90, 5_000, 2
+port = int(os.environ["PORT"])
+settings = {"ADMIN_EMAIL": "lead@example.com", "ADMIN_PASSWORD": "a-long-password"}
+connection = http.client.HTTPConnection("127.0.0.1", port)
+headers = {"content-type": "application/json", "origin": os.environ["URL"]}
+
+
+def call(name, **arguments):
+    key = {"idempotency-key": str(uuid.uuid4())}
+    connection.request("POST", f"/_calls/{name}", json.dumps(arguments), headers | key)
+    reply = connection.getresponse()
+    body = reply.read()
+    assert reply.status == 200, f"{name}: {reply.status} {body}"
+    if cookie := reply.getheader("set-cookie"):
+        headers["cookie"] = cookie.split(";")[0]
+    return json.loads(body)
+
+
+def timed(name, **arguments):
+    start = time.monotonic()
+    result = call(name, **arguments)
+    seconds = time.monotonic() - start
+    print(f"{name}: {seconds:.3f} s")
+    assert seconds < SLOWEST_SECONDS
+    return result
+
+
+def wait_for_server():
+    for _ in range(200):
+        try:
+            return connection.connect()
+        except ConnectionRefusedError:
+            time.sleep(0.1)
+    raise TimeoutError("the server didn't start")
+
+
+def check():
+    wait_for_server()
+    call("account/sign_in", email=settings["ADMIN_EMAIL"], password=settings["ADMIN_PASSWORD"])
+    profiles = [{"name": f"Fighter {number}", "style": ""} for number in range(FIGHTERS)]
+    ids = [call("fighters/add", profile=profile) for profile in profiles]
+
+    dice, played = random.Random(1), set()
+    for _ in range(REPORTS):
+        a, b = dice.choices(ids, k=2)
+        played.add((min(a, b), max(a, b)))
+        sides = {"a": {"fighter": a, "version": 1}, "b": {"fighter": b, "version": 1}}
+        call("reports/check_in", **sides, verdict="sound", note="Nothing to add. " * 10)
+
+    changed = set(ids[::3])
+    for fighter in changed:
+        call("changes/post", fighter=fighter, note="Faster jab")
+
+    standings = timed("board/grid")["standings"]
+    assert len(standings) == FIGHTERS * (FIGHTERS + 1) // 2
+    for standing in standings:
+        pair = pair_of(standing)
+        tried = "outdated" if changed & set(pair) else "fresh"
+        assert standing["status"] == (tried if pair in played else "never_tried"), standing
+
+    bouts = timed("session/plan", wants_fewest=False)["bouts"]
+    assert changed <= {fighter for bout in bouts for fighter in pair_of(bout["standing"])}
+
+
+def pair_of(standing):
+    return tuple(standing["matchup"][side]["fighter"] for side in ("low", "high"))
+
+
+server = subprocess.Popen(
+    [os.environ["PROGRAM"]], env=os.environ | settings, stderr=subprocess.DEVNULL
+)
+try:
+    check()
+finally:
+    connection.close()
+    server.terminate()
+    server.wait()
