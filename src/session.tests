@@ -59,6 +59,12 @@ test "a tester who is short of time gets the fewest bouts" with scenarios, test_
     tab.click("Fewest bouts (1)")
     expect listed(tab) == ["Mara v2 vs Bruno v2"]
     expect tab.is_visible("1 bout to play 2 changed fighters.")
+
+    // The choice lasts through a check-in.
+    tab.click("Check in Mara v2 vs Bruno v2")
+    tab.click("Sound")
+    tab.click("Save report")
+    expect tab.attribute("Fewest bouts (0)", "aria-pressed") == "true"
   })
 }
 

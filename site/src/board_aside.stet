@@ -11,7 +11,7 @@ pub view NextSession(plan: Plan) {
     <h2>"Next session"</h2>
     <p class="muted">{summary(plan)}</p>
     <ol class="timeline">
-      for bout in plan.bouts { <ProposalLine proposal={bout} has_buttons={false}/> }
+      for bout in plan.bouts { <ProposalLine proposal={bout}/> }
     </ol>
     <a href="/session">"Open the session list"</a>
   </section>

@@ -46,7 +46,7 @@ view CheckInScreen(
       // allow(unchecked-edit): this only adds a report, and its named fields start out blank.
       status = await Server.reports.check_in(first, second, form)
       toasts.show("Checked in. That pairing is {status.label.lower_ascii()}.", kind: :success)
-      if then is :session { router.push("/session") } else { router.push("/") }
+      router.push(then.address())
     }
   >
     <hgroup><h1>"Check in"</h1><p>"Who did you play, and how did it feel?"</p></hgroup>

@@ -2,7 +2,15 @@
 import ../../share/pairing { Matchup }
 
 // Where a tester goes once they've checked in.
-pub type Next = board | session
+pub type Next = board | session | short_session
+
+pub fn Next.address(self) -> Href {
+  match self {
+    :board => "/"
+    :session => "/session"
+    :short_session => "/session?fewest=true"
+  }
+}
 
 // The link has the versions in it, so the report is for the ones that were on the screen.
 pub fn check_in(matchup: Matchup, then: Next = :board) -> Href {

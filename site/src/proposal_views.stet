@@ -2,10 +2,10 @@
 import locale
 import ../../src/bouts
 import ../../src/session { Proposal }
-import ./links
+import ./links { Next }
 import ./status_views { LastPlayed, StandingSquare }
 
-pub view ProposalCard(proposal: Proposal, number: Int) {
+pub view ProposalCard(proposal: Proposal, number: Int, then: Next) {
   <li class="card bout">
     <span class="bout-number" aria-hidden="true">"{number}"</span>
     <div>
@@ -19,15 +19,15 @@ pub view ProposalCard(proposal: Proposal, number: Int) {
         }
       </dl>
     </div>
-    <Buttons proposal={proposal}/>
+    <Buttons proposal={proposal} then={then}/>
   </li>
 }
 
-pub view ProposalLine(proposal: Proposal, has_buttons: Bool = true) {
+pub view ProposalLine(proposal: Proposal, children: view()) {
   <li class="entry">
     <StandingSquare standing={proposal.standing}/>
     <div><Heading proposal={proposal}/></div>
-    if has_buttons { <Buttons proposal={proposal}/> }
+    children()
   </li>
 }
 
@@ -40,7 +40,7 @@ view Heading(proposal: Proposal) {
 }
 
 // A bout that's been taken is checked in from the tester's own list, which has its versions.
-view Buttons(proposal: Proposal) {
+pub view Buttons(proposal: Proposal, then: Next) {
   live matchup = proposal.standing.matchup
 
   <span class="row" tabindex="-1">
@@ -56,7 +56,7 @@ view Buttons(proposal: Proposal) {
       </button>
       <a
         class="button ghost small"
-        href={links.check_in(@matchup, then: :session)}
+        href={links.check_in(@matchup, then: then)}
         aria-label="Check in {proposal.title}"
       >
         "Check in"

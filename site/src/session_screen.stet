@@ -3,12 +3,14 @@ import icons { Icon }
 import ../../src/bouts
 import ../../src/session { Plan, Proposal }
 import ./layout { Shell }
+import ./links { Next }
 import ./own_bouts { OwnBouts }
-import ./proposal_views { ProposalCard, ProposalLine }
+import ./proposal_views { Buttons, ProposalCard, ProposalLine }
 
 view SessionScreen(edit fewest: Bool = false) at "/session" in Shell {
   live plan = await Server.session.plan(@fewest)
   live taken = await Server.bouts.mine()
+  live here: Next = if @fewest { :short_session } else { :session }
 
   <title>"Next session"</title>
   <header>
@@ -24,7 +26,7 @@ view SessionScreen(edit fewest: Bool = false) at "/session" in Shell {
   </header>
   <div class="beside session">
     <div class="stack">
-      <OwnBouts taken={@taken} then={:session}/>
+      <OwnBouts taken={@taken} then={@here}/>
       if @plan.bouts.is_empty() {
         <div class="empty card">
           <Icon name={icons.circle_check}/>
@@ -33,7 +35,7 @@ view SessionScreen(edit fewest: Bool = false) at "/session" in Shell {
       } else {
         <ol class="bouts">
           for position, bout in @plan.bouts {
-            <ProposalCard proposal={bout} number={position + 1}/>
+            <ProposalCard proposal={bout} number={position + 1} then={@here}/>
           }
         </ol>
         <p class="muted footnote">
@@ -42,8 +44,8 @@ view SessionScreen(edit fewest: Bool = false) at "/session" in Shell {
       }
     </div>
     <aside>
-      <Backlog class="fixes" heading="Fixes to confirm" proposals={@plan.fixes}/>
-      <Backlog class="extras" heading="If there's time" proposals={@plan.extras}/>
+      <Backlog class="fixes" heading="Fixes to confirm" proposals={@plan.fixes} then={@here}/>
+      <Backlog class="extras" heading="If there's time" proposals={@plan.extras} then={@here}/>
     </aside>
   </div>
 }
@@ -54,12 +56,16 @@ pub fn summary(plan: Plan) -> Text {
   "{plan.bouts.size.with_noun("bout", "bouts")} to play {fighters}."
 }
 
-view Backlog(heading: Str, proposals: List<Proposal>, ...section) {
+view Backlog(heading: Str, proposals: List<Proposal>, then: Next, ...section) {
   if not proposals.is_empty() {
     <section ...>
       <h2>{heading}</h2>
       <ol class="timeline">
-        for proposal in proposals { <ProposalLine proposal={proposal}/> }
+        for proposal in proposals {
+          <ProposalLine proposal={proposal}>
+            <Buttons proposal={proposal} then={then}/>
+          </ProposalLine>
+        }
       </ol>
     </section>
   }
