@@ -93,7 +93,9 @@ test "a retired fighter leaves the board, and comes back with a report that arri
     dees.click("Retire")
     dees.click("Retire Mara")
     wait(5s)
-    expect toms.value("First fighter") == "1"
+    expect toms.texts(css(".corner:first-child select:not([aria-label]) option"))
+      == ["Bruno", "Mara"]
+    expect toms.texts(css(".corner:last-child select:not([aria-label]) option")) == ["Bruno"]
     expect tom.send(Server.session.plan(false)).bouts.map(it => copy it.title)
       == ["Bruno v1 vs Bruno v1"]
     toms.click("Save report")

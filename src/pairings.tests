@@ -1,3 +1,4 @@
+import tasks
 import test_tabs { css }
 import server/scenarios { wait }
 import ./account { signed_in }
@@ -91,5 +92,24 @@ test "a report is saved once, even if the server crashes or its disk fails" with
     _ = simulate(() => same_call.post_call(checking_in))
     _ = same_call.send(checking_in)
     expect tom.send(Server.pairings.record(1, 1)).reports.size == 1
+  })
+}
+
+test "testers who check in just as a designer posts all report on what they were shown"
+    with scenarios {
+  play(() => {
+    (dee, tom) = small_team()
+    (mara, bruno) = (reports.latest(tom, 1), reports.latest(tom, 2))
+    testers = [copy tom, tester("noor"), tester("raj")]
+    simulate(only: [], () => {
+      _ = tasks.map_index(4, i => {
+        if i == 3 { return change(dee, 1) }
+        _ = testers[i].send(Server.reports.check_in(bruno, mara, :sound, ""))
+      })
+    })
+
+    record = tom.send(Server.pairings.record(1, 2))
+    expect record.standing.status is :outdated and record.reports.size == 3
+    expect record.reports.all(report => report.title == "Mara v1 vs Bruno v1")
   })
 }

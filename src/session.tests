@@ -82,3 +82,13 @@ test "neither a report on an old version nor a withdrawn one takes a fighter off
     expect tom.send(Server.session.plan(false)).changed_count == 2
   })
 }
+
+test "a new roster is paired off, and only five more bouts are offered" with scenarios, test_tabs {
+  play(() => {
+    (dee, tom) = small_team()
+    for name in ["Aiko", "Ilya"] { _ = add_fighter(dee, name) }
+    tab = tom.open_tab("/session")
+    expect listed(tab) == ["Bruno v1 vs Aiko v1", "Mara v1 vs Ilya v1"]
+    expect tab.count(css(".extras h3")) == 5
+  })
+}
