@@ -27,6 +27,9 @@ p.alert { max-width: none }
 .beside > aside h2 { font-size: 1.15rem }
 @media (width >= 64rem) {
   .beside { grid-template-columns: minmax(0, 1fr) var(--aside-width, 20rem) }
+
+  /* A grid of over twenty fighters needs the whole width. */
+  .beside:has(.grid tbody tr:nth-child(21)) { grid-template-columns: minmax(0, 1fr) }
 }
 
 /* ## The board */

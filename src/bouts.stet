@@ -6,7 +6,7 @@ import ./account
 import ./reports
 import ./state { State, Teammate, teammate }
 
-pub data OwnBout { key title: Text, matchup: Matchup, taken_at: Moment, is_current: Bool }
+pub data OwnBout { key matchup: Matchup, title: Text, taken_at: Moment, is_current: Bool }
 
 // After this long, the others aren't told that someone is on a bout, in case it was forgotten.
 const shown_for = 12h

@@ -1,6 +1,6 @@
 // What to play next.
 import server/backend { Now, User }
-import ../share/pairing { Side }
+import ../share/pairing { Matchup, Side }
 import ./board
 import ./bouts
 import ./changes { ShownChange }
@@ -10,7 +10,8 @@ import ./standing { Standing }
 import ./state { State, Teammate, teammate }
 
 pub data Proposal {
-  key title: Text,
+  key matchup: Matchup,
+  title: Text,
   standing: Standing,
   changes: List<ShownChange>,  // the latest for each of its fighters that nobody has played since
   is_mine: Bool,               // The viewer has taken this pairing, maybe at earlier versions.
@@ -59,6 +60,7 @@ fn proposal(db: State, viewer: Teammate, standing: Standing, now: Moment) -> Pro
   }
 
   Proposal {
+    matchup,
     title: reports.title_of(db, viewer, matchup),
     standing,
     changes: unplayed,

@@ -65,5 +65,5 @@ table explain(status: Status) -> Str {
   :fresh       => "It has been played as both fighters are now, and nobody found it broken."
   :outdated    => "Nobody has played it since a fighter in it was changed."
   :broken      => "It stays broken until a fighter in it is changed, or the report is withdrawn."
-  :never_tried => "There's no report on it, at any version."
+  :never_tried => "No report counts for it yet, at any version."
 }

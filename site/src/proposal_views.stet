@@ -32,7 +32,7 @@ pub view ProposalLine(proposal: Proposal, children: view()) {
 }
 
 view Heading(proposal: Proposal) {
-  <h3><a href={links.pairing(proposal.standing.matchup)}>{proposal.title}</a></h3>
+  <h3><a href={links.pairing(proposal.matchup)}>{proposal.title}</a></h3>
   <small class="muted"><LastPlayed standing={proposal.standing}/></small>
   if not proposal.taken_by.is_empty() {
     <span class="badge primary takers">"Taken by {locale.list(proposal.taken_by)}"</span>
@@ -41,8 +41,6 @@ view Heading(proposal: Proposal) {
 
 // A bout that's been taken is checked in from the tester's own list, which has its versions.
 pub view Buttons(proposal: Proposal, then: Next) {
-  live matchup = proposal.standing.matchup
-
   <span class="row" tabindex="-1">
     if proposal.is_mine {
       <span class="badge primary">"Yours"</span>
@@ -50,13 +48,13 @@ pub view Buttons(proposal: Proposal, then: Next) {
       <button
         class="small"
         aria-label="Take {proposal.title}"
-        on.click={await Server.bouts.take_on(@matchup)}
+        on.click={await Server.bouts.take_on(proposal.matchup)}
       >
         "Take"
       </button>
       <a
         class="button ghost small"
-        href={links.check_in(@matchup, then: then)}
+        href={links.check_in(proposal.matchup, then: then)}
         aria-label="Check in {proposal.title}"
       >
         "Check in"
