@@ -37,3 +37,12 @@ Anyone can make an account, and learns nothing about the game until a lead lets 
 
 ## Other rules
 - No two fighters have the same name, whatever its capitals.
+- A new fighter starts at v1, and counts as recently changed.
+- A pairing that was never tried counts as neglected longest. The rest go by when their newest report was saved, whatever its versions. A tie goes to the pairing with more changed fighters, and then to one that isn't a mirror match.
+- Beside the session list are all the fixes to confirm, and the five most neglected of the other pairings that are outdated or never tried.
+- A tester can choose an earlier version when they check in, and is warned if the latest is less than an hour old. A mirror match has one version for both sides.
+- A withdrawn report stays in the history, counts for nothing, and can't be restored.
+- A change can't be taken back. Rewording its note, or editing a fighter's name or style, outdates nothing.
+- A bout that's taken keeps its versions until the tester puts it back, or checks in on that pairing. Several people can take the same one. The others see who has for 12 hours, or until either fighter is changed.
+- A retired fighter is off the grid and the session list, and can be brought back. A tester who was already playing them can still check in.
+- Turning a newcomer away disables their account.

@@ -85,6 +85,8 @@ test "pressing a count picks out its squares, and the arrows move among them"
     tab.focus("Aiko vs Aiko: Never tried")
     for key in ["up", "down", "right", "right", "right"] { tab.press(key) }
     expect tab.is_focused("Bruno vs Mara: Fresh")
+    tab.press("home")
+    expect tab.is_focused("Bruno vs Aiko: Never tried")
   })
 }
 

@@ -1,5 +1,6 @@
 // The grid has a row and a column for each fighter. A pairing is drawn on both sides of the
 // diagonal, so that one fighter's row has all of theirs.
+import widgets/list_keys { Axis }
 import ../../share/pairing { Pairing }
 import ../../share/status { Status }
 import ../../src/board { Board }
@@ -12,13 +13,24 @@ const roomy_size = 14
 // The squares are one stop for the Tab key, and the arrows move among them.
 pub view Grid(board: Board, highlight: Status?) {
   live standings = Map.of(board.standings, it => (it.matchup.pairing(), copy it))
-  var cursor = (0, 0)
+  live size = board.fighters.size
+  var focused: (Size, Size) = (0, 0)
 
-  fn move(rows: Int, columns: Int) {
-    last = board.fighters.size - 1
-    Window.focus(
-      "square-{(@cursor.0 + rows).clamp(0, last)}-{(@cursor.1 + columns).clamp(0, last)}"
-    )
+  // The square that last had the focus may have gone, with a retired fighter.
+  live cursor = if max(@focused.0, @focused.1) < @size { @focused } else { (0, 0) }
+
+  // Returns whether the key was one that moves.
+  fn press(key: Str) -> Bool {
+    (row, column) = @cursor
+    if step(key, :row, column, @size) is some(next_column) {
+      Window.focus("square-{row}-{next_column}")
+    } else if step(key, :column, row, @size) is some(next_row) {
+      Window.focus("square-{next_row}-{column}")
+    } else {
+      return false
+    }
+
+    true
   }
 
   <div class="grid-frame" class.crowded={board.fighters.size > roomy_size}>
@@ -29,13 +41,7 @@ pub view Grid(board: Board, highlight: Status?) {
           for fighter in board.fighters { <th scope="col"><span>{fighter.name}</span></th> }
         </tr>
       </thead>
-      <tbody
-        on.keydown.up.prevent={move(-1, 0)}
-        on.keydown.down.prevent={move(1, 0)}
-        on.keydown.left.prevent={move(0, -1)}
-        on.keydown.right.prevent={move(0, 1)}
-      >
-        last = board.fighters.size - 1
+      <tbody on.keydown={if press(event.key) { event.prevent_default() }}>
         for row, fighter in board.fighters {
           <tr>
             <th scope="row">
@@ -51,14 +57,8 @@ pub view Grid(board: Board, highlight: Status?) {
                   id="square-{row}-{column}"
                   href="/pairings/{fighter.id}/{opponent.id}"
                   class.dimmed={highlight is not none and highlight != standing.status}
-                  tabindex={
-                    if (row, column) == (min(@cursor.0, last), min(@cursor.1, last)) {
-                      0
-                    } else {
-                      -1
-                    }
-                  }
-                  on.focus={@cursor = (row, column)}
+                  tabindex={if (row, column) == @cursor { 0 } else { -1 }}
+                  on.focus={@focused = (row, column)}
                 />
               </td>
             }
@@ -67,6 +67,10 @@ pub view Grid(board: Board, highlight: Status?) {
       </tbody>
     </table>
   </div>
+}
+
+fn step(key: Str, axis: Axis, from: Size, size: Size) -> Size? {
+  list_keys.item_after(try list_keys.move_for(key, axis), from, size, :stop, _ => true)
 }
 
 view Square(standing: Standing, names: Str, ...a) {
