@@ -12,7 +12,7 @@ NOTES.md has the rules, who may do what, and the questions that the brief left o
 `stet prove` shows these for every input.
 
 - **A pairing is the same whichever fighter is named first** (share/pairing.stet).
-- **A pairing's status follows from its reports.** It's fresh only if someone has played both fighters as they are now, and nobody says that those versions are broken (src/standing.stet). Fetching a pairing's reports and its fighters' versions from the store is only tested.
+- **A pairing's status follows from its reports.** It's fresh only if someone has played both fighters as they are now, and nobody says that those versions are broken, leaving out withdrawn reports (src/standing.stet). Fetching a pairing's reports and its fighters' versions from the store is only tested.
 - **A fighter's new version outdates each tried pairing that includes it, and alters no other status.** That's proved of the function that works out a status, and separately that posting a change adds one to that fighter's version and to nobody else's. That the board joins the two is only tested.
 - **A report is saved for the versions that it names,** and a newer version is never a reason for the store to refuse it (`add_report` in src/edits.stet). That the page sends the versions that it showed is only tested.
 - **The session list has each changed fighter exactly once,** no bout without one, and is in order of neglect, beginning with the most neglected pairing that has one (src/planner.stet). That assumes that the grid has every mirror match. Building the grid, finding the changed fighters, and the "Fewest bouts" list are only tested.

@@ -86,7 +86,7 @@ test "pressing a count picks out its squares, and the arrows move among them"
     for key in ["up", "down", "right", "right", "right"] { tab.press(key) }
     expect tab.is_focused("Bruno vs Mara: Fresh")
     tab.press("home")
-    expect tab.is_focused("Bruno vs Aiko: Never tried")
+    expect tab.is_focused(css("#square-1-0"))
   })
 }
 
