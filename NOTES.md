@@ -33,7 +33,8 @@ Anyone can make an account, and learns nothing about the game until a lead lets 
 - A fighter's version goes up by one with each change note, and in no other way.
 - No fighter, change or report is ever erased. A note's wording can be corrected, and a report can be withdrawn.
 - Nobody can post, report or take a bout in someone else's name.
-- Nobody can report on a version that doesn't exist yet.
+- Nobody can report on a version that doesn't exist yet, or take a bout at one.
+- A bout that's taken keeps its versions until the tester puts it back, or checks in on that pairing.
 
 ## Other rules
 - No two fighters have the same name, whatever its capitals.
@@ -43,6 +44,6 @@ Anyone can make an account, and learns nothing about the game until a lead lets 
 - A tester can choose an earlier version when they check in, and is warned if the latest is less than an hour old. A mirror match has one version for both sides.
 - A withdrawn report stays in the history, counts for nothing, and can't be restored.
 - A change can't be taken back. Rewording its note, or editing a fighter's name or style, outdates nothing.
-- A bout that's taken keeps its versions until the tester puts it back, or checks in on that pairing. Several people can take the same one. The others see who has for 12 hours, or until either fighter is changed.
+- Several people can take the same bout. The others see who has for 12 hours, or until either fighter is changed.
 - A retired fighter is off the grid and the session list, and can be brought back. A tester who was already playing them can still check in.
 - Turning a newcomer away disables their account.

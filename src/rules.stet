@@ -55,7 +55,8 @@ fn is_signed(report: Report, tx: Tx) -> Bool {
 }
 
 fn is_withdrawal(was: Report, report: Report, tx: Tx) -> Bool {
-  (was.tester_id == tx.user_id or tx.role >= Role.lead.rank())
+  tx.role >= Role.tester.rank()
+    and (was.tester_id == tx.user_id or tx.role >= Role.lead.rank())
     and was.withdrawn_by is none
     and report == Report { ..was, withdrawn_by: tx.user_id }
 }
@@ -63,6 +64,16 @@ fn is_withdrawal(was: Report, report: Report, tx: Tx) -> Bool {
 fn bouts_are_own(before: State, after: State, tx: Tx) -> Bool {
   after.bouts.all_changes(before.bouts, ((tester_id, _, _), _, _) => {
     tester_id == tx.user_id and tx.role >= Role.tester.rank()
+  })
+}
+
+fn bouts_keep_their_versions(before: State, after: State, tx: Tx) -> Bool {
+  after.bouts.all_changes(before.bouts, ((_, low, high), was, is_now) => {
+    bout = is_now else return true
+    was is none
+      and (bout.matchup.low.fighter, bout.matchup.high.fighter) == (low, high)
+      and after.has_had(bout.matchup)
+      and bout.taken_at == tx.now
   })
 }
 

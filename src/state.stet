@@ -97,5 +97,11 @@ pub State is saved_state.Stored {
       bouts_are_own(before, after, tx),
     )
     proved require kept_bouts
+
+    kept_bout_versions = tx.keeps_rule(
+      "a bout is taken at versions that exist, and keeps them",
+      bouts_keep_their_versions(before, after, tx),
+    )
+    proved require kept_bout_versions
   }
 }

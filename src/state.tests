@@ -24,11 +24,15 @@ fn report_by(tester_id: Str, version: Version = 1) -> Report {
   }
 }
 
+fn bout_at(version: Version) -> Bout { Bout { matchup: mirror(version), taken_at: Moment.epoch() } }
+
 fn sample() -> State {
   var saved = State {}
   saved.fighters.insert(1, fighter("Mara"))
   saved.changes.insert((1, 1), note_by("dee"))
   saved.reports.insert("r1", report_by("tom"))
+  saved.reports.insert("gone", Report { ..report_by("tom"), withdrawn_by: "tom" })
+  saved.bouts.insert(("tom", 1, 1), bout_at(1))
   saved
 }
 
@@ -99,9 +103,38 @@ test "a tester reports in their own name, and it can only be withdrawn" {
   expect not is_allowed("lee", :lead, db => db.reports.put("r1", by_tom))
 }
 
+test "someone who is no longer on the team can't withdraw their own report" {
+  by_tom = Report { ..report_by("tom"), withdrawn_by: "tom" }
+  expect not is_allowed("tom", :waiting, db => db.reports.put("r1", by_tom))
+}
+
+test "a withdrawal is neither undone nor put in another name" {
+  by_lee = Report { ..report_by("tom"), withdrawn_by: "lee" }
+  expect not is_allowed("tom", :lead, db => db.reports.put("gone", report_by("tom")))
+  expect not is_allowed("lee", :lead, db => db.reports.put("gone", by_lee))
+  expect not is_allowed("tom", :tester, db => db.reports.put("r2", by_lee))
+}
+
 test "a tester takes and puts back only their own bouts" {
-  bout = Bout { matchup: mirror(1), taken_at: Moment.epoch() }
-  expect is_allowed("noor", :tester, db => db.bouts.put(("noor", 1, 1), bout))
-  expect not is_allowed("noor", :waiting, db => db.bouts.put(("noor", 1, 1), bout))
-  expect not is_allowed("lee", :lead, db => db.bouts.put(("noor", 1, 1), bout))
+  expect is_allowed("noor", :tester, db => db.bouts.put(("noor", 1, 1), bout_at(1)))
+  expect not is_allowed("noor", :waiting, db => db.bouts.put(("noor", 1, 1), bout_at(1)))
+  expect not is_allowed("lee", :lead, db => db.bouts.put(("noor", 1, 1), bout_at(1)))
+  expect is_allowed("tom", :tester, db => db.bouts.remove(("tom", 1, 1)))
+  expect not is_allowed("lee", :lead, db => db.bouts.remove(("tom", 1, 1)))
+}
+
+// Posts Mara v2, and saves a bout at that version.
+fn post_and_take(edit db: State, user_id: Str) {
+  post(edit db, 2, note_by(user_id))
+  db.bouts.put((user_id, 1, 1), bout_at(2))
+}
+
+test "a bout is taken at versions that exist, and keeps them" {
+  expect is_allowed("dee", :designer, db => post_and_take(edit db, "dee"))
+  expect not is_allowed("tom", :designer, db => post_and_take(edit db, "tom"))
+  expect not is_allowed("noor", :tester, db => db.bouts.put(("noor", 1, 1), bout_at(2)))
+  expect not is_allowed("noor", :tester, db => db.bouts.put(("noor", 1, 2), bout_at(1)))
+
+  postdated = Bout { ..bout_at(1), taken_at: Moment.epoch() + 1h }
+  expect not is_allowed("noor", :tester, db => db.bouts.put(("noor", 1, 1), postdated))
 }
