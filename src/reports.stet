@@ -4,6 +4,7 @@ import server/backend { Tx, User }
 import ../share/pairing { Matchup, Side }
 import ../share/status { Status, Verdict }
 import ./account
+import ./roles { Role }
 import ./rows { Remark, Report }
 import ./state { State, Teammate, teammate }
 
@@ -53,11 +54,48 @@ export mutation check_in(
   verdict: Verdict,
   note: Remark,
 ) -> Status {
+  // Nothing but a version that never existed is a reason to refuse a tester, so a newer one isn't.
+  claim succeeds
+    == (min(user.role, old tx.role) >= Role.tester.rank()
+      and old db.has_reached(a)
+      and old db.has_reached(b)
+      and (a.fighter != b.fighter or a.version == b.version))
+
+  // It adds one report, which says what the tester sent, and alters no other.
+  claim if succeeds {
+    any id: Text {
+      old db.report(id) is none
+        and db.report(id) is some(saved)
+        and is_on(saved, a, b)
+        and (saved.verdict, saved.note, saved.tester_id) == (verdict, note, old tx.user_id)
+        and saved.withdrawn_by is none
+        and every other: Text { other == id or db.report(other) == old db.report(other) }
+    }
+  }
+
+  // It ends the tester's bout on that pairing, and no other.
+  claim if succeeds {
+    every tester_id: Text, low: Int, high: Int {
+      if tester_id == old tx.user_id
+          and low == min(a.fighter, b.fighter)
+          and high == max(a.fighter, b.fighter) {
+        db.bout(tester_id, low, high) is none
+      } else {
+        db.bout(tester_id, low, high) == old db.bout(tester_id, low, high)
+      }
+    }
+  }
+
   viewer = teammate(user)
   played = matchup_of(a, b)
   _ = db.add_report(edit tx, played, verdict, note)
   db.drop_bout(tx, played.pairing())
   db.standing(viewer, played.pairing()).status
+}
+
+spec fn is_on(report: Report, a: Side, b: Side) -> Bool {
+  (report.played.low == a and report.played.high == b)
+    or (report.played.low == b and report.played.high == a)
 }
 
 export mutation withdraw(edit db: State, edit tx: Tx, id: Text) { db.withdraw_report(tx, id) }

@@ -1,5 +1,5 @@
-// What each rule in `State.rules` tests. None of this calls access.stet, so that one slip can't
-// loosen both a mutation and the rule that stands behind it.
+// What each rule in `State.rules` and `State.invariants` tests. None of this calls access.stet, so
+// that one slip can't loosen both a mutation and the rule that stands behind it.
 part of state
 
 fn names_are_own(before: State, after: State, tx: Tx) -> Bool {
@@ -75,6 +75,22 @@ fn bouts_keep_their_versions(before: State, after: State, tx: Tx) -> Bool {
       and after.has_had(bout.matchup)
       and bout.taken_at == tx.now
   })
+}
+
+fn no_version_is_lost(before: State, after: State) -> Bool {
+  after.fighters.all_changes(before.fighters, (id, _, _) => {
+    after.version_of(id) >= before.version_of(id)
+  })
+}
+
+fn latest_versions_have_notes(before: State, after: State) -> Bool {
+  each_new_version_has_one = after.fighters.all_changes(before.fighters, (id, _, _) => {
+    version = after.version_of(id)
+    version == before.version_of(id) or after.changes.has((id, version))
+  })
+
+  each_new_version_has_one
+    and after.changes.all_changes(before.changes, (_, _, change) => change is not none)
 }
 
 // It's 0 for a fighter that doesn't exist.

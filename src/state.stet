@@ -2,6 +2,7 @@
 // private to this module: access.stet reads them for the team, and edits.stet changes them.
 part access
 part edits
+part facts
 part rules
 
 import calls
@@ -103,5 +104,28 @@ pub State is saved_state.Stored {
       bouts_keep_their_versions(before, after, tx),
     )
     proved require kept_bout_versions
+  }
+
+  // The claims about the board rest on `is_valid`. Unlike the rules, these are also tested on the
+  // rows that a new release starts with, such as those from a backup.
+  fn invariants(before: State, after: State, edit checks: saved_state.Checks) {
+    kept_reports = checks.keeps_rule(
+      "every report is on versions that exist",
+      played_versions_exist(before, after) and no_version_is_lost(before, after),
+    )
+    proved require kept_reports
+
+    kept_notes = checks.keeps_rule(
+      "every fighter's version has a note",
+      latest_versions_have_notes(before, after),
+    )
+    proved require kept_notes
+
+    // So a report that was on real versions still is.
+    prove if checks.have_passed() {
+      every id: Int { after.version_now(id) >= before.version_now(id) }
+    }
+
+    proved require if before.is_valid() and checks.have_passed() { after.is_valid() }
   }
 }
