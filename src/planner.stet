@@ -12,35 +12,32 @@ pub fn propose(grid: [Standing], changed: Set<Int>) -> List<Standing> {
   claim every fighter in changed { result.count(bout => features(bout, fighter)) <= 1 }
 
   // No bout is wasted, or made up.
-  claim every bout in result { has_changed_fighter(bout, changed) and grid.has(bout) }
+  claim every bout in result { plays_any(bout, changed) and grid.has(bout) }
 
   // The list is in order of neglect, and nothing that it could have begun with has waited longer.
-  claim every i in 1..result.size { has_waited_as_long(result[i - 1], result[i]) }
+  claim is_in_order(result)
   claim every other in grid {
-    if has_changed_fighter(other, changed) {
-      result.size > 0 and has_waited_as_long(result[0], other)
-    }
+    if plays_any(other, changed) { result.size > 0 and has_waited_as_long(result[0], other) }
+  }
+
+  // Nor does a later bout jump the queue. A pairing is only passed over if one of its changed
+  // fighters has a bout that has waited as long.
+  claim every other in grid {
+    if plays_any(other, changed) { result.any(bout => stands_in_for(bout, other, changed)) }
   }
 
   var bouts = List<Standing>()
   queue = by_neglect(grid, changed)
   for done, candidate in queue {
     invariant every i in 0..done {
-      if queue[i].matchup.low.fighter == queue[i].matchup.high.fighter
-          and has_changed_fighter(queue[i], changed) {
-        bouts.any(bout => features(bout, queue[i].matchup.low.fighter))
-      }
+      if plays_any(queue[i], changed) { bouts.any(bout => stands_in_for(bout, queue[i], changed)) }
     }
 
-    invariant every i in 0..done {
-      if has_changed_fighter(queue[i], changed) { bouts.size > 0 }
+    invariant every bout in bouts {
+      every i in done..queue.size { has_waited_as_long(bout, queue[i]) }
     }
 
-    invariant if bouts.size > 0 {
-      every i in 0..queue.size {
-        if has_changed_fighter(queue[i], changed) { has_waited_as_long(bouts[0], queue[i]) }
-      }
-    }
+    invariant is_in_order(bouts)
 
     pairing = candidate.matchup.pairing()
     repeats = is_booked(pairing.low, bouts, changed) or is_booked(pairing.high, bouts, changed)
@@ -63,9 +60,7 @@ pub fn propose_fewest(grid: [Standing], changed: Set<Int>) -> List<Standing> {
 // that isn't a mirror match.
 pub fn by_neglect(grid: [Standing], changed: Set<Int>) -> List<Standing> {
   claim is_permutation(result, grid)
-  claim every i in 0..result.size {
-    every j in i..result.size { has_waited_as_long(result[i], result[j]) }
-  }
+  claim is_in_order(result)
 
   grid.sorted_by(
     it => (
@@ -95,6 +90,23 @@ fn is_booked(fighter: Int, bouts: [Standing], changed: Set<Int>) -> Bool {
 
 spec fn features(bout: Standing, fighter: Int) -> Bool {
   bout.matchup.low.fighter == fighter or bout.matchup.high.fighter == fighter
+}
+
+spec fn plays_any(bout: Standing, fighters: Set<Int>) -> Bool {
+  fighters.has(bout.matchup.low.fighter) or fighters.has(bout.matchup.high.fighter)
+}
+
+// Whether `bout` plays one of `other`'s changed fighters, and has waited as long.
+spec fn stands_in_for(bout: Standing, other: Standing, changed: Set<Int>) -> Bool {
+  (low, high) = (other.matchup.low.fighter, other.matchup.high.fighter)
+  has_waited_as_long(bout, other)
+    and ((changed.has(low) and features(bout, low)) or (changed.has(high) and features(bout, high)))
+}
+
+spec fn is_in_order(bouts: [Standing]) -> Bool {
+  every i in 0..bouts.size {
+    every j in i..bouts.size { has_waited_as_long(bouts[i], bouts[j]) }
+  }
 }
 
 spec fn is_mirror_of(bout: Standing, fighter: Int) -> Bool {

@@ -47,21 +47,58 @@ test "a new roster is paired off, and an odd fighter gets a mirror match" {
   expect named(propose(grid_of(3, (_, _) => none), Set.of([1]))) == "1v2"
 }
 
+test "a later bout is also the most neglected that's left" {
+  // Once 1v4 is taken, 2v3 has waited longest of those without fighter 1, though 1v2 is older.
+  days = Map.of([((1, 4), 1), ((1, 2), 2), ((2, 3), 3), ((2, 4), 4)], it => it)
+  grid = grid_of(4, (low, high) => days.get((low, high)) else 9)
+  expect named(propose(grid, Set.of([1, 2]))) == "1v4 2v3"
+}
+
 // The days are few, so that there are many ties.
+fn drawn_grid(days: [u8; 49]) -> List<Standing> {
+  grid_of(7, (low, high) => {
+    day = Int(days[(low - 1) * 7 + high - 1] % 5)
+    if day == 0 { none } else { some(day) }
+  })
+}
+
+fn drawn_fighters(is_changed: [Bool; 7]) -> Set<Int> {
+  Set.of([1, 2, 3, 4, 5, 6, 7].filter(fighter => is_changed[fighter - 1]))
+}
+
+fn changed_in(bout: Standing, changed: Set<Int>) -> Set<Int> {
+  changed.intersection(Set.of([bout.matchup.low.fighter, bout.matchup.high.fighter]))
+}
+
+// The order in NOTES.md, with its ties. The least comes first.
+fn place_of(bout: Standing, changed: Set<Int>) -> (Int, Int, Bool) {
+  is_mirror = bout.matchup.low == bout.matchup.high
+  (bout.last_played?.ms() else -1, -changed_in(bout, changed).size, is_mirror)
+}
+
+test "each bout is the first in order that repeats no changed fighter" (
+  is_changed: [Bool; 7],
+  days: [u8; 49],
+) {
+  (grid, changed) = (drawn_grid(days), drawn_fighters(is_changed))
+  var waiting = copy changed
+  for bout in propose(grid, changed) {
+    open = grid.filter(it => {
+      changed_in(it, changed).size > 0 and waiting.has_all(changed_in(it, changed))
+    })
+
+    expect open.min_by(it => place_of(it, changed)) == bout
+    waiting.remove_all(changed_in(bout, changed))
+  }
+
+  expect waiting.is_empty()
+}
+
 test "both lists play each changed fighter, and the fewest is half as many, rounded up" (
   is_changed: [Bool; 7],
   days: [u8; 49],
 ) {
-  grid = grid_of(7, (low, high) => {
-    day = Int(days[(low - 1) * 7 + high - 1] % 5)
-    if day == 0 { none } else { some(day) }
-  })
-
-  var changed = Set<Int>()
-  for fighter in 1..=7 {
-    if is_changed[fighter - 1] { changed.add(fighter) }
-  }
-
+  (grid, changed) = (drawn_grid(days), drawn_fighters(is_changed))
   (usual, fewest) = (propose(grid, changed), propose_fewest(grid, changed))
   expect usual.size <= changed.size and fewest.size == changed.size.ceil_div(2)
   for fighter in changed {
