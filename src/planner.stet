@@ -1,4 +1,6 @@
 // Chooses a session's bouts. `changed` has the fighters whose latest version nobody has played.
+part planner_lemmas
+
 import ./standing { Standing }
 
 // Goes down the pairings from the one neglected longest, and takes each that brings in a changed
@@ -10,6 +12,7 @@ pub fn propose(grid: [Standing], changed: Set<Int>) -> List<Standing> {
   }
 
   claim every fighter in changed { result.count(bout => features(bout, fighter)) <= 1 }
+  claim repeats_nobody(result, changed) and result.size <= changed.size
 
   // No bout is wasted, or made up.
   claim every bout in result { plays_any(bout, changed) and grid.has(bout) }
@@ -37,22 +40,56 @@ pub fn propose(grid: [Standing], changed: Set<Int>) -> List<Standing> {
       every i in done..queue.size { has_waited_as_long(bout, queue[i]) }
     }
 
-    invariant is_in_order(bouts)
+    invariant is_in_order(bouts) and repeats_nobody(bouts, changed)
 
     pairing = candidate.matchup.pairing()
     repeats = is_booked(pairing.low, bouts, changed) or is_booked(pairing.high, bouts, changed)
     if has_changed_fighter(candidate, changed) and not repeats { bouts.push(candidate) }
   }
 
+  proof one_fighter_each(bouts, changed)
   bouts
 }
 
-// The shortest list that plays every changed fighter, which matches them with each other.
+// The shortest list that plays every changed fighter, which matches them with each other. An odd
+// one out gets their most neglected pairing, so their opponent may play twice.
 pub fn propose_fewest(grid: [Standing], changed: Set<Int>) -> List<Standing> {
-  doubles = propose(grid.filter(it => changed_count(it, changed) == 2), changed)
-  var odd_one_out = copy changed
-  odd_one_out.retain(fighter => not is_booked(fighter, doubles, changed))
+  claim every fighter in changed {
+    if grid.any(it => is_mirror_of(it, fighter)) { result.any(bout => features(bout, fighter)) }
+  }
+
+  // A bout has two fighters at most, so no list could be shorter.
+  claim if pairs_up(grid, changed) { 2 * result.size <= changed.size + 1 }
+
+  claim every bout in result { plays_any(bout, changed) and grid.has(bout) }
+  claim is_in_order(result)
+
+  // Among the pairings of two changed fighters, it still goes by neglect.
+  claim every other in grid {
+    if plays_two(other, changed) { result.any(bout => stands_in_for(bout, other, changed)) }
+  }
+
+  doubles = pair_off(grid, changed)
+  odd_one_out = left_out_of(doubles, changed)
+  proof if pairs_up(grid, changed) { one_is_left_at_most(grid, doubles, odd_one_out, changed) }
+  proof two_fighters_each(doubles, odd_one_out, changed)
   by_neglect(doubles + propose(grid, odd_one_out), changed)
+}
+
+fn pair_off(grid: [Standing], changed: Set<Int>) -> List<Standing> {
+  claim every bout in result { plays_two(bout, changed) and grid.has(bout) }
+  claim repeats_nobody(result, changed)
+  claim every other in grid {
+    if plays_two(other, changed) { result.any(bout => stands_in_for(bout, other, changed)) }
+  }
+
+  propose(grid.filter(it => changed_count(it, changed) == 2), changed)
+}
+
+fn left_out_of(bouts: [Standing], changed: Set<Int>) -> Set<Int> {
+  claim are_left_out(result, bouts, changed)
+
+  changed.filter(fighter => not is_booked(fighter, bouts, changed))
 }
 
 // Those that were never tried come first, and then those that were last played longest ago. A tie
@@ -116,5 +153,34 @@ spec fn is_mirror_of(bout: Standing, fighter: Int) -> Bool {
 spec fn has_waited_as_long(a: Standing, b: Standing) -> Bool {
   if a.last_played is some(a_played) {
     b.last_played is some(b_played) and a_played.ms() <= b_played.ms()
+  }
+}
+
+spec fn plays_two(bout: Standing, fighters: Set<Int>) -> Bool {
+  (low, high) = (bout.matchup.low.fighter, bout.matchup.high.fighter)
+  low != high and fighters.has(low) and fighters.has(high)
+}
+
+spec fn repeats_nobody(bouts: [Standing], fighters: Set<Int>) -> Bool {
+  every i in 0..bouts.size {
+    every j in 0..i {
+      every fighter: Int {
+        not (fighters.has(fighter) and features(bouts[i], fighter) and features(bouts[j], fighter))
+      }
+    }
+  }
+}
+
+// Whether the grid has a pairing for each two of the fighters.
+spec fn pairs_up(grid: [Standing], fighters: Set<Int>) -> Bool {
+  every a in fighters {
+    every b in fighters { grid.any(it => features(it, a) and features(it, b)) }
+  }
+}
+
+spec fn are_left_out(left_out: Set<Int>, bouts: [Standing], changed: Set<Int>) -> Bool {
+  every fighter: Int {
+    left_out.has(fighter)
+      == (changed.has(fighter) and not bouts.any(bout => features(bout, fighter)))
   }
 }

@@ -106,3 +106,25 @@ test "both lists play each changed fighter, and the fewest is half as many, roun
     expect fewest.any(bout => bout.matchup.pairing().includes(fighter))
   }
 }
+
+test "with three changed fighters, the fewest bouts can have one of them twice" {
+  grid = grid_of(3, (low, high) => if low == 1 and high > 1 { 4 - high } else { 9 })
+  expect named(propose_fewest(grid, Set.of([1, 2, 3]))) == "1v3 1v2"
+}
+
+test "the fewest bouts pair off the changed fighters by neglect, and are listed in that order" (
+  is_changed: [Bool; 7],
+  days: [u8; 49],
+) {
+  (grid, changed) = (drawn_grid(days), drawn_fighters(is_changed))
+  var waiting = copy changed, expected = List<Standing>()
+  while not waiting.is_empty() {
+    open = grid.filter(it => changed_in(it, waiting).size == min(waiting.size, 2))
+    bout = open.min_by(it => place_of(it, waiting)) else panic("the grid has every pairing")
+    waiting.remove_all(changed_in(bout, waiting))
+    expected.push(bout)
+  }
+
+  expected.sort_by(it => place_of(it, changed))
+  expect named(propose_fewest(grid, changed)) == named(expected)
+}
