@@ -28,7 +28,15 @@ fn check_designer(rank: Int) {
 // ## Fighters
 
 // The fighters' ids, in the order of their names.
-pub fn State.roster(self, _viewer: Teammate) -> List<Int> { @fighters.all_by(it => it.name).keys() }
+pub fn State.roster(self, _viewer: Teammate) -> List<Int> {
+  claim every id: Int { result.has(id) == (@version_now(id) > 0) }
+  claim result.all_distinct(id => id)
+
+  // A proof can't tell that a walk of the name index finds each fighter only once.
+  ids = @fighters.all().keys()
+  named = ids.map(id => (unicode.name_key(@fighters.get(id)?.profile.name else ""), id))
+  named.sorted().map(it => it.1)
+}
 
 pub fn State.fighter(self, _viewer: Teammate, id: Int) -> Fighter { @find_fighter(id) }
 
@@ -71,8 +79,30 @@ fn may_correct(user_id: Str, rank: Int, change: Change) -> Bool {
 // ## Reports
 
 pub fn State.standing(self, viewer: Teammate, pairing: Pairing) -> Standing {
-  on_pairing = @reports.all_with_key(it => it.pairing, (pairing.low, pairing.high))
-  Standing.of(@current(viewer, pairing), on_pairing.values())
+  claim succeeds == (@version_now(pairing.low) > 0 and @version_now(pairing.high) > 0)
+  claim if succeeds {
+    result.matchup.low.fighter == pairing.low
+      and result.matchup.high.fighter == pairing.high
+      and @bears_out(result)
+  }
+
+  Standing.of(@current(viewer, pairing), @all_reports_on(pairing))
+}
+
+fn State.all_reports_on(self, pairing: Pairing) -> List<Report> {
+  claim every report in result {
+    any id: Text { @report(id) == report }
+  }
+
+  claim every id: Text {
+    if @report(id) is some(report)
+        and report.played.low.fighter == pairing.low
+        and report.played.high.fighter == pairing.high {
+      result.has(report)
+    }
+  }
+
+  @reports.all_with_key(it => it.pairing, (pairing.low, pairing.high)).values()
 }
 
 // The pairing with both fighters as they are now.
@@ -86,6 +116,8 @@ fn State.latest(self, viewer: Teammate, fighter: Int) -> Side {
 
 // Whether nobody has played the fighter at this version, against anyone.
 pub fn State.is_unplayed(self, _viewer: Teammate, side: Side) -> Bool {
+  claim result == not @has_played(side.fighter, side.version)
+
   @reports.count_by(it => it.version, (side.fighter, side.version)) == 0
 }
 

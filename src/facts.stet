@@ -12,12 +12,67 @@ pub spec fn State.has_reached(self, side: Side) -> Bool {
   side.version <= @version_now(side.fighter)
 }
 
+pub spec fn State.is_active(self, fighter: Int) -> Bool {
+  @fighters.row(fighter) is some(found) and not found.is_retired
+}
+
+// Whether both fighters are at these versions now.
+pub spec fn State.is_current(self, matchup: Matchup) -> Bool {
+  matchup.low.version == @version_now(matchup.low.fighter)
+    and matchup.high.version == @version_now(matchup.high.fighter)
+}
+
 // ## Reports and bouts
 
 pub spec fn State.report(self, id: Text) -> Report? { @reports.row(id) }
 
 pub spec fn State.bout(self, tester_id: Text, low: Int, high: Int) -> Bout? {
   @bouts.row((tester_id, low, high))
+}
+
+// Whether any report that hasn't been withdrawn passes the test.
+spec fn State.any_report(self, passes: fn(Report) -> Bool) -> Bool {
+  any id: Text {
+    @reports.row(id) is some(report) and report.withdrawn_by is none and passes(report)
+  }
+}
+
+// Whether somebody has played the fighter at this version, against anyone.
+pub spec fn State.has_played(self, fighter: Int, version: Int) -> Bool {
+  @any_report(it => {
+    (it.played.low.fighter == fighter and it.played.low.version == version)
+      or (it.played.high.fighter == fighter and it.played.high.version == version)
+  })
+}
+
+pub spec fn State.is_recently_changed(self, fighter: Int) -> Bool {
+  @is_active(fighter) and not @has_played(fighter, @version_now(fighter))
+}
+
+// ## Pairings
+
+spec fn is_on_pairing(report: Report, matchup: Matchup) -> Bool {
+  report.played.low.fighter == matchup.low.fighter
+    and report.played.high.fighter == matchup.high.fighter
+}
+
+pub spec fn State.status_at(self, matchup: Matchup) -> Status {
+  if @any_report(it => it.played == matchup and it.verdict is :broken) { return :broken }
+  if @any_report(it => it.played == matchup) { return :fresh }
+  if @any_report(it => is_on_pairing(it, matchup)) { :outdated } else { :never_tried }
+}
+
+pub spec fn State.was_last_played(self, matchup: Matchup, time: Moment?) -> Bool {
+  last = time else return not @any_report(it => is_on_pairing(it, matchup))
+  @any_report(it => is_on_pairing(it, matchup) and it.saved_at == last)
+    and not @any_report(it => is_on_pairing(it, matchup) and it.saved_at > last)
+}
+
+// Whether the standing has its fighters' latest versions, and says what their reports do.
+pub spec fn State.bears_out(self, standing: Standing) -> Bool {
+  @is_current(standing.matchup)
+    and standing.status == @status_at(standing.matchup)
+    and @was_last_played(standing.matchup, standing.last_played)
 }
 
 // ## What `State.invariants` keeps true

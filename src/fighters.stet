@@ -19,6 +19,9 @@ pub data ListedFighter {
 pub ListedFighter is fields.Fields
 
 pub fn listed(db: State, viewer: Teammate, id: Int) -> ListedFighter {
+  claim if db.is_valid() { succeeds == (db.version_now(id) > 0) }
+  claim if succeeds { result.id == id and is_true_of(db, result) }
+
   fighter = db.fighter(viewer, id)
   latest = Side { fighter: id, version: fighter.version }
   ListedFighter {
@@ -32,11 +35,24 @@ pub fn listed(db: State, viewer: Teammate, id: Int) -> ListedFighter {
   }
 }
 
+pub spec fn is_true_of(db: State, fighter: ListedFighter) -> Bool {
+  fighter.version == db.version_now(fighter.id)
+    and fighter.is_retired == not db.is_active(fighter.id)
+    and fighter.is_unplayed == not db.has_played(fighter.id, fighter.version)
+}
+
 export query list(user: User, db: State) -> List<ListedFighter> {
   listed_roster(db, teammate(user))
 }
 
 pub fn listed_roster(db: State, viewer: Teammate) -> List<ListedFighter> {
+  claim if db.is_valid() { succeeds }
+  claim if succeeds {
+    result.all_distinct(it => it.id)
+      and (every id: Int { result.any(it => it.id == id) == (db.version_now(id) > 0) })
+      and every it in result { is_true_of(db, it) }
+  }
+
   db.roster(viewer).map(id => listed(db, viewer, id))
 }
 

@@ -12,7 +12,7 @@ import server/members
 import server/saved_state { Tx }
 import server/store
 import ../share/pairing { Matchup, Pairing, Side, Version }
-import ../share/status { Verdict }
+import ../share/status { Status, Verdict }
 import ./roles { Role }
 import ./rows {
   Bout, BoutIndexes, Change, ChangeIndexes, ChangeNote, Fighter, FighterIndexes, Profile, Remark,
