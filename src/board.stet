@@ -59,12 +59,6 @@ fn pairings_among(ids: [Int]) -> List<Pairing> {
 
   var pairings = List<Pairing>()
   for row in 0..ids.size {
-    invariant pairings.all_distinct(it => it)
-    invariant every it in pairings { ids.has(it.low) and ids.has(it.high) }
-    invariant every i in 0..ids.size {
-      every j in i..ids.size { pairings.has(Pairing.between(ids[i], ids[j])) == (i < row) }
-    }
-
     for column in row..ids.size {
       invariant pairings.all_distinct(it => it)
       invariant every it in pairings { ids.has(it.low) and ids.has(it.high) }

@@ -3,6 +3,7 @@ import calls { Edit }
 import server/backend { Tx, User }
 import ../share/pairing { Side, Version }
 import ./account
+import ./roles { Role }
 import ./rows { Change, ChangeNote }
 import ./state { State, Teammate, teammate }
 
@@ -37,6 +38,10 @@ export query of_fighter(user: User, db: State, fighter: Int) -> List<ShownChange
 // Returns the fighter's new version. Two designers who post at once have made two changes, so
 // neither is refused.
 export mutation post(edit db: State, edit tx: Tx, fighter: Int, note: ChangeNote) -> Version {
+  claim succeeds == (old tx.role >= Role.designer.rank() and old db.version_now(fighter) > 0)
+  claim if succeeds { db.is_one_change_after(old db, fighter) }
+  claim if old db.is_valid() { db.is_valid() }
+
   db.post_change(tx, fighter, note)
 }
 

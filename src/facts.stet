@@ -75,6 +75,21 @@ pub spec fn State.bears_out(self, standing: Standing) -> Bool {
     and @was_last_played(standing.matchup, standing.last_played)
 }
 
+// ## From one state to the next
+
+// Whether `changed` has gone up by a version, with the rest of the roster and every report as it
+// was.
+pub spec fn State.is_one_change_after(self, before: State, changed: Int) -> Bool {
+  identical(@reports, before.reports) and every id: Int {
+    @is_active(id) == before.is_active(id)
+      and @version_now(id) == before.version_now(id) + (if id == changed { 1 } else { 0 })
+  }
+}
+
+pub spec fn State.has_roster_of(self, before: State) -> Bool {
+  identical(@fighters, before.fighters) and identical(@changes, before.changes)
+}
+
 // ## What `State.invariants` keeps true
 
 pub spec fn State.is_valid(self) -> Bool {

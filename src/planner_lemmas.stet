@@ -40,8 +40,5 @@ proof fn one_is_left_at_most(
   if left_out.size >= 2 {
     (a, b) = (left_out.keys()[0], left_out.keys()[1])
     prove a != b and left_out.has(a) and left_out.has(b)
-    prove changed.has(a) and changed.has(b)
-    prove grid.any(it => features(it, a) and features(it, b))
-    prove every other in grid { not (features(other, a) and features(other, b)) }
   }
 }

@@ -73,6 +73,19 @@ export mutation check_in(
     }
   }
 
+  // The tester is told how the pairing stands at its latest versions.
+  claim if succeeds {
+    every latest: Matchup {
+      if db.is_current(latest)
+          and latest.low.fighter == min(a.fighter, b.fighter)
+          and latest.high.fighter == max(a.fighter, b.fighter) {
+        result == db.status_at(latest)
+      }
+    }
+  }
+
+  claim db.has_roster_of(old db) and if old db.is_valid() { db.is_valid() }
+
   // It ends the tester's bout on that pairing, and no other.
   claim if succeeds {
     every tester_id: Text, low: Int, high: Int {
