@@ -125,32 +125,32 @@ fn is_booked(fighter: Int, bouts: [Standing], changed: Set<Int>) -> Bool {
   changed.has(fighter) and bouts.any(bout => bout.matchup.pairing().includes(fighter))
 }
 
-spec fn features(bout: Standing, fighter: Int) -> Bool {
+pub spec fn features(bout: Standing, fighter: Int) -> Bool {
   bout.matchup.low.fighter == fighter or bout.matchup.high.fighter == fighter
 }
 
-spec fn plays_any(bout: Standing, fighters: Set<Int>) -> Bool {
+pub spec fn plays_any(bout: Standing, fighters: Set<Int>) -> Bool {
   fighters.has(bout.matchup.low.fighter) or fighters.has(bout.matchup.high.fighter)
 }
 
 // Whether `bout` plays one of `other`'s changed fighters, and has waited as long.
-spec fn stands_in_for(bout: Standing, other: Standing, changed: Set<Int>) -> Bool {
+pub spec fn stands_in_for(bout: Standing, other: Standing, changed: Set<Int>) -> Bool {
   (low, high) = (other.matchup.low.fighter, other.matchup.high.fighter)
   has_waited_as_long(bout, other)
     and ((changed.has(low) and features(bout, low)) or (changed.has(high) and features(bout, high)))
 }
 
-spec fn is_in_order(bouts: [Standing]) -> Bool {
+pub spec fn is_in_order(bouts: [Standing]) -> Bool {
   every i in 0..bouts.size {
     every j in i..bouts.size { has_waited_as_long(bouts[i], bouts[j]) }
   }
 }
 
-spec fn is_mirror_of(bout: Standing, fighter: Int) -> Bool {
+pub spec fn is_mirror_of(bout: Standing, fighter: Int) -> Bool {
   bout.matchup.low.fighter == fighter and bout.matchup.high.fighter == fighter
 }
 
-spec fn has_waited_as_long(a: Standing, b: Standing) -> Bool {
+pub spec fn has_waited_as_long(a: Standing, b: Standing) -> Bool {
   if a.last_played is some(a_played) {
     b.last_played is some(b_played) and a_played.ms() <= b_played.ms()
   }
@@ -161,7 +161,7 @@ spec fn plays_two(bout: Standing, fighters: Set<Int>) -> Bool {
   low != high and fighters.has(low) and fighters.has(high)
 }
 
-spec fn repeats_nobody(bouts: [Standing], fighters: Set<Int>) -> Bool {
+pub spec fn repeats_nobody(bouts: [Standing], fighters: Set<Int>) -> Bool {
   every i in 0..bouts.size {
     every j in 0..i {
       every fighter: Int {
@@ -172,7 +172,7 @@ spec fn repeats_nobody(bouts: [Standing], fighters: Set<Int>) -> Bool {
 }
 
 // Whether the grid has a pairing for each two of the fighters.
-spec fn pairs_up(grid: [Standing], fighters: Set<Int>) -> Bool {
+pub spec fn pairs_up(grid: [Standing], fighters: Set<Int>) -> Bool {
   every a in fighters {
     every b in fighters { grid.any(it => features(it, a) and features(it, b)) }
   }

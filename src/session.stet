@@ -1,11 +1,14 @@
 // What to play next.
+part session_claims
+
 import server/backend { Now, User }
 import ../share/pairing { Matchup, Side }
-import ./board
+import ./board { fighters_of }
 import ./bouts
 import ./changes { ShownChange }
-import ./planner
+import ./planner { features, has_waited_as_long }
 import ./reports
+import ./roles { Role }
 import ./standing { Standing }
 import ./state { State, Teammate, teammate }
 
@@ -30,11 +33,31 @@ pub data Plan {
 const max_extras = 5
 
 export query plan(user: User, db: State, now: Now, wants_fewest: Bool) -> Plan {
+  claim if db.is_valid() { succeeds == (user.role >= Role.tester.rank()) }
+  claim if succeeds { is_session_list(db, result.bouts.map(it => it.standing)) }
+  claim if succeeds {
+    every it in result.bouts { it.matchup == it.standing.matchup }
+  }
+
+  claim if succeeds and not wants_fewest {
+    goes_by_neglect(db, result.bouts.map(it => it.standing))
+  }
+
+  claim if succeeds and wants_fewest { result.bouts.size == result.fewest_count }
+  claim if succeeds {
+    is_changed_count(db, result.changed_count)
+      and 2 * result.fewest_count <= result.changed_count + 1
+  }
+
   viewer = teammate(user)
   grid = board.current(db, viewer)
   changed = Set.of(grid.fighters.filter(it => it.is_unplayed).map(it => it.id))
+  prove are_recently_changed(db, changed)
+  proof the_grid_pairs_them_up(db, grid.standings, changed)
   fewest = planner.propose_fewest(grid.standings, changed)
   chosen = if wants_fewest { copy fewest } else { planner.propose(grid.standings, changed) }
+  proof covering_the_changed(db, grid.standings, changed, chosen)
+  proof if not wants_fewest { passing_over_nothing(db, grid.standings, changed, chosen) }
 
   still_due = grid.standings.filter(it => it.status.is_due() and not chosen.has(it))
   backlog = planner.by_neglect(still_due, changed)
@@ -43,14 +66,29 @@ export query plan(user: User, db: State, now: Now, wants_fewest: Bool) -> Plan {
 
   Plan {
     changed_count: changed.size,
-    bouts: chosen.map(it => proposal(db, viewer, it, now)),
+    bouts: proposals(db, viewer, chosen, now),
     fewest_count: fewest.size,
-    fixes: backlog.filter(it => it.has_fix_to_confirm).map(it => proposal(db, viewer, it, now)),
-    extras: extras.map(it => proposal(db, viewer, it, now)),
+    fixes: proposals(db, viewer, backlog.filter(it => it.has_fix_to_confirm), now),
+    extras: proposals(db, viewer, extras, now),
   }
 }
 
+fn proposals(db: State, viewer: Teammate, standings: [Standing], now: Moment) -> List<Proposal> {
+  claim if db.is_valid() and standings.all(it => board.belongs(db, it)) { succeeds }
+  claim if succeeds {
+    identical(result.map(it => it.standing), standings)
+      and every it in result { it.matchup == it.standing.matchup }
+  }
+
+  standings.map(it => proposal(db, viewer, it, now))
+}
+
 fn proposal(db: State, viewer: Teammate, standing: Standing, now: Moment) -> Proposal {
+  claim if db.is_valid() and board.belongs(db, standing) { succeeds }
+  claim if succeeds {
+    identical(result.standing, standing) and result.matchup == standing.matchup
+  }
+
   matchup = standing.matchup
   var unplayed = List<ShownChange>()
   for side in Set<Side>.of([matchup.low, matchup.high]) {
