@@ -13,3 +13,8 @@ pub table Role.rank(self) -> Int {
 pub fn with_rank(rank: Int) -> Role {
   Role.all.filter(role => role.rank() <= rank).max_by(role => role.rank()) else :waiting
 }
+
+// The rules and the code both go by `rank`, so only this would notice a slip in it.
+pub proof fn each_role_is_above_the_last() {
+  claim 0 == Role.waiting.rank() < Role.tester.rank() < Role.designer.rank() < Role.lead.rank()
+}
