@@ -1,94 +1,198 @@
-// Compares the real server with a plain board, which keeps a mark in each square and rubs it out at
-// a change, as a team would on a whiteboard. It shares no code with the server.
+// Has a team take the same steps on the real server and on a whiteboard, and compares the two after
+// each.
+import calls { Edit }
 import server/scenarios { TestClient, wait }
-import ../share/pairing { Side }
-import ../share/status { Status, Verdict }
+import ../share/pairing { Matchup }
+import ../share/status { Verdict }
+import ./account { signed_in }
 import ./board { three_fighters }
 import ./changes { change }
+import ./fighters { add_fighter }
 import ./main { play }
-import ./reports
-import ./session
+import ./pairings
+import ./people { tester }
+import ./reports { latest }
+import ./rows { Profile }
+import ./session { Plan, Proposal }
+import ./whiteboard { Person, Slip, Square, Whiteboard, has }
 
-type FighterId = Int where 1 <= it <= 3
+const most_fighters = 5
 
-// A tester opens the form, and saves it some steps later.
-type Step = post(FighterId) | open(FighterId, FighterId) | save(Verdict)
+// One of the fighters or reports that there are so far, counting round if there are fewer.
+type Pick = Int where 1 <= it <= most_fighters
 
-data Form { a: Side, b: Side, stale: Set<Int> = Set() }
+// A form is opened, and saved some steps later. `spar` does both at once.
+type Step =
+  | post(Pick)
+  | add_fighter
+  | rename(Pick)
+  | retire_or_bring_back(Pick)
+  | open(Person, Pick, Pick)
+  | save(Verdict)
+  | spar(Person, Pick, Pick, Verdict)
+  | withdraw(Person, Pick)
 
-type Whiteboard {
-  marks: Map<(Int, Int), Status> = Map(),
-  played_at: Map<(Int, Int), Int> = Map(),
-  unplayed: Set<Int> = Set.of([1, 2, 3]),
+type Team { clients: List<TestClient>, model: Whiteboard }
+
+fn Team.client(self, person: Person) -> read TestClient { @clients[Int(person)] }
+fn Team.fighter(self, pick: Pick) -> Int { 1 + (pick - 1) % @model.size }
+
+fn Team.shown(self, person: Person, a: Pick, b: Pick) -> Slip {
+  client = @client(person)
+  Slip { person, a: latest(client, @fighter(a)), b: latest(client, @fighter(b)) }
 }
 
-fn Whiteboard.mark(self, a: Int, b: Int) -> Status { @marks.get((a, b)) else :never_tried }
+// ## Taking a step
 
-fn Whiteboard.post(edit self, fighter: Int) {
-  @unplayed.add(fighter)
-  for square in @marks.keys() {
-    if square.0 == fighter or square.1 == fighter { @marks[square] = :outdated }
-  }
-}
-
-fn Whiteboard.save(edit self, form: Form, verdict: Verdict, time: Int) {
-  (a, b) = (form.a.fighter, form.b.fighter)
-  mark: Status = match (form.stale.size > 0, @mark(a, b), verdict) {
-    (true, :never_tried, _) => :outdated
-    (true, was, _) => was
-    (false, :broken, _) | (false, _, :broken) => :broken
-    else => :fresh
-  }
-
-  for square in [(a, b), (b, a)] {
-    @marks[square] = mark
-    @played_at[square] = time
-    if not form.stale.has(square.0) { _ = @unplayed.swap_remove(square.0) }
-  }
-}
-
-fn compare(tom: TestClient, model: Whiteboard) {
-  standings = tom.send(Server.board.grid()).standings
-  expect standings.size == 6
-  for it in standings {
-    expect it.status == model.mark(it.matchup.low.fighter, it.matchup.high.fighter)
-  }
-
-  bouts = tom.send(Server.session.plan(false)).bouts.map(it => it.standing.matchup.pairing())
-  expect bouts.size <= model.unplayed.size
-  for fighter in model.unplayed {
-    expect bouts.any(bout => bout.low == fighter or bout.high == fighter)
-    first = model.played_at.get((bouts[0].low, bouts[0].high)) else -1
-    for opponent in 1..=3 {
-      expect first <= (model.played_at.get((fighter, opponent)) else -1)
+fn Team.take_step(edit self, step: Step) {
+  dee = copy @client(:dee)
+  match step {
+    :post(pick) => {
+      change(dee, @fighter(pick))
+      @model.post(@fighter(pick))
     }
+    :add_fighter => if @model.size < most_fighters {
+      @model.size += 1
+      expect add_fighter(dee, "Fighter {@model.size}") == @model.size
+    }
+    :rename(pick) => {
+      was = Profile { name: dee.send(Server.fighters.one(@fighter(pick))).name, style: "" }
+      renaming = Edit.of(was, Profile { name: "b{@model.time}", style: "" })
+      _ = dee.send(Server.fighters.update(@fighter(pick), renaming))
+    }
+    :retire_or_bring_back(pick) => {
+      fighter = @fighter(pick)
+      if not @model.retired.swap_remove(fighter) { @model.retired.add(fighter) }
+      dee.send(Server.fighters.set_retired(fighter, @model.retired.has(fighter)))
+    }
+    :open(person, a, b) => @model.forms.push(@shown(person, a, b))
+    :save(verdict) => if @model.forms.pop() is some(form) { @check_in(form, verdict) }
+    :spar(person, a, b, verdict) => @check_in(@shown(person, a, b), verdict)
+    :withdraw(person, pick) => @withdraw(person, pick)
   }
 }
 
-test "the board and the session list agree with a whiteboard" (steps: [Step; 24]) with scenarios {
-  set_time_limit(2m)
+fn Team.check_in(edit self, slip: Slip, verdict: Verdict) {
+  client = copy @client(slip.person)
+  told = client.send(Server.reports.check_in(slip.a, slip.b, verdict, ""))
+  saved = copy client.send(Server.pairings.record(slip.b.fighter, slip.a.fighter)).reports[0]
+  @model.save(saved.id, slip, verdict)
+  expect told == @model.mark(slip.square())
+  expect Set.of([saved.played.low, saved.played.high]) == Set.of([slip.a, slip.b])
+  expect saved.is_current == slip.ticks.is_empty()
+}
+
+// This counts back from the newest report.
+fn Team.withdraw(edit self, person: Person, pick: Pick) {
+  if @model.notes.is_empty() { return }
+  client = copy @client(person)
+  edit note = @model.notes[(-pick).floor_mod(@model.notes.size)]
+  if person == note.slip.person or person is :admin {
+    client.send(Server.reports.withdraw(note.id))
+    note.is_withdrawn = true
+  } else {
+    expect client.send(Server.reports.withdraw(note.id)) fails e and e.kind is :forbidden
+  }
+}
+
+// ## Comparing
+
+fn square_of(matchup: Matchup) -> Square { (matchup.low.fighter, matchup.high.fighter) }
+fn squares_of(list: [Proposal]) -> List<Square> { list.map(it => square_of(it.matchup)) }
+
+fn compare_grid(client: TestClient, model: Whiteboard) {
+  grid = client.send(Server.board.grid())
+  expect grid.fighters.map(it => it.id).sorted() == model.fighters()
+  names = grid.fighters.map(it => it.name.lower_ascii())
+  expect names == names.sorted()
+  expect grid.standings.map(it => square_of(it.matchup)).sorted() == model.squares()
+  for it in grid.standings {
+    square = square_of(it.matchup)
+    expect (it.status, it.has_fix_to_confirm) == (model.mark(square), model.has_fix(square))
+  }
+}
+
+fn compare_usual_list(bouts: [Square], model: Whiteboard) {
+  var waiting = model.changed()
+  var open = model.squares().filter(it => waiting.any(one => has(it, one)))
+  for bout in bouts {
+    expect open.has(bout) and open.all(other => model.place(bout) <= model.place(other))
+    open.retain(other => not waiting.any(one => has(bout, one) and has(other, one)))
+    waiting.retain(fighter => not has(bout, fighter))
+  }
+
+  expect waiting.is_empty()
+}
+
+fn compare_fewest(bouts: [Square], model: Whiteboard) {
+  expect bouts.size == model.changed().size.ceil_div(2) and bouts.all(it => model.squares().has(it))
+  expect model.changed().all(fighter => bouts.any(bout => has(bout, fighter)))
+  places = bouts.map(it => model.place(it))
+  expect places == places.sorted()
+}
+
+// The fixes to confirm, and five more, which are all from the squares that are due and not listed.
+fn compare_backlog(plan: Plan, model: Whiteboard) {
+  (bouts, fixes, extras) = (squares_of(plan.bouts), squares_of(plan.fixes), squares_of(plan.extras))
+  due = model.squares()
+    .filter(it => model.mark(it) is :outdated | :never_tried and not bouts.has(it))
+  expect fixes.sorted() == due.filter(it => model.has_fix(it))
+  expect fixes == fixes.sorted_by(it => model.place(it))
+
+  others = due.filter(it => not model.has_fix(it))
+  first_five = others.map(it => model.place(it)).sorted()[..min(others.size, 5)]
+  expect extras.map(it => model.place(it)) == first_five
+  expect extras.all(it => others.has(it)) and Set.of(extras).size == extras.size
+}
+
+fn Team.compare(self, viewer: Person) {
+  client = @client(viewer)
+  compare_grid(client, @model)
+  (usual, fewest) =
+    (client.send(Server.session.plan(false)), client.send(Server.session.plan(true)))
+  compare_usual_list(squares_of(usual.bouts), @model)
+  compare_fewest(squares_of(fewest.bouts), @model)
+  for plan in [usual, fewest] {
+    expect (plan.changed_count, plan.fewest_count) == (@model.changed().size, fewest.bouts.size)
+    compare_backlog(plan, @model)
+  }
+}
+
+fn play_out(steps: [Step]) {
   play(() => {
     (dee, tom) = three_fighters()
-    var model = Whiteboard {}, forms = List<Form>()
-    for time, step in steps {
-      wait(1s)
-      match step {
-        :post(fighter) => {
-          change(dee, fighter)
-          model.post(fighter)
-          for edit form in forms {
-            if form.a.fighter == fighter or form.b.fighter == fighter { form.stale.add(fighter) }
-          }
-        }
-        :open(a, b) => forms.push(Form { a: reports.latest(tom, a), b: reports.latest(tom, b) })
-        :save(verdict) => {
-          form = forms.pop() else continue
-          _ = tom.send(Server.reports.check_in(form.a, form.b, verdict, ""))
-          model.save(form, verdict, time)
-        }
-      }
+    var team = Team {
+      clients: [tom, tester("noor"), dee, signed_in("admin")],
+      model: Whiteboard { size: 3 },
+    }
 
-      compare(tom, model)
+    for number, step in steps {
+      wait(1s)
+      team.model.time += 1
+      team.take_step(step)
+      team.compare(Person.all[number % Person.all.size])
     }
   })
+}
+
+test "the board and the session list agree with a whiteboard" (steps: [Step; 48]) with scenarios {
+  set_time_limit(5m)
+  play_out(steps)
+}
+
+// Random steps seldom put this many reports on one square.
+test "they agree on a fix to confirm, through late reports and withdrawals" with scenarios {
+  play_out([
+    :open(:noor, 2, 1), :spar(:tom, 1, 2, :broken), :post(1), :spar(:tom, 1, 3, :sound),
+    :spar(:dee, 2, 1, :sound), :post(2), :save(:broken), :spar(:tom, 2, 3, :sound),
+    :withdraw(:tom, 3), :withdraw(:admin, 3), :retire_or_bring_back(1), :retire_or_bring_back(1),
+    :withdraw(:noor, 2), :withdraw(:tom, 5),
+  ])
+}
+
+test "they agree when every fighter is retired" with scenarios {
+  play_out([
+    :open(:tom, 1, 2), :retire_or_bring_back(1), :retire_or_bring_back(2), :retire_or_bring_back(3),
+    :save(:sound), :add_fighter,
+  ])
 }

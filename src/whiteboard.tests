@@ -1,0 +1,87 @@
+// A plain board for model.tests, written from NOTES.md. It shares no code with the server, and never
+// compares versions: a change puts a tick on each slip of paper that has its fighter.
+import ../share/pairing { Side }
+import ../share/status { Status, Verdict }
+
+pub type Person = tom | noor | dee | admin
+
+// Two fighters' ids, with the lower first.
+pub type Square = (Int, Int)
+
+// What someone was shown, with a fighter's id in `ticks` for each change to them since.
+pub data Slip { person: Person, a: Side, b: Side, ticks: List<Int> = [] }
+
+pub fn Slip.square(self) -> Square { (min(@a.fighter, @b.fighter), max(@a.fighter, @b.fighter)) }
+fn Slip.ticks_for(self, fighter: Int) -> Int { @ticks.count(it => it == fighter) }
+
+fn Slip.tick(edit self, fighter: Int) {
+  if fighter == @a.fighter or fighter == @b.fighter { @ticks.push(fighter) }
+}
+
+// Whether this was shown after a change that the other missed, and missed none that the other had.
+fn Slip.supersedes(self, other: Slip) -> Bool {
+  @ticks.size < other.ticks.size and @ticks.all(it => @ticks_for(it) <= other.ticks_for(it))
+}
+
+// A slip that has been stuck on its square.
+pub data Note { id: Text, slip: Slip, verdict: Verdict, time: Int, is_withdrawn: Bool = false }
+
+pub data Whiteboard {
+  size: Int,
+  time: Int = 0,  // in seconds
+  retired: Set<Int> = Set(),
+  forms: List<Slip> = [],  // those that are open, and not yet saved
+  notes: List<Note> = [],
+}
+
+pub fn Whiteboard.post(edit self, fighter: Int) {
+  for edit form in @forms { form.tick(fighter) }
+  for edit note in @notes { note.slip.tick(fighter) }
+}
+
+pub fn Whiteboard.save(edit self, id: Text, slip: Slip, verdict: Verdict) {
+  @notes.push(Note { id, slip, verdict, time: @time })
+}
+
+pub fn Whiteboard.fighters(self) -> List<Int> {
+  List.filled_by(@size, i => i + 1).filter(fighter => not @retired.has(fighter))
+}
+
+pub fn Whiteboard.squares(self) -> List<Square> {
+  @fighters().flat_map(a => @fighters().filter(b => a <= b).map(b => (a, b)))
+}
+
+fn Whiteboard.notes_on(self, square: Square) -> List<Note> {
+  @notes.filter(note => note.slip.square() == square and not note.is_withdrawn)
+}
+
+pub fn Whiteboard.mark(self, square: Square) -> Status {
+  notes = @notes_on(square)
+  clean = notes.filter(note => note.slip.ticks.is_empty())
+  if notes.is_empty() { return :never_tried }
+  if clean.is_empty() { return :outdated }
+  if clean.all(note => note.verdict is :sound) { :fresh } else { :broken }
+}
+
+pub fn Whiteboard.has_fix(self, square: Square) -> Bool {
+  notes = @notes_on(square)
+  last_word = notes.filter(note => not notes.any(other => other.slip.supersedes(note.slip)))
+  @mark(square) is :outdated and last_word.any(note => note.verdict is :broken)
+}
+
+// The fighters that nobody has played since their last change.
+pub fn Whiteboard.changed(self) -> List<Int> {
+  @fighters().filter(fighter => {
+    not @notes.any(note => {
+      has(note.slip.square(), fighter) and note.slip.ticks_for(fighter) == 0 and not note.is_withdrawn
+    })
+  })
+}
+
+pub fn has(square: Square, fighter: Int) -> Bool { square.0 == fighter or square.1 == fighter }
+
+// The square that's neglected longest has the least. NOTES.md doesn't order two with the same.
+pub fn Whiteboard.place(self, square: Square) -> (Int, Int, Bool) {
+  played_at = @notes_on(square).last()?.time else -1
+  (played_at, -@changed().count(fighter => has(square, fighter)), square.0 == square.1)
+}
