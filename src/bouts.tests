@@ -1,10 +1,12 @@
+import tasks
 import test_tabs { css }
 import server/scenarios { kill, start, wait }
 import ../share/pairing { Side }
 import ./changes { change }
 import ./main { play }
 import ./pairings
-import ./reports { filled_in }
+import ./people { tester }
+import ./reports { filled_in, small_team }
 import ./session { after_a_patch, listed }
 
 test "a bout keeps the versions that it was taken at, through a change and a restart"
@@ -102,5 +104,24 @@ test "any pairing can be taken from its own screen" with scenarios, test_tabs {
     expect tab.texts(css("h1")) == ["Ilya v2 vs Aiko v1"]
     expect tab.texts(css(".own-bouts h3")) == ["Aiko v1 vs Ilya v1"]
       and tab.count(css("main > header .button")) == 0
+  })
+}
+
+test "people who take a bout as its fighter is changed each keep the versions that they were shown"
+    with scenarios {
+  play(() => {
+    (dee, tom) = small_team()
+    takers = [tom, tester("noor")]
+    simulate(only: [], () => {
+      _ = tasks.map_index(3, i => {
+        if i == 2 { return change(dee, 1) }
+        takers[i].send(Server.bouts.take_on(mara_mirror(1)))
+      })
+    })
+
+    for taker in takers {
+      expect taker.send(Server.bouts.mine()).map(it => (it.matchup, it.is_current))
+        == [(mara_mirror(1), false)]
+    }
   })
 }

@@ -2,23 +2,24 @@
 // each.
 import calls { Edit }
 import server/scenarios { TestClient, wait }
-import ../share/pairing { Matchup }
+import ../share/pairing { Matchup, Pairing }
 import ../share/status { Verdict }
 import ./account { signed_in }
 import ./board { three_fighters }
+import ./bouts
 import ./changes { change }
 import ./fighters { add_fighter }
 import ./main { play }
 import ./pairings
 import ./people { tester }
-import ./reports { latest }
+import ./reports { latest, matchup_of }
 import ./rows { Profile }
 import ./session { Plan, Proposal }
 import ./whiteboard { Person, Slip, Square, Whiteboard, has }
 
 const most_fighters = 5
 
-// One of the fighters or reports that there are so far, counting round if there are fewer.
+// One of the fighters, reports or bouts that there are so far, counting round if there are fewer.
 type Pick = Int where 1 <= it <= most_fighters
 
 // A form is opened, and saved some steps later. `spar` does both at once.
@@ -31,6 +32,10 @@ type Step =
   | save(Verdict)
   | spar(Person, Pick, Pick, Verdict)
   | withdraw(Person, Pick)
+  | take_bout(Person, Pick, Pick)
+  | check_in_bout(Pick, Verdict)
+  | put_back(Person, Pick)
+  | wait_seven_hours
 
 type Team { clients: List<TestClient>, model: Whiteboard }
 
@@ -40,6 +45,11 @@ fn Team.fighter(self, pick: Pick) -> Int { 1 + (pick - 1) % @model.size }
 fn Team.shown(self, person: Person, a: Pick, b: Pick) -> Slip {
   client = @client(person)
   Slip { person, a: latest(client, @fighter(a)), b: latest(client, @fighter(b)) }
+}
+
+fn Team.bout(self, pick: Pick) -> Slip? {
+  if @model.bouts.is_empty() { return none }
+  copy @model.bouts[(pick - 1) % @model.bouts.size].slip
 }
 
 // ## Taking a step
@@ -69,6 +79,21 @@ fn Team.take_step(edit self, step: Step) {
     :save(verdict) => if @model.forms.pop() is some(form) { @check_in(form, verdict) }
     :spar(person, a, b, verdict) => @check_in(@shown(person, a, b), verdict)
     :withdraw(person, pick) => @withdraw(person, pick)
+    :take_bout(person, a, b) => {
+      slip = @shown(person, a, b)
+      @client(person).send(Server.bouts.take_on(matchup_of(slip.a, slip.b)))
+      @model.take_bout(slip)
+    }
+    :check_in_bout(pick, verdict) => if @bout(pick) is some(slip) { @check_in(slip, verdict) }
+    :put_back(person, pick) => if @bout(pick) is some(slip) {
+      // If it's someone else's bout, this has to leave it alone.
+      @client(person).send(Server.bouts.put_back(Pairing.between(slip.a.fighter, slip.b.fighter)))
+      @model.put_back(person, slip.square())
+    }
+    :wait_seven_hours => {
+      wait(7h)
+      @model.time += 7 * 60 * 60
+    }
   }
 }
 
@@ -145,6 +170,15 @@ fn compare_backlog(plan: Plan, model: Whiteboard) {
   expect extras.all(it => others.has(it)) and Set.of(extras).size == extras.size
 }
 
+fn compare_takers(plan: Plan, viewer: Person, model: Whiteboard) {
+  for proposal in plan.bouts + plan.fixes + plan.extras {
+    square = square_of(proposal.matchup)
+    others = model.seen_playing(square).filter(person => person != viewer)
+    expect proposal.taken_by.sorted() == others.map(person => Text(person.shown_as)).sorted()
+    expect proposal.is_mine == model.is_playing(viewer, square)
+  }
+}
+
 fn Team.compare(self, viewer: Person) {
   client = @client(viewer)
   compare_grid(client, @model)
@@ -155,6 +189,12 @@ fn Team.compare(self, viewer: Person) {
   for plan in [usual, fewest] {
     expect (plan.changed_count, plan.fewest_count) == (@model.changed().size, fewest.bouts.size)
     compare_backlog(plan, @model)
+    compare_takers(plan, viewer, @model)
+  }
+
+  for person in Person.all {
+    expect @client(person).send(Server.bouts.mine()).map(it => (it.matchup, it.is_current))
+      == @model.taken_by(person).map(it => (matchup_of(it.a, it.b), it.ticks.is_empty()))
   }
 }
 
@@ -175,7 +215,7 @@ fn play_out(steps: [Step]) {
   })
 }
 
-test "the board and the session list agree with a whiteboard" (steps: [Step; 48]) with scenarios {
+test "the board and the session list agree with a whiteboard" (steps: [Step; 60]) with scenarios {
   set_time_limit(5m)
   play_out(steps)
 }
@@ -194,5 +234,14 @@ test "they agree when every fighter is retired" with scenarios {
   play_out([
     :open(:tom, 1, 2), :retire_or_bring_back(1), :retire_or_bring_back(2), :retire_or_bring_back(3),
     :save(:sound), :add_fighter,
+  ])
+}
+
+test "they agree on a bout that three people take, as it's changed and grows old" with scenarios {
+  play_out([
+    :take_bout(:tom, 1, 2), :wait_seven_hours, :take_bout(:noor, 2, 1), :take_bout(:tom, 2, 1),
+    :wait_seven_hours, :put_back(:dee, 1), :post(2), :take_bout(:dee, 1, 2),
+    :take_bout(:noor, 1, 2), :check_in_bout(1, :broken), :spar(:noor, 1, 2, :sound),
+    :put_back(:dee, 1),
   ])
 }

@@ -4,7 +4,7 @@ import server/scenarios { wait }
 import ./account { signed_in }
 import ./changes { change }
 import ./main { play }
-import ./people { tester }
+import ./people { invited, tester }
 import ./reports { filled_in, small_team, spar }
 
 test "a pairing lists its own reports, and just the changes since they last met"
@@ -111,5 +111,17 @@ test "testers who check in just as a designer posts all report on what they were
     record = tom.send(Server.pairings.record(1, 2))
     expect record.standing.status is :outdated and record.reports.size == 3
     expect record.reports.all(report => report.title == "Mara v1 vs Bruno v1")
+  })
+}
+
+test "someone who is taken off the team can't withdraw their report, which still counts"
+    with scenarios {
+  play(() => {
+    ((dee, _), (noor, noor_id)) = (small_team(), invited("noor"))
+    spar(noor, 1, 2, :broken)
+    id = copy noor.send(Server.pairings.record(1, 2)).reports[0].id
+    signed_in("admin").send(Server.people.set_role(noor_id, :waiting))
+    expect noor.send(Server.reports.withdraw(id)) fails e and e.kind is :forbidden
+    expect dee.send(Server.pairings.record(1, 2)).standing.status is :broken
   })
 }

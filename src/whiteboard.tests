@@ -3,7 +3,12 @@
 import ../share/pairing { Side }
 import ../share/status { Status, Verdict }
 
-pub type Person = tom | noor | dee | admin
+pub table Person | shown_as: Str {
+  tom | "tom"
+  noor | "noor"
+  dee | "dee"
+  admin | "Team lead"
+}
 
 // Two fighters' ids, with the lower first.
 pub type Square = (Int, Int)
@@ -26,21 +31,51 @@ fn Slip.supersedes(self, other: Slip) -> Bool {
 // A slip that has been stuck on its square.
 pub data Note { id: Text, slip: Slip, verdict: Verdict, time: Int, is_withdrawn: Bool = false }
 
+pub data Bout { slip: Slip, time: Int }
+
 pub data Whiteboard {
   size: Int,
   time: Int = 0,  // in seconds
   retired: Set<Int> = Set(),
   forms: List<Slip> = [],  // those that are open, and not yet saved
   notes: List<Note> = [],
+  bouts: List<Bout> = [],
 }
 
 pub fn Whiteboard.post(edit self, fighter: Int) {
   for edit form in @forms { form.tick(fighter) }
   for edit note in @notes { note.slip.tick(fighter) }
+  for edit bout in @bouts { bout.slip.tick(fighter) }
 }
 
 pub fn Whiteboard.save(edit self, id: Text, slip: Slip, verdict: Verdict) {
+  @put_back(slip.person, slip.square())
   @notes.push(Note { id, slip, verdict, time: @time })
+}
+
+pub fn Whiteboard.take_bout(edit self, slip: Slip) {
+  if not @is_playing(slip.person, slip.square()) { @bouts.push(Bout { slip, time: @time }) }
+}
+
+pub fn Whiteboard.put_back(edit self, person: Person, square: Square) {
+  @bouts.retain(bout => (bout.slip.person, bout.slip.square()) != (person, square))
+}
+
+// Gives the oldest first.
+pub fn Whiteboard.taken_by(self, person: Person) -> List<Slip> {
+  @bouts.map(bout => copy bout.slip).filter(slip => slip.person == person)
+}
+
+pub fn Whiteboard.is_playing(self, person: Person, square: Square) -> Bool {
+  @taken_by(person).any(slip => slip.square() == square)
+}
+
+// Those whom the others see on a square.
+pub fn Whiteboard.seen_playing(self, square: Square) -> List<Person> {
+  @bouts
+    .filter(it => it.slip.square() == square and it.slip.ticks.is_empty())
+    .filter(it => @time - it.time < 12 * 60 * 60)
+    .map(it => it.slip.person)
 }
 
 pub fn Whiteboard.fighters(self) -> List<Int> {
