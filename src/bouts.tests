@@ -78,6 +78,18 @@ test "the others see who is on a bout, until it's put back, changed or forgotten
   })
 }
 
+test "the others see who is on a bout for just 12 hours, and the tester keeps it" with scenarios {
+  play(() => {
+    (dee, tom) = after_a_patch()
+    tom.send(Server.bouts.take_on(tom.send(Server.session.plan(false)).bouts[0].matchup))
+    wait(12h - 1m)
+    expect dee.send(Server.session.plan(false)).bouts[0].taken_by == ["tom"]
+    wait(2m)
+    expect dee.send(Server.session.plan(false)).bouts[0].taken_by.is_empty()
+    expect tom.send(Server.bouts.mine()).size == 1
+  })
+}
+
 test "taking a bout again doesn't move it, and one that never existed can't be taken"
     with scenarios {
   play(() => {

@@ -53,6 +53,8 @@ export mutation correct(
   side: Side,
   note: Edit<ChangeNote>,
 ) -> ChangeNote {
+  claim db.outdates_nothing_in(old db)
+
   reworded = note.over(db.change(teammate(user), side).note)
   db.correct_change(tx, side, reworded)
   reworded

@@ -86,6 +86,12 @@ pub spec fn State.is_one_change_after(self, before: State, changed: Int) -> Bool
   }
 }
 
+// Whether every fighter's version and every report is as it was, and so every status too.
+pub spec fn State.outdates_nothing_in(self, before: State) -> Bool {
+  identical(@reports, before.reports)
+    and every id: Int { @version_now(id) == before.version_now(id) }
+}
+
 pub spec fn State.has_roster_of(self, before: State) -> Bool {
   identical(@fighters, before.fighters) and identical(@changes, before.changes)
 }

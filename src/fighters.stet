@@ -70,6 +70,8 @@ export mutation update(
   id: Int,
   change: Edit<Profile>,
 ) -> Profile {
+  claim db.outdates_nothing_in(old db)
+
   profile = change.over(db.fighter(teammate(user), id).profile)
   db.set_profile(tx, id, profile)
   profile
@@ -77,5 +79,7 @@ export mutation update(
 
 // A retired fighter is off the board, but a tester who was already playing them can still check in.
 export mutation set_retired(edit db: State, edit tx: Tx, id: Int, is_retired: Bool) {
+  claim db.outdates_nothing_in(old db)
+
   db.set_retired(tx, id, is_retired)
 }

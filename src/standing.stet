@@ -24,6 +24,14 @@ pub fn Standing.of(current: Matchup, reports: [Report]) -> Standing {
     reports.any(report => counts_for(report, current) and report.saved_at == last)
   }
 
+  claim result.has_fix_to_confirm
+    == (result.status is :outdated and reports.any(report => {
+      report.withdrawn_by is none
+        and report.played.pairing() == current.pairing()
+        and report.verdict is :broken
+        and is_the_last_word(report, reports)
+    }))
+
   counted = reports.filter(report => counts_for(report, current))
   status = status_of(current, reports)
   Standing {
@@ -75,6 +83,18 @@ fn was_left_broken(reports: [Report]) -> Bool {
 
 fn is_newer(a: Matchup, b: Matchup) -> Bool {
   a != b and a.low.version >= b.low.version and a.high.version >= b.high.version
+}
+
+// Whether every report on other versions of its pairing has an earlier one of either fighter.
+spec fn is_the_last_word(report: Report, reports: [Report]) -> Bool {
+  Matchup { low, high } = report.played
+  every other in reports {
+    if other.withdrawn_by is none and other.played.pairing() == report.played.pairing() {
+      other.played == report.played
+        or other.played.low.version < low.version
+        or other.played.high.version < high.version
+    }
+  }
 }
 
 // `before` and `after` are one pairing, on either side of a change to the fighter `changed`.

@@ -41,3 +41,15 @@ test "a late report on old versions doesn't undo what was found on newer ones" {
   expect standing.status is :fresh and standing.last_played == on_day(5)
   expect not Standing.of(at(3, 1), reports).has_fix_to_confirm
 }
+
+test "a fix is only confirmed on versions that are no older for either fighter" {
+  broken = report(at(2, 2), :broken)
+  expect Standing.of(at(4, 4), [
+    broken,
+    report(each(at(3, 1), at(1, 3)), :sound),
+  ]).has_fix_to_confirm
+  expect not Standing.of(at(4, 4), [
+    broken,
+    report(each(at(3, 2), at(2, 3)), :sound),
+  ]).has_fix_to_confirm
+}

@@ -1,13 +1,13 @@
-// A plain board for model.tests, written from NOTES.md. It shares no code with the server, and never
-// compares versions: a change puts a tick on each slip of paper that has its fighter.
+// A plain board for model.tests, written from NOTES.md. It shares no code with the server, and
+// never compares versions: a change puts a tick on each slip of paper that has its fighter.
 import ../share/pairing { Side }
 import ../share/status { Status, Verdict }
 
 pub table Person | shown_as: Str {
-  tom | "tom"
-  noor | "noor"
-  dee | "dee"
-  admin | "Team lead"
+  tom            | "tom"
+  noor           | "noor"
+  dee            | "dee"
+  admin          | "Team lead"
 }
 
 // Two fighters' ids, with the lower first.
@@ -108,7 +108,9 @@ pub fn Whiteboard.has_fix(self, square: Square) -> Bool {
 pub fn Whiteboard.changed(self) -> List<Int> {
   @fighters().filter(fighter => {
     not @notes.any(note => {
-      has(note.slip.square(), fighter) and note.slip.ticks_for(fighter) == 0 and not note.is_withdrawn
+      has(note.slip.square(), fighter)
+        and note.slip.ticks_for(fighter) == 0
+        and not note.is_withdrawn
     })
   })
 }
