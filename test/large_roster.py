@@ -66,6 +66,10 @@ def check():
     bouts = timed("session/plan", wants_fewest=False)["bouts"]
     assert changed <= {fighter for bout in bouts for fighter in pair_of(bout["standing"])}
 
+    fewest = timed("session/plan", wants_fewest=True)["bouts"]
+    assert changed <= {fighter for bout in fewest for fighter in pair_of(bout["standing"])}
+    assert len(fewest) == len(changed) // 2
+
 
 def pair_of(standing):
     return tuple(standing["matchup"][side]["fighter"] for side in ("low", "high"))
