@@ -9,24 +9,40 @@ Open http://127.0.0.1:8081 and sign in with those details, which make you the te
 NOTES.md has the rules, who may do what, and the questions that the brief left open.
 
 ## What's proved
-`stet prove` shows these for every input.
+`stet prove` shows these for every input. They're about the queries and mutations that the page calls, and about the saved rows.
 
 - **A pairing is the same whichever fighter is named first** (share/pairing.stet).
-- **A pairing's status follows from its reports.** It's fresh only if someone has played both fighters as they are now, and nobody says that those versions are broken, leaving out withdrawn reports (src/standing.stet). Fetching a pairing's reports and its fighters' versions from the store is only tested.
-- **A fighter's new version outdates each tried pairing that includes it, and alters no other status.** That's proved of the function that works out a status, and separately that posting a change adds one to that fighter's version and to nobody else's. That the board joins the two is only tested.
-- **A report is saved for the versions that it names,** and a newer version is never a reason for the store to refuse it (`add_report` in src/edits.stet). That the page sends the versions that it showed is only tested.
-- **The session list has each changed fighter exactly once,** no bout without one, and is in order of neglect, beginning with the most neglected pairing that has one (src/planner.stet). That assumes that the grid has every mirror match. Building the grid, finding the changed fighters, and the "Fewest bouts" list are only tested.
-- **No mutation can** erase a fighter, a change or a report, alter a report but to withdraw it, report on a version that doesn't exist, or add a version without a note. Nor can one let anyone below a designer edit a fighter, or anyone post, report or take a bout in another's name (src/rules.stet). These take the store library's word for how it keeps rows, and are also checked on every save.
+- **The grid has each pairing of the active fighters once, and no other** (src/board.stet). Each has its fighters' latest versions, and the status and the time last played that its reports give. It's fresh only if someone has played both fighters as they are now, and nobody says that those versions are broken, leaving out withdrawn reports.
+- **Posting a change outdates each tried pairing on the grid that includes the fighter, and alters no other status** (src/promises.stet). Rewording a note, and editing or retiring a fighter, alter no version and no report.
+- **Checking in saves one report, for the versions that were sent** (src/reports.stet). Someone on the team is refused only for a fighter or a version that has never existed, two versions in a mirror match, or a note that's too long. If a change overtakes a report, it's still accepted, and the pairing is outdated (src/promises.stet). That the page sends the versions that it showed is only tested.
+- **Both session lists play every recently changed fighter, in order of neglect,** and each bout is a square of the grid that has such a fighter (src/session.stet and src/session_claims.stet). How ties are broken is only tested.
+  - **"Most neglected" has each changed fighter exactly once.** It passes over a pairing only if one of that pairing's changed fighters has a bout that has waited as long.
+  - **"Fewest bouts" has half as many bouts as there are changed fighters, rounded up,** so no list could be shorter. With an odd number, one of them may play twice. That the odd one out gets their most neglected pairing is only tested.
+- **Someone who hasn't been let in gets the same refusal from every call about the game,** whatever is saved (src/privacy.stet). That covers the calls that are listed there, which is all of today's, and says nothing of how long a refusal takes.
+- **No mutation can** do any of these (src/rules.stet), which are also checked on every save:
+  - erase a fighter, a change or a report, or add a version without a note
+  - alter a report but to withdraw it, which takes a lead, or its tester while they're on the team
+  - report on a version that doesn't exist, take a bout at one, or move a taken bout to other versions
+  - let anyone below a designer edit a fighter or post a change, or anyone but its author reword a note
+  - let anyone post, report, or take or put back a bout in another's name
+
+The proofs take the libraries' word for how rows and indexes are kept, and for who is calling and in what role. They don't rule out a panic, or a save that fails. Some rest on every report being on versions that exist, and every fighter's version having a note. That's proved of each mutation, and checked on the rows that a new release starts with (`State.invariants`).
 
 ## What's only tested
-Nothing about the page is proved. `stet test` opens it for several people at once, and reads back the grid, the counts and the lists. It also covers lost replies, restarts, and a change that's posted while a report is being written or sent, and it compares the server with a plain whiteboard over random steps (src/model.tests).
+Nothing about the page is proved. `stet test` opens it for several people at once, and reads back the grid, the counts and the lists. It also covers lost replies, restarts, and a change that's posted while a report is being written or sent, or a bout taken.
 
-The game's tables are private, and a query needs a `Teammate` to read them (src/access.stet). That someone who hasn't been let in learns nothing from any reply is tested. `stet test --scripts` also runs the built server with 90 fighters and 5,000 reports.
+src/model.tests compares the server with a plain whiteboard over random steps, in which four people post, report, withdraw, take bouts, and add, rename and retire fighters. It and the scenes check these, which aren't proved:
+- The fixes to confirm and the five other bouts beside the list. The rule for whether one pairing has a fix is proved (src/standing.stet).
+- Who is shown as playing a bout, and that it stays taken until it's put back or checked in.
+- That someone who may withdraw a report, take a bout, reword a note or edit the roster isn't refused.
+- The order of the fighters, the names and notes that are shown, a pairing's history and the activity feed.
+
+That only a lead can let people in, give roles or learn an email address is tested (src/access.tests and src/people.tests). That only a lead can set someone else's name, and that no two fighters share one, are checked on every save. `stet test --scripts` also runs the built server with 90 fighters and 5,000 reports.
 
 The server can't know which build a tester really played. It takes their word for the versions, as it does for the verdict.
 
 ## The code
-Start with src/rows.stet and src/state.stet for the data, and then src/standing.stet and src/planner.stet for the idea. The other files in src/ export what the screens in site/src/ call, and share/ has what both sides use. src/sample_team.tests sets up a team for taking screenshots. After changing a saved type, run `stet accept`.
+Start with src/rows.stet and src/state.stet for the data, and then src/standing.stet and src/planner.stet for the idea. Most other files in src/ export what the screens in site/src/ call, and share/ has what both sides use. src/facts.stet has the words that the claims are written in, and like src/promises.stet, src/privacy.stet, src/session_claims.stet and src/planner_lemmas.stet, it's never run. src/sample_team.tests sets up a team for taking screenshots. After changing a saved type, run `stet accept`.
 
 The page uses Stet's look, data tables, dialogs, menus, tabs, toasts, tooltips and list keys. It leaves out these:
 - **extra/data_table, for the grid alone.** That's a matrix with headings on both axes, and has no records to sort, search or turn into cards.

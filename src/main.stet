@@ -12,8 +12,8 @@ import server/earlier_pages
 import server/http
 import server/saved_state
 import ./people
-import ./privacy   // so that it is proved
-import ./promises  // so that they are proved
+import ./privacy   // so that its claim is proved
+import ./promises  // so that its claims are proved
 import ./routes
 import ./state { database }
 
