@@ -34,6 +34,16 @@ test "a bout keeps the versions that it was taken at, through a change and a res
   })
 }
 
+test "a bout keeps its versions when it's checked in on a blank form" with scenarios, test_tabs {
+  play(() => {
+    (dee, tom) = after_a_patch()
+    tom.open_tab("/session").click("Take Bruno v2 vs Ilya v1")
+    change(dee, 2)
+    filled_in(tom, "Ilya", "Bruno", "Sound").click("Save report")
+    expect tom.send(Server.pairings.record(2, 4)).reports[0].title == "Bruno v2 vs Ilya v1"
+  })
+}
+
 test "a tester who checks in another way is reminded of the versions that they took"
     with scenarios, test_tabs {
   play(() => {

@@ -63,6 +63,25 @@ test "a change that's posted while the form is open doesn't move the report, eve
   })
 }
 
+test "naming a fighter after a change doesn't move the report to the new version"
+    with scenarios, test_tabs {
+  play(() => {
+    (dee, tom) = small_team()
+    tab = tom.open_tab("/pairings/1/2")
+    tab.click("Check in")
+    change(dee, 1)
+    wait(5s)
+
+    // Tom makes it a mirror match, swaps the corners, or passes over Bruno with the arrow keys.
+    (first, second) = each(("Mara", "Mara"), ("Bruno", "Mara"), ("Mara", "Bruno"))
+    tab.type("Second fighter", second)
+    for name in ["Bruno", first] { tab.type("First fighter", name) }
+    tab.click("Sound")
+    tab.click("Save report")
+    expect tab.is_visible("Checked in. That pairing is outdated.")
+  })
+}
+
 test "a change that overtakes a report on its way doesn't move it" with scenarios, test_tabs {
   play(() => {
     (dee, tom) = small_team()
