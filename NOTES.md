@@ -43,7 +43,8 @@ Anyone can make an account, and learns nothing about the game until a lead lets 
 - "Fewest bouts" matches the changed fighters with each other, by neglect. An odd one out gets their most neglected pairing, so one changed fighter may play twice.
 - Beside the session list are all the fixes to confirm, and the five most neglected of the other pairings that are outdated or never tried.
 - A fix stays to be confirmed until someone reports on later versions. A report that has an earlier version of either fighter than the broken one doesn't count.
-- A tester can choose an earlier version when they check in, and is warned if the latest is less than an hour old. A mirror match has one version for both sides.
+- A fighter who is named on the check-in form is at the version of the tester's taken bout on that pairing. Otherwise it's the one in the link that they followed, or else the latest when the form opened.
+- A tester can choose another version when they check in, and is warned if the latest is less than an hour old. A mirror match has one version for both sides.
 - A withdrawn report stays in the history, counts for nothing, and can't be restored.
 - A change can't be taken back. Rewording its note, or editing a fighter's name or style, outdates nothing.
 - Several people can take the same bout. The others see who has for 12 hours, or until either fighter is changed.

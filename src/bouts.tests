@@ -44,13 +44,14 @@ test "a bout keeps its versions when it's checked in on a blank form" with scena
   })
 }
 
-test "a tester who checks in another way is reminded of the versions that they took"
+test "a tester who chooses other versions is reminded of those that they took"
     with scenarios, test_tabs {
   play(() => {
     (dee, tom) = after_a_patch()
     tom.open_tab("/session").click("Take Bruno v2 vs Ilya v1")
     change(dee, 2)
     tab = filled_in(tom, "Ilya", "Bruno", "Sound")
+    tab.type("Second fighter's version", "v3 (latest)")
     expect tab.is_visible("You took this bout as Bruno v2 vs Ilya v1.")
     tab.click("Use those versions")
     tab.click("Save report")

@@ -1,7 +1,9 @@
 import test_tabs { BrowserTab, css }
 import server/scenarios { TestClient, becomes_true, wait }
 import ./account { joined }
+import ./bouts
 import ./changes { change }
+import ./pairings
 import ./fighters { add_fighter }
 import ./main { play }
 import ./people { designer, tester }
@@ -104,6 +106,38 @@ test "a tester who did play the new version says so, once for both sides of a mi
     expect tab.texts(css(".corner .note")) == ["Faster jab", "Faster jab"]
     tab.click("Save report")
     expect tab.is_visible("Checked in. That pairing is fresh.")
+  })
+}
+
+test "a version that the tester chose lasts through a new opponent and a reload, with their notes"
+    with scenarios, test_tabs {
+  play(() => {
+    (dee, tom) = small_team()
+    if each(false, true) {
+      tom.send(Server.bouts.take_on(matchup_of(latest(tom, 1), latest(tom, 2))))
+    }
+
+    for _ in 0..2 { change(dee, 1) }
+    tab = filled_in(tom, "Mara", "Mara", "Broken")
+    tab.type("Notes (optional)", "Endless knee")
+    tab.type("First fighter's version", "v2")
+    tab.type(each("First fighter", "Second fighter"), "Bruno")
+    tab.reload()
+    tab.click("Save report")
+    saved = copy tom.send(Server.pairings.record(1, 2)).reports[0]
+    expect (saved.title, saved.note) == ("Mara v2 vs Bruno v1", "Endless knee")
+  })
+}
+
+test "a fighter who is added and changed while the form is open starts at v1 there"
+    with scenarios, test_tabs {
+  play(() => {
+    (dee, tom) = small_team()
+    tab = filled_in(tom, "Mara", "Bruno", "Sound")
+    change(dee, add_fighter(dee, "Aiko"))
+    wait(5s)
+    tab.type("Second fighter", "Aiko")
+    expect tab.has_text(css(".alert"), "Aiko is now at v2. Your report will be saved for v1")
   })
 }
 

@@ -10,6 +10,7 @@ import ../../src/reports
 import ./corner { Corner }
 import ./layout { Shell }
 import ./links { Next }
+import ./shown_versions { ShownVersions }
 
 // The versions are in the address, and only the tester changes them. So neither a designer's post
 // nor a reload can move a report to a version that wasn't played.
@@ -24,16 +25,29 @@ view CheckInScreen(
   live taken = await Server.bouts.mine()
   live left = side_of(@a, @av)
   live right = side_of(@b, @bv)
+  var versions = ShownVersions(
+    @roster.map(it => Side { fighter: it.id, version: it.version }),
+    [@left, @right].filter_map(it => it),
+  )
 
-  // A mirror match has one version, so choosing it for one corner chooses it for both.
-  fn choose_left(side: Side) {
-    (@a, @av) = (side.fighter, side.version)
-    if @b == @a { @bv = @av }
+  fn set_corners(first: Side?, second: Side?) {
+    (@a, @av, @b, @bv) = (first?.fighter, first?.version, second?.fighter, second?.version)
   }
 
-  fn choose_right(side: Side) {
-    (@b, @bv) = (side.fighter, side.version)
-    if @a == @b { @av = @bv }
+  fn name_left(fighter: Int) {
+    (named, other) = @versions.name(fighter, @left, @right, @taken)
+    set_corners(named, other)
+  }
+
+  fn name_right(fighter: Int) {
+    (named, other) = @versions.name(fighter, @right, @left, @taken)
+    set_corners(other, named)
+  }
+
+  // A mirror match has one version, so choosing it for one corner chooses it for both.
+  fn choose_version(side: Side) {
+    if @a == side.fighter { @av = side.version }
+    if @b == side.fighter { @bv = side.version }
   }
 
   <title>"Check in"</title>
@@ -51,9 +65,21 @@ view CheckInScreen(
   >
     <hgroup><h1>"Check in"</h1><p>"Who did you play, and how did it feel?"</p></hgroup>
     <div class="versus">
-      <Corner label="First" roster={@roster} side={@left} on.choose={choose_left(value)}/>
+      <Corner
+        label="First"
+        roster={@roster}
+        side={@left}
+        on.name={name_left(value)}
+        on.choose={choose_version(value)}
+      />
       <span class="vs">"vs"</span>
-      <Corner label="Second" roster={@roster} side={@right} on.choose={choose_right(value)}/>
+      <Corner
+        label="Second"
+        roster={@roster}
+        side={@right}
+        on.name={name_right(value)}
+        on.choose={choose_version(value)}
+      />
     </div>
     if taken_at_other_versions(@taken, @left, @right) is some(bout) {
       <div class="alert warning row">
@@ -62,8 +88,8 @@ view CheckInScreen(
           type="button"
           class="small end"
           on.click={
-            choose_left(bout.matchup.low)
-            choose_right(bout.matchup.high)
+            choose_version(bout.matchup.low)
+            choose_version(bout.matchup.high)
           }
         >
           "Use those versions"

@@ -4,18 +4,20 @@ import ../../share/pairing { Side, Version }
 import ../../src/changes
 import ../../src/fighters { ListedFighter }
 
-pub view Corner(label: Str, roster: List<ListedFighter>, side: Side?, on.choose: Side) {
+// `on.name` has a fighter's id, and `on.choose` a version of the fighter that's named already.
+pub view Corner(
+  label: Str,
+  roster: List<ListedFighter>,
+  side: Side?,
+  on.name: Int,
+  on.choose: Side,
+) {
   live chosen = roster.first_where(fighter => fighter.id == side?.fighter)
-
-  fn choose_fighter(id: Int?) {
-    fighter = roster.first_where(it => it.id == id) else return
-    on.choose(Side { fighter: fighter.id, version: fighter.version })
-  }
 
   <div class="corner card stack">
     <label>
       "{label} fighter"
-      <select value={@chosen?.id} on.change={choose_fighter(value)} required>
+      <select value={@chosen?.id} on.change={if value is some(id) { on.name(id) }} required>
         if @chosen is none { <option value="">"Choose…"</option> }
         for fighter in roster if not fighter.is_retired or fighter.id == side?.fighter {
           <option value="{fighter.id}">{fighter.name}</option>
