@@ -53,6 +53,19 @@ test "a tester works down the list until every changed fighter is played"
   })
 }
 
+test "a fix to confirm is marked when it's one of the session's bouts" with scenarios, test_tabs {
+  play(() => {
+    (dee, tom) = small_team()
+    spar(tom, 1, 2, :broken)
+    wait(1h)
+    spar(tom, 1, 1)
+    change(dee, 1)
+    tab = tom.open_tab("/session")
+    expect listed(tab) == ["Mara v2 vs Bruno v1"]
+    expect tab.count(css(".bout .was-broken")) == 1
+  })
+}
+
 test "a tester who is short of time gets the fewest bouts" with scenarios, test_tabs {
   play(() => {
     tab = after_a_patch().1.open_tab("/session")
