@@ -1,5 +1,7 @@
 import test_tabs { BrowserTab, css }
 import server/scenarios { TestClient, wait }
+import ../share/status { Verdict }
+import ./board { three_fighters }
 import ./changes { change }
 import ./fighters { add_fighter }
 import ./main { play }
@@ -63,6 +65,33 @@ test "a fix to confirm is marked when it's one of the session's bouts" with scen
     tab = tom.open_tab("/session")
     expect listed(tab) == ["Mara v2 vs Bruno v1"]
     expect tab.count(css(".bout .was-broken")) == 1
+  })
+}
+
+test "the session screen marks each of the grid's fixes once, whichever list it's in" (
+  verdicts: [Verdict; 6],
+  is_changed: [Bool; 3],
+  fewest: Bool,
+) with scenarios, test_tabs {
+  set_time_limit(2m)
+  play(() => {
+    (dee, tom) = three_fighters()
+    for i, (a, b) in [(1, 2), (3, 3), (1, 3), (2, 2), (2, 3), (1, 1)] {
+      spar(tom, a, b, verdicts[i])
+      wait(1s)
+    }
+
+    for i in 0..3 {
+      if is_changed[i] { change(dee, i + 1) }
+    }
+
+    fixes = tom.send(Server.board.grid()).standings.filter(it => it.has_fix_to_confirm)
+    tab = tom.open_tab("/session?fewest={fewest}")
+    expect tab.count(css(".was-broken")) == fixes.size
+    for fix in fixes {
+      (low, high) = (fix.matchup.low.fighter, fix.matchup.high.fighter)
+      expect tab.count(css("li:has([href='/pairings/{low}/{high}']) .was-broken")) == 1
+    }
   })
 }
 
