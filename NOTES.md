@@ -41,7 +41,7 @@ Anyone can make an account, and learns nothing about the game until a lead lets 
 - A new fighter starts at v1, and counts as recently changed.
 - A pairing that was never tried counts as neglected longest. The rest go by when their newest report was saved, whatever its versions. A tie goes to the pairing with more changed fighters, and then to one that isn't a mirror match.
 - "Fewest bouts" matches the changed fighters with each other, by neglect. An odd one out gets their most neglected pairing, so one changed fighter may play twice.
-- Beside the session list are all the fixes to confirm, and the five most neglected of the other pairings that are outdated or never tried.
+- A fix to confirm that's on the session list is marked there. Beside the list are all the other fixes, and the five most neglected of the other pairings that are outdated or never tried.
 - A fix stays to be confirmed until someone reports on later versions. A report that has an earlier version of either fighter than the broken one doesn't count.
 - A fighter who is named on the check-in form is at the version of the tester's taken bout on that pairing. Otherwise it's the one in the link that they followed, or else the latest when the form opened.
 - A tester can choose another version when they check in, and is warned if the latest is less than an hour old. A mirror match has one version for both sides.

@@ -92,6 +92,7 @@ p.alert { max-width: none }
 .bout h3 { margin: 0; font: 700 1.2rem var(--font-heading); overflow-wrap: anywhere }
 .bout h3 a { color: inherit; text-decoration: none }
 .bout h3 a:hover { text-decoration: underline }
+.bout p.row { margin: 0.75rem 0 0 }
 .bout dl { display: grid; gap: 0.5rem; margin: 0.75rem 0 0 }
 .bout dl > div { padding-inline-start: 0.75rem; border-inline-start: 2px solid var(--primary) }
 .bout dt { color: var(--primary-text); font-size: 0.85em; font-weight: 600 }

@@ -10,6 +10,9 @@ pub view ProposalCard(proposal: Proposal, number: Int, then: Next) {
     <span class="bout-number" aria-hidden="true">"{number}"</span>
     <div>
       <Heading proposal={proposal}/>
+      if proposal.standing.has_fix_to_confirm {
+        <p class="row"><StandingSquare standing={proposal.standing}/>"A fix to confirm"</p>
+      }
       <dl>
         for change in proposal.changes {
           <div>
