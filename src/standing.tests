@@ -53,3 +53,12 @@ test "a fix is only confirmed on versions that are no older for either fighter" 
     report(each(at(3, 2), at(2, 3)), :sound),
   ]).has_fix_to_confirm
 }
+
+// The store lets one account make this many saves in a day.
+const a_days_reports = 100_000
+
+// Reports are never erased, and every look at the board works out each pairing's standing.
+test "a flood of reports on one pairing doesn't stall the board" {
+  reports = List.filled(a_days_reports, report(at(1, 1), :broken)) + [report(at(2, 1), :sound)]
+  expect not Standing.of(at(3, 1), reports).has_fix_to_confirm
+}
