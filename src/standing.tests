@@ -62,3 +62,26 @@ test "a flood of reports on one pairing doesn't stall the board" {
   reports = List.filled(a_days_reports, report(at(1, 1), :broken)) + [report(at(2, 1), :sound)]
   expect not Standing.of(at(3, 1), reports).has_fix_to_confirm
 }
+
+type EarlyVersion = Int where 1 <= it <= 3
+data Said { low: EarlyVersion, high: EarlyVersion, verdict: Verdict }
+
+test "repeating each report all day alters no standing, and doesn't stall the board" (
+  said: [Said; 3],
+  low: EarlyVersion,
+  high: EarlyVersion,
+) {
+  once = said.map(it => report(at(it.low, it.high), it.verdict))
+  all_day = once.flat_map(it => List.filled(a_days_reports, it))
+  current = at(low + 2, high + 2)
+  expect Standing.of(current, all_day) == Standing.of(current, once)
+}
+
+test "reports on every two of 300 versions don't stall the board" {
+  versions = List.filled_by(300, i => i + 1)
+  reports = versions.flat_map(low => versions.map(high => {
+    report(at(low, high), if low + high == 600 { :sound } else { :broken })
+  }))
+
+  expect not Standing.of(at(301, 300), each(reports, reports.reversed())).has_fix_to_confirm
+}
