@@ -76,13 +76,41 @@ fn counts_for(report: Report, current: Matchup) -> Bool {
 
 // This goes by versions and not by time, since a report on old versions can be saved late.
 fn was_left_broken(reports: [Report]) -> Bool {
-  reports.any(report => {
-    report.verdict is :broken and not reports.any(other => is_newer(other.played, report.played))
+  proved require every a in reports {
+    every b in reports { a.played.pairing() == b.played.pairing() }
+  }
+
+  claim result == reports.any(report => {
+    report.verdict is :broken and every other in reports {
+      other.played == report.played or not is_as_new(other.played, report.played)
+    }
   })
+
+  newest = newest_versions(reports)
+  reports.any(report => report.verdict is :broken and newest.has(report.played))
 }
 
-fn is_newer(a: Matchup, b: Matchup) -> Bool {
-  a != b and a.low.version >= b.low.version and a.high.version >= b.high.version
+// Leaves out each matchup that another is newer than. There's nearly always just one left, however
+// many reports there are.
+fn newest_versions(reports: [Report]) -> List<Matchup> {
+  claim every it in result { reports.any(report => report.played == it) }
+  claim every report in reports { result.any(it => is_as_new(it, report.played)) }
+  claim every a in result {
+    every b in result { a == b or not is_as_new(a, b) }
+  }
+
+  var newest = List<Matchup>()
+  for report in reports {
+    if newest.any(it => is_as_new(it, report.played)) { continue }
+    newest.retain(it => not is_as_new(report.played, it))
+    newest.push(report.played)
+  }
+
+  newest
+}
+
+fn is_as_new(a: Matchup, b: Matchup) -> Bool {
+  a.low.version >= b.low.version and a.high.version >= b.high.version
 }
 
 // Whether every report on other versions of its pairing has an earlier one of either fighter.
