@@ -29,6 +29,16 @@ test "a designer adds fighters, and can't use a name twice" with scenarios, test
   })
 }
 
+test "a name is refused if it can't be seen, or reads as another fighter's" with scenarios {
+  play(() => {
+    dee = designer("dee")
+    _ = add_fighter(dee, "Old Wen")
+    expect add_fighter(dee, each("Old  Wen", "Old\u{a0}Wen", "Old Wen\u{200b}")) fails e
+      and e.message == "There's already a fighter called Old Wen."
+    expect add_fighter(dee, each("\u{200b}", "\u{3164}")) fails e and e.kind is :invalid
+  })
+}
+
 test "only a designer adds a fighter, and only the team sees the roster" with scenarios, test_tabs {
   play(() => {
     (tom, stranger) = (tester("tom"), joined("mal"))
