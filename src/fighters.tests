@@ -39,6 +39,36 @@ test "a name is refused if it can't be seen, or reads as another fighter's" with
   })
 }
 
+// What a browser draws as one space, or as nothing.
+const spaces: [Str] = [" ", "  ", "\t", "\n", "\u{a0}", "\u{2009}", " \u{200b} "]
+const unseen: [Str] = ["", "\u{ad}", "\u{200b}", "\u{200e}", "\u{2060}", "\u{fe0f}", "\u{feff}"]
+
+type Pick = Int where 0 <= it <= 6
+
+test "however a taken name is typed, it can't be given to a new fighter or an old one" (
+  space: Pick,
+  marks: [Pick; 3],
+  is_shouted: Bool,
+) with scenarios {
+  play(() => {
+    dee = small_team().0
+    wen = add_fighter(dee, "Old Wen")
+    (before, inside, after) = (unseen[marks[0]], unseen[marks[1]], unseen[marks[2]])
+    typed = "{before}Old{spaces[space]}W{inside}{if is_shouted { "EN" } else { "en" }}{after}"
+    for name in [typed, "{before}{spaces[space]}{after}{inside}"] {
+      profile = Profile { name: FighterName.of(name) else continue, style: "" }
+      expect dee.send(Server.fighters.add(profile)) fails e and e.kind is :invalid
+      renaming = Edit.of(Profile { name: "Mara", style: "" }, profile)
+      expect dee.send(Server.fighters.update(1, renaming)) fails e and e.kind is :invalid
+    }
+
+    // Its own fighter may have it, and a name that reads differently is free.
+    own = Edit.of(Profile { name: "Old Wen", style: "" }, Profile { name: typed, style: "" })
+    expect dee.send(Server.fighters.update(wen, own)).name == typed
+    for name in ["OldWen", "Old Wén", "老文"] { _ = add_fighter(dee, name) }
+  })
+}
+
 test "only a designer adds a fighter, and only the team sees the roster" with scenarios, test_tabs {
   play(() => {
     (tom, stranger) = (tester("tom"), joined("mal"))
