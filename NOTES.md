@@ -37,7 +37,7 @@ Anyone can make an account, and learns nothing about the game until a lead lets 
 - A bout that's taken keeps its versions until the tester puts it back, or checks in on that pairing.
 
 ## Other rules
-- No two fighters have the same name, whatever its capitals.
+- No two fighters have the same name, whatever its capitals, its invisible characters or the length of its spaces. A name can't be all invisible.
 - A new fighter starts at v1, and counts as recently changed.
 - A pairing that was never tried counts as neglected longest. The rest go by when their newest report was saved, whatever its versions. A tie goes to the pairing with more changed fighters, and then to one that isn't a mirror match.
 - "Fewest bouts" matches the changed fighters with each other, by neglect. An odd one out gets their most neglected pairing, so one changed fighter may play twice.

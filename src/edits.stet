@@ -8,7 +8,7 @@ part of state
 pub fn State.add_fighter(edit self, tx: Tx, profile: Profile) -> Int {
   check_designer(tx.role)
   id = @fighters.size() + 1
-  @check_name_is_free(id, profile.name)
+  @check_name(id, profile.name)
   @fighters.insert(id, Fighter { profile })
   @changes.insert((id, 1), signed(tx, "Joined the roster."))
   id
@@ -17,7 +17,7 @@ pub fn State.add_fighter(edit self, tx: Tx, profile: Profile) -> Int {
 pub fn State.set_profile(edit self, tx: Tx, id: Int, profile: Profile) {
   check_designer(tx.role)
   fighter = @find_fighter(id)
-  @check_name_is_free(id, profile.name)
+  if profile.name != fighter.profile.name { @check_name(id, profile.name) }
   @fighters.put(id, Fighter { ..fighter, profile })
 }
 
@@ -27,11 +27,26 @@ pub fn State.set_retired(edit self, tx: Tx, id: Int, is_retired: Bool) {
   @fighters.put(id, Fighter { ..fighter, is_retired })
 }
 
-fn State.check_name_is_free(self, id: Int, name: Str) {
-  (holder_id, holder) = @fighters.find(it => it.name, unicode.name_key(name)) else return
-  if holder_id != id {
-    fail calls.invalid("There's already a fighter called {holder.profile.name}.", field: "name")
+// This asks more than FighterName and the name index do, since saved names have to pass those.
+fn State.check_name(self, id: Int, name: Str) {
+  reading = as_read(name)
+  if reading.is_empty() { fail calls.invalid("Enter a name that can be seen.", field: "name") }
+  for row in @fighters.all() {
+    holder = row.value().profile.name
+    if row.key() != id and as_read(holder) == reading {
+      fail calls.invalid("There's already a fighter called {holder}.", field: "name")
+    }
   }
+}
+
+// A page draws any run of spaces as one, and some characters not at all.
+fn as_read(name: Str) -> Text {
+  visible = unicode.split_where(name, is_unseen).join("")
+  unicode.name_key(unicode.words(visible).join(" "))
+}
+
+fn is_unseen(c: Char) -> Bool {
+  unicode.is_default_ignorable(c) or (unicode.category(c) is :control and not c.is_space())
 }
 
 // ## Changes

@@ -35,7 +35,7 @@ test "a name is refused if it can't be seen, or reads as another fighter's" with
     _ = add_fighter(dee, "Old Wen")
     expect add_fighter(dee, each("Old  Wen", "Old\u{a0}Wen", "Old Wen\u{200b}")) fails e
       and e.message == "There's already a fighter called Old Wen."
-    expect add_fighter(dee, each("\u{200b}", "\u{3164}")) fails e and e.kind is :invalid
+    expect add_fighter(dee, each("\u{200b}", "\u{3164}", "\u{0}")) fails e and e.kind is :invalid
   })
 }
 
