@@ -1,5 +1,5 @@
 import tasks
-import test_tabs { css }
+import test_tabs { browser_only, css }
 import server/scenarios { TestClient, kill, start }
 import ./fighters { add_fighter }
 import ./main { play }
@@ -27,6 +27,21 @@ test "a designer posts a change, and rewords it without making a version"
     expect tab.texts(css("h1")) == ["Mara v2"]
     expect tab.texts(css(".change .note")) == ["Faster jab", "Joined the roster."]
     expect tab.count(css(".change"), showing: "reworded") == 1
+  })
+}
+
+test "a stray click outside the form doesn't lose a designer's note" with scenarios, test_tabs {
+  browser_only()
+  play(() => {
+    dee = designer("dee")
+    tab = dee.open_tab("/fighters/{add_fighter(dee, "Mara")}")
+    tab.click("Post a change")
+    tab.type("What changed?", "Faster jab")
+    tab.point_at(css("dialog"), -20.0, -20.0)
+    tab.pointer_down()
+    tab.pointer_up()
+    tab.click("Post")
+    expect tab.texts(css(".change .note"))[0] == "Faster jab"
   })
 }
 
