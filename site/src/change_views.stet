@@ -1,11 +1,11 @@
 // Posting a change, and showing one.
 import editing { Draft }
 import icons { Icon }
-import widgets/dialog
 import widgets/relative_time { RelativeTime }
 import widgets/toasts
 import ../../src/changes { ShownChange }
 import ../../src/fighters { ListedFighter }
+import ./layout { FormDialog }
 
 // A button that opens the form. If there's only one fighter in `choices`, it's chosen already.
 pub view PostChangeButton(choices: List<ListedFighter>, ...button) {
@@ -13,10 +13,9 @@ pub view PostChangeButton(choices: List<ListedFighter>, ...button) {
 
   <button on.click={@is_open = true} ...><Icon name={icons.pencil_line}/>"Post a change"</button>
   if @is_open {
-    <dialog.Dialog aria-label="New change" on.close={@is_open = false}>
-      <h2>"New change"</h2>
+    <FormDialog title="New change" on.close={@is_open = false}>
       <PostChangeForm choices={choices} on.close={@is_open = false}/>
-    </dialog.Dialog>
+    </FormDialog>
   }
 }
 

@@ -5,7 +5,7 @@ import widgets/dialog
 import widgets/menus
 import ../../src/fighters { ListedFighter }
 import ../../src/rows { Profile }
-import ./layout { Field }
+import ./layout { Field, FormDialog }
 
 pub view FighterTools(fighter: ListedFighter) {
   var is_editing = false
@@ -39,8 +39,7 @@ action retire(id: Int, name: Text) {
 view ProfileDialog(fighter: ListedFighter, on.close) {
   var draft = Draft.of(Profile { name: fighter.name, style: fighter.style })
 
-  <dialog.Dialog aria-label="Name and style" on.close={on.close()}>
-    <h2>"Name and style"</h2>
+  <FormDialog title="Name and style" on.close={on.close()}>
     <form
       edits={edit @draft}
       key={fighter.id}
@@ -57,5 +56,5 @@ view ProfileDialog(fighter: ListedFighter, on.close) {
         <button class="primary">"Save"</button>
       </footer>
     </form>
-  </dialog.Dialog>
+  </FormDialog>
 }

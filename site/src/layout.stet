@@ -88,6 +88,14 @@ view AccountMenu(me: Me) {
   </div>
 }
 
+// Only Escape and the form's own buttons close it, so a stray click can't lose what was typed.
+pub view FormDialog(title: Str, children: view(), on.close) {
+  <dialog.AlertDialog role="dialog" aria-label={title} on.close={on.close()}>
+    <h2>{title}</h2>
+    children()
+  </dialog.AlertDialog>
+}
+
 // An input and its label. If what's typed is refused, Stet puts the reason after the label, inside
 // the div.
 pub view Field(label: Str, ...input) {<div><label>{label} <input .../></label></div>}

@@ -2,12 +2,11 @@
 import avatar { Avatar }
 import icons { Icon }
 import extra/data_table
-import widgets/dialog
 import widgets/menus
 import widgets/toasts
 import ../../src/people { Person }
 import ../../src/roles { Role }
-import ./layout { Field, Shell }
+import ./layout { Field, FormDialog, Shell }
 
 const team_roles: [Role] = [:tester, :designer, :lead]
 
@@ -113,8 +112,7 @@ view PersonMenu(person: Person) {
 }
 
 view InviteDialog(on.close) {
-  <dialog.Dialog aria-label="Invitation" on.close={on.close()}>
-    <h2>"Invitation"</h2>
+  <FormDialog title="Invitation" on.close={on.close()}>
     <form
       key={1}
       on.submit={
@@ -137,5 +135,5 @@ view InviteDialog(on.close) {
         <button class="primary">"Invite"</button>
       </footer>
     </form>
-  </dialog.Dialog>
+  </FormDialog>
 }

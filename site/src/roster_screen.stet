@@ -1,14 +1,13 @@
 // The list of fighters, where a designer adds one.
 import icons { Icon }
 import extra/data_table { DataTable }
-import widgets/dialog
 import widgets/relative_time { RelativeTime }
 import widgets/toasts
 import ../../src/account
 import ../../src/board
 import ../../src/fighters { ListedFighter }
 import ../../src/standing { Standing }
-import ./layout { Field, Shell }
+import ./layout { Field, FormDialog, Shell }
 
 view RosterScreen() at "/fighters" in Shell {
   live me = await Server.account.me()
@@ -75,8 +74,7 @@ view Strip(fighter: Int, standings: List<Standing>) {
 
 // It stays open after each one, since a new team has a whole roster to enter.
 view AddFighterDialog(on.close) {
-  <dialog.Dialog aria-label="New fighter" on.close={on.close()}>
-    <h2>"New fighter"</h2>
+  <FormDialog title="New fighter" on.close={on.close()}>
     <form
       key={1}
       on.submit={
@@ -93,5 +91,5 @@ view AddFighterDialog(on.close) {
         <button class="primary">"Add"</button>
       </footer>
     </form>
-  </dialog.Dialog>
+  </FormDialog>
 }
