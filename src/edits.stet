@@ -30,7 +30,10 @@ pub fn State.set_retired(edit self, tx: Tx, id: Int, is_retired: Bool) {
 // This asks more than FighterName and the name index do, since saved names have to pass those.
 fn State.check_name(self, id: Int, name: Str) {
   reading = as_read(name)
-  if reading.is_empty() { fail calls.invalid("Enter a name that can be seen.", field: "name") }
+  if reading.is_empty() {
+    fail calls.invalid("Enter a name that can be seen.", field: "name")
+  }
+
   for row in @fighters.all() {
     holder = row.value().profile.name
     if row.key() != id and as_read(holder) == reading {
