@@ -90,6 +90,15 @@ test "pressing a count picks out its squares, and the arrows move among them"
   })
 }
 
+test "the grid leaves Alt+Left to the browser" with scenarios, test_tabs {
+  play(() => {
+    tab = three_fighters().1.open_tab("/")
+    tab.focus(css("#square-1-1"))
+    tab.press("alt+left")
+    expect tab.is_focused(css("#square-1-1"))
+  })
+}
+
 test "an empty board says what comes first" with scenarios, test_tabs {
   play(() => {
     expect designer("dee").open_tab("/").is_visible("Set up the roster")
