@@ -90,12 +90,17 @@ test "pressing a count picks out its squares, and the arrows move among them"
   })
 }
 
-test "the grid leaves Alt+Left to the browser" with scenarios, test_tabs {
+test "the grid leaves the browser's shortcuts alone, such as Alt+Left for Back"
+    with scenarios, test_tabs {
   play(() => {
     tab = three_fighters().1.open_tab("/")
     tab.focus(css("#square-1-1"))
-    tab.press("alt+left")
-    expect tab.is_focused(css("#square-1-1"))
+    for held in ["alt", "ctrl", "meta"] {
+      for key in ["left", "right", "up", "down", "home", "end", "pageup", "pagedown"] {
+        tab.press("{held}+{key}")
+        expect tab.is_focused(css("#square-1-1"))
+      }
+    }
   })
 }
 
