@@ -41,7 +41,12 @@ pub view Grid(board: Board, highlight: Status?) {
           for fighter in board.fighters { <th scope="col"><span>{fighter.name}</span></th> }
         </tr>
       </thead>
-      <tbody on.keydown={if press(event.key) { event.prevent_default() }}>
+      <tbody
+        on.keydown={
+          is_shortcut = event.alt or event.ctrl or event.meta
+          if not is_shortcut and press(event.key) { event.prevent_default() }
+        }
+      >
         for row, fighter in board.fighters {
           <tr>
             <th scope="row">
