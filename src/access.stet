@@ -20,9 +20,20 @@ fn check_on_team(rank: Int) {
   if not is_on_team(rank) { fail calls.forbidden("A team lead has to let you in first.") }
 }
 
-fn check_designer(rank: Int) {
-  check_on_team(rank)
-  if not may_design(rank) { fail calls.forbidden("Only a designer can do that.") }
+// An edit needs one of these to look up a row too, since a refusal can tell what's saved.
+fn check_tester(tx: Tx) -> Teammate {
+  claim succeeds == (tx.role >= Role.tester.rank())
+
+  check_on_team(tx.role)
+  Teammate { id: tx.user_id, rank: tx.role }
+}
+
+fn check_designer(tx: Tx) -> Teammate {
+  claim succeeds == (tx.role >= Role.designer.rank())
+
+  caller = check_tester(tx)
+  if not may_design(tx.role) { fail calls.forbidden("Only a designer can do that.") }
+  caller
 }
 
 // ## Fighters
@@ -38,9 +49,7 @@ pub fn State.roster(self, _viewer: Teammate) -> List<Int> {
   named.sorted().map(it => it.1)
 }
 
-pub fn State.fighter(self, _viewer: Teammate, id: Int) -> Fighter { @find_fighter(id) }
-
-fn State.find_fighter(self, id: Int) -> Fighter {
+pub fn State.fighter(self, _viewer: Teammate, id: Int) -> Fighter {
   @fighters.get(id) else fail calls.not_found("There's no such fighter.")
 }
 
@@ -63,9 +72,7 @@ pub fn State.recent_changes(
 
 fn side_at(key: (Int, Int)) -> Side { Side { fighter: key.0, version: key.1 } }
 
-pub fn State.change(self, _viewer: Teammate, side: Side) -> Change { @find_change(side) }
-
-fn State.find_change(self, side: Side) -> Change {
+pub fn State.change(self, _viewer: Teammate, side: Side) -> Change {
   @changes.get((side.fighter, side.version))
     else fail calls.not_found("That fighter has no such version.")
 }

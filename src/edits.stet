@@ -6,29 +6,29 @@ part of state
 
 // Returns the new fighter's id.
 pub fn State.add_fighter(edit self, tx: Tx, profile: Profile) -> Int {
-  check_designer(tx.role)
+  caller = check_designer(tx)
   id = @fighters.size() + 1
-  @check_name(id, profile.name)
+  @check_name(caller, id, profile.name)
   @fighters.insert(id, Fighter { profile })
   @changes.insert((id, 1), signed(tx, "Joined the roster."))
   id
 }
 
 pub fn State.set_profile(edit self, tx: Tx, id: Int, profile: Profile) {
-  check_designer(tx.role)
-  fighter = @find_fighter(id)
-  if profile.name != fighter.profile.name { @check_name(id, profile.name) }
+  caller = check_designer(tx)
+  fighter = @fighter(caller, id)
+  if profile.name != fighter.profile.name { @check_name(caller, id, profile.name) }
   @fighters.put(id, Fighter { ..fighter, profile })
 }
 
 pub fn State.set_retired(edit self, tx: Tx, id: Int, is_retired: Bool) {
-  check_designer(tx.role)
-  fighter = @find_fighter(id)
+  caller = check_designer(tx)
+  fighter = @fighter(caller, id)
   @fighters.put(id, Fighter { ..fighter, is_retired })
 }
 
 // This asks more than FighterName and the name index do, since saved names have to pass those.
-fn State.check_name(self, id: Int, name: Str) {
+fn State.check_name(self, _caller: Teammate, id: Int, name: Str) {
   reading = as_read(name)
   if reading.is_empty() {
     fail calls.invalid("Enter a name that can be seen.", field: "name")
@@ -59,8 +59,8 @@ pub fn State.post_change(edit self, tx: Tx, id: Int, note: ChangeNote) -> Versio
   claim if succeeds { @version_of(id) == old @version_of(id) + 1 }
   claim every other: Int { other == id or @version_of(other) == old @version_of(other) }
 
-  check_designer(tx.role)
-  var fighter = @find_fighter(id)
+  caller = check_designer(tx)
+  var fighter = @fighter(caller, id)
   fighter.version += 1
   @fighters.put(id, fighter)
   @changes.insert((id, fighter.version), signed(tx, note))
@@ -72,8 +72,8 @@ fn signed(tx: Tx, note: ChangeNote) -> Change {
 }
 
 pub fn State.correct_change(edit self, tx: Tx, side: Side, note: ChangeNote) {
-  check_designer(tx.role)
-  change = @find_change(side)
+  caller = check_designer(tx)
+  change = @change(caller, side)
   if not may_correct(tx.user_id, tx.role, change) {
     fail calls.forbidden("Only the designer who posted a note can reword it.")
   }
@@ -98,8 +98,7 @@ pub fn State.add_report(
     @reports.row(result) is some(saved) and saved.played == played and saved.verdict == verdict
   }
 
-  check_on_team(tx.role)
-  @check_has_had(played)
+  @check_has_had(check_tester(tx), played)
   id = tx.new_id()
   @reports.insert(id, Report { played, verdict, note, tester_id: tx.user_id, saved_at: tx.now })
   id
@@ -117,13 +116,13 @@ pub fn State.withdraw_report(edit self, tx: Tx, id: Str) {
   }
 }
 
-fn State.check_has_had(self, matchup: Matchup) {
-  @check_version(matchup.low)
-  @check_version(matchup.high)
+fn State.check_has_had(self, caller: Teammate, matchup: Matchup) {
+  @check_version(caller, matchup.low)
+  @check_version(caller, matchup.high)
 }
 
-fn State.check_version(self, side: Side) {
-  if side.version > @find_fighter(side.fighter).version {
+fn State.check_version(self, caller: Teammate, side: Side) {
+  if side.version > @fighter(caller, side.fighter).version {
     fail calls.not_found("That fighter has no such version.")
   }
 }
@@ -132,8 +131,7 @@ fn State.check_version(self, side: Side) {
 
 // If the tester has this pairing already, it stays at the versions that they first took.
 pub fn State.take_bout(edit self, tx: Tx, matchup: Matchup) {
-  check_on_team(tx.role)
-  @check_has_had(matchup)
+  @check_has_had(check_tester(tx), matchup)
   key = (tx.user_id, matchup.low.fighter, matchup.high.fighter)
   if not @bouts.has(key) { @bouts.insert(key, Bout { matchup, taken_at: tx.now }) }
 }
