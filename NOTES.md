@@ -3,6 +3,10 @@
 ## Open questions
 The brief is silent on these. Each says what the app does today.
 
+- **What was a tester "shown", if they didn't take the bout?** The board and the session list follow changes as they're posted. So someone who reads "Mara v1", plays, and then presses Check in gets v2 if it was posted meanwhile, and can make the pairing fresh without having played it. The form warns them only while v2 is under an hour old by their device's clock. The alternative is to hold the list still until they refresh it, or to have them take every bout.
+- **May two people have the same name?** Yes, and anyone can change their own at any time. So a tester who calls themselves "Dee" has all their reports shown as Dee's, and no screen says which account made one. The alternative is to refuse a name that's in use, or to let only a lead rename a teammate.
+- **Does a late report end a pairing's neglect?** Yes. A month-old bout that's checked in today leaves the pairing outdated, but "last played" now, and at the back of the queue. The alternative is to date it by when the bout was taken.
+- **Should one person's reports be limited?** They aren't, and none is ever erased, so the team has to be trusted. A pairing's screen loads all of its reports, which is 33 MB for 4,000 with the longest notes.
 - **How recent is "recently changed"?** A fighter counts from the moment that it's changed or added until somebody reports on that version. There's no time limit, so an untested change never drops off the list.
 - **Does a later "sound" clear a "broken"?** No. One tester missing a problem doesn't mean that it's gone. The pairing is broken until a fighter in it is changed, or the report is withdrawn.
 - **What does a change do to a pairing that nobody has tried?** It stays "never tried", since there's nothing to outdate. A broken one becomes outdated, and is marked as a fix to confirm.
@@ -32,7 +36,7 @@ Anyone can make an account, and learns nothing about the game until a lead lets 
 ### The record
 - A fighter's version goes up by one with each change note, and in no other way.
 - No fighter, change or report is ever erased. A note's wording can be corrected, and a report can be withdrawn.
-- Nobody can post, report or take a bout in someone else's name.
+- Nobody can post, report or take a bout for someone else's account.
 - Nobody can report on a version that doesn't exist yet, or take a bout at one.
 - A bout that's taken keeps its versions until the tester puts it back, or checks in on that pairing.
 
@@ -49,4 +53,5 @@ Anyone can make an account, and learns nothing about the game until a lead lets 
 - A change can't be taken back. Rewording its note, or editing a fighter's name or style, outdates nothing.
 - Several people can take the same bout. The others see who has for 12 hours, or until either fighter is changed.
 - A retired fighter is off the grid and the session list, and can be brought back. A tester who was already playing them can still check in.
+- Escape or Cancel closes a form's dialog, and drops what was typed. A click outside it does nothing.
 - Turning a newcomer away disables their account.

@@ -24,7 +24,7 @@ NOTES.md has the rules, who may do what, and the questions that the brief left o
   - alter a report but to withdraw it, which takes a lead, or its tester while they're on the team
   - report on a version that doesn't exist, take a bout at one, or move a taken bout to other versions
   - let anyone below a designer edit a fighter or post a change, or anyone but its author reword a note
-  - let anyone post, report, or take or put back a bout in another's name
+  - let anyone post, report, or take or put back a bout for another's account. The name that's shown for an account is its owner's to choose, and may be the same as another's.
 
 The proofs take the libraries' word for how rows and indexes are kept, and for who is calling and in what role. They don't rule out a panic, or a save that fails. Some rest on every report being on versions that exist, and every fighter's version having a note. That's proved of each mutation, and checked on the rows that a new release starts with (`State.invariants`).
 
@@ -37,7 +37,7 @@ src/model.tests compares the server with a plain whiteboard over random steps, i
 - That someone who may withdraw a report, take a bout, reword a note or edit the roster isn't refused.
 - The order of the fighters, the names and notes that are shown, a pairing's history and the activity feed.
 
-That only a lead can let people in, give roles or learn an email address is tested (src/access.tests and src/people.tests). That only a lead can set someone else's name, and that no two fighters share one, are checked on every save. `stet test --scripts` also runs the built server with 90 fighters and 5,000 reports.
+That only a lead can let people in, give roles or learn an email address is tested (src/access.tests and src/people.tests). That only a lead can set someone else's name, and that no two fighters share one, are checked on every save. That spaces and invisible characters don't make a fighter's name different is only tested. `stet test --scripts` also runs the built server with 90 fighters and 5,000 reports. One test, of a click outside a dialog, runs only with `stet test --browser`.
 
 The server can't know which build a tester really played. It takes their word for the versions, as it does for the verdict.
 
