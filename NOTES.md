@@ -4,14 +4,6 @@
 The brief is silent on these. Each says what the app does today.
 
 - **What was a tester "shown", if they didn't take the bout?** The board and the session list follow changes as they're posted. So someone who reads "Mara v1", plays, and then presses Check in gets v2 if it was posted meanwhile, and can make the pairing fresh without having played it. The form warns them only while v2 is under an hour old by their device's clock. The alternative is to hold the list still until they refresh it, or to have them take every bout.
-- **May two people have the same name?** Yes, and anyone can change their own at any time. So a tester who calls themselves "Dee" has all their reports shown as Dee's, and no screen says which account made one. The alternative is to refuse a name that's in use, or to let only a lead rename a teammate.
-- **Does a late report end a pairing's neglect?** Yes. A month-old bout that's checked in today leaves the pairing outdated, but "last played" now, and at the back of the queue. The alternative is to date it by when the bout was taken.
-- **Should one person's reports be limited?** They aren't, and none is ever erased, so the team has to be trusted. A pairing's screen loads all of its reports, which is 33 MB for 4,000 with the longest notes.
-- **How recent is "recently changed"?** A fighter counts from the moment that it's changed or added until somebody reports on that version. There's no time limit, so an untested change never drops off the list.
-- **Does a later "sound" clear a "broken"?** No. One tester missing a problem doesn't mean that it's gone. The pairing is broken until a fighter in it is changed, or the report is withdrawn.
-- **What does a change do to a pairing that nobody has tried?** It stays "never tried", since there's nothing to outdate. A broken one becomes outdated, and is marked as a fix to confirm.
-- **Is a mirror match a pairing?** Yes. It's the grid's diagonal.
-- **What if "short" and "neglected longest" pull apart?** Neglect wins, with at most one bout for each changed fighter. A tester who is short of time can ask for the fewest bouts instead.
 
 ## Rules that must always hold
 
@@ -41,8 +33,15 @@ Anyone can make an account, and learns nothing about the game until a lead lets 
 - A bout that's taken keeps its versions until the tester puts it back, or checks in on that pairing.
 
 ## Other rules
+- The team is trusted. People may share a name, and anyone can change their own at any time. No screen says which account made a report.
+- Reports have no quota, and a pairing's screen loads all of its own.
 - No two fighters have the same name, whatever its capitals, its invisible characters or the length of its spaces. A name can't be all invisible.
-- A new fighter starts at v1, and counts as recently changed.
+- A mirror match is a pairing, on the grid's diagonal.
+- A new fighter starts at v1. A fighter is recently changed from when they're added or changed until somebody reports on that version, however long that takes.
+- A later "sound" doesn't clear a "broken". The pairing is broken until a fighter in it is changed, or the report is withdrawn.
+- A change leaves a pairing that nobody has tried as "never tried". A broken one becomes outdated, and is marked as a fix to confirm.
+- The session list puts neglect before shortness, with at most one bout for each changed fighter. A tester who is short of time can ask for the fewest bouts instead.
+- A late report counts as the pairing's last play, even if it's on old versions and leaves the pairing outdated.
 - A pairing that was never tried counts as neglected longest. The rest go by when their newest report was saved, whatever its versions. A tie goes to the pairing with more changed fighters, and then to one that isn't a mirror match.
 - "Fewest bouts" matches the changed fighters with each other, by neglect. An odd one out gets their most neglected pairing, so one changed fighter may play twice.
 - A fix to confirm that's on the session list is marked there. Beside the list are all the other fixes, and the five most neglected of the other pairings that are outdated or never tried.
