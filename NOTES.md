@@ -15,7 +15,7 @@ The brief is silent on these. Each says what the app does today.
 | Add, rename and retire fighters, post a change, and correct their own note | | | yes | yes |
 | Withdraw anyone's report, let people in, give roles and see email addresses | | | | yes |
 
-Anyone can make an account, and learns nothing about the game until a lead lets them in.
+Anyone can make an account, and learns nothing about the game, from any call, until a lead lets them in.
 
 ### The board
 - Changing a fighter outdates exactly the pairings that include it.

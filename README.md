@@ -18,7 +18,7 @@ NOTES.md has the rules, who may do what, and the questions that the brief left o
 - **Both session lists play every recently changed fighter, in order of neglect,** and each bout is a square of the grid that has such a fighter (src/session.stet and src/session_claims.stet). How ties are broken is only tested.
   - **"Most neglected" has each changed fighter exactly once.** It passes over a pairing only if one of that pairing's changed fighters has a bout that has waited as long.
   - **"Fewest bouts" has half as many bouts as there are changed fighters, rounded up,** so no list could be shorter. With an odd number, one of them may play twice. That the odd one out gets their most neglected pairing is only tested.
-- **Someone who hasn't been let in gets the same refusal from every call about the game,** whatever is saved (src/privacy.stet). That covers the calls that are listed there, which is all of today's, and says nothing of how long a refusal takes.
+- **Someone who hasn't been let in gets the same refusal from every call about the game,** whatever is saved (src/privacy.stet). It says nothing of how long a refusal takes. That it leaves out no call is tested: src/privacy.tests fails for any route of the server's that the proof doesn't call, apart from a list of those for accounts and for the page itself. That those tell nothing about the game is only tested.
 - **No mutation can** do any of these (src/rules.stet), which are also checked on every save:
   - erase a fighter, a change or a report, or add a version without a note
   - alter a report but to withdraw it, which takes a lead, or its tester while they're on the team

@@ -14,7 +14,8 @@ import ./rows { ChangeNote, Profile, Remark }
 import ./session
 import ./state { State }
 
-// Every export that reads or changes the game, with its arguments. Add a case for each new one.
+// Every export that reads or changes the game, with its arguments. Add a case for each new one:
+// privacy.tests fails until `make` calls it, as `file.name(…)`.
 pub type Call =
   | activity_page(Feed, Text)
   | grid
