@@ -1,8 +1,8 @@
 // The server saves the versions that it's sent, so it's the form that has to send those that the
 // tester was shown. These take random steps on the form while a designer posts.
-import test_tabs { BrowserTab }
+import test_tabs { BrowserTab, css }
 import server/scenarios { TestClient, wait }
-import ../share/pairing { Matchup }
+import ../share/pairing { Matchup, Pairing, Side }
 import ./pairings
 import ./board { three_fighters }
 import ./bouts
@@ -92,5 +92,116 @@ test "a bout is reported as it was taken, unless the tester chooses a version" (
     tab = tom.open_tab("/check-in")
     take_steps(tab, dee, steps.filter(step => step is not :choose_version(_, _)))
     expect save(tab, tom, first, second) == taken
+  })
+}
+
+// ## From when the page is loaded
+
+table Screen | address: Str | link: Str {
+  board      | "/"          | "Board"
+  session    | "/session"   | "Session"
+  roster     | "/fighters"  | "Fighters"
+  activity   | "/activity"  | "Activity"
+  own_page   | "/account"   | "Board"
+}
+
+type Errand = post(Name) | go_to(Screen) | take_bout(Name, Name)
+type WayIn = blank_form | session_card | pairing_screen(Name, Name)
+type FormStep = act(Step) | choose_latest(Corner) | reload | leave_and_go_back
+
+data Visit { errands: [Errand; 4], way_in: WayIn, steps: [FormStep; 6], first: Name, second: Name }
+
+fn run_errand(tab: BrowserTab, dee: TestClient, tom: TestClient, errand: Errand) {
+  match errand {
+    :post(name) => change(dee, name.id)
+    :go_to(screen) => tab.click(css("header nav a", text: screen.link))
+    :take_bout(a, b) =>
+      tom.send(Server.bouts.take_on(matchup_of(latest(tom, a.id), latest(tom, b.id))))
+  }
+
+  wait(5s)
+}
+
+fn open_form(tab: BrowserTab, way_in: WayIn) {
+  tab.click(css("header nav a", text: "Board"))
+  match way_in {
+    :blank_form => tab.click("Check in")
+    :session_card => {
+      tab.click("Open the session list")
+      buttons = css(".bouts li:first-child a.button")
+      if tab.count(buttons) == 0 { return open_form(tab, :blank_form) }
+      tab.click(buttons)
+    }
+    :pairing_screen(a, b) => {
+      tab.click(css("#square-{3 - a.id}-{3 - b.id}"))
+      tab.click(css("main a[href^='/check-in']"))
+    }
+  }
+}
+
+// Returns the version that this step chose, if it did.
+fn take_form_step(tab: BrowserTab, dee: TestClient, step: FormStep) -> Side? {
+  match step {
+    :act(:choose_version(corner, version)) => return choose(tab, corner, _ => version)
+    :choose_latest(corner) => return choose(tab, corner, id => latest(dee, id).version)
+    :act(other) => take_steps(tab, dee, [other])
+    :reload => tab.reload()
+    :leave_and_go_back => {
+      tab.click(css("header nav a", text: "Activity"))
+      tab.back()
+      wait(5s)
+    }
+  }
+
+  none
+}
+
+fn choose(tab: BrowserTab, corner: Corner, version_of: fn(Int) -> Int) -> Side? {
+  fighter = try tab.value(corner.label).to_int()
+  side = Side { fighter, version: version_of(fighter) }
+  tab.type("{corner.label}'s version", "{side.version}")
+  side
+}
+
+// Tom plays the versions that he knows of, which are those from when he loaded the page, or that he
+// has reported on since. Unless he says otherwise, his report has to be for those.
+test "nothing that's posted after the page was loaded gets a report that the tester didn't give it" (
+  loaded: Screen,
+  visits: [Visit; 2],
+) with scenarios, test_tabs {
+  set_time_limit(5m)
+  play(() => {
+    (dee, tom) = patched_team()
+    tab = tom.open_tab(loaded.address)
+    var known = Map.of(Name.all, name => (name.id, 2))
+    for visit in visits {
+      for errand in visit.errands { run_errand(tab, dee, tom, errand) }
+      open_form(tab, visit.way_in)
+      var allowed = visit.steps.filter_map(step => take_form_step(tab, dee, step))
+      for (corner, name) in [(Corner.first, visit.first), (Corner.second, visit.second)] {
+        tab.type(corner.label, name.label)
+      }
+
+      for corner in Corner.all {
+        if tab.value("{corner.label}'s version") == "" { _ = choose(tab, corner, id => known[id]) }
+      }
+
+      pairing = Pairing.between(visit.first.id, visit.second.id)
+      for bout in tom.send(Server.bouts.mine()) {
+        if bout.matchup.pairing() == pairing { allowed += [bout.matchup.low, bout.matchup.high] }
+      }
+
+      earlier = tom.send(Server.pairings.record(pairing.low, pairing.high)).reports.size
+      tab.click("Sound")
+      tab.click("Save report")
+      reports = tom.send(Server.pairings.record(pairing.low, pairing.high)).reports
+      expect reports.size == earlier + 1
+      played = [reports[0].played.low, reports[0].played.high]
+      for side in played {
+        expect side.version == known[side.fighter] or allowed.has(side)
+      }
+
+      for side in played { known[side.fighter] = max(known[side.fighter], side.version) }
+    }
   })
 }
