@@ -1,9 +1,7 @@
 # Notes
 
 ## Open questions
-The brief is silent on these. Each says what the app does today.
-
-- **What was a tester "shown", if they didn't take the bout?** The board and the session list follow changes as they're posted. So someone who reads "Mara v1", plays, and then presses Check in gets v2 if it was posted meanwhile, and can make the pairing fresh without having played it. The form warns them only while v2 is under an hour old by their device's clock. The alternative is to hold the list still until they refresh it, or to have them take every bout.
+There are none.
 
 ## Rules that must always hold
 
@@ -21,6 +19,7 @@ Anyone can make an account, and learns nothing about the game, from any call, un
 - Changing a fighter outdates exactly the pairings that include it.
 - A pairing is the same whichever fighter is named first.
 - A report belongs to the versions that the tester was shown, even if a designer posts a change before it's saved.
+- A change that's posted after a tester's page was loaded never gets their report onto the new version, unless they've chosen that version or taken a bout at it.
 - A pairing is never fresh unless somebody has played both fighters as they are now.
 - A pairing is never fresh while a report says that it's broken as it is now.
 - The session list gets every recently changed fighter played, and starts with the pairings neglected longest.
@@ -46,7 +45,11 @@ Anyone can make an account, and learns nothing about the game, from any call, un
 - "Fewest bouts" matches the changed fighters with each other, by neglect. An odd one out gets their most neglected pairing, so one changed fighter may play twice.
 - A fix to confirm that's on the session list is marked there. Beside the list are all the other fixes, and the five most neglected of the other pairings that are outdated or never tried.
 - A fix stays to be confirmed until someone reports on later versions. A report that has an earlier version of either fighter than the broken one doesn't count.
-- A fighter who is named on the check-in form is at the version of the tester's taken bout on that pairing. Otherwise it's the one in the link that they followed, or else the latest when the form opened.
+- A tab remembers each fighter's version from when it first showed the game, or was first signed in as someone on the team, as on the account screen. A fighter who is added later is remembered at v1. Saving a report on a later version makes that the remembered one.
+- A fighter who is named on the check-in form, by a button or by the tester, is at the version of the tester's taken bout on that pairing.
+- With no such bout, a fighter who had gone past their remembered version when the form opened has no version. The form asks which was played, and shows the notes since the remembered one. There's no time limit, and nothing is saved until the tester chooses. A mirror match is asked once.
+- Any other fighter is at their remembered version, or at an older one that's in the link that was followed. A change that's posted after the form opened moves nothing, and isn't asked about.
+- A form that's reloaded, or returned to by Back, is the same form, with the same questions and answers. An answer lasts while its fighter is on the form.
 - A tester can choose another version when they check in, and is warned if the latest is less than an hour old. A mirror match has one version for both sides.
 - A withdrawn report stays in the history, counts for nothing, and can't be restored.
 - A change can't be taken back. Rewording its note, or editing a fighter's name or style, outdates nothing.

@@ -6,7 +6,9 @@ A fighting game team's board of which pairings have been played since either fig
 
 Open http://127.0.0.1:8081 and sign in with those details, which make you the team's lead. Add the fighters, and then invite people, or let in those who make their own accounts. Mail is printed until you set up a relay. The server also starts with no settings, but then has no lead to let anyone in. It needs Node 22.15 or later.
 
-NOTES.md has the rules, who may do what, and the questions that the brief left open.
+The screens follow changes as they're posted, so the check-in form asks which version was played if a fighter was changed while that tab was open. **A new tab, or a reload of any screen but that form, starts afresh.** It offers the latest version, with only a notice if that's under an hour old. The same goes for a tab that the browser reloads by itself, as a phone may. Taking a bout keeps its versions in any tab.
+
+NOTES.md has the rules, and who may do what.
 
 ## What's proved
 `stet prove` shows these for every input. They're about the queries and mutations that the page calls, and about the saved rows.
@@ -29,7 +31,7 @@ NOTES.md has the rules, who may do what, and the questions that the brief left o
 The proofs take the libraries' word for how rows and indexes are kept, and for who is calling and in what role. They don't rule out a panic, or a save that fails. Some rest on every report being on versions that exist, and every fighter's version having a note. That's proved of each mutation, and checked on the rows that a new release starts with (`State.invariants`).
 
 ## What's only tested
-Nothing about the page is proved. `stet test` opens it for several people at once, and reads back the grid, the counts and the lists. It also covers lost replies, restarts, and a change that's posted while a report is being written or sent, or a bout taken. src/check_in_form.tests takes random steps on the check-in form, and checks that no post alters the versions that it sends.
+Nothing about the page is proved. `stet test` opens it for several people at once, and reads back the grid, the counts and the lists. It also covers lost replies, restarts, and a change that's posted while a report is being written or sent, or a bout taken. src/check_in_form.tests takes random steps on the check-in form, and checks that no post alters the versions that it sends. It also takes them from when a tab is loaded, and checks that each report is for versions that the tester knew of, chose or took. src/version_question.tests checks when the form asks, and what it shows.
 
 src/model.tests compares the server with a plain whiteboard over random steps, in which four people post, report, withdraw, take bouts, and add, rename and retire fighters. It and the scenes check these, which aren't proved:
 - The fixes to confirm and the five other bouts beside the list. The rule for whether one pairing has a fix is proved (src/standing.stet).

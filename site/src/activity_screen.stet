@@ -3,10 +3,10 @@ import router
 import widgets/tabs
 import ../../src/activity { Entry, Feed }
 import ./change_views { ChangeEntry }
-import ./layout { Shell }
+import ./layout { Game }
 import ./report_views { ReportEntry }
 
-view ActivityScreen(feed: Feed = :changes, before: Text = "") at "/activity" in Shell {
+view ActivityScreen(feed: Feed = :changes, before: Text = "") at "/activity" in Game {
   live page = await Server.activity.page(feed, before)
 
   <title>"Activity"</title>

@@ -9,11 +9,11 @@ import ../../src/standing { Standing }
 import ./board_aside { BrokenNow, NextSession }
 import ./change_views { PostChangeButton }
 import ./grid { Grid }
-import ./layout { Shell }
+import ./layout { Game }
 import ./own_bouts { OwnBouts }
 import ./status_views { StatusIcon }
 
-view BoardScreen(edit show: Status? = none) at "/" in Shell {
+view BoardScreen(edit show: Status? = none) at "/" in Game {
   live me = await Server.account.me()
   live current = await Server.board.grid()
   live plan = await Server.session.plan(false)

@@ -8,29 +8,42 @@ import ../../src/bouts { OwnBout }
 import ../../src/fighters
 import ../../src/reports
 import ./corner { Corner }
-import ./layout { Shell }
+import ./layout { Game }
 import ./links { Next }
-import ./shown_versions { ShownVersions }
+import ./shown_versions { Pick, Remembered, ShownVersions }
+import ./tab_memory
 
-// The versions are in the address, and only the tester changes them. So neither a designer's post
-// nor a reload can move a report to a version that wasn't played.
+// A link has the fighters and the versions that were on the screen. The form settles those as it
+// `opened`, along with whom to `ask` about, and from then on only the tester changes them. It's all
+// in the address, so neither a designer's post nor a reload can move a report or answer a question.
 view CheckInScreen(
   edit a: Int? = none,
   edit av: Int? = none,
   edit b: Int? = none,
   edit bv: Int? = none,
+  edit ask: List<Int> = [],
+  edit opened: Bool = false,
   then: Next = :board,
-) at "/check-in" in Shell {
+) at "/check-in" in Game {
   live roster = await Server.fighters.list()
   live taken = await Server.bouts.mine()
-  live left = side_of(@a, @av)
-  live right = side_of(@b, @bv)
-  var versions = ShownVersions(
-    @roster.map(it => Side { fighter: it.id, version: it.version }),
-    [@left, @right].filter_map(it => it),
-  )
+  live left = pick_of(@a, @av)
+  live right = pick_of(@b, @bv)
+  var remembered = tab_memory.remembered else Remembered.of(@roster)
+  var in_address = [@left, @right].filter_map(it => it?.side())
+  live versions = ShownVersions { remembered: @remembered, asked: @ask, in_address: @in_address }
 
-  fn set_corners(first: Side?, second: Side?) {
+  task open {
+    if @opened { return }
+    (@ask, @opened) = (@remembered.changed_in(@roster), true)
+    (form, bouts, first, second) = (@versions, @taken, @a, @b)
+    set_corners(
+      first.map(fighter => form.usual(fighter, second, bouts)),
+      second.map(fighter => form.usual(fighter, first, bouts)),
+    )
+  }
+
+  fn set_corners(first: Pick?, second: Pick?) {
     (@a, @av, @b, @bv) = (first?.fighter, first?.version, second?.fighter, second?.version)
   }
 
@@ -55,10 +68,11 @@ view CheckInScreen(
     class="check-in"
     key={1}
     on.submit={
-      (some(first), some(second)) = (@left, @right) else return
+      (some(first), some(second)) = (@left?.side(), @right?.side()) else return
 
       // allow(unchecked-edit): this only adds a report, and its named fields start out blank.
       status = await Server.reports.check_in(first, second, form)
+      tab_memory.note_report([first, second])
       toasts.show("Checked in. That pairing is {status.label.lower_ascii()}.", kind: :success)
       router.push(then.address())
     }
@@ -68,7 +82,8 @@ view CheckInScreen(
       <Corner
         label="First"
         roster={@roster}
-        side={@left}
+        pick={@left}
+        remembered={@remembered}
         on.name={name_left(value)}
         on.choose={choose_version(value)}
       />
@@ -76,12 +91,14 @@ view CheckInScreen(
       <Corner
         label="Second"
         roster={@roster}
-        side={@right}
+        pick={@right}
+        remembered={@remembered}
+        is_repeat={@a == @b}
         on.name={name_right(value)}
         on.choose={choose_version(value)}
       />
     </div>
-    if taken_at_other_versions(@taken, @left, @right) is some(bout) {
+    if taken_at_other_versions(@taken, @left?.side(), @right?.side()) is some(bout) {
       <div class="alert warning row">
         <span>"You took this bout as {bout.title}."</span>
         <button
@@ -109,8 +126,11 @@ view CheckInScreen(
   </form>
 }
 
-fn side_of(fighter: Int?, version: Int?) -> Side? {
-  Side { fighter: try fighter, version: try Version.of(try version) }
+fn pick_of(fighter: Int?, version: Int?) -> Pick? {
+  Pick {
+    fighter: try fighter,
+    version: if version is some(number) { Version.of(number) } else { none },
+  }
 }
 
 fn taken_at_other_versions(taken: [OwnBout], left: Side?, right: Side?) -> read OwnBout? {

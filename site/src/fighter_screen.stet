@@ -5,10 +5,10 @@ import ../../src/changes
 import ../../src/fighters
 import ./change_views { ChangeEntry, PostChangeButton }
 import ./fighter_tools { FighterTools }
-import ./layout { Shell }
+import ./layout { Game }
 import ./status_views { LastPlayed, StandingSquare }
 
-view FighterScreen(id: Int) at "/fighters/{id}" in Shell {
+view FighterScreen(id: Int) at "/fighters/{id}" in Game {
   live me = await Server.account.me()
   live fighter = await Server.fighters.one(id)
   live history = await Server.changes.of_fighter(id)

@@ -7,8 +7,10 @@ import widgets/menus
 import widgets/toasts
 import widgets/tooltips
 import ../../src/account { Me }
+import ../../src/fighters
 import ../../src/people
 import ./sign_in { SignInAgain }
+import ./tab_memory
 
 // Goes around every screen.
 pub view Layout(children: view()) {
@@ -34,6 +36,15 @@ pub view Shell(children: view()) in Layout {
 
   task live { await Server.follow_changes() }
 
+  // This is for a tab that's loaded on a screen outside Game. The Shell can't await the roster,
+  // which someone who is waiting is refused.
+  task remember {
+    run while @me.is_on_team and tab_memory.remembered is none
+
+    await next_draw()
+    tab_memory.begin(await Server.fighters.list())
+  }
+
   <div class="shell">
     <header>
       <a class="brand" href="/"><Icon name={icons.swords}/>"Sparring"</a>
@@ -42,6 +53,15 @@ pub view Shell(children: view()) in Layout {
     </header>
     <main class="flow">children()</main>
   </div>
+}
+
+// Goes around the screens that show the game. None is drawn before the tab has the versions.
+pub view Game(children: view()) in Shell {
+  live roster = await Server.fighters.list()
+
+  task remember { tab_memory.begin(@roster) }
+
+  children()
 }
 
 view Sections(me: Me) {

@@ -5,13 +5,13 @@ import ../../src/bouts
 import ../../src/fighters { ListedFighter }
 import ../../src/pairings
 import ./change_views { ChangeEntry }
-import ./layout { Shell }
+import ./layout { Game }
 import ./links
 import ./own_bouts { OwnBouts }
 import ./report_views { ReportEntry }
 import ./status_views { LastPlayed, StandingSquare, describe }
 
-view PairingScreen(a: Int, b: Int) at "/pairings/{a}/{b}" in Shell {
+view PairingScreen(a: Int, b: Int) at "/pairings/{a}/{b}" in Game {
   live record = await Server.pairings.record(a, b)
   live all_taken = await Server.bouts.mine()
   live standing = @record.standing

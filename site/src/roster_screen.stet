@@ -7,9 +7,9 @@ import ../../src/account
 import ../../src/board
 import ../../src/fighters { ListedFighter }
 import ../../src/standing { Standing }
-import ./layout { Field, FormDialog, Shell }
+import ./layout { Field, FormDialog, Game }
 
-view RosterScreen() at "/fighters" in Shell {
+view RosterScreen() at "/fighters" in Game {
   live me = await Server.account.me()
   live roster = await Server.fighters.list()
   live grid = await Server.board.grid()

@@ -2,12 +2,12 @@
 import icons { Icon }
 import ../../src/bouts
 import ../../src/session { Plan, Proposal }
-import ./layout { Shell }
+import ./layout { Game }
 import ./links { Next }
 import ./own_bouts { OwnBouts }
 import ./proposal_views { Buttons, ProposalCard, ProposalLine }
 
-view SessionScreen(edit fewest: Bool = false) at "/session" in Shell {
+view SessionScreen(edit fewest: Bool = false) at "/session" in Game {
   live plan = await Server.session.plan(@fewest)
   live taken = await Server.bouts.mine()
   live here: Next = if @fewest { :short_session } else { :session }

@@ -1,44 +1,76 @@
-// Which versions the check-in form has once the tester names a fighter. This never sees the roster
-// after the form has opened, so nothing that's posted later can move a report.
+// Which versions the check-in form has once a fighter is named. It never gives anyone a later one
+// than the tab remembers, unless the tester took the bout at it.
 import ../../share/pairing { Pairing, Side, Version }
 import ../../src/bouts { OwnBout }
+import ../../src/fighters { ListedFighter }
 
-pub type ShownVersions { at_opening: Map<Int, Version> }  // by the fighter's id
+// ## What a tab remembers
 
-// The versions in the form's address take the place of the latest.
-pub fn ShownVersions.new(latest: [Side], in_address: [Side]) -> ShownVersions {
-  var at_opening = Map<Int, Version>()
-  for side in latest + in_address { at_opening[side.fighter] = side.version }
-  ShownVersions { at_opening }
+pub data Remembered { by_fighter: Map<Int, Version> }
+
+pub fn Remembered.of(roster: [ListedFighter]) -> Remembered {
+  Remembered { by_fighter: Map.of(roster, it => (it.id, it.version)) }
 }
+
+// A fighter who has been added since is remembered at v1.
+pub fn Remembered.version(self, fighter: Int) -> Version { @by_fighter.get(fighter) else 1 }
+
+pub fn Remembered.after_report(self, played: [Side]) -> Remembered {
+  var after = copy self
+  for side in played {
+    after.by_fighter[side.fighter] = max(after.version(side.fighter), side.version)
+  }
+
+  after
+}
+
+// The fighters who have gone past their remembered version.
+pub fn Remembered.changed_in(self, roster: [ListedFighter]) -> List<Int> {
+  roster.filter(it => it.version > @version(it.id)).map(it => it.id)
+}
+
+// ## The form
+
+// A fighter on the form, who has no version while the tester is being asked for it.
+pub data Pick { fighter: Int, version: Version? }
+
+pub fn Pick.side(self) -> Side? { Side { fighter: @fighter, version: try @version } }
+
+// This doesn't have the roster, so nothing that's posted after the form opened can move a report.
+pub data ShownVersions { remembered: Remembered, asked: List<Int>, in_address: List<Side> }
 
 // Returns both corners, with `fighter` in place of `replaced`.
 pub fn ShownVersions.name(
   self,
   fighter: Int,
-  replaced: Side?,
-  other_corner: Side?,
+  replaced: Pick?,
+  other_corner: Pick?,
   taken: [OwnBout],
-) -> (Side, Side?) {
+) -> (Pick, Pick?) {
   named = @usual(fighter, other_corner?.fighter, taken)
   other = other_corner else return (named, none)
 
   // A version that isn't the usual one is the tester's own choice, and stays.
-  is_chosen = other != @usual(other.fighter, replaced?.fighter, taken)
+  is_chosen = other.version is not none and other != @usual(other.fighter, replaced?.fighter, taken)
   opponent = if is_chosen { other } else { @usual(other.fighter, fighter, taken) }
 
   // A mirror match has one version.
   (if fighter == opponent.fighter { opponent } else { named }, opponent)
 }
 
-// The fighter as they were when the tester took this bout, or else when the form opened. One who
-// has been added since starts at v1.
-fn ShownVersions.usual(self, fighter: Int, opponent: Int?, taken: [OwnBout]) -> Side {
-  as_taken(fighter, opponent, taken) else Side { fighter, version: @at_opening.get(fighter) else 1 }
+// The fighter before the tester has chosen a version for them.
+pub fn ShownVersions.usual(self, fighter: Int, opponent: Int?, taken: [OwnBout]) -> Pick {
+  if as_taken(fighter, opponent, taken) is some(version) { return Pick { fighter, version } }
+  if @asked.has(fighter) { return Pick { fighter, version: none } }
+
+  // A link that was made earlier, or in another tab, may be for an older version.
+  known = @remembered.version(fighter)
+  older = @in_address.first_where(it => it.fighter == fighter and it.version < known)
+  Pick { fighter, version: older?.version else known }
 }
 
-fn as_taken(fighter: Int, opponent: Int?, taken: [OwnBout]) -> Side? {
+fn as_taken(fighter: Int, opponent: Int?, taken: [OwnBout]) -> Version? {
   pairing = Pairing.between(fighter, try opponent)
   bout = try taken.first_where(it => it.matchup.pairing() == pairing)
-  if fighter == pairing.low { bout.matchup.low } else { bout.matchup.high }
+  if fighter == pairing.low { bout.matchup.low.version } else { bout.matchup.high.version }
 }

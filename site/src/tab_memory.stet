@@ -1,0 +1,32 @@
+// The version of each fighter that this tab knows of. The screens follow changes as they're posted,
+// so only this can tell that a tester may have played an earlier one than they now show.
+import json
+import router
+import ../../share/pairing { Side, Version }
+import ../../src/fighters { ListedFighter }
+import ./shown_versions { Remembered }
+
+const storage_key = "remembered-versions"
+
+// It's none until the tab has the roster. A reload starts afresh, unless it's of the check-in form.
+pub var remembered: Remembered? = if router.segments() == ["check-in"] { stored() } else { none }
+
+// Only the first roster counts.
+pub fn begin(roster: [ListedFighter]) {
+  if @remembered is none { keep(Remembered.of(roster)) }
+}
+
+pub fn note_report(played: [Side]) {
+  if @remembered is some(earlier) { keep(earlier.after_report(played)) }
+}
+
+fn keep(versions: Remembered) {
+  // If the browser refuses, a reloaded form still has its questions, which are in its address.
+  _ = Storage.set(:session, storage_key, json.encode(versions.by_fighter))
+  @remembered = versions
+}
+
+fn stored() -> Remembered? {
+  text = try Storage.get(:session, storage_key)
+  Remembered { by_fighter: try json.try_decode<Map<Int, Version>>(text) }
+}
