@@ -47,6 +47,15 @@ pub fn ShownVersions.name(
   other_corner: Pick?,
   taken: [OwnBout],
 ) -> (Pick, Pick?) {
+  // Naming a fighter never chooses a new version, though one that's in the other corner may stay.
+  spec opposite = other_corner?.fighter
+  claim result.0.fighter == fighter and result.1?.fighter == opposite
+  claim result.0 == other_corner or @needs_no_choice(result.0, opposite, taken)
+  claim fighter == opposite or result.0 == @usual(fighter, opposite, taken)
+  claim if result.1 is some(pick) {
+    pick == other_corner or @needs_no_choice(pick, fighter, taken)
+  }
+
   named = @usual(fighter, other_corner?.fighter, taken)
   other = other_corner else return (named, none)
 
@@ -60,6 +69,10 @@ pub fn ShownVersions.name(
 
 // The fighter before the tester has chosen a version for them.
 pub fn ShownVersions.usual(self, fighter: Int, opponent: Int?, taken: [OwnBout]) -> Pick {
+  claim result.fighter == fighter and @needs_no_choice(result, opponent, taken)
+  claim (result.version is none)
+    == (@asked.has(fighter) and not taken.any(bout => is_between(bout, fighter, opponent)))
+
   if as_taken(fighter, opponent, taken) is some(version) { return Pick { fighter, version } }
   if @asked.has(fighter) { return Pick { fighter, version: none } }
 
@@ -73,4 +86,23 @@ fn as_taken(fighter: Int, opponent: Int?, taken: [OwnBout]) -> Version? {
   pairing = Pairing.between(fighter, try opponent)
   bout = try taken.first_where(it => it.matchup.pairing() == pairing)
   if fighter == pairing.low { bout.matchup.low.version } else { bout.matchup.high.version }
+}
+
+// ## For the claims
+
+// A version has to be a taken bout's, or else one that the tab knew of and isn't asking about.
+spec fn ShownVersions.needs_no_choice(self, pick: Pick, opponent: Int?, taken: [OwnBout]) -> Bool {
+  version = pick.version else return true
+  side = Side { fighter: pick.fighter, version }
+  is_taken = any bout in taken {
+    is_between(bout, pick.fighter, opponent)
+      and (bout.matchup.low == side or bout.matchup.high == side)
+  }
+
+  is_taken or (version <= @remembered.version(pick.fighter) and not @asked.has(pick.fighter))
+}
+
+spec fn is_between(bout: OwnBout, fighter: Int, opponent: Int?) -> Bool {
+  (low, high) = (bout.matchup.low.fighter, bout.matchup.high.fighter)
+  (low == fighter and high == opponent) or (high == fighter and low == opponent)
 }
