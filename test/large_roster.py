@@ -56,6 +56,9 @@ def check():
     for fighter in changed:
         call("changes/post", fighter=fighter, note="Faster jab")
 
+    # Every screen of the game waits for this too.
+    assert {it["id"] for it in timed("fighters/list") if it["version"] == 2} == changed
+
     standings = timed("board/grid")["standings"]
     assert len(standings) == FIGHTERS * (FIGHTERS + 1) // 2
     for standing in standings:
