@@ -92,6 +92,22 @@ fn left_out_of(bouts: [Standing], changed: Set<Int>) -> Set<Int> {
   changed.filter(fighter => not is_booked(fighter, bouts, changed))
 }
 
+// The pairings that are due, apart from those that are `listed`.
+pub fn backlog(grid: [Standing], listed: [Standing], changed: Set<Int>) -> List<Standing> {
+  by_neglect(grid.filter(it => it.status.is_due() and not listed.has(it)), changed)
+}
+
+// A session list, then the other fixes to confirm, and then whatever else is due, as far as there's
+// `room`. The list is never cut, so if even the shortest is too long, the result is just that one.
+pub fn propose_playtest(grid: [Standing], changed: Set<Int>, room: Int) -> List<Standing> {
+  usual = propose(grid, changed)
+  listed = if usual.size <= room { usual } else { propose_fewest(grid, changed) }
+  due = backlog(grid, listed, changed)
+  var others = due.filter(it => it.has_fix_to_confirm) + due.filter(it => not it.has_fix_to_confirm)
+  others.truncate(max(room - listed.size, 0))
+  listed + others
+}
+
 // Those that were never tried come first, and then those that were last played longest ago. A tie
 // goes to the pairing with more changed fighters, which makes the list shorter, and then to one
 // that isn't a mirror match.

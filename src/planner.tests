@@ -128,3 +128,30 @@ test "the fewest bouts pair off the changed fighters by neglect, and are listed 
   expected.sort_by(it => place_of(it, changed))
   expect named(propose_fewest(grid, changed)) == named(expected)
 }
+
+test "a playtest has the session list, then the fixes, and then what else is due" {
+  var grid = grid_of(4, sample_day)
+  for edit it in grid {
+    match named([it]) {
+      "3v3" => it.has_fix_to_confirm = true
+      "4v4" => it.status = each(:fresh, :broken)
+      else => {}
+    }
+  }
+
+  expect named(propose_playtest(grid, Set.of([1, 2]), 360)) == "2v4 1v3 3v3 3v4 1v2 1v4 2v3 1v1 2v2"
+  expect named(propose_playtest(grid, Set.of([1, 2]), 3)) == "2v4 1v3 3v3"
+  expect named(propose_playtest(grid, Set<Int>(), 2)) == "3v3 2v4"
+  expect propose_playtest([], Set<Int>(), 2) == []
+}
+
+test "a playtest has the fewest bouts only if the usual list doesn't fit, and never cuts those" {
+  grid = grid_of(4, sample_day)
+  expect named(propose_playtest(grid, Set.of([1, 2]), 2)) == "2v4 1v3"
+  expect named(propose_playtest(grid, Set.of([1, 2]), 1)) == "1v2"
+  expect named(propose_playtest(grid, Set.of([1, 2, 3]), 1)) == "2v4 1v3"
+
+  // The usual list is the four mirror matches, and the shorter one leaves room for one of them.
+  untried_mirrors = grid_of(4, (low, high) => if low == high { none } else { 1 })
+  expect named(propose_playtest(untried_mirrors, Set.of([1, 2, 3, 4]), 3)) == "1v2 3v4 1v1"
+}

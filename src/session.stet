@@ -59,8 +59,7 @@ export query plan(user: User, db: State, now: Now, wants_fewest: Bool) -> Plan {
   proof covering_the_changed(db, grid.standings, changed, chosen)
   proof if not wants_fewest { passing_over_nothing(db, grid.standings, changed, chosen) }
 
-  still_due = grid.standings.filter(it => it.status.is_due() and not chosen.has(it))
-  backlog = planner.by_neglect(still_due, changed)
+  backlog = planner.backlog(grid.standings, chosen, changed)
   var extras = backlog.filter(it => not it.has_fix_to_confirm)
   extras.truncate(max_extras)
 
