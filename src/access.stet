@@ -32,8 +32,12 @@ fn check_designer(tx: Tx) -> Teammate {
   claim succeeds == (tx.role >= Role.designer.rank())
 
   caller = check_tester(tx)
-  if not may_design(tx.role) { fail calls.forbidden("Only a designer can do that.") }
+  caller.check_may_design()
   caller
+}
+
+pub fn Teammate.check_may_design(self) {
+  if not may_design(@rank) { fail calls.forbidden("Only a designer can do that.") }
 }
 
 // ## Fighters
@@ -159,4 +163,15 @@ pub fn State.bouts_on(self, _viewer: Teammate, pairing: Pairing) -> List<(Text, 
   @bouts
     .all_with_key(it => it.pairing, (pairing.low, pairing.high))
     .map(row => (row.key().0, row.value()))
+}
+
+// ## Playtests
+
+pub fn State.playtest(self, _viewer: Teammate, id: Int) -> Playtest {
+  @playtests.get(id) else fail calls.not_found("There's no such playtest.")
+}
+
+// Gives it with its id.
+pub fn State.open_playtest(self, _viewer: Teammate) -> (Int, Playtest)? {
+  @playtests.find(it => it.open, rows.open_key)
 }

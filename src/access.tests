@@ -11,6 +11,7 @@ import ./reports { latest, matchup_of, spar }
 import ./rows { ChangeNote, Profile }
 import ./bouts
 import ./changes
+import ./planning
 
 // The team shares the whole game, so this is about who is kept out: visitors, those who are
 // waiting, those who have left, and each role from what's above it. It finds each export by itself.
@@ -25,6 +26,8 @@ test "each route keeps users apart" with scenarios {
     :shared("/_calls/changes/*"),
     :shared("/_calls/fighters/*"),
     :shared("/_calls/pairings/*"),
+    :shared("/_calls/planning/*"),
+    :shared("/_calls/playtests/*"),
     :shared("/_calls/reports/*"),
     :shared("/_calls/session/*"),
   ])
@@ -53,6 +56,8 @@ test "someone who hasn't been let in learns nothing about the game" with scenari
     _ = worlds.secretly(owner: dee, outsiders: [mal, anonymous()], () => {
       mara = add_fighter(dee, "Mara")
       spar(dee, mara, mara, :broken, "Endless knee")
+      _ = add_fighter(dee, "Bruno")
+      _ = dee.send(Server.planning.start(1, 1))
       dee.post_call(Server.changes.post(mara, "Slower knee"))
     })
 
@@ -77,8 +82,8 @@ const not_for_strangers = """
   """
 
 const not_for_testers = """
-  /_calls/fighters/* /_calls/changes/* except /_calls/fighters/list /_calls/fighters/one
-  /_calls/changes/of_fighter
+  /_calls/fighters/* /_calls/changes/* /_calls/planning/* /_calls/playtests/end
+  except /_calls/fighters/list /_calls/fighters/one /_calls/changes/of_fighter
   """
 
 // This is called for each of two users, on one server.

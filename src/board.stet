@@ -9,6 +9,11 @@ import ./state { State, Teammate, teammate }
 // `fighters` is in the order of their names, and `standings` has each pairing of them once.
 pub data Board { fighters: List<ListedFighter>, standings: List<Standing> }
 
+// The ids of those whose latest version nobody has played.
+pub fn recently_changed(roster: [ListedFighter]) -> Set<Int> {
+  Set.of(roster.filter(it => it.is_unplayed).map(it => it.id))
+}
+
 export query grid(user: User, db: State) -> Board {
   claim if db.is_valid() { succeeds == (user.role >= Role.tester.rank()) }
   claim if succeeds {

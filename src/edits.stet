@@ -140,3 +140,26 @@ pub fn State.drop_bout(edit self, tx: Tx, pairing: Pairing) {
   check_on_team(tx.role)
   @bouts.remove((tx.user_id, pairing.low, pairing.high))
 }
+
+// ## Playtests
+
+// Returns the new playtest's id.
+pub fn State.start_playtest(edit self, tx: Tx, lineup: Lineup) -> Int {
+  _ = check_designer(tx)
+  id = @playtests.size() + 1
+  @playtests.insert(id, Playtest { lineup, started_at: tx.now })
+  id
+}
+
+pub fn State.end_playtest(edit self, edit tx: Tx, id: Int) {
+  playtest = @still_open(check_designer(tx), id)
+  ending = Ending { ended_at: tx.now, cutoff: tx.new_id() }
+  @playtests.put(id, Playtest { ..playtest, ending })
+}
+
+// A call names its playtest, so that one from a screen that's behind can't reach the next.
+fn State.still_open(self, caller: Teammate, id: Int) -> Playtest {
+  playtest = @playtest(caller, id)
+  if playtest.ending is not none { fail calls.invalid("That playtest has ended.") }
+  playtest
+}

@@ -9,8 +9,10 @@ import ./bouts
 import ./changes
 import ./fighters
 import ./pairings
+import ./planning
+import ./playtests
 import ./reports
-import ./rows { ChangeNote, Profile, Remark }
+import ./rows { ChangeNote, Profile, Remark, SheetCount, SheetSize }
 import ./session
 import ./state { State }
 
@@ -35,6 +37,10 @@ pub type Call =
   | check_in(Side, Side, Verdict, Remark)
   | withdraw_report(Text)
   | plan(Bool)
+  | preview_playtest(SheetCount, SheetSize)
+  | start_playtest(SheetCount, SheetSize)
+  | open_playtest
+  | end_playtest(Int)
 
 // Whatever is saved and whatever they ask, they get the one refusal, so it can tell them nothing.
 // Those who join by themselves have rank 0.
@@ -77,5 +83,9 @@ fn make(call: Call, user: User, edit db: State, edit tx: Tx, now: Now) {
       _ = reports.check_in(user, edit db, edit tx, a, b, verdict, note)
     :withdraw_report(id) => reports.withdraw(edit db, edit tx, id)
     :plan(wants_fewest) => _ = session.plan(user, db, now, wants_fewest)
+    :preview_playtest(sheets, size) => _ = planning.preview(user, db, sheets, size)
+    :start_playtest(sheets, size) => _ = planning.start(user, edit db, edit tx, sheets, size)
+    :open_playtest => _ = playtests.current(user, db)
+    :end_playtest(id) => playtests.end(edit db, edit tx, id)
   }
 }

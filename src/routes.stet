@@ -10,6 +10,8 @@ import ./changes
 import ./fighters
 import ./pairings
 import ./people
+import ./planning
+import ./playtests
 import ./reports
 import ./reset
 import ./session
@@ -32,6 +34,8 @@ pub fn add(edit router: backend.Router) {
   fighters.add_routes(edit router)
   pairings.add_routes(edit router)
   people.add_routes(edit router)
+  planning.add_routes(edit router)
+  playtests.add_routes(edit router)
   reports.add_routes(edit router)
   reset.add_routes(edit router)
   session.add_routes(edit router)

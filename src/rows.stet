@@ -74,3 +74,40 @@ pub data BoutIndexes { pairing: store.Index<(Int, Int)> }
 pub BoutIndexes is store.Indexes<(Text, Int, Int), Bout> {
   fn add_keys(edit self, key: (Text, Int, Int), _bout: Bout) { @pairing.add((key.1, key.2)) }
 }
+
+// ## Playtests
+
+pub type SheetCount = Int where 1 <= it <= 12, "Choose 1 to 12 sheets."
+pub type SheetSize = Int where 1 <= it <= 30, "Choose 1 to 30 bouts a sheet."
+
+// `bouts` is in the order that they were chosen, and they're dealt to the sheets like cards.
+pub data Lineup { bouts: List<Matchup>, sheet_count: SheetCount } where sheet_count <= bouts.size
+
+// Sheets count from 1.
+pub fn Lineup.sheet_at(self, position: Int) -> Int { position % @sheet_count + 1 }
+
+pub fn Lineup.sheet(self, number: Int) -> List<Matchup> {
+  var dealt = List<Matchup>()
+  for position, bout in @bouts {
+    if @sheet_at(position) == number { dealt.push(bout) }
+  }
+
+  dealt
+}
+
+// `cutoff` is an id that sorts after those of just the reports that were saved before the end. A
+// time wouldn't do, since two changes can share one, and a clock can be set back.
+pub data Ending { ended_at: Moment, cutoff: Text }
+
+pub data Playtest { lineup: Lineup, started_at: Moment, ending: Ending? = none }
+
+// Every open playtest has the same unique key, so the store can't save a second one.
+pub data PlaytestIndexes { open: store.Index<Int> }
+
+pub const open_key = 0
+
+pub PlaytestIndexes is store.Indexes<Int, Playtest> {
+  fn add_keys(edit self, _id: Int, playtest: Playtest) {
+    if playtest.ending is none { @open.add_unique(open_key) }
+  }
+}

@@ -77,6 +77,15 @@ fn bouts_keep_their_versions(before: State, after: State, tx: Tx) -> Bool {
   })
 }
 
+fn playtests_keep_their_bouts(before: State, after: State, tx: Tx) -> Bool {
+  after.playtests.all_changes(before.playtests, (_, old_playtest, new_playtest) => {
+    playtest = new_playtest else return false
+    if tx.role < Role.designer.rank() { return false }
+    was = old_playtest else return playtest.started_at == tx.now and playtest.ending is none
+    was.ending is none and playtest == Playtest { ..was, ending: playtest.ending }
+  })
+}
+
 fn no_version_is_lost(before: State, after: State) -> Bool {
   after.fighters.all_changes(before.fighters, (id, _, _) => {
     after.version_of(id) >= before.version_of(id)

@@ -51,7 +51,7 @@ export query plan(user: User, db: State, now: Now, wants_fewest: Bool) -> Plan {
 
   viewer = teammate(user)
   grid = board.current(db, viewer)
-  changed = Set.of(grid.fighters.filter(it => it.is_unplayed).map(it => it.id))
+  changed = board.recently_changed(grid.fighters)
   prove are_recently_changed(db, changed)
   proof the_grid_pairs_them_up(db, grid.standings, changed)
   fewest = planner.propose_fewest(grid.standings, changed)

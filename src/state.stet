@@ -15,8 +15,8 @@ import ../share/pairing { Matchup, Pairing, Side, Version }
 import ../share/status { Status, Verdict }
 import ./roles { Role }
 import ./rows {
-  Bout, BoutIndexes, Change, ChangeIndexes, ChangeNote, Fighter, FighterIndexes, Profile, Remark,
-  Report, ReportIndexes, UserName,
+  Bout, BoutIndexes, Change, ChangeIndexes, ChangeNote, Ending, Fighter, FighterIndexes, Lineup,
+  Playtest, PlaytestIndexes, Profile, Remark, Report, ReportIndexes, UserName,
 }
 import ./standing { Standing }
 
@@ -35,6 +35,9 @@ pub type State {
 
   // By the tester's id and the pairing.
   bouts: store.Table<(Text, Int, Int), Bout, store.InMemory, BoutIndexes> = store.Table(),
+
+  // By id, which counts up from 1.
+  playtests: store.Table<Int, Playtest, store.InMemory, PlaytestIndexes> = store.Table(),
 }
 
 pub State is store.Tables
@@ -59,7 +62,7 @@ pub State is saved_state.Stored {
   // also shows that no mutation can break its rule.
   fn rules(before: State, after: State, edit tx: Tx) {
     // A new table won't compile until it's listed here, which is a reminder to give it a rule.
-    State { names: _, fighters: _, changes: _, reports: _, bouts: _ } = after
+    State { names: _, fighters: _, changes: _, reports: _, bouts: _, playtests: _ } = after
 
     tx.guard_rule("only a lead can set someone else's name", names_are_own(before, after, tx))
 
@@ -104,6 +107,12 @@ pub State is saved_state.Stored {
       bouts_keep_their_versions(before, after, tx),
     )
     proved require kept_bout_versions
+
+    kept_playtests = tx.keeps_rule(
+      "a designer starts a playtest, and can only end it",
+      playtests_keep_their_bouts(before, after, tx),
+    )
+    proved require kept_playtests
   }
 
   // The claims about the board rest on `is_valid`. Unlike the rules, these are also tested on the

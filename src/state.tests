@@ -26,6 +26,14 @@ fn report_by(tester_id: Str, version: Version = 1) -> Report {
 
 fn bout_at(version: Version) -> Bout { Bout { matchup: mirror(version), taken_at: Moment.epoch() } }
 
+fn playtest_at(version: Version, cutoff: Text? = none) -> Playtest {
+  Playtest {
+    lineup: Lineup { bouts: [mirror(version)], sheet_count: 1 },
+    started_at: Moment.epoch(),
+    ending: cutoff.map(id => Ending { ended_at: Moment.epoch(), cutoff: id }),
+  }
+}
+
 fn sample() -> State {
   var saved = State {}
   saved.fighters.insert(1, fighter("Mara"))
@@ -33,6 +41,8 @@ fn sample() -> State {
   saved.reports.insert("r1", report_by("tom"))
   saved.reports.insert("gone", Report { ..report_by("tom"), withdrawn_by: "tom" })
   saved.bouts.insert(("tom", 1, 1), bout_at(1))
+  saved.playtests.insert(1, playtest_at(1, cutoff: "a"))
+  saved.playtests.insert(2, playtest_at(1))
   saved
 }
 
@@ -137,4 +147,27 @@ test "a bout is taken at versions that exist, and keeps them" {
 
   postdated = Bout { ..bout_at(1), taken_at: Moment.epoch() + 1h }
   expect not is_allowed("noor", :tester, db => db.bouts.put(("noor", 1, 1), postdated))
+}
+
+fn end_and_start(edit db: State, next: Playtest) {
+  db.playtests.put(2, playtest_at(1, cutoff: "b"))
+  db.playtests.put(3, next)
+}
+
+test "a designer starts a playtest, and can only end it" {
+  backdated = Playtest { ..playtest_at(1), started_at: Moment.epoch() - 1h }
+  expect is_allowed("dee", :designer, db => end_and_start(edit db, playtest_at(1)))
+  expect not is_allowed("dee", :designer, db => end_and_start(edit db, backdated))
+  expect not is_allowed("tom", :tester, db => db.playtests.put(2, playtest_at(1, cutoff: "b")))
+  expect not is_allowed("lee", :lead, db => db.playtests.put(2, playtest_at(2)))
+  expect not is_allowed("lee", :lead, db => db.playtests.put(2, playtest_at(2, cutoff: "b")))
+  expect not is_allowed("lee", :lead, db => db.playtests.remove(each(1, 2)))
+}
+
+test "an ending is neither moved nor undone" {
+  expect not is_allowed("lee", :lead, db => db.playtests.put(1, playtest_at(1, cutoff: "z")))
+  expect not is_allowed("lee", :lead, db => {
+    db.playtests.put(2, playtest_at(1, cutoff: "b"))
+    db.playtests.put(1, playtest_at(1))
+  })
 }
