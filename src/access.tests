@@ -12,12 +12,13 @@ import ./rows { ChangeNote, Profile }
 import ./bouts
 import ./changes
 import ./planning
+import ./playtests
 
 // The team shares the whole game, so this is about who is kept out: visitors, those who are
 // waiting, those who have left, and each role from what's above it. It finds each export by itself.
 test "each route keeps users apart" with scenarios {
   set_time_limit(5m)
-  access_test.run(play, set_up_users, [
+  access_test.run(during_a_playtest, set_up_users, [
     :shared("/_calls/account/join"),
     :shared("/_calls/reset/*"),
     :shared("/_calls/activity/*"),
@@ -86,6 +87,16 @@ const not_for_testers = """
   except /_calls/fighters/list /_calls/fighters/one /_calls/changes/of_fighter
   """
 
+// Only one can be open, and both set-ups have to be alike, so each ends one and starts the next.
+fn during_a_playtest(scene: fn()) {
+  play(() => {
+    lead = signed_in("admin")
+    _ = add_fighter(lead, "Wen")
+    _ = lead.send(Server.planning.start(1, 1))
+    scene()
+  })
+}
+
 // This is called for each of two users, on one server.
 fn set_up_users(name: Str) -> Customer {
   (signed_out, lead) = (tester("old-{name}"), signed_in("admin"))
@@ -101,6 +112,10 @@ fn set_up_users(name: Str) -> Customer {
 
   spar(member, fighter, fighter)
   member.send(Server.bouts.take_on(matchup_of(latest(member, fighter), latest(member, fighter))))
+
+  open = member.send(Server.playtests.current()) else panic("one is always open")
+  member.send(Server.playtests.end(open.id))
+  _ = member.send(Server.planning.start(1, 30))
   Customer {
     people: [member],
     staff: [copy lead],

@@ -1,13 +1,22 @@
 // A playtest once it has started.
 import server/backend { Tx, User }
+import ../share/outcome { Outcome }
 import ../share/pairing { Matchup }
+import ./outcomes { outcome_of }
 import ./reports
-import ./rows { Playtest }
+import ./rows { Ending, Playtest }
 import ./state { State, Teammate, teammate }
 
-pub data SheetBout { key matchup: Matchup, title: Text }
+pub data SheetBout { key matchup: Matchup, title: Text, outcome: Outcome }
 pub data Sheet { key number: Int, bouts: List<SheetBout> }
-pub data ShownPlaytest { id: Int, started_at: Moment, sheets: List<Sheet> }
+
+pub data ShownPlaytest {
+  id: Int,
+  started_at: Moment,
+  ended_at: Moment?,
+  progress: Text,
+  sheets: List<Sheet>,
+}
 
 // The one that's open.
 export query current(user: User, db: State) -> ShownPlaytest? {
@@ -16,20 +25,46 @@ export query current(user: User, db: State) -> ShownPlaytest? {
   shown(db, viewer, id, playtest)
 }
 
+export query one(user: User, db: State, id: Int) -> ShownPlaytest {
+  viewer = teammate(user)
+  shown(db, viewer, id, db.playtest(viewer, id))
+}
+
+// That of the one that's open.
+export query progress(user: User, db: State) -> Text? {
+  viewer = teammate(user)
+  (_, playtest) = try db.open_playtest(viewer)
+  progress_of(db, viewer, playtest)
+}
+
+fn progress_of(db: State, viewer: Teammate, playtest: Playtest) -> Text {
+  outcome.progress(playtest.lineup.bouts.map(it => outcome_of(db, viewer, it, playtest.ending)))
+}
+
 fn shown(db: State, viewer: Teammate, id: Int, playtest: Playtest) -> ShownPlaytest {
   var sheets = List<Sheet>()
   for number in 1..=playtest.lineup.sheet_count {
     sheets.push(Sheet {
       number,
-      bouts: playtest.lineup.sheet(number).map(it => sheet_bout(db, viewer, it)),
+      bouts: playtest.lineup.sheet(number).map(it => sheet_bout(db, viewer, it, playtest.ending)),
     })
   }
 
-  ShownPlaytest { id, started_at: playtest.started_at, sheets }
+  ShownPlaytest {
+    id,
+    started_at: playtest.started_at,
+    ended_at: playtest.ending?.ended_at,
+    progress: progress_of(db, viewer, playtest),
+    sheets,
+  }
 }
 
-fn sheet_bout(db: State, viewer: Teammate, matchup: Matchup) -> SheetBout {
-  SheetBout { matchup, title: reports.title_of(db, viewer, matchup) }
+fn sheet_bout(db: State, viewer: Teammate, matchup: Matchup, ending: Ending?) -> SheetBout {
+  SheetBout {
+    matchup,
+    title: reports.title_of(db, viewer, matchup),
+    outcome: outcome_of(db, viewer, matchup, ending),
+  }
 }
 
 export mutation end(edit db: State, edit tx: Tx, id: Int) { db.end_playtest(edit tx, id) }

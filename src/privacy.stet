@@ -40,6 +40,8 @@ pub type Call =
   | preview_playtest(SheetCount, SheetSize)
   | start_playtest(SheetCount, SheetSize)
   | open_playtest
+  | one_playtest(Int)
+  | playtest_progress
   | end_playtest(Int)
 
 // Whatever is saved and whatever they ask, they get the one refusal, so it can tell them nothing.
@@ -86,6 +88,8 @@ fn make(call: Call, user: User, edit db: State, edit tx: Tx, now: Now) {
     :preview_playtest(sheets, size) => _ = planning.preview(user, db, sheets, size)
     :start_playtest(sheets, size) => _ = planning.start(user, edit db, edit tx, sheets, size)
     :open_playtest => _ = playtests.current(user, db)
+    :one_playtest(id) => _ = playtests.one(user, db, id)
+    :playtest_progress => _ = playtests.progress(user, db)
     :end_playtest(id) => playtests.end(edit db, edit tx, id)
   }
 }

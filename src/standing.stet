@@ -109,7 +109,7 @@ fn newest_versions(reports: [Report]) -> List<Matchup> {
   newest
 }
 
-fn is_as_new(a: Matchup, b: Matchup) -> Bool {
+pub fn is_as_new(a: Matchup, b: Matchup) -> Bool {
   a.low.version >= b.low.version and a.high.version >= b.high.version
 }
 
