@@ -108,6 +108,16 @@ p.alert { max-width: none }
   background: var(--primary); color: var(--primary-foreground); font-weight: 700;
 }
 
+/* ## A playtest */
+
+.sheets {
+  display: grid; grid-template-columns: repeat(auto-fill, minmax(min(20rem, 100%), 1fr));
+  align-items: start; gap: 1rem;
+}
+.station { margin: 0; padding: 1rem }
+.station h2 { margin: 0; font-size: 1.15rem }
+.station [data-outcome=not_needed] h3 { color: var(--muted-foreground) }
+
 /* ## One fighter */
 
 .strip { display: inline-flex; gap: 1px; width: 8rem; height: 0.7rem; margin-inline-end: 0.6rem }

@@ -175,3 +175,8 @@ pub fn State.playtest(self, _viewer: Teammate, id: Int) -> Playtest {
 pub fn State.open_playtest(self, _viewer: Teammate) -> (Int, Playtest)? {
   @playtests.find(it => it.open, rows.open_key)
 }
+
+// Gives each with its id, and the newest first.
+pub fn State.all_playtests(self, _viewer: Teammate) -> List<(Int, Playtest)> {
+  @playtests.all().reversed().to_list()
+}

@@ -30,6 +30,15 @@ export query one(user: User, db: State, id: Int) -> ShownPlaytest {
   shown(db, viewer, id, db.playtest(viewer, id))
 }
 
+pub data PastPlaytest { key id: Int, started_at: Moment, ended_at: Moment }
+
+// Gives the newest first.
+export query past(user: User, db: State) -> List<PastPlaytest> {
+  db.all_playtests(teammate(user)).filter_map(((id, it)) => {
+    some(PastPlaytest { id, started_at: it.started_at, ended_at: try it.ending?.ended_at })
+  })
+}
+
 // That of the one that's open.
 export query progress(user: User, db: State) -> Text? {
   viewer = teammate(user)

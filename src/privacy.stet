@@ -41,6 +41,7 @@ pub type Call =
   | start_playtest(SheetCount, SheetSize)
   | open_playtest
   | one_playtest(Int)
+  | past_playtests
   | playtest_progress
   | end_playtest(Int)
 
@@ -89,6 +90,7 @@ fn make(call: Call, user: User, edit db: State, edit tx: Tx, now: Now) {
     :start_playtest(sheets, size) => _ = planning.start(user, edit db, edit tx, sheets, size)
     :open_playtest => _ = playtests.current(user, db)
     :one_playtest(id) => _ = playtests.one(user, db, id)
+    :past_playtests => _ = playtests.past(user, db)
     :playtest_progress => _ = playtests.progress(user, db)
     :end_playtest(id) => playtests.end(edit db, edit tx, id)
   }

@@ -6,6 +6,14 @@ import ./proposal_views { ProposalLine }
 import ./session_screen { summary }
 import ./status_views { LastPlayed, StandingSquare }
 
+pub view OpenPlaytest(progress: Str) {
+  <section>
+    <h2>"Playtest"</h2>
+    <p class="muted played-so-far">{progress}</p>
+    <a href="/playtest">"Open the playtest"</a>
+  </section>
+}
+
 pub view NextSession(plan: Plan) {
   <section class="next-session">
     <h2>"Next session"</h2>

@@ -4,9 +4,10 @@ import ../../share/status { Status }
 import ../../src/account
 import ../../src/board
 import ../../src/bouts
+import ../../src/playtests
 import ../../src/session
 import ../../src/standing { Standing }
-import ./board_aside { BrokenNow, NextSession }
+import ./board_aside { BrokenNow, NextSession, OpenPlaytest }
 import ./change_views { PostChangeButton }
 import ./grid { Grid }
 import ./layout { Game }
@@ -18,6 +19,7 @@ view BoardScreen(edit show: Status? = none) at "/" in Game {
   live current = await Server.board.grid()
   live plan = await Server.session.plan(false)
   live taken = await Server.bouts.mine()
+  live progress = await Server.playtests.progress()
   live fresh = @current.standings.count(it => it.status is :fresh)
 
   <title>"Board"</title>
@@ -43,6 +45,7 @@ view BoardScreen(edit show: Status? = none) at "/" in Game {
       </div>
       <aside>
         <OwnBouts taken={@taken} then={:board}/>
+        if @progress is some(progress) { <OpenPlaytest progress={progress}/> }
         <NextSession plan={@plan}/>
         <BrokenNow board={@current}/>
       </aside>

@@ -68,6 +68,9 @@ view Sections(me: Me) {
   <nav>
     <Section href="/" segment=""><Icon name={icons.grid_3x3}/>"Board"</Section>
     <Section href="/session" segment="session"><Icon name={icons.list_ordered}/>"Session"</Section>
+    <Section href="/playtest" segment="playtest">
+      <Icon name={icons.clipboard_list}/>"Playtest"
+    </Section>
     <Section href="/fighters" segment="fighters"><Icon name={icons.swords}/>"Fighters"</Section>
     <Section href="/activity" segment="activity">
       <Icon name={icons.scroll_text}/>"Activity"
