@@ -110,11 +110,12 @@ p.alert { max-width: none }
 
 /* ## A playtest */
 
+.planning { align-items: end }
 .sheets {
   display: grid; grid-template-columns: repeat(auto-fill, minmax(min(20rem, 100%), 1fr));
   align-items: start; gap: 1rem;
 }
-.station { margin: 0; padding: 1rem }
+.station { margin: 0; padding: 1rem; overflow-wrap: anywhere }
 .station h2 { margin: 0; font-size: 1.15rem }
 .station [data-outcome=not_needed] h3 { color: var(--muted-foreground) }
 

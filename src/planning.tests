@@ -1,4 +1,5 @@
 import tasks
+import test_tabs { css }
 import server/scenarios { TestClient, wait }
 import ../share/status { Verdict }
 import ./account { joined, signed_in }
@@ -141,5 +142,48 @@ test "Start is refused when there's nothing to play" with scenarios {
     expect due.size == 8
     for it in due { spar(tom, it.matchup.low.fighter, it.matchup.high.fighter) }
     expect start_playtest(dee) fails e and e.message == nothing
+  })
+}
+
+test "the form previews the sheets as things change, and starts them" with scenarios, test_tabs {
+  play(() => {
+    (dee, tom) = playtest_night()
+    expect not tom.open_tab("/playtest").is_visible("Plan a playtest")
+    tab = dee.open_tab("/playtest")
+    tab.click("Plan a playtest")
+    tab.type("Sheets", "12")
+    tab.type("Bouts a sheet", "1")
+    expect tab.is_visible("8 bouts on 8 sheets") and tab.count(css(".station")) == 8
+    tab.type("Sheets", "1")
+    expect tab.texts(css(".station li")) == ["Bruno v3 vs Mara v2"]
+
+    change(dee, aiko)
+    wait(5s)
+    tab.click("Start")
+    expect tab.texts(css(".alert")) == ["2 bouts are needed to play every changed fighter."]
+    expect tab.has_text(css(".toast"), "2 bouts are needed")
+    wait(30s)
+    expect open_sheets(dee) is none
+
+    tab.type("Sheets", "2")
+    tab.type("Bouts a sheet", "3")
+    previewed = [1, 2].map(sheet => tab.texts(css("#sheet-{sheet} li")))
+    expect not tab.screen().contains("bouts are needed")
+    tab.set_network(each(:ok, :lost_reply(1)))
+    tab.click("Start")
+    wait(1m)
+    expect tab.address() == "/playtest" and open_sheets(dee) == previewed
+  })
+}
+
+test "the form says so if someone else has started a playtest first" with scenarios, test_tabs {
+  play(() => {
+    (dee, _) = playtest_night()
+    tab = dee.open_tab("/playtest/new")
+    tab.set_network(:late_request(5s))
+    tab.click("Start")
+    _ = start_playtest(signed_in("admin"))
+    wait(1m)
+    expect tab.is_visible("A playtest is already open.") and open_sheets(dee) == two_sheets_of_three
   })
 }

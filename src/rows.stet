@@ -2,6 +2,7 @@
 import unicode
 import server/store
 import ../share/pairing { Matchup, Version }
+import ../share/sheets { max_sheet_size, max_sheets }
 import ../share/status { Verdict }
 
 pub type UserName = Text
@@ -77,8 +78,8 @@ pub BoutIndexes is store.Indexes<(Text, Int, Int), Bout> {
 
 // ## Playtests
 
-pub type SheetCount = Int where 1 <= it <= 12, "Choose 1 to 12 sheets."
-pub type SheetSize = Int where 1 <= it <= 30, "Choose 1 to 30 bouts a sheet."
+pub type SheetCount = Int where 1 <= it <= max_sheets, "Choose 1 to 12 sheets."
+pub type SheetSize = Int where 1 <= it <= max_sheet_size, "Choose 1 to 30 bouts a sheet."
 
 // `bouts` is in the order that they were chosen, and they're dealt to the sheets like cards.
 pub data Lineup { bouts: List<Matchup>, sheet_count: SheetCount } where sheet_count <= bouts.size

@@ -12,6 +12,7 @@ import ./check_in_screen
 import ./fighter_screen
 import ./pairing_screen
 import ./people_screen
+import ./planning_screen
 import ./playtest_screens
 import ./reset_screens
 import ./session_screen

@@ -20,6 +20,9 @@ view OpenPlaytestScreen() at "/playtest" in Game {
     <div class="empty card">
       <Icon name={icons.clipboard_list}/>
       <p>"No playtest is open."</p>
+      if @me.may_design {
+        <a class="button primary" href="/playtest/new">"Plan a playtest"</a>
+      }
     </div>
   }
 }

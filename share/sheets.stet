@@ -1,0 +1,3 @@
+// How large a playtest can be.
+pub const max_sheets = 12
+pub const max_sheet_size = 30
