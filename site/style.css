@@ -117,6 +117,9 @@ p.alert { max-width: none }
 }
 .station { margin: 0; padding: 1rem; overflow-wrap: anywhere }
 .station h2 { margin: 0; font-size: 1.15rem }
+.station.mine { border-color: var(--primary); box-shadow: 0 0 0 1px var(--primary) }
+.station > header { display: flex; align-items: start; justify-content: space-between; gap: 0.75rem }
+.station > header button { flex: none }
 .station [data-outcome=not_needed] h3 { color: var(--muted-foreground) }
 
 /* ## One fighter */

@@ -180,3 +180,12 @@ pub fn State.open_playtest(self, _viewer: Teammate) -> (Int, Playtest)? {
 pub fn State.all_playtests(self, _viewer: Teammate) -> List<(Int, Playtest)> {
   @playtests.all().reversed().to_list()
 }
+
+pub fn State.own_sheet(self, viewer: Teammate, playtest_id: Int) -> Int? {
+  @seats.get((playtest_id, viewer.id))
+}
+
+// Gives each person's id, with the number of their sheet.
+pub fn State.seats_in(self, _viewer: Teammate, playtest_id: Int) -> List<(Text, Int)> {
+  @seats.all().under(playtest_id).map(row => (row.key().1, row.value()))
+}

@@ -157,6 +157,20 @@ pub fn State.end_playtest(edit self, edit tx: Tx, id: Int) {
   @playtests.put(id, Playtest { ..playtest, ending })
 }
 
+pub fn State.join_sheet(edit self, tx: Tx, playtest_id: Int, sheet: Int) {
+  playtest = @still_open(check_tester(tx), playtest_id)
+  if not (1 <= sheet <= playtest.lineup.sheet_count) {
+    fail calls.not_found("There's no such sheet.")
+  }
+
+  @seats.put((playtest_id, tx.user_id), sheet)
+}
+
+pub fn State.leave_sheet(edit self, tx: Tx, playtest_id: Int) {
+  _ = @still_open(check_tester(tx), playtest_id)
+  @seats.remove((playtest_id, tx.user_id))
+}
+
 // A call names its playtest, so that one from a screen that's behind can't reach the next.
 fn State.still_open(self, caller: Teammate, id: Int) -> Playtest {
   playtest = @playtest(caller, id)

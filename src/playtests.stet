@@ -2,13 +2,16 @@
 import server/backend { Tx, User }
 import ../share/outcome { Outcome }
 import ../share/pairing { Matchup }
+import ./account
 import ./outcomes { outcome_of }
 import ./reports
 import ./rows { Ending, Playtest }
 import ./state { State, Teammate, teammate }
 
 pub data SheetBout { key matchup: Matchup, title: Text, outcome: Outcome }
-pub data Sheet { key number: Int, bouts: List<SheetBout> }
+pub data Sheet { key number: Int, bouts: List<SheetBout>, people: List<Text>, is_mine: Bool }
+
+// The viewer's own sheet is first.
 
 pub data ShownPlaytest {
   id: Int,
@@ -51,14 +54,18 @@ fn progress_of(db: State, viewer: Teammate, playtest: Playtest) -> Text {
 }
 
 fn shown(db: State, viewer: Teammate, id: Int, playtest: Playtest) -> ShownPlaytest {
+  (seats, own_sheet) = (db.seats_in(viewer, id), db.own_sheet(viewer, id))
   var sheets = List<Sheet>()
   for number in 1..=playtest.lineup.sheet_count {
     sheets.push(Sheet {
       number,
       bouts: playtest.lineup.sheet(number).map(it => sheet_bout(db, viewer, it, playtest.ending)),
+      people: seats.filter(it => it.1 == number).map(it => account.name_of(db, it.0)).sorted(),
+      is_mine: number == own_sheet,
     })
   }
 
+  sheets.sort_by(sheet => not sheet.is_mine)
   ShownPlaytest {
     id,
     started_at: playtest.started_at,
@@ -76,4 +83,10 @@ fn sheet_bout(db: State, viewer: Teammate, matchup: Matchup, ending: Ending?) ->
   }
 }
 
+// This moves someone who is on another sheet.
+export mutation join(edit db: State, edit tx: Tx, id: Int, sheet: Int) {
+  db.join_sheet(tx, id, sheet)
+}
+
+export mutation leave(edit db: State, edit tx: Tx, id: Int) { db.leave_sheet(tx, id) }
 export mutation end(edit db: State, edit tx: Tx, id: Int) { db.end_playtest(edit tx, id) }

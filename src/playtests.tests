@@ -1,9 +1,12 @@
+import tasks
 import test_tabs { BrowserTab, css }
-import server/scenarios { wait }
+import server/scenarios { TestClient, wait }
+import ./bouts
 import ./fighters
 import ./main { play }
+import ./people { tester }
 import ./planning { aiko, bruno, ilya, mara, playtest_night, start_playtest, two_sheets_of_three }
-import ./reports { spar }
+import ./reports { small_team, spar }
 
 fn titles(tab: BrowserTab, sheet: Int) -> List<Text> { tab.texts(css("#sheet-{sheet} h3")) }
 fn outcomes_in(tab: BrowserTab) -> Text { tab.texts(css(".outcome")).join(", ") }
@@ -65,4 +68,65 @@ test "a designer ends a playtest after confirming, and it's listed among the pas
     expect outcomes_in(past) == "Sound, Not played, Broken, Not played, Not played, Not played"
     expect past.count(css(".sheets button")) + past.count(css(".sheets .button")) == 0
   })
+}
+
+fn seating(tab: BrowserTab) -> List<Text> { tab.texts(css(".station hgroup > *")) }
+
+test "people share a sheet, move and leave, and see their own first" with scenarios, test_tabs {
+  play(() => {
+    (dee, tom) = playtest_night()
+    _ = start_playtest(dee)
+    (his, hers) = (tom.open_tab("/playtest"), tester("noor").open_tab("/playtest"))
+    for tab in [his, hers] { tab.click("Join sheet 1") }
+    wait(5s)
+    expect seating(his) == ["Sheet 1", "noor and tom", "Sheet 2", "Nobody on it"]
+    expect tom.send(Server.bouts.mine()) == []
+
+    his.click("Join sheet 2")
+    wait(5s)
+    expect seating(his) == ["Sheet 2", "tom", "Sheet 1", "noor"]
+    expect his.is_focused(css("#sheet-2 h2"))
+    expect seating(hers) == ["Sheet 1", "noor", "Sheet 2", "tom"]
+    his.click("Leave sheet 2")
+    expect seating(his) == ["Sheet 1", "noor", "Sheet 2", "Nobody on it"]
+  })
+}
+
+fn people_in(client: TestClient, id: Int) -> List<Text> {
+  client.send(Server.playtests.one(id)).sheets.map(sheet => sheet.people.join(" "))
+}
+
+test "nobody joins a sheet that was dropped, or a playtest that has ended" with scenarios {
+  play(() => {
+    (dee, tom) = playtest_night()
+    id = start_playtest(dee, 12, 1)
+    for sheet in [0, 9] {
+      expect tom.send(Server.playtests.join(id, sheet)) fails e and e.kind is :not_found
+    }
+
+    tom.send(Server.playtests.join(id, 2))
+    dee.send(Server.playtests.end(id))
+    next = start_playtest(dee)
+    ended = "That playtest has ended."
+    expect tom.send(Server.playtests.join(id, 1)) fails e and e.message == ended
+    expect tom.send(Server.playtests.leave(id)) fails e and e.message == ended
+    expect people_in(dee, id)[1] == "tom" and people_in(tom, next) == ["", ""]
+  })
+}
+
+test "of those who join as a playtest ends, it has just the ones who weren't refused"
+    with scenarios {
+  simulate(only: [], () => play(() => {
+    ((dee, tom), noor) = (small_team(), tester("noor"))
+    id = start_playtest(dee)
+    sent = [
+      tom.new_call(Server.playtests.join(id, 1)),
+      dee.new_call(Server.playtests.end(id)),
+      noor.new_call(Server.playtests.join(id, 2)),
+    ]
+
+    statuses = tasks.map_index(3, i => sent[i].send().status())
+    seated = people_in(dee, id).map(names => if names == "" { 400 } else { 200 })
+    expect statuses == [seated[0], 200, seated[1]]
+  }))
 }

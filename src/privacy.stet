@@ -43,6 +43,8 @@ pub type Call =
   | one_playtest(Int)
   | past_playtests
   | playtest_progress
+  | join_sheet(Int, Int)
+  | leave_sheet(Int)
   | end_playtest(Int)
 
 // Whatever is saved and whatever they ask, they get the one refusal, so it can tell them nothing.
@@ -92,6 +94,8 @@ fn make(call: Call, user: User, edit db: State, edit tx: Tx, now: Now) {
     :one_playtest(id) => _ = playtests.one(user, db, id)
     :past_playtests => _ = playtests.past(user, db)
     :playtest_progress => _ = playtests.progress(user, db)
+    :join_sheet(id, sheet) => playtests.join(edit db, edit tx, id, sheet)
+    :leave_sheet(id) => playtests.leave(edit db, edit tx, id)
     :end_playtest(id) => playtests.end(edit db, edit tx, id)
   }
 }

@@ -86,6 +86,14 @@ fn playtests_keep_their_bouts(before: State, after: State, tx: Tx) -> Bool {
   })
 }
 
+fn seats_are_own(before: State, after: State, tx: Tx) -> Bool {
+  after.seats.all_changes(before.seats, ((playtest_id, user_id), _, seat) => {
+    playtest = after.playtests.get(playtest_id) else return false
+    if seat is some(sheet) and not (1 <= sheet <= playtest.lineup.sheet_count) { return false }
+    user_id == tx.user_id and tx.role >= Role.tester.rank() and playtest.ending is none
+  })
+}
+
 fn no_version_is_lost(before: State, after: State) -> Bool {
   after.fighters.all_changes(before.fighters, (id, _, _) => {
     after.version_of(id) >= before.version_of(id)

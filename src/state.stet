@@ -38,6 +38,9 @@ pub type State {
 
   // By id, which counts up from 1.
   playtests: store.Table<Int, Playtest, store.InMemory, PlaytestIndexes> = store.Table(),
+
+  // The number of the sheet that someone is on, by the playtest's id and their own.
+  seats: store.Table<(Int, Text), Int> = store.Table(),
 }
 
 pub State is store.Tables
@@ -62,7 +65,8 @@ pub State is saved_state.Stored {
   // also shows that no mutation can break its rule.
   fn rules(before: State, after: State, edit tx: Tx) {
     // A new table won't compile until it's listed here, which is a reminder to give it a rule.
-    State { names: _, fighters: _, changes: _, reports: _, bouts: _, playtests: _ } = after
+    State { names: _, fighters: _, changes: _, reports: _, bouts: _, playtests: _, seats: _ } =
+      after
 
     tx.guard_rule("only a lead can set someone else's name", names_are_own(before, after, tx))
 
@@ -113,6 +117,12 @@ pub State is saved_state.Stored {
       playtests_keep_their_bouts(before, after, tx),
     )
     proved require kept_playtests
+
+    kept_seats = tx.keeps_rule(
+      "a tester joins and leaves for themselves, and only the sheets of an open playtest",
+      seats_are_own(before, after, tx),
+    )
+    proved require kept_seats
   }
 
   // The claims about the board rest on `is_valid`. Unlike the rules, these are also tested on the

@@ -43,6 +43,7 @@ fn sample() -> State {
   saved.bouts.insert(("tom", 1, 1), bout_at(1))
   saved.playtests.insert(1, playtest_at(1, cutoff: "a"))
   saved.playtests.insert(2, playtest_at(1))
+  for id in [1, 2] { saved.seats.insert((id, "tom"), 1) }
   saved
 }
 
@@ -170,4 +171,15 @@ test "an ending is neither moved nor undone" {
     db.playtests.put(2, playtest_at(1, cutoff: "b"))
     db.playtests.put(1, playtest_at(1))
   })
+}
+
+test "a tester joins and leaves for themselves, and only the sheets of an open playtest" {
+  expect is_allowed("noor", :tester, db => db.seats.put((2, "noor"), 1))
+  expect not is_allowed("noor", :waiting, db => db.seats.put((2, "noor"), 1))
+  expect not is_allowed("lee", :lead, db => db.seats.put((2, "noor"), 1))
+  expect not is_allowed("noor", :tester, db => db.seats.put((2, "noor"), each(0, 2)))
+  expect not is_allowed("noor", :tester, db => db.seats.put((each(1, 3), "noor"), 1))
+  expect is_allowed("tom", :tester, db => db.seats.remove((2, "tom")))
+  expect not is_allowed("lee", :lead, db => db.seats.remove((2, "tom")))
+  expect not is_allowed("tom", :tester, db => db.seats.remove((1, "tom")))
 }

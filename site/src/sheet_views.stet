@@ -1,5 +1,6 @@
 // A playtest's sheets, and the bouts on them.
 import icons { Icon }
+import locale
 import ../../share/outcome { Outcome }
 import ../../src/playtests { Sheet, SheetBout, ShownPlaytest }
 import ./links
@@ -7,14 +8,41 @@ import ./links
 pub view Sheets(playtest: ShownPlaytest) {
   <div class="sheets">
     for sheet in playtest.sheets {
-      <section class="card station" id="sheet-{sheet.number}">
-        <h2>"Sheet {sheet.number}"</h2>
+      <section class="card station" class.mine={sheet.is_mine} id="sheet-{sheet.number}">
+        <header>
+          <hgroup>
+            <h2 id="heading-{sheet.number}" tabindex="-1">"Sheet {sheet.number}"</h2>
+            <p>
+              if sheet.people.is_empty() { "Nobody on it" } else { {locale.list(sheet.people)} }
+            </p>
+          </hgroup>
+          if playtest.ended_at is none { <SeatButton playtest_id={playtest.id} sheet={sheet}/> }
+        </header>
         <ol class="timeline">
           for bout in sheet.bouts { <BoutLine bout={bout}/> }
         </ol>
       </section>
     }
   </div>
+}
+
+view SeatButton(playtest_id: Int, sheet: Sheet) {
+  live verb = if sheet.is_mine { "Leave" } else { "Join" }
+
+  <button
+    class="small"
+    aria-label="{@verb} sheet {sheet.number}"
+    on.click={
+      if sheet.is_mine { return await Server.playtests.leave(playtest_id) }
+      await Server.playtests.join(playtest_id, sheet.number)
+
+      // The sheet moves to the top, which on a phone is far out of sight.
+      await next_draw()
+      Window.focus("heading-{sheet.number}")
+    }
+  >
+    {@verb}
+  </button>
 }
 
 view BoutLine(bout: SheetBout) {
