@@ -93,9 +93,9 @@ p.alert { max-width: none }
 .bout h3 a { color: inherit; text-decoration: none }
 .bout h3 a:hover { text-decoration: underline }
 .bout p.row { margin: 0.75rem 0 0 }
-.bout dl { display: grid; gap: 0.5rem; margin: 0.75rem 0 0 }
-.bout dl > div { padding-inline-start: 0.75rem; border-inline-start: 2px solid var(--primary) }
-.bout dt { color: var(--primary-text); font-size: 0.85em; font-weight: 600 }
+:is(.bout, .station) dl { display: grid; gap: 0.5rem; margin: 0.75rem 0 0 }
+:is(.bout, .station) dl > div { padding-inline-start: 0.75rem; border-inline-start: 2px solid var(--primary) }
+:is(.bout, .station) dt { color: var(--primary-text); font-size: 0.85em; font-weight: 600 }
 .own-bouts { padding-block: 1rem 0.25rem; border-color: var(--primary) }
 .own-bouts h2 { margin: 0; font-size: 1.15rem }
 .own-bouts .entry { flex-wrap: wrap; align-items: center }
@@ -120,6 +120,8 @@ p.alert { max-width: none }
 .station.mine { border-color: var(--primary); box-shadow: 0 0 0 1px var(--primary) }
 .station > header { display: flex; align-items: start; justify-content: space-between; gap: 0.75rem }
 .station > header button { flex: none }
+.station .row { --gap: 0.25rem 0.5rem }
+.station dl, .bout-buttons { margin-top: 0.35rem }
 .station [data-outcome=not_needed] h3 { color: var(--muted-foreground) }
 
 /* ## One fighter */

@@ -30,20 +30,24 @@ export query record(user: User, db: State, a: Int, b: Int) -> PairingRecord {
 
 // What has been changed in either fighter since they last met. If they never have, that's nothing.
 pub fn unplayed_changes(db: State, viewer: Teammate, pairing: Pairing) -> List<ShownChange> {
-  counted = db.reports_on(viewer, pairing)
-    .map(((_, report)) => copy report)
-    .filter(report => report.withdrawn_by is none)
-
   var unplayed = List<ShownChange>()
   for fighter in Set.of([pairing.low, pairing.high]) {
-    newest_played = counted.map(report => version_in(report, fighter)).max() else continue
+    since = newest_played(db, viewer, pairing, fighter) else continue
     for (side, change) in db.changes_to(viewer, fighter) {
-      if side.version > newest_played { unplayed.push(changes.shown(db, viewer, side, change)) }
+      if side.version > since { unplayed.push(changes.shown(db, viewer, side, change)) }
     }
   }
 
   unplayed.sort_by(change => -change.posted_at.ms())
   unplayed
+}
+
+// The fighter's latest version that has been played in this pairing.
+pub fn newest_played(db: State, viewer: Teammate, pairing: Pairing, fighter: Int) -> Int? {
+  db.reports_on(viewer, pairing)
+    .filter(((_, report)) => report.withdrawn_by is none)
+    .map(((_, report)) => version_in(report, fighter))
+    .max()
 }
 
 fn version_in(report: Report, fighter: Int) -> Int {

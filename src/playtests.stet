@@ -1,14 +1,35 @@
 // A playtest once it has started.
-import server/backend { Tx, User }
+import server/backend { Now, Tx, User }
 import ../share/outcome { Outcome }
-import ../share/pairing { Matchup }
+import ../share/pairing { Matchup, Side, Version }
 import ./account
+import ./bouts
+import ./changes { ShownChange }
 import ./outcomes { outcome_of }
+import ./pairings
 import ./reports
 import ./rows { Ending, Playtest }
 import ./state { State, Teammate, teammate }
 
-pub data SheetBout { key matchup: Matchup, title: Text, outcome: Outcome }
+// One of a bout's fighters. There are only notes while the bout is left, and the newest is first.
+pub data Entrant {
+  key side: Side,
+  name: Text,
+  latest: Version,
+  notes: List<ShownChange>,
+  earlier_count: Int,  // of the notes that didn't fit
+}
+
+const max_notes = 3
+
+pub data SheetBout {
+  key matchup: Matchup,
+  title: Text,
+  outcome: Outcome,
+  entrants: List<Entrant>,  // A mirror match has one.
+  taken_by: List<Text>,
+}
+
 pub data Sheet { key number: Int, bouts: List<SheetBout>, people: List<Text>, is_mine: Bool }
 
 // The viewer's own sheet is first.
@@ -22,15 +43,15 @@ pub data ShownPlaytest {
 }
 
 // The one that's open.
-export query current(user: User, db: State) -> ShownPlaytest? {
+export query current(user: User, db: State, now: Now) -> ShownPlaytest? {
   viewer = teammate(user)
   (id, playtest) = try db.open_playtest(viewer)
-  shown(db, viewer, id, playtest)
+  shown(db, viewer, id, playtest, now)
 }
 
-export query one(user: User, db: State, id: Int) -> ShownPlaytest {
+export query one(user: User, db: State, now: Now, id: Int) -> ShownPlaytest {
   viewer = teammate(user)
-  shown(db, viewer, id, db.playtest(viewer, id))
+  shown(db, viewer, id, db.playtest(viewer, id), now)
 }
 
 pub data PastPlaytest { key id: Int, started_at: Moment, ended_at: Moment }
@@ -53,13 +74,14 @@ fn progress_of(db: State, viewer: Teammate, playtest: Playtest) -> Text {
   outcome.progress(playtest.lineup.bouts.map(it => outcome_of(db, viewer, it, playtest.ending)))
 }
 
-fn shown(db: State, viewer: Teammate, id: Int, playtest: Playtest) -> ShownPlaytest {
+fn shown(db: State, viewer: Teammate, id: Int, playtest: Playtest, now: Moment) -> ShownPlaytest {
   (seats, own_sheet) = (db.seats_in(viewer, id), db.own_sheet(viewer, id))
   var sheets = List<Sheet>()
   for number in 1..=playtest.lineup.sheet_count {
     sheets.push(Sheet {
       number,
-      bouts: playtest.lineup.sheet(number).map(it => sheet_bout(db, viewer, it, playtest.ending)),
+      bouts: playtest.lineup.sheet(number)
+        .map(it => sheet_bout(db, viewer, it, playtest.ending, now)),
       people: seats.filter(it => it.1 == number).map(it => account.name_of(db, it.0)).sorted(),
       is_mine: number == own_sheet,
     })
@@ -75,11 +97,50 @@ fn shown(db: State, viewer: Teammate, id: Int, playtest: Playtest) -> ShownPlayt
   }
 }
 
-fn sheet_bout(db: State, viewer: Teammate, matchup: Matchup, ending: Ending?) -> SheetBout {
+fn sheet_bout(
+  db: State,
+  viewer: Teammate,
+  matchup: Matchup,
+  ending: Ending?,
+  now: Moment,
+) -> SheetBout {
+  stands = outcome_of(db, viewer, matchup, ending)
+  var entrants = List<Entrant>()
+  for side in Set<Side>.of([matchup.low, matchup.high]) {
+    since = if stands is :left {
+      pairings.newest_played(db, viewer, matchup.pairing(), side.fighter) else 0
+    } else {
+      side.version
+    }
+
+    entrants.push(entrant(db, viewer, side, since))
+  }
+
   SheetBout {
     matchup,
     title: reports.title_of(db, viewer, matchup),
-    outcome: outcome_of(db, viewer, matchup, ending),
+    outcome: stands,
+    entrants,
+    taken_by: bouts.others_on(db, viewer, matchup, now),
+  }
+}
+
+// The notes are for the versions after `since`, up to the bout's own.
+fn entrant(db: State, viewer: Teammate, side: Side, since: Int) -> Entrant {
+  oldest_shown = max(since, side.version - max_notes) + 1
+  var notes = List<ShownChange>()
+  for version in reverse oldest_shown..=side.version {
+    noted = Side { ..side, version }
+    notes.push(changes.shown(db, viewer, noted, db.change(viewer, noted)))
+  }
+
+  fighter = db.fighter(viewer, side.fighter)
+  Entrant {
+    side,
+    name: fighter.profile.name,
+    latest: fighter.version,
+    notes,
+    earlier_count: oldest_shown - 1 - since,
   }
 }
 

@@ -2,8 +2,10 @@ import tasks
 import test_tabs { BrowserTab, css }
 import server/scenarios { TestClient, wait }
 import ./bouts
+import ./changes { change }
 import ./fighters
 import ./main { play }
+import ./outcomes { report_on }
 import ./people { tester }
 import ./planning { aiko, bruno, ilya, mara, playtest_night, start_playtest, two_sheets_of_three }
 import ./reports { small_team, spar }
@@ -129,4 +131,72 @@ test "of those who join as a playtest ends, it has just the ones who weren't ref
     seated = people_in(dee, id).map(names => if names == "" { 400 } else { 200 })
     expect statuses == [seated[0], 200, seated[1]]
   }))
+}
+
+// Its notes and its links to the rest. `position` counts from 1.
+fn notes_of(tab: BrowserTab, sheet: Int, position: Int) -> List<Text> {
+  bout = "#sheet-{sheet} li:nth-child({position})"
+  tab.texts(css("{bout} .note, {bout} .footnote"))
+}
+
+test "a bout that's left shows each fighter's notes that the pairing hasn't played"
+    with scenarios, test_tabs {
+  play(() => {
+    (dee, tom) = playtest_night()
+    _ = start_playtest(dee)
+    change(dee, mara, "Faster knee")
+    tab = tom.open_tab("/playtest")
+    expect notes_of(tab, 2, 3) == ["Shorter jab", "Taller"]
+    expect notes_of(tab, 2, 2) == ["Joined the roster."] and notes_of(tab, 1, 3) == ["Slower knee"]
+    expect titles(tab, 1) == two_sheets_of_three[0]
+    expect tab.texts(css(".station .badge")) == List.filled(3, Text("Mara now v3"))
+
+    id = report_on(tom, (aiko, 1), (bruno, 2))
+    _ = report_on(tom, (aiko, 1), (bruno, 1))
+    spar(tom, ilya, ilya)
+    wait(5s)
+    expect notes_of(tab, 2, 3) == ["Shorter jab"] and notes_of(tab, 2, 2) == []
+    expect notes_of(tab, 2, 1) == ["Shorter jab", "Taller"]
+    tom.send(Server.reports.withdraw(id))
+    wait(5s)
+    expect notes_of(tab, 2, 3) == ["Shorter jab", "Taller"]
+  })
+}
+
+test "a fighter has three notes at most, and a link to the rest" with scenarios, test_tabs {
+  play(() => {
+    (dee, tom) = playtest_night()
+    for note in ["A2", "A3", "A4"] { change(dee, aiko, note) }
+    for note in ["M3", "M4", "M5"] { change(dee, mara, note) }
+    _ = start_playtest(dee)
+    tab = tom.open_tab("/playtest")
+    expect titles(tab, 1)[0] == "Aiko v4 vs Mara v5"
+    expect notes_of(tab, 1, 1) == ["A4", "A3", "A2", "M5", "M4", "M3", "1 earlier note on Mara"]
+    tab.click(css("#sheet-1 li:first-child .footnote"))
+    expect tab.address() == "/fighters/4" and tab.is_visible("Slower knee")
+  })
+}
+
+test "a bout is taken and checked in at its own versions, which returns to the playtest"
+    with scenarios, test_tabs {
+  play(() => {
+    (dee, tom) = playtest_night()
+    _ = start_playtest(dee)
+    change(dee, mara)
+    (tab, title) = (tom.open_tab("/playtest"), "Aiko v1 vs Mara v2")
+    tab.click("Take {title}")
+    expect tom.send(Server.bouts.mine()).map(it => copy it.title) == [title]
+    expect dee.open_tab("/playtest").texts(css(".takers")) == ["Taken by tom"]
+    if each(false, true) {
+      tab.click("Put back {title}")
+      expect tom.send(Server.bouts.mine()) == []
+    }
+
+    tab.click("Check in {title}")
+    tab.click("Sound")
+    tab.click("Save report")
+    expect tab.address() == "/playtest"
+      and outcomes_in(tab) == "Sound, Left, Left, Left, Left, Left"
+    expect not tab.is_visible("Check in {title}") and not tab.is_visible("Take {title}")
+  })
 }

@@ -90,8 +90,8 @@ fn make(call: Call, user: User, edit db: State, edit tx: Tx, now: Now) {
     :plan(wants_fewest) => _ = session.plan(user, db, now, wants_fewest)
     :preview_playtest(sheets, size) => _ = planning.preview(user, db, sheets, size)
     :start_playtest(sheets, size) => _ = planning.start(user, edit db, edit tx, sheets, size)
-    :open_playtest => _ = playtests.current(user, db)
-    :one_playtest(id) => _ = playtests.one(user, db, id)
+    :open_playtest => _ = playtests.current(user, db, now)
+    :one_playtest(id) => _ = playtests.one(user, db, now, id)
     :past_playtests => _ = playtests.past(user, db)
     :playtest_progress => _ = playtests.progress(user, db)
     :join_sheet(id, sheet) => playtests.join(edit db, edit tx, id, sheet)

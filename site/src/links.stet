@@ -2,13 +2,14 @@
 import ../../share/pairing { Matchup }
 
 // Where a tester goes once they've checked in.
-pub type Next = board | session | short_session
+pub type Next = board | session | short_session | playtest
 
 pub fn Next.address(self) -> Href {
   match self {
     :board => "/"
     :session => "/session"
     :short_session => "/session?fewest=true"
+    :playtest => "/playtest"
   }
 }
 

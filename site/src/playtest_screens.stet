@@ -4,6 +4,7 @@ import locale
 import router
 import widgets/dialog
 import ../../src/account
+import ../../src/bouts { OwnBout }
 import ../../src/playtests { ShownPlaytest }
 import ./layout { Game }
 import ./sheet_views { Sheets }
@@ -11,10 +12,11 @@ import ./sheet_views { Sheets }
 view OpenPlaytestScreen() at "/playtest" in Game {
   live me = await Server.account.me()
   live open = await Server.playtests.current()
+  live taken = await Server.bouts.mine()
 
   <title>"Playtest"</title>
   if @open is some(playtest) {
-    <PlaytestView playtest={playtest} may_design={@me.may_design}/>
+    <PlaytestView playtest={playtest} taken={@taken} may_design={@me.may_design}/>
   } else {
     <header><h1>"Playtest"</h1><PastLink/></header>
     <div class="empty card">
@@ -30,9 +32,10 @@ view OpenPlaytestScreen() at "/playtest" in Game {
 view OnePlaytestScreen(id: Int) at "/playtest/{id}" in Game {
   live me = await Server.account.me()
   live playtest = await Server.playtests.one(id)
+  live taken = await Server.bouts.mine()
 
   <title>"Playtest {id}"</title>
-  <PlaytestView playtest={@playtest} may_design={@me.may_design}/>
+  <PlaytestView playtest={@playtest} taken={@taken} may_design={@me.may_design}/>
 }
 
 view PastPlaytestsScreen() at "/playtest/past" in Game {
@@ -54,7 +57,7 @@ view PastPlaytestsScreen() at "/playtest/past" in Game {
   </ol>
 }
 
-view PlaytestView(playtest: ShownPlaytest, may_design: Bool) {
+view PlaytestView(playtest: ShownPlaytest, taken: List<OwnBout>, may_design: Bool) {
   <header>
     <hgroup>
       <h1>"Playtest {playtest.id}"</h1>
@@ -66,7 +69,7 @@ view PlaytestView(playtest: ShownPlaytest, may_design: Bool) {
       <button on.click={confirm_and_end(playtest.id)}>"End playtest"</button>
     }
   </header>
-  <Sheets playtest={playtest}/>
+  <Sheets playtest={playtest} taken={taken}/>
 }
 
 action confirm_and_end(id: Int) {

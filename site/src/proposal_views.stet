@@ -1,6 +1,7 @@
 // A pairing that's worth playing, as a card with its reasons or as one line.
 import locale
 import ../../src/bouts
+import ../../src/changes { ShownChange }
 import ../../src/session { Proposal }
 import ./links { Next }
 import ./status_views { LastPlayed, StandingSquare }
@@ -13,17 +14,21 @@ pub view ProposalCard(proposal: Proposal, number: Int, then: Next) {
       if proposal.standing.has_fix_to_confirm {
         <p class="row"><StandingSquare standing={proposal.standing}/>"A fix to confirm"</p>
       }
-      <dl>
-        for change in proposal.changes {
-          <div>
-            <dt>"{change.fighter_name} v{change.side.version}"</dt>
-            <dd class="note">{change.note}</dd>
-          </div>
-        }
-      </dl>
+      <Notes changes={proposal.changes}/>
     </div>
     <Buttons proposal={proposal} then={then}/>
   </li>
+}
+
+pub view Notes(changes: List<ShownChange>) {
+  <dl>
+    for change in changes {
+      <div>
+        <dt>"{change.fighter_name} v{change.side.version}"</dt>
+        <dd class="note">{change.note}</dd>
+      </div>
+    }
+  </dl>
 }
 
 pub view ProposalLine(proposal: Proposal, children: view()) {
@@ -37,8 +42,12 @@ pub view ProposalLine(proposal: Proposal, children: view()) {
 view Heading(proposal: Proposal) {
   <h3><a href={links.pairing(proposal.matchup)}>{proposal.title}</a></h3>
   <small class="muted"><LastPlayed standing={proposal.standing}/></small>
-  if not proposal.taken_by.is_empty() {
-    <span class="badge primary takers">"Taken by {locale.list(proposal.taken_by)}"</span>
+  <Takers names={proposal.taken_by}/>
+}
+
+pub view Takers(names: List<Text>) {
+  if not names.is_empty() {
+    <span class="badge primary takers">"Taken by {locale.list(names)}"</span>
   }
 }
 

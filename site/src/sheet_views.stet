@@ -2,10 +2,12 @@
 import icons { Icon }
 import locale
 import ../../share/outcome { Outcome }
-import ../../src/playtests { Sheet, SheetBout, ShownPlaytest }
+import ../../src/bouts { OwnBout }
+import ../../src/playtests { Entrant, Sheet, SheetBout, ShownPlaytest }
 import ./links
+import ./proposal_views { Notes, Takers }
 
-pub view Sheets(playtest: ShownPlaytest) {
+pub view Sheets(playtest: ShownPlaytest, taken: List<OwnBout>) {
   <div class="sheets">
     for sheet in playtest.sheets {
       <section class="card station" class.mine={sheet.is_mine} id="sheet-{sheet.number}">
@@ -19,7 +21,9 @@ pub view Sheets(playtest: ShownPlaytest) {
           if playtest.ended_at is none { <SeatButton playtest_id={playtest.id} sheet={sheet}/> }
         </header>
         <ol class="timeline">
-          for bout in sheet.bouts { <BoutLine bout={bout}/> }
+          for bout in sheet.bouts {
+            <BoutLine bout={bout} is_open={playtest.ended_at is none} taken={taken}/>
+          }
         </ol>
       </section>
     }
@@ -45,14 +49,63 @@ view SeatButton(playtest_id: Int, sheet: Sheet) {
   </button>
 }
 
-view BoutLine(bout: SheetBout) {
+view BoutLine(bout: SheetBout, is_open: Bool, taken: List<OwnBout>) {
   <li class="entry" data-outcome={bout.outcome.name} tabindex="-1">
     <OutcomeMark outcome={bout.outcome}/>
     <div>
       <h3><a href={links.pairing(bout.matchup)}>{bout.title}</a></h3>
-      <small class="outcome">{bout.outcome.label}</small>
+      <div class="row">
+        <small class="outcome">{bout.outcome.label}</small>
+        for it in bout.entrants if is_open and it.latest > it.side.version {
+          <span class="badge warning">"{it.name} now v{it.latest}"</span>
+        }
+      </div>
+      if bout.outcome is :left {
+        <Takers names={bout.taken_by}/>
+        for entrant in bout.entrants { <EntrantNotes entrant={entrant}/> }
+        <BoutButtons bout={bout} taken={taken}/>
+      }
     </div>
   </li>
+}
+
+view EntrantNotes(entrant: Entrant) {
+  if not entrant.notes.is_empty() { <Notes changes={entrant.notes}/> }
+  if entrant.earlier_count > 0 {
+    <a class="footnote" href="/fighters/{entrant.side.fighter}">
+      "{entrant.earlier_count.with_noun("earlier note", "earlier notes")} on {entrant.name}"
+    </a>
+  }
+}
+
+// Check in stays once the bout is taken, so that a tester can work down the sheet.
+view BoutButtons(bout: SheetBout, taken: List<OwnBout>) {
+  live own = taken.first_where(it => it.matchup.pairing() == bout.matchup.pairing())
+  live verb = if @own is none { "Take" } else { "Put back" }
+
+  if @own is some(own) and own.matchup != bout.matchup {
+    <small>"You took this bout as {own.title}."</small>
+  }
+  <span class="row bout-buttons">
+    <button
+      class="small"
+      aria-label="{@verb} {bout.title}"
+      on.click={
+        if @own is none { return await Server.bouts.take_on(bout.matchup) }
+        await Server.bouts.put_back(bout.matchup.pairing())
+      }
+    >
+      {@verb}
+    </button>
+    <a
+      class="button small"
+      class.primary={@own is not none}
+      href={links.check_in(bout.matchup, then: :playtest)}
+      aria-label="Check in {bout.title}"
+    >
+      "Check in"
+    </a>
+  </span>
 }
 
 view OutcomeMark(outcome: Outcome) {
