@@ -101,8 +101,8 @@ p.alert { max-width: none }
 .own-bouts .entry { flex-wrap: wrap; align-items: center }
 .own-bouts .entry > div { flex-basis: 12rem }
 :is(.bout, .entry) > .row { --gap: 0.25rem; flex-wrap: nowrap }
-.takers { justify-self: start }
-.bout .takers { margin-inline-start: 0.5rem }
+.takers, .on-sheet { justify-self: start }
+.bout :is(.takers, .on-sheet) { margin-inline-start: 0.5rem }
 .bout-number {
   display: grid; place-items: center; width: 2.25rem; aspect-ratio: 1; border-radius: 50%;
   background: var(--primary); color: var(--primary-foreground); font-weight: 700;

@@ -9,6 +9,7 @@ import ./outcomes { report_on }
 import ./people { tester }
 import ./planning { aiko, bruno, ilya, mara, playtest_night, start_playtest, two_sheets_of_three }
 import ./reports { small_team, spar }
+import ./session { listed }
 
 fn titles(tab: BrowserTab, sheet: Int) -> List<Text> { tab.texts(css("#sheet-{sheet} h3")) }
 fn outcomes_in(tab: BrowserTab) -> Text { tab.texts(css(".outcome")).join(", ") }
@@ -198,5 +199,26 @@ test "a bout is taken and checked in at its own versions, which returns to the p
     expect tab.address() == "/playtest"
       and outcomes_in(tab) == "Sound, Left, Left, Left, Left, Left"
     expect not tab.is_visible("Check in {title}") and not tab.is_visible("Take {title}")
+  })
+}
+
+test "the session list names the sheet that has a bout at the same versions"
+    with scenarios, test_tabs {
+  play(() => {
+    (dee, tom) = playtest_night()
+    id = start_playtest(dee)
+    tab = tom.open_tab("/session")
+    expect listed(tab) == ["Aiko v1 vs Mara v2", "Bruno v3 vs Ilya v1"]
+    expect tab.texts(css(".bouts .on-sheet")) == ["Sheet 1", "Sheet 2"]
+    expect tab.texts(css("aside .on-sheet")) == ["Sheet 1", "Sheet 2", "Sheet 1", "Sheet 2"]
+
+    change(dee, mara)
+    wait(5s)
+    expect listed(tab) == ["Aiko v1 vs Mara v3", "Bruno v3 vs Ilya v1"]
+    expect tab.texts(css(".bouts .on-sheet")) == ["Sheet 2"]
+
+    dee.send(Server.playtests.end(id))
+    wait(5s)
+    expect tab.count(css(".on-sheet")) == 0
   })
 }

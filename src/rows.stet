@@ -85,7 +85,9 @@ pub type SheetSize = Int where 1 <= it <= max_sheet_size, "Choose 1 to 30 bouts 
 pub data Lineup { bouts: List<Matchup>, sheet_count: SheetCount } where sheet_count <= bouts.size
 
 // Sheets count from 1.
-pub fn Lineup.sheet_at(self, position: Int) -> Int { position % @sheet_count + 1 }
+fn Lineup.sheet_at(self, position: Int) -> Int { position % @sheet_count + 1 }
+
+pub fn Lineup.sheet_with(self, bout: Matchup) -> Int? { @sheet_at(try @bouts.find(bout)) }
 
 pub fn Lineup.sheet(self, number: Int) -> List<Matchup> {
   var dealt = List<Matchup>()

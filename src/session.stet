@@ -9,6 +9,7 @@ import ./changes { ShownChange }
 import ./planner { features, has_waited_as_long }
 import ./reports
 import ./roles { Role }
+import ./rows { Lineup }
 import ./standing { Standing }
 import ./state { State, Teammate, teammate }
 
@@ -19,6 +20,7 @@ pub data Proposal {
   changes: List<ShownChange>,  // the latest for each of its fighters that nobody has played since
   is_mine: Bool,               // The viewer has taken this pairing, maybe at earlier versions.
   taken_by: List<Text>,
+  sheet: Int?,  // of the open playtest
 }
 
 // No pairing is in two of the lists.
@@ -79,10 +81,17 @@ fn proposals(db: State, viewer: Teammate, standings: [Standing], now: Moment) ->
       and every it in result { it.matchup == it.standing.matchup }
   }
 
-  standings.map(it => proposal(db, viewer, it, now))
+  lineup = db.open_playtest(viewer).map(((_, playtest)) => copy playtest.lineup)
+  standings.map(it => proposal(db, viewer, it, lineup, now))
 }
 
-fn proposal(db: State, viewer: Teammate, standing: Standing, now: Moment) -> Proposal {
+fn proposal(
+  db: State,
+  viewer: Teammate,
+  standing: Standing,
+  lineup: Lineup?,
+  now: Moment,
+) -> Proposal {
   claim if db.is_valid() and board.belongs(db, standing) { succeeds }
   claim if succeeds {
     identical(result.standing, standing) and result.matchup == standing.matchup
@@ -103,5 +112,8 @@ fn proposal(db: State, viewer: Teammate, standing: Standing, now: Moment) -> Pro
     changes: unplayed,
     is_mine: db.own_bouts(viewer).any(bout => bout.matchup.pairing() == matchup.pairing()),
     taken_by: bouts.others_on(db, viewer, matchup, now),
+
+    // A proposal is unplayed, at the latest versions of active fighters. So on a sheet, it's left.
+    sheet: lineup?.sheet_with(matchup),
   }
 }

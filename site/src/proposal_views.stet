@@ -42,6 +42,7 @@ pub view ProposalLine(proposal: Proposal, children: view()) {
 view Heading(proposal: Proposal) {
   <h3><a href={links.pairing(proposal.matchup)}>{proposal.title}</a></h3>
   <small class="muted"><LastPlayed standing={proposal.standing}/></small>
+  if proposal.sheet is some(number) { <span class="badge on-sheet">"Sheet {number}"</span> }
   <Takers names={proposal.taken_by}/>
 }
 
