@@ -8,6 +8,8 @@ import ./board { three_fighters }
 import ./bouts
 import ./changes { change }
 import ./main { play }
+import ./planning { start_playtest }
+import ./playtests
 import ./reports { latest, matchup_of }
 
 table Name | id: Int | label: Str {
@@ -203,5 +205,32 @@ test "nothing that's posted after the page was loaded gets a report that the tes
 
       for side in played { known[side.fighter] = max(known[side.fighter], side.version) }
     }
+  })
+}
+
+// ## On a playtest's sheet
+
+// The sheet has every pairing, at v2. The form is opened either before v2 was posted, or last.
+test "a report is at the sheet's versions if the tab knew of them, and never at any that it didn't" (
+  is_opened_early: Bool,
+  posted_after_start: [Name; 2],
+  steps: [Step; 8],
+  first: Name,
+  second: Name,
+) with scenarios, test_tabs {
+  set_time_limit(2m)
+  play(() => {
+    (dee, tom) = three_fighters()
+    early = if is_opened_early { some(tom.open_tab("/check-in")) } else { none }
+    for name in Name.all { change(dee, name.id) }
+    tom.send(Server.playtests.join(start_playtest(dee, 1, 6), 1))
+    for name in posted_after_start { change(dee, name.id) }
+    wait(5s)
+
+    tab = early else tom.open_tab("/check-in")
+    take_steps(tab, dee, steps.filter(step => step is not :choose_version(_, _)))
+    played = save(tab, tom, first, second)
+    expected = if is_opened_early { 1 } else { 2 }
+    expect (played.low.version, played.high.version) == (expected, expected)
   })
 }

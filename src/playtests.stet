@@ -63,6 +63,14 @@ export query past(user: User, db: State) -> List<PastPlaytest> {
   })
 }
 
+// The bouts that are left on the viewer's own sheet, for the check-in form.
+export query mine(user: User, db: State) -> List<Matchup> {
+  viewer = teammate(user)
+  (id, playtest) = db.open_playtest(viewer) else return []
+  number = db.own_sheet(viewer, id) else return []
+  playtest.lineup.sheet(number).filter(it => outcome_of(db, viewer, it, none) is :left)
+}
+
 // That of the one that's open.
 export query progress(user: User, db: State) -> Text? {
   viewer = teammate(user)

@@ -43,6 +43,7 @@ pub type Call =
   | one_playtest(Int)
   | past_playtests
   | playtest_progress
+  | own_sheet
   | join_sheet(Int, Int)
   | leave_sheet(Int)
   | end_playtest(Int)
@@ -94,6 +95,7 @@ fn make(call: Call, user: User, edit db: State, edit tx: Tx, now: Now) {
     :one_playtest(id) => _ = playtests.one(user, db, now, id)
     :past_playtests => _ = playtests.past(user, db)
     :playtest_progress => _ = playtests.progress(user, db)
+    :own_sheet => _ = playtests.mine(user, db)
     :join_sheet(id, sheet) => playtests.join(edit db, edit tx, id, sheet)
     :leave_sheet(id) => playtests.leave(edit db, edit tx, id)
     :end_playtest(id) => playtests.end(edit db, edit tx, id)

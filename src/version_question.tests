@@ -34,25 +34,25 @@ fn a_day_after_a_patch() -> (TestClient, TestClient) {
 }
 
 // The fighters whom the form is asking about, from left to right.
-fn asked(tab: BrowserTab) -> List<Text> {
+pub fn asked(tab: BrowserTab) -> List<Text> {
   question = " was changed while this page was open. Which version did you play?"
   tab.texts(css(".corner .alert"))
     .filter_map(it => it.strip_suffix(question).map(name => Text(name)))
 }
 
 // A version that hasn't been chosen is "".
-fn versions(tab: BrowserTab) -> (Text, Text) {
+pub fn versions(tab: BrowserTab) -> (Text, Text) {
   (tab.value("First fighter's version"), tab.value("Second fighter's version"))
 }
 
-fn save(tab: BrowserTab, verdict: Str = "Sound") {
+pub fn save(tab: BrowserTab, verdict: Str = "Sound") {
   tab.click(verdict)
   tab.click("Save report")
   wait(10s)  // for its toast to go, which in a real browser can cover the next form's button
 }
 
 // The pairing's newest report, and how it stands.
-fn outcome(tester: TestClient, a: Int, b: Int) -> (Text, Status) {
+pub fn outcome(tester: TestClient, a: Int, b: Int) -> (Text, Status) {
   record = tester.send(Server.pairings.record(a, b))
   (record.reports[0].title, record.standing.status)
 }
@@ -64,7 +64,7 @@ fn open_blank_form(tab: BrowserTab, first: Str, second: Str) {
   name_both(tab, first, second)
 }
 
-fn name_both(tab: BrowserTab, first: Str, second: Str) {
+pub fn name_both(tab: BrowserTab, first: Str, second: Str) {
   tab.type("First fighter", first)
   tab.type("Second fighter", second)
 }

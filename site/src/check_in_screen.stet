@@ -6,6 +6,7 @@ import ../../share/pairing { Matchup, Side, Version }
 import ../../share/status { Verdict }
 import ../../src/bouts { OwnBout }
 import ../../src/fighters
+import ../../src/playtests
 import ../../src/reports
 import ./corner { Corner }
 import ./layout { Game }
@@ -27,11 +28,17 @@ view CheckInScreen(
 ) at "/check-in" in Game {
   live roster = await Server.fighters.list()
   live taken = await Server.bouts.mine()
+  live on_sheet = await Server.playtests.mine()
   live left = pick_of(@a, @av)
   live right = pick_of(@b, @bv)
   var remembered = tab_memory.remembered else Remembered.of(@roster)
   var in_address = [@left, @right].filter_map(it => it?.side())
-  live versions = ShownVersions { remembered: @remembered, asked: @ask, in_address: @in_address }
+  live versions = ShownVersions {
+    remembered: @remembered,
+    asked: @ask,
+    in_address: @in_address,
+    on_sheet: @on_sheet,
+  }
 
   task open {
     if @opened { return }

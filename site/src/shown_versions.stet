@@ -1,6 +1,6 @@
 // Which versions the check-in form has once a fighter is named. It never gives anyone a later one
 // than the tab remembers, unless the tester took the bout at it.
-import ../../share/pairing { Pairing, Side, Version }
+import ../../share/pairing { Matchup, Pairing, Side, Version }
 import ../../src/bouts { OwnBout }
 import ../../src/fighters { ListedFighter }
 
@@ -37,7 +37,12 @@ pub data Pick { fighter: Int, version: Version? }
 pub fn Pick.side(self) -> Side? { Side { fighter: @fighter, version: try @version } }
 
 // This doesn't have the roster, so nothing that's posted after the form opened can move a report.
-pub data ShownVersions { remembered: Remembered, asked: List<Int>, in_address: List<Side> }
+pub data ShownVersions {
+  remembered: Remembered,
+  asked: List<Int>,
+  in_address: List<Side>,
+  on_sheet: List<Matchup>,  // the bouts that are left on the tester's own
+}
 
 // Returns both corners, with `fighter` in place of `replaced`.
 pub fn ShownVersions.name(
@@ -73,19 +78,25 @@ pub fn ShownVersions.usual(self, fighter: Int, opponent: Int?, taken: [OwnBout])
   claim (result.version is none)
     == (@asked.has(fighter) and not taken.any(bout => is_between(bout, fighter, opponent)))
 
-  if as_taken(fighter, opponent, taken) is some(version) { return Pick { fighter, version } }
+  as_taken = version_among(taken.map(it => it.matchup), fighter, opponent)
+  if as_taken is some(version) { return Pick { fighter, version } }
   if @asked.has(fighter) { return Pick { fighter, version: none } }
 
-  // A link that was made earlier, or in another tab, may be for an older version.
+  // A playtest that started while the form was open may have a version that the tab never knew.
   known = @remembered.version(fighter)
+  if version_among(@on_sheet, fighter, opponent) is some(version) and version <= known {
+    return Pick { fighter, version }
+  }
+
+  // A link that was made earlier, or in another tab, may be for an older version.
   older = @in_address.first_where(it => it.fighter == fighter and it.version < known)
   Pick { fighter, version: older?.version else known }
 }
 
-fn as_taken(fighter: Int, opponent: Int?, taken: [OwnBout]) -> Version? {
+fn version_among(bouts: [Matchup], fighter: Int, opponent: Int?) -> Version? {
   pairing = Pairing.between(fighter, try opponent)
-  bout = try taken.first_where(it => it.matchup.pairing() == pairing)
-  if fighter == pairing.low { bout.matchup.low.version } else { bout.matchup.high.version }
+  bout = try bouts.first_where(it => it.pairing() == pairing)
+  if fighter == pairing.low { bout.low.version } else { bout.high.version }
 }
 
 // ## For the claims

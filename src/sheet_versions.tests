@@ -1,0 +1,115 @@
+// The check-in form starts at the versions of a bout that's left on the tester's own sheet.
+import test_tabs { css }
+import server/scenarios { TestClient, wait }
+import ./bouts
+import ./changes { change }
+import ./main { play }
+import ./outcomes { report_on }
+import ./people { tester }
+import ./planning { aiko, bruno, mara, playtest_night, start_playtest }
+import ./playtests
+import ./reports { latest, matchup_of }
+import ./session { listed }
+import ./version_question { asked, name_both, outcome, save, versions }
+
+// Sheet 1 has Mara v2 against Aiko, Ilya and herself.
+fn tom_on_sheet_one() -> (TestClient, TestClient) {
+  (dee, tom) = playtest_night()
+  tom.send(Server.playtests.join(start_playtest(dee), 1))
+  (dee, tom)
+}
+
+test "a new tab starts at the sheet's versions, and an older one still asks"
+    with scenarios, test_tabs {
+  play(() => {
+    (dee, tom) = tom_on_sheet_one()
+    earlier = tom.open_tab("/playtest")
+    change(dee, mara)
+    tab = tom.open_tab("/check-in")
+    name_both(tab, "Mara", "Aiko")
+    expect asked(tab) == [] and versions(tab) == ("2", "1")
+    save(tab)
+    expect outcome(tom, mara, aiko) == ("Aiko v1 vs Mara v2", :outdated)
+    expect tab.is_visible("1 of 6 played")
+    tab.click("Session")
+    expect listed(tab) == ["Bruno v3 vs Ilya v1", "Mara v3 vs Mara v3"]
+    expect tab.texts(css(".bouts .on-sheet")) == ["Sheet 2"]
+
+    earlier.click("Check in Ilya v1 vs Mara v2")
+    expect asked(earlier) == ["Mara"] and versions(earlier) == ("1", "")
+
+    hers = tester("noor").open_tab("/check-in")
+    name_both(hers, "Mara", "Ilya")
+    expect versions(hers) == ("3", "1")
+  })
+}
+
+test "every way to the form starts at the sheet's versions" with scenarios, test_tabs {
+  play(() => {
+    (dee, tom) = tom_on_sheet_one()
+    change(dee, mara)
+    tab = tom.open_tab("/session")
+    tab.click("Check in Aiko v1 vs Mara v3")
+    expect versions(tab) == ("1", "2")
+    tab.visit("/pairings/4/4")
+    tab.click("Check in")
+    expect versions(tab) == ("2", "2")
+    tab.visit("/check-in?a=4&av=1&b=3&bv=1")
+    expect versions(tab) == ("2", "1")
+
+    // It only starts there.
+    tab.type("First fighter's version", "v3 (latest)")
+    tab.reload()
+    tab.type("Second fighter", "Aiko")
+    save(tab)
+    expect outcome(tom, mara, aiko) == ("Aiko v1 vs Mara v3", :fresh)
+  })
+}
+
+test "only a bout that's left, on the tester's own sheet of an open playtest, gives its versions"
+    with scenarios, test_tabs {
+  play(() => {
+    (dee, tom) = tom_on_sheet_one()
+    for fighter in [mara, bruno] { change(dee, fighter) }
+    _ = report_on(dee, (mara, each(2, 3)), (aiko, 1))
+    tab = tom.open_tab("/check-in")
+    for (first, second, version) in [
+      ("Mara", "Ilya", "2"), ("Mara", "Aiko", "3"), ("Mara", "Mara", "2"), ("Mara", "Bruno", "3"),
+      ("Bruno", "Ilya", "4"),
+    ] {
+      name_both(tab, first, second)
+      expect versions(tab).0 == version
+    }
+
+    dee.send(Server.playtests.end(1))
+    wait(5s)
+    name_both(tab, "Mara", "Ilya")
+    expect versions(tab) == ("3", "1")
+  })
+}
+
+test "a taken bout comes before the sheet" with scenarios, test_tabs {
+  play(() => {
+    (dee, tom) = tom_on_sheet_one()
+    change(dee, mara)
+    tom.send(Server.bouts.take_on(matchup_of(latest(tom, aiko), latest(tom, mara))))
+    tab = tom.open_tab("/playtest")
+    expect tab.is_visible("You took this bout as Aiko v1 vs Mara v3.")
+    tab.click("Check in Aiko v1 vs Mara v2")
+    expect versions(tab) == ("1", "3")
+  })
+}
+
+test "a sheet doesn't put a report on a change that was posted while the form was open"
+    with scenarios, test_tabs {
+  play(() => {
+    (dee, tom) = playtest_night()
+    tab = tom.open_tab("/check-in")
+    change(dee, mara)
+    tom.send(Server.playtests.join(start_playtest(dee), 1))
+    wait(5s)
+    name_both(tab, "Mara", "Aiko")
+    expect versions(tab) == ("2", "1")
+      and tab.has_text(css(".corner .warning"), "Mara is now at v3.")
+  })
+}
