@@ -12,10 +12,12 @@ import ./fighters { add_fighter }
 import ./main { play }
 import ./pairings
 import ./people { tester }
+import ./planning { start_playtest }
+import ./playtests
 import ./reports { latest, matchup_of }
 import ./rows { Profile }
 import ./session { Plan, Proposal }
-import ./whiteboard { Person, Slip, Square, Whiteboard, has }
+import ./whiteboard { Clipboards, Person, Slip, Square, Whiteboard, has }
 
 const most_fighters = 5
 
@@ -36,6 +38,11 @@ type Step =
   | check_in_bout(Pick, Verdict)
   | put_back(Person, Pick)
   | wait_seven_hours
+  | start_playtest(Pick, Pick)
+  | join(Person, Pick)
+  | leave(Person)
+  | play_from_sheet(Person, Pick, Pick, Verdict)
+  | end_playtest
 
 type Team { clients: List<TestClient>, model: Whiteboard }
 
@@ -56,6 +63,7 @@ fn Team.bout(self, pick: Pick) -> Slip? {
 
 fn Team.take_step(edit self, step: Step) {
   dee = copy @client(:dee)
+  newest_id = @model.playtests.size
   match step {
     :post(pick) => {
       change(dee, @fighter(pick))
@@ -94,6 +102,25 @@ fn Team.take_step(edit self, step: Step) {
       wait(7h)
       @model.time += 7 * 60 * 60
     }
+    :start_playtest(sheets, size) => @start(sheets, size)
+    :join(person, pick) => if @model.open_playtest() is some(open) {
+      sheet = 1 + (pick - 1) % open.sheets.size
+      @client(person).send(Server.playtests.join(newest_id, sheet))
+      @model.playtests[newest_id - 1].seats[person] = sheet
+    }
+    :leave(person) => if @model.open_playtest() is not none {
+      @client(person).send(Server.playtests.leave(newest_id))
+      _ = @model.playtests[newest_id - 1].seats.swap_remove(person)
+    }
+    :play_from_sheet(person, sheet, line, verdict) => if newest_id > 0 {
+      sheets = copy @model.playtests[newest_id - 1].sheets
+      slips = sheets[(sheet - 1) % sheets.size]
+      @check_in(Slip { ..slips[(line - 1) % slips.size], person }, verdict)
+    }
+    :end_playtest => if @model.open_playtest() is not none {
+      dee.send(Server.playtests.end(newest_id))
+      @model.playtests[newest_id - 1].notes_at_end = @model.notes.size
+    }
   }
 }
 
@@ -105,6 +132,33 @@ fn Team.check_in(edit self, slip: Slip, verdict: Verdict) {
   expect told == @model.mark(slip.square())
   expect Set.of([saved.played.low, saved.played.high]) == Set.of([slip.a, slip.b])
   expect saved.is_current == slip.ticks.is_empty()
+}
+
+// The whiteboard doesn't order two squares that tie, so it checks the server's deal and copies it.
+fn Team.start(edit self, sheet_count: Pick, size: Pick) {
+  (dee, room) = (copy @client(:dee), sheet_count * size)
+  due = @model.squares().filter(it => @model.mark(it) is :outdated | :never_tried)
+  if @model.open_playtest() is not none or due.is_empty() or 2 * room < @model.changed().size {
+    expect start_playtest(dee, sheet_count, size) fails e and e.kind is :invalid
+    return
+  }
+
+  expect start_playtest(dee, sheet_count, size) == @model.playtests.size + 1
+  sheets = dee.send(Server.playtests.one(@model.playtests.size + 1)).sheets.map(sheet => {
+    sheet.bouts.map(it => @shown(:dee, it.matchup.low.fighter, it.matchup.high.fighter))
+  })
+
+  count = min(room, due.size)
+  expect sheets.sum(it => it.size) == count and sheets.size == min(sheet_count, count)
+  dealt = List.filled_by(count, i => sheets[i % sheet_count][i / sheet_count].square())
+  is_too_long = dee.send(Server.session.plan(false)).bouts.size > room
+  listed = squares_of(dee.send(Server.session.plan(is_too_long)).bouts)
+  expect dealt[..listed.size] == listed
+
+  queue = due.filter(it => not listed.has(it)).map(it => (not @model.has_fix(it), @model.place(it)))
+  expect dealt[listed.size..].map(it => (not @model.has_fix(it), @model.place(it)))
+    == queue.sorted()[..count - listed.size]
+  @model.playtests.push(Clipboards { sheets })
 }
 
 // This counts back from the newest report.
@@ -179,9 +233,37 @@ fn compare_takers(plan: Plan, viewer: Person, model: Whiteboard) {
   }
 }
 
+fn compare_sheet_names(plan: Plan, model: Whiteboard) {
+  unticked = model.slips_left().filter(((_, slip)) => slip.ticks.is_empty())
+  for proposal in plan.bouts + plan.fixes + plan.extras {
+    found = unticked.first_where(((_, slip)) => slip.square() == square_of(proposal.matchup))
+    expect proposal.sheet == found.map(it => it.0)
+  }
+}
+
+fn compare_playtests(client: TestClient, viewer: Person, model: Whiteboard) {
+  for position, playtest in model.playtests {
+    sheets = client.send(Server.playtests.one(position + 1)).sheets
+    expect sheets.size == playtest.sheets.size
+    expect sheets[0].number == (playtest.seats.get(viewer) else 1)
+    for sheet in sheets {
+      slips = playtest.sheets[sheet.number - 1]
+      expect sheet.bouts.map(it => (it.matchup, it.outcome))
+        == slips.map(it => (matchup_of(it.a, it.b), model.outcome(playtest, it)))
+      people = Person.all.filter(person => playtest.seats.get(person) == sheet.number)
+      expect sheet.people == people.map(person => Text(person.shown_as)).sorted()
+    }
+  }
+
+  own_sheet = if model.open_playtest() is some(open) { open.seats.get(viewer) } else { none }
+  expect client.send(Server.playtests.mine())
+    == model.slips_left().filter(it => it.0 == own_sheet).map(((_, it)) => matchup_of(it.a, it.b))
+}
+
 fn Team.compare(self, viewer: Person) {
   client = @client(viewer)
   compare_grid(client, @model)
+  compare_playtests(client, viewer, @model)
   (usual, fewest) =
     (client.send(Server.session.plan(false)), client.send(Server.session.plan(true)))
   compare_usual_list(squares_of(usual.bouts), @model)
@@ -190,6 +272,7 @@ fn Team.compare(self, viewer: Person) {
     expect (plan.changed_count, plan.fewest_count) == (@model.changed().size, fewest.bouts.size)
     compare_backlog(plan, @model)
     compare_takers(plan, viewer, @model)
+    compare_sheet_names(plan, @model)
   }
 
   for person in Person.all {
@@ -215,7 +298,7 @@ fn play_out(steps: [Step]) {
   })
 }
 
-test "the board and the session list agree with a whiteboard" (steps: [Step; 60]) with scenarios {
+test "the board and the session list agree with a whiteboard" (steps: [Step; 85]) with scenarios {
   set_time_limit(5m)
   play_out(steps)
 }
@@ -243,5 +326,14 @@ test "they agree on a bout that three people take, as it's changed and grows old
     :wait_seven_hours, :put_back(:dee, 1), :post(2), :take_bout(:dee, 1, 2),
     :take_bout(:noor, 1, 2), :check_in_bout(1, :broken), :spar(:noor, 1, 2, :sound),
     :put_back(:dee, 1),
+  ])
+}
+
+test "they agree on two playtests, through changes, late reports and withdrawals" with scenarios {
+  play_out([
+    :start_playtest(1, 1), :start_playtest(2, 3), :join(:tom, 2), :open(:noor, 2, 3), :post(3),
+    :spar(:dee, 2, 3, :sound), :play_from_sheet(:tom, 2, 1, :broken), :retire_or_bring_back(1),
+    :save(:sound), :end_playtest, :play_from_sheet(:tom, 1, 2, :sound), :start_playtest(5, 1),
+    :withdraw(:noor, 2), :retire_or_bring_back(1), :join(:noor, 2), :leave(:noor),
   ])
 }

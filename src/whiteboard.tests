@@ -1,5 +1,6 @@
 // A plain board for model.tests, written from NOTES.md. It shares no code with the server, and
 // never compares versions: a change puts a tick on each slip of paper that has its fighter.
+import ../share/outcome { Outcome }
 import ../share/pairing { Side }
 import ../share/status { Status, Verdict }
 
@@ -33,6 +34,13 @@ pub data Note { id: Text, slip: Slip, verdict: Verdict, time: Int, is_withdrawn:
 
 pub data Bout { slip: Slip, time: Int }
 
+// A playtest is a row of clipboards, whose slips get ticks like any other.
+pub data Clipboards {
+  sheets: List<List<Slip>>,
+  seats: Map<Person, Int> = Map(),
+  notes_at_end: Int? = none,  // how many were on the board when it ended
+}
+
 pub data Whiteboard {
   size: Int,
   time: Int = 0,  // in seconds
@@ -40,12 +48,18 @@ pub data Whiteboard {
   forms: List<Slip> = [],  // those that are open, and not yet saved
   notes: List<Note> = [],
   bouts: List<Bout> = [],
+  playtests: List<Clipboards> = [],
 }
 
 pub fn Whiteboard.post(edit self, fighter: Int) {
   for edit form in @forms { form.tick(fighter) }
   for edit note in @notes { note.slip.tick(fighter) }
   for edit bout in @bouts { bout.slip.tick(fighter) }
+  for edit playtest in @playtests {
+    for edit sheet in playtest.sheets {
+      for edit slip in sheet { slip.tick(fighter) }
+    }
+  }
 }
 
 pub fn Whiteboard.save(edit self, id: Text, slip: Slip, verdict: Verdict) {
@@ -121,4 +135,36 @@ pub fn has(square: Square, fighter: Int) -> Bool { square.0 == fighter or square
 pub fn Whiteboard.place(self, square: Square) -> (Int, Int, Bool) {
   played_at = @notes_on(square).last()?.time else -1
   (played_at, -@changed().count(fighter => has(square, fighter)), square.0 == square.1)
+}
+
+// ## Playtests
+
+pub fn Whiteboard.open_playtest(self) -> Clipboards? {
+  @playtests.first_where(it => it.notes_at_end is none)
+}
+
+pub fn Whiteboard.outcome(self, playtest: Clipboards, slip: Slip) -> Outcome {
+  notes = @notes[..playtest.notes_at_end else @notes.size]
+    .filter(note => note.slip.square() == slip.square() and not note.is_withdrawn)
+  same = notes.filter(note => note.slip.ticks.sorted() == slip.ticks.sorted())
+  if not same.is_empty() {
+    return if same.all(note => note.verdict is :sound) { :sound } else { :broken }
+  }
+
+  if playtest.notes_at_end is not none { return :not_played }
+  if not @squares().has(slip.square()) { return :not_needed }
+  if notes.any(note => note.slip.supersedes(slip)) { :not_needed } else { :left }
+}
+
+// Those that are left in the open playtest, each with the number of its sheet.
+pub fn Whiteboard.slips_left(self) -> List<(Int, Slip)> {
+  playtest = @open_playtest() else return []
+  var left = List<(Int, Slip)>()
+  for position, sheet in playtest.sheets {
+    for slip in sheet {
+      if @outcome(playtest, slip) is :left { left.push((position + 1, slip)) }
+    }
+  }
+
+  left
 }
