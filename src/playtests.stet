@@ -11,14 +11,9 @@ import ./reports
 import ./rows { Ending, Playtest }
 import ./state { State, Teammate, teammate }
 
-// One of a bout's fighters. There are only notes while the bout is left, and the newest is first.
-pub data Entrant {
-  key side: Side,
-  name: Text,
-  latest: Version,
-  notes: List<ShownChange>,
-  earlier_count: Int,  // of the notes that didn't fit
-}
+// A fighter has one version in a playtest, so their notes are sent once for all of their bouts.
+// They go back from that version.
+pub data Entrant { name: Text, version: Version, latest: Version, notes: List<ShownChange> }
 
 const max_notes = 3
 
@@ -26,7 +21,7 @@ pub data SheetBout {
   key matchup: Matchup,
   title: Text,
   outcome: Outcome,
-  entrants: List<Entrant>,  // A mirror match has one.
+  unplayed_notes: Map<Int, Int>,  // how many each of its fighters has that are new to the pairing
   taken_by: List<Text>,
 }
 
@@ -40,6 +35,7 @@ pub data ShownPlaytest {
   ended_at: Moment?,
   progress: Text,
   sheets: List<Sheet>,
+  entrants: Map<Int, Entrant>,  // by the fighter's id
 }
 
 // The one that's open.
@@ -96,12 +92,14 @@ fn shown(db: State, viewer: Teammate, id: Int, playtest: Playtest, now: Moment) 
   }
 
   sheets.sort_by(sheet => not sheet.is_mine)
+  sides = Set<Side>.of(playtest.lineup.bouts.flat_map(it => [it.low, it.high])).keys()
   ShownPlaytest {
     id,
     started_at: playtest.started_at,
     ended_at: playtest.ending?.ended_at,
     progress: progress_of(db, viewer, playtest),
     sheets,
+    entrants: Map.of(sides, side => (side.fighter, entrant(db, viewer, side))),
   }
 }
 
@@ -112,44 +110,26 @@ fn sheet_bout(
   ending: Ending?,
   now: Moment,
 ) -> SheetBout {
-  stands = outcome_of(db, viewer, matchup, ending)
-  var entrants = List<Entrant>()
-  for side in Set<Side>.of([matchup.low, matchup.high]) {
-    since = if stands is :left {
-      pairings.newest_played(db, viewer, matchup.pairing(), side.fighter) else 0
-    } else {
-      side.version
-    }
-
-    entrants.push(entrant(db, viewer, side, since))
-  }
-
   SheetBout {
     matchup,
     title: reports.title_of(db, viewer, matchup),
-    outcome: stands,
-    entrants,
+    outcome: outcome_of(db, viewer, matchup, ending),
+    unplayed_notes: Map.of([matchup.low, matchup.high], side => {
+      played = pairings.newest_played(db, viewer, matchup.pairing(), side.fighter) else 0
+      (side.fighter, max(side.version - played, 0))
+    }),
     taken_by: bouts.others_on(db, viewer, matchup, now),
   }
 }
 
-// The notes are for the versions after `since`, up to the bout's own.
-fn entrant(db: State, viewer: Teammate, side: Side, since: Int) -> Entrant {
-  oldest_shown = max(since, side.version - max_notes) + 1
-  var notes = List<ShownChange>()
-  for version in reverse oldest_shown..=side.version {
-    noted = Side { ..side, version }
-    notes.push(changes.shown(db, viewer, noted, db.change(viewer, noted)))
-  }
-
+fn entrant(db: State, viewer: Teammate, side: Side) -> Entrant {
   fighter = db.fighter(viewer, side.fighter)
-  Entrant {
-    side,
-    name: fighter.profile.name,
-    latest: fighter.version,
-    notes,
-    earlier_count: oldest_shown - 1 - since,
-  }
+  notes = List.filled_by(min(side.version, max_notes), back => {
+    noted = Side { ..side, version: side.version - back }
+    changes.shown(db, viewer, noted, db.change(viewer, noted))
+  })
+
+  Entrant { name: fighter.profile.name, version: side.version, latest: fighter.version, notes }
 }
 
 // This moves someone who is on another sheet.

@@ -3,10 +3,10 @@ import test_tabs { BrowserTab, css }
 import server/scenarios { TestClient, wait }
 import ./bouts
 import ./changes { change }
-import ./fighters
+import ./fighters { add_fighter }
 import ./main { play }
 import ./outcomes { report_on }
-import ./people { tester }
+import ./people { designer, tester }
 import ./planning { aiko, bruno, ilya, mara, playtest_night, start_playtest, two_sheets_of_three }
 import ./reports { small_team, spar }
 import ./session { listed }
@@ -220,5 +220,22 @@ test "the session list names the sheet that has a bout at the same versions"
     dee.send(Server.playtests.end(id))
     wait(5s)
     expect tab.count(css(".on-sheet")) == 0
+  })
+}
+
+test "a tab follows the largest playtest, with the longest notes" with scenarios, test_tabs {
+  set_time_limit(5m)
+  play(() => {
+    dee = designer("dee")
+    for number in 1..=27 {
+      fighter = add_fighter(dee, "Fighter {number.zero_pad(2)}")
+      for _ in 0..3 { change(dee, fighter, "拳".repeat(2_000)) }
+    }
+
+    _ = start_playtest(dee, 12, 30)
+    tab = dee.open_tab("/playtest")
+    spar(dee, 1, 2)
+    wait(3s)
+    expect progress_in(tab) == ["1 of 360 played"]
   })
 }

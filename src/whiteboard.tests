@@ -144,8 +144,9 @@ pub fn Whiteboard.open_playtest(self) -> Clipboards? {
 }
 
 pub fn Whiteboard.outcome(self, playtest: Clipboards, slip: Slip) -> Outcome {
-  notes = @notes[..playtest.notes_at_end else @notes.size]
-    .filter(note => note.slip.square() == slip.square() and not note.is_withdrawn)
+  notes = @notes[..playtest.notes_at_end else @notes.size].filter(
+    note => note.slip.square() == slip.square() and not note.is_withdrawn
+  )
   same = notes.filter(note => note.slip.ticks.sorted() == slip.ticks.sorted())
   if not same.is_empty() {
     return if same.all(note => note.verdict is :sound) { :sound } else { :broken }

@@ -1,6 +1,6 @@
 #!/usr/bin/env python3
 # Runs the built server with a roster as large as any fighting game's and thousands of reports, and
-# checks that the board is still right, and quick enough to follow live.
+# checks that the board and the largest playtest are still right, and quick enough to follow live.
 import http.client, json, os, random, subprocess, time, uuid
 
 FIGHTERS, REPORTS, SLOWEST_SECONDS = 90, 5_000, 2
@@ -72,6 +72,35 @@ def check():
     fewest = timed("session/plan", wants_fewest=True)["bouts"]
     assert changed <= {fighter for bout in fewest for fighter in pair_of(bout["standing"])}
     assert len(fewest) == len(changed) // 2
+    check_playtest(ids)
+
+
+# Every fighter has three notes to show, each of the greatest length.
+def check_playtest(ids):
+    for fighter in ids * 3:
+        call("changes/post", fighter=fighter, note="拳" * 2_000)
+
+    timed("planning/preview", sheets=12, size=30)
+    playtest = timed("planning/start", sheets=12, size=30)
+    current = timed("playtests/current")
+
+    # A note is sent once, however many bouts show it.
+    assert json.dumps(current, ensure_ascii=False).count("拳") == len(ids) * 3 * 2_000
+    sheets = current["sheets"]
+    assert [len(sheet["bouts"]) for sheet in sheets] == [30] * 12
+    pairs = {pair_of(bout) for sheet in sheets for bout in sheet["bouts"]}
+    assert len(pairs) == 360 and {fighter for pair in pairs for fighter in pair} == set(ids)
+    assert all(bout["sheet"] for bout in timed("session/plan", wants_fewest=False)["bouts"])
+
+    timed("playtests/join", id=playtest, sheet=12)
+    for bout in timed("playtests/mine"):
+        call("reports/check_in", a=bout["low"], b=bout["high"], verdict="sound", note="")
+    assert timed("playtests/progress") == "30 of 360 played"
+
+    timed("playtests/leave", id=playtest)
+    timed("playtests/end", id=playtest)
+    assert [it["id"] for it in timed("playtests/past")] == [playtest]
+    assert timed("playtests/one", id=playtest)["progress"] == "30 of 360 played"
 
 
 def pair_of(standing):

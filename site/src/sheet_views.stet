@@ -22,7 +22,12 @@ pub view Sheets(playtest: ShownPlaytest, taken: List<OwnBout>) {
         </header>
         <ol class="timeline">
           for bout in sheet.bouts {
-            <BoutLine bout={bout} is_open={playtest.ended_at is none} taken={taken}/>
+            <BoutLine
+              bout={bout}
+              entrants={playtest.entrants}
+              is_open={playtest.ended_at is none}
+              taken={taken}
+            />
           }
         </ol>
       </section>
@@ -49,31 +54,38 @@ view SeatButton(playtest_id: Int, sheet: Sheet) {
   </button>
 }
 
-view BoutLine(bout: SheetBout, is_open: Bool, taken: List<OwnBout>) {
+view BoutLine(bout: SheetBout, entrants: Map<Int, Entrant>, is_open: Bool, taken: List<OwnBout>) {
   <li class="entry" data-outcome={bout.outcome.name} tabindex="-1">
     <OutcomeMark outcome={bout.outcome}/>
     <div>
       <h3><a href={links.pairing(bout.matchup)}>{bout.title}</a></h3>
       <div class="row">
         <small class="outcome">{bout.outcome.label}</small>
-        for it in bout.entrants if is_open and it.latest > it.side.version {
-          <span class="badge warning">"{it.name} now v{it.latest}"</span>
+        for fighter, _ in bout.unplayed_notes {
+          entrant = entrants[fighter]
+          if is_open and entrant.latest > entrant.version {
+            <span class="badge warning">"{entrant.name} now v{entrant.latest}"</span>
+          }
         }
       </div>
       if bout.outcome is :left {
         <Takers names={bout.taken_by}/>
-        for entrant in bout.entrants { <EntrantNotes entrant={entrant}/> }
+        for fighter, count in bout.unplayed_notes {
+          <UnplayedNotes fighter={fighter} entrant={entrants[fighter]} count={count}/>
+        }
         <BoutButtons bout={bout} taken={taken}/>
       }
     </div>
   </li>
 }
 
-view EntrantNotes(entrant: Entrant) {
-  if not entrant.notes.is_empty() { <Notes changes={entrant.notes}/> }
-  if entrant.earlier_count > 0 {
-    <a class="footnote" href="/fighters/{entrant.side.fighter}">
-      "{entrant.earlier_count.with_noun("earlier note", "earlier notes")} on {entrant.name}"
+view UnplayedNotes(fighter: Int, entrant: Entrant, count: Int) {
+  live shown = min(count, entrant.notes.size)
+
+  if @shown > 0 { <Notes changes={entrant.notes[..@shown]}/> }
+  if count > @shown {
+    <a class="footnote" href="/fighters/{fighter}">
+      "{(count - @shown).with_noun("earlier note", "earlier notes")} on {entrant.name}"
     </a>
   }
 }
