@@ -134,6 +134,13 @@ pub fn State.is_unplayed(self, _viewer: Teammate, side: Side) -> Bool {
 
 // Gives each with its id, and the newest first.
 pub fn State.reports_on(self, _viewer: Teammate, pairing: Pairing) -> List<(Text, Report)> {
+  claim every it in result { @report(it.0) == it.1 and it.1.played.pairing() == pairing }
+  claim every id: Text {
+    if @report(id) is some(report) and report.played.pairing() == pairing {
+      result.has((id, report))
+    }
+  }
+
   @reports.all_with_key(it => it.pairing, (pairing.low, pairing.high)).reversed().to_list()
 }
 
@@ -173,6 +180,10 @@ pub fn State.playtest(self, _viewer: Teammate, id: Int) -> Playtest {
 
 // Gives it with its id.
 pub fn State.open_playtest(self, _viewer: Teammate) -> (Int, Playtest)? {
+  claim if result is some((id, playtest)) {
+    @saved_playtest(id) == playtest and playtest.ending is none
+  }
+
   @playtests.find(it => it.open, rows.open_key)
 }
 

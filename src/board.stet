@@ -11,6 +11,10 @@ pub data Board { fighters: List<ListedFighter>, standings: List<Standing> }
 
 // The ids of those whose latest version nobody has played.
 pub fn recently_changed(roster: [ListedFighter]) -> Set<Int> {
+  claim every id: Int {
+    result.has(id) == roster.any(it => it.id == id and it.is_unplayed)
+  }
+
   Set.of(roster.filter(it => it.is_unplayed).map(it => it.id))
 }
 

@@ -145,6 +145,8 @@ pub fn State.drop_bout(edit self, tx: Tx, pairing: Pairing) {
 
 // Returns the new playtest's id.
 pub fn State.start_playtest(edit self, tx: Tx, lineup: Lineup) -> Int {
+  proved require @is_fit_to_start(lineup.bouts)
+
   _ = check_designer(tx)
   id = @playtests.size() + 1
   @playtests.insert(id, Playtest { lineup, started_at: tx.now })

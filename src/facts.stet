@@ -31,7 +31,7 @@ pub spec fn State.bout(self, tester_id: Text, low: Int, high: Int) -> Bout? {
 }
 
 // Whether any report that hasn't been withdrawn passes the test.
-spec fn State.any_report(self, passes: fn(Report) -> Bool) -> Bool {
+pub spec fn State.any_report(self, passes: fn(Report) -> Bool) -> Bool {
   any id: Text {
     @reports.row(id) is some(report) and report.withdrawn_by is none and passes(report)
   }
@@ -73,6 +73,54 @@ pub spec fn State.bears_out(self, standing: Standing) -> Bool {
   @is_current(standing.matchup)
     and standing.status == @status_at(standing.matchup)
     and @was_last_played(standing.matchup, standing.last_played)
+}
+
+// ## Playtests
+
+pub spec fn State.saved_playtest(self, id: Int) -> Playtest? { @playtests.row(id) }
+
+// Whether the bouts have every recently changed fighter, and no pairing twice. Each is between
+// active fighters, as they are now, and is outdated or never tried.
+pub spec fn State.is_fit_to_start(self, bouts: [Matchup]) -> Bool {
+  plays_them_all = every fighter: Int {
+    if @is_recently_changed(fighter) {
+      bouts.any(it => it.low.fighter == fighter or it.high.fighter == fighter)
+    }
+  }
+
+  plays_them_all
+    and bouts.all_distinct(it => (it.low.fighter, it.high.fighter))
+    and every it in bouts {
+      @is_active(it.low.fighter)
+        and @is_active(it.high.fighter)
+        and @is_current(it)
+        and not @any_report(report => report.played == it)
+    }
+}
+
+// This leaves out those that were saved after any `ending`.
+spec fn State.any_report_until(self, ending: Ending?, passes: fn(Report) -> Bool) -> Bool {
+  any id: Text {
+    @reports.row(id) is some(report)
+      and report.withdrawn_by is none
+      and passes(report)
+      and if ending is some(end) { id < end.cutoff }
+  }
+}
+
+pub spec fn State.outcome_at(self, bout: Matchup, ending: Ending?) -> Outcome {
+  if @any_report_until(ending, it => it.played == bout and it.verdict is :broken) { return :broken }
+  if @any_report_until(ending, it => it.played == bout) { return :sound }
+  if ending is not none { return :not_played }
+  if not @is_active(bout.low.fighter) or not @is_active(bout.high.fighter) { return :not_needed }
+  has_later_report = @any_report(it => {
+    is_on_pairing(it, bout)
+      and it.played != bout
+      and not (it.played.low.version < bout.low.version
+        or it.played.high.version < bout.high.version)
+  })
+
+  if has_later_report { :not_needed } else { :left }
 }
 
 // ## From one state to the next

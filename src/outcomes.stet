@@ -7,6 +7,11 @@ import ./state { State, Teammate }
 
 // `ending` is that of the bout's playtest.
 pub fn outcome_of(db: State, viewer: Teammate, bout: Matchup, ending: Ending?) -> Outcome {
+  claim if succeeds { result == db.outcome_at(bout, ending) }
+
+  // The harm would be to tick off a bout that nobody has played.
+  claim if succeeds and result is :sound | :broken { db.any_report(it => it.played == bout) }
+
   counted = db.reports_on(viewer, bout.pairing()).filter(((id, report)) => {
     report.withdrawn_by is none and if ending is some(end) { id < end.cutoff } else { true }
   })

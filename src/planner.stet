@@ -14,8 +14,9 @@ pub fn propose(grid: [Standing], changed: Set<Int>) -> List<Standing> {
   claim every fighter in changed { result.count(bout => features(bout, fighter)) <= 1 }
   claim repeats_nobody(result, changed) and result.size <= changed.size
 
-  // No bout is wasted, or made up.
+  // No bout is wasted, made up or repeated.
   claim every bout in result { plays_any(bout, changed) and grid.has(bout) }
+  claim result.all_distinct(it => it)
 
   // The list is in order of neglect, and nothing that it could have begun with has waited longer.
   claim is_in_order(result)
@@ -62,6 +63,7 @@ pub fn propose_fewest(grid: [Standing], changed: Set<Int>) -> List<Standing> {
   claim if pairs_up(grid, changed) { 2 * result.size <= changed.size + 1 }
 
   claim every bout in result { plays_any(bout, changed) and grid.has(bout) }
+  claim result.all_distinct(it => it)
   claim is_in_order(result)
 
   // Among the pairings of two changed fighters, it still goes by neglect.
@@ -94,12 +96,25 @@ fn left_out_of(bouts: [Standing], changed: Set<Int>) -> Set<Int> {
 
 // The pairings that are due, apart from those that are `listed`.
 pub fn backlog(grid: [Standing], listed: [Standing], changed: Set<Int>) -> List<Standing> {
+  claim every it in result { grid.has(it) and it.status.is_due() and not listed.has(it) }
+  claim if grid.all_distinct(it => it) { result.all_distinct(it => it) }
+
   by_neglect(grid.filter(it => it.status.is_due() and not listed.has(it)), changed)
 }
 
 // A session list, then the other fixes to confirm, and then whatever else is due, as far as there's
 // `room`. The list is never cut, so if even the shortest is too long, the result is just that one.
 pub fn propose_playtest(grid: [Standing], changed: Set<Int>, room: Int) -> List<Standing> {
+  claim every fighter in changed {
+    if grid.any(it => is_mirror_of(it, fighter)) { result.any(bout => features(bout, fighter)) }
+  }
+
+  claim every bout in result {
+    grid.has(bout) and (plays_any(bout, changed) or bout.status.is_due())
+  }
+
+  claim if grid.all_distinct(it => it) { result.all_distinct(it => it) }
+
   usual = propose(grid, changed)
   listed = if usual.size <= room { usual } else { propose_fewest(grid, changed) }
   due = backlog(grid, listed, changed)

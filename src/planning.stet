@@ -2,9 +2,11 @@
 import calls
 import server/backend { Tx, User }
 import ./board
-import ./planner
+import ./planner { features, is_mirror_of, plays_any }
 import ./reports
 import ./rows { Lineup, SheetCount, SheetSize }
+import ./session { are_recently_changed }
+import ./standing { Standing }
 import ./state { State, Teammate, teammate }
 
 // Either the titles of each sheet's bouts, or why Start would be refused.
@@ -30,6 +32,14 @@ export mutation start(
   sheets: SheetCount,
   size: SheetSize,
 ) -> Int {
+  claim if succeeds {
+    db.saved_playtest(result) is some(saved)
+      and (old db).is_fit_to_start(saved.lineup.bouts)
+      and saved.lineup.bouts.size <= sheets * size
+  }
+
+  claim db.outdates_nothing_in(old db)
+
   match choose(db, teammate(user), sheets, size) {
     :refused(reason) => fail calls.invalid(reason)
     :lineup(lineup) => db.start_playtest(tx, lineup)
@@ -37,12 +47,18 @@ export mutation start(
 }
 
 fn choose(db: State, viewer: Teammate, sheets: SheetCount, size: SheetSize) -> Choice {
+  claim if succeeds and result is :lineup(lineup) {
+    db.is_fit_to_start(lineup.bouts) and lineup.bouts.size <= sheets * size
+  }
+
   viewer.check_may_design()
   if db.open_playtest(viewer) is not none { return :refused("A playtest is already open.") }
 
   grid = board.current(db, viewer)
   changed = board.recently_changed(grid.fighters)
+  prove are_recently_changed(db, changed)
   chosen = planner.propose_playtest(grid.standings, changed, sheets * size)
+  proof the_proposal_is_fit(db, grid.standings, changed, chosen)
   if chosen.is_empty() {
     return :refused("There's nothing to play, since no pairing is outdated or never tried.")
   }
@@ -52,4 +68,19 @@ fn choose(db: State, viewer: Teammate, sheets: SheetCount, size: SheetSize) -> C
   }
 
   :lineup(Lineup { bouts: chosen.map(it => it.matchup), sheet_count: min(sheets, chosen.size) })
+}
+
+// This gets from the planner's claims, which are about the grid, to one about the saved rows.
+proof fn the_proposal_is_fit(db: State, grid: [Standing], changed: Set<Int>, chosen: [Standing]) {
+  require board.is_whole_grid(db, grid) and are_recently_changed(db, changed)
+  require every fighter in changed {
+    if grid.any(it => is_mirror_of(it, fighter)) { chosen.any(bout => features(bout, fighter)) }
+  }
+
+  require every it in chosen {
+    grid.has(it) and (plays_any(it, changed) or it.status.is_due())
+  }
+
+  require chosen.all_distinct(it => it)
+  claim db.is_fit_to_start(chosen.map(it => it.matchup))
 }

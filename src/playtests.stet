@@ -40,12 +40,16 @@ pub data ShownPlaytest {
 
 // The one that's open.
 export query current(user: User, db: State, now: Now) -> ShownPlaytest? {
+  claim if succeeds and result is some(it) { is_true_of(db, it) and it.ended_at is none }
+
   viewer = teammate(user)
   (id, playtest) = try db.open_playtest(viewer)
   shown(db, viewer, id, playtest, now)
 }
 
 export query one(user: User, db: State, now: Now, id: Int) -> ShownPlaytest {
+  claim if succeeds { result.id == id and is_true_of(db, result) }
+
   viewer = teammate(user)
   shown(db, viewer, id, db.playtest(viewer, id), now)
 }
@@ -79,6 +83,11 @@ fn progress_of(db: State, viewer: Teammate, playtest: Playtest) -> Text {
 }
 
 fn shown(db: State, viewer: Teammate, id: Int, playtest: Playtest, now: Moment) -> ShownPlaytest {
+  proved require db.saved_playtest(id) == playtest
+  claim if succeeds {
+    result.id == id and result.ended_at == playtest.ending?.ended_at and is_true_of(db, result)
+  }
+
   (seats, own_sheet) = (db.seats_in(viewer, id), db.own_sheet(viewer, id))
   var sheets = List<Sheet>()
   for number in 1..=playtest.lineup.sheet_count {
@@ -110,6 +119,10 @@ fn sheet_bout(
   ending: Ending?,
   now: Moment,
 ) -> SheetBout {
+  claim if succeeds {
+    result.matchup == matchup and result.outcome == db.outcome_at(matchup, ending)
+  }
+
   SheetBout {
     matchup,
     title: reports.title_of(db, viewer, matchup),
@@ -139,3 +152,14 @@ export mutation join(edit db: State, edit tx: Tx, id: Int, sheet: Int) {
 
 export mutation leave(edit db: State, edit tx: Tx, id: Int) { db.leave_sheet(tx, id) }
 export mutation end(edit db: State, edit tx: Tx, id: Int) { db.end_playtest(edit tx, id) }
+
+// Each bout that's shown is one of those that were saved, and stands as the reports say.
+spec fn is_true_of(db: State, playtest: ShownPlaytest) -> Bool {
+  saved = db.saved_playtest(playtest.id) else return false
+  every sheet in playtest.sheets {
+    every bout in sheet.bouts {
+      saved.lineup.bouts.has(bout.matchup)
+        and bout.outcome == db.outcome_at(bout.matchup, saved.ending)
+    }
+  }
+}

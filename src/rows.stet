@@ -90,6 +90,8 @@ fn Lineup.sheet_at(self, position: Int) -> Int { position % @sheet_count + 1 }
 pub fn Lineup.sheet_with(self, bout: Matchup) -> Int? { @sheet_at(try @bouts.find(bout)) }
 
 pub fn Lineup.sheet(self, number: Int) -> List<Matchup> {
+  claim every bout in result { @bouts.has(bout) }
+
   var dealt = List<Matchup>()
   for position, bout in @bouts {
     if @sheet_at(position) == number { dealt.push(bout) }

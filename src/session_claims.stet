@@ -40,7 +40,7 @@ spec fn is_changed_count(db: State, count: Int) -> Bool {
   any changed: Set<Int> { are_recently_changed(db, changed) and changed.size == count }
 }
 
-spec fn are_recently_changed(db: State, changed: Set<Int>) -> Bool {
+pub spec fn are_recently_changed(db: State, changed: Set<Int>) -> Bool {
   every fighter: Int { changed.has(fighter) == db.is_recently_changed(fighter) }
 }
 

@@ -11,6 +11,7 @@ import server/backend { User }
 import server/members
 import server/saved_state { Tx }
 import server/store
+import ../share/outcome { Outcome }
 import ../share/pairing { Matchup, Pairing, Side, Version }
 import ../share/status { Status, Verdict }
 import ./roles { Role }

@@ -76,7 +76,16 @@ pub fn ShownVersions.name(
 pub fn ShownVersions.usual(self, fighter: Int, opponent: Int?, taken: [OwnBout]) -> Pick {
   claim result.fighter == fighter and @needs_no_choice(result, opponent, taken)
   claim (result.version is none)
-    == (@asked.has(fighter) and not taken.any(bout => is_between(bout, fighter, opponent)))
+    == (@asked.has(fighter) and not taken.any(bout => is_between(bout.matchup, fighter, opponent)))
+
+  // Otherwise it's the sheet's version, as long as the tab knows of that.
+  spec planned = @on_sheet.filter(bout => is_between(bout, fighter, opponent))
+  claim if result.version is some(version)
+      and not taken.any(bout => is_between(bout.matchup, fighter, opponent))
+      and planned is [bout]
+      and version_in(bout, fighter) <= @remembered.version(fighter) {
+    version == version_in(bout, fighter)
+  }
 
   as_taken = version_among(taken.map(it => it.matchup), fighter, opponent)
   if as_taken is some(version) { return Pick { fighter, version } }
@@ -106,14 +115,18 @@ spec fn ShownVersions.needs_no_choice(self, pick: Pick, opponent: Int?, taken: [
   version = pick.version else return true
   side = Side { fighter: pick.fighter, version }
   is_taken = any bout in taken {
-    is_between(bout, pick.fighter, opponent)
+    is_between(bout.matchup, pick.fighter, opponent)
       and (bout.matchup.low == side or bout.matchup.high == side)
   }
 
   is_taken or (version <= @remembered.version(pick.fighter) and not @asked.has(pick.fighter))
 }
 
-spec fn is_between(bout: OwnBout, fighter: Int, opponent: Int?) -> Bool {
-  (low, high) = (bout.matchup.low.fighter, bout.matchup.high.fighter)
+spec fn is_between(bout: Matchup, fighter: Int, opponent: Int?) -> Bool {
+  (low, high) = (bout.low.fighter, bout.high.fighter)
   (low == fighter and high == opponent) or (high == fighter and low == opponent)
+}
+
+spec fn version_in(bout: Matchup, fighter: Int) -> Int {
+  if bout.high.fighter == fighter { bout.high.version } else { bout.low.version }
 }
