@@ -110,6 +110,13 @@ fn latest_versions_have_notes(before: State, after: State) -> Bool {
     and after.changes.all_changes(before.changes, (_, _, change) => change is not none)
 }
 
+fn State.has_valid_rows(self) -> Bool {
+  claim result == @is_valid()
+
+  @reports.all().values().all(report => @has_had(report.played))
+    and @fighters.all().keys().all(id => @changes.has((id, @version_of(id))))
+}
+
 // It's 0 for a fighter that doesn't exist.
 fn State.version_of(self, fighter: Int) -> Int { @fighters.get(fighter)?.version else 0 }
 

@@ -141,6 +141,12 @@ pub State is saved_state.Stored {
     )
     proved require kept_notes
 
+    // At a start `before` is empty, and the proof can't get from the rules above to every row.
+    checks.guard_rule(
+      "the rows that a release starts with are valid",
+      before.fighters.size() > 0 or after.has_valid_rows(),
+    )
+
     // So a report that was on real versions still is.
     prove if checks.have_passed() {
       every id: Int { after.version_now(id) >= before.version_now(id) }
