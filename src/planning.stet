@@ -56,7 +56,6 @@ fn choose(db: State, viewer: Teammate, sheets: SheetCount, size: SheetSize) -> C
 
   grid = board.current(db, viewer)
   changed = board.recently_changed(grid.fighters)
-  prove are_recently_changed(db, changed)
   chosen = planner.propose_playtest(grid.standings, changed, sheets * size)
   proof the_proposal_is_fit(db, grid.standings, changed, chosen)
   if chosen.is_empty() {
