@@ -2,7 +2,7 @@
 
 ## Open questions
 - **Should the form ask, when a sheet has a later version than the tab knows of?** That takes a check-in form that was already open when the change was posted. The sheet's version would put a report on a change that was posted after the page was loaded, which must never happen. So that fighter stays at the version they'd have with no sheet, and the form warns of the newer one.
-- **Is "three at most" for each fighter's notes on a playtest's bout, or for both together?** It's for each, so that one fighter's notes can't hide the other's.
+- **Is "three at most" for each fighter's notes on a playtest's bout, or for both together?** It's for each, so that one fighter's notes can't hide the other's, and each has a link to their own.
 - **Which notes does a bout show if its pairing was never tried?** No version has been played there, so all of them count, down to "Joined the roster."
 
 ## Rules that must always hold

@@ -1,26 +1,28 @@
 # Sparring Since the Change
 
-A fighting game team's board of which pairings have been played since either fighter was last changed. Designers post a note when they adjust a fighter. Testers check in after sparring, and say whether the pairing felt sound or broken. The board draws every pairing as fresh, outdated, broken or never tried, and proposes the next session's bouts.
+A fighting game team's board of which pairings have been played since either fighter was last changed. Designers post a note when they adjust a fighter. Testers check in after sparring, and say whether the pairing felt sound or broken. The board draws every pairing as fresh, outdated, broken or never tried, and proposes the next session's bouts. For a playtest night, a designer deals the bouts that are due onto a sheet for each station, and everyone follows its progress.
 
     ADMIN_EMAIL=you@example.com ADMIN_PASSWORD=a-long-password stet run --watch
 
 Open http://127.0.0.1:8081 and sign in with those details, which make you the team's lead. Add the fighters, and then invite people, or let in those who make their own accounts. Mail is printed until you set up a relay. The server also starts with no settings, but then has no lead to let anyone in. It needs Node 22.15 or later.
 
-The screens follow changes as they're posted, so the check-in form asks which version was played if a fighter was changed while that tab was open. **A new tab, or a reload of any screen but that form, starts afresh.** It offers the latest version, with only a notice if that's under an hour old. The same goes for a tab that the browser reloads by itself, as a phone may. In a browser that refuses storage, a reloaded form keeps its versions and its questions, and forgets the rest. Taking a bout keeps its versions in any tab.
+The screens follow changes as they're posted, so the check-in form asks which version was played if a fighter was changed while that tab was open. **A new tab, or a reload of any screen but that form, starts afresh.** It offers the latest version, with only a notice if that's under an hour old. The same goes for a tab that the browser reloads by itself, as a phone may. In a browser that refuses storage, a reloaded form keeps its versions and its questions, and forgets the rest. Taking a bout keeps its versions in any tab. A bout that's left on your own playtest sheet starts at the sheet's versions in a new tab too.
 
 NOTES.md has the rules, and who may do what.
 
 ## What's proved
-`stet prove` shows these for every input. They're about the queries and mutations that the page calls, the saved rows, and one rule of the check-in form.
+`stet prove` shows these for every input. They're about the queries and mutations that the page calls, the saved rows, and how the check-in form picks a version.
 
 - **A pairing is the same whichever fighter is named first** (share/pairing.stet).
 - **The grid has each pairing of the active fighters once, and no other** (src/board.stet). Each has its fighters' latest versions, and the status and the time last played that its reports give. It's fresh only if someone has played both fighters as they are now, and nobody says that those versions are broken, leaving out withdrawn reports.
 - **Posting a change outdates each tried pairing on the grid that includes the fighter, and alters no other status** (src/promises.stet). Rewording a note, and editing or retiring a fighter, alter no version and no report.
 - **Checking in saves one report, for the versions that were sent** (src/reports.stet). Someone on the team is refused only for a fighter or a version that has never existed, two versions in a mirror match, or a note that's too long. If a change overtakes a report, it's still accepted, and the pairing is outdated (src/promises.stet). That the page sends the versions that it showed is only tested.
-- **A fighter who is newly named on the check-in form never gets a later version than the tab remembers,** unless the tester took that bout at it, or it's in the other corner of a mirror match already (site/src/shown_versions.stet). Apart from in such a mirror match, they get no version just when they're being asked about and the bout isn't taken. What the tab remembers, when the form decides whom to ask about, and which versions stay in the other corner are only tested.
+- **A fighter who is newly named on the check-in form never gets a later version than the tab remembers,** unless the tester took that bout at it, or it's in the other corner of a mirror match already (site/src/shown_versions.stet). Apart from in such a mirror match, they get no version just when they're being asked about and the bout isn't taken. If they get one and the bout isn't taken, it's that of any bout that's left for that pairing on their own sheet, as long as that's no later than the tab remembers. Which bouts the form is told are left, what the tab remembers, when the form decides whom to ask about, and which versions stay in the other corner are only tested.
 - **Both session lists play every recently changed fighter, in order of neglect,** and each bout is a square of the grid that has such a fighter (src/session.stet and src/session_claims.stet). How ties are broken is only tested.
   - **"Most neglected" has each changed fighter exactly once.** It passes over a pairing only if one of that pairing's changed fighters has a bout that has waited as long.
   - **"Fewest bouts" has half as many bouts as there are changed fighters, rounded up,** so no list could be shorter. With an odd number, one of them may play twice. That the odd one out gets their most neglected pairing is only tested.
+- **A playtest starts with a bout for every recently changed fighter, and no pairing twice** (src/planning.stet). Each bout is between active fighters at their latest versions, and has no unwithdrawn report on those. There are no more than the sheets have room for in all. Which other bouts are chosen, their order, the dealing, and when Start is refused are only tested.
+- **A playtest's bout is never sent as played without an unwithdrawn report on exactly its versions** (src/outcomes.stet and src/playtests.stet). Each is one that was saved at Start, and is sound, broken, not needed, left or not played just as NOTES.md says. That no bout is missing from the sheets, the counts in the progress line, and that an ending's cutoff falls between the right two reports are only tested.
 - **Someone who hasn't been let in gets the same refusal from every call about the game,** whatever is saved (src/privacy.stet). It says nothing of how long a refusal takes. That it leaves out no call is tested: src/privacy.tests fails for any route of the server's that the proof doesn't call, apart from a list of those for accounts and for the page itself. That those tell nothing about the game is only tested.
 - **No mutation can** do any of these (src/rules.stet), which are also checked on every save:
   - erase a fighter, a change or a report, or add a version without a note
@@ -28,27 +30,30 @@ NOTES.md has the rules, and who may do what.
   - report on a version that doesn't exist, take a bout at one, or move a taken bout to other versions
   - let anyone below a designer edit a fighter or post a change, or anyone but its author reword a note
   - let anyone post, report, or take or put back a bout for another's account. The name that's shown for an account is its owner's to choose, and may be the same as another's.
+  - erase a playtest, alter its bouts or their versions, reopen it, or let anyone below a designer start or end one
+  - put someone else on a sheet or take them off, or alter who is on a playtest that has ended
 
 The proofs take the libraries' word for how rows and indexes are kept, and for who is calling and in what role. They don't rule out a panic, or a save that fails. Some rest on every report being on versions that exist, and every fighter's version having a note. That's proved of each mutation, and checked on the rows that a new release starts with (`State.invariants`).
 
 ## What's only tested
-Nothing else about the page is proved. `stet test` opens it for several people at once, and reads back the grid, the counts and the lists. It also covers lost replies, restarts, and a change that's posted while a report is being written or sent, or a bout taken. src/check_in_form.tests takes random steps on the check-in form, and checks that no post alters the versions that it sends. It also takes them from when a tab is loaded, and checks that each report is for versions that the tester knew of, chose or took. src/version_question.tests checks when the form asks, and what it shows.
+Nothing else about the page is proved. `stet test` opens it for several people at once, and reads back the grid, the counts and the lists. It also covers lost replies, restarts, and a change that's posted while a report is being written or sent, or a bout taken. src/check_in_form.tests takes random steps on the check-in form, and checks that no post alters the versions that it sends. It also takes them from when a tab is loaded, and checks that each report is for versions that the tester knew of, chose or took. src/version_question.tests checks when the form asks, and what it shows, and src/sheet_versions.tests does that for someone on a sheet.
 
-src/model.tests compares the server with a plain whiteboard over random steps, in which four people post, report, withdraw, take bouts, and add, rename and retire fighters. It and the scenes check these, which aren't proved:
+src/model.tests compares the server with a plain whiteboard over random steps, in which four people post, report, withdraw, take bouts, run playtests, and add, rename and retire fighters. It and the scenes check these, which aren't proved:
 - The fixes to confirm and the five other bouts beside the list. The rule for whether one pairing has a fix is proved (src/standing.stet).
 - Who is shown as playing a bout, and that it stays taken until it's put back or checked in.
 - That someone who may withdraw a report, take a bout, reword a note or edit the roster isn't refused.
+- Who is shown on a sheet, the notes on its bouts, the list of past playtests, and the sheet that the session list names.
 - The order of the fighters, the names and notes that are shown, a pairing's history and the activity feed.
 
-That only a lead can let people in, give roles or learn an email address is tested (src/access.tests and src/people.tests). That only a lead can set someone else's name, and that no two fighters share one, are checked on every save. That spaces and invisible characters don't make a fighter's name different is only tested. `stet test --scripts` also runs the built server with 90 fighters and 5,000 reports. One test, of a click outside a dialog, runs only with `stet test --browser`.
+That only a lead can let people in, give roles or learn an email address is tested (src/access.tests and src/people.tests). That only a lead can set someone else's name, that no two fighters share one, and that only one playtest is open are checked on every save. That spaces and invisible characters don't make a fighter's name different is only tested. `stet test --scripts` also runs the built server with 90 fighters, 5,000 reports and a playtest of 360 bouts. One test, of a click outside a dialog, runs only with `stet test --browser`.
 
 The server can't know which build a tester really played. It takes their word for the versions, as it does for the verdict.
 
 ## The code
-Start with src/rows.stet and src/state.stet for the data, and then src/standing.stet and src/planner.stet for the idea. Most other files in src/ export what the screens in site/src/ call, and share/ has what both sides use. site/src/tab_memory.stet has the versions that a tab remembers. src/facts.stet has the words that the claims are written in, and like src/promises.stet, src/privacy.stet, src/session_claims.stet and src/planner_lemmas.stet, it's never run. src/sample_team.tests sets up a team for taking screenshots. After changing a saved type, run `stet accept`.
+Start with src/rows.stet and src/state.stet for the data, and then src/standing.stet and src/planner.stet for the idea. src/planning.stet starts a playtest, and src/outcomes.stet says how its bouts stand. Most other files in src/ export what the screens in site/src/ call, and share/ has what both sides use. site/src/tab_memory.stet has the versions that a tab remembers. src/facts.stet has the words that the claims are written in, and like src/promises.stet, src/privacy.stet, src/session_claims.stet and src/planner_lemmas.stet, it's never run. src/sample_team.tests sets up a team for taking screenshots. After changing a saved type, run `stet accept`.
 
 The page uses Stet's look, data tables, dialogs, menus, tabs, toasts, tooltips and list keys. It leaves out these:
-- **extra/data_table, for the grid alone.** That's a matrix with headings on both axes, and has no records to sort, search or turn into cards.
+- **extra/data_table, for the grid and the playtests.** The grid is a matrix with headings on both axes, and has no records to sort, search or turn into cards. A sheet and the past playtests are lists in a fixed order, with no columns.
 - **extra/zoomable.** A large grid scrolls instead, which keeps the fighters' names in view.
 - **widgets/combobox.** A roster fits in a plain select, which finds a name as it's typed and suits a phone.
 
