@@ -1,9 +1,7 @@
 # Notes
 
 ## Open questions
-- **Should the form ask, when a sheet has a later version than the tab knows of?** That takes a check-in form that was already open when the change was posted. The sheet's version would put a report on a change that was posted after the page was loaded, which must never happen. So that fighter stays at the version they'd have with no sheet, and the form warns of the newer one.
-- **Is "three at most" for each fighter's notes on a playtest's bout, or for both together?** It's for each, so that one fighter's notes can't hide the other's, and each has a link to their own.
-- **Which notes does a bout show if its pairing was never tried?** No version has been played there, so all of them count, down to "Joined the roster."
+- **May a recently changed fighter be left out of a playtest?** For now, no. A playtest must have a bout for every recently changed fighter, and must have none with a fighter whom it names as left out. So Start is refused if one is ticked, and the preview names them. That includes a new fighter whom nobody has played. They can be left out once anyone has reported on their latest version. To allow it sooner, the first rule would need "unless they're left out".
 
 ## Rules that must always hold
 
@@ -36,7 +34,9 @@ Anyone can make an account, and learns nothing about the game, from any call, un
 - A bout that's taken keeps its versions until the tester puts it back, or checks in on that pairing.
 
 ### Playtests
-- A playtest has a bout for every fighter who was recently changed when it started, and no pairing twice. Its bouts and their versions never change afterward.
+- A playtest has a bout for every fighter who was recently changed when it started, and no pairing twice. Its bouts, their versions and who is left out never change afterward.
+- A playtest has no bout with a fighter whom it names as left out.
+- Leaving a fighter out changes no square of the board, no choice of the session list, and no other playtest.
 - A bout never counts as played without an unwithdrawn report on exactly its versions.
 - Only one playtest is open at a time. One that has ended can't be reopened or joined, and none is ever erased.
 - Nobody can join or leave a sheet for someone else's account.
@@ -58,7 +58,7 @@ Anyone can make an account, and learns nothing about the game, from any call, un
 - A tab remembers each fighter's version from when it first showed the game, or was first signed in as someone on the team, as on the account screen. A fighter who is added later is remembered at v1. Saving a report on a later version makes that the remembered one.
 - A fighter who is named on the check-in form, by a button or by the tester, is at the version of the tester's taken bout on that pairing.
 - With no such bout, a fighter who had gone past their remembered version when the form opened has no version. The form asks which was played, and shows the notes since the remembered one. There's no time limit, and nothing is saved until the tester chooses. A mirror match is asked once.
-- A fighter who isn't asked about, in a pairing that isn't taken but is left on the tester's own sheet, is at the sheet's version, whatever link was followed. That's unless it's later than the remembered one.
+- A fighter who isn't asked about, in a pairing that isn't taken but is left on the tester's own sheet, is at the sheet's version, whatever link was followed. If that's later than the remembered one, as on a form that was already open, the sheet is ignored, and the form warns of the newer version without asking.
 - Any other fighter is at their remembered version, or at an older one that's in the link that was followed. A change that's posted after the form opened moves nothing, and isn't asked about.
 - A form that's reloaded, or returned to by Back, is the same form, with the same questions and answers. An answer lasts while its fighter is on the form.
 - A tester can choose another version when they check in, and is warned if the latest is less than an hour old. A mirror match has one version for both sides.
@@ -72,13 +72,17 @@ Anyone can make an account, and learns nothing about the game, from any call, un
 ### Playtests
 - A playtest has 1 to 12 sheets, and 1 to 30 bouts a sheet. Start chooses the bouts as things then stand, even if the preview was behind.
 - The "Most neglected" list comes first or, if that doesn't fit, "Fewest bouts". Then come the other fixes to confirm, and then the other outdated and never tried pairings, each by neglect. Who has taken a bout makes no difference.
-- Start is refused if neither list fits, and says how many bouts are needed. It's also refused if there's nothing to play.
+- Start is refused if neither list fits, and says how many bouts are needed. It's also refused if there's nothing to play, and says so if that's because of who is left out.
+- "Leave out" lists the active fighters in the board's order. A new planning form has nobody ticked, and one that's reloaded keeps its ticks.
+- Bouts, including fixes to confirm, are chosen as if the pairings with a left-out fighter weren't on the grid. Anyone can still take those, and check in.
+- Start ignores a ticked fighter who is retired by then. It's refused for one who doesn't exist, or is recently changed.
+- A playtest, open or past, says "Left out: Aiko and Ilya", with their present names in the board's order, even if they've since been retired. With nobody left out, there's no such line.
 - Bouts are dealt to the sheets like cards, and empty sheets are dropped.
 - A person is on one sheet at most, which they see first. Several can share one, and joining takes no bout. A name stays until its owner moves or leaves, even if they're no longer on the team.
 - A bout is played once anyone has reported on exactly its versions. It's broken if any such report says so, and otherwise sound.
 - One that isn't played is not needed while a fighter in it is retired, or the pairing has a report on later versions, with neither fighter earlier. Nothing replaces it. Any other is left.
 - Progress reads "2 of 5 played, 1 broken, 1 not needed". The total leaves out those not needed, and the last two parts are omitted at zero. The board shows it for the open playtest.
-- A bout that's left shows each fighter's notes, up to its version, that are newer than any version of theirs played in that pairing. It has the newest three, and links to the fighter's screen for the rest.
+- A bout that's left shows each fighter's notes, up to its version, that are newer than any version of theirs played in that pairing. It has the newest three for each fighter, and links to their screen for the rest. A v1 note is neither shown nor counted there, even if it's been reworded.
 - A bout that's left has Take and Check in, which returns to the playtest. Someone who has taken that pairing, at any versions, has Put back in place of Take.
 - While a playtest is open, a fighter who was changed after Start is marked, as in "Mara now v3".
 - A bout on the session list, or beside it, names its sheet if it's left in the open playtest at the same versions.
