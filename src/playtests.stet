@@ -12,7 +12,7 @@ import ./rows { Ending, Playtest }
 import ./state { State, Teammate, teammate }
 
 // A fighter has one version in a playtest, so their notes are sent once for all of their bouts.
-// They go back from that version.
+// They go back from that version, but not to v1, whose note tells a tester nothing.
 pub data Entrant { name: Text, version: Version, latest: Version, notes: List<ShownChange> }
 
 const max_notes = 3
@@ -128,7 +128,8 @@ fn sheet_bout(
     title: reports.title_of(db, viewer, matchup),
     outcome: outcome_of(db, viewer, matchup, ending),
     unplayed_notes: Map.of([matchup.low, matchup.high], side => {
-      played = pairings.newest_played(db, viewer, matchup.pairing(), side.fighter) else 0
+      // If the pairing was never tried, the notes that count are those after v1.
+      played = pairings.newest_played(db, viewer, matchup.pairing(), side.fighter) else 1
       (side.fighter, max(side.version - played, 0))
     }),
     taken_by: bouts.others_on(db, viewer, matchup, now),
@@ -137,7 +138,7 @@ fn sheet_bout(
 
 fn entrant(db: State, viewer: Teammate, side: Side) -> Entrant {
   fighter = db.fighter(viewer, side.fighter)
-  notes = List.filled_by(min(side.version, max_notes), back => {
+  notes = List.filled_by(min(side.version - 1, max_notes), back => {
     noted = Side { ..side, version: side.version - back }
     changes.shown(db, viewer, noted, db.change(viewer, noted))
   })

@@ -148,7 +148,7 @@ test "a bout that's left shows each fighter's notes that the pairing hasn't play
     change(dee, mara, "Faster knee")
     tab = tom.open_tab("/playtest")
     expect notes_of(tab, 2, 3) == ["Shorter jab", "Taller"]
-    expect notes_of(tab, 2, 2) == ["Joined the roster."] and notes_of(tab, 1, 3) == ["Slower knee"]
+    expect notes_of(tab, 2, 2) == [] and notes_of(tab, 1, 3) == ["Slower knee"]
     expect titles(tab, 1) == two_sheets_of_three[0]
     expect tab.texts(css(".station .badge")) == List.filled(3, Text("Mara now v3"))
 
@@ -175,6 +175,30 @@ test "a fighter has three notes at most, and a link to the rest" with scenarios,
     expect notes_of(tab, 1, 1) == ["A4", "A3", "A2", "M5", "M4", "M3", "1 earlier note on Mara"]
     tab.click(css("#sheet-1 li:first-child .footnote"))
     expect tab.address() == "/fighters/4" and tab.is_visible("Slower knee")
+  })
+}
+
+test "a sheet neither shows nor counts a fighter's v1 note" with scenarios, test_tabs {
+  play(() => {
+    (dee, tom) = playtest_night()
+    id = start_playtest(dee)
+    tab = tom.open_tab("/playtest")
+    expect titles(tab, 2)[1] == "Ilya v1 vs Ilya v1" and notes_of(tab, 2, 2) == []
+
+    dee.send(Server.playtests.end(id))
+    changed_to = each(2, 4, 5)
+    for version in 2..=changed_to { change(dee, ilya, "I{version}") }
+    _ = start_playtest(dee)
+    wait(5s)
+    expect titles(tab, 1)[0] == "Ilya v{changed_to} vs Ilya v{changed_to}"
+    expect notes_of(tab, 1, 1).join(", ") == match changed_to {
+      2 => "I2"
+      4 => "I4, I3, I2"
+      else => "I5, I4, I3, 1 earlier note on Ilya"
+    }
+
+    tab.visit("/fighters/{ilya}")
+    expect tab.is_visible("Joined the roster.")
   })
 }
 
