@@ -198,6 +198,8 @@ h1 a:hover { text-decoration: underline }
   .grid thead span, .grid tbody th a { max-inline-size: 4.5rem }
   .grid tbody th small { display: none }
   .newcomer > div { flex-basis: 100% }
+  .past-link { flex: none; padding-inline: 0; color: var(--primary-text) }
+  .past-link + button { flex: none; margin-inline-start: auto }
   .versus, .verdicts { grid-template-columns: 1fr }
   .vs { text-align: center; line-height: 1 }
 }

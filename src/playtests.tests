@@ -1,5 +1,5 @@
 import tasks
-import test_tabs { BrowserTab, css }
+import test_tabs { BrowserTab, browser_only, css }
 import server/scenarios { TestClient, wait }
 import ./bouts
 import ./changes { change }
@@ -70,6 +70,23 @@ test "a designer ends a playtest after confirming, and it's listed among the pas
     expect progress_in(past) == ["2 of 6 played, 1 broken"]
     expect outcomes_in(past) == "Sound, Not played, Broken, Not played, Not played, Not played"
     expect past.count(css(".sheets button")) + past.count(css(".sheets .button")) == 0
+  })
+}
+
+test "on a phone, the link to past playtests lines up with the heading" with scenarios, test_tabs {
+  browser_only()
+  play(() => {
+    (dee, tom) = playtest_night()
+    id = start_playtest(dee)
+    if each(false, true) { dee.send(Server.playtests.end(id)) }
+    for client in [dee, tom] {
+      tab = client.open_tab("/playtest/{id}")
+      tab.resize(390, 700)
+      (heading, link) = (tab.bounding_box(css("h1")), tab.bounding_box("Past playtests"))
+
+      // A wider link would have its words in the middle.
+      expect link.x == heading.x and link.width < 120.0
+    }
   })
 }
 

@@ -83,7 +83,7 @@ action confirm_and_end(id: Int) {
 }
 
 view PastLink() {
-  <a class="button ghost" href="/playtest/past">"Past playtests"</a>
+  <a class="button ghost past-link" href="/playtest/past">"Past playtests"</a>
 }
 
 view Dates(started_at: Moment, ended_at: Moment?) {
