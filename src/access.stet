@@ -53,6 +53,8 @@ pub fn State.roster(self, _viewer: Teammate) -> List<Int> {
   named.sorted().map(it => it.1)
 }
 
+pub fn State.has_fighter(self, _viewer: Teammate, id: Int) -> Bool { @fighters.has(id) }
+
 pub fn State.fighter(self, _viewer: Teammate, id: Int) -> Fighter {
   @fighters.get(id) else fail calls.not_found("There's no such fighter.")
 }

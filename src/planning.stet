@@ -14,9 +14,15 @@ pub type Preview = sheets(List<List<Text>>) | refused(Text)
 
 type Choice = lineup(Lineup) | refused(Text)
 
-export query preview(user: User, db: State, sheets: SheetCount, size: SheetSize) -> Preview {
+export query preview(
+  user: User,
+  db: State,
+  sheets: SheetCount,
+  size: SheetSize,
+  leave_out: List<Int> = [],
+) -> Preview {
   viewer = teammate(user)
-  match choose(db, viewer, sheets, size) {
+  match choose(db, viewer, sheets, size, leave_out) {
     :refused(reason) => :refused(reason)
     :lineup(lineup) => :sheets(List.filled_by(lineup.sheet_count, i => {
       lineup.sheet(i + 1).map(bout => reports.title_of(db, viewer, bout))
@@ -31,6 +37,7 @@ export mutation start(
   edit tx: Tx,
   sheets: SheetCount,
   size: SheetSize,
+  leave_out: List<Int> = [],
 ) -> Int {
   claim if succeeds {
     db.saved_playtest(result) is some(saved)
@@ -40,24 +47,47 @@ export mutation start(
 
   claim db.outdates_nothing_in(old db)
 
-  match choose(db, teammate(user), sheets, size) {
+  match choose(db, teammate(user), sheets, size, leave_out) {
     :refused(reason) => fail calls.invalid(reason)
     :lineup(lineup) => db.start_playtest(tx, lineup)
   }
 }
 
-fn choose(db: State, viewer: Teammate, sheets: SheetCount, size: SheetSize) -> Choice {
+fn choose(
+  db: State,
+  viewer: Teammate,
+  sheets: SheetCount,
+  size: SheetSize,
+  leave_out: [Int],
+) -> Choice {
   claim if succeeds and result is :lineup(lineup) {
     db.is_fit_to_start(lineup.bouts) and lineup.bouts.size <= sheets * size
   }
 
   viewer.check_may_design()
   if db.open_playtest(viewer) is not none { return :refused("A playtest is already open.") }
+  if not leave_out.all(id => db.has_fighter(viewer, id)) {
+    return :refused("There's no such fighter to leave out.")
+  }
 
   grid = board.current(db, viewer)
   changed = board.recently_changed(grid.fighters)
-  chosen = planner.propose_playtest(grid.standings, changed, sheets * size)
+
+  // The grid has no retired fighters, so one of those is ignored.
+  ticked = grid.fighters.filter(it => leave_out.has(it.id))
+  needed = ticked.filter(it => it.is_unplayed).map(it => copy it.name)
+  if not needed.is_empty() {
+    return :refused("Every recently changed fighter has to play, so untick {needed.join(", ")}.")
+  }
+
+  left_out = ticked.map(it => it.id)
+  offered = without(grid.standings, Set.of(left_out))
+  chosen = planner.propose_playtest(offered, changed, sheets * size)
   proof the_proposal_is_fit(db, grid.standings, changed, chosen)
+  if chosen.is_empty() and grid.standings.any(it => it.status.is_due()) {
+    return :refused("There's nothing to play without the fighters who are left out.")
+  }
+
   if chosen.is_empty() {
     return :refused("There's nothing to play, since no pairing is outdated or never tried.")
   }
@@ -66,7 +96,14 @@ fn choose(db: State, viewer: Teammate, sheets: SheetCount, size: SheetSize) -> C
     return :refused("{chosen.size} bouts are needed to play every changed fighter.")
   }
 
-  :lineup(Lineup { bouts: chosen.map(it => it.matchup), sheet_count: min(sheets, chosen.size) })
+  bouts = chosen.map(it => it.matchup)
+  :lineup(Lineup { bouts, sheet_count: min(sheets, chosen.size), left_out })
+}
+
+fn without(grid: [Standing], fighters: Set<Int>) -> List<Standing> {
+  grid.filter(
+    it => not fighters.has(it.matchup.low.fighter) and not fighters.has(it.matchup.high.fighter)
+  )
 }
 
 // This gets from the planner's claims, which are about the grid, to one about the saved rows.

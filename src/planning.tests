@@ -38,8 +38,13 @@ pub fn playtest_night() -> (TestClient, TestClient) {
   (dee, tom)
 }
 
-pub fn start_playtest(client: TestClient, sheets: SheetCount = 2, size: SheetSize = 3) -> Int {
-  client.send(Server.planning.start(sheets, size))
+pub fn start_playtest(
+  client: TestClient,
+  sheets: SheetCount = 2,
+  size: SheetSize = 3,
+  leave_out: List<Int> = [],
+) -> Int {
+  client.send(Server.planning.start(sheets, size, leave_out))
 }
 
 // The titles on each sheet of the open playtest.

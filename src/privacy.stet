@@ -37,8 +37,8 @@ pub type Call =
   | check_in(Side, Side, Verdict, Remark)
   | withdraw_report(Text)
   | plan(Bool)
-  | preview_playtest(SheetCount, SheetSize)
-  | start_playtest(SheetCount, SheetSize)
+  | preview_playtest(SheetCount, SheetSize, List<Int>)
+  | start_playtest(SheetCount, SheetSize, List<Int>)
   | open_playtest
   | one_playtest(Int)
   | past_playtests
@@ -89,8 +89,10 @@ fn make(call: Call, user: User, edit db: State, edit tx: Tx, now: Now) {
       _ = reports.check_in(user, edit db, edit tx, a, b, verdict, note)
     :withdraw_report(id) => reports.withdraw(edit db, edit tx, id)
     :plan(wants_fewest) => _ = session.plan(user, db, now, wants_fewest)
-    :preview_playtest(sheets, size) => _ = planning.preview(user, db, sheets, size)
-    :start_playtest(sheets, size) => _ = planning.start(user, edit db, edit tx, sheets, size)
+    :preview_playtest(sheets, size, leave_out) =>
+      _ = planning.preview(user, db, sheets, size, leave_out)
+    :start_playtest(sheets, size, leave_out) =>
+      _ = planning.start(user, edit db, edit tx, sheets, size, leave_out)
     :open_playtest => _ = playtests.current(user, db, now)
     :one_playtest(id) => _ = playtests.one(user, db, now, id)
     :past_playtests => _ = playtests.past(user, db)

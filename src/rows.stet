@@ -82,7 +82,9 @@ pub type SheetCount = Int where 1 <= it <= max_sheets, "Choose 1 to 12 sheets."
 pub type SheetSize = Int where 1 <= it <= max_sheet_size, "Choose 1 to 30 bouts a sheet."
 
 // `bouts` is in the order that they were chosen, and they're dealt to the sheets like cards.
-pub data Lineup { bouts: List<Matchup>, sheet_count: SheetCount } where sheet_count <= bouts.size
+// `left_out` has fighters' ids.
+pub data Lineup { bouts: List<Matchup>, sheet_count: SheetCount, left_out: List<Int> = [] }
+  where sheet_count <= bouts.size
 
 // Sheets count from 1.
 fn Lineup.sheet_at(self, position: Int) -> Int { position % @sheet_count + 1 }

@@ -165,6 +165,12 @@ test "a designer starts a playtest, and can only end it" {
   expect not is_allowed("lee", :lead, db => db.playtests.remove(each(1, 2)))
 }
 
+test "who is left out is fixed at the start" {
+  was = playtest_at(1, cutoff: each(none, some("b")))
+  altered = Playtest { ..was, lineup: Lineup { ..was.lineup, left_out: [2] } }
+  expect not is_allowed("lee", :lead, db => db.playtests.put(2, altered))
+}
+
 test "an ending is neither moved nor undone" {
   expect not is_allowed("lee", :lead, db => db.playtests.put(1, playtest_at(1, cutoff: "z")))
   expect not is_allowed("lee", :lead, db => {
