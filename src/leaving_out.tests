@@ -1,5 +1,7 @@
 // Leaving fighters out of a playtest. Each test starts from `playtest_night`.
-import server/scenarios { TestClient }
+import calls { Edit }
+import test_tabs { BrowserTab, css }
+import server/scenarios { TestClient, kill, start, wait }
 import ./board
 import ./fighters { add_fighter }
 import ./main { play }
@@ -8,7 +10,9 @@ import ./planning {
 }
 import ./playtests
 import ./reports { spar }
+import ./rows { Profile }
 import ./session
+import ./pairings
 
 const without_ilya: List<List<Text>> = [
   ["Aiko v1 vs Mara v2", "Mara v2 vs Mara v2", "Bruno v3 vs Bruno v3"],
@@ -90,5 +94,53 @@ test "a recently changed fighter can't be left out until they're played or retir
     expect open_sheets(tom) == [
       ["Bruno v3 vs Ilya v1", "Ilya v1 vs Ilya v1", "Aiko v1 vs Bruno v3", "Bruno v3 vs Bruno v3"],
     ]
+  })
+}
+
+fn left_out_in(tab: BrowserTab) -> List<Text> { tab.texts(css(".left-out")) }
+
+fn rename(designer: TestClient, fighter: Int, was: Str, name: Str) {
+  renaming = Edit.of(Profile { name: was, style: "" }, Profile { name, style: "" })
+  _ = designer.send(Server.fighters.update(fighter, renaming))
+}
+
+test "a playtest names who is left out, and anyone can still play them" with scenarios, test_tabs {
+  play(() => {
+    (dee, tom) = playtest_night()
+    id = start_playtest(dee, leave_out: [ilya])
+    (tab, session_tab) = (tom.open_tab("/playtest"), tom.open_tab("/session"))
+    expect tab.is_visible("0 of 5 played") and left_out_in(tab) == ["Left out: Ilya"]
+
+    session_tab.click("Take Bruno v3 vs Ilya v1")
+    session_tab.click("Check in Bruno v3 vs Ilya v1")
+    session_tab.click("Sound")
+    session_tab.click("Save report")
+    wait(5s)
+    expect tom.send(Server.pairings.record(bruno, ilya)).standing.status is :fresh
+    expect tab.is_visible("0 of 5 played")
+
+    dee.send(Server.playtests.end(id))
+    rename(dee, ilya, "Ilya", "Ilyas")
+    tab.visit("/playtest/{id}")
+    expect left_out_in(tab) == ["Left out: Ilyas"]
+    kill()
+    start([])
+    tab.reload()
+    expect left_out_in(tab) == ["Left out: Ilyas"]
+  })
+}
+
+test "each is named once, in the board's present order, even if they're retired later"
+    with scenarios, test_tabs {
+  play(() => {
+    (dee, tom) = playtest_night()
+    _ = start_playtest(dee, leave_out: [ilya, aiko, ilya])
+    tab = tom.open_tab("/playtest")
+    expect left_out_in(tab) == ["Left out: Aiko and Ilya"]
+
+    rename(dee, aiko, "Aiko", "Yuki")
+    dee.send(Server.fighters.set_retired(ilya, true))
+    wait(5s)
+    expect left_out_in(tab) == ["Left out: Ilya and Yuki"]
   })
 }

@@ -34,6 +34,7 @@ pub data ShownPlaytest {
   started_at: Moment,
   ended_at: Moment?,
   progress: Text,
+  left_out: List<Text>,  // their present names, in the board's order
   sheets: List<Sheet>,
   entrants: Map<Int, Entrant>,  // by the fighter's id
 }
@@ -107,9 +108,14 @@ fn shown(db: State, viewer: Teammate, id: Int, playtest: Playtest, now: Moment) 
     started_at: playtest.started_at,
     ended_at: playtest.ending?.ended_at,
     progress: progress_of(db, viewer, playtest),
+    left_out: names_of(db, viewer, playtest.lineup.left_out),
     sheets,
     entrants: Map.of(sides, side => (side.fighter, entrant(db, viewer, side))),
   }
+}
+
+fn names_of(db: State, viewer: Teammate, fighters: [Int]) -> List<Text> {
+  db.roster(viewer).filter(id => fighters.has(id)).map(id => db.fighter(viewer, id).profile.name)
 }
 
 fn sheet_bout(
