@@ -111,6 +111,15 @@ p.alert { max-width: none }
 /* ## A playtest */
 
 .planning { align-items: end }
+.leave-out { display: grid; flex-basis: 100%; gap: 0.35rem; min-width: 0; margin-block: 0.5rem }
+.leave-out [role=listbox] {
+  display: grid; grid-template-columns: repeat(auto-fill, minmax(9.5rem, 1fr));
+  grid-auto-rows: max-content; max-height: 11rem; margin: 0; overflow-y: auto;
+}
+.leave-out [role=option] { min-height: 2.4rem; white-space: normal }
+.leave-out [aria-checked=true] :is(svg, span) { color: var(--primary-text); font-weight: 600 }
+.leave-out p { margin: 0 }
+.leave-out [role=option], .left-out { overflow-wrap: anywhere }
 .sheets {
   display: grid; grid-template-columns: repeat(auto-fill, minmax(min(20rem, 100%), 1fr));
   align-items: start; gap: 1rem;

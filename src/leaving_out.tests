@@ -1,7 +1,8 @@
 // Leaving fighters out of a playtest. Each test starts from `playtest_night`.
 import calls { Edit }
-import test_tabs { BrowserTab, css }
+import test_tabs { BrowserTab, browser_only, css, role }
 import server/scenarios { TestClient, kill, start, wait }
+import ./account { signed_in }
 import ./board
 import ./fighters { add_fighter }
 import ./main { play }
@@ -142,5 +143,118 @@ test "each is named once, in the board's present order, even if they're retired 
     dee.send(Server.fighters.set_retired(ilya, true))
     wait(5s)
     expect left_out_in(tab) == ["Left out: Ilya and Yuki"]
+  })
+}
+
+// ## The planning form
+
+fn offered(tab: BrowserTab) -> List<Text> { tab.texts(css("[role=option]")) }
+fn ticked(tab: BrowserTab) -> List<Text> { tab.texts(css("[role=option][aria-checked=true]")) }
+fn toggle(tab: BrowserTab, name: Str) { tab.click(role(:option, name)) }
+
+fn previewed(tab: BrowserTab) -> List<List<Text>> {
+  List.filled_by(tab.count(css(".station")), i => tab.texts(css("#sheet-{i + 1} li")))
+}
+
+test "the preview follows a tick, and its removal" with scenarios, test_tabs {
+  play(() => {
+    (dee, _) = playtest_night()
+    tab = dee.open_tab("/playtest/new?sheets=2&size=3")
+    expect offered(tab) == ["Aiko", "Bruno", "Ilya", "Mara"] and ticked(tab) == []
+    toggle(tab, "Aiko")
+    expect ticked(tab) == ["Aiko"]
+      and previewed(tab) == [
+        ["Bruno v3 vs Ilya v1", "Ilya v1 vs Mara v2", "Bruno v3 vs Mara v2"],
+        ["Mara v2 vs Mara v2", "Ilya v1 vs Ilya v1", "Bruno v3 vs Bruno v3"],
+      ]
+
+    toggle(tab, "Mara")
+    expect tab.texts(css(".alert"))
+      == ["Every recently changed fighter has to play, so untick Mara."]
+    for name in ["Mara", "Aiko"] { toggle(tab, name) }
+    expect ticked(tab) == [] and previewed(tab) == two_sheets_of_three
+    tab.click("Start")
+    expect open_sheets(dee) == two_sheets_of_three
+    expect tab.is_visible("0 of 6 played") and left_out_in(tab) == []
+  })
+}
+
+test "Start leaves out those who are ticked, and the next form has no ticks"
+    with scenarios, test_tabs {
+  play(() => {
+    (dee, _) = playtest_night()
+    tab = dee.open_tab("/playtest/new?sheets=1&size=1")
+    for name in ["Ilya", "Aiko"] { toggle(tab, name) }
+    expect previewed(tab) == [["Bruno v3 vs Mara v2"]]
+    tab.reload()
+    expect ticked(tab) == ["Aiko", "Ilya"]
+    tab.type("Bouts a sheet", "3")
+    tab.click("Start")
+    expect open_sheets(dee)
+      == [["Mara v2 vs Mara v2", "Bruno v3 vs Bruno v3", "Bruno v3 vs Mara v2"]]
+    expect tab.address() == "/playtest" and left_out_in(tab) == ["Left out: Aiko and Ilya"]
+
+    tab.click("End playtest")
+    tab.click("End it")
+    tab.click("Playtest")
+    tab.click("Plan a playtest")
+    expect offered(tab).size == 4 and ticked(tab) == []
+  })
+}
+
+test "Start goes by the ticks, even if the preview is behind" with scenarios, test_tabs {
+  play(() => {
+    (dee, _) = playtest_night()
+    tab = dee.open_tab("/playtest/new?sheets=2&size=3")
+    tab.set_network(:late_request(5s))
+    for name in ["Aiko", "Ilya", "Aiko"] { toggle(tab, name) }
+    expect ticked(tab) == ["Ilya"]
+    tab.click("Start")
+    wait(1m)
+    expect open_sheets(dee) == without_ilya
+  })
+}
+
+test "a ticked fighter who is retired before Start is ignored" with scenarios, test_tabs {
+  play(() => {
+    ((dee, _), lead) = (playtest_night(), signed_in("admin"))
+    tab = dee.open_tab("/playtest/new?sheets=2&size=3")
+    toggle(tab, "Ilya")
+    lead.send(Server.fighters.set_retired(ilya, true))
+    wait(5s)
+    expect offered(tab) == ["Aiko", "Bruno", "Mara"] and left_out_in(tab) == []
+    tab.click("Start")
+    expect open_sheets(dee) == without_ilya
+
+    lead.send(Server.fighters.set_retired(ilya, false))
+    wait(5s)
+    expect tab.is_visible("0 of 5 played") and left_out_in(tab) == []
+  })
+}
+
+test "a search narrows the list, and keeps the ticks that it hides" with scenarios, test_tabs {
+  play(() => {
+    (dee, _) = playtest_night()
+    _ = add_fighter(dee, "chidi")
+    tab = dee.open_tab("/playtest/new")
+    expect offered(tab) == ["Aiko", "Bruno", "chidi", "Ilya", "Mara"]
+    toggle(tab, "Aiko")
+    tab.type("Leave out", "il")
+    tab.press("enter")
+    expect offered(tab) == ["Ilya"] and left_out_in(tab) == ["Left out: Aiko and Ilya"]
+  })
+}
+
+test "on a phone, a large roster scrolls, and leaves Start in sight" with scenarios, test_tabs {
+  browser_only()
+  play(() => {
+    (dee, _) = playtest_night()
+    names = List.filled_by(86, i => Text("{"W".repeat(28)}{i.zero_pad(2)}"))
+    for name in names { _ = add_fighter(dee, name) }
+    tab = dee.open_tab("/playtest/new")
+    tab.resize(390, 844)
+    toggle(tab, names[85])
+    expect ticked(tab) == [copy names[85]] and not tab.overflows_horizontally(css("[role=listbox]"))
+    expect tab.bounding_box("Start").y - tab.bounding_box(css("h1")).y < 600.0
   })
 }

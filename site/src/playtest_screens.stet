@@ -63,9 +63,7 @@ view PlaytestView(playtest: ShownPlaytest, taken: List<OwnBout>, may_design: Boo
       <h1>"Playtest {playtest.id}"</h1>
       <p><strong class="played-so-far">{playtest.progress}</strong></p>
       <p><Dates started_at={playtest.started_at} ended_at={playtest.ended_at}/></p>
-      if not playtest.left_out.is_empty() {
-        <p class="left-out">"Left out: {locale.list(playtest.left_out)}"</p>
-      }
+      <LeftOut names={playtest.left_out}/>
     </hgroup>
     <PastLink/>
     if may_design and playtest.ended_at is none {
@@ -83,6 +81,10 @@ action confirm_and_end(id: Int) {
     await Server.playtests.end(id)
     router.push("/playtest/{id}")
   }
+}
+
+pub view LeftOut(names: List<Text>) {
+  if not names.is_empty() { <p class="left-out">"Left out: {locale.list(names)}"</p> }
 }
 
 view PastLink() {
