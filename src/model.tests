@@ -38,6 +38,7 @@ type Step =
   | check_in_bout(Pick, Verdict)
   | put_back(Person, Pick)
   | wait_seven_hours
+  | leave_out(Pick)
   | start_playtest(Pick, Pick)
   | join(Person, Pick)
   | leave(Person)
@@ -102,6 +103,7 @@ fn Team.take_step(edit self, step: Step) {
       wait(7h)
       @model.time += 7 * 60 * 60
     }
+    :leave_out(pick) => @model.to_leave_out.add(@fighter(pick))
     :start_playtest(sheets, size) => @start(sheets, size)
     :join(person, pick) => if @model.open_playtest() is some(open) {
       sheet = 1 + (pick - 1) % open.sheets.size
@@ -137,13 +139,22 @@ fn Team.check_in(edit self, slip: Slip, verdict: Verdict) {
 // The whiteboard doesn't order two squares that tie, so it checks the server's deal and copies it.
 fn Team.start(edit self, sheet_count: Pick, size: Pick) {
   (dee, room) = (copy @client(:dee), sheet_count * size)
-  due = @model.squares().filter(it => @model.mark(it) is :outdated | :never_tried)
+  var ticked = replace(edit @model.to_leave_out, Set()).keys()
+  if ticked.any(it => @model.changed().has(it)) {
+    expect start_playtest(dee, sheet_count, size, ticked) fails e and e.kind is :invalid
+    ticked.retain(it => not @model.changed().has(it))
+  }
+
+  left_out = @model.fighters().filter(it => ticked.has(it))
+  due = @model.squares().filter(
+    it => @model.mark(it) is :outdated | :never_tried and not left_out.any(one => has(it, one))
+  )
   if @model.open_playtest() is not none or due.is_empty() or 2 * room < @model.changed().size {
-    expect start_playtest(dee, sheet_count, size) fails e and e.kind is :invalid
+    expect start_playtest(dee, sheet_count, size, ticked) fails e and e.kind is :invalid
     return
   }
 
-  expect start_playtest(dee, sheet_count, size) == @model.playtests.size + 1
+  expect start_playtest(dee, sheet_count, size, ticked) == @model.playtests.size + 1
   sheets = dee.send(Server.playtests.one(@model.playtests.size + 1)).sheets.map(sheet => {
     sheet.bouts.map(it => @shown(:dee, it.matchup.low.fighter, it.matchup.high.fighter))
   })
@@ -151,14 +162,22 @@ fn Team.start(edit self, sheet_count: Pick, size: Pick) {
   count = min(room, due.size)
   expect sheets.sum(it => it.size) == count and sheets.size == min(sheet_count, count)
   dealt = List.filled_by(count, i => sheets[i % sheet_count][i / sheet_count].square())
-  is_too_long = dee.send(Server.session.plan(false)).bouts.size > room
-  listed = squares_of(dee.send(Server.session.plan(is_too_long)).bouts)
+  listed = session_list_without(dee, left_out, room)
   expect dealt[..listed.size] == listed
 
   queue = due.filter(it => not listed.has(it)).map(it => (not @model.has_fix(it), @model.place(it)))
   expect dealt[listed.size..].map(it => (not @model.has_fix(it), @model.place(it)))
     == queue.sorted()[..count - listed.size]
-  @model.playtests.push(Clipboards { sheets })
+  @model.playtests.push(Clipboards { sheets, left_out })
+}
+
+// Retiring the fighters for a moment takes their pairings off the grid.
+fn session_list_without(dee: TestClient, left_out: [Int], room: Int) -> List<Square> {
+  for fighter in left_out { dee.send(Server.fighters.set_retired(fighter, true)) }
+  is_too_long = dee.send(Server.session.plan(false)).bouts.size > room
+  listed = squares_of(dee.send(Server.session.plan(is_too_long)).bouts)
+  for fighter in left_out { dee.send(Server.fighters.set_retired(fighter, false)) }
+  listed
 }
 
 // This counts back from the newest report.
@@ -243,7 +262,10 @@ fn compare_sheet_names(plan: Plan, model: Whiteboard) {
 
 fn compare_playtests(client: TestClient, viewer: Person, model: Whiteboard) {
   for position, playtest in model.playtests {
-    sheets = client.send(Server.playtests.one(position + 1)).sheets
+    shown = client.send(Server.playtests.one(position + 1))
+    names = playtest.left_out.map(it => Text(client.send(Server.fighters.one(it)).name))
+    expect shown.left_out == names.sorted_by(it => it.lower_ascii())
+    sheets = shown.sheets
     expect sheets.size == playtest.sheets.size
     expect sheets[0].number == (playtest.seats.get(viewer) else 1)
     for sheet in sheets {
@@ -335,5 +357,13 @@ test "they agree on two playtests, through changes, late reports and withdrawals
     :spar(:dee, 2, 3, :sound), :play_from_sheet(:tom, 2, 1, :broken), :retire_or_bring_back(1),
     :save(:sound), :end_playtest, :play_from_sheet(:tom, 1, 2, :sound), :start_playtest(5, 1),
     :withdraw(:noor, 2), :retire_or_bring_back(1), :join(:noor, 2), :leave(:noor),
+  ])
+}
+
+test "they agree on who is left out, through a change, a renaming and a retirement" with scenarios {
+  play_out([
+    :add_fighter, :spar(:tom, 1, 2, :broken), :spar(:tom, 3, 4, :broken), :post(2), :leave_out(4),
+    :leave_out(2), :leave_out(1), :start_playtest(2, 2), :rename(4), :retire_or_bring_back(1),
+    :end_playtest, :leave_out(1), :leave_out(3), :start_playtest(1, 5), :retire_or_bring_back(1),
   ])
 }

@@ -37,6 +37,7 @@ pub data Bout { slip: Slip, time: Int }
 // A playtest is a row of clipboards, whose slips get ticks like any other.
 pub data Clipboards {
   sheets: List<List<Slip>>,
+  left_out: List<Int>,
   seats: Map<Person, Int> = Map(),
   notes_at_end: Int? = none,  // how many were on the board when it ended
 }
@@ -49,6 +50,7 @@ pub data Whiteboard {
   notes: List<Note> = [],
   bouts: List<Bout> = [],
   playtests: List<Clipboards> = [],
+  to_leave_out: Set<Int> = Set(),  // on the planning form
 }
 
 pub fn Whiteboard.post(edit self, fighter: Int) {
