@@ -145,7 +145,7 @@ pub fn State.drop_bout(edit self, tx: Tx, pairing: Pairing) {
 
 // Returns the new playtest's id.
 pub fn State.start_playtest(edit self, tx: Tx, lineup: Lineup) -> Int {
-  proved require @is_fit_to_start(lineup.bouts)
+  proved require @is_fit_to_start(lineup.bouts) and has_nobody_left_out(lineup)
 
   _ = check_designer(tx)
   id = @playtests.size() + 1

@@ -16,6 +16,10 @@ pub spec fn State.is_active(self, fighter: Int) -> Bool {
   @fighters.row(fighter) is some(found) and not found.is_retired
 }
 
+pub spec fn State.is_called(self, fighter: Int, name: Text) -> Bool {
+  @fighters.row(fighter) is some(found) and found.profile.name == name
+}
+
 // Whether both fighters are at these versions now.
 pub spec fn State.is_current(self, matchup: Matchup) -> Bool {
   matchup.low.version == @version_now(matchup.low.fighter)
@@ -98,6 +102,19 @@ pub spec fn State.is_fit_to_start(self, bouts: [Matchup]) -> Bool {
     }
 }
 
+pub spec fn has_nobody_left_out(lineup: Lineup) -> Bool {
+  every fighter in lineup.left_out {
+    every it in lineup.bouts { it.low.fighter != fighter and it.high.fighter != fighter }
+  }
+}
+
+// Whether each who was ticked exists, and just the active ones are left out.
+pub spec fn State.follows_the_ticks(self, lineup: Lineup, ticked: [Int]) -> Bool {
+  ticked.all(fighter => @version_now(fighter) > 0) and every fighter: Int {
+    lineup.left_out.has(fighter) == (ticked.has(fighter) and @is_active(fighter))
+  }
+}
+
 // This leaves out those that were saved after any `ending`.
 spec fn State.any_report_until(self, ending: Ending?, passes: fn(Report) -> Bool) -> Bool {
   any id: Text {
@@ -142,6 +159,15 @@ pub spec fn State.outdates_nothing_in(self, before: State) -> Bool {
 
 pub spec fn State.has_roster_of(self, before: State) -> Bool {
   identical(@fighters, before.fighters) and identical(@changes, before.changes)
+}
+
+// Whether the playtest `added` is new, and every other row of every table is as it was.
+pub spec fn State.is_one_playtest_after(self, before: State, added: Int) -> Bool {
+  identical(self, State { ..before, playtests: @playtests })
+    and before.playtests.row(added) is none
+    and every id: Int {
+      id == added or identical(@playtests.row(id), before.playtests.row(id))
+    }
 }
 
 // ## What `State.invariants` keeps true

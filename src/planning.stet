@@ -7,7 +7,7 @@ import ./reports
 import ./rows { Lineup, SheetCount, SheetSize }
 import ./session { are_recently_changed }
 import ./standing { Standing }
-import ./state { State, Teammate, teammate }
+import ./state { State, Teammate, has_nobody_left_out, teammate }
 
 // Either the titles of each sheet's bouts, or why Start would be refused.
 pub type Preview = sheets(List<List<Text>>) | refused(Text)
@@ -43,8 +43,12 @@ export mutation start(
     db.saved_playtest(result) is some(saved)
       and (old db).is_fit_to_start(saved.lineup.bouts)
       and saved.lineup.bouts.size <= sheets * size
+      and (old db).follows_the_ticks(saved.lineup, leave_out)
+      and has_nobody_left_out(saved.lineup)
   }
 
+  // The harm would be to take a fighter off everyone's board, as retiring them does.
+  claim if succeeds { db.is_one_playtest_after(old db, result) }
   claim db.outdates_nothing_in(old db)
 
   match choose(db, teammate(user), sheets, size, leave_out) {
@@ -61,7 +65,10 @@ fn choose(
   leave_out: [Int],
 ) -> Choice {
   claim if succeeds and result is :lineup(lineup) {
-    db.is_fit_to_start(lineup.bouts) and lineup.bouts.size <= sheets * size
+    db.is_fit_to_start(lineup.bouts)
+      and lineup.bouts.size <= sheets * size
+      and db.follows_the_ticks(lineup, leave_out)
+      and has_nobody_left_out(lineup)
   }
 
   viewer.check_may_design()

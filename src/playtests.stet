@@ -115,6 +115,8 @@ fn shown(db: State, viewer: Teammate, id: Int, playtest: Playtest, now: Moment) 
 }
 
 fn names_of(db: State, viewer: Teammate, fighters: [Int]) -> List<Text> {
+  claim if succeeds { are_names_of(db, result, fighters) }
+
   db.roster(viewer).filter(id => fighters.has(id)).map(id => db.fighter(viewer, id).profile.name)
 }
 
@@ -160,13 +162,18 @@ export mutation join(edit db: State, edit tx: Tx, id: Int, sheet: Int) {
 export mutation leave(edit db: State, edit tx: Tx, id: Int) { db.leave_sheet(tx, id) }
 export mutation end(edit db: State, edit tx: Tx, id: Int) { db.end_playtest(edit tx, id) }
 
-// Each bout that's shown is one of those that were saved, and stands as the reports say.
+// Each bout that's shown is one of those that were saved, and stands as the reports say. Each name
+// that's shown as left out is that of a fighter who was.
 spec fn is_true_of(db: State, playtest: ShownPlaytest) -> Bool {
   saved = db.saved_playtest(playtest.id) else return false
-  every sheet in playtest.sheets {
+  are_names_of(db, playtest.left_out, saved.lineup.left_out) and every sheet in playtest.sheets {
     every bout in sheet.bouts {
       saved.lineup.bouts.has(bout.matchup)
         and bout.outcome == db.outcome_at(bout.matchup, saved.ending)
     }
   }
+}
+
+spec fn are_names_of(db: State, names: [Text], fighters: [Int]) -> Bool {
+  every name in names { fighters.any(fighter => db.is_called(fighter, name)) }
 }
