@@ -73,6 +73,7 @@ def check():
     assert changed <= {fighter for bout in fewest for fighter in pair_of(bout["standing"])}
     assert len(fewest) == len(changed) // 2
     check_playtest(ids)
+    check_leaving_out(ids)
 
 
 # Every fighter has three notes to show, each of the greatest length.
@@ -101,6 +102,25 @@ def check_playtest(ids):
     timed("playtests/end", id=playtest)
     assert [it["id"] for it in timed("playtests/past")] == [playtest]
     assert timed("playtests/one", id=playtest)["progress"] == "30 of 360 played"
+
+
+# The 27 fighters who stay are just enough to fill every sheet.
+def check_leaving_out(ids):
+    staying, left_out = ids[:27], ids[27:]
+    for fighter in staying:
+        call("changes/post", fighter=fighter, note="Slower jab")
+    for fighter in left_out:
+        side = {"fighter": fighter, "version": call("fighters/one", id=fighter)["version"]}
+        call("reports/check_in", a=side, b=side, verdict="sound", note="")
+
+    grid = call("board/grid")
+    timed("planning/preview", sheets=12, size=30, leave_out=left_out)
+    timed("planning/start", sheets=12, size=30, leave_out=left_out)
+    current = timed("playtests/current")
+    pairs = {pair_of(bout) for sheet in current["sheets"] for bout in sheet["bouts"]}
+    assert len(pairs) == 360 and {fighter for pair in pairs for fighter in pair} == set(staying)
+    assert current["left_out"] == [it["name"] for it in grid["fighters"] if it["id"] in left_out]
+    assert call("board/grid") == grid
 
 
 def pair_of(standing):
