@@ -1,6 +1,6 @@
 # Sparring Since the Change
 
-A fighting game team's board of which pairings have been played since either fighter was last changed. Designers post a note when they adjust a fighter. Testers check in after sparring, and say whether the pairing felt sound or broken. The board draws every pairing as fresh, outdated, broken or never tried, and proposes the next session's bouts. For a playtest night, a designer deals the bouts that are due onto a sheet for each station, and everyone follows its progress.
+A fighting game team's board of which pairings have been played since either fighter was last changed. Designers post a note when they adjust a fighter. Testers check in after sparring, and say whether the pairing felt sound or broken. The board draws every pairing as fresh, outdated, broken or never tried, and proposes the next session's bouts. For a playtest night, a designer deals the bouts that are due onto a sheet for each station, and everyone follows its progress. The designer can leave out fighters who are about to be reworked, unless they're recently changed.
 
     ADMIN_EMAIL=you@example.com ADMIN_PASSWORD=a-long-password stet run --watch
 
@@ -22,6 +22,8 @@ NOTES.md has the rules, and who may do what.
   - **"Most neglected" has each changed fighter exactly once.** It passes over a pairing only if one of that pairing's changed fighters has a bout that has waited as long.
   - **"Fewest bouts" has half as many bouts as there are changed fighters, rounded up,** so no list could be shorter. With an odd number, one of them may play twice. That the odd one out gets their most neglected pairing is only tested.
 - **A playtest starts with a bout for every recently changed fighter, and no pairing twice** (src/planning.stet). Each bout is between active fighters at their latest versions, and has no unwithdrawn report on those. There are no more than the sheets have room for in all. Which other bouts are chosen, their order, the dealing, and when Start is refused are only tested.
+- **A playtest has no bout with a fighter whom it names as left out** (src/planning.stet and src/playtests.stet). Start saves just the active fighters among those that it's sent, and never succeeds if one doesn't exist. That the form sends its ticks, that every left-out fighter is named, and the order of the names are only tested.
+- **Start adds one playtest, and alters no other playtest, fighter, note, report, taken bout or seat,** whoever is left out (src/planning.stet). So the board's squares stay as they were. That the session list makes the same choices afterward is only tested.
 - **A playtest's bout is never sent as played without an unwithdrawn report on exactly its versions** (src/outcomes.stet and src/playtests.stet). Each is one that was saved at Start, and is sound, broken, not needed, left or not played just as NOTES.md says. That no bout is missing from the sheets, the counts in the progress line, and that an ending's cutoff falls between the right two reports are only tested.
 - **Someone who hasn't been let in gets the same refusal from every call about the game,** whatever is saved (src/privacy.stet). It says nothing of how long a refusal takes. That it leaves out no call is tested: src/privacy.tests fails for any route of the server's that the proof doesn't call, apart from a list of those for accounts and for the page itself. That those tell nothing about the game is only tested.
 - **No mutation can** do any of these (src/rules.stet), which are also checked on every save:
@@ -30,7 +32,7 @@ NOTES.md has the rules, and who may do what.
   - report on a version that doesn't exist, take a bout at one, or move a taken bout to other versions
   - let anyone below a designer edit a fighter or post a change, or anyone but its author reword a note
   - let anyone post, report, or take or put back a bout for another's account. The name that's shown for an account is its owner's to choose, and may be the same as another's.
-  - erase a playtest, alter its bouts or their versions, reopen it, or let anyone below a designer start or end one
+  - erase a playtest, alter its bouts, their versions or who is left out, reopen it, or let anyone below a designer start or end one
   - put someone else on a sheet or take them off, or alter who is on a playtest that has ended
 
 The proofs take the libraries' word for how rows and indexes are kept, and for who is calling and in what role. They don't rule out a panic, or a save that fails. Some rest on every report being on versions that exist, and every fighter's version having a note. That's proved of each mutation, and checked on the rows that a new release starts with (`State.invariants`).
@@ -38,24 +40,25 @@ The proofs take the libraries' word for how rows and indexes are kept, and for w
 ## What's only tested
 Nothing else about the page is proved. `stet test` opens it for several people at once, and reads back the grid, the counts and the lists. It also covers lost replies, restarts, and a change that's posted while a report is being written or sent, or a bout taken. src/check_in_form.tests takes random steps on the check-in form, and checks that no post alters the versions that it sends. It also takes them from when a tab is loaded, and checks that each report is for versions that the tester knew of, chose or took. src/version_question.tests checks when the form asks, and what it shows, and src/sheet_versions.tests does that for someone on a sheet.
 
-src/model.tests compares the server with a plain whiteboard over random steps, in which four people post, report, withdraw, take bouts, run playtests, and add, rename and retire fighters. It and the scenes check these, which aren't proved:
+src/model.tests compares the server with a plain whiteboard over random steps, in which four people post, report, withdraw, take bouts, run playtests with or without some fighters, and add, rename and retire fighters. It and the scenes check these, which aren't proved:
 - The fixes to confirm and the five other bouts beside the list. The rule for whether one pairing has a fix is proved (src/standing.stet).
 - Who is shown as playing a bout, and that it stays taken until it's put back or checked in.
 - That someone who may withdraw a report, take a bout, reword a note or edit the roster isn't refused.
 - Who is shown on a sheet, the notes on its bouts, the list of past playtests, and the sheet that the session list names.
 - The order of the fighters, the names and notes that are shown, a pairing's history and the activity feed.
 
-That only a lead can let people in, give roles or learn an email address is tested (src/access.tests and src/people.tests). That only a lead can set someone else's name, that no two fighters share one, and that only one playtest is open are checked on every save. That spaces and invisible characters don't make a fighter's name different is only tested. `stet test --scripts` also runs the built server with 90 fighters, 5,000 reports and a playtest of 360 bouts. One test, of a click outside a dialog, runs only with `stet test --browser`.
+That only a lead can let people in, give roles or learn an email address is tested (src/access.tests and src/people.tests). That only a lead can set someone else's name, that no two fighters share one, and that only one playtest is open are checked on every save. That spaces and invisible characters don't make a fighter's name different is only tested. `stet test --scripts` also runs the built server with 90 fighters, 5,000 reports and playtests of 360 bouts, one with 63 fighters left out. Three tests, of a click outside a dialog and of layouts on a phone, run only with `stet test FILE --browser`.
 
 The server can't know which build a tester really played. It takes their word for the versions, as it does for the verdict.
 
 ## The code
 Start with src/rows.stet and src/state.stet for the data, and then src/standing.stet and src/planner.stet for the idea. src/planning.stet starts a playtest, and src/outcomes.stet says how its bouts stand. Most other files in src/ export what the screens in site/src/ call, and share/ has what both sides use. site/src/tab_memory.stet has the versions that a tab remembers. src/facts.stet has the words that the claims are written in, and like src/promises.stet, src/privacy.stet, src/session_claims.stet and src/planner_lemmas.stet, it's never run. src/sample_team.tests sets up a team for taking screenshots. After changing a saved type, run `stet accept`.
 
-The page uses Stet's look, data tables, dialogs, menus, tabs, toasts, tooltips and list keys. It leaves out these:
+The page uses Stet's look, combobox, data tables, dialogs, menus, tabs, toasts, tooltips and list keys. It leaves out these:
 - **extra/data_table, for the grid and the playtests.** The grid is a matrix with headings on both axes, and has no records to sort, search or turn into cards. A sheet and the past playtests are lists in a fixed order, with no columns.
 - **extra/zoomable.** A large grid scrolls instead, which keeps the fighters' names in view.
-- **widgets/combobox.** A roster fits in a plain select, which finds a name as it's typed and suits a phone.
+- **widgets/combobox, for naming one fighter.** A roster fits in a plain select, which finds a name as it's typed and suits a phone.
+- **Its MultiSelect, for "Leave out".** That takes a chosen fighter off the list, where the form has to list them all with ticks. So it uses the Combobox that ticks several.
 
 ## Putting it online
 Stet's pages are experimental, and `stet doc KNOWN.pages` lists their known bugs.
