@@ -11,24 +11,28 @@ The screens follow changes as they're posted, so the check-in form asks which ve
 NOTES.md has the rules, and who may do what.
 
 ## What's proved
-`stet prove` shows these for every input. They're about the queries and mutations that the page calls, the saved rows, and how the check-in form picks a version.
+`stet prove` shows these for every input. All but one are about what the server saves and sends. What the screens draw from that, including the names and versions in a bout's title, is only tested. Below, a withdrawn report counts for nothing, an *active* fighter is one who isn't retired, and a *recently changed* one is active and has no report on their latest version.
 
 - **A pairing is the same whichever fighter is named first** (share/pairing.stet).
-- **The grid has each pairing of the active fighters once, and no other** (src/board.stet). Each has its fighters' latest versions, and the status and the time last played that its reports give. It's fresh only if someone has played both fighters as they are now, and nobody says that those versions are broken, leaving out withdrawn reports.
+- **The grid has each pairing of the active fighters once, and no other** (src/board.stet). Each has its fighters' latest versions, and its status and the time last played follow from its reports. It's fresh only if someone has reported on both fighters as they are now, and nobody says that those versions are broken.
 - **Posting a change outdates each tried pairing on the grid that includes the fighter, and alters no other status** (src/promises.stet). Rewording a note, and editing or retiring a fighter, alter no version and no report.
-- **Checking in saves one report, for the versions that were sent** (src/reports.stet). Someone on the team is refused only for a fighter or a version that has never existed, two versions in a mirror match, or a note that's too long. If a change overtakes a report, it's still accepted, and the pairing is outdated (src/promises.stet). That the page sends the versions that it showed is only tested.
-- **A fighter who is newly named on the check-in form never gets a later version than the tab remembers,** unless the tester took that bout at it, or it's in the other corner of a mirror match already (site/src/shown_versions.stet). Apart from in such a mirror match, they get no version just when they're being asked about and the bout isn't taken. If they get one and the bout isn't taken, it's that of any bout that's left for that pairing on their own sheet, as long as that's no later than the tab remembers. Which bouts the form is told are left, what the tab remembers, when the form decides whom to ask about, and which versions stay in the other corner are only tested.
-- **Both session lists play every recently changed fighter, in order of neglect,** and each bout is a square of the grid that has such a fighter (src/session.stet and src/session_claims.stet). How ties are broken is only tested.
-  - **"Most neglected" has each changed fighter exactly once.** It passes over a pairing only if one of that pairing's changed fighters has a bout that has waited as long.
-  - **"Fewest bouts" has half as many bouts as there are changed fighters, rounded up,** so no list could be shorter. With an odd number, one of them may play twice. That the odd one out gets their most neglected pairing is only tested.
-- **A playtest starts with a bout for every recently changed fighter, and no pairing twice** (src/planning.stet). Each bout is between active fighters at their latest versions, and has no unwithdrawn report on those. There are no more than the sheets have room for in all. Which other bouts are chosen, their order, the dealing, and when Start is refused are only tested.
-- **A playtest has no bout with a fighter whom it names as left out** (src/planning.stet and src/playtests.stet). Start saves just the active fighters among those that it's sent, and never succeeds if one doesn't exist. That the form sends its ticks, that every left-out fighter is named, and the order of the names are only tested.
-- **Start adds one playtest, and alters no other playtest, fighter, note, report, taken bout or seat,** whoever is left out (src/planning.stet). So the board's squares stay as they were. That the session list makes the same choices afterward is only tested.
-- **A playtest's bout is never sent as played without an unwithdrawn report on exactly its versions** (src/outcomes.stet and src/playtests.stet). Each is one that was saved at Start, and is sound, broken, not needed, left or not played just as NOTES.md says. That no bout is missing from the sheets, the counts in the progress line, and that an ending's cutoff falls between the right two reports are only tested.
-- **Someone who hasn't been let in gets the same refusal from every call about the game,** whatever is saved (src/privacy.stet). It says nothing of how long a refusal takes. That it leaves out no call is tested: src/privacy.tests fails for any route of the server's that the proof doesn't call, apart from a list of those for accounts and for the page itself. That those tell nothing about the game is only tested.
-- **No mutation can** do any of these (src/rules.stet), which are also checked on every save:
+- **Checking in saves one report, for the versions that the form sent** (src/reports.stet). Someone on the team is refused only for a fighter or a version that has never existed, two versions in a mirror match, or a note that's too long. If a change is posted first, the report is still accepted, and the pairing is outdated (src/promises.stet).
+- **Naming a fighter on the check-in form never gives them a later version than the tab remembers,** unless the tester took that bout at it (site/src/shown_versions.stet).
+  - If the bout isn't taken, a fighter whom the form is asking about gets no version. Any other gets that bout's version on the tester's own sheet, if it's left there and is no later than the tab remembers.
+  - A mirror match is the exception, since the fighter may get the version that's in the other corner.
+  - The rest of the form is only tested: what the tab remembers, whom it asks about, which bouts it's told are left, that a taken bout's versions are used, and that it sends the versions that it shows.
+  - **It isn't proved that a version which the tester chose stays chosen.** REVIEWS.md has a case where changing the opponent drops it.
+- **Both session lists play every recently changed fighter** (src/session.stet and src/session_claims.stet). Each bout is a square of the grid that has such a fighter, and a list's bouts are in order of how long they've been neglected. How ties are broken is only tested.
+  - **"Most neglected" has each of those fighters exactly once.** It passes over a pairing only if one of that pairing's changed fighters has a bout that has waited as long.
+  - **"Fewest bouts" has half as many bouts as there are changed fighters, rounded up,** so no list could be shorter. It may pass over the pairing neglected longest, and with an odd number, one fighter may play twice. That the odd one out gets their most neglected pairing is only tested.
+- **A playtest starts with a bout for every recently changed fighter, and no pairing twice** (src/planning.stet). Each bout is between active fighters at their latest versions, and has no report on those. There are no more bouts than the sheets can hold in all. The preview, which other bouts are chosen, their order, the dealing, and when Start is refused are only tested.
+- **A playtest has no bout with a fighter whom it names as left out** (src/planning.stet and src/playtests.stet). Start leaves out just the active fighters among those that it's asked to, and is refused if one doesn't exist. That the form sends its ticks, and that the playtest names every one of them, in order, are only tested.
+- **Start adds one playtest and alters nothing else in the game,** whoever is left out (src/planning.stet). So the board's squares and the other playtests stay as they were. That the session list makes the same choices afterward is only tested.
+- **A playtest's bout never counts as played without a report on exactly its versions** (src/outcomes.stet and src/playtests.stet). Each bout on a sheet was chosen at Start, and is sound, broken, not needed, left or not played by the rules in NOTES.md. That no bout is missing from the sheets, the counts in the progress line, and which reports came before the playtest's end are only tested.
+- **Someone who hasn't been let in gets the same refusal from every call about the game,** whatever is saved (src/privacy.stet). The proof says nothing of how long a refusal takes. It lists those calls, and src/privacy.tests checks that none is missing. That the other calls, which are for accounts, live updates and the page itself, tell nothing about the game is only tested.
+- **No call can** do any of these (src/rules.stet), which are also checked on every save:
   - erase a fighter, a change or a report, or add a version without a note
-  - alter a report but to withdraw it, which takes a lead, or its tester while they're on the team
+  - alter a report, except that a lead can withdraw it, as can its tester while they're on the team
   - report on a version that doesn't exist, take a bout at one, or move a taken bout to other versions
   - let anyone below a designer edit a fighter or post a change, or anyone but its author reword a note
   - let anyone post, report, or take or put back a bout for another's account. The name that's shown for an account is its owner's to choose, and may be the same as another's.
