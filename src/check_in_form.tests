@@ -12,15 +12,15 @@ import ./planning { start_playtest }
 import ./playtests
 import ./reports { latest, matchup_of }
 
-table Name | id: Int | label: Str {
-  mara     | 1       | "Mara"
-  bruno    | 2       | "Bruno"
-  aiko     | 3       | "Aiko"
+pub table Name | id: Int | label: Str {
+  mara         | 1       | "Mara"
+  bruno        | 2       | "Bruno"
+  aiko         | 3       | "Aiko"
 }
 
-table Corner | label: Str {
-  first      | "First fighter"
-  second     | "Second fighter"
+pub table Corner | label: Str {
+  first          | "First fighter"
+  second         | "Second fighter"
 }
 
 type EarlyVersion = Int where 1 <= it <= 2

@@ -1,10 +1,14 @@
 // A version that the tester chose stays until they choose another, or its fighter leaves the form.
 import test_tabs { BrowserTab, css }
 import server/scenarios { TestClient, wait }
+import ../share/pairing { Side }
+import ./board { three_fighters }
 import ./bouts
 import ./changes { change }
+import ./check_in_form { Corner, Name }
 import ./fighters
 import ./main { play }
+import ./pairings
 import ./planning { aiko, bruno, mara, playtest_night, start_playtest }
 import ./playtests
 import ./reports { latest, matchup_of }
@@ -102,5 +106,125 @@ test "a version follows the bout until it's chosen, and again once its fighter h
     if each(false, true) { tab.reload() }
     for name in ["Ilya", "Mara"] { pick(tab, "First fighter", name) }
     expect versions(tab) == ("3", "3")
+  })
+}
+
+// ## Any steps at all
+
+type PastVersion = Int where 1 <= it <= 3
+
+type Step =
+  | name(Corner, Name)
+  | choose(Corner, PastVersion)
+  | use_taken_versions
+  | post(Name)
+  | reload
+  | leave_and_go_back
+
+// What holds when the form opens. The tab remembers everyone at v3. The taken bouts are at v1, as
+// is Mara in the link, and the sheet has every pairing at v2.
+data Opening { taken: [(Name, Name); 2], is_on_sheet: Bool, asked: Name?, is_from_a_link: Bool }
+
+fn open_form(dee: TestClient, tom: TestClient, opening: Opening) -> BrowserTab {
+  for (a, b) in opening.taken { take_bout(tom, a.id, b.id) }
+  for name in Name.all { change(dee, name.id) }
+  if opening.is_on_sheet {
+    tom.send(Server.playtests.join(start_playtest(dee, 1, 6), 1))
+  }
+
+  for name in Name.all { change(dee, name.id) }
+  tab = tom.open_tab("/")
+  if opening.asked is some(name) { change(dee, name.id) }
+  tab.visit(if opening.is_from_a_link { "/check-in?a=1&av=1&b=2&bv=3" } else { "/check-in" })
+  tab
+}
+
+// The form as NOTES.md describes it, for which a reload, Back and a post are nothing.
+data PaperForm { opening: Opening, corners: Map<Corner, Name>, chosen: Map<Name, Int> = Map() }
+
+fn PaperForm.name(edit self, corner: Corner, name: Name) {
+  @corners[corner] = name
+  named = @corners.values()
+  @chosen.retain((fighter, _) => named.has(fighter))
+}
+
+fn PaperForm.is_taken(self) -> Bool {
+  named = @corners.values()
+  @opening.taken.any(((a, b)) => named == [a, b] or named == [b, a])
+}
+
+fn PaperForm.version(self, name: Name) -> Int? {
+  if @chosen.get(name) is some(version) { return version }
+  if @is_taken() { return 1 }
+  if @opening.asked == name { return none }
+  if @opening.is_on_sheet and @corners.size == 2 { return 2 }
+  if @opening.is_from_a_link and name is :mara { 1 } else { 3 }
+}
+
+fn take_step(tab: BrowserTab, dee: TestClient, edit paper: PaperForm, step: Step) {
+  match step {
+    :name(corner, name) => {
+      pick(tab, corner.label, name.label)
+      paper.name(corner, name)
+    }
+    :choose(corner, version) => {
+      name = paper.corners.get(corner) else return
+
+      // A browser says nothing of a list that's left as it was, so this goes by way of another.
+      if paper.version(name) == version {
+        pick(tab, "{corner.label}'s version", "{version % 3 + 1}")
+      }
+
+      pick(tab, "{corner.label}'s version", "{version}")
+      paper.chosen[name] = version
+    }
+    :use_taken_versions => if tab.is_visible("Use those versions") {
+      tab.click("Use those versions")
+      for name in paper.corners.values() { paper.chosen[name] = 1 }
+    }
+    :post(name) => change(dee, name.id)
+    :reload => tab.reload()
+    :leave_and_go_back => {
+      tab.click(css("header nav a", text: "Activity"))
+      tab.back()
+    }
+  }
+
+  wait(5s)
+}
+
+test "a fighter is at the version last chosen since they came on the form, or else the usual one" (
+  opening: Opening,
+  steps: [Step; 40],
+) with scenarios, test_tabs {
+  set_time_limit(5m)
+  play(() => {
+    (dee, tom) = three_fighters()
+    tab = open_form(dee, tom, opening)
+    var paper = PaperForm { opening, corners: Map() }
+    if opening.is_from_a_link {
+      paper.name(:first, :mara)
+      paper.name(:second, :bruno)
+    }
+
+    for step in steps {
+      take_step(tab, dee, edit paper, step)
+      for corner, name in paper.corners {
+        expect tab.value(corner.label) == "{name.id}"
+        expect tab.value("{corner.label}'s version").to_int() == paper.version(name)
+      }
+    }
+
+    // What's saved is what was shown.
+    first = paper.corners.get(:first) else return
+    second = paper.corners.get(:second) else return
+    played = matchup_of(
+      Side { fighter: first.id, version: paper.version(first) else return },
+      Side { fighter: second.id, version: paper.version(second) else return },
+    )
+
+    save(tab)
+    expect tom.send(Server.pairings.record(first.id, second.id)).reports.map(it => it.played)
+      == [played]
   })
 }
