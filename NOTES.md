@@ -21,6 +21,7 @@ Anyone can make an account, and learns nothing about the game, from any call, un
 - Changing a fighter outdates exactly the pairings that include it.
 - A pairing is the same whichever fighter is named first.
 - A report belongs to the versions that the tester was shown, even if a designer posts a change before it's saved.
+- A report has the version that the tester last chose for a fighter, if that fighter has been on the form ever since.
 - A change that's posted after a tester's page was loaded never gets their report onto the new version, unless they've chosen that version or taken a bout at it.
 - A pairing is never fresh unless somebody has played both fighters as they are now.
 - A pairing is never fresh while a report says that it's broken as it is now.
@@ -56,11 +57,12 @@ Anyone can make an account, and learns nothing about the game, from any call, un
 - A fix to confirm that's on the session list is marked there. Beside the list are all the other fixes, and the five most neglected of the other pairings that are outdated or never tried.
 - A fix stays to be confirmed until someone reports on later versions. A report that has an earlier version of either fighter than the broken one doesn't count.
 - A tab remembers each fighter's version from when it first showed the game, or was first signed in as someone on the team, as on the account screen. A fighter who is added later is remembered at v1. Saving a report on a later version makes that the remembered one.
-- A fighter who is named on the check-in form, by a button or by the tester, is at the version of the tester's taken bout on that pairing.
+- A version that the tester chose on the check-in form stays until they choose another, or that fighter leaves the form, even if the form would have offered the same one. Answering its question is choosing, and so is "Use those versions". Opening a list and leaving it as it was isn't.
+- Until a version is chosen, a fighter who is named on the form, by a button or by the tester, is at the version of the tester's taken bout on that pairing.
 - With no such bout, a fighter who had gone past their remembered version when the form opened has no version. The form asks which was played, and shows the notes since the remembered one. There's no time limit, and nothing is saved until the tester chooses. A mirror match is asked once.
 - A fighter who isn't asked about, in a pairing that isn't taken but is left on the tester's own sheet, is at the sheet's version, whatever link was followed. If that's later than the remembered one, as on a form that was already open, the sheet is ignored, and the form warns of the newer version without asking.
 - Any other fighter is at their remembered version, or at an older one that's in the link that was followed. A change that's posted after the form opened moves nothing, and isn't asked about.
-- A form that's reloaded, or returned to by Back, is the same form, with the same questions and answers. An answer lasts while its fighter is on the form.
+- A form that's reloaded, or returned to by Back, is the same form, with the same questions and choices, and it offers the same versions.
 - A tester can choose another version when they check in, and is warned if the latest is less than an hour old. A mirror match has one version for both sides.
 - A withdrawn report stays in the history, counts for nothing, and can't be restored.
 - A change can't be taken back. Rewording its note, or editing a fighter's name or style, outdates nothing.

@@ -109,6 +109,21 @@ test "a version follows the bout until it's chosen, and again once its fighter h
   })
 }
 
+test "a form that's returned to keeps its versions, though the tab now remembers later ones"
+    with scenarios, test_tabs {
+  play(() => {
+    (dee, tom) = playtest_night()
+    tab = tom.open_tab("/check-in")
+    pick(tab, "First fighter", "Mara")
+    change(dee, mara)
+    tab.click("Activity")
+    tab.reload()
+    tab.back()
+    pick(tab, "Second fighter", "Aiko")
+    expect versions(tab) == ("2", "1")
+  })
+}
+
 // ## Any steps at all
 
 type PastVersion = Int where 1 <= it <= 3

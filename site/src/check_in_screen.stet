@@ -11,36 +11,42 @@ import ../../src/reports
 import ./corner { Corner }
 import ./layout { Game }
 import ./links { Next }
-import ./shown_versions { Pick, Remembered, ShownVersions }
+import ./shown_versions { Offer, Pick, Remembered, ShownVersions }
 import ./tab_memory
 
 // A link has the fighters and the versions that were on the screen. The form settles those as it
 // `opened`, along with whom to `ask` about, and from then on only the tester changes them. It's all
-// in the address, so neither a designer's post nor a reload can move a report or answer a question.
+// in the address, with whose version was `chosen`, so neither a designer's post nor a reload can
+// move a report, answer a question or drop a choice.
 view CheckInScreen(
   edit a: Int? = none,
   edit av: Int? = none,
   edit b: Int? = none,
   edit bv: Int? = none,
   edit ask: List<Int> = [],
+  edit chosen: List<Int> = [],
+  edit offers: List<Offer> = [],
   edit opened: Bool = false,
   then: Next = :board,
 ) at "/check-in" in Game {
   live roster = await Server.fighters.list()
   live taken = await Server.bouts.mine()
   live on_sheet = await Server.playtests.mine()
-  live left = pick_of(@a, @av)
-  live right = pick_of(@b, @bv)
+  live left = pick_of(@a, @av, @chosen)
+  live right = pick_of(@b, @bv, @chosen)
   var remembered = tab_memory.remembered else Remembered.of(@roster)
-  var in_address = [@left, @right].filter_map(it => it?.side())
   live versions = ShownVersions {
     remembered: @remembered,
     asked: @ask,
-    in_address: @in_address,
+    offers: @offers,
     on_sheet: @on_sheet,
   }
 
   task open {
+    for pick in [@left, @right].filter_map(it => it) {
+      @offers = @versions.offers_with(pick.fighter, linked: pick.version)
+    }
+
     if @opened { return }
     (@ask, @opened) = (@remembered.changed_in(@roster), true)
     (form, bouts, first, second) = (@versions, @taken, @a, @b)
@@ -52,6 +58,9 @@ view CheckInScreen(
 
   fn set_corners(first: Pick?, second: Pick?) {
     (@a, @av, @b, @bv) = (first?.fighter, first?.version, second?.fighter, second?.version)
+    picks = [first, second].filter_map(it => it)
+    @chosen = picks.filter(it => it.is_chosen).map(it => it.fighter)
+    for pick in picks { @offers = @versions.offers_with(pick.fighter) }
   }
 
   fn name_left(fighter: Int) {
@@ -64,10 +73,8 @@ view CheckInScreen(
     set_corners(other, named)
   }
 
-  // A mirror match has one version, so choosing it for one corner chooses it for both.
   fn choose_version(side: Side) {
-    if @a == side.fighter { @av = side.version }
-    if @b == side.fighter { @bv = side.version }
+    set_corners(@left?.after_choice(side), @right?.after_choice(side))
   }
 
   <title>"Check in"</title>
@@ -133,10 +140,12 @@ view CheckInScreen(
   </form>
 }
 
-fn pick_of(fighter: Int?, version: Int?) -> Pick? {
+fn pick_of(fighter: Int?, version: Int?, chosen: [Int]) -> Pick? {
+  id = try fighter
   Pick {
-    fighter: try fighter,
+    fighter: id,
     version: if version is some(number) { Version.of(number) } else { none },
+    is_chosen: chosen.has(id),
   }
 }
 
