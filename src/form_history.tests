@@ -1,6 +1,10 @@
 // Each check-in form in a tab's history has its own verdict and notes, however it's returned to.
 import test_tabs { BrowserTab, css }
-import server/scenarios { wait }
+import server/scenarios { TestClient, wait }
+import ../share/status { Verdict }
+import ./board { three_fighters }
+import ./changes { change }
+import ./check_in_form { Corner, Name }
 import ./chosen_versions { pick }
 import ./main { play }
 import ./pairings
@@ -81,6 +85,118 @@ test "Check in opens a new form, though the last one was left unsaved" with scen
       tab.click(button)
       expect entered(tab) == ("", "") and not tab.screen().contains("leg lock")
       enter(tab, "Broken", "leg lock")
+    }
+  })
+}
+
+// ## Any steps at all
+
+type Distance = Int where 1 <= it <= 3
+
+// Each form is opened from the session list or the board, so the forms are two steps apart.
+type Step =
+  | open_another(is_blank: Bool)
+  | give_verdict(Verdict)
+  | write_note
+  | name(Corner, Name)
+  | save
+  | go(is_back: Bool, forms: Distance, is_at_once: Bool)
+  | reload
+  | post(Name)
+
+data PaperForm { named: (Int?, Int?), verdict: Text = "", note: Text = "" }
+
+// A tab, beside the forms that its history should have.
+data Desk { tab: BrowserTab, dee: TestClient, forms: List<PaperForm> = [], at: Int = -1 }
+
+// The tab is on the screen that follows the present form.
+fn Desk.open_form(edit self, is_blank: Bool) {
+  @tab.click(if is_blank { "Check in" } else { css(".bouts li:first-child a.button") })
+  @forms.truncate(@at + 1)
+  @forms.push(PaperForm { named: named(@tab) })
+  @at += 1
+}
+
+fn Desk.save(edit self) {
+  form = copy @forms[@at]
+  (some(first), some(second)) = form.named else return
+  if form.verdict == "" { return }
+  for corner in Corner.all { pick(@tab, "{corner.label}'s version", "1") }
+  @tab.click("Save report")
+  wait(10s)
+  report = copy @dee.send(Server.pairings.record(first, second)).reports[0]
+  expect (report.verdict.name, report.note) == (form.verdict.lower_ascii(), form.note)
+
+  @forms[@at] = PaperForm { named: form.named }
+  @open_form(is_blank: @tab.address() == "/")
+}
+
+fn Desk.go_to(edit self, position: Int, is_at_once: Bool) {
+  steps = 2 * (position - @at)
+  @at = position
+  if is_at_once { return jump(@tab, steps) }
+  for _ in 0..steps.abs() {
+    if steps < 0 { @tab.back() } else { @tab.forward() }
+    wait(5s)
+  }
+}
+
+fn Desk.take_step(edit self, step: Step, number: Int) {
+  match step {
+    :open_another(is_blank) => {
+      @tab.click(css("header nav a", text: if is_blank { "Board" } else { "Session" }))
+      @open_form(is_blank)
+    }
+    :give_verdict(verdict) => {
+      @forms[@at].verdict = if verdict is :sound { "Sound" } else { "Broken" }
+      @tab.click(@forms[@at].verdict)
+    }
+    :write_note => {
+      @forms[@at].note = "note {number}"
+      @tab.type("Notes (optional)", @forms[@at].note)
+    }
+    :name(corner, name) => {
+      pick(@tab, corner.label, name.label)
+      edit named = @forms[@at].named
+      if corner is :first { named.0 = name.id } else { named.1 = name.id }
+    }
+    :save => @save()
+    :go(is_back, forms, is_at_once) => @go_to(
+      if is_back { max(@at - forms, 0) } else { min(@at + forms, @forms.size - 1) },
+      is_at_once,
+    )
+    :reload => @tab.reload()
+    :post(name) => change(@dee, name.id)
+  }
+
+  wait(5s)
+}
+
+fn Desk.check(self) {
+  form = @forms[@at]
+  expect named(@tab) == form.named and entered(@tab) == (form.verdict, form.note)
+  expect not @tab.screen().contains("You had typed")
+}
+
+test "a form shows and saves just what was entered on it, whatever the way there" (
+  steps: [Step; 30],
+) with scenarios, test_tabs {
+  set_time_limit(5m)
+  play(() => {
+    (dee, tom) = three_fighters()
+
+    // The reports are all on v1, so the session list always has a bout.
+    for name in Name.all { change(dee, name.id) }
+    var desk = Desk { tab: tom.open_tab("/session"), dee }
+    desk.open_form(is_blank: false)
+    for number, step in steps {
+      desk.take_step(step, number)
+      desk.check()
+    }
+
+    for position in 0..desk.forms.size {
+      desk.go_to(position, is_at_once: true)
+      desk.check()
     }
   })
 }
