@@ -22,6 +22,7 @@ Anyone can make an account, and learns nothing about the game, from any call, un
 - A pairing is the same whichever fighter is named first.
 - A report belongs to the versions that the tester was shown, even if a designer posts a change before it's saved.
 - A report has the version that the tester last chose for a fighter, if that fighter has been on the form ever since.
+- A form never shows or saves a verdict or notes that were entered on another form.
 - A change that's posted after a tester's page was loaded never gets their report onto the new version, unless they've chosen that version or taken a bout at it.
 - A pairing is never fresh unless somebody has played both fighters as they are now.
 - A pairing is never fresh while a report says that it's broken as it is now.
@@ -62,7 +63,8 @@ Anyone can make an account, and learns nothing about the game, from any call, un
 - With no such bout, a fighter who had gone past their remembered version when the form opened has no version. The form asks which was played, and shows the notes since the remembered one. There's no time limit, and nothing is saved until the tester chooses. A mirror match is asked once.
 - A fighter who isn't asked about, in a pairing that isn't taken but is left on the tester's own sheet, is at the sheet's version, whatever link was followed. If that's later than the remembered one, as on a form that was already open, the sheet is ignored, and the form warns of the newer version without asking.
 - Any other fighter is at their remembered version, or at an older one that's in the link that was followed. A change that's posted after the form opened moves nothing, and isn't asked about.
-- A form that's reloaded, or returned to by Back, is the same form, with the same questions and choices, and it offers the same versions.
+- A form that's reloaded, or returned to by any number of steps back or forward, is the same form, with the same questions and choices, and it offers the same versions. It has its own unsaved verdict and notes, even if other fighters are named on it, and none once they're saved.
+- Each press of Check in opens a new form, with no verdict or notes, even if one for that pairing was left unsaved.
 - A tester can choose another version when they check in, and is warned if the latest is less than an hour old. A mirror match has one version for both sides.
 - A withdrawn report stays in the history, counts for nothing, and can't be restored.
 - A change can't be taken back. Rewording its note, or editing a fighter's name or style, outdates nothing.

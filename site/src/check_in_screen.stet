@@ -1,5 +1,6 @@
 // Where a tester says how a bout went.
 import icons { Icon }
+import page
 import router
 import widgets/toasts
 import ../../share/pairing { Matchup, Side, Version }
@@ -15,9 +16,13 @@ import ./shown_versions { Offer, Pick, Remembered, ShownVersions }
 import ./tab_memory
 
 // A link has the fighters and the versions that were on the screen. The form settles those as it
-// `opened`, along with whom to `ask` about, and from then on only the tester changes them. It's all
-// in the address, with whose version was `chosen`, so neither a designer's post nor a reload can
-// move a report, answer a question or drop a choice.
+// opens, along with whom to `ask` about, and from then on only the tester changes them. It's all in
+// the address, with whose version was `chosen`, so neither a designer's post nor a reload can move
+// a report, answer a question or drop a choice.
+//
+// Back and Forward can go straight from one form to another, and this view then stays. So it has
+// no vars of its own, and each form gets an id as it's `opened`, by which the page keeps its
+// verdict and notes.
 view CheckInScreen(
   edit a: Int? = none,
   edit av: Int? = none,
@@ -26,7 +31,7 @@ view CheckInScreen(
   edit ask: List<Int> = [],
   edit chosen: List<Int> = [],
   edit offers: List<Offer> = [],
-  edit opened: Bool = false,
+  edit opened: Text = "",
   then: Next = :board,
 ) at "/check-in" in Game {
   live roster = await Server.fighters.list()
@@ -34,7 +39,7 @@ view CheckInScreen(
   live on_sheet = await Server.playtests.mine()
   live left = pick_of(@a, @av, @chosen)
   live right = pick_of(@b, @bv, @chosen)
-  var remembered = tab_memory.remembered else Remembered.of(@roster)
+  live remembered = tab_memory.remembered else Remembered.of(@roster)
   live versions = ShownVersions {
     remembered: @remembered,
     asked: @ask,
@@ -43,12 +48,14 @@ view CheckInScreen(
   }
 
   task open {
+    restart on @opened
+
     for pick in [@left, @right].filter_map(it => it) {
       @offers = @versions.offers_with(pick.fighter, linked: pick.version)
     }
 
-    if @opened { return }
-    (@ask, @opened) = (@remembered.changed_in(@roster), true)
+    if @opened != "" { return }
+    (@ask, @opened) = (@remembered.changed_in(@roster), page.uuid())
     (form, bouts, first, second) = (@versions, @taken, @a, @b)
     set_corners(
       first.map(fighter => form.usual(fighter, second, bouts)),
@@ -80,7 +87,7 @@ view CheckInScreen(
   <title>"Check in"</title>
   <form
     class="check-in"
-    key={1}
+    key={@opened}
     on.submit={
       (some(first), some(second)) = (@left?.side(), @right?.side()) else return
 
