@@ -89,6 +89,24 @@ test "Check in opens a new form, though the last one was left unsaved" with scen
   })
 }
 
+test "a tester who changed their verdict still has it, with their notes, after Back or a reload"
+    with scenarios, test_tabs {
+  play(() => {
+    tab = playtest_night().1.open_tab("/check-in")
+    tab.click("Sound")
+    enter(tab, "Broken", "leg lock")
+    pick(tab, "First fighter", "Mara")
+    if each(false, true) {
+      tab.reload()
+    } else {
+      tab.click("Session")
+      tab.back()
+    }
+
+    expect entered(tab) == ("Broken", "leg lock")
+  })
+}
+
 // ## Any steps at all
 
 type Distance = Int where 1 <= it <= 3
