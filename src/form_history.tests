@@ -1,6 +1,6 @@
 // Each check-in form in a tab's history has its own verdict and notes, however it's returned to.
 import test_tabs { BrowserTab, css }
-import server/scenarios { TestClient, wait }
+import server/scenarios { TestClient, becomes_true, wait }
 import ../share/status { Verdict }
 import ./board { three_fighters }
 import ./changes { change }
@@ -9,7 +9,7 @@ import ./chosen_versions { pick }
 import ./main { play }
 import ./pairings
 import ./planning { aiko, bruno, ilya, mara, playtest_night }
-import ./version_question { save }
+import ./version_question { name_both, save }
 
 // A scene can only press Back a step at a time. But with the network down, a screen that was left
 // over five minutes ago can't be drawn, so the page goes straight to where the last press leads.
@@ -104,6 +104,42 @@ test "a tester who changed their verdict still has it, with their notes, after B
     }
 
     expect entered(tab) == ("Broken", "leg lock")
+  })
+}
+
+test "a bookmark of the blank form doesn't bring back what was entered on a pairing"
+    with scenarios, test_tabs {
+  play(() => {
+    tab = playtest_night().1.open_tab("/check-in")
+    bookmark = tab.address()
+    enter(tab, "Broken", "leg lock")
+    name_both(tab, "Bruno", "Ilya")
+    tab.visit(bookmark)
+    expect named(tab) == (none, none) and entered(tab) == ("", "")
+  })
+}
+
+test "a save that's answered after the tester has gone back leaves the earlier form alone"
+    with scenarios, test_tabs {
+  play(() => {
+    tab = playtest_night().1.open_tab("/session")
+    tab.click("Check in Aiko v1 vs Mara v2")
+    tab.click("Sound")
+    enter(tab, "Broken", "knee loops")
+    tab.click("Session")
+    tab.click("Check in Bruno v3 vs Ilya v1")
+    enter(tab, "Sound", "all fine")
+    tab.set_network(each(:offline, :late_request(1500ms), :late_reply(1500ms)))
+    tab.click("Save report")
+    for _ in 0..2 { tab.back() }
+    tab.set_network(:ok)
+    expect becomes_true(10s, () => tab.is_visible("Checked in. That pairing is fresh."))
+    wait(5s)
+    expect named(tab) == (aiko, mara) and entered(tab) == ("Broken", "knee loops")
+    jump(tab, 2)
+    expect named(tab) == (bruno, ilya) and entered(tab) == ("", "")
+    jump(tab, -2)
+    expect named(tab) == (aiko, mara) and entered(tab) == ("Broken", "knee loops")
   })
 }
 

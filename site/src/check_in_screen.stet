@@ -1,10 +1,8 @@
 // Where a tester says how a bout went.
-import icons { Icon }
 import page
 import router
 import widgets/toasts
 import ../../share/pairing { Matchup, Side, Version }
-import ../../share/status { Verdict }
 import ../../src/bouts { OwnBout }
 import ../../src/fighters
 import ../../src/playtests
@@ -14,6 +12,7 @@ import ./layout { Game }
 import ./links { Next }
 import ./shown_versions { Offer, Pick, Remembered, ShownVersions }
 import ./tab_memory
+import ./verdict_choice { VerdictChoice }
 
 // A link has the fighters and the versions that were on the screen. The form settles those as it
 // opens, along with whom to `ask` about, and from then on only the tester changes them. It's all in
@@ -91,11 +90,15 @@ view CheckInScreen(
     on.submit={
       (some(first), some(second)) = (@left?.side(), @right?.side()) else return
 
+      // Another form may be on the screen by the time that this one is saved.
+      form_id = @opened
+
       // allow(unchecked-edit): this only adds a report, and its named fields start out blank.
       status = await Server.reports.check_in(first, second, form)
+      verdict_choice.forget(form_id)
       tab_memory.note_report([first, second])
       toasts.show("Checked in. That pairing is {status.label.lower_ascii()}.", kind: :success)
-      router.push(then.address())
+      if @opened == form_id { router.push(then.address()) }
     }
   >
     <hgroup><h1>"Check in"</h1><p>"Who did you play, and how did it feel?"</p></hgroup>
@@ -134,7 +137,7 @@ view CheckInScreen(
         </button>
       </div>
     }
-    <VerdictChoice/>
+    <VerdictChoice form_id={@opened} fighters={[@a, @b].filter_map(it => it)}/>
     <label>
       "Notes (optional)"
       <textarea
@@ -159,20 +162,4 @@ fn pick_of(fighter: Int?, version: Int?, chosen: [Int]) -> Pick? {
 fn taken_at_other_versions(taken: [OwnBout], left: Side?, right: Side?) -> read OwnBout? {
   chosen = try Matchup.between(try left, try right)
   taken.first_where(bout => bout.matchup.pairing() == chosen.pairing() and bout.matchup != chosen)
-}
-
-view VerdictChoice() {
-  <fieldset name="verdict" class="verdicts">
-    <legend>"Verdict"</legend>
-    <label class="verdict" data-status="fresh">
-      <input type="radio" name="verdict" value={Verdict.sound} aria-label="Sound" required/>
-      <Icon name={icons.check}/>
-      <span><strong>"Sound"</strong><small>"It plays as it should."</small></span>
-    </label>
-    <label class="verdict" data-status="broken">
-      <input type="radio" name="verdict" value={Verdict.broken} aria-label="Broken" required/>
-      <Icon name={icons.x}/>
-      <span><strong>"Broken"</strong><small>"A designer needs to look."</small></span>
-    </label>
-  </fieldset>
 }
