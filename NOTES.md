@@ -47,6 +47,7 @@ Anyone can make an account, and learns nothing about the game, from any call, un
 - The team is trusted. People may share a name, and anyone can change their own at any time. No screen says which account made a report.
 - Reports have no quota, and a pairing's screen loads all of its own.
 - No two fighters have the same name, whatever its capitals, its invisible characters or the length of its spaces. A name can't be all invisible.
+- The roster's search goes by the name, the style, and the version and "Since then" as they're shown. It doesn't search "Last changed" or "Pairings".
 - A mirror match is a pairing, on the grid's diagonal.
 - A new fighter starts at v1. A fighter is recently changed from when they're added or changed until somebody reports on that version, however long that takes.
 - A later "sound" doesn't clear a "broken". The pairing is broken until a fighter in it is changed, or the report is withdrawn.

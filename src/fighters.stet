@@ -1,6 +1,5 @@
 // The roster, which designers keep.
 import calls { Edit }
-import fields
 import server/backend { Tx, User }
 import ../share/pairing { Side, Version }
 import ./rows { FighterName, Profile, Style }
@@ -15,8 +14,6 @@ pub data ListedFighter {
   is_unplayed: Bool,  // since that change
   is_retired: Bool,
 }
-
-pub ListedFighter is fields.Fields
 
 pub fn listed(db: State, viewer: Teammate, id: Int) -> ListedFighter {
   claim if db.is_valid() { succeeds == (db.version_now(id) > 0) }

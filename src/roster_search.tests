@@ -31,7 +31,8 @@ test "the search finds what the rows say, and not when they were changed"
     expect search(tab, "not played") == ["Jan", "Mara"]
     expect search(tab, "v2") == ["Mara"] and search(tab, "Mar") == ["Mara"]
     expect search(tab, "thai jan") == ["Jan"]
-    expect search(tab, "2027") == []
+    expect search(tab, "no") == ["Bruno", "Jan", "Mara"]
+    for words in ["2027", "fresh", "true", "false", "yes"] { expect search(tab, words) == [] }
   })
 }
 

@@ -1,4 +1,5 @@
 // The list of fighters, where a designer adds one.
+import fields
 import icons { Icon }
 import extra/data_table { DataTable }
 import widgets/relative_time { RelativeTime }
@@ -9,19 +10,41 @@ import ../../src/fighters { ListedFighter }
 import ../../src/standing { Standing }
 import ./layout { Field, FormDialog, Game }
 
+// The table searches a row's fields, and not what's drawn. So a cell's words are a field, beside
+// the one that it's sorted by.
+data RosterRow { fighter: ListedFighter, version: Text, since_then: Text }
+
+RosterRow is fields.Fields
+
+fn RosterRow.of(fighter: ListedFighter) -> RosterRow {
+  RosterRow { fighter, version: "v{fighter.version}", since_then: since_then(fighter).label }
+}
+
+table SinceThen | label: Str   | class: Literal {
+  retired       | "Retired"    | "badge"
+  unplayed      | "Not played" | "badge warning"
+  played        | "Played"     | "badge success"
+}
+
+fn since_then(fighter: ListedFighter) -> SinceThen {
+  if fighter.is_retired { :retired } else if fighter.is_unplayed { :unplayed } else { :played }
+}
+
 view RosterScreen() at "/fighters" in Game {
   live me = await Server.account.me()
   live roster = await Server.fighters.list()
   live grid = await Server.board.grid()
   live columns = [
-    data_table.column("name", "Fighter"),
-    data_table.column("style", "Style"),
-    data_table.column("version", "Version"),
-    data_table.column("changed_at", "Last changed"),
-    data_table.column("is_unplayed", "Since then"),
+    data_table.column("fighter.name", "Fighter"),
+    data_table.column("fighter.style", "Style"),
+    data_table.column("fighter.version", "Version", also_shows: ["version"]),
+    data_table.column("fighter.changed_at", "Last changed", searchable: false),
+    data_table.column("fighter.is_unplayed", "Since then", also_shows: ["since_then"]),
     data_table.column("pairings", "Pairings", has_data: false),
   ]
-  live table = data_table.table(@roster, fighter => "{fighter.id}", @columns, default_sort: "name")
+  live rows = @roster.map(fighter => RosterRow.of(fighter))
+  live table =
+    data_table.table(@rows, row => "{row.fighter.id}", @columns, default_sort: "fighter.name")
   var is_adding = false
 
   <title>"Fighters"</title>
@@ -34,30 +57,21 @@ view RosterScreen() at "/fighters" in Game {
     }
   </header>
   <DataTable table={@table} label="Fighters" empty="There are no fighters yet.">
-    view cell(fighter, field) {
+    view cell(row, field) {
+      fighter = row.fighter
       match field {
-        "name" => <a class="row-link" href="/fighters/{fighter.id}">{fighter.name}</a>
-        "version" => "v{fighter.version}"
-        "changed_at" => <RelativeTime at={fighter.changed_at} is_past={true}/>
-        "is_unplayed" => <PlayedBadge fighter={fighter}/>
+        "fighter.name" => <a class="row-link" href="/fighters/{fighter.id}">{fighter.name}</a>
+        "fighter.version" => "{row.version}"
+        "fighter.changed_at" => <RelativeTime at={fighter.changed_at} is_past={true}/>
+        "fighter.is_unplayed" => <span class={since_then(fighter).class}>{row.since_then}</span>
         "pairings" => if not fighter.is_retired {
           <Strip fighter={fighter.id} standings={@grid.standings}/>
         }
-        else => "{@table.cell_text(fighter, field)}"
+        else => "{@table.cell_text(row, field)}"
       }
     }
   </DataTable>
   if @is_adding { <AddFighterDialog on.close={@is_adding = false}/> }
-}
-
-view PlayedBadge(fighter: ListedFighter) {
-  if fighter.is_retired {
-    <span class="badge">"Retired"</span>
-  } else if fighter.is_unplayed {
-    <span class="badge warning">"Not played"</span>
-  } else {
-    <span class="badge success">"Played"</span>
-  }
 }
 
 // The fighter's row of the grid, in small.
