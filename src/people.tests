@@ -1,5 +1,5 @@
 import test_tabs { css, open_tab }
-import server/scenarios { TestClient, anonymous, becomes_true, checkpoint }
+import server/scenarios { TestClient, anonymous, becomes_true, checkpoint, wait }
 import ./account { join_by_form, joined, mailed_code, signed_in }
 import ./main { play }
 import ./people
@@ -41,6 +41,23 @@ test "a lead invites someone as a lead, demotes them, and disables them" with sc
     office.click("Manage ann@example.com")
     office.click("Disable")
     expect ann.send(Server.people.list()) fails e and e.kind is :signed_out
+  })
+}
+
+test "the team's search finds the badges that its rows show" with scenarios, test_tabs {
+  play(() => {
+    admin = signed_in("admin")
+    admin.send(Server.people.set_disabled(invited("tom").1, true))
+    admin.send(Server.people.invite("ann", "ann@example.com", :designer))
+    tab = admin.open_tab("/people")
+    for (words, email) in [
+      ("Disabled", "tom@example.com"), ("invited designer", "ann@example.com"),
+      ("lead", "admin@example.com"),
+    ] {
+      tab.type(css("input[type=search]"), words)
+      wait(1s)
+      expect tab.texts(css("tbody td:nth-child(2)")) == [email]
+    }
   })
 }
 

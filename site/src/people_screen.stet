@@ -1,5 +1,6 @@
 // The leads' list of accounts. For anyone else the query is refused, and they get the error page.
 import avatar { Avatar }
+import fields
 import icons { Icon }
 import extra/data_table
 import widgets/menus
@@ -63,32 +64,47 @@ view Newcomer(person: Person) {
   </li>
 }
 
+// The table searches a row's fields, and not what's drawn, so each badge's word is a field.
+data TeamRow { person: Person, invited: Text?, disabled: Text? }
+
+TeamRow is fields.Fields
+
+fn TeamRow.of(person: Person) -> TeamRow {
+  TeamRow {
+    person,
+    invited: if person.is_invited { "Invited" } else { none },
+    disabled: if person.is_disabled { "Disabled" } else { none },
+  }
+}
+
 view TeamTable(team: List<Person>) {
   live columns = [
-    data_table.column("name", "Name"),
-    data_table.column("email", "Email"),
-    data_table.column("role", "Role"),
+    data_table.column("person.name", "Name"),
+    data_table.column("person.email", "Email"),
+    data_table.column("person.role", "Role", also_shows: ["invited", "disabled"]),
     data_table.actions_column("Actions"),
   ]
-  live table = data_table.table(team, person => person.id, @columns, default_sort: "name")
+  live rows = team.map(person => TeamRow.of(person))
+  live table = data_table.table(@rows, row => row.person.id, @columns, default_sort: "person.name")
 
   <data_table.DataTable table={@table} label="The team">
-    view cell(person, field) {
+    view cell(row, field) {
+      person = row.person
       match field {
-        "name" => <span class="row"><Avatar name={person.name}/>{person.name}</span>
-        "role" => <RoleCell person={person}/>
+        "person.name" => <span class="row"><Avatar name={person.name}/>{person.name}</span>
+        "person.role" => <RoleCell row={row}/>
         "actions" => if person.may_change { <PersonMenu person={person}/> }
-        else => "{@table.cell_text(person, field)}"
+        else => "{@table.cell_text(row, field)}"
       }
     }
   </data_table.DataTable>
 }
 
-view RoleCell(person: Person) {
+view RoleCell(row: TeamRow) {
   <span class="row">
-    {person.role.name}
-    if person.is_invited { <span class="badge">"Invited"</span> }
-    if person.is_disabled { <span class="badge danger">"Disabled"</span> }
+    {row.person.role.name}
+    if row.invited is some(word) { <span class="badge">{word}</span> }
+    if row.disabled is some(word) { <span class="badge danger">{word}</span> }
   </span>
 }
 
