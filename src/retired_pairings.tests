@@ -1,0 +1,46 @@
+// Every pairing can be checked in by following the screens, whoever is retired.
+import test_tabs { BrowserTab, css }
+import server/scenarios { wait }
+import ./board { drawn }
+import ./fighters
+import ./main { play }
+import ./planning { bruno, ilya, playtest_night }
+import ./version_question { outcome, save }
+
+// Goes to the fighter's screen, and returns the pairings that it lists.
+fn open_fighter(tab: BrowserTab, name: Str) -> List<Text> {
+  tab.click("Fighters")
+  tab.click(name)
+  tab.texts(css(".opponents strong"))
+}
+
+fn check_in_against(tab: BrowserTab, opponent: Str, verdict: Str) {
+  tab.click(css(".opponents strong", text: opponent))
+  tab.click("Check in")
+  save(tab, verdict)
+}
+
+test "a retired fighter's screen leads to their mirror match, and to another who is retired"
+    with scenarios, test_tabs {
+  play(() => {
+    (dee, tom) = playtest_night()
+    for fighter in [ilya, bruno] { dee.send(Server.fighters.set_retired(fighter, true)) }
+    tab = tom.open_tab("/check-in")
+    for corner in ["first", "last"] {
+      expect tab.texts(css(".corner:{corner}-child option")) == ["Choose…", "Aiko", "Mara"]
+    }
+
+    expect open_fighter(tab, "Aiko") == ["Mirror match", "Mara"]
+    for (opponent, verdict) in [("Mirror match", "Sound"), ("Bruno", "Broken")] {
+      expect open_fighter(tab, "Ilya") == ["Aiko", "Bruno", "Mirror match", "Mara"]
+      check_in_against(tab, opponent, verdict)
+    }
+
+    expect drawn(tab) == ["fo", "oo"]
+    for fighter in [ilya, bruno] { dee.send(Server.fighters.set_retired(fighter, false)) }
+    wait(5s)
+    expect drawn(tab) == ["fobo", "oobo", "bbfo", "oooo"]
+    expect outcome(tom, ilya, ilya) == ("Ilya v1 vs Ilya v1", :fresh)
+    expect outcome(tom, bruno, ilya) == ("Bruno v3 vs Ilya v1", :broken)
+  })
+}
