@@ -95,6 +95,18 @@ export query opponents(user: User, db: State, fighter: Int) -> List<Opponent> {
     }
   }
 
+  // Whoever is retired, each pairing is listed for at least one of its fighters.
+  claim if db.is_valid() and db.version_now(fighter) > 0 {
+    succeeds == (user.role >= Role.tester.rank())
+  }
+
+  claim if succeeds {
+    every other: Int {
+      result.any(it => it.id == other)
+        == (if db.is_active(fighter) { db.is_active(other) } else { db.version_now(other) > 0 })
+    }
+  }
+
   viewer = teammate(user)
   active_roster(db, viewer).map(opponent => Opponent {
     id: opponent.id,

@@ -1,7 +1,8 @@
 // Every pairing can be checked in by following the screens, whoever is retired.
 import test_tabs { BrowserTab, css }
 import server/scenarios { wait }
-import ./board { drawn }
+import ./board { drawn, three_fighters }
+import ./check_in_form { Name }
 import ./fighters
 import ./main { play }
 import ./planning { bruno, ilya, playtest_night }
@@ -42,5 +43,26 @@ test "a retired fighter's screen leads to their mirror match, and to another who
     expect drawn(tab) == ["fobo", "oobo", "bbfo", "oooo"]
     expect outcome(tom, ilya, ilya) == ("Ilya v1 vs Ilya v1", :fresh)
     expect outcome(tom, bruno, ilya) == ("Bruno v3 vs Ilya v1", :broken)
+  })
+}
+
+test "every pairing can be checked in from one of its fighters' screens" (is_retired: [Bool; 3])
+    with scenarios, test_tabs {
+  set_time_limit(2m)
+  play(() => {
+    (dee, tom) = three_fighters()
+    for i, name in Name.all {
+      dee.send(Server.fighters.set_retired(name.id, is_retired[i]))
+    }
+
+    tab = tom.open_tab("/")
+    for i, first in Name.all {
+      for second in Name.all[i..] {
+        (own, other) = if is_retired[i] { (first, second) } else { (second, first) }
+        _ = open_fighter(tab, own.label)
+        check_in_against(tab, if own == other { "Mirror match" } else { other.label }, "Sound")
+        expect outcome(tom, first.id, second.id).1 is :fresh
+      }
+    }
   })
 }
