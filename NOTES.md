@@ -26,6 +26,7 @@ Anyone can make an account, and learns nothing about the game, from any call, un
 - A change that's posted after a tester's page was loaded never gets their report onto the new version, unless they've chosen that version or taken a bout at it.
 - A pairing is never fresh unless somebody has played both fighters as they are now.
 - A pairing is never fresh while a report says that it's broken as it is now.
+- Every pairing can be checked in by following the screens, whoever is retired.
 - The session list gets every recently changed fighter played, and starts with the pairings neglected longest.
 
 ### The record
@@ -70,7 +71,7 @@ Anyone can make an account, and learns nothing about the game, from any call, un
 - A withdrawn report stays in the history, counts for nothing, and can't be restored.
 - A change can't be taken back. Rewording its note, or editing a fighter's name or style, outdates nothing.
 - Several people can take the same bout. The others see who has for 12 hours, or until either fighter is changed. A playtest's bout keeps its versions, so there a change doesn't hide who took it at those.
-- A retired fighter is off the grid and the session list, and can be brought back. A tester who was already playing them can still check in.
+- A retired fighter is off the grid and the session list, and can be brought back. Their own screen lists their pairings with every fighter, themself and other retired ones included, in the board's order, so a tester who was playing them can still check in. An active fighter's screen lists only active ones, and so does each list on the form, apart from the fighter who is in that corner.
 - Escape or Cancel closes a form's dialog, and drops what was typed. A click outside it does nothing.
 - Turning a newcomer away disables their account.
 

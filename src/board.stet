@@ -86,7 +86,7 @@ fn pairings_among(ids: [Int]) -> List<Pairing> {
 
 pub data Opponent { key id: Int, name: Text, standing: Standing }
 
-// One fighter's row of the grid.
+// One fighter's row of the grid. A retired fighter has none, and gets their pairings with everyone.
 export query opponents(user: User, db: State, fighter: Int) -> List<Opponent> {
   claim if succeeds {
     every it in result {
@@ -108,7 +108,9 @@ export query opponents(user: User, db: State, fighter: Int) -> List<Opponent> {
   }
 
   viewer = teammate(user)
-  active_roster(db, viewer).map(opponent => Opponent {
+  is_retired = db.fighter(viewer, fighter).is_retired
+  roster = if is_retired { fighters.listed_roster(db, viewer) } else { active_roster(db, viewer) }
+  roster.map(opponent => Opponent {
     id: opponent.id,
     name: opponent.name,
     standing: db.standing(viewer, Pairing.between(fighter, opponent.id)),
