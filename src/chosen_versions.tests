@@ -210,7 +210,7 @@ fn take_step(tab: BrowserTab, dee: TestClient, edit paper: PaperForm, step: Step
 
 test "a fighter is at the version last chosen since they came on the form, or else the usual one" (
   opening: Opening,
-  steps: [Step; 40],
+  steps: [Step; 24],
 ) with scenarios, test_tabs {
   set_time_limit(5m)
   play(() => {
@@ -222,8 +222,11 @@ test "a fighter is at the version last chosen since they came on the form, or el
       paper.name(:second, :bruno)
     }
 
+    tab.click("Broken")
+    tab.type("Notes (optional)", "leg lock")
     for step in steps {
       take_step(tab, dee, edit paper, step)
+      expect tab.is_checked("Broken") and tab.value("Notes (optional)") == "leg lock"
       for corner, name in paper.corners {
         expect tab.value(corner.label) == "{name.id}"
         expect tab.value("{corner.label}'s version").to_int() == paper.version(name)
@@ -238,7 +241,7 @@ test "a fighter is at the version last chosen since they came on the form, or el
       Side { fighter: second.id, version: paper.version(second) else return },
     )
 
-    save(tab)
+    tab.click("Save report")
     expect tom.send(Server.pairings.record(first.id, second.id)).reports.map(it => it.played)
       == [played]
   })

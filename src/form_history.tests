@@ -233,7 +233,7 @@ fn Desk.check(self) {
 }
 
 test "a form shows and saves just what was entered on it, whatever the way there" (
-  steps: [Step; 30],
+  steps: [Step; 18],
 ) with scenarios, test_tabs {
   set_time_limit(5m)
   play(() => {

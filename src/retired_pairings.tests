@@ -46,11 +46,11 @@ test "a retired fighter's screen leads to their mirror match, and to another who
   })
 }
 
-test "every pairing can be checked in from one of its fighters' screens" (is_retired: [Bool; 3])
-    with scenarios, test_tabs {
+test "every pairing can be checked in from one of its fighters' screens" with scenarios, test_tabs {
   set_time_limit(2m)
   play(() => {
     (dee, tom) = three_fighters()
+    is_retired = [each(false, true), each(false, true), each(false, true)]
     for i, name in Name.all {
       dee.send(Server.fighters.set_retired(name.id, is_retired[i]))
     }
