@@ -74,6 +74,7 @@ def check():
     assert len(fewest) == len(changed) // 2
     check_playtest(ids)
     check_leaving_out(ids)
+    check_retiring(ids)
 
 
 # Every fighter has three notes to show, each of the greatest length.
@@ -121,6 +122,17 @@ def check_leaving_out(ids):
     assert len(pairs) == 360 and {fighter for pair in pairs for fighter in pair} == set(staying)
     assert current["left_out"] == [it["name"] for it in grid["fighters"] if it["id"] in left_out]
     assert call("board/grid") == grid
+
+
+def check_retiring(ids):
+    by_name = [it["id"] for it in call("fighters/list")]
+    retired = set(ids[::2])
+    for fighter in retired:
+        call("fighters/set_retired", id=fighter, is_retired=True)
+
+    assert [it["id"] for it in timed("board/opponents", fighter=ids[0])] == by_name
+    active = [fighter for fighter in by_name if fighter not in retired]
+    assert [it["id"] for it in timed("board/opponents", fighter=ids[1])] == active
 
 
 def pair_of(standing):
