@@ -1,7 +1,7 @@
 # Notes
 
 ## Open questions
-- **May a recently changed fighter be left out of a playtest?** For now, no. A playtest must have a bout for every recently changed fighter, and must have none with a fighter whom it names as left out. So Start is refused if one is ticked, and the preview names them. That includes a new fighter whom nobody has played. They can be left out once anyone has reported on their latest version. To allow it sooner, the first rule would need "unless they're left out".
+None.
 
 ## Rules that must always hold
 
@@ -73,6 +73,7 @@ Anyone can make an account, and learns nothing about the game, from any call, un
 - Several people can take the same bout. The others see who has for 12 hours, or until either fighter is changed. A playtest's bout keeps its versions, so there a change doesn't hide who took it at those.
 - A retired fighter is off the grid and the session list, and can be brought back. Their own screen lists their pairings with every fighter, themself and other retired ones included, in the board's order, so a tester who was playing them can still check in. An active fighter's screen lists only active ones, and so does each list on the form, apart from the fighter who is in that corner.
 - Escape or Cancel closes a form's dialog, and drops what was typed. A click outside it does nothing.
+- The search on the People screen also finds "Invited" and "Disabled".
 - Turning a newcomer away disables their account.
 
 ### Playtests
@@ -81,10 +82,11 @@ Anyone can make an account, and learns nothing about the game, from any call, un
 - Start is refused if neither list fits, and says how many bouts are needed. It's also refused if there's nothing to play, and says so if that's because of who is left out.
 - "Leave out" lists the active fighters in the board's order. A new planning form has nobody ticked, and one that's reloaded keeps its ticks.
 - Bouts, including fixes to confirm, are chosen as if the pairings with a left-out fighter weren't on the grid. Anyone can still take those, and check in.
-- Start ignores a ticked fighter who is retired by then. It's refused for one who doesn't exist, or is recently changed.
+- Start ignores a ticked fighter who is retired by then. It's refused for one who doesn't exist.
+- A recently changed fighter can't be left out, which includes a new one whom nobody has played. The preview names them and Start is refused, until anyone has reported on their latest version.
 - A playtest, open or past, says "Left out: Aiko and Ilya", with their present names in the board's order, even if they've since been retired. With nobody left out, there's no such line.
 - Bouts are dealt to the sheets like cards, and empty sheets are dropped.
-- A person is on one sheet at most, which they see first. Several can share one, and joining takes no bout. A name stays until its owner moves or leaves, even if they're no longer on the team.
+- A person is on one sheet at most, which they see first. Several can share one, and joining takes no bout. A person stays on it until they move or leave, even if they're no longer on the team.
 - A bout is played once anyone has reported on exactly its versions. It's broken if any such report says so, and otherwise sound.
 - One that isn't played is not needed while a fighter in it is retired, or the pairing has a report on later versions, with neither fighter earlier. Nothing replaces it. Any other is left.
 - Progress reads "2 of 5 played, 1 broken, 1 not needed". The total leaves out those not needed, and the last two parts are omitted at zero. The board shows it for the open playtest.
@@ -92,6 +94,6 @@ Anyone can make an account, and learns nothing about the game, from any call, un
 - A bout that's left has Take and Check in, which returns to the playtest. Someone who has taken that pairing, at any versions, has Put back in place of Take.
 - While a playtest is open, a fighter who was changed after Start is marked, as in "Mara now v3".
 - A bout on the session list, or beside it, names its sheet if it's left in the open playtest at the same versions.
-- A playtest can be ended with bouts left. Its bouts are then sound, broken or not played, and all are in the total. Only reports that were saved before the end count, and one that's withdrawn later stops counting. Its sheets keep the names that they had.
+- A playtest can be ended with bouts left. Its bouts are then sound, broken or not played, and all are in the total. Only reports that were saved before the end count, and one that's withdrawn later stops counting. Its sheets keep who was on them, and show those people's present names.
 - Past playtests are listed newest first, with when each started and ended.
 - Join, Leave and End are for the playtest that was on the screen, and are refused if that has ended, even if another is open.

@@ -1,6 +1,8 @@
+import calls { Edit }
 import tasks
 import test_tabs { BrowserTab, browser_only, css }
 import server/scenarios { TestClient, wait }
+import ./account { UserName }
 import ./bouts
 import ./changes { change }
 import ./fighters { add_fighter }
@@ -131,6 +133,17 @@ test "nobody joins a sheet that was dropped, or a playtest that has ended" with 
     expect tom.send(Server.playtests.join(id, 1)) fails e and e.message == ended
     expect tom.send(Server.playtests.leave(id)) fails e and e.message == ended
     expect people_in(dee, id)[1] == "tom" and people_in(tom, next) == ["", ""]
+  })
+}
+
+test "a past playtest's sheet shows its people's present names" with scenarios {
+  play(() => {
+    (dee, tom) = playtest_night()
+    id = start_playtest(dee)
+    tom.send(Server.playtests.join(id, 2))
+    dee.send(Server.playtests.end(id))
+    _ = tom.send(Server.account.rename(Edit<UserName>.of("tom", "Thomas")))
+    expect people_in(dee, id) == ["", "Thomas"]
   })
 }
 
