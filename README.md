@@ -6,22 +6,28 @@ A fighting game team's board of which pairings have been played since either fig
 
 Open http://127.0.0.1:8081 and sign in with those details, which make you the team's lead. Add the fighters, and then invite people, or let in those who make their own accounts. Mail is printed until you set up a relay. The server also starts with no settings, but then has no lead to let anyone in. It needs Node 22.15 or later.
 
-The screens follow changes as they're posted, so the check-in form asks which version was played if a fighter was changed while that tab was open. **A new tab, or a reload of any screen but that form, starts afresh.** It offers the latest version, with only a notice if that's under an hour old. The same goes for a tab that the browser reloads by itself, as a phone may. In a browser that refuses storage, a reloaded form keeps its versions and its questions, and forgets the rest. Taking a bout keeps its versions in any tab. A bout that's left on your own playtest sheet starts at the sheet's versions in a new tab too.
+The screens follow changes as they're posted, so the check-in form asks which version was played if a fighter was changed while that tab was open. Taking a bout keeps its versions in any tab, and a bout that's left on your own playtest sheet starts at the sheet's. Otherwise, check the version that the form offers, since it has these limits:
+- **A new tab, or a reload of any screen but that form, starts afresh.** It offers the latest version, with only a notice if that's under an hour old. A tab may also reload by itself, on a phone or when its session ends.
+- **A sheet gives its versions only until someone reports on that bout.** Until then they come before those on the screen that you pressed Check in on, and the form warns of a newer one.
+- **A bookmark of the form counts as a reload, and doesn't ask.** In a tab that was loaded before a change, it offers the old version, with a warning.
+- **In a browser that refuses storage,** a reloaded form keeps its versions, choices and questions, but offers the latest for a fighter who hasn't been on it.
+
+Each form keeps its own unsaved verdict and notes through Back, Forward and a reload. Pressing Check in again opens a new one. Where the page can't put notes back, as when their save may have worked, it quotes them in a notice. Without storage, a reload loses them.
 
 NOTES.md has the rules, and who may do what.
 
 ## What's proved
-`stet prove` shows these for every input. All but one are about what the server saves and sends. What the screens draw from that, including the names and versions in a bout's title, is only tested. Below, a withdrawn report counts for nothing, an *active* fighter is one who isn't retired, and a *recently changed* one is active and has no report on their latest version.
+`stet prove` shows these for every input. All but two are about what the server saves and sends. What the screens draw from that, including the names and versions in a bout's title, is only tested. Below, a withdrawn report counts for nothing, an *active* fighter is one who isn't retired, and a *recently changed* one is active and has no report on their latest version.
 
 - **A pairing is the same whichever fighter is named first** (share/pairing.stet).
 - **The grid has each pairing of the active fighters once, and no other** (src/board.stet). Each has its fighters' latest versions, and its status and the time last played follow from its reports. It's fresh only if someone has reported on both fighters as they are now, and nobody says that those versions are broken.
 - **Posting a change outdates each tried pairing on the grid that includes the fighter, and alters no other status** (src/promises.stet). Rewording a note, and editing or retiring a fighter, alter no version and no report.
 - **Checking in saves one report, for the versions that the form sent** (src/reports.stet). Someone on the team is refused only for a fighter or a version that has never existed, two versions in a mirror match, or a note that's too long. If a change is posted first, the report is still accepted, and the pairing is outdated (src/promises.stet).
-- **Naming a fighter on the check-in form never gives them a later version than the tab remembers,** unless the tester took that bout at it (site/src/shown_versions.stet).
+- **A fighter's screen is sent every active fighter's pairing with them, or every fighter's if they're retired,** and no other (src/board.stet). The order, and that each leads to the check-in form, are only tested.
+- **Naming a fighter on the check-in form never alters a version that was chosen for one who stays on it** (site/src/shown_versions.stet). Choosing a version marks it as chosen in each corner that has that fighter.
+- **Naming a fighter never gives anyone else a later version than the tab remembers,** unless the tester took that bout at it (site/src/shown_versions.stet).
   - If the bout isn't taken, a fighter whom the form is asking about gets no version. Any other gets that bout's version on the tester's own sheet, if it's left there and is no later than the tab remembers.
-  - A mirror match is the exception, since the fighter may get the version that's in the other corner.
-  - The rest of the form is only tested: what the tab remembers, whom it asks about, which bouts it's told are left, that a taken bout's versions are used, and that it sends the versions that it shows.
-  - **It isn't proved that a version which the tester chose stays chosen.** REVIEWS.md has a case where changing the opponent drops it.
+  - The rest of the form is only tested: that its address keeps the choices through a reload or Back, what the tab remembers, whom it asks about, which bouts it's told are left, that a taken bout's versions are used, and that it sends the versions that it shows.
 - **Both session lists play every recently changed fighter** (src/session.stet and src/session_claims.stet). Each bout is a square of the grid that has such a fighter, and a list's bouts are in order of how long they've been neglected. How ties are broken is only tested.
   - **"Most neglected" has each of those fighters exactly once.** It passes over a pairing only if one of that pairing's changed fighters has a bout that has waited as long.
   - **"Fewest bouts" has half as many bouts as there are changed fighters, rounded up,** so no list could be shorter. It may pass over the pairing neglected longest, and with an odd number, one fighter may play twice. That the odd one out gets their most neglected pairing is only tested.
@@ -44,6 +50,13 @@ The proofs take the libraries' word for how rows and indexes are kept, and for w
 ## What's only tested
 Nothing else about the page is proved. `stet test` opens it for several people at once, and reads back the grid, the counts and the lists. It also covers lost replies, restarts, and a change that's posted while a report is being written or sent, or a bout taken. src/check_in_form.tests takes random steps on the check-in form, and checks that no post alters the versions that it sends. It also takes them from when a tab is loaded, and checks that each report is for versions that the tester knew of, chose or took. src/version_question.tests checks when the form asks, and what it shows, and src/sheet_versions.tests does that for someone on a sheet.
 
+Three files check these on drawn inputs too:
+- src/chosen_versions.tests, that each fighter is at the version last chosen, or else at the one that the rules give.
+- src/form_history.tests, that each form in a tab's history shows and saves only its own verdict and notes. A scene can't go several steps at once, so it presses Back or Forward with the network down, which skips the screens between.
+- src/roster_search.tests, that the search lists just the rows that show its words.
+
+src/retired_pairings.tests checks in every pairing of three fighters by its links, whichever of them are retired.
+
 src/model.tests compares the server with a plain whiteboard over random steps, in which four people post, report, withdraw, take bouts, run playtests with or without some fighters, and add, rename and retire fighters. It and the scenes check these, which aren't proved:
 - The fixes to confirm and the five other bouts beside the list. The rule for whether one pairing has a fix is proved (src/standing.stet).
 - Who is shown as playing a bout, and that it stays taken until it's put back or checked in.
@@ -56,7 +69,7 @@ That only a lead can let people in, give roles or learn an email address is test
 The server can't know which build a tester really played. It takes their word for the versions, as it does for the verdict.
 
 ## The code
-Start with src/rows.stet and src/state.stet for the data, and then src/standing.stet and src/planner.stet for the idea. src/planning.stet starts a playtest, and src/outcomes.stet says how its bouts stand. Most other files in src/ export what the screens in site/src/ call, and share/ has what both sides use. site/src/tab_memory.stet has the versions that a tab remembers. src/facts.stet has the words that the claims are written in, and like src/promises.stet, src/privacy.stet, src/session_claims.stet and src/planner_lemmas.stet, it's never run. src/sample_team.tests sets up a team for taking screenshots. After changing a saved type, run `stet accept`.
+Start with src/rows.stet and src/state.stet for the data, and then src/standing.stet and src/planner.stet for the idea. src/planning.stet starts a playtest, and src/outcomes.stet says how its bouts stand. Most other files in src/ export what the screens in site/src/ call, and share/ has what both sides use. site/src/tab_memory.stet has the versions that a tab remembers, and the check-in form has the rest of what it knows of them in its address. src/facts.stet has the words that the claims are written in, and like src/promises.stet, src/privacy.stet, src/session_claims.stet and src/planner_lemmas.stet, it's never run. src/sample_team.tests sets up a team for taking screenshots. After changing a saved type, run `stet accept`.
 
 The page uses Stet's look, combobox, data tables, dialogs, menus, tabs, toasts, tooltips and list keys. It leaves out these:
 - **extra/data_table, for the grid and the playtests.** The grid is a matrix with headings on both axes, and has no records to sort, search or turn into cards. A sheet and the past playtests are lists in a fixed order, with no columns.

@@ -1,4 +1,5 @@
 # Reviews
+Bugs 1 to 5 below have since been fixed, and the owner has settled the other points. NOTES.md and README.md say what holds today.
 
 ## 2027-01-09, after "Leave a fighter out of a playtest"
 Two bugs, both on the check-in form. Each was seen in Chromium, against the built server, with real clicks and keys. The fighters are Aiko, Bruno, Ilya and Mara.
