@@ -3,16 +3,17 @@ import server/access_test { Customer }
 import server/scenarios { TestClient, anonymous }
 import server/two_worlds
 import ../share/pairing { Side }
-import ./account { joined, signed_in }
-import ./fighters { add_fighter }
-import ./main { play }
-import ./people { designer, invited, tester }
-import ./reports { latest, matchup_of, spar }
-import ./rows { ChangeNote, Profile }
 import ./bouts
 import ./changes
+import ./fighters
+import ./main { play }
+import ./people
 import ./planning
 import ./playtests
+import ./reports { matchup_of }
+import ./rows { ChangeNote, Profile }
+import ./testing/accounts { designer, invited, joined, signed_in, tester }
+import ./testing/game { add_fighter, latest, spar }
 
 // The team shares the whole game, so this is about who is kept out: visitors, those who are
 // waiting, those who have left, and each role from what's above it. It finds each export by itself.

@@ -1,8 +1,8 @@
 import test_tabs { css }
 import server/scenarios { wait }
-import ./changes { change }
 import ./main { play }
-import ./reports { small_team, spar }
+import ./reports { small_team }
+import ./testing/game { change, spar }
 
 test "changes are listed newest first, and the second page starts where the first ends"
     with scenarios, test_tabs {

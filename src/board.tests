@@ -1,24 +1,10 @@
-import test_tabs { BrowserTab, css }
+import test_tabs { css }
 import server/scenarios { TestClient, kill, start, wait }
-import ./changes { change }
-import ./fighters { add_fighter }
 import ./main { play }
-import ./people { designer, tester }
-import ./reports { small_team, spar }
-
-// The grid as it's drawn, with each status's first letter.
-pub fn drawn(tab: BrowserTab) -> List<Text> {
-  size = tab.count(css(".grid tbody tr"))
-  List.filled_by(
-    size,
-    row => List
-      .filled_by(size, column => {
-        status = tab.attribute(css("#square-{row}-{column}"), "data-status") else panic("no status")
-        Text(status.first_bytes(1))
-      })
-      .join(""),
-  )
-}
+import ./reports { small_team }
+import ./testing/accounts { designer, tester }
+import ./testing/game { add_fighter, change, spar }
+import ./testing/screens { drawn }
 
 // The rows are Aiko, Bruno and Mara, whose ids are 3, 2 and 1.
 pub fn three_fighters() -> (TestClient, TestClient) {

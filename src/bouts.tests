@@ -2,12 +2,13 @@ import tasks
 import test_tabs { css }
 import server/scenarios { kill, start, wait }
 import ../share/pairing { Side }
-import ./changes { change }
 import ./main { play }
 import ./pairings
-import ./people { tester }
 import ./reports { filled_in, small_team }
-import ./session { after_a_patch, listed }
+import ./session { after_a_patch }
+import ./testing/accounts { tester }
+import ./testing/game { change }
+import ./testing/screens { listed }
 
 test "a bout keeps the versions that it was taken at, through a change and a restart"
     with scenarios, test_tabs {

@@ -1,13 +1,10 @@
 import tasks
 import test_tabs { browser_only, css }
-import server/scenarios { TestClient, kill, start }
-import ./fighters { add_fighter }
+import server/scenarios { kill, start }
+import ./fighters
 import ./main { play }
-import ./people { designer, tester }
-
-pub fn change(designer: TestClient, fighter: Int, note: ChangeNote = "Faster jab") {
-  _ = designer.send(Server.changes.post(fighter, note))
-}
+import ./testing/accounts { designer, tester }
+import ./testing/game { add_fighter, change }
 
 test "a designer posts a change, and rewords it without making a version"
     with scenarios, test_tabs {

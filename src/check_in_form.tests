@@ -3,14 +3,13 @@
 import test_tabs { BrowserTab, css }
 import server/scenarios { TestClient, wait }
 import ../share/pairing { Matchup, Pairing, Side }
-import ./pairings
 import ./board { three_fighters }
 import ./bouts
-import ./changes { change }
 import ./main { play }
-import ./planning { start_playtest }
+import ./pairings
 import ./playtests
-import ./reports { latest, matchup_of }
+import ./reports { matchup_of }
+import ./testing/game { change, latest, start_playtest }
 
 pub table Name | id: Int | label: Str {
   mara         | 1       | "Mara"

@@ -4,15 +4,15 @@ import server/scenarios { TestClient, wait }
 import ../share/pairing { Side }
 import ./board { three_fighters }
 import ./bouts
-import ./changes { change }
 import ./check_in_form { Corner, Name }
 import ./fighters
 import ./main { play }
 import ./pairings
-import ./planning { aiko, bruno, mara, playtest_night, start_playtest }
+import ./planning { aiko, bruno, mara, playtest_night }
 import ./playtests
-import ./reports { latest, matchup_of }
-import ./version_question { asked, outcome, save, versions }
+import ./reports { matchup_of }
+import ./testing/game { change, latest, start_playtest, title_and_status }
+import ./version_question { asked, save, versions }
 
 fn take_bout(tester: TestClient, a: Int, b: Int) {
   tester.send(Server.bouts.take_on(matchup_of(latest(tester, a), latest(tester, b))))
@@ -47,7 +47,7 @@ test "a chosen version stays while the other list passes a bout that has the sam
     for opponent in ["Aiko", "Bruno"] { pick(tab, "Second fighter", opponent) }
     expect asked(tab) == [] and versions(tab) == ("2", "3")
     save(tab)
-    expect outcome(tom, bruno, mara) == ("Bruno v3 vs Mara v2", :outdated)
+    expect title_and_status(tom, bruno, mara) == ("Bruno v3 vs Mara v2", :outdated)
     expect tom.send(Server.fighters.one(mara)).is_unplayed
   })
 }
@@ -73,7 +73,7 @@ test "a chosen version stays after a reload or Back, though the bout has another
 
     pick(tab, "Second fighter", "Aiko")
     save(tab)
-    expect outcome(tom, aiko, mara) == ("Aiko v1 vs Mara v2", :outdated)
+    expect title_and_status(tom, aiko, mara) == ("Aiko v1 vs Mara v2", :outdated)
     expect tom.send(Server.playtests.progress())
       == (if is_on_sheet { some("0 of 6 played") } else { none })
   })

@@ -1,17 +1,12 @@
 import test_tabs { css }
-import server/scenarios { TestClient, anonymous, wait }
-import ./account { joined }
-import ./board { drawn, three_fighters }
-import ./changes { change }
+import server/scenarios { anonymous, wait }
+import ./board { three_fighters }
 import ./main { play }
-import ./people { designer, tester }
-import ./reports { filled_in, small_team, spar }
+import ./reports { filled_in, small_team }
 import ./session
-
-// Returns the new fighter's id.
-pub fn add_fighter(designer: TestClient, name: Str) -> Int {
-  designer.send(Server.fighters.add(Profile { name, style: "" }))
-}
+import ./testing/accounts { designer, joined, tester }
+import ./testing/game { add_fighter, change, spar }
+import ./testing/screens { drawn }
 
 test "a designer adds fighters, and can't use a name twice" with scenarios, test_tabs {
   play(() => {

@@ -3,12 +3,12 @@ import test_tabs { BrowserTab, css }
 import server/scenarios { TestClient, becomes_true, wait }
 import ../share/status { Verdict }
 import ./board { three_fighters }
-import ./changes { change }
 import ./check_in_form { Corner, Name }
 import ./chosen_versions { pick }
 import ./main { play }
 import ./pairings
 import ./planning { aiko, bruno, ilya, mara, playtest_night }
+import ./testing/game { change }
 import ./version_question { name_both, save }
 
 // A scene can only press Back a step at a time. But with the network down, a screen that was left

@@ -2,18 +2,16 @@
 import calls { Edit }
 import test_tabs { BrowserTab, browser_only, css, role }
 import server/scenarios { TestClient, kill, start, wait }
-import ./account { signed_in }
 import ./board
-import ./fighters { add_fighter }
+import ./fighters
 import ./main { play }
-import ./planning {
-  aiko, bruno, ilya, mara, open_sheets, playtest_night, start_playtest, two_sheets_of_three,
-}
+import ./pairings
+import ./planning { aiko, bruno, ilya, mara, playtest_night, two_sheets_of_three }
 import ./playtests
-import ./reports { spar }
 import ./rows { Profile }
 import ./session
-import ./pairings
+import ./testing/accounts { signed_in }
+import ./testing/game { add_fighter, open_sheets, spar, start_playtest }
 
 const without_ilya: List<List<Text>> = [
   ["Aiko v1 vs Mara v2", "Mara v2 vs Mara v2", "Bruno v3 vs Bruno v3"],

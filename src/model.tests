@@ -4,19 +4,17 @@ import calls { Edit }
 import server/scenarios { TestClient, wait }
 import ../share/pairing { Matchup, Pairing }
 import ../share/status { Verdict }
-import ./account { signed_in }
 import ./board { three_fighters }
 import ./bouts
-import ./changes { change }
-import ./fighters { add_fighter }
+import ./fighters
 import ./main { play }
 import ./pairings
-import ./people { tester }
-import ./planning { start_playtest }
 import ./playtests
-import ./reports { latest, matchup_of }
+import ./reports { matchup_of }
 import ./rows { Profile }
 import ./session { Plan, Proposal }
+import ./testing/accounts { signed_in, tester }
+import ./testing/game { add_fighter, change, latest, spar, start_playtest }
 import ./whiteboard { Clipboards, Person, Slip, Square, Whiteboard, has }
 
 const most_fighters = 5

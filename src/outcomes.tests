@@ -1,28 +1,12 @@
 import server/scenarios { TestClient, kill, move_clock, start }
-import ../share/pairing { Side, Version }
-import ../share/status { Verdict }
-import ./changes { change }
 import ./fighters
 import ./main { play }
 import ./pairings
-import ./people { tester }
-import ./planning {
-  aiko, bruno, ilya, mara, open_sheets, playtest_night, start_playtest, two_sheets_of_three,
-}
+import ./planning { aiko, bruno, ilya, mara, playtest_night, two_sheets_of_three }
 import ./playtests
-import ./reports { spar }
-
-// Each side is a fighter and a version. Returns the report's id.
-pub fn report_on(
-  client: TestClient,
-  a: (Int, Version),
-  b: (Int, Version),
-  verdict: Verdict = :sound,
-) -> Text {
-  (first, second) = (Side { fighter: a.0, version: a.1 }, Side { fighter: b.0, version: b.1 })
-  _ = client.send(Server.reports.check_in(first, second, verdict, ""))
-  copy client.send(Server.pairings.record(a.0, b.0)).reports[0].id
-}
+import ./reports
+import ./testing/accounts { tester }
+import ./testing/game { change, open_sheets, report_on, spar, start_playtest }
 
 fn progress_now(client: TestClient) -> Text? { client.send(Server.playtests.progress()) }
 

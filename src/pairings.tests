@@ -1,11 +1,11 @@
 import tasks
 import test_tabs { css }
 import server/scenarios { wait }
-import ./account { signed_in }
-import ./changes { change }
 import ./main { play }
-import ./people { invited, tester }
-import ./reports { filled_in, small_team, spar }
+import ./people
+import ./reports { filled_in, small_team }
+import ./testing/accounts { invited, signed_in, tester }
+import ./testing/game { change, latest, spar }
 
 test "a pairing lists its own reports, and just the changes since they last met"
     with scenarios, test_tabs {
@@ -86,7 +86,7 @@ test "a report is saved once, whatever the network does" with scenarios, test_ta
 test "a report is saved once, even if the server crashes or its disk fails" with scenarios {
   play(() => {
     (_, tom) = small_team()
-    mara = reports.latest(tom, 1)
+    mara = latest(tom, 1)
     (same_call, checking_in) =
       (tom.with_header("idempotency-key", "k1"), Server.reports.check_in(mara, mara, :sound, ""))
     _ = simulate(() => same_call.post_call(checking_in))
@@ -99,7 +99,7 @@ test "testers who check in just as a designer posts all report on what they were
     with scenarios {
   play(() => {
     (dee, tom) = small_team()
-    (mara, bruno) = (reports.latest(tom, 1), reports.latest(tom, 2))
+    (mara, bruno) = (latest(tom, 1), latest(tom, 2))
     testers = [copy tom, tester("noor"), tester("raj")]
     simulate(only: [], () => {
       _ = tasks.map_index(4, i => {

@@ -1,26 +1,8 @@
 import test_tabs { css, open_tab }
-import server/scenarios { TestClient, anonymous, becomes_true, checkpoint, wait }
-import ./account { join_by_form, joined, mailed_code, signed_in }
+import server/scenarios { anonymous, becomes_true, checkpoint, wait }
 import ./main { play }
-import ./people
 import ./reset
-import ./roles { Role }
-
-// Returns someone whom the first lead has invited, and their account's id.
-pub fn invited(name: Str, role: Role = :tester) -> (TestClient, Text) {
-  (admin, since) = (signed_in("admin"), checkpoint())
-  admin.send(Server.people.invite(name, "{name}@example.com", role))
-  anonymous().send(Server.reset.set_password(mailed_code(name, since), "a-password"))
-  (signed_in(name), id_of(admin, name))
-}
-
-pub fn tester(name: Str) -> TestClient { invited(name, :tester).0 }
-pub fn designer(name: Str) -> TestClient { invited(name, :designer).0 }
-
-fn id_of(staff: TestClient, name: Str) -> Text {
-  everyone = staff.send(Server.people.list())
-  copy (everyone.first_where(it => it.email == "{name}@example.com") else panic("not listed")).id
-}
+import ./testing/accounts { designer, id_of, invited, join_by_form, joined, mailed_code, signed_in }
 
 test "a lead invites someone as a lead, demotes them, and disables them" with scenarios, test_tabs {
   play(() => {

@@ -2,14 +2,12 @@ import tasks
 import test_tabs { css }
 import server/scenarios { TestClient, wait }
 import ../share/status { Verdict }
-import ./account { joined, signed_in }
 import ./bouts
-import ./changes { change }
-import ./fighters { add_fighter }
 import ./main { play }
-import ./people { designer, tester }
 import ./playtests
-import ./reports { latest, matchup_of, spar }
+import ./reports { matchup_of }
+import ./testing/accounts { designer, joined, signed_in, tester }
+import ./testing/game { add_fighter, change, latest, open_sheets, spar, start_playtest }
 
 pub const aiko = 1
 pub const bruno = 2
@@ -36,21 +34,6 @@ pub fn playtest_night() -> (TestClient, TestClient) {
   change(dee, bruno, "Shorter jab")
   wait(25h)
   (dee, tom)
-}
-
-pub fn start_playtest(
-  client: TestClient,
-  sheets: SheetCount = 2,
-  size: SheetSize = 3,
-  leave_out: List<Int> = [],
-) -> Int {
-  client.send(Server.planning.start(sheets, size, leave_out))
-}
-
-// The titles on each sheet of the open playtest.
-pub fn open_sheets(client: TestClient) -> List<List<Text>>? {
-  playtest = try client.send(Server.playtests.current())
-  playtest.sheets.map(sheet => sheet.bouts.map(bout => copy bout.title))
 }
 
 pub const two_sheets_of_three: List<List<Text>> = [

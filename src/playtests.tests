@@ -3,15 +3,13 @@ import tasks
 import test_tabs { BrowserTab, browser_only, css }
 import server/scenarios { TestClient, wait }
 import ./account { UserName }
-import ./bouts
-import ./changes { change }
-import ./fighters { add_fighter }
+import ./fighters
 import ./main { play }
-import ./outcomes { report_on }
-import ./people { designer, tester }
-import ./planning { aiko, bruno, ilya, mara, playtest_night, start_playtest, two_sheets_of_three }
-import ./reports { small_team, spar }
-import ./session { listed }
+import ./planning { aiko, bruno, ilya, mara, playtest_night, two_sheets_of_three }
+import ./reports { small_team }
+import ./testing/accounts { designer, tester }
+import ./testing/game { add_fighter, change, report_on, spar, start_playtest }
+import ./testing/screens { listed }
 
 fn titles(tab: BrowserTab, sheet: Int) -> List<Text> { tab.texts(css("#sheet-{sheet} h3")) }
 fn outcomes_in(tab: BrowserTab) -> Text { tab.texts(css(".outcome")).join(", ") }

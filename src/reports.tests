@@ -1,22 +1,10 @@
 import test_tabs { BrowserTab, css }
 import server/scenarios { TestClient, becomes_true, wait }
-import ./account { joined }
 import ./bouts
-import ./changes { change }
-import ./pairings
-import ./fighters { add_fighter }
 import ./main { play }
-import ./people { designer, tester }
-
-// The fighter as it is now.
-pub fn latest(client: TestClient, fighter: Int) -> Side {
-  Side { fighter, version: client.send(Server.fighters.one(fighter)).version }
-}
-
-// Checks in on both fighters as they are now.
-pub fn spar(tester: TestClient, a: Int, b: Int, verdict: Verdict = :sound, note: Remark = "") {
-  _ = tester.send(Server.reports.check_in(latest(tester, a), latest(tester, b), verdict, note))
-}
+import ./pairings
+import ./testing/accounts { designer, joined, tester }
+import ./testing/game { add_fighter, change, latest }
 
 // Dee has added Mara and Bruno, who are fighters 1 and 2. Returns Dee and Tom.
 pub fn small_team() -> (TestClient, TestClient) {

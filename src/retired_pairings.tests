@@ -1,12 +1,14 @@
 // Every pairing can be checked in by following the screens, whoever is retired.
 import test_tabs { BrowserTab, css }
 import server/scenarios { wait }
-import ./board { drawn, three_fighters }
+import ./board { three_fighters }
 import ./check_in_form { Name }
 import ./fighters
 import ./main { play }
 import ./planning { bruno, ilya, playtest_night }
-import ./version_question { outcome, save }
+import ./testing/game { title_and_status }
+import ./testing/screens { drawn }
+import ./version_question { save }
 
 // Goes to the fighter's screen, and returns the pairings that it lists.
 fn open_fighter(tab: BrowserTab, name: Str) -> List<Text> {
@@ -41,8 +43,8 @@ test "a retired fighter's screen leads to their mirror match, and to another who
     for fighter in [ilya, bruno] { dee.send(Server.fighters.set_retired(fighter, false)) }
     wait(5s)
     expect drawn(tab) == ["fobo", "oobo", "bbfo", "oooo"]
-    expect outcome(tom, ilya, ilya) == ("Ilya v1 vs Ilya v1", :fresh)
-    expect outcome(tom, bruno, ilya) == ("Bruno v3 vs Ilya v1", :broken)
+    expect title_and_status(tom, ilya, ilya) == ("Ilya v1 vs Ilya v1", :fresh)
+    expect title_and_status(tom, bruno, ilya) == ("Bruno v3 vs Ilya v1", :broken)
   })
 }
 
@@ -61,7 +63,7 @@ test "every pairing can be checked in from one of its fighters' screens" with sc
         (own, other) = if is_retired[i] { (first, second) } else { (second, first) }
         _ = open_fighter(tab, own.label)
         check_in_against(tab, if own == other { "Mirror match" } else { other.label }, "Sound")
-        expect outcome(tom, first.id, second.id).1 is :fresh
+        expect title_and_status(tom, first.id, second.id).1 is :fresh
       }
     }
   })

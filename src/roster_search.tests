@@ -1,11 +1,11 @@
 // The roster's search goes by a row's name, style, version and "Since then", as they're shown.
 import test_tabs { BrowserTab, css }
 import server/scenarios { TestClient, wait }
-import ./changes { change }
 import ./fighters
 import ./main { play }
 import ./planning { aiko, bruno, playtest_night }
 import ./rows { Profile }
+import ./testing/game { change }
 
 // Bruno is retired, and Jan has been added. It's March 2027. Returns Dee.
 fn five_fighters() -> TestClient {

@@ -1,12 +1,12 @@
-import test_tabs { BrowserTab, css }
+import test_tabs { css }
 import server/scenarios { TestClient, wait }
 import ../share/status { Verdict }
 import ./board { three_fighters }
-import ./changes { change }
-import ./fighters { add_fighter }
 import ./main { play }
-import ./reports { small_team, spar }
 import ./pairings
+import ./reports { small_team }
+import ./testing/game { add_fighter, change, latest, spar }
+import ./testing/screens { listed }
 
 // Mara, Bruno, Aiko and Ilya have played every pairing, a day apart in this order. Mara and Bruno
 // have been changed since.
@@ -22,8 +22,6 @@ pub fn after_a_patch() -> (TestClient, TestClient) {
   change(dee, 2, "Taller")
   (dee, tom)
 }
-
-pub fn listed(tab: BrowserTab) -> List<Text> { tab.texts(css(".bouts h3")) }
 
 test "a tester works down the list until every changed fighter is played"
     with scenarios, test_tabs {
@@ -115,7 +113,7 @@ test "neither a report on an old version nor a withdrawn one takes a fighter off
   play(() => {
     (_, tom) = after_a_patch()
     _ = tom.send(
-      Server.reports.check_in(Side { fighter: 1, version: 1 }, reports.latest(tom, 2), :sound, "")
+      Server.reports.check_in(Side { fighter: 1, version: 1 }, latest(tom, 2), :sound, "")
     )
     plan = tom.send(Server.session.plan(false))
     expect plan.bouts.map(bout => copy bout.title) == ["Mara v2 vs Aiko v1"]

@@ -2,15 +2,14 @@
 import test_tabs { css }
 import server/scenarios { TestClient, wait }
 import ./bouts
-import ./changes { change }
 import ./main { play }
-import ./outcomes { report_on }
-import ./people { tester }
-import ./planning { aiko, bruno, mara, playtest_night, start_playtest }
+import ./planning { aiko, bruno, mara, playtest_night }
 import ./playtests
-import ./reports { latest, matchup_of }
-import ./session { listed }
-import ./version_question { asked, name_both, outcome, save, versions }
+import ./reports { matchup_of }
+import ./testing/accounts { tester }
+import ./testing/game { change, latest, report_on, start_playtest, title_and_status }
+import ./testing/screens { listed }
+import ./version_question { asked, name_both, save, versions }
 
 // Sheet 1 has Mara v2 against Aiko, Ilya and herself.
 fn tom_on_sheet_one() -> (TestClient, TestClient) {
@@ -29,7 +28,7 @@ test "a new tab starts at the sheet's versions, and an older one still asks"
     name_both(tab, "Mara", "Aiko")
     expect asked(tab) == [] and versions(tab) == ("2", "1")
     save(tab)
-    expect outcome(tom, mara, aiko) == ("Aiko v1 vs Mara v2", :outdated)
+    expect title_and_status(tom, mara, aiko) == ("Aiko v1 vs Mara v2", :outdated)
     expect tab.is_visible("1 of 6 played")
     tab.click("Session")
     expect listed(tab) == ["Bruno v3 vs Ilya v1", "Mara v3 vs Mara v3"]
@@ -62,7 +61,7 @@ test "every way to the form starts at the sheet's versions" with scenarios, test
     tab.reload()
     tab.type("Second fighter", "Aiko")
     save(tab)
-    expect outcome(tom, mara, aiko) == ("Aiko v1 vs Mara v3", :fresh)
+    expect title_and_status(tom, mara, aiko) == ("Aiko v1 vs Mara v3", :fresh)
   })
 }
 

@@ -3,17 +3,15 @@ import calls { Edit }
 import test_tabs { BrowserTab, css }
 import server/scenarios { TestClient, wait }
 import ../share/pairing { Side }
-import ../share/status { Status }
-import ./account { signed_in }
 import ./board { three_fighters }
-import ./changes { change }
-import ./fighters { add_fighter }
+import ./changes
 import ./main { play }
 import ./pairings
-import ./people { invited }
-import ./reports { spar }
+import ./people
 import ./rows { ChangeNote }
-import ./session { listed }
+import ./testing/accounts { invited, signed_in }
+import ./testing/game { add_fighter, change, spar, title_and_status }
+import ./testing/screens { listed }
 
 const mara = 1
 const bruno = 2
@@ -51,12 +49,6 @@ pub fn save(tab: BrowserTab, verdict: Str = "Sound") {
   wait(10s)  // for its toast to go, which in a real browser can cover the next form's button
 }
 
-// The pairing's newest report, and how it stands.
-pub fn outcome(tester: TestClient, a: Int, b: Int) -> (Text, Status) {
-  record = tester.send(Server.pairings.record(a, b))
-  (record.reports[0].title, record.standing.status)
-}
-
 // Goes by links, since loading another screen would start afresh.
 fn open_blank_form(tab: BrowserTab, first: Str, second: Str) {
   tab.click("Board")
@@ -80,21 +72,21 @@ test "a tester whose card changed while they played is asked, until they report 
     wait(2h)
     tab.click("Check in Mara v3 vs Aiko v1")
     save(tab)
-    expect outcome(tom, mara, aiko) == ("Mara v1 vs Aiko v1", :outdated)
+    expect title_and_status(tom, mara, aiko) == ("Mara v1 vs Aiko v1", :outdated)
     expect asked(tab) == ["Mara"] and versions(tab) == ("", "1")
     expect tab.texts(css(".corner:first-child .note")) == ["Faster knee"]
     expect tab.texts(css(".corner:first-child .note + small")) == ["v3 · dee · 2 hours ago"]
 
     tab.type("First fighter's version", "v2")
     tab.click("Save report")
-    expect outcome(tom, mara, aiko) == ("Mara v2 vs Aiko v1", :outdated)
+    expect title_and_status(tom, mara, aiko) == ("Mara v2 vs Aiko v1", :outdated)
     expect listed(tab).any(title => title.contains("Mara v3"))
 
     open_blank_form(tab, "Mara", "Bruno")
     expect asked(tab) == ["Mara"] and versions(tab) == ("", "2")
     tab.type("First fighter's version", "v3 (latest)")
     save(tab)
-    expect outcome(tom, mara, bruno) == ("Mara v3 vs Bruno v2", :fresh)
+    expect title_and_status(tom, mara, bruno) == ("Mara v3 vs Bruno v2", :fresh)
 
     open_blank_form(tab, "Mara", "Aiko")
     expect asked(tab) == [] and versions(tab) == ("3", "1")
@@ -128,7 +120,7 @@ test "swapping the corners, reloading and a new opponent answer nothing" with sc
     tab.type("Second fighter", "Bruno")
     tab.type("First fighter's version", "v4 (latest)")
     save(tab)
-    expect outcome(tom, mara, bruno) == ("Mara v1 vs Bruno v1", :outdated)
+    expect title_and_status(tom, mara, bruno) == ("Mara v1 vs Bruno v1", :outdated)
     expect tab.count(css(".field-error")) == 1
   })
 }
@@ -172,7 +164,7 @@ test "a mirror match is asked about once" with scenarios, test_tabs {
     expect tab.texts(css(".corner .note")) == ["Faster knee"]
     tab.type(each("First fighter's version", "Second fighter's version"), "v2")
     save(tab, "Broken")
-    expect outcome(tom, mara, mara) == ("Mara v2 vs Mara v2", :outdated)
+    expect title_and_status(tom, mara, mara) == ("Mara v2 vs Mara v2", :outdated)
     expect tom.send(Server.pairings.record(mara, mara)).standing.has_fix_to_confirm
   })
 }
@@ -201,7 +193,7 @@ test "a taken bout isn't asked about, though another opponent is" with scenarios
     expect asked(tab) == ["Mara"]
     tab.type("Second fighter", "Aiko")
     save(tab)
-    expect outcome(tom, mara, aiko).0 == title
+    expect title_and_status(tom, mara, aiko).0 == title
   })
 }
 
@@ -226,7 +218,7 @@ test "there's no question for someone else's change, a rewording, or a post afte
 
     expect asked(tab) == []
     save(tab)
-    expect outcome(tom, mara, aiko) == ("Mara v2 vs Aiko v1", :outdated)
+    expect title_and_status(tom, mara, aiko) == ("Mara v2 vs Aiko v1", :outdated)
 
     // The reload forgot nothing.
     open_blank_form(tab, "Mara", "Bruno")

@@ -1,10 +1,9 @@
 // A team some way into a game, for looking at the screens with `stet eval src/main.stet`.
 import server/scenarios { TestClient, wait }
-import ./changes { change }
-import ./people { designer, tester }
-import ./reports { spar }
-import ./rows { Profile }
-import ./fighters
+import ../fighters
+import ../rows { Profile }
+import ./accounts { designer, tester }
+import ./game { change, spar }
 
 const roster: [(Str, Str)] = [
   ("Aiko", "Kendo"), ("Bruno", "Capoeira"), ("Chidi", "Dambe"), ("Dagny", "Glima"),

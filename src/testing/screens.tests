@@ -1,0 +1,19 @@
+// Reading back the screens that several files' tests look at.
+import test_tabs { BrowserTab, css }
+
+// The grid as it's drawn, with each status's first letter.
+pub fn drawn(tab: BrowserTab) -> List<Text> {
+  size = tab.count(css(".grid tbody tr"))
+  List.filled_by(
+    size,
+    row => List
+      .filled_by(size, column => {
+        status = tab.attribute(css("#square-{row}-{column}"), "data-status") else panic("no status")
+        Text(status.first_bytes(1))
+      })
+      .join(""),
+  )
+}
+
+// The session list's bouts.
+pub fn listed(tab: BrowserTab) -> List<Text> { tab.texts(css(".bouts h3")) }
