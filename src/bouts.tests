@@ -4,9 +4,10 @@ import server/scenarios { kill, start, wait }
 import ../share/pairing { Side }
 import ./main { play }
 import ./pairings
-import ./reports { filled_in, small_team }
+import ./reports { small_team }
 import ./session { after_a_patch }
 import ./testing/accounts { tester }
+import ./testing/form { choose_version, filled_in, save }
 import ./testing/game { change }
 import ./testing/screens { listed }
 
@@ -24,8 +25,7 @@ test "a bout keeps the versions that it was taken at, through a change and a res
     expect phone.has_text(css(".own-bouts"), "a fighter has been changed since")
     expect not phone.is_visible("Check in Bruno v3 vs Ilya v1")
     phone.click("Check in Bruno v2 vs Ilya v1")
-    phone.click("Sound")
-    phone.click("Save report")
+    save(phone)
 
     expect tom.send(Server.pairings.record(2, 4)).reports[0].title == "Bruno v2 vs Ilya v1"
     expect phone.count(css(".own-bouts")) == 0
@@ -52,7 +52,7 @@ test "a tester who chooses other versions is reminded of those that they took"
     tom.open_tab("/session").click("Take Bruno v2 vs Ilya v1")
     change(dee, 2)
     tab = filled_in(tom, "Ilya", "Bruno", "Sound")
-    tab.type("Second fighter's version", "v3 (latest)")
+    choose_version(tab, :second, 3)
     expect tab.is_visible("You took this bout as Bruno v2 vs Ilya v1.")
     tab.click("Use those versions")
     tab.click("Save report")

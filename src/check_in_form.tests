@@ -9,17 +9,16 @@ import ./main { play }
 import ./pairings
 import ./playtests
 import ./reports { matchup_of }
+import ./testing/form {
+  Corner, choose_version, fighter_in, name_both, name_fighter, save, version_in,
+}
 import ./testing/game { change, latest, start_playtest }
+import ./testing/screens { go_to }
 
 pub table Name | id: Int | label: Str {
   mara         | 1       | "Mara"
   bruno        | 2       | "Bruno"
   aiko         | 3       | "Aiko"
-}
-
-pub table Corner | label: Str {
-  first          | "First fighter"
-  second         | "Second fighter"
 }
 
 type EarlyVersion = Int where 1 <= it <= 2
@@ -39,20 +38,18 @@ fn take_steps(tab: BrowserTab, dee: TestClient, steps: [Step]) {
         change(dee, name.id)
         wait(5s)
       }
-      :name(corner, name) => tab.type(corner.label, name.label)
-      :choose_version(corner, version) => if tab.value(corner.label) != "" {
-        tab.type("{corner.label}'s version", "{version}")
+      :name(corner, name) => name_fighter(tab, corner, name.label)
+      :choose_version(corner, version) => if fighter_in(tab, corner) is not none {
+        choose_version(tab, corner, version)
       }
     }
   }
 }
 
-// Returns what the report was saved for.
-fn save(tab: BrowserTab, tester: TestClient, first: Name, second: Name) -> Matchup {
-  tab.type("First fighter", first.label)
-  tab.type("Second fighter", second.label)
-  tab.click("Sound")
-  tab.click("Save report")
+// Names both fighters, saves the form, and returns what the report is on.
+fn saved_versions(tab: BrowserTab, tester: TestClient, first: Name, second: Name) -> Matchup {
+  name_both(tab, first.label, second.label)
+  save(tab)
   tab.close()
   copy tester.send(Server.pairings.record(first.id, second.id)).reports[0].played
 }
@@ -69,11 +66,11 @@ test "what's posted while the form is open makes no difference to the report" (
     address = if is_from_a_link { "/check-in?a=1&av=1&b=2&bv=2" } else { "/check-in" }
     undisturbed = tom.open_tab(address)
     take_steps(undisturbed, dee, steps.filter(step => step is not :post(_)))
-    expected = save(undisturbed, tom, first, second)
+    expected = saved_versions(undisturbed, tom, first, second)
 
     disturbed = tom.open_tab(address)
     take_steps(disturbed, dee, steps)
-    expect save(disturbed, tom, first, second) == expected
+    expect saved_versions(disturbed, tom, first, second) == expected
   })
 }
 
@@ -92,7 +89,7 @@ test "a bout is reported as it was taken, unless the tester chooses a version" (
 
     tab = tom.open_tab("/check-in")
     take_steps(tab, dee, steps.filter(step => step is not :choose_version(_, _)))
-    expect save(tab, tom, first, second) == taken
+    expect saved_versions(tab, tom, first, second) == taken
   })
 }
 
@@ -115,7 +112,7 @@ data Visit { errands: [Errand; 4], way_in: WayIn, steps: [FormStep; 6], first: N
 fn run_errand(tab: BrowserTab, dee: TestClient, tom: TestClient, errand: Errand) {
   match errand {
     :post(name) => change(dee, name.id)
-    :go_to(screen) => tab.click(css("header nav a", text: screen.link))
+    :go_to(screen) => go_to(tab, screen.link)
     :take_bout(a, b) =>
       tom.send(Server.bouts.take_on(matchup_of(latest(tom, a.id), latest(tom, b.id))))
   }
@@ -123,14 +120,14 @@ fn run_errand(tab: BrowserTab, dee: TestClient, tom: TestClient, errand: Errand)
   wait(5s)
 }
 
-fn open_form(tab: BrowserTab, way_in: WayIn) {
-  tab.click(css("header nav a", text: "Board"))
+fn go_to_form(tab: BrowserTab, way_in: WayIn) {
+  go_to(tab, "Board")
   match way_in {
     :blank_form => tab.click("Check in")
     :session_card => {
       tab.click("Open the session list")
       buttons = css(".bouts li:first-child a.button")
-      if tab.count(buttons) == 0 { return open_form(tab, :blank_form) }
+      if tab.count(buttons) == 0 { return go_to_form(tab, :blank_form) }
       tab.click(buttons)
     }
     :pairing_screen(a, b) => {
@@ -148,7 +145,7 @@ fn take_form_step(tab: BrowserTab, dee: TestClient, step: FormStep) -> Side? {
     :act(other) => take_steps(tab, dee, [other])
     :reload => tab.reload()
     :leave_and_go_back => {
-      tab.click(css("header nav a", text: "Activity"))
+      go_to(tab, "Activity")
       tab.back()
       wait(5s)
     }
@@ -158,9 +155,9 @@ fn take_form_step(tab: BrowserTab, dee: TestClient, step: FormStep) -> Side? {
 }
 
 fn choose(tab: BrowserTab, corner: Corner, version_of: fn(Int) -> Int) -> Side? {
-  fighter = try tab.value(corner.label).to_int()
+  fighter = try fighter_in(tab, corner)
   side = Side { fighter, version: version_of(fighter) }
-  tab.type("{corner.label}'s version", "{side.version}")
+  choose_version(tab, corner, side.version)
   side
 }
 
@@ -177,14 +174,11 @@ test "nothing that's posted after the page was loaded gets a report that the tes
     var known = Map.of(Name.all, name => (name.id, 2))
     for visit in visits {
       for errand in visit.errands { run_errand(tab, dee, tom, errand) }
-      open_form(tab, visit.way_in)
+      go_to_form(tab, visit.way_in)
       var allowed = visit.steps.filter_map(step => take_form_step(tab, dee, step))
-      for (corner, name) in [(Corner.first, visit.first), (Corner.second, visit.second)] {
-        tab.type(corner.label, name.label)
-      }
-
+      name_both(tab, visit.first.label, visit.second.label)
       for corner in Corner.all {
-        if tab.value("{corner.label}'s version") == "" { _ = choose(tab, corner, id => known[id]) }
+        if version_in(tab, corner) is none { _ = choose(tab, corner, id => known[id]) }
       }
 
       pairing = Pairing.between(visit.first.id, visit.second.id)
@@ -193,8 +187,7 @@ test "nothing that's posted after the page was loaded gets a report that the tes
       }
 
       earlier = tom.send(Server.pairings.record(pairing.low, pairing.high)).reports.size
-      tab.click("Sound")
-      tab.click("Save report")
+      save(tab)
       reports = tom.send(Server.pairings.record(pairing.low, pairing.high)).reports
       expect reports.size == earlier + 1
       played = [reports[0].played.low, reports[0].played.high]
@@ -228,7 +221,7 @@ test "a report is at the sheet's versions if the tab knew of them, and never at 
 
     tab = early else tom.open_tab("/check-in")
     take_steps(tab, dee, steps.filter(step => step is not :choose_version(_, _)))
-    played = save(tab, tom, first, second)
+    played = saved_versions(tab, tom, first, second)
     expected = if is_opened_early { 1 } else { 2 }
     expect (played.low.version, played.high.version) == (expected, expected)
   })

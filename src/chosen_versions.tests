@@ -4,15 +4,19 @@ import server/scenarios { TestClient, wait }
 import ../share/pairing { Side }
 import ./board { three_fighters }
 import ./bouts
-import ./check_in_form { Corner, Name }
+import ./check_in_form { Name }
 import ./fighters
 import ./main { play }
 import ./pairings
 import ./planning { aiko, bruno, mara, playtest_night }
 import ./playtests
 import ./reports { matchup_of }
+import ./testing/form {
+  Corner, asked, choose_version, enter, entered, fighter_in, name_fighter, reload_or_go_back, save,
+  version_in, versions,
+}
 import ./testing/game { change, latest, start_playtest, title_and_status }
-import ./version_question { asked, save, versions }
+import ./testing/screens { go_to }
 
 fn take_bout(tester: TestClient, a: Int, b: Int) {
   tester.send(Server.bouts.take_on(matchup_of(latest(tester, a), latest(tester, b))))
@@ -21,12 +25,6 @@ fn take_bout(tester: TestClient, a: Int, b: Int) {
 // Sheet 1 has Aiko against Mara.
 fn join_sheet_one(dee: TestClient, tom: TestClient) {
   tom.send(Server.playtests.join(start_playtest(dee), 1))
-}
-
-// The page only treats a choice as a person's if the list was clicked first.
-pub fn pick(tab: BrowserTab, list: Str, option: Str) {
-  tab.click(list)
-  tab.type(list, option)
 }
 
 test "a chosen version stays while the other list passes a bout that has the same one"
@@ -41,11 +39,11 @@ test "a chosen version stays while the other list passes a bout that has the sam
     wait(5s)
     tab = early else tom.open_tab("/")
     tab.click("Check in")
-    pick(tab, "First fighter", "Mara")
+    name_fighter(tab, :first, "Mara")
     expect asked(tab).has("Mara") == is_asked
-    pick(tab, "First fighter's version", "v2")
-    for opponent in ["Aiko", "Bruno"] { pick(tab, "Second fighter", opponent) }
-    expect asked(tab) == [] and versions(tab) == ("2", "3")
+    choose_version(tab, :first, 2)
+    for opponent in ["Aiko", "Bruno"] { name_fighter(tab, :second, opponent) }
+    expect asked(tab) == [] and versions(tab) == (2, 3)
     save(tab)
     expect title_and_status(tom, bruno, mara) == ("Bruno v3 vs Mara v2", :outdated)
     expect tom.send(Server.fighters.one(mara)).is_unplayed
@@ -62,16 +60,10 @@ test "a chosen version stays after a reload or Back, though the bout has another
     if is_on_sheet { join_sheet_one(dee, tom) } else { take_bout(tom, aiko, mara) }
     tab = tom.open_tab("/")
     tab.click("Check in")
-    pick(tab, "First fighter", "Mara")
-    pick(tab, "First fighter's version", "v2")
-    if each(false, true) {
-      tab.reload()
-    } else {
-      tab.click("Playtest")
-      tab.back()
-    }
-
-    pick(tab, "Second fighter", "Aiko")
+    name_fighter(tab, :first, "Mara")
+    choose_version(tab, :first, 2)
+    reload_or_go_back(tab, "Playtest")
+    name_fighter(tab, :second, "Aiko")
     save(tab)
     expect title_and_status(tom, aiko, mara) == ("Aiko v1 vs Mara v2", :outdated)
     expect tom.send(Server.playtests.progress())
@@ -87,25 +79,27 @@ test "a version follows the bout until it's chosen, and again once its fighter h
     change(dee, mara)
     tab = tom.open_tab("/")
     tab.click("Check in")
-    pick(tab, "First fighter", "Mara")
-    expect tab.value("First fighter's version") == "3"
-    pick(tab, "Second fighter", "Aiko")
-    expect versions(tab) == ("2", "1")
-    pick(tab, "Second fighter", "Bruno")
-    expect versions(tab) == ("3", "3")
+    name_fighter(tab, :first, "Mara")
+    expect version_in(tab, :first) == 3
+    name_fighter(tab, :second, "Aiko")
+    expect versions(tab) == (2, 1)
+    name_fighter(tab, :second, "Bruno")
+    expect versions(tab) == (3, 3)
 
-    for version in ["v2", "v3 (latest)"] { pick(tab, "First fighter's version", version) }
-    pick(tab, "Second fighter", "Aiko")
-    expect versions(tab) == ("3", "1")
+    expect tab.texts(css(".corner:first-child select[aria-label] option"))
+      == ["v3 (latest)", "v2", "v1"]
+    for version in [2, 3] { choose_version(tab, :first, version) }
+    name_fighter(tab, :second, "Aiko")
+    expect versions(tab) == (3, 1)
       and tab.has_text(css(".alert.warning"), "You took this bout as Aiko v1 vs Mara v2.")
 
     tab.click("Use those versions")
-    pick(tab, "Second fighter", "Bruno")
-    expect versions(tab) == ("2", "3")
+    name_fighter(tab, :second, "Bruno")
+    expect versions(tab) == (2, 3)
 
     if each(false, true) { tab.reload() }
-    for name in ["Ilya", "Mara"] { pick(tab, "First fighter", name) }
-    expect versions(tab) == ("3", "3")
+    for name in ["Ilya", "Mara"] { name_fighter(tab, :first, name) }
+    expect versions(tab) == (3, 3)
   })
 }
 
@@ -114,13 +108,13 @@ test "a form that's returned to keeps its versions, though the tab now remembers
   play(() => {
     (dee, tom) = playtest_night()
     tab = tom.open_tab("/check-in")
-    pick(tab, "First fighter", "Mara")
+    name_fighter(tab, :first, "Mara")
     change(dee, mara)
     tab.click("Activity")
     tab.reload()
     tab.back()
-    pick(tab, "Second fighter", "Aiko")
-    expect versions(tab) == ("2", "1")
+    name_fighter(tab, :second, "Aiko")
+    expect versions(tab) == (2, 1)
   })
 }
 
@@ -140,7 +134,7 @@ type Step =
 // is Mara in the link, and the sheet has every pairing at v2.
 data Opening { taken: [(Name, Name); 2], is_on_sheet: Bool, asked: Name?, is_from_a_link: Bool }
 
-fn open_form(dee: TestClient, tom: TestClient, opening: Opening) -> BrowserTab {
+fn load_form(dee: TestClient, tom: TestClient, opening: Opening) -> BrowserTab {
   for (a, b) in opening.taken { take_bout(tom, a.id, b.id) }
   for name in Name.all { change(dee, name.id) }
   if opening.is_on_sheet {
@@ -179,18 +173,16 @@ fn PaperForm.version(self, name: Name) -> Int? {
 fn take_step(tab: BrowserTab, dee: TestClient, edit paper: PaperForm, step: Step) {
   match step {
     :name(corner, name) => {
-      pick(tab, corner.label, name.label)
+      name_fighter(tab, corner, name.label)
       paper.name(corner, name)
     }
     :choose(corner, version) => {
       name = paper.corners.get(corner) else return
 
       // A browser says nothing of a list that's left as it was, so this goes by way of another.
-      if paper.version(name) == version {
-        pick(tab, "{corner.label}'s version", "{version % 3 + 1}")
-      }
+      if paper.version(name) == version { choose_version(tab, corner, version % 3 + 1) }
 
-      pick(tab, "{corner.label}'s version", "{version}")
+      choose_version(tab, corner, version)
       paper.chosen[name] = version
     }
     :use_taken_versions => if tab.is_visible("Use those versions") {
@@ -200,7 +192,7 @@ fn take_step(tab: BrowserTab, dee: TestClient, edit paper: PaperForm, step: Step
     :post(name) => change(dee, name.id)
     :reload => tab.reload()
     :leave_and_go_back => {
-      tab.click(css("header nav a", text: "Activity"))
+      go_to(tab, "Activity")
       tab.back()
     }
   }
@@ -215,21 +207,20 @@ test "a fighter is at the version last chosen since they came on the form, or el
   set_time_limit(5m)
   play(() => {
     (dee, tom) = three_fighters()
-    tab = open_form(dee, tom, opening)
+    tab = load_form(dee, tom, opening)
     var paper = PaperForm { opening, corners: Map() }
     if opening.is_from_a_link {
       paper.name(:first, :mara)
       paper.name(:second, :bruno)
     }
 
-    tab.click("Broken")
-    tab.type("Notes (optional)", "leg lock")
+    enter(tab, "Broken", "leg lock")
     for step in steps {
       take_step(tab, dee, edit paper, step)
-      expect tab.is_checked("Broken") and tab.value("Notes (optional)") == "leg lock"
+      expect entered(tab) == ("Broken", "leg lock")
       for corner, name in paper.corners {
-        expect tab.value(corner.label) == "{name.id}"
-        expect tab.value("{corner.label}'s version").to_int() == paper.version(name)
+        expect fighter_in(tab, corner) == name.id
+        expect version_in(tab, corner) == paper.version(name)
       }
     }
 

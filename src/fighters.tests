@@ -2,9 +2,10 @@ import test_tabs { css }
 import server/scenarios { anonymous, wait }
 import ./board { three_fighters }
 import ./main { play }
-import ./reports { filled_in, small_team }
+import ./reports { small_team }
 import ./session
 import ./testing/accounts { designer, joined, tester }
+import ./testing/form { filled_in }
 import ./testing/game { add_fighter, change, spar }
 import ./testing/screens { drawn }
 

@@ -3,13 +3,16 @@ import test_tabs { BrowserTab, css }
 import server/scenarios { TestClient, becomes_true, wait }
 import ../share/status { Verdict }
 import ./board { three_fighters }
-import ./check_in_form { Corner, Name }
-import ./chosen_versions { pick }
+import ./check_in_form { Name }
 import ./main { play }
 import ./pairings
 import ./planning { aiko, bruno, ilya, mara, playtest_night }
+import ./testing/form {
+  Corner, choose_version, enter, entered, name_both, name_fighter, named, reload_or_go_back, save,
+  write_notes,
+}
 import ./testing/game { change }
-import ./version_question { name_both, save }
+import ./testing/screens { go_to }
 
 // A scene can only press Back a step at a time. But with the network down, a screen that was left
 // over five minutes ago can't be drawn, so the page goes straight to where the last press leads.
@@ -22,22 +25,6 @@ fn jump(tab: BrowserTab, steps: Int) {
 
   tab.set_network(:ok)
   wait(30s)
-}
-
-fn enter(tab: BrowserTab, verdict: Str, note: Str) {
-  tab.click(verdict)
-  tab.type("Notes (optional)", note)
-}
-
-// The ids of the form's fighters.
-fn named(tab: BrowserTab) -> (Int?, Int?) {
-  (tab.value("First fighter").to_int(), tab.value("Second fighter").to_int())
-}
-
-// The form's verdict and notes, each of which is "" if there's none.
-fn entered(tab: BrowserTab) -> (Text, Text) {
-  verdict = ["Sound", "Broken"].first_where(label => tab.is_checked(label)) else ""
-  (Text(verdict), tab.value("Notes (optional)"))
 }
 
 test "a form that was saved is blank when it's returned to from another" with scenarios, test_tabs {
@@ -67,7 +54,7 @@ test "two unsaved forms each keep their own, even through a change of fighter"
     jump(tab, 2)
     expect named(tab) == (bruno, ilya) and entered(tab) == ("Sound", "all fine")
 
-    pick(tab, "Second fighter", "Aiko")
+    name_fighter(tab, :second, "Aiko")
     tab.click("Save report")
     reports = tom.send(Server.pairings.record(aiko, bruno)).reports
     expect reports.size == 2 and tom.send(Server.pairings.record(aiko, mara)).reports.size == 1
@@ -95,14 +82,8 @@ test "a tester who changed their verdict still has it, with their notes, after B
     tab = playtest_night().1.open_tab("/check-in")
     tab.click("Sound")
     enter(tab, "Broken", "leg lock")
-    pick(tab, "First fighter", "Mara")
-    if each(false, true) {
-      tab.reload()
-    } else {
-      tab.click("Session")
-      tab.back()
-    }
-
+    name_fighter(tab, :first, "Mara")
+    reload_or_go_back(tab, "Session")
     expect entered(tab) == ("Broken", "leg lock")
   })
 }
@@ -164,28 +145,28 @@ data PaperForm { named: (Int?, Int?), verdict: Text = "", note: Text = "" }
 data Desk { tab: BrowserTab, dee: TestClient, forms: List<PaperForm> = [], at: Int = -1 }
 
 // The tab is on the screen that follows the present form.
-fn Desk.open_form(edit self, is_blank: Bool) {
+fn Desk.press_check_in(edit self, is_blank: Bool) {
   @tab.click(if is_blank { "Check in" } else { css(".bouts li:first-child a.button") })
   @forms.truncate(@at + 1)
   @forms.push(PaperForm { named: named(@tab) })
   @at += 1
 }
 
-fn Desk.save(edit self) {
+fn Desk.send_report(edit self) {
   form = copy @forms[@at]
   (some(first), some(second)) = form.named else return
   if form.verdict == "" { return }
-  for corner in Corner.all { pick(@tab, "{corner.label}'s version", "1") }
+  for corner in Corner.all { choose_version(@tab, corner, 1) }
   @tab.click("Save report")
   wait(10s)
   report = copy @dee.send(Server.pairings.record(first, second)).reports[0]
   expect (report.verdict.name, report.note) == (form.verdict.lower_ascii(), form.note)
 
   @forms[@at] = PaperForm { named: form.named }
-  @open_form(is_blank: @tab.address() == "/")
+  @press_check_in(is_blank: @tab.address() == "/")
 }
 
-fn Desk.go_to(edit self, position: Int, is_at_once: Bool) {
+fn Desk.return_to(edit self, position: Int, is_at_once: Bool) {
   steps = 2 * (position - @at)
   @at = position
   if is_at_once { return jump(@tab, steps) }
@@ -198,8 +179,8 @@ fn Desk.go_to(edit self, position: Int, is_at_once: Bool) {
 fn Desk.take_step(edit self, step: Step, number: Int) {
   match step {
     :open_another(is_blank) => {
-      @tab.click(css("header nav a", text: if is_blank { "Board" } else { "Session" }))
-      @open_form(is_blank)
+      go_to(@tab, if is_blank { "Board" } else { "Session" })
+      @press_check_in(is_blank)
     }
     :give_verdict(verdict) => {
       @forms[@at].verdict = if verdict is :sound { "Sound" } else { "Broken" }
@@ -207,15 +188,15 @@ fn Desk.take_step(edit self, step: Step, number: Int) {
     }
     :write_note => {
       @forms[@at].note = "note {number}"
-      @tab.type("Notes (optional)", @forms[@at].note)
+      write_notes(@tab, @forms[@at].note)
     }
     :name(corner, name) => {
-      pick(@tab, corner.label, name.label)
+      name_fighter(@tab, corner, name.label)
       edit named = @forms[@at].named
       if corner is :first { named.0 = name.id } else { named.1 = name.id }
     }
-    :save => @save()
-    :go(is_back, forms, is_at_once) => @go_to(
+    :save => @send_report()
+    :go(is_back, forms, is_at_once) => @return_to(
       if is_back { max(@at - forms, 0) } else { min(@at + forms, @forms.size - 1) },
       is_at_once,
     )
@@ -242,14 +223,14 @@ test "a form shows and saves just what was entered on it, whatever the way there
     // The reports are all on v1, so the session list always has a bout.
     for name in Name.all { change(dee, name.id) }
     var desk = Desk { tab: tom.open_tab("/session"), dee }
-    desk.open_form(is_blank: false)
+    desk.press_check_in(is_blank: false)
     for number, step in steps {
       desk.take_step(step, number)
       desk.check()
     }
 
     for position in 0..desk.forms.size {
-      desk.go_to(position, is_at_once: true)
+      desk.return_to(position, is_at_once: true)
       desk.check()
     }
   })

@@ -11,6 +11,7 @@ import ./playtests
 import ./rows { Profile }
 import ./session
 import ./testing/accounts { signed_in }
+import ./testing/form { save }
 import ./testing/game { add_fighter, open_sheets, spar, start_playtest }
 
 const without_ilya: List<List<Text>> = [
@@ -112,8 +113,7 @@ test "a playtest names who is left out, and anyone can still play them" with sce
 
     session_tab.click("Take Bruno v3 vs Ilya v1")
     session_tab.click("Check in Bruno v3 vs Ilya v1")
-    session_tab.click("Sound")
-    session_tab.click("Save report")
+    save(session_tab)
     wait(5s)
     expect tom.send(Server.pairings.record(bruno, ilya)).standing.status is :fresh
     expect tab.is_visible("0 of 5 played")

@@ -3,8 +3,9 @@ import test_tabs { css }
 import server/scenarios { wait }
 import ./main { play }
 import ./people
-import ./reports { filled_in, small_team }
+import ./reports { small_team }
 import ./testing/accounts { invited, signed_in, tester }
+import ./testing/form { filled_in, save }
 import ./testing/game { change, latest, spar }
 
 test "a pairing lists its own reports, and just the changes since they last met"
@@ -29,8 +30,7 @@ test "a pairing lists its own reports, and just the changes since they last met"
     expect tab.count(css(".report"), showing: "superseded") == 2
 
     tab.click("Check in")
-    tab.click("Sound")
-    tab.click("Save report")
+    save(tab)
     tab.visit("/pairings/2/1")
     expect tab.texts(css("h1")) == ["Bruno v2 vs Mara v3"]
     expect tab.texts(css(".banner strong")) == ["Fresh"] and tab.count(css(".change")) == 0

@@ -8,6 +8,7 @@ import ./main { play }
 import ./planning { aiko, bruno, ilya, mara, playtest_night, two_sheets_of_three }
 import ./reports { small_team }
 import ./testing/accounts { designer, tester }
+import ./testing/form { save }
 import ./testing/game { add_fighter, change, report_on, spar, start_playtest }
 import ./testing/screens { listed }
 
@@ -246,8 +247,7 @@ test "a bout is taken and checked in at its own versions, which returns to the p
     }
 
     tab.click("Check in {title}")
-    tab.click("Sound")
-    tab.click("Save report")
+    save(tab)
     expect tab.address() == "/playtest"
       and outcomes_in(tab) == "Sound, Left, Left, Left, Left, Left"
     expect not tab.is_visible("Check in {title}") and not tab.is_visible("Take {title}")

@@ -1,9 +1,10 @@
-import test_tabs { BrowserTab, css }
+import test_tabs { css }
 import server/scenarios { TestClient, becomes_true, wait }
 import ./bouts
 import ./main { play }
 import ./pairings
 import ./testing/accounts { designer, joined, tester }
+import ./testing/form { choose_version, filled_in, name_fighter, write_notes }
 import ./testing/game { add_fighter, change, latest }
 
 // Dee has added Mara and Bruno, who are fighters 1 and 2. Returns Dee and Tom.
@@ -11,14 +12,6 @@ pub fn small_team() -> (TestClient, TestClient) {
   dee = designer("dee")
   for name in ["Mara", "Bruno"] { _ = add_fighter(dee, name) }
   (dee, tester("tom"))
-}
-
-pub fn filled_in(tester: TestClient, first: Str, second: Str, verdict: Str) -> BrowserTab {
-  tab = tester.open_tab("/check-in")
-  tab.type("First fighter", first)
-  tab.type("Second fighter", second)
-  tab.click(verdict)
-  tab
 }
 
 test "a tester checks in, and is told how the pairing stands" with scenarios, test_tabs {
@@ -64,8 +57,8 @@ test "naming a fighter after a change doesn't move the report to the new version
 
     // Tom makes it a mirror match, swaps the corners, or passes over Bruno with the arrow keys.
     (first, second) = each(("Mara", "Mara"), ("Bruno", "Mara"), ("Mara", "Bruno"))
-    tab.type("Second fighter", second)
-    for name in ["Bruno", first] { tab.type("First fighter", name) }
+    name_fighter(tab, :second, second)
+    for name in ["Bruno", first] { name_fighter(tab, :first, name) }
     tab.click("Sound")
     tab.click("Save report")
     expect tab.is_visible("Checked in. That pairing is outdated.")
@@ -90,7 +83,7 @@ test "a tester who did play the new version says so, once for both sides of a mi
     tab = filled_in(tom, "Mara", "Mara", "Sound")
     change(dee, 1, "Faster jab")
     wait(5s)
-    tab.type(each("First fighter's version", "Second fighter's version"), "v2 (latest)")
+    choose_version(tab, each(:first, :second), 2)
     expect tab.texts(css(".corner .note")) == ["Faster jab", "Faster jab"]
     tab.click("Save report")
     expect tab.is_visible("Checked in. That pairing is fresh.")
@@ -107,9 +100,9 @@ test "a version that the tester chose lasts through a new opponent and a reload,
 
     for _ in 0..2 { change(dee, 1) }
     tab = filled_in(tom, "Mara", "Mara", "Broken")
-    tab.type("Notes (optional)", "Endless knee")
-    tab.type("First fighter's version", "v2")
-    tab.type(each("First fighter", "Second fighter"), "Bruno")
+    write_notes(tab, "Endless knee")
+    choose_version(tab, :first, 2)
+    name_fighter(tab, each(:first, :second), "Bruno")
     tab.reload()
     tab.click("Save report")
     saved = copy tom.send(Server.pairings.record(1, 2)).reports[0]
@@ -124,7 +117,7 @@ test "a fighter who is added and changed while the form is open starts at v1 the
     tab = filled_in(tom, "Mara", "Bruno", "Sound")
     change(dee, add_fighter(dee, "Aiko"))
     wait(5s)
-    tab.type("Second fighter", "Aiko")
+    name_fighter(tab, :second, "Aiko")
     expect tab.has_text(css(".alert"), "Aiko is now at v2. Your report will be saved for v1")
   })
 }
@@ -132,8 +125,8 @@ test "a fighter who is added and changed while the form is open starts at v1 the
 test "a report needs two fighters and a verdict" with scenarios, test_tabs {
   play(() => {
     tab = small_team().1.open_tab("/check-in")
-    tab.type("First fighter", "Mara")
-    if each(false, true) { tab.click("Sound") } else { tab.type("Second fighter", "Bruno") }
+    name_fighter(tab, :first, "Mara")
+    if each(false, true) { tab.click("Sound") } else { name_fighter(tab, :second, "Bruno") }
     tab.click("Save report")
     expect tab.count(css(".field-error")) == 1 and tab.address().starts_with("/check-in")
   })

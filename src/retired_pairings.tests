@@ -6,9 +6,9 @@ import ./check_in_form { Name }
 import ./fighters
 import ./main { play }
 import ./planning { bruno, ilya, playtest_night }
+import ./testing/form { save }
 import ./testing/game { title_and_status }
 import ./testing/screens { drawn }
-import ./version_question { save }
 
 // Goes to the fighter's screen, and returns the pairings that it lists.
 fn open_fighter(tab: BrowserTab, name: Str) -> List<Text> {

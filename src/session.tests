@@ -5,6 +5,7 @@ import ./board { three_fighters }
 import ./main { play }
 import ./pairings
 import ./reports { small_team }
+import ./testing/form { save }
 import ./testing/game { add_fighter, change, latest, spar }
 import ./testing/screens { listed }
 
@@ -43,8 +44,7 @@ test "a tester works down the list until every changed fighter is played"
     for (title, verdict) in [("Bruno v2 vs Ilya v1", "Sound"), ("Mara v2 vs Aiko v1", "Broken")] {
       expect listed(tab)[0] == title
       tab.click("Check in {title}")
-      tab.click(verdict)
-      tab.click("Save report")
+      save(tab, verdict)
     }
 
     expect tab.is_visible("No fighter is waiting to be played.") and listed(tab).is_empty()
@@ -102,8 +102,7 @@ test "a tester who is short of time gets the fewest bouts" with scenarios, test_
 
     // The choice lasts through a check-in.
     tab.click("Check in Mara v2 vs Bruno v2")
-    tab.click("Sound")
-    tab.click("Save report")
+    save(tab)
     expect tab.attribute("Fewest bouts (0)", "aria-pressed") == "true"
   })
 }

@@ -7,9 +7,9 @@ import ./planning { aiko, bruno, mara, playtest_night }
 import ./playtests
 import ./reports { matchup_of }
 import ./testing/accounts { tester }
+import ./testing/form { asked, choose_version, name_both, name_fighter, save, version_in, versions }
 import ./testing/game { change, latest, report_on, start_playtest, title_and_status }
 import ./testing/screens { listed }
-import ./version_question { asked, name_both, save, versions }
 
 // Sheet 1 has Mara v2 against Aiko, Ilya and herself.
 fn tom_on_sheet_one() -> (TestClient, TestClient) {
@@ -26,7 +26,7 @@ test "a new tab starts at the sheet's versions, and an older one still asks"
     change(dee, mara)
     tab = tom.open_tab("/check-in")
     name_both(tab, "Mara", "Aiko")
-    expect asked(tab) == [] and versions(tab) == ("2", "1")
+    expect asked(tab) == [] and versions(tab) == (2, 1)
     save(tab)
     expect title_and_status(tom, mara, aiko) == ("Aiko v1 vs Mara v2", :outdated)
     expect tab.is_visible("1 of 6 played")
@@ -35,11 +35,11 @@ test "a new tab starts at the sheet's versions, and an older one still asks"
     expect tab.texts(css(".bouts .on-sheet")) == ["Sheet 2"]
 
     earlier.click("Check in Ilya v1 vs Mara v2")
-    expect asked(earlier) == ["Mara"] and versions(earlier) == ("1", "")
+    expect asked(earlier) == ["Mara"] and versions(earlier) == (1, none)
 
     hers = tester("noor").open_tab("/check-in")
     name_both(hers, "Mara", "Ilya")
-    expect versions(hers) == ("3", "1")
+    expect versions(hers) == (3, 1)
   })
 }
 
@@ -49,17 +49,17 @@ test "every way to the form starts at the sheet's versions" with scenarios, test
     change(dee, mara)
     tab = tom.open_tab("/session")
     tab.click("Check in Aiko v1 vs Mara v3")
-    expect versions(tab) == ("1", "2")
+    expect versions(tab) == (1, 2)
     tab.visit("/pairings/4/4")
     tab.click("Check in")
-    expect versions(tab) == ("2", "2")
+    expect versions(tab) == (2, 2)
     tab.visit("/check-in?a=4&av=1&b=3&bv=1")
-    expect versions(tab) == ("2", "1")
+    expect versions(tab) == (2, 1)
 
     // It only starts there.
-    tab.type("First fighter's version", "v3 (latest)")
+    choose_version(tab, :first, 3)
     tab.reload()
-    tab.type("Second fighter", "Aiko")
+    name_fighter(tab, :second, "Aiko")
     save(tab)
     expect title_and_status(tom, mara, aiko) == ("Aiko v1 vs Mara v3", :fresh)
   })
@@ -73,17 +73,17 @@ test "only a bout that's left, on the tester's own sheet of an open playtest, gi
     _ = report_on(dee, (mara, each(2, 3)), (aiko, 1))
     tab = tom.open_tab("/check-in")
     for (first, second, version) in [
-      ("Mara", "Ilya", "2"), ("Mara", "Aiko", "3"), ("Mara", "Mara", "2"), ("Mara", "Bruno", "3"),
-      ("Bruno", "Ilya", "4"),
+      ("Mara", "Ilya", 2), ("Mara", "Aiko", 3), ("Mara", "Mara", 2), ("Mara", "Bruno", 3),
+      ("Bruno", "Ilya", 4),
     ] {
       name_both(tab, first, second)
-      expect versions(tab).0 == version
+      expect version_in(tab, :first) == version
     }
 
     dee.send(Server.playtests.end(1))
     wait(5s)
     name_both(tab, "Mara", "Ilya")
-    expect versions(tab) == ("3", "1")
+    expect versions(tab) == (3, 1)
   })
 }
 
@@ -95,7 +95,7 @@ test "a taken bout comes before the sheet" with scenarios, test_tabs {
     tab = tom.open_tab("/playtest")
     expect tab.is_visible("You took this bout as Aiko v1 vs Mara v3.")
     tab.click("Check in Aiko v1 vs Mara v2")
-    expect versions(tab) == ("1", "3")
+    expect versions(tab) == (1, 3)
   })
 }
 
@@ -108,7 +108,6 @@ test "a sheet doesn't put a report on a change that was posted while the form wa
     tom.send(Server.playtests.join(start_playtest(dee), 1))
     wait(5s)
     name_both(tab, "Mara", "Aiko")
-    expect versions(tab) == ("2", "1")
-      and tab.has_text(css(".corner .warning"), "Mara is now at v3.")
+    expect versions(tab) == (2, 1) and tab.has_text(css(".corner .warning"), "Mara is now at v3.")
   })
 }

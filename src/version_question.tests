@@ -1,6 +1,6 @@
 // The check-in form asks which version was played, if a fighter was changed while the tab was open.
 import calls { Edit }
-import test_tabs { BrowserTab, css }
+import test_tabs { css }
 import server/scenarios { TestClient, wait }
 import ../share/pairing { Side }
 import ./board { three_fighters }
@@ -10,6 +10,10 @@ import ./pairings
 import ./people
 import ./rows { ChangeNote }
 import ./testing/accounts { invited, signed_in }
+import ./testing/form {
+  asked, choose_version, name_both, name_fighter, open_blank_form, reload_or_go_back, save,
+  versions,
+}
 import ./testing/game { add_fighter, change, spar, title_and_status }
 import ./testing/screens { listed }
 
@@ -31,36 +35,6 @@ fn a_day_after_a_patch() -> (TestClient, TestClient) {
   (dee, tom)
 }
 
-// The fighters whom the form is asking about, from left to right.
-pub fn asked(tab: BrowserTab) -> List<Text> {
-  question = " was changed while this page was open. Which version did you play?"
-  tab.texts(css(".corner .alert"))
-    .filter_map(it => it.strip_suffix(question).map(name => Text(name)))
-}
-
-// A version that hasn't been chosen is "".
-pub fn versions(tab: BrowserTab) -> (Text, Text) {
-  (tab.value("First fighter's version"), tab.value("Second fighter's version"))
-}
-
-pub fn save(tab: BrowserTab, verdict: Str = "Sound") {
-  tab.click(verdict)
-  tab.click("Save report")
-  wait(10s)  // for its toast to go, which in a real browser can cover the next form's button
-}
-
-// Goes by links, since loading another screen would start afresh.
-fn open_blank_form(tab: BrowserTab, first: Str, second: Str) {
-  tab.click("Board")
-  tab.click("Check in")
-  name_both(tab, first, second)
-}
-
-pub fn name_both(tab: BrowserTab, first: Str, second: Str) {
-  tab.type("First fighter", first)
-  tab.type("Second fighter", second)
-}
-
 test "a tester whose card changed while they played is asked, until they report on the new version"
     with scenarios, test_tabs {
   set_time_limit(2m)
@@ -73,29 +47,29 @@ test "a tester whose card changed while they played is asked, until they report 
     tab.click("Check in Mara v3 vs Aiko v1")
     save(tab)
     expect title_and_status(tom, mara, aiko) == ("Mara v1 vs Aiko v1", :outdated)
-    expect asked(tab) == ["Mara"] and versions(tab) == ("", "1")
+    expect asked(tab) == ["Mara"] and versions(tab) == (none, 1)
     expect tab.texts(css(".corner:first-child .note")) == ["Faster knee"]
     expect tab.texts(css(".corner:first-child .note + small")) == ["v3 · dee · 2 hours ago"]
 
-    tab.type("First fighter's version", "v2")
+    choose_version(tab, :first, 2)
     tab.click("Save report")
     expect title_and_status(tom, mara, aiko) == ("Mara v2 vs Aiko v1", :outdated)
     expect listed(tab).any(title => title.contains("Mara v3"))
 
     open_blank_form(tab, "Mara", "Bruno")
-    expect asked(tab) == ["Mara"] and versions(tab) == ("", "2")
-    tab.type("First fighter's version", "v3 (latest)")
+    expect asked(tab) == ["Mara"] and versions(tab) == (none, 2)
+    choose_version(tab, :first, 3)
     save(tab)
     expect title_and_status(tom, mara, bruno) == ("Mara v3 vs Bruno v2", :fresh)
 
     open_blank_form(tab, "Mara", "Aiko")
-    expect asked(tab) == [] and versions(tab) == ("3", "1")
+    expect asked(tab) == [] and versions(tab) == (3, 1)
 
     // A report on an older version doesn't put the remembered one back.
-    tab.type("First fighter's version", "v1")
+    choose_version(tab, :first, 1)
     save(tab)
     open_blank_form(tab, "Mara", "Aiko")
-    expect asked(tab) == [] and versions(tab) == ("3", "1")
+    expect asked(tab) == [] and versions(tab) == (3, 1)
   })
 }
 
@@ -112,13 +86,13 @@ test "swapping the corners, reloading and a new opponent answer nothing" with sc
 
     name_both(tab, "Mara", "Bruno")
     tab.reload()
-    expect asked(tab) == ["Mara", "Bruno"] and versions(tab) == ("", "")
+    expect asked(tab) == ["Mara", "Bruno"] and versions(tab) == (none, none)
     expect tab.texts(css(".corner .note")) == ["Longer reach", "Faster knee", "Shorter"]
-    tab.type("Second fighter", "Aiko")
-    expect asked(tab) == ["Mara"] and versions(tab) == ("", "1")
+    name_fighter(tab, :second, "Aiko")
+    expect asked(tab) == ["Mara"] and versions(tab) == (none, 1)
 
-    tab.type("Second fighter", "Bruno")
-    tab.type("First fighter's version", "v4 (latest)")
+    name_fighter(tab, :second, "Bruno")
+    choose_version(tab, :first, 4)
     save(tab)
     expect title_and_status(tom, mara, bruno) == ("Mara v1 vs Bruno v1", :outdated)
     expect tab.count(css(".field-error")) == 1
@@ -132,17 +106,11 @@ test "an answer lasts through a reload or Back, and doesn't pass to the next fig
     tab = tom.open_tab("/")
     for fighter in [mara, bruno] { change(dee, fighter) }
     open_blank_form(tab, "Mara", "Aiko")
-    tab.type("First fighter's version", "v3 (latest)")
-    if each(false, true) {
-      tab.reload()
-    } else {
-      tab.click("Activity")
-      tab.back()
-    }
-
-    expect asked(tab) == [] and versions(tab) == ("3", "1")
-    tab.type("First fighter", "Bruno")
-    expect asked(tab) == ["Bruno"] and versions(tab) == ("", "1")
+    choose_version(tab, :first, 3)
+    reload_or_go_back(tab, "Activity")
+    expect asked(tab) == [] and versions(tab) == (3, 1)
+    name_fighter(tab, :first, "Bruno")
+    expect asked(tab) == ["Bruno"] and versions(tab) == (none, 1)
   })
 }
 
@@ -160,9 +128,9 @@ test "a mirror match is asked about once" with scenarios, test_tabs {
       == [if is_behind { "Mara v2 vs Mara v2" } else { "Mara v3 vs Mara v3" }]
     tab.set_network(:ok)
     tab.click("Check in")
-    expect asked(tab) == ["Mara"] and versions(tab) == ("", "")
+    expect asked(tab) == ["Mara"] and versions(tab) == (none, none)
     expect tab.texts(css(".corner .note")) == ["Faster knee"]
-    tab.type(each("First fighter's version", "Second fighter's version"), "v2")
+    choose_version(tab, each(:first, :second), 2)
     save(tab, "Broken")
     expect title_and_status(tom, mara, mara) == ("Mara v2 vs Mara v2", :outdated)
     expect tom.send(Server.pairings.record(mara, mara)).standing.has_fix_to_confirm
@@ -186,12 +154,12 @@ test "a taken bout isn't asked about, though another opponent is" with scenarios
       open_blank_form(tab, "Mara", "Aiko")
     }
 
-    expect asked(tab) == [] and versions(tab) == ("{version}", "1")
+    expect asked(tab) == [] and versions(tab) == (version, 1)
 
     tab.reload()
-    tab.type("Second fighter", "Bruno")
+    name_fighter(tab, :second, "Bruno")
     expect asked(tab) == ["Mara"]
-    tab.type("Second fighter", "Aiko")
+    name_fighter(tab, :second, "Aiko")
     save(tab)
     expect title_and_status(tom, mara, aiko).0 == title
   })
@@ -207,7 +175,7 @@ test "there's no question for someone else's change, a rewording, or a post afte
     _ = dee.send(Server.changes.correct(Side { fighter: mara, version: 2 }, reworded))
     wait(5s)
     tab.click("Check in Mara v2 vs Aiko v1")
-    expect asked(tab) == [] and versions(tab) == ("2", "1")
+    expect asked(tab) == [] and versions(tab) == (2, 1)
 
     change(dee, mara)
     wait(5s)
@@ -236,7 +204,7 @@ test "a new tab starts afresh, as does a reload of another screen" with scenario
     if is_reloaded { earlier.reload() }
     tab = if is_reloaded { earlier } else { tom.open_tab(each("/", "/check-in")) }
     open_blank_form(tab, "Mara", "Aiko")
-    expect asked(tab) == [] and versions(tab) == ("3", "1")
+    expect asked(tab) == [] and versions(tab) == (3, 1)
     expect tab.texts(css(".alert"))
       == ["v3 is less than an hour old. If you played before it was posted, choose v2."]
 
@@ -252,7 +220,7 @@ test "a fighter who is added later is remembered at v1" with scenarios, test_tab
     change(dee, add_fighter(dee, "Ilya"), "Lower stance")
     _ = add_fighter(dee, "Wen")
     open_blank_form(tab, "Ilya", "Wen")
-    expect asked(tab) == ["Ilya"] and versions(tab) == ("", "1")
+    expect asked(tab) == ["Ilya"] and versions(tab) == (none, 1)
     expect tab.texts(css(".corner:first-child .note")) == ["Lower stance"]
   })
 }
@@ -267,7 +235,7 @@ test "a newcomer's tab remembers from when they're let in" with scenarios, test_
     wait(15s)
     change(dee, mara)
     open_blank_form(tab, "Mara", "Bruno")
-    expect asked(tab) == ["Mara"] and versions(tab) == ("", "3")
+    expect asked(tab) == ["Mara"] and versions(tab) == (none, 3)
   })
 }
 
@@ -280,7 +248,7 @@ test "a reload answers nothing in a browser that can't store anything" with scen
     change(dee, mara)
     open_blank_form(tab, "Bruno", "Aiko")
     tab.reload()
-    tab.type("First fighter", "Mara")
-    expect asked(tab) == ["Mara"] and versions(tab) == ("", "1")
+    name_fighter(tab, :first, "Mara")
+    expect asked(tab) == ["Mara"] and versions(tab) == (none, 1)
   })
 }

@@ -1,4 +1,4 @@
-// Reading back the screens that several files' tests look at.
+// Reading and moving among the screens. form.tests has the check-in form.
 import test_tabs { BrowserTab, css }
 
 // The grid as it's drawn, with each status's first letter.
@@ -17,3 +17,6 @@ pub fn drawn(tab: BrowserTab) -> List<Text> {
 
 // The session list's bouts.
 pub fn listed(tab: BrowserTab) -> List<Text> { tab.texts(css(".bouts h3")) }
+
+// Follows a link in the header, since loading a screen would make the tab start afresh.
+pub fn go_to(tab: BrowserTab, section: Str) { tab.click(css("header nav a", text: section)) }
