@@ -3,17 +3,16 @@ import server/access_test { Customer }
 import server/scenarios { TestClient, anonymous }
 import server/two_worlds
 import ../share/pairing { Side }
-import ./bouts
 import ./changes
 import ./fighters
 import ./main { play }
 import ./people
 import ./planning
 import ./playtests
-import ./reports { matchup_of }
+import ./reports
 import ./rows { ChangeNote, Profile }
 import ./testing/accounts { designer, invited, joined, signed_in, tester }
-import ./testing/game { add_fighter, latest, spar }
+import ./testing/game { add_fighter, spar, take_bout }
 
 // The team shares the whole game, so this is about who is kept out: visitors, those who are
 // waiting, those who have left, and each role from what's above it. It finds each export by itself.
@@ -112,7 +111,7 @@ fn set_up_users(name: Str) -> Customer {
   })))
 
   spar(member, fighter, fighter)
-  member.send(Server.bouts.take_on(matchup_of(latest(member, fighter), latest(member, fighter))))
+  take_bout(member, fighter, fighter)
 
   open = member.send(Server.playtests.current()) else panic("one is always open")
   member.send(Server.playtests.end(open.id))

@@ -7,12 +7,11 @@ import ./board { three_fighters }
 import ./bouts
 import ./main { play }
 import ./pairings
-import ./playtests
 import ./reports { matchup_of }
 import ./testing/form {
   Corner, choose_version, fighter_in, name_both, name_fighter, save, version_in,
 }
-import ./testing/game { change, latest, start_playtest }
+import ./testing/game { change, join_sheet_one, latest, start_playtest, take_bout }
 import ./testing/screens { go_to }
 
 pub table Name | id: Int | label: Str {
@@ -84,7 +83,7 @@ test "a bout is reported as it was taken, unless the tester chooses a version" (
   play(() => {
     (dee, tom) = patched_team()
     taken = matchup_of(latest(tom, first.id), latest(tom, second.id))
-    tom.send(Server.bouts.take_on(taken))
+    take_bout(tom, first.id, second.id)
     for name in posted_before { change(dee, name.id) }
 
     tab = tom.open_tab("/check-in")
@@ -113,8 +112,7 @@ fn run_errand(tab: BrowserTab, dee: TestClient, tom: TestClient, errand: Errand)
   match errand {
     :post(name) => change(dee, name.id)
     :go_to(screen) => go_to(tab, screen.link)
-    :take_bout(a, b) =>
-      tom.send(Server.bouts.take_on(matchup_of(latest(tom, a.id), latest(tom, b.id))))
+    :take_bout(a, b) => take_bout(tom, a.id, b.id)
   }
 
   wait(5s)
@@ -215,7 +213,7 @@ test "a report is at the sheet's versions if the tab knew of them, and never at 
     (dee, tom) = three_fighters()
     early = if is_opened_early { some(tom.open_tab("/check-in")) } else { none }
     for name in Name.all { change(dee, name.id) }
-    tom.send(Server.playtests.join(start_playtest(dee, 1, 6), 1))
+    join_sheet_one(tom, start_playtest(dee, 1, 6))
     for name in posted_after_start { change(dee, name.id) }
     wait(5s)
 

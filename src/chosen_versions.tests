@@ -3,36 +3,31 @@ import test_tabs { BrowserTab, css }
 import server/scenarios { TestClient, wait }
 import ../share/pairing { Side }
 import ./board { three_fighters }
-import ./bouts
 import ./check_in_form { Name }
 import ./fighters
 import ./main { play }
 import ./pairings
-import ./planning { aiko, bruno, mara, playtest_night }
 import ./playtests
 import ./reports { matchup_of }
 import ./testing/form {
   Corner, asked, choose_version, enter, entered, fighter_in, name_fighter, reload_or_go_back, save,
   version_in, versions,
 }
-import ./testing/game { change, latest, start_playtest, title_and_status }
+import ./testing/game { change, join_sheet_one, start_playtest, take_bout, title_and_status }
 import ./testing/screens { go_to }
-
-fn take_bout(tester: TestClient, a: Int, b: Int) {
-  tester.send(Server.bouts.take_on(matchup_of(latest(tester, a), latest(tester, b))))
-}
-
-// Sheet 1 has Aiko against Mara.
-fn join_sheet_one(dee: TestClient, tom: TestClient) {
-  tom.send(Server.playtests.join(start_playtest(dee), 1))
-}
+import ./testing/teams { after_a_patch, aiko, bruno, mara }
 
 test "a chosen version stays while the other list passes a bout that has the same one"
     with scenarios, test_tabs {
   set_time_limit(2m)
   play(() => {
-    (dee, tom) = playtest_night()
-    if each(false, true) { join_sheet_one(dee, tom) } else { take_bout(tom, aiko, mara) }
+    (dee, tom) = after_a_patch()
+    if each(false, true) {
+      join_sheet_one(tom, start_playtest(dee))
+    } else {
+      take_bout(tom, aiko, mara)
+    }
+
     early = if each(false, true) { some(tom.open_tab("/")) } else { none }
     is_asked = early is not none
     change(dee, mara)
@@ -54,10 +49,10 @@ test "a chosen version stays after a reload or Back, though the bout has another
     with scenarios, test_tabs {
   set_time_limit(2m)
   play(() => {
-    (dee, tom) = playtest_night()
+    (dee, tom) = after_a_patch()
     change(dee, mara)
     is_on_sheet = each(false, true)
-    if is_on_sheet { join_sheet_one(dee, tom) } else { take_bout(tom, aiko, mara) }
+    if is_on_sheet { join_sheet_one(tom, start_playtest(dee)) } else { take_bout(tom, aiko, mara) }
     tab = tom.open_tab("/")
     tab.click("Check in")
     name_fighter(tab, :first, "Mara")
@@ -74,7 +69,7 @@ test "a chosen version stays after a reload or Back, though the bout has another
 test "a version follows the bout until it's chosen, and again once its fighter has left"
     with scenarios, test_tabs {
   play(() => {
-    (dee, tom) = playtest_night()
+    (dee, tom) = after_a_patch()
     take_bout(tom, aiko, mara)
     change(dee, mara)
     tab = tom.open_tab("/")
@@ -106,7 +101,7 @@ test "a version follows the bout until it's chosen, and again once its fighter h
 test "a form that's returned to keeps its versions, though the tab now remembers later ones"
     with scenarios, test_tabs {
   play(() => {
-    (dee, tom) = playtest_night()
+    (dee, tom) = after_a_patch()
     tab = tom.open_tab("/check-in")
     name_fighter(tab, :first, "Mara")
     change(dee, mara)
@@ -137,9 +132,7 @@ data Opening { taken: [(Name, Name); 2], is_on_sheet: Bool, asked: Name?, is_fro
 fn load_form(dee: TestClient, tom: TestClient, opening: Opening) -> BrowserTab {
   for (a, b) in opening.taken { take_bout(tom, a.id, b.id) }
   for name in Name.all { change(dee, name.id) }
-  if opening.is_on_sheet {
-    tom.send(Server.playtests.join(start_playtest(dee, 1, 6), 1))
-  }
+  if opening.is_on_sheet { join_sheet_one(tom, start_playtest(dee, 1, 6)) }
 
   for name in Name.all { change(dee, name.id) }
   tab = tom.open_tab("/")

@@ -6,13 +6,13 @@ import ./board { three_fighters }
 import ./check_in_form { Name }
 import ./main { play }
 import ./pairings
-import ./planning { aiko, bruno, ilya, mara, playtest_night }
 import ./testing/form {
   Corner, choose_version, enter, entered, name_both, name_fighter, named, reload_or_go_back, save,
   write_notes,
 }
 import ./testing/game { change }
 import ./testing/screens { go_to }
+import ./testing/teams { after_a_patch, aiko, bruno, ilya, mara }
 
 // A scene can only press Back a step at a time. But with the network down, a screen that was left
 // over five minutes ago can't be drawn, so the page goes straight to where the last press leads.
@@ -29,7 +29,7 @@ fn jump(tab: BrowserTab, steps: Int) {
 
 test "a form that was saved is blank when it's returned to from another" with scenarios, test_tabs {
   play(() => {
-    tab = playtest_night().1.open_tab("/session")
+    tab = after_a_patch().1.open_tab("/session")
     tab.click("Check in Aiko v1 vs Mara v2")
     save(tab)
     tab.click("Check in Bruno v3 vs Ilya v1")
@@ -42,7 +42,7 @@ test "a form that was saved is blank when it's returned to from another" with sc
 test "two unsaved forms each keep their own, even through a change of fighter"
     with scenarios, test_tabs {
   play(() => {
-    (_, tom) = playtest_night()
+    (_, tom) = after_a_patch()
     tab = tom.open_tab("/session")
     tab.click("Check in Aiko v1 vs Mara v2")
     enter(tab, "Broken", "knee loops")
@@ -66,7 +66,7 @@ test "two unsaved forms each keep their own, even through a change of fighter"
 test "Check in opens a new form, though the last one was left unsaved" with scenarios, test_tabs {
   play(() => {
     (screen, button) = each(("Board", "Check in"), ("Session", "Check in Aiko v1 vs Mara v2"))
-    tab = playtest_night().1.open_tab("/activity")
+    tab = after_a_patch().1.open_tab("/activity")
     for _ in 0..2 {
       tab.click(screen)
       tab.click(button)
@@ -79,7 +79,7 @@ test "Check in opens a new form, though the last one was left unsaved" with scen
 test "a tester who changed their verdict still has it, with their notes, after Back or a reload"
     with scenarios, test_tabs {
   play(() => {
-    tab = playtest_night().1.open_tab("/check-in")
+    tab = after_a_patch().1.open_tab("/check-in")
     tab.click("Sound")
     enter(tab, "Broken", "leg lock")
     name_fighter(tab, :first, "Mara")
@@ -91,7 +91,7 @@ test "a tester who changed their verdict still has it, with their notes, after B
 test "a bookmark of the blank form doesn't bring back what was entered on a pairing"
     with scenarios, test_tabs {
   play(() => {
-    tab = playtest_night().1.open_tab("/check-in")
+    tab = after_a_patch().1.open_tab("/check-in")
     bookmark = tab.address()
     enter(tab, "Broken", "leg lock")
     name_both(tab, "Bruno", "Ilya")
@@ -103,7 +103,7 @@ test "a bookmark of the blank form doesn't bring back what was entered on a pair
 test "a save that's answered after the tester has gone back leaves the earlier form alone"
     with scenarios, test_tabs {
   play(() => {
-    tab = playtest_night().1.open_tab("/session")
+    tab = after_a_patch().1.open_tab("/session")
     tab.click("Check in Aiko v1 vs Mara v2")
     tab.click("Sound")
     enter(tab, "Broken", "knee loops")

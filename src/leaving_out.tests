@@ -1,18 +1,17 @@
-// Leaving fighters out of a playtest. Each test starts from `playtest_night`.
-import calls { Edit }
+// Leaving fighters out of a playtest. Each test starts from `after_a_patch`.
 import test_tabs { BrowserTab, browser_only, css, role }
 import server/scenarios { TestClient, kill, start, wait }
 import ./board
 import ./fighters
 import ./main { play }
 import ./pairings
-import ./planning { aiko, bruno, ilya, mara, playtest_night, two_sheets_of_three }
+import ./planning
 import ./playtests
-import ./rows { Profile }
 import ./session
 import ./testing/accounts { signed_in }
 import ./testing/form { save }
-import ./testing/game { add_fighter, open_sheets, spar, start_playtest }
+import ./testing/game { add_fighter, open_sheets, rename, spar, start_playtest }
+import ./testing/teams { after_a_patch, aiko, bruno, ilya, mara, two_sheets_of_three }
 
 const without_ilya: List<List<Text>> = [
   ["Aiko v1 vs Mara v2", "Mara v2 vs Mara v2", "Bruno v3 vs Bruno v3"],
@@ -29,7 +28,7 @@ fn expect_refusal(designer: TestClient, leave_out: List<Int>, reason: Str) {
 test "other bouts fill the room, and the board and other playtests stay as they were"
     with scenarios {
   play(() => {
-    (dee, tom) = playtest_night()
+    (dee, tom) = after_a_patch()
     dee.send(Server.playtests.end(start_playtest(dee)))
     (grid, earlier) = (tom.send(Server.board.grid()), tom.send(Server.playtests.one(1)))
     expect dee.send(Server.planning.preview(2, 3, [ilya])) == :sheets(without_ilya)
@@ -50,7 +49,7 @@ test "other bouts fill the room, and the board and other playtests stay as they 
 
 test "Start says when there's nothing to play because of who is left out" with scenarios {
   play(() => {
-    (dee, tom) = playtest_night()
+    (dee, tom) = after_a_patch()
     for (a, b) in [(aiko, mara), (mara, mara), (bruno, bruno), (aiko, bruno), (bruno, mara)] {
       spar(tom, a, b)
     }
@@ -73,7 +72,7 @@ test "Start says when there's nothing to play because of who is left out" with s
 
 test "a fighter who has never existed can't be left out" with scenarios {
   play(() => {
-    (dee, _) = playtest_night()
+    (dee, _) = after_a_patch()
     for id in [-1, 0, 5] {
       expect_refusal(dee, [ilya, id], "There's no such fighter to leave out.")
     }
@@ -82,7 +81,7 @@ test "a fighter who has never existed can't be left out" with scenarios {
 
 test "a recently changed fighter can't be left out until they're played or retired" with scenarios {
   play(() => {
-    (dee, tom) = playtest_night()
+    (dee, tom) = after_a_patch()
     untick = "Every recently changed fighter has to play, so untick"
     expect_refusal(dee, [mara, ilya, bruno], "{untick} Bruno, Mara.")
     wen = add_fighter(dee, "Wen")
@@ -99,14 +98,9 @@ test "a recently changed fighter can't be left out until they're played or retir
 
 fn left_out_in(tab: BrowserTab) -> List<Text> { tab.texts(css(".left-out")) }
 
-fn rename(designer: TestClient, fighter: Int, was: Str, name: Str) {
-  renaming = Edit.of(Profile { name: was, style: "" }, Profile { name, style: "" })
-  _ = designer.send(Server.fighters.update(fighter, renaming))
-}
-
 test "a playtest names who is left out, and anyone can still play them" with scenarios, test_tabs {
   play(() => {
-    (dee, tom) = playtest_night()
+    (dee, tom) = after_a_patch()
     id = start_playtest(dee, leave_out: [ilya])
     (tab, session_tab) = (tom.open_tab("/playtest"), tom.open_tab("/session"))
     expect tab.is_visible("0 of 5 played") and left_out_in(tab) == ["Left out: Ilya"]
@@ -132,7 +126,7 @@ test "a playtest names who is left out, and anyone can still play them" with sce
 test "each is named once, in the board's present order, even if they're retired later"
     with scenarios, test_tabs {
   play(() => {
-    (dee, tom) = playtest_night()
+    (dee, tom) = after_a_patch()
     _ = start_playtest(dee, leave_out: [ilya, aiko, ilya])
     tab = tom.open_tab("/playtest")
     expect left_out_in(tab) == ["Left out: Aiko and Ilya"]
@@ -156,7 +150,7 @@ fn previewed(tab: BrowserTab) -> List<List<Text>> {
 
 test "the preview follows a tick, and its removal" with scenarios, test_tabs {
   play(() => {
-    (dee, _) = playtest_night()
+    (dee, _) = after_a_patch()
     tab = dee.open_tab("/playtest/new?sheets=2&size=3")
     expect offered(tab) == ["Aiko", "Bruno", "Ilya", "Mara"] and ticked(tab) == []
     toggle(tab, "Aiko")
@@ -180,7 +174,7 @@ test "the preview follows a tick, and its removal" with scenarios, test_tabs {
 test "Start leaves out those who are ticked, and the next form has no ticks"
     with scenarios, test_tabs {
   play(() => {
-    (dee, _) = playtest_night()
+    (dee, _) = after_a_patch()
     tab = dee.open_tab("/playtest/new?sheets=1&size=1")
     for name in ["Ilya", "Aiko"] { toggle(tab, name) }
     expect previewed(tab) == [["Bruno v3 vs Mara v2"]]
@@ -202,7 +196,7 @@ test "Start leaves out those who are ticked, and the next form has no ticks"
 
 test "Start goes by the ticks, even if the preview is behind" with scenarios, test_tabs {
   play(() => {
-    (dee, _) = playtest_night()
+    (dee, _) = after_a_patch()
     tab = dee.open_tab("/playtest/new?sheets=2&size=3")
     tab.set_network(:late_request(5s))
     for name in ["Aiko", "Ilya", "Aiko"] { toggle(tab, name) }
@@ -215,7 +209,7 @@ test "Start goes by the ticks, even if the preview is behind" with scenarios, te
 
 test "a ticked fighter who is retired before Start is ignored" with scenarios, test_tabs {
   play(() => {
-    ((dee, _), lead) = (playtest_night(), signed_in("admin"))
+    ((dee, _), lead) = (after_a_patch(), signed_in("admin"))
     tab = dee.open_tab("/playtest/new?sheets=2&size=3")
     toggle(tab, "Ilya")
     lead.send(Server.fighters.set_retired(ilya, true))
@@ -232,7 +226,7 @@ test "a ticked fighter who is retired before Start is ignored" with scenarios, t
 
 test "a search narrows the list, and keeps the ticks that it hides" with scenarios, test_tabs {
   play(() => {
-    (dee, _) = playtest_night()
+    (dee, _) = after_a_patch()
     _ = add_fighter(dee, "chidi")
     tab = dee.open_tab("/playtest/new")
     expect offered(tab) == ["Aiko", "Bruno", "chidi", "Ilya", "Mara"]
@@ -246,7 +240,7 @@ test "a search narrows the list, and keeps the ticks that it hides" with scenari
 test "on a phone, a large roster scrolls, and leaves Start in sight" with scenarios, test_tabs {
   browser_only()
   play(() => {
-    (dee, _) = playtest_night()
+    (dee, _) = after_a_patch()
     names = List.filled_by(86, i => Text("{"W".repeat(28)}{i.zero_pad(2)}"))
     for name in names { _ = add_fighter(dee, name) }
     tab = dee.open_tab("/playtest/new")

@@ -14,7 +14,7 @@ import ./reports { matchup_of }
 import ./rows { Profile }
 import ./session { Plan, Proposal }
 import ./testing/accounts { signed_in, tester }
-import ./testing/game { add_fighter, change, latest, spar, start_playtest }
+import ./testing/game { add_fighter, change, latest, rename, spar, start_playtest, take_bout }
 import ./whiteboard { Clipboards, Person, Slip, Square, Whiteboard, has }
 
 const most_fighters = 5
@@ -88,7 +88,7 @@ fn Team.take_step(edit self, step: Step) {
     :withdraw(person, pick) => @withdraw(person, pick)
     :take_bout(person, a, b) => {
       slip = @shown(person, a, b)
-      @client(person).send(Server.bouts.take_on(matchup_of(slip.a, slip.b)))
+      take_bout(@client(person), slip.a.fighter, slip.b.fighter)
       @model.take_bout(slip)
     }
     :check_in_bout(pick, verdict) => if @bout(pick) is some(slip) { @check_in(slip, verdict) }

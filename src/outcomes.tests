@@ -2,17 +2,17 @@ import server/scenarios { TestClient, kill, move_clock, start }
 import ./fighters
 import ./main { play }
 import ./pairings
-import ./planning { aiko, bruno, ilya, mara, playtest_night, two_sheets_of_three }
 import ./playtests
 import ./reports
 import ./testing/accounts { tester }
 import ./testing/game { change, open_sheets, report_on, spar, start_playtest }
+import ./testing/teams { after_a_patch, aiko, bruno, ilya, mara, two_sheets_of_three }
 
 fn progress_now(client: TestClient) -> Text? { client.send(Server.playtests.progress()) }
 
 test "a bout is played by anyone's report on exactly its versions" with scenarios {
   play(() => {
-    ((dee, tom), noor) = (playtest_night(), tester("noor"))
+    ((dee, tom), noor) = (after_a_patch(), tester("noor"))
     _ = start_playtest(dee)
     expect progress_now(tom) == "0 of 6 played"
     hers = report_on(noor, (mara, 2), (aiko, 1))
@@ -28,7 +28,7 @@ test "a bout is played by anyone's report on exactly its versions" with scenario
 test "a bout isn't needed while a fighter is retired, or later versions have a report"
     with scenarios {
   play(() => {
-    (dee, tom) = playtest_night()
+    (dee, tom) = after_a_patch()
     _ = start_playtest(dee)
     change(dee, mara)
     later = report_on(tom, (mara, 3), (mara, 3))
@@ -57,7 +57,7 @@ test "a bout isn't needed while a fighter is retired, or later versions have a r
 test "a past playtest counts the reports from before its end, until they're withdrawn"
     with scenarios {
   play(() => {
-    (dee, tom) = playtest_night()
+    (dee, tom) = after_a_patch()
     id = start_playtest(dee)
     first = report_on(tom, (aiko, 1), (mara, 2))
 

@@ -1,50 +1,16 @@
 import tasks
 import test_tabs { css }
-import server/scenarios { TestClient, wait }
-import ../share/status { Verdict }
-import ./bouts
+import server/scenarios { wait }
 import ./main { play }
 import ./playtests
-import ./reports { matchup_of }
-import ./testing/accounts { designer, joined, signed_in, tester }
-import ./testing/game { add_fighter, change, latest, open_sheets, spar, start_playtest }
-
-pub const aiko = 1
-pub const bruno = 2
-pub const ilya = 3
-pub const mara = 4
-
-// Mara is at v2 and Bruno at v3. All but Ilya's mirror match was played at v1. Returns Dee and Tom.
-pub fn playtest_night() -> (TestClient, TestClient) {
-  (dee, tom) = (designer("dee"), tester("tom"))
-  for name in ["Aiko", "Bruno", "Ilya", "Mara"] { _ = add_fighter(dee, name) }
-  played: [(Int, Int, Verdict)] = [
-    (aiko, mara, :sound), (bruno, ilya, :sound), (mara, mara, :sound), (aiko, bruno, :sound),
-    (bruno, mara, :sound), (bruno, bruno, :sound), (ilya, mara, :broken), (aiko, ilya, :broken),
-    (aiko, aiko, :sound),
-  ]
-
-  for (a, b, verdict) in played {
-    spar(tom, a, b, verdict)
-    wait(1m)
-  }
-
-  change(dee, mara, "Slower knee")
-  change(dee, bruno, "Taller")
-  change(dee, bruno, "Shorter jab")
-  wait(25h)
-  (dee, tom)
-}
-
-pub const two_sheets_of_three: List<List<Text>> = [
-  ["Aiko v1 vs Mara v2", "Ilya v1 vs Mara v2", "Mara v2 vs Mara v2"],
-  ["Bruno v3 vs Ilya v1", "Ilya v1 vs Ilya v1", "Aiko v1 vs Bruno v3"],
-]
+import ./testing/accounts { designer, joined, signed_in }
+import ./testing/game { add_fighter, change, open_sheets, spar, start_playtest, take_bout }
+import ./testing/teams { after_a_patch, aiko, mara, two_sheets_of_three }
 
 test "Start deals the bouts that were previewed, whoever has taken one" with scenarios {
   play(() => {
-    (dee, tom) = playtest_night()
-    tom.send(Server.bouts.take_on(matchup_of(latest(tom, aiko), latest(tom, mara))))
+    (dee, tom) = after_a_patch()
+    take_bout(tom, aiko, mara)
     grid = tom.send(Server.board.grid())
     expect dee.send(Server.planning.preview(2, 3)) == :sheets(two_sheets_of_three)
     expect open_sheets(tom) is none
@@ -56,7 +22,7 @@ test "Start deals the bouts that were previewed, whoever has taken one" with sce
 
 test "empty sheets are dropped, and too few bouts are refused" with scenarios {
   play(() => {
-    (dee, _) = playtest_night()
+    (dee, _) = after_a_patch()
     expect dee.send(Server.planning.preview(3, 30)) == :sheets([
       ["Aiko v1 vs Mara v2", "Ilya v1 vs Ilya v1", "Bruno v3 vs Mara v2"],
       ["Bruno v3 vs Ilya v1", "Mara v2 vs Mara v2", "Bruno v3 vs Bruno v3"],
@@ -77,7 +43,7 @@ test "empty sheets are dropped, and too few bouts are refused" with scenarios {
 
 test "Start is refused for a size that's out of range" with scenarios {
   play(() => {
-    (dee, _) = playtest_night()
+    (dee, _) = after_a_patch()
     for (sheets, size) in [(0, 3), (13, 3), (2, 0), (2, 31), (12, 30)] {
       expect open_sheets(dee) is none
       reply = dee.post("/_calls/planning/start", "\{\"sheets\": {sheets}, \"size\": {size}}")
@@ -88,7 +54,7 @@ test "Start is refused for a size that's out of range" with scenarios {
 
 test "only a designer or a lead plans a playtest, or ends it" with scenarios {
   play(() => {
-    (dee, tom) = playtest_night()
+    (dee, tom) = after_a_patch()
     expect tom.send(Server.planning.preview(2, 3)) fails e and e.kind is :forbidden
     expect start_playtest(tom) fails e and e.kind is :forbidden
 
@@ -124,7 +90,7 @@ test "Start is refused when there's nothing to play" with scenarios {
     nothing = "There's nothing to play, since no pairing is outdated or never tried."
     expect start_playtest(signed_in("admin")) fails e and e.message == nothing
 
-    (dee, tom) = playtest_night()
+    (dee, tom) = after_a_patch()
     dee.send(Server.playtests.end(start_playtest(dee)))
     due = tom.send(Server.board.grid()).standings.filter(it => it.status.is_due())
     expect due.size == 8
@@ -135,7 +101,7 @@ test "Start is refused when there's nothing to play" with scenarios {
 
 test "the form previews the sheets as things change, and starts them" with scenarios, test_tabs {
   play(() => {
-    (dee, tom) = playtest_night()
+    (dee, tom) = after_a_patch()
     expect not tom.open_tab("/playtest").is_visible("Plan a playtest")
     tab = dee.open_tab("/playtest")
     tab.click("Plan a playtest")
@@ -166,7 +132,7 @@ test "the form previews the sheets as things change, and starts them" with scena
 
 test "the form says so if someone else has started a playtest first" with scenarios, test_tabs {
   play(() => {
-    (dee, _) = playtest_night()
+    (dee, _) = after_a_patch()
     tab = dee.open_tab("/playtest/new")
     tab.set_network(:late_request(5s))
     tab.click("Start")

@@ -5,12 +5,12 @@ import server/scenarios { TestClient, wait }
 import ./account { UserName }
 import ./fighters
 import ./main { play }
-import ./planning { aiko, bruno, ilya, mara, playtest_night, two_sheets_of_three }
 import ./reports { small_team }
 import ./testing/accounts { designer, tester }
 import ./testing/form { save }
 import ./testing/game { add_fighter, change, report_on, spar, start_playtest }
 import ./testing/screens { listed }
+import ./testing/teams { after_a_patch, aiko, bruno, ilya, mara, two_sheets_of_three }
 
 fn titles(tab: BrowserTab, sheet: Int) -> List<Text> { tab.texts(css("#sheet-{sheet} h3")) }
 fn outcomes_in(tab: BrowserTab) -> Text { tab.texts(css(".outcome")).join(", ") }
@@ -18,7 +18,7 @@ fn progress_in(tab: BrowserTab) -> List<Text> { tab.texts(css(".played-so-far"))
 
 test "the playtest and the board follow its progress" with scenarios, test_tabs {
   play(() => {
-    (dee, tom) = playtest_night()
+    (dee, tom) = after_a_patch()
     (board_tab, tab) = (tom.open_tab("/"), tom.open_tab("/"))
     tab.click("Playtest")
     expect tab.is_visible("No playtest is open.") and progress_in(board_tab) == []
@@ -42,7 +42,7 @@ test "the playtest and the board follow its progress" with scenarios, test_tabs 
 test "a designer ends a playtest after confirming, and it's listed among the past ones"
     with scenarios, test_tabs {
   play(() => {
-    (dee, tom) = playtest_night()
+    (dee, tom) = after_a_patch()
     _ = start_playtest(dee)
     spar(tom, aiko, mara)
     spar(tom, mara, mara, :broken)
@@ -77,7 +77,7 @@ test "a designer ends a playtest after confirming, and it's listed among the pas
 test "on a phone, the link to past playtests lines up with the heading" with scenarios, test_tabs {
   browser_only()
   play(() => {
-    (dee, tom) = playtest_night()
+    (dee, tom) = after_a_patch()
     id = start_playtest(dee)
     if each(false, true) { dee.send(Server.playtests.end(id)) }
     for client in [dee, tom] {
@@ -95,7 +95,7 @@ fn seating(tab: BrowserTab) -> List<Text> { tab.texts(css(".station hgroup > *")
 
 test "people share a sheet, move and leave, and see their own first" with scenarios, test_tabs {
   play(() => {
-    (dee, tom) = playtest_night()
+    (dee, tom) = after_a_patch()
     _ = start_playtest(dee)
     (his, hers) = (tom.open_tab("/playtest"), tester("noor").open_tab("/playtest"))
     for tab in [his, hers] { tab.click("Join sheet 1") }
@@ -119,7 +119,7 @@ fn people_in(client: TestClient, id: Int) -> List<Text> {
 
 test "nobody joins a sheet that was dropped, or a playtest that has ended" with scenarios {
   play(() => {
-    (dee, tom) = playtest_night()
+    (dee, tom) = after_a_patch()
     id = start_playtest(dee, 12, 1)
     for sheet in [0, 9] {
       expect tom.send(Server.playtests.join(id, sheet)) fails e and e.kind is :not_found
@@ -137,7 +137,7 @@ test "nobody joins a sheet that was dropped, or a playtest that has ended" with 
 
 test "a past playtest's sheet shows its people's present names" with scenarios {
   play(() => {
-    (dee, tom) = playtest_night()
+    (dee, tom) = after_a_patch()
     id = start_playtest(dee)
     tom.send(Server.playtests.join(id, 2))
     dee.send(Server.playtests.end(id))
@@ -172,7 +172,7 @@ fn notes_of(tab: BrowserTab, sheet: Int, position: Int) -> List<Text> {
 test "a bout that's left shows each fighter's notes that the pairing hasn't played"
     with scenarios, test_tabs {
   play(() => {
-    (dee, tom) = playtest_night()
+    (dee, tom) = after_a_patch()
     _ = start_playtest(dee)
     change(dee, mara, "Faster knee")
     tab = tom.open_tab("/playtest")
@@ -195,7 +195,7 @@ test "a bout that's left shows each fighter's notes that the pairing hasn't play
 
 test "a fighter has three notes at most, and a link to the rest" with scenarios, test_tabs {
   play(() => {
-    (dee, tom) = playtest_night()
+    (dee, tom) = after_a_patch()
     for note in ["A2", "A3", "A4"] { change(dee, aiko, note) }
     for note in ["M3", "M4", "M5"] { change(dee, mara, note) }
     _ = start_playtest(dee)
@@ -203,13 +203,13 @@ test "a fighter has three notes at most, and a link to the rest" with scenarios,
     expect titles(tab, 1)[0] == "Aiko v4 vs Mara v5"
     expect notes_of(tab, 1, 1) == ["A4", "A3", "A2", "M5", "M4", "M3", "1 earlier note on Mara"]
     tab.click(css("#sheet-1 li:first-child .footnote"))
-    expect tab.address() == "/fighters/4" and tab.is_visible("Slower knee")
+    expect tab.address() == "/fighters/{mara}" and tab.is_visible("Slower knee")
   })
 }
 
 test "a sheet neither shows nor counts a fighter's v1 note" with scenarios, test_tabs {
   play(() => {
-    (dee, tom) = playtest_night()
+    (dee, tom) = after_a_patch()
     id = start_playtest(dee)
     tab = tom.open_tab("/playtest")
     expect titles(tab, 2)[1] == "Ilya v1 vs Ilya v1" and notes_of(tab, 2, 2) == []
@@ -234,7 +234,7 @@ test "a sheet neither shows nor counts a fighter's v1 note" with scenarios, test
 test "a bout is taken and checked in at its own versions, which returns to the playtest"
     with scenarios, test_tabs {
   play(() => {
-    (dee, tom) = playtest_night()
+    (dee, tom) = after_a_patch()
     _ = start_playtest(dee)
     change(dee, mara)
     (tab, title) = (tom.open_tab("/playtest"), "Aiko v1 vs Mara v2")
@@ -257,7 +257,7 @@ test "a bout is taken and checked in at its own versions, which returns to the p
 test "the session list names the sheet that has a bout at the same versions"
     with scenarios, test_tabs {
   play(() => {
-    (dee, tom) = playtest_night()
+    (dee, tom) = after_a_patch()
     id = start_playtest(dee)
     tab = tom.open_tab("/session")
     expect listed(tab) == ["Aiko v1 vs Mara v2", "Bruno v3 vs Ilya v1"]

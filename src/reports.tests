@@ -1,11 +1,10 @@
 import test_tabs { css }
 import server/scenarios { TestClient, becomes_true, wait }
-import ./bouts
 import ./main { play }
 import ./pairings
 import ./testing/accounts { designer, joined, tester }
 import ./testing/form { choose_version, filled_in, name_fighter, write_notes }
-import ./testing/game { add_fighter, change, latest }
+import ./testing/game { add_fighter, change, latest, take_bout }
 
 // Dee has added Mara and Bruno, who are fighters 1 and 2. Returns Dee and Tom.
 pub fn small_team() -> (TestClient, TestClient) {
@@ -94,9 +93,7 @@ test "a version that the tester chose lasts through a new opponent and a reload,
     with scenarios, test_tabs {
   play(() => {
     (dee, tom) = small_team()
-    if each(false, true) {
-      tom.send(Server.bouts.take_on(matchup_of(latest(tom, 1), latest(tom, 2))))
-    }
+    if each(false, true) { take_bout(tom, 1, 2) }
 
     for _ in 0..2 { change(dee, 1) }
     tab = filled_in(tom, "Mara", "Mara", "Broken")

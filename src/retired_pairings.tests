@@ -5,10 +5,10 @@ import ./board { three_fighters }
 import ./check_in_form { Name }
 import ./fighters
 import ./main { play }
-import ./planning { bruno, ilya, playtest_night }
 import ./testing/form { save }
 import ./testing/game { title_and_status }
 import ./testing/screens { drawn }
+import ./testing/teams { after_a_patch, bruno, ilya }
 
 // Goes to the fighter's screen, and returns the pairings that it lists.
 fn open_fighter(tab: BrowserTab, name: Str) -> List<Text> {
@@ -26,7 +26,7 @@ fn check_in_against(tab: BrowserTab, opponent: Str, verdict: Str) {
 test "a retired fighter's screen leads to their mirror match, and to another who is retired"
     with scenarios, test_tabs {
   play(() => {
-    (dee, tom) = playtest_night()
+    (dee, tom) = after_a_patch()
     for fighter in [ilya, bruno] { dee.send(Server.fighters.set_retired(fighter, true)) }
     tab = tom.open_tab("/check-in")
     for corner in ["first", "last"] {

@@ -3,13 +3,13 @@ import test_tabs { BrowserTab, css }
 import server/scenarios { TestClient, wait }
 import ./fighters
 import ./main { play }
-import ./planning { aiko, bruno, playtest_night }
 import ./rows { Profile }
 import ./testing/game { change }
+import ./testing/teams { after_a_patch, aiko, bruno }
 
 // Bruno is retired, and Jan has been added. It's March 2027. Returns Dee.
 fn five_fighters() -> TestClient {
-  (dee, _) = playtest_night()
+  (dee, _) = after_a_patch()
   dee.send(Server.fighters.set_retired(bruno, true))
   _ = dee.send(Server.fighters.add(Profile { name: "Jan", style: "Muay Thai" }))
   dee

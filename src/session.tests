@@ -1,47 +1,37 @@
 import test_tabs { css }
-import server/scenarios { TestClient, wait }
+import server/scenarios { wait }
 import ../share/status { Verdict }
 import ./board { three_fighters }
 import ./main { play }
-import ./pairings
 import ./reports { small_team }
 import ./testing/form { save }
-import ./testing/game { add_fighter, change, latest, spar }
+import ./testing/game { add_fighter, change, report_on, spar }
 import ./testing/screens { listed }
-
-// Mara, Bruno, Aiko and Ilya have played every pairing, a day apart in this order. Mara and Bruno
-// have been changed since.
-pub fn after_a_patch() -> (TestClient, TestClient) {
-  (dee, tom) = small_team()
-  for name in ["Aiko", "Ilya"] { _ = add_fighter(dee, name) }
-  for (a, b) in [(3, 4), (4, 2), (2, 3), (1, 3), (1, 2), (1, 4), (1, 1), (2, 2), (3, 3), (4, 4)] {
-    spar(tom, a, b, if (a, b) == (1, 4) { :broken } else { :sound })
-    wait(24h)
-  }
-
-  change(dee, 1, "Slower knee")
-  change(dee, 2, "Taller")
-  (dee, tom)
-}
+import ./testing/teams { after_a_patch, bruno, ilya, mara }
 
 test "a tester works down the list until every changed fighter is played"
     with scenarios, test_tabs {
   play(() => {
-    tab = after_a_patch().1.open_tab("/")
-    expect tab.texts(css(".next-session h3")) == ["Bruno v2 vs Ilya v1", "Mara v2 vs Aiko v1"]
+    (_, tom) = after_a_patch()
+
+    // After this late report, the order of neglect isn't that of the names or the ids.
+    _ = report_on(tom, (bruno, 1), (ilya, 1))
+    tab = tom.open_tab("/")
+    expect tab.texts(css(".next-session h3")) == ["Aiko v1 vs Mara v2", "Aiko v1 vs Bruno v3"]
     tab.click("Open the session list")
     expect tab.is_visible("2 bouts to play 2 changed fighters.")
-    expect listed(tab) == ["Bruno v2 vs Ilya v1", "Mara v2 vs Aiko v1"]
-    expect tab.texts(css(".bouts .note")) == ["Taller", "Slower knee"]
-    expect tab.texts(css(".fixes h3")) == ["Mara v2 vs Ilya v1"]
+    expect listed(tab) == ["Aiko v1 vs Mara v2", "Aiko v1 vs Bruno v3"]
+    expect tab.texts(css(".bouts .note")) == ["Slower knee", "Shorter jab"]
+    expect tab.texts(css(".fixes h3")) == ["Ilya v1 vs Mara v2"]
     expect tab.texts(css(".extras h3")) == [
-      "Bruno v2 vs Aiko v1",
-      "Mara v2 vs Bruno v2",
+      "Ilya v1 vs Ilya v1",
       "Mara v2 vs Mara v2",
-      "Bruno v2 vs Bruno v2",
+      "Bruno v3 vs Mara v2",
+      "Bruno v3 vs Bruno v3",
+      "Bruno v3 vs Ilya v1",
     ]
 
-    for (title, verdict) in [("Bruno v2 vs Ilya v1", "Sound"), ("Mara v2 vs Aiko v1", "Broken")] {
+    for (title, verdict) in [("Aiko v1 vs Mara v2", "Sound"), ("Aiko v1 vs Bruno v3", "Broken")] {
       expect listed(tab)[0] == title
       tab.click("Check in {title}")
       save(tab, verdict)
@@ -49,7 +39,7 @@ test "a tester works down the list until every changed fighter is played"
 
     expect tab.is_visible("No fighter is waiting to be played.") and listed(tab).is_empty()
     tab.click("Board")
-    expect tab.texts(css(".broken-now h3")) == ["Mara vs Aiko"]
+    expect tab.texts(css(".broken-now h3")) == ["Aiko vs Bruno", "Aiko vs Ilya"]
   })
 }
 
@@ -97,11 +87,11 @@ test "a tester who is short of time gets the fewest bouts" with scenarios, test_
   play(() => {
     tab = after_a_patch().1.open_tab("/session")
     tab.click("Fewest bouts (1)")
-    expect listed(tab) == ["Mara v2 vs Bruno v2"]
+    expect listed(tab) == ["Bruno v3 vs Mara v2"]
     expect tab.is_visible("1 bout to play 2 changed fighters.")
 
     // The choice lasts through a check-in.
-    tab.click("Check in Mara v2 vs Bruno v2")
+    tab.click("Check in Bruno v3 vs Mara v2")
     save(tab)
     expect tab.attribute("Fewest bouts (0)", "aria-pressed") == "true"
   })
@@ -111,13 +101,11 @@ test "neither a report on an old version nor a withdrawn one takes a fighter off
     with scenarios {
   play(() => {
     (_, tom) = after_a_patch()
-    _ = tom.send(
-      Server.reports.check_in(Side { fighter: 1, version: 1 }, latest(tom, 2), :sound, "")
-    )
+    late = report_on(tom, (mara, 1), (bruno, 3))
     plan = tom.send(Server.session.plan(false))
-    expect plan.bouts.map(bout => copy bout.title) == ["Mara v2 vs Aiko v1"]
+    expect plan.bouts.map(bout => copy bout.title) == ["Aiko v1 vs Mara v2"]
 
-    tom.send(Server.reports.withdraw(tom.send(Server.pairings.record(1, 2)).reports[0].id))
+    tom.send(Server.reports.withdraw(late))
     expect tom.send(Server.session.plan(false)).changed_count == 2
   })
 }

@@ -1,27 +1,22 @@
 // The check-in form starts at the versions of a bout that's left on the tester's own sheet.
+// Sheet 1 has Mara v2 against Aiko, Ilya and herself.
 import test_tabs { css }
-import server/scenarios { TestClient, wait }
-import ./bouts
+import server/scenarios { wait }
 import ./main { play }
-import ./planning { aiko, bruno, mara, playtest_night }
 import ./playtests
-import ./reports { matchup_of }
 import ./testing/accounts { tester }
 import ./testing/form { asked, choose_version, name_both, name_fighter, save, version_in, versions }
-import ./testing/game { change, latest, report_on, start_playtest, title_and_status }
-import ./testing/screens { listed }
-
-// Sheet 1 has Mara v2 against Aiko, Ilya and herself.
-fn tom_on_sheet_one() -> (TestClient, TestClient) {
-  (dee, tom) = playtest_night()
-  tom.send(Server.playtests.join(start_playtest(dee), 1))
-  (dee, tom)
+import ./testing/game {
+  change, join_sheet_one, report_on, start_playtest, take_bout, title_and_status,
 }
+import ./testing/screens { listed }
+import ./testing/teams { after_a_patch, aiko, bruno, ilya, mara }
 
 test "a new tab starts at the sheet's versions, and an older one still asks"
     with scenarios, test_tabs {
   play(() => {
-    (dee, tom) = tom_on_sheet_one()
+    (dee, tom) = after_a_patch()
+    join_sheet_one(tom, start_playtest(dee))
     earlier = tom.open_tab("/playtest")
     change(dee, mara)
     tab = tom.open_tab("/check-in")
@@ -45,15 +40,16 @@ test "a new tab starts at the sheet's versions, and an older one still asks"
 
 test "every way to the form starts at the sheet's versions" with scenarios, test_tabs {
   play(() => {
-    (dee, tom) = tom_on_sheet_one()
+    (dee, tom) = after_a_patch()
+    join_sheet_one(tom, start_playtest(dee))
     change(dee, mara)
     tab = tom.open_tab("/session")
     tab.click("Check in Aiko v1 vs Mara v3")
     expect versions(tab) == (1, 2)
-    tab.visit("/pairings/4/4")
+    tab.visit("/pairings/{mara}/{mara}")
     tab.click("Check in")
     expect versions(tab) == (2, 2)
-    tab.visit("/check-in?a=4&av=1&b=3&bv=1")
+    tab.visit("/check-in?a={mara}&av=1&b={ilya}&bv=1")
     expect versions(tab) == (2, 1)
 
     // It only starts there.
@@ -68,7 +64,8 @@ test "every way to the form starts at the sheet's versions" with scenarios, test
 test "only a bout that's left, on the tester's own sheet of an open playtest, gives its versions"
     with scenarios, test_tabs {
   play(() => {
-    (dee, tom) = tom_on_sheet_one()
+    (dee, tom) = after_a_patch()
+    join_sheet_one(tom, start_playtest(dee))
     for fighter in [mara, bruno] { change(dee, fighter) }
     _ = report_on(dee, (mara, each(2, 3)), (aiko, 1))
     tab = tom.open_tab("/check-in")
@@ -89,9 +86,10 @@ test "only a bout that's left, on the tester's own sheet of an open playtest, gi
 
 test "a taken bout comes before the sheet" with scenarios, test_tabs {
   play(() => {
-    (dee, tom) = tom_on_sheet_one()
+    (dee, tom) = after_a_patch()
+    join_sheet_one(tom, start_playtest(dee))
     change(dee, mara)
-    tom.send(Server.bouts.take_on(matchup_of(latest(tom, aiko), latest(tom, mara))))
+    take_bout(tom, aiko, mara)
     tab = tom.open_tab("/playtest")
     expect tab.is_visible("You took this bout as Aiko v1 vs Mara v3.")
     tab.click("Check in Aiko v1 vs Mara v2")
@@ -102,10 +100,10 @@ test "a taken bout comes before the sheet" with scenarios, test_tabs {
 test "a sheet doesn't put a report on a change that was posted while the form was open"
     with scenarios, test_tabs {
   play(() => {
-    (dee, tom) = playtest_night()
+    (dee, tom) = after_a_patch()
     tab = tom.open_tab("/check-in")
     change(dee, mara)
-    tom.send(Server.playtests.join(start_playtest(dee), 1))
+    join_sheet_one(tom, start_playtest(dee))
     wait(5s)
     name_both(tab, "Mara", "Aiko")
     expect versions(tab) == (2, 1) and tab.has_text(css(".corner .warning"), "Mara is now at v3.")

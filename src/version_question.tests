@@ -1,9 +1,8 @@
 // The check-in form asks which version was played, if a fighter was changed while the tab was open.
 import calls { Edit }
 import test_tabs { css }
-import server/scenarios { TestClient, wait }
+import server/scenarios { wait }
 import ../share/pairing { Side }
-import ./board { three_fighters }
 import ./changes
 import ./main { play }
 import ./pairings
@@ -14,53 +13,36 @@ import ./testing/form {
   asked, choose_version, name_both, name_fighter, open_blank_form, reload_or_go_back, save,
   versions,
 }
-import ./testing/game { add_fighter, change, spar, title_and_status }
+import ./testing/game { add_fighter, change, title_and_status }
 import ./testing/screens { listed }
-
-const mara = 1
-const bruno = 2
-const aiko = 3
-
-// Mara and Bruno are at v2. Every pairing was played at v1, and Mara against Aiko longest ago.
-fn a_day_after_a_patch() -> (TestClient, TestClient) {
-  (dee, tom) = three_fighters()
-  for (a, b) in [(1, 3), (2, 3), (1, 2), (1, 1), (2, 2), (3, 3)] {
-    spar(tom, a, b)
-    wait(1m)
-  }
-
-  change(dee, mara, "Slower knee")
-  change(dee, bruno, "Taller")
-  wait(25h)
-  (dee, tom)
-}
+import ./testing/teams { after_a_patch, aiko, bruno, mara }
 
 test "a tester whose card changed while they played is asked, until they report on the new version"
     with scenarios, test_tabs {
   set_time_limit(2m)
   play(() => {
-    (dee, tom) = a_day_after_a_patch()
+    (dee, tom) = after_a_patch()
     tab = tom.open_tab("/session")
-    expect listed(tab)[0] == "Mara v2 vs Aiko v1"
+    expect listed(tab)[0] == "Aiko v1 vs Mara v2"
     change(dee, mara, "Faster knee")
     wait(2h)
-    tab.click("Check in Mara v3 vs Aiko v1")
+    tab.click("Check in Aiko v1 vs Mara v3")
     save(tab)
-    expect title_and_status(tom, mara, aiko) == ("Mara v1 vs Aiko v1", :outdated)
-    expect asked(tab) == ["Mara"] and versions(tab) == (none, 1)
-    expect tab.texts(css(".corner:first-child .note")) == ["Faster knee"]
-    expect tab.texts(css(".corner:first-child .note + small")) == ["v3 · dee · 2 hours ago"]
+    expect title_and_status(tom, mara, aiko) == ("Aiko v1 vs Mara v1", :outdated)
+    expect asked(tab) == ["Mara"] and versions(tab) == (1, none)
+    expect tab.texts(css(".corner:last-child .note")) == ["Faster knee"]
+    expect tab.texts(css(".corner:last-child .note + small")) == ["v3 · dee · 2 hours ago"]
 
-    choose_version(tab, :first, 2)
+    choose_version(tab, :second, 2)
     tab.click("Save report")
-    expect title_and_status(tom, mara, aiko) == ("Mara v2 vs Aiko v1", :outdated)
+    expect title_and_status(tom, mara, aiko) == ("Aiko v1 vs Mara v2", :outdated)
     expect listed(tab).any(title => title.contains("Mara v3"))
 
     open_blank_form(tab, "Mara", "Bruno")
-    expect asked(tab) == ["Mara"] and versions(tab) == (none, 2)
+    expect asked(tab) == ["Mara"] and versions(tab) == (none, 3)
     choose_version(tab, :first, 3)
     save(tab)
-    expect title_and_status(tom, mara, bruno) == ("Mara v3 vs Bruno v2", :fresh)
+    expect title_and_status(tom, mara, bruno) == ("Bruno v3 vs Mara v3", :fresh)
 
     open_blank_form(tab, "Mara", "Aiko")
     expect asked(tab) == [] and versions(tab) == (3, 1)
@@ -75,7 +57,7 @@ test "a tester whose card changed while they played is asked, until they report 
 
 test "swapping the corners, reloading and a new opponent answer nothing" with scenarios, test_tabs {
   play(() => {
-    (dee, tom) = a_day_after_a_patch()
+    (dee, tom) = after_a_patch()
     tab = tom.open_tab("/")
     change(dee, mara, "Faster knee")
     change(dee, mara, "Longer reach")
@@ -94,7 +76,7 @@ test "swapping the corners, reloading and a new opponent answer nothing" with sc
     name_fighter(tab, :second, "Bruno")
     choose_version(tab, :first, 4)
     save(tab)
-    expect title_and_status(tom, mara, bruno) == ("Mara v1 vs Bruno v1", :outdated)
+    expect title_and_status(tom, mara, bruno) == ("Bruno v1 vs Mara v1", :outdated)
     expect tab.count(css(".field-error")) == 1
   })
 }
@@ -102,7 +84,7 @@ test "swapping the corners, reloading and a new opponent answer nothing" with sc
 test "an answer lasts through a reload or Back, and doesn't pass to the next fighter in that corner"
     with scenarios, test_tabs {
   play(() => {
-    (dee, tom) = a_day_after_a_patch()
+    (dee, tom) = after_a_patch()
     tab = tom.open_tab("/")
     for fighter in [mara, bruno] { change(dee, fighter) }
     open_blank_form(tab, "Mara", "Aiko")
@@ -116,8 +98,8 @@ test "an answer lasts through a reload or Back, and doesn't pass to the next fig
 
 test "a mirror match is asked about once" with scenarios, test_tabs {
   play(() => {
-    (dee, tom) = a_day_after_a_patch()
-    tab = tom.open_tab("/pairings/1/1")
+    (dee, tom) = after_a_patch()
+    tab = tom.open_tab("/pairings/{mara}/{mara}")
 
     // The button may still have v2 in its link, if the news hasn't reached the screen.
     is_behind = each(false, true)
@@ -140,10 +122,10 @@ test "a mirror match is asked about once" with scenarios, test_tabs {
 test "a taken bout isn't asked about, though another opponent is" with scenarios, test_tabs {
   set_time_limit(2m)
   play(() => {
-    (dee, tom) = a_day_after_a_patch()
+    (dee, tom) = after_a_patch()
     tab = tom.open_tab("/session")
     version = each(2, 3)
-    title = "Mara v{version} vs Aiko v1"
+    title = "Aiko v1 vs Mara v{version}"
     if version == 2 { tab.click("Take {title}") }
     change(dee, mara)
     wait(5s)
@@ -151,15 +133,15 @@ test "a taken bout isn't asked about, though another opponent is" with scenarios
     if each(false, true) {
       tab.click("Check in {title}")
     } else {
-      open_blank_form(tab, "Mara", "Aiko")
+      open_blank_form(tab, "Aiko", "Mara")
     }
 
-    expect asked(tab) == [] and versions(tab) == (version, 1)
+    expect asked(tab) == [] and versions(tab) == (1, version)
 
     tab.reload()
-    name_fighter(tab, :second, "Bruno")
+    name_fighter(tab, :first, "Bruno")
     expect asked(tab) == ["Mara"]
-    name_fighter(tab, :second, "Aiko")
+    name_fighter(tab, :first, "Aiko")
     save(tab)
     expect title_and_status(tom, mara, aiko).0 == title
   })
@@ -168,25 +150,25 @@ test "a taken bout isn't asked about, though another opponent is" with scenarios
 test "there's no question for someone else's change, a rewording, or a post after the form opened"
     with scenarios, test_tabs {
   play(() => {
-    (dee, tom) = a_day_after_a_patch()
+    (dee, tom) = after_a_patch()
     tab = tom.open_tab("/session")
     change(dee, bruno)
     reworded = Edit<ChangeNote>.of("Slower knee", "Slower clinch knee")
     _ = dee.send(Server.changes.correct(Side { fighter: mara, version: 2 }, reworded))
     wait(5s)
-    tab.click("Check in Mara v2 vs Aiko v1")
-    expect asked(tab) == [] and versions(tab) == (2, 1)
+    tab.click("Check in Aiko v1 vs Mara v2")
+    expect asked(tab) == [] and versions(tab) == (1, 2)
 
     change(dee, mara)
     wait(5s)
     if each(false, true) {
       tab.reload()
-      name_both(tab, "Aiko", "Mara")
+      name_both(tab, "Mara", "Aiko")
     }
 
     expect asked(tab) == []
     save(tab)
-    expect title_and_status(tom, mara, aiko) == ("Mara v2 vs Aiko v1", :outdated)
+    expect title_and_status(tom, mara, aiko) == ("Aiko v1 vs Mara v2", :outdated)
 
     // The reload forgot nothing.
     open_blank_form(tab, "Mara", "Bruno")
@@ -196,7 +178,7 @@ test "there's no question for someone else's change, a rewording, or a post afte
 
 test "a new tab starts afresh, as does a reload of another screen" with scenarios, test_tabs {
   play(() => {
-    (dee, tom) = a_day_after_a_patch()
+    (dee, tom) = after_a_patch()
     earlier = tom.open_tab("/session")
     change(dee, mara)
     wait(10m)
@@ -215,19 +197,19 @@ test "a new tab starts afresh, as does a reload of another screen" with scenario
 
 test "a fighter who is added later is remembered at v1" with scenarios, test_tabs {
   play(() => {
-    (dee, tom) = a_day_after_a_patch()
+    (dee, tom) = after_a_patch()
     tab = tom.open_tab("/activity")
-    change(dee, add_fighter(dee, "Ilya"), "Lower stance")
+    change(dee, add_fighter(dee, "Chidi"), "Lower stance")
     _ = add_fighter(dee, "Wen")
-    open_blank_form(tab, "Ilya", "Wen")
-    expect asked(tab) == ["Ilya"] and versions(tab) == (none, 1)
+    open_blank_form(tab, "Chidi", "Wen")
+    expect asked(tab) == ["Chidi"] and versions(tab) == (none, 1)
     expect tab.texts(css(".corner:first-child .note")) == ["Lower stance"]
   })
 }
 
 test "a newcomer's tab remembers from when they're let in" with scenarios, test_tabs {
   play(() => {
-    (dee, _) = a_day_after_a_patch()
+    (dee, _) = after_a_patch()
     (ann, id) = invited("ann", :waiting)
     tab = ann.open_tab(each("/", "/account"))
     change(dee, bruno)
@@ -235,13 +217,13 @@ test "a newcomer's tab remembers from when they're let in" with scenarios, test_
     wait(15s)
     change(dee, mara)
     open_blank_form(tab, "Mara", "Bruno")
-    expect asked(tab) == ["Mara"] and versions(tab) == (none, 3)
+    expect asked(tab) == ["Mara"] and versions(tab) == (none, 4)
   })
 }
 
 test "a reload answers nothing in a browser that can't store anything" with scenarios, test_tabs {
   play(() => {
-    (dee, tom) = a_day_after_a_patch()
+    (dee, tom) = after_a_patch()
     tab = tom.open_tab("/forgot-password")
     tab.set_storage_full(true)
     tab.visit("/")

@@ -1,15 +1,17 @@
 // Playing the game by calls to the server, with no page. `Server.FILE.NAME(…)` makes the call that
 // the page would. A client's `send` sends it and returns the result, or fails as it would on the
 // page. `post_call` returns the whole reply.
+import calls { Edit }
 import server/scenarios { TestClient }
 import ../../share/pairing { Side, Version }
 import ../../share/status { Status, Verdict }
+import ../bouts
 import ../changes
 import ../fighters
 import ../pairings
 import ../planning
 import ../playtests
-import ../reports
+import ../reports { matchup_of }
 import ../rows { ChangeNote, Profile, Remark, SheetCount, SheetSize }
 
 // ## Fighters
@@ -26,6 +28,11 @@ pub fn change(designer: TestClient, fighter: Int, note: ChangeNote = "Faster jab
 // The fighter as it is now.
 pub fn latest(client: TestClient, fighter: Int) -> Side {
   Side { fighter, version: client.send(Server.fighters.one(fighter)).version }
+}
+
+pub fn rename(designer: TestClient, fighter: Int, was: Str, name: Str) {
+  renaming = Edit.of(Profile { name: was, style: "" }, Profile { name, style: "" })
+  _ = designer.send(Server.fighters.update(fighter, renaming))
 }
 
 // ## Reports and bouts
@@ -53,6 +60,11 @@ pub fn title_and_status(tester: TestClient, a: Int, b: Int) -> (Text, Status) {
   (record.reports[0].title, record.standing.status)
 }
 
+// Takes it with both fighters as they are now.
+pub fn take_bout(tester: TestClient, a: Int, b: Int) {
+  tester.send(Server.bouts.take_on(matchup_of(latest(tester, a), latest(tester, b))))
+}
+
 // ## Playtests
 
 pub fn start_playtest(
@@ -62,6 +74,10 @@ pub fn start_playtest(
   leave_out: List<Int> = [],
 ) -> Int {
   client.send(Server.planning.start(sheets, size, leave_out))
+}
+
+pub fn join_sheet_one(tester: TestClient, playtest: Int) {
+  tester.send(Server.playtests.join(playtest, 1))
 }
 
 // The titles on each sheet of the open playtest.
