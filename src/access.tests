@@ -13,6 +13,7 @@ import ./reports
 import ./rows { ChangeNote, Profile }
 import ./testing/accounts { designer, invited, joined, signed_in, tester }
 import ./testing/game { add_fighter, spar, take_bout }
+import ./testing/teams { aiko }
 
 // The team shares the whole game, so this is about who is kept out: visitors, those who are
 // waiting, those who have left, and each role from what's above it. It finds each export by itself.
@@ -55,11 +56,11 @@ test "someone who hasn't been let in learns nothing about the game" with scenari
   two_worlds.run(play, worlds => {
     (dee, mal) = (designer("dee"), joined("mal"))
     _ = worlds.secretly(owner: dee, outsiders: [mal, anonymous()], () => {
-      mara = add_fighter(dee, "Mara")
-      spar(dee, mara, mara, :broken, "Endless knee")
+      expect add_fighter(dee, "Aiko") == aiko
+      spar(dee, aiko, aiko, :broken, "Endless knee")
       _ = add_fighter(dee, "Bruno")
       _ = dee.send(Server.planning.start(1, 1))
-      dee.post_call(Server.changes.post(mara, "Slower knee"))
+      dee.post_call(Server.changes.post(aiko, "Slower knee"))
     })
 
     try_the_fussy_calls([mal, anonymous()])
@@ -68,7 +69,7 @@ test "someone who hasn't been let in learns nothing about the game" with scenari
 
 // two_worlds can't make up arguments that agree with each other, as these need.
 fn try_the_fussy_calls(outsiders: [TestClient]) {
-  side = Side { fighter: 1, version: 1 }
+  side = Side { fighter: aiko, version: 1 }
   for outsider in outsiders {
     _ = outsider.post_call(Server.reports.check_in(side, side, :sound, ""))
     _ = outsider.post_call(

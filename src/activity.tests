@@ -1,36 +1,36 @@
 import test_tabs { css }
 import server/scenarios { wait }
 import ./main { play }
-import ./reports { small_team }
 import ./testing/game { change, spar }
+import ./testing/teams { aiko, bruno, two_fighters }
 
 test "changes are listed newest first, and the second page starts where the first ends"
     with scenarios, test_tabs {
   play(() => {
-    (dee, tom) = small_team()
+    (dee, tom) = two_fighters()
     for number in 1..=30 {
       wait(1s)
-      change(dee, 1 + number % 2, "Change {number}")
+      change(dee, if number % 2 == 0 { aiko } else { bruno }, "Change {number}")
     }
 
     tab = tom.open_tab("/activity")
     expect tab.texts(css(".note")) == List.filled_by(30, i => Text("Change {30 - i}"))
     tab.click("Older")
-    expect tab.texts(css(".change h3")) == ["Bruno v1", "Mara v1"] and not tab.is_visible("Older")
+    expect tab.texts(css(".change h3")) == ["Bruno v1", "Aiko v1"] and not tab.is_visible("Older")
   })
 }
 
 test "reports are listed newest first, as they come in" with scenarios, test_tabs {
   play(() => {
-    (dee, tom) = small_team()
+    (dee, tom) = two_fighters()
     tab = dee.open_tab("/activity")
     tab.click("Reports")
     expect tab.is_visible("There are no reports yet.")
-    spar(tom, 2, 2)
-    spar(dee, 2, 1, :broken)
+    spar(tom, bruno, bruno)
+    spar(dee, bruno, aiko, :broken)
     wait(5s)
     expect tab.texts(css(".report h3"))
-      == ["Broken: Mara v1 vs Bruno v1", "Sound: Bruno v1 vs Bruno v1"]
+      == ["Broken: Aiko v1 vs Bruno v1", "Sound: Bruno v1 vs Bruno v1"]
     expect tab.texts(css(".report small")).map(line => Text(line.cut(' ').0)) == ["dee", "tom"]
   })
 }

@@ -1,40 +1,35 @@
 import test_tabs { css }
-import server/scenarios { TestClient, kill, start, wait }
+import server/scenarios { kill, start, wait }
 import ./main { play }
-import ./reports { small_team }
 import ./testing/accounts { designer, tester }
 import ./testing/game { add_fighter, change, spar }
 import ./testing/screens { drawn }
-
-// The rows are Aiko, Bruno and Mara, whose ids are 3, 2 and 1.
-pub fn three_fighters() -> (TestClient, TestClient) {
-  (dee, tom) = small_team()
-  _ = add_fighter(dee, "Aiko")
-  (dee, tom)
-}
+import ./testing/teams { aiko, bruno, ilya, three_fighters, two_fighters }
 
 test "a change outdates its fighter's row and column, and nothing else" with scenarios, test_tabs {
   play(() => {
-    (dee, tom) = three_fighters()
+    (dee, tom) = two_fighters()
+    abe = add_fighter(dee, "Abe")
     tab = tom.open_tab("/")
     expect drawn(tab) == ["nnn", "nnn", "nnn"]
-    spar(tom, 1, 2)
-    spar(tom, 3, 2)
-    spar(tom, 3, 1, :broken)
-    spar(tom, 3, 3)
+    spar(tom, bruno, aiko)
+    spar(tom, abe, aiko)
+    spar(tom, abe, bruno, :broken)
+    spar(tom, abe, abe)
     wait(5s)
-    expect tab.texts(css(".grid tbody a:not(.square)")) == ["Aiko", "Bruno", "Mara"]
-    expect tab.texts(css(".grid thead th")) == ["Aiko", "Bruno", "Mara"]
+    expect tab.texts(css(".grid tbody a:not(.square)")) == ["Abe", "Aiko", "Bruno"]
+    expect tab.texts(css(".grid thead th")) == ["Abe", "Aiko", "Bruno"]
     expect drawn(tab) == ["ffb", "fnf", "bfn"]
     expect tab.texts(css(".tally button")) == ["3 Fresh", "0 Outdated", "1 Broken", "2 Never tried"]
     expect tab.is_visible("Fresh: 3 of 6 pairings")
+    expect tab.texts(css(".broken-now h3")) == ["Bruno vs Abe"]
 
-    change(dee, 1)
+    change(dee, bruno)
     wait(5s)
     expect drawn(tab) == ["ffo", "fno", "oon"]
     expect tab.texts(css(".grid tbody small")) == ["v1", "v1", "v2"]
-    expect tab.is_visible("Mara vs Aiko: Outdated, was broken")
-    expect tab.is_visible("Bruno vs Mara: Outdated")
+    expect tab.is_visible("Bruno vs Abe: Outdated, was broken")
+    expect tab.is_visible("Aiko vs Bruno: Outdated")
 
     kill()
     start([])
@@ -45,15 +40,14 @@ test "a change outdates its fighter's row and column, and nothing else" with sce
 
 test "a designer posts a change from the board" with scenarios, test_tabs {
   play(() => {
-    (dee, tom) = small_team()
-    spar(tom, 1, 1)
-    spar(tom, 2, 2)
+    (dee, tom) = two_fighters()
+    for fighter in [aiko, add_fighter(dee, "Abe")] { spar(tom, fighter, fighter) }
     tab = dee.open_tab("/")
     tab.click("Post a change")
-    tab.type("Fighter", "Mara")
+    tab.type("Fighter", "Aiko")
     tab.type("What changed?", "Faster jab")
     tab.click("Post")
-    expect drawn(tab) == ["fn", "no"]
+    expect drawn(tab) == ["fnn", "non", "nnn"]
   })
 }
 
@@ -61,7 +55,7 @@ test "pressing a count picks out its squares, and the arrows move among them"
     with scenarios, test_tabs {
   play(() => {
     (_, tom) = three_fighters()
-    spar(tom, 1, 2)
+    spar(tom, ilya, bruno)
     tab = tom.open_tab("/")
     tab.click("1 Fresh")
     expect tab.count(css(".dimmed")) == 7 and tab.count(css(".dimmed[data-status=fresh]")) == 0
@@ -70,7 +64,7 @@ test "pressing a count picks out its squares, and the arrows move among them"
 
     tab.focus("Aiko vs Aiko: Never tried")
     for key in ["up", "down", "right", "right", "right"] { tab.press(key) }
-    expect tab.is_focused("Bruno vs Mara: Fresh")
+    expect tab.is_focused("Bruno vs Ilya: Fresh")
     tab.press("home")
     expect tab.is_focused(css("#square-1-0"))
   })

@@ -4,13 +4,12 @@ import server/scenarios { kill, start, wait }
 import ../share/pairing { Side }
 import ./main { play }
 import ./pairings
-import ./reports { small_team }
 import ./session
 import ./testing/accounts { tester }
 import ./testing/form { choose_version, filled_in, save }
 import ./testing/game { change, take_bout }
 import ./testing/screens { listed }
-import ./testing/teams { after_a_patch, aiko, ilya, mara }
+import ./testing/teams { after_a_patch, aiko, ilya, mara, two_fighters }
 
 test "a bout keeps the versions that it was taken at, through a change and a restart"
     with scenarios, test_tabs {
@@ -135,18 +134,18 @@ test "any pairing can be taken from its own screen" with scenarios, test_tabs {
 test "people who take a bout as its fighter is changed each keep the versions that they were shown"
     with scenarios {
   play(() => {
-    (dee, tom) = small_team()
+    (dee, tom) = two_fighters()
     takers = [tom, tester("noor")]
     simulate(only: [], () => {
       _ = tasks.map_index(3, i => {
-        if i == 2 { return change(dee, 1) }
-        takers[i].send(Server.bouts.take_on(mirror(1, 1)))
+        if i == 2 { return change(dee, aiko) }
+        takers[i].send(Server.bouts.take_on(mirror(aiko, 1)))
       })
     })
 
     for taker in takers {
       expect taker.send(Server.bouts.mine()).map(it => (it.matchup, it.is_current))
-        == [(mirror(1, 1), false)]
+        == [(mirror(aiko, 1), false)]
     }
   })
 }

@@ -3,7 +3,6 @@
 import test_tabs { BrowserTab, css }
 import server/scenarios { TestClient, wait }
 import ../share/pairing { Matchup, Pairing, Side }
-import ./board { three_fighters }
 import ./bouts
 import ./main { play }
 import ./pairings
@@ -13,31 +12,26 @@ import ./testing/form {
 }
 import ./testing/game { change, join_sheet_one, latest, start_playtest, take_bout }
 import ./testing/screens { go_to }
-
-pub table Name | id: Int | label: Str {
-  mara         | 1       | "Mara"
-  bruno        | 2       | "Bruno"
-  aiko         | 3       | "Aiko"
-}
+import ./testing/teams { OneOfThree, aiko, all_three, bruno, fighter_name, three_fighters }
 
 type EarlyVersion = Int where 1 <= it <= 2
-type Step = post(Name) | name(Corner, Name) | choose_version(Corner, EarlyVersion)
+type Step = post(OneOfThree) | name(Corner, OneOfThree) | choose_version(Corner, EarlyVersion)
 
 // Every fighter is at v2, so that there's a version to choose.
 fn patched_team() -> (TestClient, TestClient) {
   (dee, tom) = three_fighters()
-  for name in Name.all { change(dee, name.id) }
+  for fighter in all_three { change(dee, fighter) }
   (dee, tom)
 }
 
 fn take_steps(tab: BrowserTab, dee: TestClient, steps: [Step]) {
   for step in steps {
     match step {
-      :post(name) => {
-        change(dee, name.id)
+      :post(fighter) => {
+        change(dee, fighter)
         wait(5s)
       }
-      :name(corner, name) => name_fighter(tab, corner, name.label)
+      :name(corner, fighter) => name_fighter(tab, corner, fighter_name(fighter))
       :choose_version(corner, version) => if fighter_in(tab, corner) is not none {
         choose_version(tab, corner, version)
       }
@@ -46,23 +40,28 @@ fn take_steps(tab: BrowserTab, dee: TestClient, steps: [Step]) {
 }
 
 // Names both fighters, saves the form, and returns what the report is on.
-fn saved_versions(tab: BrowserTab, tester: TestClient, first: Name, second: Name) -> Matchup {
-  name_both(tab, first.label, second.label)
+fn saved_versions(
+  tab: BrowserTab,
+  tester: TestClient,
+  first: OneOfThree,
+  second: OneOfThree,
+) -> Matchup {
+  name_both(tab, fighter_name(first), fighter_name(second))
   save(tab)
   tab.close()
-  copy tester.send(Server.pairings.record(first.id, second.id)).reports[0].played
+  copy tester.send(Server.pairings.record(first, second)).reports[0].played
 }
 
 test "what's posted while the form is open makes no difference to the report" (
   steps: [Step; 10],
-  first: Name,
-  second: Name,
+  first: OneOfThree,
+  second: OneOfThree,
   is_from_a_link: Bool,
 ) with scenarios, test_tabs {
   set_time_limit(2m)
   play(() => {
     (dee, tom) = patched_team()
-    address = if is_from_a_link { "/check-in?a=1&av=1&b=2&bv=2" } else { "/check-in" }
+    address = if is_from_a_link { "/check-in?a={aiko}&av=1&b={bruno}&bv=2" } else { "/check-in" }
     undisturbed = tom.open_tab(address)
     take_steps(undisturbed, dee, steps.filter(step => step is not :post(_)))
     expected = saved_versions(undisturbed, tom, first, second)
@@ -74,17 +73,17 @@ test "what's posted while the form is open makes no difference to the report" (
 }
 
 test "a bout is reported as it was taken, unless the tester chooses a version" (
-  posted_before: [Name; 2],
+  posted_before: [OneOfThree; 2],
   steps: [Step; 10],
-  first: Name,
-  second: Name,
+  first: OneOfThree,
+  second: OneOfThree,
 ) with scenarios, test_tabs {
   set_time_limit(2m)
   play(() => {
     (dee, tom) = patched_team()
-    taken = matchup_of(latest(tom, first.id), latest(tom, second.id))
-    take_bout(tom, first.id, second.id)
-    for name in posted_before { change(dee, name.id) }
+    taken = matchup_of(latest(tom, first), latest(tom, second))
+    take_bout(tom, first, second)
+    for fighter in posted_before { change(dee, fighter) }
 
     tab = tom.open_tab("/check-in")
     take_steps(tab, dee, steps.filter(step => step is not :choose_version(_, _)))
@@ -102,17 +101,23 @@ table Screen | address: Str | link: Str {
   own_page   | "/account"   | "Board"
 }
 
-type Errand = post(Name) | go_to(Screen) | take_bout(Name, Name)
-type WayIn = blank_form | session_card | pairing_screen(Name, Name)
+type Errand = post(OneOfThree) | go_to(Screen) | take_bout(OneOfThree, OneOfThree)
+type WayIn = blank_form | session_card | pairing_screen(OneOfThree, OneOfThree)
 type FormStep = act(Step) | choose_latest(Corner) | reload | leave_and_go_back
 
-data Visit { errands: [Errand; 4], way_in: WayIn, steps: [FormStep; 6], first: Name, second: Name }
+data Visit {
+  errands: [Errand; 4],
+  way_in: WayIn,
+  steps: [FormStep; 6],
+  first: OneOfThree,
+  second: OneOfThree,
+}
 
 fn run_errand(tab: BrowserTab, dee: TestClient, tom: TestClient, errand: Errand) {
   match errand {
-    :post(name) => change(dee, name.id)
+    :post(fighter) => change(dee, fighter)
     :go_to(screen) => go_to(tab, screen.link)
-    :take_bout(a, b) => take_bout(tom, a.id, b.id)
+    :take_bout(a, b) => take_bout(tom, a, b)
   }
 
   wait(5s)
@@ -129,7 +134,7 @@ fn go_to_form(tab: BrowserTab, way_in: WayIn) {
       tab.click(buttons)
     }
     :pairing_screen(a, b) => {
-      tab.click(css("#square-{3 - a.id}-{3 - b.id}"))
+      tab.click(css("#square-{a - 1}-{b - 1}"))
       tab.click(css("main a[href^='/check-in']"))
     }
   }
@@ -169,17 +174,17 @@ test "nothing that's posted after the page was loaded gets a report that the tes
   play(() => {
     (dee, tom) = patched_team()
     tab = tom.open_tab(loaded.address)
-    var known = Map.of(Name.all, name => (name.id, 2))
+    var known = Map.of(all_three, fighter => (fighter, 2))
     for visit in visits {
       for errand in visit.errands { run_errand(tab, dee, tom, errand) }
       go_to_form(tab, visit.way_in)
       var allowed = visit.steps.filter_map(step => take_form_step(tab, dee, step))
-      name_both(tab, visit.first.label, visit.second.label)
+      name_both(tab, fighter_name(visit.first), fighter_name(visit.second))
       for corner in Corner.all {
         if version_in(tab, corner) is none { _ = choose(tab, corner, id => known[id]) }
       }
 
-      pairing = Pairing.between(visit.first.id, visit.second.id)
+      pairing = Pairing.between(visit.first, visit.second)
       for bout in tom.send(Server.bouts.mine()) {
         if bout.matchup.pairing() == pairing { allowed += [bout.matchup.low, bout.matchup.high] }
       }
@@ -203,18 +208,18 @@ test "nothing that's posted after the page was loaded gets a report that the tes
 // The sheet has every pairing, at v2. The form is opened either before v2 was posted, or last.
 test "a report is at the sheet's versions if the tab knew of them, and never at any that it didn't" (
   is_opened_early: Bool,
-  posted_after_start: [Name; 2],
+  posted_after_start: [OneOfThree; 2],
   steps: [Step; 8],
-  first: Name,
-  second: Name,
+  first: OneOfThree,
+  second: OneOfThree,
 ) with scenarios, test_tabs {
   set_time_limit(2m)
   play(() => {
     (dee, tom) = three_fighters()
     early = if is_opened_early { some(tom.open_tab("/check-in")) } else { none }
-    for name in Name.all { change(dee, name.id) }
+    for fighter in all_three { change(dee, fighter) }
     join_sheet_one(tom, start_playtest(dee, 1, 6))
-    for name in posted_after_start { change(dee, name.id) }
+    for fighter in posted_after_start { change(dee, fighter) }
     wait(5s)
 
     tab = early else tom.open_tab("/check-in")

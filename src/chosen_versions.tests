@@ -2,8 +2,6 @@
 import test_tabs { BrowserTab, css }
 import server/scenarios { TestClient, wait }
 import ../share/pairing { Side }
-import ./board { three_fighters }
-import ./check_in_form { Name }
 import ./fighters
 import ./main { play }
 import ./pairings
@@ -15,7 +13,9 @@ import ./testing/form {
 }
 import ./testing/game { change, join_sheet_one, start_playtest, take_bout, title_and_status }
 import ./testing/screens { go_to }
-import ./testing/teams { after_a_patch, aiko, bruno, mara }
+import ./testing/teams {
+  OneOfThree, after_a_patch, aiko, all_three, bruno, fighter_name, mara, three_fighters,
+}
 
 test "a chosen version stays while the other list passes a bout that has the same one"
     with scenarios, test_tabs {
@@ -118,36 +118,47 @@ test "a form that's returned to keeps its versions, though the tab now remembers
 type PastVersion = Int where 1 <= it <= 3
 
 type Step =
-  | name(Corner, Name)
+  | name(Corner, OneOfThree)
   | choose(Corner, PastVersion)
   | use_taken_versions
-  | post(Name)
+  | post(OneOfThree)
   | reload
   | leave_and_go_back
 
 // What holds when the form opens. The tab remembers everyone at v3. The taken bouts are at v1, as
-// is Mara in the link, and the sheet has every pairing at v2.
-data Opening { taken: [(Name, Name); 2], is_on_sheet: Bool, asked: Name?, is_from_a_link: Bool }
+// is Aiko in the link, and the sheet has every pairing at v2.
+data Opening {
+  taken: [(OneOfThree, OneOfThree); 2],
+  is_on_sheet: Bool,
+  asked: OneOfThree?,
+  is_from_a_link: Bool,
+}
 
 fn load_form(dee: TestClient, tom: TestClient, opening: Opening) -> BrowserTab {
-  for (a, b) in opening.taken { take_bout(tom, a.id, b.id) }
-  for name in Name.all { change(dee, name.id) }
+  for (a, b) in opening.taken { take_bout(tom, a, b) }
+  for fighter in all_three { change(dee, fighter) }
   if opening.is_on_sheet { join_sheet_one(tom, start_playtest(dee, 1, 6)) }
 
-  for name in Name.all { change(dee, name.id) }
+  for fighter in all_three { change(dee, fighter) }
   tab = tom.open_tab("/")
-  if opening.asked is some(name) { change(dee, name.id) }
-  tab.visit(if opening.is_from_a_link { "/check-in?a=1&av=1&b=2&bv=3" } else { "/check-in" })
+  if opening.asked is some(fighter) { change(dee, fighter) }
+  tab.visit(
+    if opening.is_from_a_link { "/check-in?a={aiko}&av=1&b={bruno}&bv=3" } else { "/check-in" }
+  )
   tab
 }
 
 // The form as NOTES.md describes it, for which a reload, Back and a post are nothing.
-data PaperForm { opening: Opening, corners: Map<Corner, Name>, chosen: Map<Name, Int> = Map() }
+data PaperForm {
+  opening: Opening,
+  corners: Map<Corner, OneOfThree>,
+  chosen: Map<OneOfThree, Int> = Map(),
+}
 
-fn PaperForm.name(edit self, corner: Corner, name: Name) {
-  @corners[corner] = name
+fn PaperForm.name(edit self, corner: Corner, fighter: OneOfThree) {
+  @corners[corner] = fighter
   named = @corners.values()
-  @chosen.retain((fighter, _) => named.has(fighter))
+  @chosen.retain((it, _) => named.has(it))
 }
 
 fn PaperForm.is_taken(self) -> Bool {
@@ -155,34 +166,34 @@ fn PaperForm.is_taken(self) -> Bool {
   @opening.taken.any(((a, b)) => named == [a, b] or named == [b, a])
 }
 
-fn PaperForm.version(self, name: Name) -> Int? {
-  if @chosen.get(name) is some(version) { return version }
+fn PaperForm.version(self, fighter: OneOfThree) -> Int? {
+  if @chosen.get(fighter) is some(version) { return version }
   if @is_taken() { return 1 }
-  if @opening.asked == name { return none }
+  if @opening.asked == fighter { return none }
   if @opening.is_on_sheet and @corners.size == 2 { return 2 }
-  if @opening.is_from_a_link and name is :mara { 1 } else { 3 }
+  if @opening.is_from_a_link and fighter == aiko { 1 } else { 3 }
 }
 
 fn take_step(tab: BrowserTab, dee: TestClient, edit paper: PaperForm, step: Step) {
   match step {
-    :name(corner, name) => {
-      name_fighter(tab, corner, name.label)
-      paper.name(corner, name)
+    :name(corner, fighter) => {
+      name_fighter(tab, corner, fighter_name(fighter))
+      paper.name(corner, fighter)
     }
     :choose(corner, version) => {
-      name = paper.corners.get(corner) else return
+      fighter = paper.corners.get(corner) else return
 
       // A browser says nothing of a list that's left as it was, so this goes by way of another.
-      if paper.version(name) == version { choose_version(tab, corner, version % 3 + 1) }
+      if paper.version(fighter) == version { choose_version(tab, corner, version % 3 + 1) }
 
       choose_version(tab, corner, version)
-      paper.chosen[name] = version
+      paper.chosen[fighter] = version
     }
     :use_taken_versions => if tab.is_visible("Use those versions") {
       tab.click("Use those versions")
-      for name in paper.corners.values() { paper.chosen[name] = 1 }
+      for fighter in paper.corners.values() { paper.chosen[fighter] = 1 }
     }
-    :post(name) => change(dee, name.id)
+    :post(fighter) => change(dee, fighter)
     :reload => tab.reload()
     :leave_and_go_back => {
       go_to(tab, "Activity")
@@ -203,17 +214,17 @@ test "a fighter is at the version last chosen since they came on the form, or el
     tab = load_form(dee, tom, opening)
     var paper = PaperForm { opening, corners: Map() }
     if opening.is_from_a_link {
-      paper.name(:first, :mara)
-      paper.name(:second, :bruno)
+      paper.name(:first, aiko)
+      paper.name(:second, bruno)
     }
 
     enter(tab, "Broken", "leg lock")
     for step in steps {
       take_step(tab, dee, edit paper, step)
       expect entered(tab) == ("Broken", "leg lock")
-      for corner, name in paper.corners {
-        expect fighter_in(tab, corner) == name.id
-        expect version_in(tab, corner) == paper.version(name)
+      for corner, fighter in paper.corners {
+        expect fighter_in(tab, corner) == fighter
+        expect version_in(tab, corner) == paper.version(fighter)
       }
     }
 
@@ -221,12 +232,11 @@ test "a fighter is at the version last chosen since they came on the form, or el
     first = paper.corners.get(:first) else return
     second = paper.corners.get(:second) else return
     played = matchup_of(
-      Side { fighter: first.id, version: paper.version(first) else return },
-      Side { fighter: second.id, version: paper.version(second) else return },
+      Side { fighter: first, version: paper.version(first) else return },
+      Side { fighter: second, version: paper.version(second) else return },
     )
 
     tab.click("Save report")
-    expect tom.send(Server.pairings.record(first.id, second.id)).reports.map(it => it.played)
-      == [played]
+    expect tom.send(Server.pairings.record(first, second)).reports.map(it => it.played) == [played]
   })
 }

@@ -1,27 +1,26 @@
 import test_tabs { css }
 import server/scenarios { anonymous, wait }
-import ./board { three_fighters }
 import ./main { play }
-import ./reports { small_team }
 import ./session
 import ./testing/accounts { designer, joined, tester }
 import ./testing/form { filled_in }
 import ./testing/game { add_fighter, change, spar }
 import ./testing/screens { drawn }
+import ./testing/teams { aiko, bruno, two_fighters }
 
 test "a designer adds fighters, and can't use a name twice" with scenarios, test_tabs {
   play(() => {
     tab = designer("dee").open_tab("/fighters")
     expect tab.is_visible("There are no fighters yet.")
     tab.click("Add a fighter")
-    for name in ["Mara", "Bruno", " mara"] {
+    for name in ["Aiko", "Abe", " aiko"] {
       tab.type("Name", name)
       tab.click("Add")
     }
 
-    expect tab.is_visible("There's already a fighter called Mara.")
+    expect tab.is_visible("There's already a fighter called Aiko.")
     tab.click("Done")
-    expect tab.texts(css("tbody td:first-child")) == ["Bruno", "Mara"]
+    expect tab.texts(css("tbody td:first-child")) == ["Abe", "Aiko"]
   })
 }
 
@@ -47,15 +46,15 @@ test "however a taken name is typed, it can't be given to a new fighter or an ol
   is_shouted: Bool,
 ) with scenarios {
   play(() => {
-    dee = small_team().0
+    dee = two_fighters().0
     wen = add_fighter(dee, "Old Wen")
     (before, inside, after) = (unseen[marks[0]], unseen[marks[1]], unseen[marks[2]])
     typed = "{before}Old{spaces[space]}W{inside}{if is_shouted { "EN" } else { "en" }}{after}"
     for name in [typed, "{before}{spaces[space]}{after}{inside}"] {
       profile = Profile { name: FighterName.of(name) else continue, style: "" }
       expect dee.send(Server.fighters.add(profile)) fails e and e.kind is :invalid
-      renaming = Edit.of(Profile { name: "Mara", style: "" }, profile)
-      expect dee.send(Server.fighters.update(1, renaming)) fails e and e.kind is :invalid
+      renaming = Edit.of(Profile { name: "Aiko", style: "" }, profile)
+      expect dee.send(Server.fighters.update(aiko, renaming)) fails e and e.kind is :invalid
     }
 
     // Its own fighter may have it, and a name that reads differently is free.
@@ -69,8 +68,8 @@ test "only a designer adds a fighter, and only the team sees the roster" with sc
   play(() => {
     (tom, stranger) = (tester("tom"), joined("mal"))
     expect not tom.open_tab("/fighters").is_visible("Add a fighter")
-    expect add_fighter(tom, "Mara") fails e and e.message == "Only a designer can do that."
-    expect add_fighter(stranger, "Mara") fails e and e.kind is :forbidden
+    expect add_fighter(tom, "Aiko") fails e and e.message == "Only a designer can do that."
+    expect add_fighter(stranger, "Aiko") fails e and e.kind is :forbidden
     expect stranger.send(Server.fighters.list()) fails e and e.kind is :forbidden
     expect anonymous().send(Server.fighters.list()) fails e and e.kind is :signed_out
     expect tom.send(Server.fighters.list()).is_empty()
@@ -79,19 +78,20 @@ test "only a designer adds a fighter, and only the team sees the roster" with sc
 
 test "the roster and a fighter's screen show what has been played" with scenarios, test_tabs {
   play(() => {
-    (dee, tom) = three_fighters()
-    spar(tom, 1, 2)
-    change(dee, 1)
-    spar(tom, 1, 3, :broken)
-    change(dee, 2)
-    spar(tom, 3, 3)
+    (dee, tom) = two_fighters()
+    abe = add_fighter(dee, "Abe")
+    spar(tom, bruno, aiko)
+    change(dee, bruno)
+    spar(tom, bruno, abe, :broken)
+    change(dee, aiko)
+    spar(tom, abe, abe)
     tab = tom.open_tab("/fighters")
     expect tab.texts(css("tbody td:nth-child(3)")) == ["v1", "v2", "v2"]
     expect tab.texts(css("tbody .badge")) == ["Played", "Not played", "Played"]
     expect tab.texts(css(".coverage")) == ["1 of 3 fresh", "0 of 3 fresh", "0 of 3 fresh"]
 
-    tab.click("Mara")
-    expect tab.texts(css(".opponents strong")) == ["Aiko", "Bruno", "Mirror match"]
+    tab.click("Bruno")
+    expect tab.texts(css(".opponents strong")) == ["Abe", "Aiko", "Mirror match"]
     for position, status in ["Broken", "Outdated", "Never tried"] {
       expect tab.name_of(css(".opponents li:nth-child({position + 1}) .square")) == status
     }
@@ -101,20 +101,20 @@ test "the roster and a fighter's screen show what has been played" with scenario
 test "renaming a fighter outdates nothing, and doesn't undo another designer's edit"
     with scenarios, test_tabs {
   play(() => {
-    (dee, tom) = small_team()
-    spar(tom, 1, 2)
-    tab = dee.open_tab("/fighters/1")
-    tab.click("More for Mara")
+    (dee, tom) = two_fighters()
+    spar(tom, aiko, bruno)
+    tab = dee.open_tab("/fighters/{aiko}")
+    tab.click("More for Aiko")
     tab.click("Edit name and style")
     tab.type("Name", "BRUNO")
     tab.click("Save")
     expect tab.has_text(css("dialog"), "There's already a fighter called Bruno.")
-    tab.type("Name", "Ama")
+    tab.type("Name", "Yuki")
     tab.click("Save")
-    expect tab.texts(css("h1")) == ["Ama v1"] and drawn(tom.open_tab("/")) == ["nf", "fn"]
+    expect tab.texts(css("h1")) == ["Yuki v1"] and drawn(tom.open_tab("/")) == ["nf", "fn"]
 
-    late = Edit.of(Profile { name: "Mara", style: "" }, Profile { name: "Marah", style: "" })
-    expect designer("dan").send(Server.fighters.update(1, late)) fails e
+    late = Edit.of(Profile { name: "Aiko", style: "" }, Profile { name: "Aika", style: "" })
+    expect designer("dan").send(Server.fighters.update(aiko, late)) fails e
       and e.code == "changed_elsewhere"
   })
 }
@@ -122,22 +122,22 @@ test "renaming a fighter outdates nothing, and doesn't undo another designer's e
 test "a retired fighter leaves the board, and comes back with a report that arrived meanwhile"
     with scenarios, test_tabs {
   play(() => {
-    (dee, tom) = small_team()
+    (dee, tom) = two_fighters()
     (toms, dees) =
-      (filled_in(tom, "Mara", "Bruno", "Sound"), dee.open_tab("/fighters/1", browser: "dee"))
-    dees.click("More for Mara")
+      (filled_in(tom, "Aiko", "Bruno", "Sound"), dee.open_tab("/fighters/{aiko}", browser: "dee"))
+    dees.click("More for Aiko")
     dees.click("Retire")
-    dees.click("Retire Mara")
+    dees.click("Retire Aiko")
     wait(5s)
     expect toms.texts(css(".corner:first-child select:not([aria-label]) option"))
-      == ["Bruno", "Mara"]
+      == ["Aiko", "Bruno"]
     expect toms.texts(css(".corner:last-child select:not([aria-label]) option")) == ["Bruno"]
     expect tom.send(Server.session.plan(false)).bouts.map(it => copy it.title)
       == ["Bruno v1 vs Bruno v1"]
     toms.click("Save report")
     expect drawn(toms) == ["n"]
 
-    dees.click("More for Mara")
+    dees.click("More for Aiko")
     dees.click("Bring back")
     wait(5s)
     expect drawn(toms) == ["nf", "fn"]
@@ -146,10 +146,10 @@ test "a retired fighter leaves the board, and comes back with a report that arri
 
 test "a tester can't rename or retire a fighter" with scenarios, test_tabs {
   play(() => {
-    (_, tom) = small_team()
-    expect not tom.open_tab("/fighters/1").is_visible("More for Mara")
-    renaming = Edit.of(Profile { name: "Mara", style: "" }, Profile { name: "Tom", style: "" })
-    expect tom.send(Server.fighters.update(1, renaming)) fails e and e.kind is :forbidden
-    expect tom.send(Server.fighters.set_retired(1, true)) fails e and e.kind is :forbidden
+    (_, tom) = two_fighters()
+    expect not tom.open_tab("/fighters/{aiko}").is_visible("More for Aiko")
+    renaming = Edit.of(Profile { name: "Aiko", style: "" }, Profile { name: "Tom", style: "" })
+    expect tom.send(Server.fighters.update(aiko, renaming)) fails e and e.kind is :forbidden
+    expect tom.send(Server.fighters.set_retired(aiko, true)) fails e and e.kind is :forbidden
   })
 }

@@ -2,8 +2,6 @@
 import test_tabs { BrowserTab, css }
 import server/scenarios { TestClient, becomes_true, wait }
 import ../share/status { Verdict }
-import ./board { three_fighters }
-import ./check_in_form { Name }
 import ./main { play }
 import ./pairings
 import ./testing/form {
@@ -12,7 +10,9 @@ import ./testing/form {
 }
 import ./testing/game { change }
 import ./testing/screens { go_to }
-import ./testing/teams { after_a_patch, aiko, bruno, ilya, mara }
+import ./testing/teams {
+  OneOfThree, after_a_patch, aiko, all_three, bruno, fighter_name, ilya, mara, three_fighters,
+}
 
 // A scene can only press Back a step at a time. But with the network down, a screen that was left
 // over five minutes ago can't be drawn, so the page goes straight to where the last press leads.
@@ -133,11 +133,11 @@ type Step =
   | open_another(is_blank: Bool)
   | give_verdict(Verdict)
   | write_note
-  | name(Corner, Name)
+  | name(Corner, OneOfThree)
   | save
   | go(is_back: Bool, forms: Distance, is_at_once: Bool)
   | reload
-  | post(Name)
+  | post(OneOfThree)
 
 data PaperForm { named: (Int?, Int?), verdict: Text = "", note: Text = "" }
 
@@ -190,10 +190,10 @@ fn Desk.take_step(edit self, step: Step, number: Int) {
       @forms[@at].note = "note {number}"
       write_notes(@tab, @forms[@at].note)
     }
-    :name(corner, name) => {
-      name_fighter(@tab, corner, name.label)
+    :name(corner, fighter) => {
+      name_fighter(@tab, corner, fighter_name(fighter))
       edit named = @forms[@at].named
-      if corner is :first { named.0 = name.id } else { named.1 = name.id }
+      if corner is :first { named.0 = fighter } else { named.1 = fighter }
     }
     :save => @send_report()
     :go(is_back, forms, is_at_once) => @return_to(
@@ -201,7 +201,7 @@ fn Desk.take_step(edit self, step: Step, number: Int) {
       is_at_once,
     )
     :reload => @tab.reload()
-    :post(name) => change(@dee, name.id)
+    :post(fighter) => change(@dee, fighter)
   }
 
   wait(5s)
@@ -221,7 +221,7 @@ test "a form shows and saves just what was entered on it, whatever the way there
     (dee, tom) = three_fighters()
 
     // The reports are all on v1, so the session list always has a bout.
-    for name in Name.all { change(dee, name.id) }
+    for fighter in all_three { change(dee, fighter) }
     var desk = Desk { tab: tom.open_tab("/session"), dee }
     desk.press_check_in(is_blank: false)
     for number, step in steps {

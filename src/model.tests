@@ -4,7 +4,7 @@ import calls { Edit }
 import server/scenarios { TestClient, wait }
 import ../share/pairing { Matchup, Pairing }
 import ../share/status { Verdict }
-import ./board { three_fighters }
+import ./board
 import ./bouts
 import ./fighters
 import ./main { play }
@@ -15,6 +15,7 @@ import ./rows { Profile }
 import ./session { Plan, Proposal }
 import ./testing/accounts { signed_in, tester }
 import ./testing/game { add_fighter, change, latest, rename, spar, start_playtest, take_bout }
+import ./testing/teams { team_with }
 import ./whiteboard { Clipboards, Person, Slip, Square, Whiteboard, has }
 
 const most_fighters = 5
@@ -303,7 +304,7 @@ fn Team.compare(self, viewer: Person) {
 
 fn play_out(steps: [Step]) {
   play(() => {
-    (dee, tom) = three_fighters()
+    (dee, tom) = team_with(["Wen", "Chidi", "Abe"])  // against the order of their names
     var team = Team {
       clients: [tom, tester("noor"), dee, signed_in("admin")],
       model: Whiteboard { size: 3 },

@@ -1,3 +1,4 @@
+// The planner knows no names, so the fighters here are just numbers, and "2v4" is a pairing.
 import ../share/pairing { Matchup, Side }
 
 // Every pairing of the fighters from 1 to `size`. `day` says when each was last played.

@@ -74,7 +74,7 @@ test "only a designer or a lead plans a playtest, or ends it" with scenarios {
 test "of two who press Start together, one is told that a playtest is open" with scenarios {
   simulate(only: [], () => play(() => {
     starters = [designer("dee"), signed_in("admin")]
-    _ = add_fighter(starters[0], "Mara")
+    _ = add_fighter(starters[0], "Aiko")
     told = tasks.map_index(2, i => {
       id = start_playtest(starters[i]) catch e { return copy e.message }
       Text("Started {id}.")

@@ -5,12 +5,11 @@ import server/scenarios { TestClient, wait }
 import ./account { UserName }
 import ./fighters
 import ./main { play }
-import ./reports { small_team }
 import ./testing/accounts { designer, tester }
 import ./testing/form { save }
 import ./testing/game { add_fighter, change, report_on, spar, start_playtest }
 import ./testing/screens { listed }
-import ./testing/teams { after_a_patch, aiko, bruno, ilya, mara, two_sheets_of_three }
+import ./testing/teams { after_a_patch, aiko, bruno, ilya, mara, two_fighters, two_sheets_of_three }
 
 fn titles(tab: BrowserTab, sheet: Int) -> List<Text> { tab.texts(css("#sheet-{sheet} h3")) }
 fn outcomes_in(tab: BrowserTab) -> Text { tab.texts(css(".outcome")).join(", ") }
@@ -149,7 +148,7 @@ test "a past playtest's sheet shows its people's present names" with scenarios {
 test "of those who join as a playtest ends, it has just the ones who weren't refused"
     with scenarios {
   simulate(only: [], () => play(() => {
-    ((dee, tom), noor) = (small_team(), tester("noor"))
+    ((dee, tom), noor) = (two_fighters(), tester("noor"))
     id = start_playtest(dee)
     sent = [
       tom.new_call(Server.playtests.join(id, 1)),
@@ -286,7 +285,7 @@ test "a tab follows the largest playtest, with the longest notes" with scenarios
 
     _ = start_playtest(dee, 12, 30)
     tab = dee.open_tab("/playtest")
-    spar(dee, 1, 2)
+    spar(dee, aiko, bruno)
     wait(3s)
     expect progress_in(tab) == ["1 of 360 played"]
   })

@@ -1,14 +1,12 @@
 // Every pairing can be checked in by following the screens, whoever is retired.
 import test_tabs { BrowserTab, css }
 import server/scenarios { wait }
-import ./board { three_fighters }
-import ./check_in_form { Name }
 import ./fighters
 import ./main { play }
 import ./testing/form { save }
 import ./testing/game { title_and_status }
 import ./testing/screens { drawn }
-import ./testing/teams { after_a_patch, bruno, ilya }
+import ./testing/teams { after_a_patch, all_three, bruno, fighter_name, ilya, three_fighters }
 
 // Goes to the fighter's screen, and returns the pairings that it lists.
 fn open_fighter(tab: BrowserTab, name: Str) -> List<Text> {
@@ -53,17 +51,21 @@ test "every pairing can be checked in from one of its fighters' screens" with sc
   play(() => {
     (dee, tom) = three_fighters()
     is_retired = [each(false, true), each(false, true), each(false, true)]
-    for i, name in Name.all {
-      dee.send(Server.fighters.set_retired(name.id, is_retired[i]))
+    for i, fighter in all_three {
+      dee.send(Server.fighters.set_retired(fighter, is_retired[i]))
     }
 
     tab = tom.open_tab("/")
-    for i, first in Name.all {
-      for second in Name.all[i..] {
+    for i, first in all_three {
+      for second in all_three[i..] {
         (own, other) = if is_retired[i] { (first, second) } else { (second, first) }
-        _ = open_fighter(tab, own.label)
-        check_in_against(tab, if own == other { "Mirror match" } else { other.label }, "Sound")
-        expect title_and_status(tom, first.id, second.id).1 is :fresh
+        _ = open_fighter(tab, fighter_name(own))
+        check_in_against(
+          tab,
+          if own == other { "Mirror match" } else { fighter_name(other) },
+          "Sound",
+        )
+        expect title_and_status(tom, first, second).1 is :fresh
       }
     }
   })

@@ -1,13 +1,13 @@
 import test_tabs { css }
 import server/scenarios { wait }
 import ../share/status { Verdict }
-import ./board { three_fighters }
 import ./main { play }
-import ./reports { small_team }
 import ./testing/form { save }
 import ./testing/game { add_fighter, change, report_on, spar }
 import ./testing/screens { listed }
-import ./testing/teams { after_a_patch, bruno, ilya, mara }
+import ./testing/teams {
+  after_a_patch, aiko, all_three, bruno, ilya, mara, three_fighters, two_fighters,
+}
 
 test "a tester works down the list until every changed fighter is played"
     with scenarios, test_tabs {
@@ -45,13 +45,13 @@ test "a tester works down the list until every changed fighter is played"
 
 test "a fix to confirm is marked when it's one of the session's bouts" with scenarios, test_tabs {
   play(() => {
-    (dee, tom) = small_team()
-    spar(tom, 1, 2, :broken)
+    (dee, tom) = two_fighters()
+    spar(tom, aiko, bruno, :broken)
     wait(1h)
-    spar(tom, 1, 1)
-    change(dee, 1)
+    spar(tom, aiko, aiko)
+    change(dee, aiko)
     tab = tom.open_tab("/session")
-    expect listed(tab) == ["Mara v2 vs Bruno v1"]
+    expect listed(tab) == ["Aiko v2 vs Bruno v1"]
     expect tab.count(css(".bout .was-broken")) == 1
   })
 }
@@ -64,13 +64,21 @@ test "the session screen marks each of the grid's fixes once, whichever list it'
   set_time_limit(2m)
   play(() => {
     (dee, tom) = three_fighters()
-    for i, (a, b) in [(1, 2), (3, 3), (1, 3), (2, 2), (2, 3), (1, 1)] {
+    played = [
+      (aiko, bruno),
+      (ilya, ilya),
+      (aiko, ilya),
+      (bruno, bruno),
+      (bruno, ilya),
+      (aiko, aiko),
+    ]
+    for i, (a, b) in played {
       spar(tom, a, b, verdicts[i])
       wait(1s)
     }
 
-    for i in 0..3 {
-      if is_changed[i] { change(dee, i + 1) }
+    for i, fighter in all_three {
+      if is_changed[i] { change(dee, fighter) }
     }
 
     fixes = tom.send(Server.board.grid()).standings.filter(it => it.has_fix_to_confirm)
@@ -112,10 +120,10 @@ test "neither a report on an old version nor a withdrawn one takes a fighter off
 
 test "a new roster is paired off, and only five more bouts are offered" with scenarios, test_tabs {
   play(() => {
-    (dee, tom) = small_team()
-    for name in ["Aiko", "Ilya"] { _ = add_fighter(dee, name) }
+    (dee, tom) = two_fighters()
+    for name in ["Abe", "Chidi"] { _ = add_fighter(dee, name) }
     tab = tom.open_tab("/session")
-    expect listed(tab) == ["Bruno v1 vs Aiko v1", "Mara v1 vs Ilya v1"]
+    expect listed(tab) == ["Aiko v1 vs Abe v1", "Bruno v1 vs Chidi v1"]
     expect tab.count(css(".extras h3")) == 5
   })
 }

@@ -1,8 +1,12 @@
 import ../share/status { Verdict }
+import ./testing/teams { aiko, bruno }
 
-// Fighter 1 against fighter 2, at these versions.
+// Aiko against Bruno, at these versions.
 fn at(low: Int, high: Int) -> Matchup {
-  Matchup { low: Side { fighter: 1, version: low }, high: Side { fighter: 2, version: high } }
+  Matchup {
+    low: Side { fighter: aiko, version: low },
+    high: Side { fighter: bruno, version: high },
+  }
 }
 
 fn on_day(day: Int) -> Moment { Moment.epoch() + 24h * day }

@@ -1,5 +1,6 @@
 // These tests break each rule in `State.rules` on purpose. The mutations never do, so nothing else
 // would notice if a rule were weakened or removed.
+import ./testing/teams { aiko, bruno }
 
 fn fighter(name: Str, version: Version = 1) -> Fighter {
   Fighter { profile: Profile { name, style: "" }, version }
@@ -9,9 +10,9 @@ fn note_by(author_id: Str, note: ChangeNote = "Faster jab") -> Change {
   Change { note, author_id, posted_at: Moment.epoch() }
 }
 
-// Mara's mirror match.
+// Aiko's mirror match.
 fn mirror(version: Version) -> Matchup {
-  Matchup { low: Side { fighter: 1, version }, high: Side { fighter: 1, version } }
+  Matchup { low: Side { fighter: aiko, version }, high: Side { fighter: aiko, version } }
 }
 
 fn report_by(tester_id: Str, version: Version = 1) -> Report {
@@ -36,11 +37,11 @@ fn playtest_at(version: Version, cutoff: Text? = none) -> Playtest {
 
 fn sample() -> State {
   var saved = State {}
-  saved.fighters.insert(1, fighter("Mara"))
-  saved.changes.insert((1, 1), note_by("dee"))
+  saved.fighters.insert(aiko, fighter("Aiko"))
+  saved.changes.insert((aiko, 1), note_by("dee"))
   saved.reports.insert("r1", report_by("tom"))
   saved.reports.insert("gone", Report { ..report_by("tom"), withdrawn_by: "tom" })
-  saved.bouts.insert(("tom", 1, 1), bout_at(1))
+  saved.bouts.insert(("tom", aiko, aiko), bout_at(1))
   saved.playtests.insert(1, playtest_at(1, cutoff: "a"))
   saved.playtests.insert(2, playtest_at(1))
   for id in [1, 2] { saved.seats.insert((id, "tom"), 1) }
@@ -63,31 +64,31 @@ test "only a lead can set someone else's name" {
 }
 
 test "only a designer edits a fighter, and nobody erases one" {
-  expect is_allowed("dee", :designer, db => db.fighters.put(1, fighter("Marah")))
-  expect not is_allowed("tom", :tester, db => db.fighters.put(1, fighter("Marah")))
-  expect not is_allowed("lee", :lead, db => db.fighters.remove(1))
+  expect is_allowed("dee", :designer, db => db.fighters.put(aiko, fighter("Aika")))
+  expect not is_allowed("tom", :tester, db => db.fighters.put(aiko, fighter("Aika")))
+  expect not is_allowed("lee", :lead, db => db.fighters.remove(aiko))
 }
 
 fn post(edit db: State, version: Version, change: Change) {
-  db.fighters.put(1, fighter("Mara", version))
-  db.changes.put((1, version), change)
+  db.fighters.put(aiko, fighter("Aiko", version))
+  db.changes.put((aiko, version), change)
 }
 
 test "each change note, and nothing else, adds a version" {
   expect is_allowed("dee", :designer, db => post(edit db, 2, note_by("dee")))
   expect not is_allowed("dee", :designer, db => post(edit db, 3, note_by("dee")))
-  expect not is_allowed("dee", :designer, db => db.fighters.put(1, fighter("Mara", 2)))
-  expect not is_allowed("dee", :designer, db => db.changes.put((1, 2), note_by("dee")))
+  expect not is_allowed("dee", :designer, db => db.fighters.put(aiko, fighter("Aiko", 2)))
+  expect not is_allowed("dee", :designer, db => db.changes.put((aiko, 2), note_by("dee")))
 }
 
 test "a designer posts in their own name, and can only reword it" {
   backdated = Change { ..note_by("dee"), posted_at: Moment.epoch() - 1h }
   expect not is_allowed("dee", :designer, db => post(edit db, each(1, 2), backdated))
   expect not is_allowed("dan", :designer, db => post(edit db, 2, note_by("dee")))
-  expect is_allowed("dee", :designer, db => db.changes.put((1, 1), note_by("dee", "Slower")))
-  expect not is_allowed("dee", :tester, db => db.changes.put((1, 1), note_by("dee", "Slower")))
-  expect not is_allowed("dan", :designer, db => db.changes.put((1, 1), note_by("dan")))
-  expect not is_allowed("dee", :lead, db => db.changes.remove((1, 1)))
+  expect is_allowed("dee", :designer, db => db.changes.put((aiko, 1), note_by("dee", "Slower")))
+  expect not is_allowed("dee", :tester, db => db.changes.put((aiko, 1), note_by("dee", "Slower")))
+  expect not is_allowed("dan", :designer, db => db.changes.put((aiko, 1), note_by("dan")))
+  expect not is_allowed("dee", :lead, db => db.changes.remove((aiko, 1)))
 }
 
 test "nobody reports on a version that doesn't exist" {
@@ -127,27 +128,27 @@ test "a withdrawal is neither undone nor put in another name" {
 }
 
 test "a tester takes and puts back only their own bouts" {
-  expect is_allowed("noor", :tester, db => db.bouts.put(("noor", 1, 1), bout_at(1)))
-  expect not is_allowed("noor", :waiting, db => db.bouts.put(("noor", 1, 1), bout_at(1)))
-  expect not is_allowed("lee", :lead, db => db.bouts.put(("noor", 1, 1), bout_at(1)))
-  expect is_allowed("tom", :tester, db => db.bouts.remove(("tom", 1, 1)))
-  expect not is_allowed("lee", :lead, db => db.bouts.remove(("tom", 1, 1)))
+  expect is_allowed("noor", :tester, db => db.bouts.put(("noor", aiko, aiko), bout_at(1)))
+  expect not is_allowed("noor", :waiting, db => db.bouts.put(("noor", aiko, aiko), bout_at(1)))
+  expect not is_allowed("lee", :lead, db => db.bouts.put(("noor", aiko, aiko), bout_at(1)))
+  expect is_allowed("tom", :tester, db => db.bouts.remove(("tom", aiko, aiko)))
+  expect not is_allowed("lee", :lead, db => db.bouts.remove(("tom", aiko, aiko)))
 }
 
-// Posts Mara v2, and saves a bout at that version.
+// Posts Aiko v2, and saves a bout at that version.
 fn post_and_take(edit db: State, user_id: Str) {
   post(edit db, 2, note_by(user_id))
-  db.bouts.put((user_id, 1, 1), bout_at(2))
+  db.bouts.put((user_id, aiko, aiko), bout_at(2))
 }
 
 test "a bout is taken at versions that exist, and keeps them" {
   expect is_allowed("dee", :designer, db => post_and_take(edit db, "dee"))
   expect not is_allowed("tom", :designer, db => post_and_take(edit db, "tom"))
-  expect not is_allowed("noor", :tester, db => db.bouts.put(("noor", 1, 1), bout_at(2)))
-  expect not is_allowed("noor", :tester, db => db.bouts.put(("noor", 1, 2), bout_at(1)))
+  expect not is_allowed("noor", :tester, db => db.bouts.put(("noor", aiko, aiko), bout_at(2)))
+  expect not is_allowed("noor", :tester, db => db.bouts.put(("noor", aiko, bruno), bout_at(1)))
 
   postdated = Bout { ..bout_at(1), taken_at: Moment.epoch() + 1h }
-  expect not is_allowed("noor", :tester, db => db.bouts.put(("noor", 1, 1), postdated))
+  expect not is_allowed("noor", :tester, db => db.bouts.put(("noor", aiko, aiko), postdated))
 }
 
 fn end_and_start(edit db: State, next: Playtest) {
@@ -167,7 +168,7 @@ test "a designer starts a playtest, and can only end it" {
 
 test "who is left out is fixed at the start" {
   was = playtest_at(1, cutoff: each(none, some("b")))
-  altered = Playtest { ..was, lineup: Lineup { ..was.lineup, left_out: [2] } }
+  altered = Playtest { ..was, lineup: Lineup { ..was.lineup, left_out: [bruno] } }
   expect not is_allowed("lee", :lead, db => db.playtests.put(2, altered))
 }
 

@@ -4,10 +4,11 @@ import ../fighters
 import ../rows { Profile }
 import ./accounts { designer, tester }
 import ./game { change, spar }
+import ./teams { aiko, bruno, ilya, mara }
 
 const roster: [(Str, Str)] = [
-  ("Aiko", "Kendo"), ("Bruno", "Capoeira"), ("Chidi", "Dambe"), ("Dagny", "Glima"),
-  ("Farid", "Silat"), ("Hye-jin", "Taekwondo"), ("Ilya", "Sambo"), ("Mara", "Muay Thai"),
+  ("Aiko", "Kendo"), ("Bruno", "Capoeira"), ("Ilya", "Sambo"), ("Mara", "Muay Thai"),
+  ("Chidi", "Dambe"), ("Dagny", "Glima"), ("Farid", "Silat"), ("Hye-jin", "Taekwondo"),
   ("Old Master Wen", "Drunken fist"), ("Priya", "Kalaripayattu"), ("Rémy", "Savate"),
   ("Takeshi", "Sumo"),
 ]
@@ -15,7 +16,8 @@ const roster: [(Str, Str)] = [
 // Returns a designer and a tester.
 pub fn sample_team() -> (TestClient, TestClient) {
   (dee, tom, noor) = (designer("dee"), tester("tom"), tester("noor"))
-  for (name, style) in roster { _ = dee.send(Server.fighters.add(Profile { name, style })) }
+  ids = roster.map(((name, style)) => dee.send(Server.fighters.add(Profile { name, style })))
+  [_, _, _, _, chidi, dagny, farid, _, wen, priya, remy, takeshi] = ids else panic("it has twelve")
   for a in 1..=12 {
     for b in a..=12 {
       if (a * 5 + b * b) % 11 != 0 {
@@ -26,16 +28,22 @@ pub fn sample_team() -> (TestClient, TestClient) {
     wait(3h)
   }
 
-  spar(tom, 8, 12, :broken, "Clinch knee loops forever in the corner. Takeshi can't tech out.")
-  spar(noor, 2, 7, :broken, "Ilya's leg lock grabs Bruno out of the air during aú batido.")
-  change(dee, 5, "Kerambit feint can now be canceled into a sweep.")
+  spar(
+    tom,
+    mara,
+    takeshi,
+    :broken,
+    "Clinch knee loops forever in the corner. Takeshi can't tech out.",
+  )
+  spar(noor, bruno, ilya, :broken, "Ilya's leg lock grabs Bruno out of the air during aú batido.")
+  change(dee, farid, "Kerambit feint can now be canceled into a sweep.")
   wait(20h)
-  for opponent in [1, 3, 9] { spar(noor, 5, opponent) }
-  spar(tom, 4, 10, :broken, "Hip throw sends Priya through the floor on the temple stage.")
-  change(dee, 8, "Clinch knee pushes back further, and recovery goes from 14 to 19 frames.")
+  for opponent in [aiko, chidi, wen] { spar(noor, farid, opponent) }
+  spar(tom, dagny, priya, :broken, "Hip throw sends Priya through the floor on the temple stage.")
+  change(dee, mara, "Clinch knee pushes back further, and recovery goes from 14 to 19 frames.")
   wait(2h)
-  change(dee, 3, "Spear hand does 8% less chip damage.")
-  change(dee, 11, "New low chassé, which is safe on block at full range.")
+  change(dee, chidi, "Spear hand does 8% less chip damage.")
+  change(dee, remy, "New low chassé, which is safe on block at full range.")
   wait(25m)
   (dee, tom)
 }

@@ -11,11 +11,33 @@ pub const bruno = 2
 pub const ilya = 3
 pub const mara = 4
 
+const names: [Str] = ["Aiko", "Bruno", "Ilya", "Mara"]
+
+pub fn fighter_name(fighter: Int) -> Str { names[fighter - 1] }
+
+// Random steps draw from just three, so that they often name the same one.
+pub type OneOfThree = Int where aiko <= it <= ilya
+
+pub const all_three: [OneOfThree] = [aiko, bruno, ilya]
+
+// The ids go by this order, and the board by the names. So a test of the board's order adds someone
+// such as Abe, or gives a roster of its own here.
+pub fn team_with(roster: [Str]) -> (TestClient, TestClient) {
+  dee = designer("dee")
+  for name in roster { _ = add_fighter(dee, name) }
+  (dee, tester("tom"))
+}
+
+// Aiko and Bruno are at v1, and nothing has been played.
+pub fn two_fighters() -> (TestClient, TestClient) { team_with(names[..2]) }
+
+// The same, with Ilya.
+pub fn three_fighters() -> (TestClient, TestClient) { team_with(names[..3]) }
+
 // A day ago, Mara went to v2 and Bruno to v3. Before that, every pairing but Ilya's mirror match
 // was played at v1.
 pub fn after_a_patch() -> (TestClient, TestClient) {
-  (dee, tom) = (designer("dee"), tester("tom"))
-  for name in ["Aiko", "Bruno", "Ilya", "Mara"] { _ = add_fighter(dee, name) }
+  (dee, tom) = team_with(names)
   played: [(Int, Int, Verdict)] = [
     (aiko, mara, :sound), (bruno, ilya, :sound), (mara, mara, :sound), (aiko, bruno, :sound),
     (bruno, mara, :sound), (bruno, bruno, :sound), (ilya, mara, :broken), (aiko, ilya, :broken),
