@@ -1,64 +1,14 @@
+// Taking a bout and putting it back. check_in_form/taken_bouts.tests checks one in.
 import tasks
 import test_tabs { css }
-import server/scenarios { kill, start, wait }
+import server/scenarios { wait }
 import ../share/pairing { Side }
 import ./main { play }
-import ./pairings
 import ./session
 import ./testing/accounts { tester }
-import ./testing/form { choose_version, filled_in, save }
 import ./testing/game { change, take_bout }
 import ./testing/screens { listed }
 import ./testing/teams { after_a_patch, aiko, ilya, mara, two_fighters }
-
-test "a bout keeps the versions that it was taken at, through a change and a restart"
-    with scenarios, test_tabs {
-  play(() => {
-    (dee, tom) = after_a_patch()
-    tom.open_tab("/session").click("Take Aiko v1 vs Mara v2")
-    change(dee, mara)
-    kill()
-    start([])
-
-    phone = tom.open_tab("/session", browser: "phone")
-    expect listed(phone)[0] == "Aiko v1 vs Mara v3"
-    expect phone.has_text(css(".own-bouts"), "a fighter has been changed since")
-    expect not phone.is_visible("Check in Aiko v1 vs Mara v3")
-    phone.click("Check in Aiko v1 vs Mara v2")
-    save(phone)
-
-    expect tom.send(Server.pairings.record(aiko, mara)).reports[0].title == "Aiko v1 vs Mara v2"
-    expect phone.count(css(".own-bouts")) == 0
-
-    // Mara v3 is still unplayed, and it's now her mirror match that has waited longest.
-    expect listed(phone) == ["Bruno v3 vs Ilya v1", "Mara v3 vs Mara v3"]
-  })
-}
-
-test "a bout keeps its versions when it's checked in on a blank form" with scenarios, test_tabs {
-  play(() => {
-    (dee, tom) = after_a_patch()
-    tom.open_tab("/session").click("Take Aiko v1 vs Mara v2")
-    change(dee, mara)
-    filled_in(tom, "Mara", "Aiko", "Sound").click("Save report")
-    expect tom.send(Server.pairings.record(aiko, mara)).reports[0].title == "Aiko v1 vs Mara v2"
-  })
-}
-
-test "a tester who chooses other versions is reminded of those that they took"
-    with scenarios, test_tabs {
-  play(() => {
-    (dee, tom) = after_a_patch()
-    tom.open_tab("/session").click("Take Aiko v1 vs Mara v2")
-    change(dee, mara)
-    tab = filled_in(tom, "Mara", "Aiko", "Sound")
-    choose_version(tab, :first, 3)
-    expect tab.is_visible("You took this bout as Aiko v1 vs Mara v2.")
-    tab.click("Use those versions")
-    tab.click("Save report")
-    expect tom.send(Server.pairings.record(aiko, mara)).reports[0].title == "Aiko v1 vs Mara v2"
-  })
-}
 
 test "the others see who is on a bout, until it's put back, changed or forgotten"
     with scenarios, test_tabs {

@@ -1,131 +1,12 @@
-import test_tabs { css }
-import server/scenarios { becomes_true, wait }
+// What the server does with a report. The form's tests are in check_in_form/.
+import tasks
+import server/scenarios
 import ./main { play }
 import ./pairings
-import ./testing/accounts { joined }
-import ./testing/form { choose_version, filled_in, name_fighter, named, write_notes }
-import ./testing/game { add_fighter, change, latest, take_bout }
+import ./people
+import ./testing/accounts { invited, joined, signed_in, tester }
+import ./testing/game { change, latest, spar }
 import ./testing/teams { aiko, bruno, ilya, two_fighters }
-
-test "a tester checks in, and is told how the pairing stands" with scenarios, test_tabs {
-  play(() => {
-    (_, tom) = two_fighters()
-    tab = filled_in(tom, "Aiko", "Bruno", "Broken")
-    tab.click("Save report")
-    expect tab.is_visible("Checked in. That pairing is broken.")
-
-    // It's the same pairing the other way round, and Sound doesn't clear it.
-    again = filled_in(tom, "Bruno", "Aiko", "Sound")
-    again.click("Save report")
-    expect again.is_visible("Checked in. That pairing is broken.")
-  })
-}
-
-test "a change that's posted while the form is open doesn't move the report, even after a reload"
-    with scenarios, test_tabs {
-  play(() => {
-    (dee, tom) = two_fighters()
-    tab = filled_in(tom, "Aiko", "Bruno", "Sound")
-    change(dee, aiko)
-    wait(5s)
-    if each(false, true) {
-      tab.reload()
-      tab.click("Sound")
-    }
-
-    expect tab.has_text(css(".alert"), "Aiko is now at v2. Your report will be saved for v1")
-    tab.click("Save report")
-    expect tab.is_visible("Checked in. That pairing is outdated.")
-  })
-}
-
-test "naming a fighter after a change doesn't move the report to the new version"
-    with scenarios, test_tabs {
-  play(() => {
-    (dee, tom) = two_fighters()
-    tab = tom.open_tab("/pairings/{aiko}/{bruno}")
-    tab.click("Check in")
-    change(dee, aiko)
-    wait(5s)
-
-    // Tom makes it a mirror match, swaps the corners, or passes over Bruno with the arrow keys.
-    (first, second) = each(("Aiko", "Aiko"), ("Bruno", "Aiko"), ("Aiko", "Bruno"))
-    name_fighter(tab, :second, second)
-    for name in ["Bruno", first] { name_fighter(tab, :first, name) }
-    tab.click("Sound")
-    tab.click("Save report")
-    expect tab.is_visible("Checked in. That pairing is outdated.")
-  })
-}
-
-test "a change that overtakes a report on its way doesn't move it" with scenarios, test_tabs {
-  play(() => {
-    (dee, tom) = two_fighters()
-    tab = filled_in(tom, "Aiko", "Bruno", "Sound")
-    tab.set_network(:late_request(2s))
-    tab.click("Save report")
-    change(dee, bruno)
-    expect becomes_true(5s, () => tab.is_visible("Checked in. That pairing is outdated."))
-  })
-}
-
-test "a tester who did play the new version says so, once for both sides of a mirror match"
-    with scenarios, test_tabs {
-  play(() => {
-    (dee, tom) = two_fighters()
-    tab = filled_in(tom, "Aiko", "Aiko", "Sound")
-    change(dee, aiko, "Faster jab")
-    wait(5s)
-    choose_version(tab, each(:first, :second), 2)
-    expect tab.texts(css(".corner .note")) == ["Faster jab", "Faster jab"]
-    tab.click("Save report")
-    expect tab.is_visible("Checked in. That pairing is fresh.")
-  })
-}
-
-test "a version that the tester chose lasts through a new opponent and a reload, with their notes"
-    with scenarios, test_tabs {
-  play(() => {
-    (dee, tom) = two_fighters()
-    if each(false, true) { take_bout(tom, aiko, bruno) }
-
-    for _ in 0..2 { change(dee, aiko) }
-    tab = filled_in(tom, "Aiko", "Aiko", "Broken")
-    write_notes(tab, "Endless knee")
-    choose_version(tab, :first, 2)
-    name_fighter(tab, each(:first, :second), "Bruno")
-    tab.reload()
-    tab.click("Save report")
-    saved = copy tom.send(Server.pairings.record(aiko, bruno)).reports[0]
-    expect (saved.title, saved.note) == ("Aiko v2 vs Bruno v1", "Endless knee")
-  })
-}
-
-test "a fighter who is added and changed while the form is open starts at v1 there"
-    with scenarios, test_tabs {
-  play(() => {
-    (dee, tom) = two_fighters()
-    tab = filled_in(tom, "Aiko", "Bruno", "Sound")
-    abe = add_fighter(dee, "Abe")
-    change(dee, abe)
-    wait(5s)
-    name_fighter(tab, :second, "Abe")
-    expect named(tab) == (aiko, abe)
-    expect tab.texts(css(".corner:last-child select:not([aria-label]) option"))
-      == ["Abe", "Aiko", "Bruno"]
-    expect tab.has_text(css(".alert"), "Abe is now at v2. Your report will be saved for v1")
-  })
-}
-
-test "a report needs two fighters and a verdict" with scenarios, test_tabs {
-  play(() => {
-    tab = two_fighters().1.open_tab("/check-in")
-    name_fighter(tab, :first, "Aiko")
-    if each(false, true) { tab.click("Sound") } else { name_fighter(tab, :second, "Bruno") }
-    tab.click("Save report")
-    expect tab.count(css(".field-error")) == 1 and tab.address().starts_with("/check-in")
-  })
-}
 
 test "a report on versions that were never in the game is refused, as is a stranger's"
     with scenarios {
@@ -147,15 +28,65 @@ test "a report on versions that were never in the game is refused, as is a stran
   })
 }
 
-test "a tester is warned of a version that may be newer than their bout" with scenarios, test_tabs {
+test "a report is saved once, even if the server crashes or its disk fails" with scenarios {
+  play(() => {
+    (_, tom) = two_fighters()
+    side = latest(tom, aiko)
+    (same_call, checking_in) =
+      (tom.with_header("idempotency-key", "k1"), Server.reports.check_in(side, side, :sound, ""))
+    _ = simulate(() => same_call.post_call(checking_in))
+    _ = same_call.send(checking_in)
+    expect tom.send(Server.pairings.record(aiko, aiko)).reports.size == 1
+  })
+}
+
+test "testers who check in just as a designer posts all report on what they were shown"
+    with scenarios {
   play(() => {
     (dee, tom) = two_fighters()
-    change(dee, aiko)
-    wait(2h)
-    change(dee, bruno)
-    wait(10m)
-    expect filled_in(tom, "Aiko", "Bruno", "Sound").texts(css(".corner:last-child .alert"))
-      == ["v2 is less than an hour old. If you played before it was posted, choose v1."]
-    expect filled_in(tom, "Aiko", "Aiko", "Sound").count(css(".alert")) == 0
+    (first, second) = (latest(tom, bruno), latest(tom, aiko))
+    testers = [copy tom, tester("noor"), tester("raj")]
+    simulate(only: [], () => {
+      _ = tasks.map_index(4, i => {
+        if i == 3 { return change(dee, aiko) }
+        _ = testers[i].send(Server.reports.check_in(first, second, :sound, ""))
+      })
+    })
+
+    record = tom.send(Server.pairings.record(aiko, bruno))
+    expect record.standing.status is :outdated and record.reports.size == 3
+    expect record.reports.all(report => report.title == "Aiko v1 vs Bruno v1")
+  })
+}
+
+test "only its tester or a lead can withdraw a report, and the first to do so is named"
+    with scenarios {
+  play(() => {
+    (dee, tom) = two_fighters()
+    spar(tom, aiko, bruno, :broken)
+    for other in [dee, tester("noor")] {
+      report = copy other.send(Server.pairings.record(aiko, bruno)).reports[0]
+      expect not report.may_withdraw
+      expect other.send(Server.reports.withdraw(report.id)) fails e
+        and e.message == "Only its tester or a lead can withdraw a report."
+    }
+
+    withdrawing =
+      Server.reports.withdraw(tom.send(Server.pairings.record(aiko, bruno)).reports[0].id)
+    signed_in("admin").send(withdrawing)
+    tom.send(withdrawing)
+    expect tom.send(Server.pairings.record(aiko, bruno)).reports[0].withdrawn_by == "Team lead"
+  })
+}
+
+test "someone who is taken off the team can't withdraw their report, which still counts"
+    with scenarios {
+  play(() => {
+    ((dee, _), (noor, noor_id)) = (two_fighters(), invited("noor"))
+    spar(noor, aiko, bruno, :broken)
+    id = copy noor.send(Server.pairings.record(aiko, bruno)).reports[0].id
+    signed_in("admin").send(Server.people.set_role(noor_id, :waiting))
+    expect noor.send(Server.reports.withdraw(id)) fails e and e.kind is :forbidden
+    expect dee.send(Server.pairings.record(aiko, bruno)).standing.status is :broken
   })
 }

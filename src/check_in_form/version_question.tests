@@ -2,20 +2,19 @@
 import calls { Edit }
 import test_tabs { css }
 import server/scenarios { wait }
-import ../share/pairing { Side }
-import ./changes
-import ./main { play }
-import ./pairings
-import ./people
-import ./rows { ChangeNote }
-import ./testing/accounts { invited, signed_in }
-import ./testing/form {
-  asked, choose_version, name_both, name_fighter, open_blank_form, reload_or_go_back, save,
-  versions,
+import ../../share/pairing { Side }
+import ../changes
+import ../main { play }
+import ../pairings
+import ../people
+import ../rows { ChangeNote }
+import ../testing/accounts { invited, signed_in }
+import ../testing/form {
+  asked, choose_version, name_both, name_fighter, open_blank_form, save, versions,
 }
-import ./testing/game { add_fighter, change, title_and_status }
-import ./testing/screens { listed }
-import ./testing/teams { after_a_patch, aiko, bruno, mara }
+import ../testing/game { add_fighter, change, title_and_status }
+import ../testing/screens { listed }
+import ../testing/teams { after_a_patch, aiko, bruno, mara }
 
 test "a tester whose card changed while they played is asked, until they report on the new version"
     with scenarios, test_tabs {
@@ -81,21 +80,6 @@ test "swapping the corners, reloading and a new opponent answer nothing" with sc
   })
 }
 
-test "an answer lasts through a reload or Back, and doesn't pass to the next fighter in that corner"
-    with scenarios, test_tabs {
-  play(() => {
-    (dee, tom) = after_a_patch()
-    tab = tom.open_tab("/")
-    for fighter in [mara, bruno] { change(dee, fighter) }
-    open_blank_form(tab, "Mara", "Aiko")
-    choose_version(tab, :first, 3)
-    reload_or_go_back(tab, "Activity")
-    expect asked(tab) == [] and versions(tab) == (3, 1)
-    name_fighter(tab, :first, "Bruno")
-    expect asked(tab) == ["Bruno"] and versions(tab) == (none, 1)
-  })
-}
-
 test "a mirror match is asked about once" with scenarios, test_tabs {
   play(() => {
     (dee, tom) = after_a_patch()
@@ -116,34 +100,6 @@ test "a mirror match is asked about once" with scenarios, test_tabs {
     save(tab, "Broken")
     expect title_and_status(tom, mara, mara) == ("Mara v2 vs Mara v2", :outdated)
     expect tom.send(Server.pairings.record(mara, mara)).standing.has_fix_to_confirm
-  })
-}
-
-test "a taken bout isn't asked about, though another opponent is" with scenarios, test_tabs {
-  set_time_limit(2m)
-  play(() => {
-    (dee, tom) = after_a_patch()
-    tab = tom.open_tab("/session")
-    version = each(2, 3)
-    title = "Aiko v1 vs Mara v{version}"
-    if version == 2 { tab.click("Take {title}") }
-    change(dee, mara)
-    wait(5s)
-    if version == 3 { tab.click("Take {title}") }
-    if each(false, true) {
-      tab.click("Check in {title}")
-    } else {
-      open_blank_form(tab, "Aiko", "Mara")
-    }
-
-    expect asked(tab) == [] and versions(tab) == (1, version)
-
-    tab.reload()
-    name_fighter(tab, :first, "Bruno")
-    expect asked(tab) == ["Mara"]
-    name_fighter(tab, :first, "Aiko")
-    save(tab)
-    expect title_and_status(tom, mara, aiko).0 == title
   })
 }
 
@@ -173,25 +129,6 @@ test "there's no question for someone else's change, a rewording, or a post afte
     // The reload forgot nothing.
     open_blank_form(tab, "Mara", "Bruno")
     expect asked(tab) == ["Mara", "Bruno"]
-  })
-}
-
-test "a new tab starts afresh, as does a reload of another screen" with scenarios, test_tabs {
-  play(() => {
-    (dee, tom) = after_a_patch()
-    earlier = tom.open_tab("/session")
-    change(dee, mara)
-    wait(10m)
-    is_reloaded = each(false, true)
-    if is_reloaded { earlier.reload() }
-    tab = if is_reloaded { earlier } else { tom.open_tab(each("/", "/check-in")) }
-    open_blank_form(tab, "Mara", "Aiko")
-    expect asked(tab) == [] and versions(tab) == (3, 1)
-    expect tab.texts(css(".alert"))
-      == ["v3 is less than an hour old. If you played before it was posted, choose v2."]
-
-    open_blank_form(earlier, "Mara", "Aiko")
-    expect asked(earlier).is_empty() == is_reloaded
   })
 }
 

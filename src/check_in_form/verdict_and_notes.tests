@@ -1,16 +1,16 @@
 // Each check-in form in a tab's history has its own verdict and notes, however it's returned to.
 import test_tabs { BrowserTab, css }
 import server/scenarios { TestClient, becomes_true, wait }
-import ../share/status { Verdict }
-import ./main { play }
-import ./pairings
-import ./testing/form {
+import ../../share/status { Verdict }
+import ../main { play }
+import ../pairings
+import ../testing/form {
   Corner, choose_version, enter, entered, name_both, name_fighter, named, reload_or_go_back, save,
   write_notes,
 }
-import ./testing/game { change }
-import ./testing/screens { go_to }
-import ./testing/teams {
+import ../testing/game { change }
+import ../testing/screens { go_to }
+import ../testing/teams {
   OneOfThree, after_a_patch, aiko, all_three, bruno, fighter_name, ilya, mara, three_fighters,
 }
 

@@ -2,15 +2,18 @@
 // Sheet 1 has Mara v2 against Aiko, Ilya and herself.
 import test_tabs { css }
 import server/scenarios { wait }
-import ./main { play }
-import ./playtests
-import ./testing/accounts { tester }
-import ./testing/form { asked, choose_version, name_both, name_fighter, save, version_in, versions }
-import ./testing/game {
-  change, join_sheet_one, report_on, start_playtest, take_bout, title_and_status,
+import ../main { play }
+import ../playtests
+import ../testing/accounts { tester }
+import ../testing/form {
+  asked, choose_version, name_both, name_fighter, save, version_in, versions,
 }
-import ./testing/screens { listed }
-import ./testing/teams { after_a_patch, aiko, bruno, ilya, mara }
+import ../testing/form_steps { FormStep, saved_versions, take_form_steps }
+import ../testing/game { change, join_sheet_one, report_on, start_playtest, title_and_status }
+import ../testing/screens { listed }
+import ../testing/teams {
+  OneOfThree, after_a_patch, aiko, all_three, bruno, ilya, mara, three_fighters,
+}
 
 test "a new tab starts at the sheet's versions, and an older one still asks"
     with scenarios, test_tabs {
@@ -84,19 +87,6 @@ test "only a bout that's left, on the tester's own sheet of an open playtest, gi
   })
 }
 
-test "a taken bout comes before the sheet" with scenarios, test_tabs {
-  play(() => {
-    (dee, tom) = after_a_patch()
-    join_sheet_one(tom, start_playtest(dee))
-    change(dee, mara)
-    take_bout(tom, aiko, mara)
-    tab = tom.open_tab("/playtest")
-    expect tab.is_visible("You took this bout as Aiko v1 vs Mara v3.")
-    tab.click("Check in Aiko v1 vs Mara v2")
-    expect versions(tab) == (1, 3)
-  })
-}
-
 test "a sheet doesn't put a report on a change that was posted while the form was open"
     with scenarios, test_tabs {
   play(() => {
@@ -107,5 +97,32 @@ test "a sheet doesn't put a report on a change that was posted while the form wa
     wait(5s)
     name_both(tab, "Mara", "Aiko")
     expect versions(tab) == (2, 1) and tab.has_text(css(".corner .warning"), "Mara is now at v3.")
+  })
+}
+
+// ## Any steps at all
+
+// The sheet has every pairing, at v2. The form is opened either before v2 was posted, or last.
+test "a report is at the sheet's versions if the tab knew of them, and never at any that it didn't" (
+  is_opened_early: Bool,
+  posted_after_start: [OneOfThree; 2],
+  steps: [FormStep; 8],
+  first: OneOfThree,
+  second: OneOfThree,
+) with scenarios, test_tabs {
+  set_time_limit(2m)
+  play(() => {
+    (dee, tom) = three_fighters()
+    early = if is_opened_early { some(tom.open_tab("/check-in")) } else { none }
+    for fighter in all_three { change(dee, fighter) }
+    join_sheet_one(tom, start_playtest(dee, 1, 6))
+    for fighter in posted_after_start { change(dee, fighter) }
+    wait(5s)
+
+    tab = early else tom.open_tab("/check-in")
+    take_form_steps(tab, dee, steps.filter(step => step is not :choose_version(_, _)))
+    played = saved_versions(tab, tom, first, second)
+    expected = if is_opened_early { 1 } else { 2 }
+    expect (played.low.version, played.high.version) == (expected, expected)
   })
 }

@@ -1,20 +1,21 @@
 // A version that the tester chose stays until they choose another, or its fighter leaves the form.
 import test_tabs { BrowserTab, css }
 import server/scenarios { TestClient, wait }
-import ../share/pairing { Side }
-import ./fighters
-import ./main { play }
-import ./pairings
-import ./playtests
-import ./reports { matchup_of }
-import ./testing/form {
-  Corner, asked, choose_version, enter, entered, fighter_in, name_fighter, reload_or_go_back, save,
-  version_in, versions,
+import ../../share/pairing { Side }
+import ../fighters
+import ../main { play }
+import ../pairings
+import ../playtests
+import ../reports { matchup_of }
+import ../testing/form {
+  Corner, asked, choose_version, enter, entered, fighter_in, filled_in, name_fighter,
+  open_blank_form, reload_or_go_back, save, version_in, versions, write_notes,
 }
-import ./testing/game { change, join_sheet_one, start_playtest, take_bout, title_and_status }
-import ./testing/screens { go_to }
-import ./testing/teams {
+import ../testing/game { change, join_sheet_one, start_playtest, take_bout, title_and_status }
+import ../testing/screens { go_to }
+import ../testing/teams {
   OneOfThree, after_a_patch, aiko, all_three, bruno, fighter_name, mara, three_fighters,
+  two_fighters,
 }
 
 test "a chosen version stays while the other list passes a bout that has the same one"
@@ -98,18 +99,50 @@ test "a version follows the bout until it's chosen, and again once its fighter h
   })
 }
 
-test "a form that's returned to keeps its versions, though the tab now remembers later ones"
+test "a tester who did play the new version says so, once for both sides of a mirror match"
+    with scenarios, test_tabs {
+  play(() => {
+    (dee, tom) = two_fighters()
+    tab = filled_in(tom, "Aiko", "Aiko", "Sound")
+    change(dee, aiko, "Faster jab")
+    wait(5s)
+    choose_version(tab, each(:first, :second), 2)
+    expect tab.texts(css(".corner .note")) == ["Faster jab", "Faster jab"]
+    tab.click("Save report")
+    expect tab.is_visible("Checked in. That pairing is fresh.")
+  })
+}
+
+test "a version that the tester chose lasts through a new opponent and a reload, with their notes"
+    with scenarios, test_tabs {
+  play(() => {
+    (dee, tom) = two_fighters()
+    if each(false, true) { take_bout(tom, aiko, bruno) }
+
+    for _ in 0..2 { change(dee, aiko) }
+    tab = filled_in(tom, "Aiko", "Aiko", "Broken")
+    write_notes(tab, "Endless knee")
+    choose_version(tab, :first, 2)
+    name_fighter(tab, each(:first, :second), "Bruno")
+    tab.reload()
+    tab.click("Save report")
+    saved = copy tom.send(Server.pairings.record(aiko, bruno)).reports[0]
+    expect (saved.title, saved.note) == ("Aiko v2 vs Bruno v1", "Endless knee")
+  })
+}
+
+test "an answer lasts through a reload or Back, and doesn't pass to the next fighter in that corner"
     with scenarios, test_tabs {
   play(() => {
     (dee, tom) = after_a_patch()
-    tab = tom.open_tab("/check-in")
-    name_fighter(tab, :first, "Mara")
-    change(dee, mara)
-    tab.click("Activity")
-    tab.reload()
-    tab.back()
-    name_fighter(tab, :second, "Aiko")
-    expect versions(tab) == (2, 1)
+    tab = tom.open_tab("/")
+    for fighter in [mara, bruno] { change(dee, fighter) }
+    open_blank_form(tab, "Mara", "Aiko")
+    choose_version(tab, :first, 3)
+    reload_or_go_back(tab, "Activity")
+    expect asked(tab) == [] and versions(tab) == (3, 1)
+    name_fighter(tab, :first, "Bruno")
+    expect asked(tab) == ["Bruno"] and versions(tab) == (none, 1)
   })
 }
 

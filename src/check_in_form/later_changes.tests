@@ -1,97 +1,91 @@
-// The server saves the versions that it's sent, so it's the form that has to send those that the
-// tester was shown. These take random steps on the form while a designer posts.
+// A change that's posted after the page was loaded never gets the report, unless the tester says
+// so. The server saves the versions that it's sent, so it's the form that has to send the right
+// ones.
 import test_tabs { BrowserTab, css }
-import server/scenarios { TestClient, wait }
-import ../share/pairing { Matchup, Pairing, Side }
-import ./bouts
-import ./main { play }
-import ./pairings
-import ./reports { matchup_of }
-import ./testing/form {
-  Corner, choose_version, fighter_in, name_both, name_fighter, save, version_in,
+import server/scenarios { TestClient, becomes_true, wait }
+import ../../share/pairing { Pairing, Side }
+import ../bouts
+import ../main { play }
+import ../pairings
+import ../testing/form {
+  Corner, choose_version, fighter_in, filled_in, name_both, name_fighter, save, version_in,
 }
-import ./testing/game { change, join_sheet_one, latest, start_playtest, take_bout }
-import ./testing/screens { go_to }
-import ./testing/teams { OneOfThree, aiko, all_three, bruno, fighter_name, three_fighters }
+import ../testing/form_steps { FormStep, saved_versions, take_form_steps, three_at_v2 }
+import ../testing/game { change, latest, take_bout }
+import ../testing/screens { go_to }
+import ../testing/teams { OneOfThree, aiko, all_three, bruno, fighter_name, two_fighters }
 
-type EarlyVersion = Int where 1 <= it <= 2
-type Step = post(OneOfThree) | name(Corner, OneOfThree) | choose_version(Corner, EarlyVersion)
-
-// Every fighter is at v2, so that there's a version to choose.
-fn patched_team() -> (TestClient, TestClient) {
-  (dee, tom) = three_fighters()
-  for fighter in all_three { change(dee, fighter) }
-  (dee, tom)
-}
-
-fn take_steps(tab: BrowserTab, dee: TestClient, steps: [Step]) {
-  for step in steps {
-    match step {
-      :post(fighter) => {
-        change(dee, fighter)
-        wait(5s)
-      }
-      :name(corner, fighter) => name_fighter(tab, corner, fighter_name(fighter))
-      :choose_version(corner, version) => if fighter_in(tab, corner) is not none {
-        choose_version(tab, corner, version)
-      }
+test "a change that's posted while the form is open doesn't move the report, even after a reload"
+    with scenarios, test_tabs {
+  play(() => {
+    (dee, tom) = two_fighters()
+    tab = filled_in(tom, "Aiko", "Bruno", "Sound")
+    change(dee, aiko)
+    wait(5s)
+    if each(false, true) {
+      tab.reload()
+      tab.click("Sound")
     }
-  }
+
+    expect tab.has_text(css(".alert"), "Aiko is now at v2. Your report will be saved for v1")
+    tab.click("Save report")
+    expect tab.is_visible("Checked in. That pairing is outdated.")
+  })
 }
 
-// Names both fighters, saves the form, and returns what the report is on.
-fn saved_versions(
-  tab: BrowserTab,
-  tester: TestClient,
-  first: OneOfThree,
-  second: OneOfThree,
-) -> Matchup {
-  name_both(tab, fighter_name(first), fighter_name(second))
-  save(tab)
-  tab.close()
-  copy tester.send(Server.pairings.record(first, second)).reports[0].played
+test "naming a fighter after a change doesn't move the report to the new version"
+    with scenarios, test_tabs {
+  play(() => {
+    (dee, tom) = two_fighters()
+    tab = tom.open_tab("/pairings/{aiko}/{bruno}")
+    tab.click("Check in")
+    change(dee, aiko)
+    wait(5s)
+
+    // Tom makes it a mirror match, swaps the corners, or passes over Bruno with the arrow keys.
+    (first, second) = each(("Aiko", "Aiko"), ("Bruno", "Aiko"), ("Aiko", "Bruno"))
+    name_fighter(tab, :second, second)
+    for name in ["Bruno", first] { name_fighter(tab, :first, name) }
+    tab.click("Sound")
+    tab.click("Save report")
+    expect tab.is_visible("Checked in. That pairing is outdated.")
+  })
 }
+
+test "a change that overtakes a report on its way doesn't move it" with scenarios, test_tabs {
+  play(() => {
+    (dee, tom) = two_fighters()
+    tab = filled_in(tom, "Aiko", "Bruno", "Sound")
+    tab.set_network(:late_request(2s))
+    tab.click("Save report")
+    change(dee, bruno)
+    expect becomes_true(5s, () => tab.is_visible("Checked in. That pairing is outdated."))
+  })
+}
+
+// ## Any steps on an open form
 
 test "what's posted while the form is open makes no difference to the report" (
-  steps: [Step; 10],
+  steps: [FormStep; 10],
   first: OneOfThree,
   second: OneOfThree,
   is_from_a_link: Bool,
 ) with scenarios, test_tabs {
   set_time_limit(2m)
   play(() => {
-    (dee, tom) = patched_team()
+    (dee, tom) = three_at_v2()
     address = if is_from_a_link { "/check-in?a={aiko}&av=1&b={bruno}&bv=2" } else { "/check-in" }
     undisturbed = tom.open_tab(address)
-    take_steps(undisturbed, dee, steps.filter(step => step is not :post(_)))
+    take_form_steps(undisturbed, dee, steps.filter(step => step is not :post(_)))
     expected = saved_versions(undisturbed, tom, first, second)
 
     disturbed = tom.open_tab(address)
-    take_steps(disturbed, dee, steps)
+    take_form_steps(disturbed, dee, steps)
     expect saved_versions(disturbed, tom, first, second) == expected
   })
 }
 
-test "a bout is reported as it was taken, unless the tester chooses a version" (
-  posted_before: [OneOfThree; 2],
-  steps: [Step; 10],
-  first: OneOfThree,
-  second: OneOfThree,
-) with scenarios, test_tabs {
-  set_time_limit(2m)
-  play(() => {
-    (dee, tom) = patched_team()
-    taken = matchup_of(latest(tom, first), latest(tom, second))
-    take_bout(tom, first, second)
-    for fighter in posted_before { change(dee, fighter) }
-
-    tab = tom.open_tab("/check-in")
-    take_steps(tab, dee, steps.filter(step => step is not :choose_version(_, _)))
-    expect saved_versions(tab, tom, first, second) == taken
-  })
-}
-
-// ## From when the page is loaded
+// ## Any steps from when the page is loaded
 
 table Screen | address: Str | link: Str {
   board      | "/"          | "Board"
@@ -103,12 +97,12 @@ table Screen | address: Str | link: Str {
 
 type Errand = post(OneOfThree) | go_to(Screen) | take_bout(OneOfThree, OneOfThree)
 type WayIn = blank_form | session_card | pairing_screen(OneOfThree, OneOfThree)
-type FormStep = act(Step) | choose_latest(Corner) | reload | leave_and_go_back
+type VisitStep = act(FormStep) | choose_latest(Corner) | reload | leave_and_go_back
 
 data Visit {
   errands: [Errand; 4],
   way_in: WayIn,
-  steps: [FormStep; 6],
+  steps: [VisitStep; 6],
   first: OneOfThree,
   second: OneOfThree,
 }
@@ -141,11 +135,11 @@ fn go_to_form(tab: BrowserTab, way_in: WayIn) {
 }
 
 // Returns the version that this step chose, if it did.
-fn take_form_step(tab: BrowserTab, dee: TestClient, step: FormStep) -> Side? {
+fn take_visit_step(tab: BrowserTab, dee: TestClient, step: VisitStep) -> Side? {
   match step {
     :act(:choose_version(corner, version)) => return choose(tab, corner, _ => version)
     :choose_latest(corner) => return choose(tab, corner, id => latest(dee, id).version)
-    :act(other) => take_steps(tab, dee, [other])
+    :act(other) => take_form_steps(tab, dee, [other])
     :reload => tab.reload()
     :leave_and_go_back => {
       go_to(tab, "Activity")
@@ -172,13 +166,13 @@ test "nothing that's posted after the page was loaded gets a report that the tes
 ) with scenarios, test_tabs {
   set_time_limit(5m)
   play(() => {
-    (dee, tom) = patched_team()
+    (dee, tom) = three_at_v2()
     tab = tom.open_tab(loaded.address)
     var known = Map.of(all_three, fighter => (fighter, 2))
     for visit in visits {
       for errand in visit.errands { run_errand(tab, dee, tom, errand) }
       go_to_form(tab, visit.way_in)
-      var allowed = visit.steps.filter_map(step => take_form_step(tab, dee, step))
+      var allowed = visit.steps.filter_map(step => take_visit_step(tab, dee, step))
       name_both(tab, fighter_name(visit.first), fighter_name(visit.second))
       for corner in Corner.all {
         if version_in(tab, corner) is none { _ = choose(tab, corner, id => known[id]) }
@@ -200,32 +194,5 @@ test "nothing that's posted after the page was loaded gets a report that the tes
 
       for side in played { known[side.fighter] = max(known[side.fighter], side.version) }
     }
-  })
-}
-
-// ## On a playtest's sheet
-
-// The sheet has every pairing, at v2. The form is opened either before v2 was posted, or last.
-test "a report is at the sheet's versions if the tab knew of them, and never at any that it didn't" (
-  is_opened_early: Bool,
-  posted_after_start: [OneOfThree; 2],
-  steps: [Step; 8],
-  first: OneOfThree,
-  second: OneOfThree,
-) with scenarios, test_tabs {
-  set_time_limit(2m)
-  play(() => {
-    (dee, tom) = three_fighters()
-    early = if is_opened_early { some(tom.open_tab("/check-in")) } else { none }
-    for fighter in all_three { change(dee, fighter) }
-    join_sheet_one(tom, start_playtest(dee, 1, 6))
-    for fighter in posted_after_start { change(dee, fighter) }
-    wait(5s)
-
-    tab = early else tom.open_tab("/check-in")
-    take_steps(tab, dee, steps.filter(step => step is not :choose_version(_, _)))
-    played = saved_versions(tab, tom, first, second)
-    expected = if is_opened_early { 1 } else { 2 }
-    expect (played.low.version, played.high.version) == (expected, expected)
   })
 }
