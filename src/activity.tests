@@ -2,7 +2,7 @@ import test_tabs { css }
 import server/scenarios { wait }
 import ./main { play }
 import ./testing/game { change, spar }
-import ./testing/teams { aiko, bruno, two_fighters }
+import ./testing/teams { after_a_patch, aiko, bruno, two_fighters }
 
 test "changes are listed newest first, and the second page starts where the first ends"
     with scenarios, test_tabs {
@@ -32,5 +32,23 @@ test "reports are listed newest first, as they come in" with scenarios, test_tab
     expect tab.texts(css(".report h3"))
       == ["Broken: Aiko v1 vs Bruno v1", "Sound: Bruno v1 vs Bruno v1"]
     expect tab.texts(css(".report small")).map(line => Text(line.cut(' ').0)) == ["dee", "tom"]
+  })
+}
+
+test "a second page of reports begins with the 31st" with scenarios, test_tabs {
+  play(() => {
+    (_, tom) = after_a_patch()
+    for _ in 0..21 { spar(tom, aiko, aiko) }
+    tab = tom.open_tab("/activity")
+    tab.click("Reports")
+    expect tab.count(css(".report")) == 30 and not tab.is_visible("Older")
+
+    spar(tom, aiko, aiko)
+    wait(5s)
+    newest = tab.texts(css(".report h3"))
+    tab.click("Older")
+    expect tab.texts(css(".report h3")) == ["Sound: Aiko v1 vs Mara v1"]
+    tab.click("Newest")
+    expect tab.texts(css(".report h3")) == newest and newest.size == 30
   })
 }

@@ -4,7 +4,7 @@ import ./main { play }
 import ./testing/accounts { designer, tester }
 import ./testing/game { add_fighter, change, spar }
 import ./testing/screens { drawn }
-import ./testing/teams { aiko, bruno, ilya, three_fighters, two_fighters }
+import ./testing/teams { after_a_patch, aiko, bruno, ilya, three_fighters, two_fighters }
 
 test "a change outdates its fighter's row and column, and nothing else" with scenarios, test_tabs {
   play(() => {
@@ -89,5 +89,21 @@ test "an empty board says what comes first" with scenarios, test_tabs {
     expect designer("dee").open_tab("/").is_visible("Set up the roster")
     tab = tester("tom").open_tab("/")
     expect tab.is_visible("The mat is empty") and not tab.is_visible("Set up the roster")
+  })
+}
+
+test "an address with nothing at it says so, and leads to the board" with scenarios, test_tabs {
+  play(() => {
+    (_, tom) = after_a_patch()
+    for (address, message) in [
+      ("/fighters/99", "There's no such fighter."),
+      ("/pairings/1/99", "There's no such fighter."),
+      ("/playtest/1", "There's no such playtest."),
+    ] {
+      tab = tom.open_tab(address)
+      expect tab.texts(css("h1")) == [message]
+      tab.click("Go to the board")
+      expect tab.address() == "/" and drawn(tab).size == 4
+    }
   })
 }

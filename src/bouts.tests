@@ -7,7 +7,7 @@ import ./main { play }
 import ./session
 import ./testing/accounts { tester }
 import ./testing/game { change, take_bout }
-import ./testing/screens { listed }
+import ./testing/screens { session_list }
 import ./testing/teams { after_a_patch, aiko, ilya, mara, two_fighters }
 
 test "the others see who is on a bout, until it's put back, changed or forgotten"
@@ -36,7 +36,7 @@ test "the others see who is on a bout, until it's put back, changed or forgotten
     }
 
     wait(5s)
-    expect listed(dees).size == 2 and dees.count(css(".takers")) == 0
+    expect session_list(dees).size == 2 and dees.count(css(".takers")) == 0
   })
 }
 

@@ -5,7 +5,7 @@ import ./fighters
 import ./main { play }
 import ./testing/accounts { designer }
 import ./testing/game { change }
-import ./testing/teams { aiko, two_fighters }
+import ./testing/teams { after_a_patch, aiko, mara, two_fighters }
 
 test "a designer posts a change, and rewords it without making a version"
     with scenarios, test_tabs {
@@ -24,6 +24,23 @@ test "a designer posts a change, and rewords it without making a version"
     expect tab.texts(css("h1")) == ["Aiko v2"]
     expect tab.texts(css(".change .note")) == ["Faster jab", "Joined the roster."]
     expect tab.count(css(".change"), showing: "reworded") == 1
+  })
+}
+
+test "a note that's saved as it was isn't reworded, and Escape drops a new one"
+    with scenarios, test_tabs {
+  play(() => {
+    tab = after_a_patch().0.open_tab("/fighters/{mara}")
+    tab.click("Reword Mara v2")
+    tab.click("Save")
+    expect tab.texts(css(".change .note"))[0] == "Slower knee"
+    expect tab.count(css(".change"), showing: "reworded") == 0
+
+    tab.click("Post a change")
+    tab.type("What changed?", "Faster knee")
+    tab.press("escape")
+    tab.click("Post a change")
+    expect tab.value("What changed?") == ""
   })
 }
 

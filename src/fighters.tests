@@ -5,8 +5,8 @@ import ./session
 import ./testing/accounts { designer, joined, tester }
 import ./testing/form { filled_in }
 import ./testing/game { add_fighter, change, spar }
-import ./testing/screens { drawn }
-import ./testing/teams { aiko, bruno, two_fighters }
+import ./testing/screens { drawn, session_list }
+import ./testing/teams { after_a_patch, aiko, bruno, mara, two_fighters }
 
 test "a designer adds fighters, and can't use a name twice" with scenarios, test_tabs {
   play(() => {
@@ -141,6 +141,27 @@ test "a retired fighter leaves the board, and comes back with a report that arri
     dees.click("Bring back")
     wait(5s)
     expect drawn(toms) == ["nf", "fn"]
+  })
+}
+
+test "a fighter who is changed while retired is only waiting to be played once they're back"
+    with scenarios, test_tabs {
+  play(() => {
+    (dee, tom) = after_a_patch()
+    (tab, session_tab) = (dee.open_tab("/fighters/{mara}"), tom.open_tab("/session"))
+    expect tab.texts(css(".alert")) == ["Nobody has played Mara v2 yet."]
+    for button in ["More for Mara", "Retire", "Retire Mara"] { tab.click(button) }
+    retired = "Mara is retired, and isn't on the board or the session list."
+    expect tab.texts(css(".alert")) == [retired]
+    change(dee, mara)
+    wait(5s)
+    expect tab.texts(css(".alert")) == [retired]
+      and session_list(session_tab) == ["Bruno v3 vs Ilya v1"]
+
+    for button in ["More for Mara", "Bring back"] { tab.click(button) }
+    wait(5s)
+    expect tab.texts(css(".alert")) == ["Nobody has played Mara v3 yet."]
+    expect session_list(session_tab) == ["Aiko v1 vs Mara v3", "Bruno v3 vs Ilya v1"]
   })
 }
 

@@ -2,8 +2,8 @@ import test_tabs { css }
 import server/scenarios { wait }
 import ./main { play }
 import ./testing/form { save }
-import ./testing/game { change, spar }
-import ./testing/teams { aiko, bruno, two_fighters }
+import ./testing/game { change, report_on, spar }
+import ./testing/teams { after_a_patch, aiko, bruno, ilya, two_fighters }
 
 test "a pairing lists its own reports, and just the changes since they last met"
     with scenarios, test_tabs {
@@ -47,5 +47,25 @@ test "withdrawing a mistaken report puts the pairing back as it was" with scenar
     expect tab.texts(css(".banner strong")) == ["Outdated"] and tab.count(css(".change")) == 1
     expect tab.has_text(css(".withdrawn"), "withdrawn by tom")
     expect tab.count(css(".report button")) == 0
+  })
+}
+
+test "a mirror match lists each change once, and none if it was never tried"
+    with scenarios, test_tabs {
+  play(() => {
+    (dee, tom) = after_a_patch()
+    tab = tom.open_tab("/pairings/{bruno}/{bruno}")
+    expect tab.is_visible("Changed since they last met")
+    expect tab.texts(css(".change h3")) == ["Bruno v3", "Bruno v2"]
+    _ = report_on(tom, (bruno, 2), (bruno, 2))
+    wait(5s)
+    expect tab.texts(css(".banner strong")) == ["Outdated"]
+    expect tab.texts(css(".change h3")) == ["Bruno v3"]
+
+    change(dee, ilya)
+    tab.visit("/pairings/{ilya}/{ilya}")
+    expect tab.texts(css(".banner strong")) == ["Never tried"]
+    expect not tab.is_visible("Changed since they last met")
+    expect tab.is_visible("Nobody has checked in yet.")
   })
 }

@@ -1,8 +1,10 @@
-import test_tabs { css, open_tab }
+import test_tabs { css, in_row, open_tab }
 import server/scenarios { anonymous, becomes_true, checkpoint, wait }
 import ./main { play }
+import ./pairings
 import ./reset
 import ./testing/accounts { designer, id_of, invited, join_by_form, joined, mailed_code, signed_in }
+import ./testing/teams { after_a_patch, aiko, ilya }
 
 test "a lead invites someone as a lead, demotes them, and disables them" with scenarios, test_tabs {
   play(() => {
@@ -23,6 +25,37 @@ test "a lead invites someone as a lead, demotes them, and disables them" with sc
     office.click("Manage ann@example.com")
     office.click("Disable")
     expect ann.send(Server.people.list()) fails e and e.kind is :signed_out
+  })
+}
+
+test "a lead withdraws an invitation" with scenarios, test_tabs {
+  play(() => {
+    _ = after_a_patch()
+    admin = signed_in("admin")
+    admin.send(Server.people.invite("Ann", "ann@example.com", :tester))
+    office = admin.open_tab("/people")
+    office.click("Manage ann@example.com")
+    office.click("Withdraw the invitation")
+    expect office.texts(css("tbody td:nth-child(2)")).sorted()
+      == ["admin@example.com", "dee@example.com", "tom@example.com"]
+  })
+}
+
+test "a disabled tester's reports still count, and they can be enabled again"
+    with scenarios, test_tabs {
+  play(() => {
+    (dee, _) = after_a_patch()
+    office = signed_in("admin").open_tab("/people")
+    office.click("Manage tom@example.com")
+    office.click("Disable")
+    expect office.texts(in_row("tom@example.com", css(".badge"))) == ["Disabled"]
+    record = dee.send(Server.pairings.record(aiko, ilya))
+    expect record.standing.status is :broken and record.reports[0].tester == "tom"
+
+    office.click("Manage tom@example.com")
+    office.click("Enable")
+    expect office.count(css("tbody .badge")) == 0
+    expect signed_in("tom").send(Server.account.me()).role is :tester
   })
 }
 

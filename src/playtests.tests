@@ -7,8 +7,8 @@ import ./fighters
 import ./main { play }
 import ./testing/accounts { designer, tester }
 import ./testing/form { save }
-import ./testing/game { add_fighter, change, report_on, spar, start_playtest }
-import ./testing/screens { listed }
+import ./testing/game { add_fighter, change, rename, report_on, spar, start_playtest }
+import ./testing/screens { go_to, session_list }
 import ./testing/teams { after_a_patch, aiko, bruno, ilya, mara, two_fighters, two_sheets_of_three }
 
 fn titles(tab: BrowserTab, sheet: Int) -> List<Text> { tab.texts(css("#sheet-{sheet} h3")) }
@@ -253,19 +253,43 @@ test "a bout is taken and checked in at its own versions, which returns to the p
   })
 }
 
+test "a bout that was taken keeps its versions, and follows a fighter's new name"
+    with scenarios, test_tabs {
+  play(() => {
+    (dee, tom) = after_a_patch()
+    _ = start_playtest(dee, 2, 3)
+    tab = tom.open_tab("/playtest")
+    tab.click("Join sheet 1")
+    tab.click("Take Aiko v1 vs Mara v2")
+    expect tab.is_focused("Put back Aiko v1 vs Mara v2")
+    change(dee, mara)
+    rename(dee, mara, "Mara", "Abe")
+    wait(5s)
+    expect titles(tab, 1) == ["Aiko v1 vs Abe v2", "Ilya v1 vs Abe v2", "Abe v2 vs Abe v2"]
+    for position in 1..=3 {
+      expect tab.texts(css("#sheet-1 li:nth-child({position}) .badge")) == ["Abe now v3"]
+    }
+
+    go_to(tab, "Board")
+    expect tab.texts(css(".grid thead th")) == ["Abe", "Aiko", "Bruno", "Ilya"]
+    expect tab.texts(css(".own-bouts :is(h2, h3)")) == ["You're playing", "Aiko v1 vs Abe v2"]
+    expect tab.has_text(css(".own-bouts"), "a fighter has been changed since")
+  })
+}
+
 test "the session list names the sheet that has a bout at the same versions"
     with scenarios, test_tabs {
   play(() => {
     (dee, tom) = after_a_patch()
     id = start_playtest(dee)
     tab = tom.open_tab("/session")
-    expect listed(tab) == ["Aiko v1 vs Mara v2", "Bruno v3 vs Ilya v1"]
+    expect session_list(tab) == ["Aiko v1 vs Mara v2", "Bruno v3 vs Ilya v1"]
     expect tab.texts(css(".bouts .on-sheet")) == ["Sheet 1", "Sheet 2"]
     expect tab.texts(css("aside .on-sheet")) == ["Sheet 1", "Sheet 2", "Sheet 1", "Sheet 2"]
 
     change(dee, mara)
     wait(5s)
-    expect listed(tab) == ["Aiko v1 vs Mara v3", "Bruno v3 vs Ilya v1"]
+    expect session_list(tab) == ["Aiko v1 vs Mara v3", "Bruno v3 vs Ilya v1"]
     expect tab.texts(css(".bouts .on-sheet")) == ["Sheet 2"]
 
     dee.send(Server.playtests.end(id))

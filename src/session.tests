@@ -4,7 +4,7 @@ import ../share/status { Verdict }
 import ./main { play }
 import ./testing/form { save }
 import ./testing/game { add_fighter, change, report_on, spar }
-import ./testing/screens { listed }
+import ./testing/screens { session_list }
 import ./testing/teams {
   after_a_patch, aiko, all_three, bruno, ilya, mara, three_fighters, two_fighters,
 }
@@ -20,7 +20,7 @@ test "a tester works down the list until every changed fighter is played"
     expect tab.texts(css(".next-session h3")) == ["Aiko v1 vs Mara v2", "Aiko v1 vs Bruno v3"]
     tab.click("Open the session list")
     expect tab.is_visible("2 bouts to play 2 changed fighters.")
-    expect listed(tab) == ["Aiko v1 vs Mara v2", "Aiko v1 vs Bruno v3"]
+    expect session_list(tab) == ["Aiko v1 vs Mara v2", "Aiko v1 vs Bruno v3"]
     expect tab.texts(css(".bouts .note")) == ["Slower knee", "Shorter jab"]
     expect tab.texts(css(".fixes h3")) == ["Ilya v1 vs Mara v2"]
     expect tab.texts(css(".extras h3")) == [
@@ -32,12 +32,12 @@ test "a tester works down the list until every changed fighter is played"
     ]
 
     for (title, verdict) in [("Aiko v1 vs Mara v2", "Sound"), ("Aiko v1 vs Bruno v3", "Broken")] {
-      expect listed(tab)[0] == title
+      expect session_list(tab)[0] == title
       tab.click("Check in {title}")
       save(tab, verdict)
     }
 
-    expect tab.is_visible("No fighter is waiting to be played.") and listed(tab).is_empty()
+    expect tab.is_visible("No fighter is waiting to be played.") and session_list(tab).is_empty()
     tab.click("Board")
     expect tab.texts(css(".broken-now h3")) == ["Aiko vs Bruno", "Aiko vs Ilya"]
   })
@@ -51,7 +51,7 @@ test "a fix to confirm is marked when it's one of the session's bouts" with scen
     spar(tom, aiko, aiko)
     change(dee, aiko)
     tab = tom.open_tab("/session")
-    expect listed(tab) == ["Aiko v2 vs Bruno v1"]
+    expect session_list(tab) == ["Aiko v2 vs Bruno v1"]
     expect tab.count(css(".bout .was-broken")) == 1
   })
 }
@@ -95,7 +95,7 @@ test "a tester who is short of time gets the fewest bouts" with scenarios, test_
   play(() => {
     tab = after_a_patch().1.open_tab("/session")
     tab.click("Fewest bouts (1)")
-    expect listed(tab) == ["Bruno v3 vs Mara v2"]
+    expect session_list(tab) == ["Bruno v3 vs Mara v2"]
     expect tab.is_visible("1 bout to play 2 changed fighters.")
 
     // The choice lasts through a check-in.
@@ -123,7 +123,7 @@ test "a new roster is paired off, and only five more bouts are offered" with sce
     (dee, tom) = two_fighters()
     for name in ["Abe", "Chidi"] { _ = add_fighter(dee, name) }
     tab = tom.open_tab("/session")
-    expect listed(tab) == ["Aiko v1 vs Abe v1", "Bruno v1 vs Chidi v1"]
+    expect session_list(tab) == ["Aiko v1 vs Abe v1", "Bruno v1 vs Chidi v1"]
     expect tab.count(css(".extras h3")) == 5
   })
 }

@@ -146,6 +146,26 @@ test "an answer lasts through a reload or Back, and doesn't pass to the next fig
   })
 }
 
+test "an answer for a mirror match stays with its fighter, in either corner"
+    with scenarios, test_tabs {
+  play(() => {
+    (dee, tom) = after_a_patch()
+    tab = tom.open_tab("/")
+    change(dee, mara)
+    open_blank_form(tab, "Mara", "Mara")
+    expect asked(tab) == ["Mara"]
+    choose_version(tab, :second, 1)
+    expect versions(tab) == (1, 1)
+    name_fighter(tab, :second, "Ilya")
+    expect asked(tab) == [] and versions(tab) == (1, 1)
+
+    name_fighter(tab, :second, "Mara")
+    name_fighter(tab, :first, "Aiko")
+    save(tab)
+    expect title_and_status(tom, aiko, mara) == ("Aiko v1 vs Mara v1", :outdated)
+  })
+}
+
 // ## Any steps at all
 
 type PastVersion = Int where 1 <= it <= 3

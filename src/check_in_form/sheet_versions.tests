@@ -10,7 +10,7 @@ import ../testing/form {
 }
 import ../testing/form_steps { FormStep, saved_versions, take_form_steps }
 import ../testing/game { change, join_sheet_one, report_on, start_playtest, title_and_status }
-import ../testing/screens { listed }
+import ../testing/screens { session_list }
 import ../testing/teams {
   OneOfThree, after_a_patch, aiko, all_three, bruno, ilya, mara, three_fighters,
 }
@@ -29,7 +29,7 @@ test "a new tab starts at the sheet's versions, and an older one still asks"
     expect title_and_status(tom, mara, aiko) == ("Aiko v1 vs Mara v2", :outdated)
     expect tab.is_visible("1 of 6 played")
     tab.click("Session")
-    expect listed(tab) == ["Bruno v3 vs Ilya v1", "Mara v3 vs Mara v3"]
+    expect session_list(tab) == ["Bruno v3 vs Ilya v1", "Mara v3 vs Mara v3"]
     expect tab.texts(css(".bouts .on-sheet")) == ["Sheet 2"]
 
     earlier.click("Check in Ilya v1 vs Mara v2")

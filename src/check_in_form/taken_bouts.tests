@@ -12,7 +12,7 @@ import ../testing/form_steps { FormStep, saved_versions, take_form_steps, three_
 import ../testing/game {
   change, join_sheet_one, latest, start_playtest, take_bout, title_and_status,
 }
-import ../testing/screens { listed }
+import ../testing/screens { session_list }
 import ../testing/teams { OneOfThree, after_a_patch, aiko, mara }
 
 test "a bout keeps the versions that it was taken at, through a change and a restart"
@@ -25,7 +25,7 @@ test "a bout keeps the versions that it was taken at, through a change and a res
     start([])
 
     phone = tom.open_tab("/session", browser: "phone")
-    expect listed(phone)[0] == "Aiko v1 vs Mara v3"
+    expect session_list(phone)[0] == "Aiko v1 vs Mara v3"
     expect phone.has_text(css(".own-bouts"), "a fighter has been changed since")
     expect not phone.is_visible("Check in Aiko v1 vs Mara v3")
     phone.click("Check in Aiko v1 vs Mara v2")
@@ -35,7 +35,7 @@ test "a bout keeps the versions that it was taken at, through a change and a res
     expect phone.count(css(".own-bouts")) == 0
 
     // Mara v3 is still unplayed, and it's now her mirror match that has waited longest.
-    expect listed(phone) == ["Bruno v3 vs Ilya v1", "Mara v3 vs Mara v3"]
+    expect session_list(phone) == ["Bruno v3 vs Ilya v1", "Mara v3 vs Mara v3"]
   })
 }
 

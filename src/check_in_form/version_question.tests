@@ -13,7 +13,7 @@ import ../testing/form {
   asked, choose_version, name_both, name_fighter, open_blank_form, save, versions,
 }
 import ../testing/game { add_fighter, change, title_and_status }
-import ../testing/screens { listed }
+import ../testing/screens { session_list }
 import ../testing/teams { after_a_patch, aiko, bruno, mara }
 
 test "a tester whose card changed while they played is asked, until they report on the new version"
@@ -22,7 +22,7 @@ test "a tester whose card changed while they played is asked, until they report 
   play(() => {
     (dee, tom) = after_a_patch()
     tab = tom.open_tab("/session")
-    expect listed(tab)[0] == "Aiko v1 vs Mara v2"
+    expect session_list(tab)[0] == "Aiko v1 vs Mara v2"
     change(dee, mara, "Faster knee")
     wait(2h)
     tab.click("Check in Aiko v1 vs Mara v3")
@@ -35,7 +35,7 @@ test "a tester whose card changed while they played is asked, until they report 
     choose_version(tab, :second, 2)
     tab.click("Save report")
     expect title_and_status(tom, mara, aiko) == ("Aiko v1 vs Mara v2", :outdated)
-    expect listed(tab).any(title => title.contains("Mara v3"))
+    expect session_list(tab).any(title => title.contains("Mara v3"))
 
     open_blank_form(tab, "Mara", "Bruno")
     expect asked(tab) == ["Mara"] and versions(tab) == (none, 3)

@@ -15,8 +15,8 @@ pub fn drawn(tab: BrowserTab) -> List<Text> {
   )
 }
 
-// The session list's bouts.
-pub fn listed(tab: BrowserTab) -> List<Text> { tab.texts(css(".bouts h3")) }
+// The titles of its bouts.
+pub fn session_list(tab: BrowserTab) -> List<Text> { tab.texts(css(".bouts h3")) }
 
 // Follows a link in the header, since loading a screen would make the tab start afresh.
 pub fn go_to(tab: BrowserTab, section: Str) { tab.click(css("header nav a", text: section)) }
