@@ -8,97 +8,79 @@ import ../../src/fighters
 import ../../src/playtests
 import ../../src/reports
 import ./corner { Corner }
+import ./form_state { FormState, Known }
 import ./layout { Game }
 import ./links { Next }
-import ./shown_versions { Offer, Pick, Remembered, ShownVersions }
-import ./tab_memory
+import ./shown_versions { Offer, Pick }
+import ./tab_memory { Remembered }
 import ./verdict_choice { VerdictChoice }
 
-// A link has the fighters and the versions that were on the screen. The form settles those as it
-// opens, along with whom to `ask` about, and from then on only the tester changes them. It's all in
-// the address, with whose version was `chosen`, so neither a designer's post nor a reload can move
-// a report, answer a question or drop a choice.
-//
-// Back and Forward can go straight from one form to another, and this view then stays. So it has
-// no vars of its own, and each form gets an id as it's `opened`, by which the page keeps its
-// verdict and notes.
+// The address holds the whole FormState, so a form that's reloaded or returned to is the same one.
+// Back and Forward can go straight from one form to another, and this view then stays, so it has no
+// vars of its own. The parameters' names are in people's bookmarks, and can't be changed.
 view CheckInScreen(
-  edit a: Int? = none,
-  edit av: Int? = none,
-  edit b: Int? = none,
-  edit bv: Int? = none,
+  edit a: Int? = none,   // the first fighter
+  edit av: Int? = none,  // and their version
+  edit b: Int? = none,   // the second fighter
+  edit bv: Int? = none,  // and theirs
   edit ask: List<Int> = [],
-  edit chosen: List<Int> = [],
+  edit chosen: List<Int> = [],  // the fighters whose version the tester chose
   edit offers: List<Offer> = [],
-  edit opened: Text = "",
+  edit opened: Text = "",  // the form's id
   then: Next = :board,
 ) at "/check-in" in Game {
   live roster = await Server.fighters.list()
   live taken = await Server.bouts.mine()
   live on_sheet = await Server.playtests.mine()
-  live left = pick_of(@a, @av, @chosen)
-  live right = pick_of(@b, @bv, @chosen)
   live remembered = tab_memory.remembered else Remembered.of(@roster)
-  live versions = ShownVersions {
-    remembered: @remembered,
+  live known = Known { remembered: @remembered, taken: @taken, on_sheet: @on_sheet }
+  live state = FormState {
+    id: @opened,
     asked: @ask,
+    first: pick_of(@a, @av, @chosen),
+    second: pick_of(@b, @bv, @chosen),
     offers: @offers,
-    on_sheet: @on_sheet,
   }
 
-  task open {
-    restart on @opened
-
-    for pick in [@left, @right].filter_map(it => it) {
-      @offers = @versions.offers_with(pick.fighter, linked: pick.version)
-    }
-
-    if @opened != "" { return }
-    (@ask, @opened) = (@remembered.changed_in(@roster), page.uuid())
-    (form, bouts, first, second) = (@versions, @taken, @a, @b)
-    set_corners(
-      first.map(fighter => form.usual(fighter, second, bouts)),
-      second.map(fighter => form.usual(fighter, first, bouts)),
-    )
+  fn put_in_address(next: FormState) {
+    (@ask, @opened) = (next.asked, next.id)
+    (@a, @av) = (next.first?.fighter, next.first?.version)
+    (@b, @bv) = (next.second?.fighter, next.second?.version)
+    @chosen = next.picks().filter(it => it.is_chosen).map(it => it.fighter)
+    @offers = next.offers
   }
 
-  fn set_corners(first: Pick?, second: Pick?) {
-    (@a, @av, @b, @bv) = (first?.fighter, first?.version, second?.fighter, second?.version)
-    picks = [first, second].filter_map(it => it)
-    @chosen = picks.filter(it => it.is_chosen).map(it => it.fighter)
-    for pick in picks { @offers = @versions.offers_with(pick.fighter) }
+  task open_new_form {
+    restart on @state.id
+
+    if @state.is_new() { put_in_address(@state.open(page.uuid(), @roster, @known)) }
   }
 
-  fn name_left(fighter: Int) {
-    (named, other) = @versions.name(fighter, @left, @right, @taken)
-    set_corners(named, other)
+  // A form that was opened before addresses had offers may still be in someone's history.
+  task fill_in_old_address {
+    restart on @state.id
+
+    if not @state.is_new() { @offers = @state.offers_from_link(@known) }
   }
 
-  fn name_right(fighter: Int) {
-    (named, other) = @versions.name(fighter, @right, @left, @taken)
-    set_corners(other, named)
-  }
-
-  fn choose_version(side: Side) {
-    set_corners(@left?.after_choice(side), @right?.after_choice(side))
-  }
+  fn choose_version(side: Side) { put_in_address(@state.choose(side, @known)) }
 
   <title>"Check in"</title>
   <form
     class="check-in"
-    key={@opened}
+    key={@state.id}
     on.submit={
-      (some(first), some(second)) = (@left?.side(), @right?.side()) else return
+      (first, second) = @state.sides() else return
 
       // Another form may be on the screen by the time that this one is saved.
-      form_id = @opened
+      form_id = @state.id
 
       // allow(unchecked-edit): this only adds a report, and its named fields start out blank.
       status = await Server.reports.check_in(first, second, form)
       verdict_choice.forget(form_id)
       tab_memory.note_report([first, second])
       toasts.show("Checked in. That pairing is {status.label.lower_ascii()}.", kind: :success)
-      if @opened == form_id { router.push(then.address()) }
+      if @state.id == form_id { router.push(then.address()) }
     }
   >
     <hgroup><h1>"Check in"</h1><p>"Who did you play, and how did it feel?"</p></hgroup>
@@ -106,23 +88,23 @@ view CheckInScreen(
       <Corner
         label="First"
         roster={@roster}
-        pick={@left}
+        pick={@state.first}
         remembered={@remembered}
-        on.name={name_left(value)}
+        on.name={put_in_address(@state.name_first(value, @known))}
         on.choose={choose_version(value)}
       />
       <span class="vs">"vs"</span>
       <Corner
         label="Second"
         roster={@roster}
-        pick={@right}
+        pick={@state.second}
         remembered={@remembered}
-        is_repeat={@a == @b}
-        on.name={name_right(value)}
+        is_repeat={@state.first?.fighter == @state.second?.fighter}
+        on.name={put_in_address(@state.name_second(value, @known))}
         on.choose={choose_version(value)}
       />
     </div>
-    if taken_at_other_versions(@taken, @left?.side(), @right?.side()) is some(bout) {
+    if taken_at_other_versions(@taken, @state) is some(bout) {
       <div class="alert warning row">
         <span>"You took this bout as {bout.title}."</span>
         <button
@@ -137,7 +119,7 @@ view CheckInScreen(
         </button>
       </div>
     }
-    <VerdictChoice form_id={@opened} fighters={[@a, @b].filter_map(it => it)}/>
+    <VerdictChoice form_id={@state.id} fighters={@state.picks().map(it => it.fighter)}/>
     <label>
       "Notes (optional)"
       <textarea
@@ -150,16 +132,17 @@ view CheckInScreen(
   </form>
 }
 
-fn pick_of(fighter: Int?, version: Int?, chosen: [Int]) -> Pick? {
+fn pick_of(fighter: Int?, version: Int?, with_chosen_version: [Int]) -> Pick? {
   id = try fighter
   Pick {
     fighter: id,
     version: if version is some(number) { Version.of(number) } else { none },
-    is_chosen: chosen.has(id),
+    is_chosen: with_chosen_version.has(id),
   }
 }
 
-fn taken_at_other_versions(taken: [OwnBout], left: Side?, right: Side?) -> read OwnBout? {
-  chosen = try Matchup.between(try left, try right)
-  taken.first_where(bout => bout.matchup.pairing() == chosen.pairing() and bout.matchup != chosen)
+fn taken_at_other_versions(taken: [OwnBout], state: FormState) -> read OwnBout? {
+  (first, second) = try state.sides()
+  shown = try Matchup.between(first, second)
+  taken.first_where(bout => bout.matchup.pairing() == shown.pairing() and bout.matchup != shown)
 }

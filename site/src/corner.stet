@@ -3,7 +3,8 @@ import widgets/relative_time { RelativeTime }
 import ../../share/pairing { Side, Version }
 import ../../src/changes { ShownChange }
 import ../../src/fighters { ListedFighter }
-import ./shown_versions { Pick, Remembered }
+import ./shown_versions { Pick }
+import ./tab_memory { Remembered }
 
 // `on.name` has a fighter's id, and `on.choose` a version of the fighter that's named already. The
 // second corner of a mirror match `is_repeat`, and leaves any question to the first.
@@ -16,19 +17,19 @@ pub view Corner(
   on.name: Int,
   on.choose: Side,
 ) {
-  live chosen = roster.first_where(fighter => fighter.id == pick?.fighter)
+  live named = roster.first_where(fighter => fighter.id == pick?.fighter)
 
   <div class="corner card stack">
     <label>
       "{label} fighter"
-      <select value={@chosen?.id} on.change={if value is some(id) { on.name(id) }} required>
-        if @chosen is none { <option value="">"Choose…"</option> }
+      <select value={@named?.id} on.change={if value is some(id) { on.name(id) }} required>
+        if @named is none { <option value="">"Choose…"</option> }
         for fighter in roster if not fighter.is_retired or fighter.id == pick?.fighter {
           <option value="{fighter.id}">{fighter.name}</option>
         }
       </select>
     </label>
-    if @chosen is some(fighter) {
+    if @named is some(fighter) {
       // Without a key, a choice that the page kept through a reload would go to the next fighter.
       <VersionChoice
         key={fighter.id}

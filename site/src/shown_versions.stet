@@ -2,34 +2,7 @@
 // than the tab remembers, unless the tester chose it or took the bout at it.
 import ../../share/pairing { Matchup, Pairing, Side, Version }
 import ../../src/bouts { OwnBout }
-import ../../src/fighters { ListedFighter }
-
-// ## What a tab remembers
-
-pub data Remembered { by_fighter: Map<Int, Version> }
-
-pub fn Remembered.of(roster: [ListedFighter]) -> Remembered {
-  Remembered { by_fighter: Map.of(roster, it => (it.id, it.version)) }
-}
-
-// A fighter who has been added since is remembered at v1.
-pub fn Remembered.version(self, fighter: Int) -> Version { @by_fighter.get(fighter) else 1 }
-
-pub fn Remembered.after_report(self, played: [Side]) -> Remembered {
-  var after = copy self
-  for side in played {
-    after.by_fighter[side.fighter] = max(after.version(side.fighter), side.version)
-  }
-
-  after
-}
-
-// The fighters who have gone past their remembered version.
-pub fn Remembered.changed_in(self, roster: [ListedFighter]) -> List<Int> {
-  roster.filter(it => it.version > @version(it.id)).map(it => it.id)
-}
-
-// ## The form
+import ./tab_memory { Remembered }
 
 // A fighter on the form, who has no version while the tester is being asked for it.
 pub data Pick { fighter: Int, version: Version?, is_chosen: Bool = false }

@@ -4,7 +4,31 @@ import json
 import router
 import ../../share/pairing { Side, Version }
 import ../../src/fighters { ListedFighter }
-import ./shown_versions { Remembered }
+
+pub data Remembered { by_fighter: Map<Int, Version> }
+
+pub fn Remembered.of(roster: [ListedFighter]) -> Remembered {
+  Remembered { by_fighter: Map.of(roster, it => (it.id, it.version)) }
+}
+
+// A fighter who has been added since is remembered at v1.
+pub fn Remembered.version(self, fighter: Int) -> Version { @by_fighter.get(fighter) else 1 }
+
+pub fn Remembered.after_report(self, played: [Side]) -> Remembered {
+  var after = copy self
+  for side in played {
+    after.by_fighter[side.fighter] = max(after.version(side.fighter), side.version)
+  }
+
+  after
+}
+
+// The fighters who have gone past their remembered version.
+pub fn Remembered.changed_in(self, roster: [ListedFighter]) -> List<Int> {
+  roster.filter(it => it.version > @version(it.id)).map(it => it.id)
+}
+
+// ## This tab
 
 const storage_key = "remembered-versions"
 
