@@ -16,6 +16,11 @@ pub fn Pairing.between(a: Int, b: Int) -> Pairing {
 pub fn Pairing.includes(self, fighter: Int) -> Bool { @low == fighter or @high == fighter }
 pub fn Pairing.is_mirror(self) -> Bool { @low == @high }
 
+// A mirror match has just one.
+pub fn Pairing.fighters(self) -> List<Int> {
+  if @is_mirror() { [@low] } else { [@low, @high] }
+}
+
 // A fighter at one version.
 pub data Side { fighter: Int, version: Version }
 
@@ -35,6 +40,11 @@ pub fn Matchup.between(a: Side, b: Side) -> Matchup? {
 }
 
 pub fn Matchup.pairing(self) -> Pairing { Pairing { low: @low.fighter, high: @high.fighter } }
+
+// The fighter has to be one of its own.
+pub fn Matchup.version_of(self, fighter: Int) -> Version {
+  if fighter == @low.fighter { @low.version } else { @high.version }
+}
 
 pub proof fn order_makes_no_difference(a: Side, b: Side) {
   claim Pairing.between(a.fighter, b.fighter) == Pairing.between(b.fighter, a.fighter)

@@ -4,7 +4,6 @@ import ../share/pairing { Pairing }
 import ./changes { ShownChange }
 import ./fighters { ListedFighter }
 import ./reports { ShownReport }
-import ./rows { Report }
 import ./standing { Standing }
 import ./state { State, Teammate, teammate }
 
@@ -31,7 +30,7 @@ export query record(user: User, db: State, a: Int, b: Int) -> PairingRecord {
 // What has been changed in either fighter since they last met. If they never have, that's nothing.
 pub fn unplayed_changes(db: State, viewer: Teammate, pairing: Pairing) -> List<ShownChange> {
   var unplayed = List<ShownChange>()
-  for fighter in Set.of([pairing.low, pairing.high]) {
+  for fighter in pairing.fighters() {
     since = newest_played(db, viewer, pairing, fighter) else continue
     for (side, change) in db.changes_to(viewer, fighter) {
       if side.version > since { unplayed.push(changes.shown(db, viewer, side, change)) }
@@ -46,11 +45,6 @@ pub fn unplayed_changes(db: State, viewer: Teammate, pairing: Pairing) -> List<S
 pub fn newest_played(db: State, viewer: Teammate, pairing: Pairing, fighter: Int) -> Int? {
   db.reports_on(viewer, pairing)
     .filter(((_, report)) => report.withdrawn_by is none)
-    .map(((_, report)) => version_in(report, fighter))
+    .map(((_, report)) => report.played.version_of(fighter))
     .max()
-}
-
-fn version_in(report: Report, fighter: Int) -> Int {
-  played = report.played
-  if played.low.fighter == fighter { played.low.version } else { played.high.version }
 }

@@ -2,8 +2,7 @@
 import ../../src/board { Board }
 import ../../src/session { Plan }
 import ./links
-import ./proposal_views { ProposalLine }
-import ./session_screen { summary }
+import ./proposal_views { ProposalLine, summary }
 import ./status_views { LastPlayed, StandingSquare }
 
 pub view OpenPlaytest(progress: Str) {

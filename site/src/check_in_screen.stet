@@ -11,6 +11,7 @@ import ./corner { Corner }
 import ./form_state { FormState, Known }
 import ./layout { Game }
 import ./links { Next }
+import ./own_bouts { own_bout_on }
 import ./shown_versions { Offer, Pick }
 import ./tab_memory { Remembered }
 import ./verdict_choice { VerdictChoice }
@@ -144,5 +145,6 @@ fn pick_of(fighter: Int?, version: Int?, with_chosen_version: [Int]) -> Pick? {
 fn taken_at_other_versions(taken: [OwnBout], state: FormState) -> read OwnBout? {
   (first, second) = try state.sides()
   shown = try Matchup.between(first, second)
-  taken.first_where(bout => bout.matchup.pairing() == shown.pairing() and bout.matchup != shown)
+  own = try own_bout_on(taken, shown)
+  if own.matchup == shown { none } else { own }
 }

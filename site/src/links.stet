@@ -14,7 +14,7 @@ pub fn Next.address(self) -> Href {
 }
 
 // The link has the versions in it, so the report is for the ones that were on the screen.
-pub fn check_in(matchup: Matchup, then: Next = :board) -> Href {
+pub fn check_in(matchup: Matchup, then: Next) -> Href {
   (a, b) = (matchup.low, matchup.high)
   "/check-in?a={a.fighter}&av={a.version}&b={b.fighter}&bv={b.version}&then={then.name}"
 }

@@ -1,7 +1,14 @@
 // The bouts that this tester has taken, at the versions that they were shown then.
 import widgets/relative_time { RelativeTime }
+import ../../share/pairing { Matchup }
 import ../../src/bouts { OwnBout }
+import ./bout_views { CheckInLink, TakeButton }
 import ./links { Next }
+
+// The one that they've taken on this matchup's pairing, which may be at other versions.
+pub fn own_bout_on(taken: [OwnBout], matchup: Matchup) -> read OwnBout? {
+  taken.first_where(bout => bout.matchup.pairing() == matchup.pairing())
+}
 
 pub view OwnBouts(taken: List<OwnBout>, then: Next) {
   if not taken.is_empty() {
@@ -26,20 +33,13 @@ view OwnBoutLine(bout: OwnBout, then: Next) {
       </small>
     </div>
     <span class="row">
-      <button
-        class="ghost small"
-        aria-label="Put back {bout.title}"
-        on.click={await Server.bouts.put_back(bout.matchup.pairing())}
-      >
-        "Put back"
-      </button>
-      <a
+      <TakeButton class="ghost small" matchup={bout.matchup} title={bout.title} is_taken={true}/>
+      <CheckInLink
         class="button primary small"
-        href={links.check_in(bout.matchup, then: then)}
-        aria-label="Check in {bout.title}"
-      >
-        "Check in"
-      </a>
+        matchup={bout.matchup}
+        title={bout.title}
+        then={then}
+      />
     </span>
   </li>
 }

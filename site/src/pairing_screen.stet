@@ -4,18 +4,18 @@ import ../../share/status { Status }
 import ../../src/bouts
 import ../../src/fighters { ListedFighter }
 import ../../src/pairings
+import ./bout_views { CheckInLink, TakeButton }
 import ./change_views { ChangeEntry }
 import ./layout { Game }
-import ./links
-import ./own_bouts { OwnBouts }
+import ./own_bouts { OwnBouts, own_bout_on }
 import ./report_views { ReportEntry }
 import ./status_views { LastPlayed, StandingSquare, describe }
 
 view PairingScreen(a: Int, b: Int) at "/pairings/{a}/{b}" in Game {
   live record = await Server.pairings.record(a, b)
-  live all_taken = await Server.bouts.mine()
+  live taken = await Server.bouts.mine()
   live standing = @record.standing
-  live taken = @all_taken.filter(bout => bout.matchup.pairing() == @standing.matchup.pairing())
+  live own = own_bout_on(@taken, @standing.matchup)
 
   <title>"{@record.first.name} vs {@record.second.name}"</title>
   <header>
@@ -24,14 +24,14 @@ view PairingScreen(a: Int, b: Int) at "/pairings/{a}/{b}" in Game {
       <span class="vs">" vs "</span>
       <FighterLink fighter={@record.second}/>
     </h1>
-    if @taken.is_empty() {
-      <button on.click={await Server.bouts.take_on(@standing.matchup)}>"Take this bout"</button>
-      <a class="button primary" href={links.check_in(@standing.matchup)}>
-        <Icon name={icons.clipboard_check}/>"Check in"
-      </a>
+    if @own is none {
+      <TakeButton matchup={@standing.matchup}/>
+      <CheckInLink class="button primary" matchup={@standing.matchup} then={:board}>
+        <Icon name={icons.clipboard_check}/>
+      </CheckInLink>
     }
   </header>
-  <OwnBouts taken={@taken} then={:board}/>
+  if @own is some(bout) { <OwnBouts taken={[bout]} then={:board}/> }
   <div class="banner" data-status={@standing.status.name}>
     <StandingSquare standing={@standing}/>
     <div><strong>{describe(@standing)}</strong><p>{explain(@standing.status)}</p></div>

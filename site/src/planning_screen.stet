@@ -10,7 +10,7 @@ import ../../src/fighters { ListedFighter }
 import ../../src/planning { Preview }
 import ../../src/rows { SheetCount, SheetSize }
 import ./layout { Game }
-import ./playtest_screens { LeftOut }
+import ./sheet_views { LeftOut }
 
 view PlanningScreen(
   edit sheets: SheetCount = 4,

@@ -7,7 +7,7 @@ import ../../src/account
 import ../../src/bouts { OwnBout }
 import ../../src/playtests { ShownPlaytest }
 import ./layout { Game }
-import ./sheet_views { Sheets }
+import ./sheet_views { LeftOut, Sheets }
 
 view OpenPlaytestScreen() at "/playtest" in Game {
   live me = await Server.account.me()
@@ -81,10 +81,6 @@ action confirm_and_end(id: Int) {
     await Server.playtests.end(id)
     router.push("/playtest/{id}")
   }
-}
-
-pub view LeftOut(names: List<Text>) {
-  if not names.is_empty() { <p class="left-out">"Left out: {locale.list(names)}"</p> }
 }
 
 view PastLink() {

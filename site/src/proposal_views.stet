@@ -1,10 +1,15 @@
-// A pairing that's worth playing, as a card with its reasons or as one line.
-import locale
-import ../../src/bouts
-import ../../src/changes { ShownChange }
-import ../../src/session { Proposal }
+// The session list's parts, which the board draws too. A proposal is a pairing that's worth
+// playing.
+import ../../src/session { Plan, Proposal }
+import ./bout_views { CheckInLink, Notes, TakeButton, Takers }
 import ./links { Next }
 import ./status_views { LastPlayed, StandingSquare }
+
+pub fn summary(plan: Plan) -> Text {
+  if plan.changed_count == 0 { return "No fighter is waiting to be played." }
+  fighters = plan.changed_count.with_noun("changed fighter", "changed fighters")
+  "{plan.bouts.size.with_noun("bout", "bouts")} to play {fighters}."
+}
 
 pub view ProposalCard(proposal: Proposal, number: Int, then: Next) {
   <li class="card bout">
@@ -18,17 +23,6 @@ pub view ProposalCard(proposal: Proposal, number: Int, then: Next) {
     </div>
     <Buttons proposal={proposal} then={then}/>
   </li>
-}
-
-pub view Notes(changes: List<ShownChange>) {
-  <dl>
-    for change in changes {
-      <div>
-        <dt>"{change.fighter_name} v{change.side.version}"</dt>
-        <dd class="note">{change.note}</dd>
-      </div>
-    }
-  </dl>
 }
 
 pub view ProposalLine(proposal: Proposal, children: view()) {
@@ -46,32 +40,19 @@ view Heading(proposal: Proposal) {
   <Takers names={proposal.taken_by}/>
 }
 
-pub view Takers(names: List<Text>) {
-  if not names.is_empty() {
-    <span class="badge primary takers">"Taken by {locale.list(names)}"</span>
-  }
-}
-
 // A bout that's been taken is checked in from the tester's own list, which has its versions.
 pub view Buttons(proposal: Proposal, then: Next) {
   <span class="row" tabindex="-1">
     if proposal.is_mine {
       <span class="badge primary">"Yours"</span>
     } else {
-      <button
-        class="small"
-        aria-label="Take {proposal.title}"
-        on.click={await Server.bouts.take_on(proposal.matchup)}
-      >
-        "Take"
-      </button>
-      <a
+      <TakeButton class="small" matchup={proposal.matchup} title={proposal.title}/>
+      <CheckInLink
         class="button ghost small"
-        href={links.check_in(proposal.matchup, then: then)}
-        aria-label="Check in {proposal.title}"
-      >
-        "Check in"
-      </a>
+        matchup={proposal.matchup}
+        title={proposal.title}
+        then={then}
+      />
     }
   </span>
 }

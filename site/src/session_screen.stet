@@ -1,11 +1,11 @@
 // The list that a tester works down.
 import icons { Icon }
 import ../../src/bouts
-import ../../src/session { Plan, Proposal }
+import ../../src/session { Proposal }
 import ./layout { Game }
 import ./links { Next }
 import ./own_bouts { OwnBouts }
-import ./proposal_views { Buttons, ProposalCard, ProposalLine }
+import ./proposal_views { Buttons, ProposalCard, ProposalLine, summary }
 
 view SessionScreen(edit fewest: Bool = false) at "/session" in Game {
   live plan = await Server.session.plan(@fewest)
@@ -48,12 +48,6 @@ view SessionScreen(edit fewest: Bool = false) at "/session" in Game {
       <Backlog class="extras" heading="If there's time" proposals={@plan.extras} then={@here}/>
     </aside>
   </div>
-}
-
-pub fn summary(plan: Plan) -> Text {
-  if plan.changed_count == 0 { return "No fighter is waiting to be played." }
-  fighters = plan.changed_count.with_noun("changed fighter", "changed fighters")
-  "{plan.bouts.size.with_noun("bout", "bouts")} to play {fighters}."
 }
 
 view Backlog(heading: Str, proposals: List<Proposal>, then: Next, ...section) {

@@ -1,11 +1,16 @@
-// A playtest's sheets, and the bouts on them.
+// A playtest's sheets, the bouts on them, and who is left out of them.
 import icons { Icon }
 import locale
 import ../../share/outcome { Outcome }
 import ../../src/bouts { OwnBout }
 import ../../src/playtests { Entrant, Sheet, SheetBout, ShownPlaytest }
+import ./bout_views { CheckInLink, Notes, TakeButton, Takers }
 import ./links
-import ./proposal_views { Notes, Takers }
+import ./own_bouts { own_bout_on }
+
+pub view LeftOut(names: List<Text>) {
+  if not names.is_empty() { <p class="left-out">"Left out: {locale.list(names)}"</p> }
+}
 
 pub view Sheets(playtest: ShownPlaytest, taken: List<OwnBout>) {
   <div class="sheets">
@@ -61,7 +66,7 @@ view BoutLine(bout: SheetBout, entrants: Map<Int, Entrant>, is_open: Bool, taken
       <h3><a href={links.pairing(bout.matchup)}>{bout.title}</a></h3>
       <div class="row">
         <small class="outcome">{bout.outcome.label}</small>
-        for fighter, _ in bout.unplayed_notes {
+        for fighter in bout.matchup.pairing().fighters() {
           entrant = entrants[fighter]
           if is_open and entrant.latest > entrant.version {
             <span class="badge warning">"{entrant.name} now v{entrant.latest}"</span>
@@ -92,31 +97,25 @@ view UnplayedNotes(fighter: Int, entrant: Entrant, count: Int) {
 
 // Check in stays once the bout is taken, so that a tester can work down the sheet.
 view BoutButtons(bout: SheetBout, taken: List<OwnBout>) {
-  live own = taken.first_where(it => it.matchup.pairing() == bout.matchup.pairing())
-  live verb = if @own is none { "Take" } else { "Put back" }
+  live own = own_bout_on(taken, bout.matchup)
 
   if @own is some(own) and own.matchup != bout.matchup {
     <small>"You took this bout as {own.title}."</small>
   }
   <span class="row bout-buttons">
-    <button
+    <TakeButton
       class="small"
-      aria-label="{@verb} {bout.title}"
-      on.click={
-        if @own is none { return await Server.bouts.take_on(bout.matchup) }
-        await Server.bouts.put_back(bout.matchup.pairing())
-      }
-    >
-      {@verb}
-    </button>
-    <a
+      matchup={bout.matchup}
+      title={bout.title}
+      is_taken={@own is not none}
+    />
+    <CheckInLink
       class="button small"
       class.primary={@own is not none}
-      href={links.check_in(bout.matchup, then: :playtest)}
-      aria-label="Check in {bout.title}"
-    >
-      "Check in"
-    </a>
+      matchup={bout.matchup}
+      title={bout.title}
+      then={:playtest}
+    />
   </span>
 }
 

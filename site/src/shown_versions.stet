@@ -126,8 +126,7 @@ pub fn ShownVersions.offers_with(self, fighter: Int, linked: Version? = none) ->
 
 fn version_among(bouts: [Matchup], fighter: Int, opponent: Int?) -> Version? {
   pairing = Pairing.between(fighter, try opponent)
-  bout = try bouts.first_where(it => it.pairing() == pairing)
-  if fighter == pairing.low { bout.low.version } else { bout.high.version }
+  bouts.first_where(it => it.pairing() == pairing)?.version_of(fighter)
 }
 
 // ## For the claims
