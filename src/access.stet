@@ -12,6 +12,12 @@ pub fn teammate(user: User) -> Teammate {
   Teammate { id: user.id, rank: user.role }
 }
 
+pub fn as_designer(user: User) -> Teammate {
+  caller = teammate(user)
+  caller.check_may_design()
+  caller
+}
+
 pub fn is_on_team(rank: Int) -> Bool { rank >= Role.tester.rank() }
 pub fn may_design(rank: Int) -> Bool { rank >= Role.designer.rank() }
 pub fn may_lead(rank: Int) -> Bool { rank >= Role.lead.rank() }
@@ -36,7 +42,7 @@ fn check_designer(tx: Tx) -> Teammate {
   caller
 }
 
-pub fn Teammate.check_may_design(self) {
+fn Teammate.check_may_design(self) {
   if not may_design(@rank) { fail calls.forbidden("Only a designer can do that.") }
 }
 

@@ -4,7 +4,7 @@ part planner_lemmas
 import ./standing { Standing }
 
 // Goes down the pairings from the one neglected longest, and takes each that brings in a changed
-// fighter without repeating one. A fighter's mirror match always fits, so nobody is left out.
+// fighter without repeating one. A fighter's mirror match always fits, so nobody is missed.
 pub fn propose(grid: [Standing], changed: Set<Int>) -> List<Standing> {
   // Every changed fighter is played, and just once.
   claim every fighter in changed {
@@ -72,8 +72,8 @@ pub fn propose_fewest(grid: [Standing], changed: Set<Int>) -> List<Standing> {
   }
 
   doubles = pair_off(grid, changed)
-  odd_one_out = left_out_of(doubles, changed)
-  proof if pairs_up(grid, changed) { one_is_left_at_most(grid, doubles, odd_one_out, changed) }
+  odd_one_out = unbooked_by(doubles, changed)
+  proof if pairs_up(grid, changed) { one_is_unbooked_at_most(grid, doubles, odd_one_out, changed) }
   proof two_fighters_each(doubles, odd_one_out, changed)
   by_neglect(doubles + propose(grid, odd_one_out), changed)
 }
@@ -88,8 +88,9 @@ fn pair_off(grid: [Standing], changed: Set<Int>) -> List<Standing> {
   propose(grid.filter(it => changed_count(it, changed) == 2), changed)
 }
 
-fn left_out_of(bouts: [Standing], changed: Set<Int>) -> Set<Int> {
-  claim are_left_out(result, bouts, changed)
+// The changed fighters who aren't in any of the bouts.
+fn unbooked_by(bouts: [Standing], changed: Set<Int>) -> Set<Int> {
+  claim are_unbooked(result, bouts, changed)
 
   changed.filter(fighter => not is_booked(fighter, bouts, changed))
 }
@@ -209,9 +210,9 @@ pub spec fn pairs_up(grid: [Standing], fighters: Set<Int>) -> Bool {
   }
 }
 
-spec fn are_left_out(left_out: Set<Int>, bouts: [Standing], changed: Set<Int>) -> Bool {
+spec fn are_unbooked(unbooked: Set<Int>, bouts: [Standing], changed: Set<Int>) -> Bool {
   every fighter: Int {
-    left_out.has(fighter)
+    unbooked.has(fighter)
       == (changed.has(fighter) and not bouts.any(bout => features(bout, fighter)))
   }
 }

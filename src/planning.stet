@@ -2,17 +2,37 @@
 import calls
 import server/backend { Tx, User }
 import ./board
+import ./fighters { ListedFighter }
 import ./planner { features, is_mirror_of, plays_any }
 import ./reports
 import ./rows { Lineup, SheetCount, SheetSize }
 import ./session { are_recently_changed }
 import ./standing { Standing }
-import ./state { State, Teammate, has_nobody_left_out, teammate }
+import ./state { State, Teammate, as_designer, has_nobody_left_out }
 
 // Either the titles of each sheet's bouts, or why Start would be refused.
 pub type Preview = sheets(List<List<Text>>) | refused(Text)
 
-type Choice = lineup(Lineup) | refused(Text)
+type Refusal =
+  | already_open
+  | no_such_fighter
+  | has_to_play(names: List<Text>)
+  | nothing_without_the_left_out
+  | nothing_due
+  | too_few_bouts(needed: Int)
+
+fn Refusal.reason(self) -> Text {
+  match self {
+    :already_open => "A playtest is already open."
+    :no_such_fighter => "There's no such fighter to leave out."
+    :has_to_play(names) =>
+      "Every recently changed fighter has to play, so untick {names.join(", ")}."
+    :nothing_without_the_left_out =>
+      "There's nothing to play without the fighters who are left out."
+    :nothing_due => "There's nothing to play, since no pairing is outdated or never tried."
+    :too_few_bouts(needed) => "{needed} bouts are needed to play every changed fighter."
+  }
+}
 
 export query preview(
   user: User,
@@ -21,13 +41,14 @@ export query preview(
   size: SheetSize,
   leave_out: List<Int> = [],
 ) -> Preview {
-  viewer = teammate(user)
-  match choose(db, viewer, sheets, size, leave_out) {
-    :refused(reason) => :refused(reason)
-    :lineup(lineup) => :sheets(List.filled_by(lineup.sheet_count, i => {
-      lineup.sheet(i + 1).map(bout => reports.title_of(db, viewer, bout))
-    }))
+  viewer = as_designer(user)
+  lineup = choose(db, viewer, sheets, size, leave_out) catch Refusal(refusal) {
+    return :refused(refusal.reason())
   }
+
+  :sheets(List.filled_by(lineup.sheet_count, i => {
+    lineup.sheet(i + 1).map(bout => reports.title_of(db, viewer, bout))
+  }))
 }
 
 // This goes by how things stand now, which may not be as they were previewed. Returns the new id.
@@ -51,60 +72,57 @@ export mutation start(
   claim if succeeds { db.is_one_playtest_after(old db, result) }
   claim db.outdates_nothing_in(old db)
 
-  match choose(db, teammate(user), sheets, size, leave_out) {
-    :refused(reason) => fail calls.invalid(reason)
-    :lineup(lineup) => db.start_playtest(tx, lineup)
+  lineup = choose(db, as_designer(user), sheets, size, leave_out) catch Refusal(refusal) {
+    fail calls.invalid(refusal.reason())
   }
+
+  db.start_playtest(tx, lineup)
 }
 
+// Fails with a Refusal if no playtest can start.
 fn choose(
   db: State,
   viewer: Teammate,
   sheets: SheetCount,
   size: SheetSize,
-  leave_out: [Int],
-) -> Choice {
-  claim if succeeds and result is :lineup(lineup) {
-    db.is_fit_to_start(lineup.bouts)
-      and lineup.bouts.size <= sheets * size
-      and db.follows_the_ticks(lineup, leave_out)
-      and has_nobody_left_out(lineup)
+  ticked: [Int],
+) -> Lineup {
+  claim if succeeds {
+    db.is_fit_to_start(result.bouts)
+      and result.bouts.size <= sheets * size
+      and db.follows_the_ticks(result, ticked)
+      and has_nobody_left_out(result)
   }
 
-  viewer.check_may_design()
-  if db.open_playtest(viewer) is not none { return :refused("A playtest is already open.") }
-  if not leave_out.all(id => db.has_fighter(viewer, id)) {
-    return :refused("There's no such fighter to leave out.")
-  }
-
+  if db.open_playtest(viewer) is not none { fail Refusal.already_open }
+  if not ticked.all(id => db.has_fighter(viewer, id)) { fail Refusal.no_such_fighter }
   grid = board.current(db, viewer)
+  left_out = left_out_by(ticked, grid.fighters)
   changed = board.recently_changed(grid.fighters)
-
-  // The grid has no retired fighters, so one of those is ignored.
-  ticked = grid.fighters.filter(it => leave_out.has(it.id))
-  needed = ticked.filter(it => it.is_unplayed).map(it => copy it.name)
-  if not needed.is_empty() {
-    return :refused("Every recently changed fighter has to play, so untick {needed.join(", ")}.")
-  }
-
-  left_out = ticked.map(it => it.id)
-  offered = without(grid.standings, Set.of(left_out))
-  chosen = planner.propose_playtest(offered, changed, sheets * size)
+  chosen = bouts_to_play(grid.standings, changed, left_out, sheets * size)
   proof the_proposal_is_fit(db, grid.standings, changed, chosen)
-  if chosen.is_empty() and grid.standings.any(it => it.status.is_due()) {
-    return :refused("There's nothing to play without the fighters who are left out.")
-  }
+  Lineup { bouts: chosen.map(it => it.matchup), sheet_count: min(sheets, chosen.size), left_out }
+}
 
-  if chosen.is_empty() {
-    return :refused("There's nothing to play, since no pairing is outdated or never tried.")
-  }
+// A fighter who was ticked and then retired isn't among the `active`, and so is ignored.
+fn left_out_by(ticked: [Int], active: [ListedFighter]) -> List<Int> {
+  fighters = active.filter(it => ticked.has(it.id))
+  needed = fighters.filter(it => it.is_unplayed).map(it => Text(it.name))
+  if not needed.is_empty() { fail Refusal.has_to_play(needed) }
+  fighters.map(it => it.id)
+}
 
-  if chosen.size > sheets * size {
-    return :refused("{chosen.size} bouts are needed to play every changed fighter.")
-  }
-
-  bouts = chosen.map(it => it.matchup)
-  :lineup(Lineup { bouts, sheet_count: min(sheets, chosen.size), left_out })
+fn bouts_to_play(
+  grid: [Standing],
+  changed: Set<Int>,
+  left_out: [Int],
+  room: Int,
+) -> List<Standing> {
+  chosen = planner.propose_playtest(without(grid, Set.of(left_out)), changed, room)
+  if chosen.size > room { fail Refusal.too_few_bouts(chosen.size) }
+  if not chosen.is_empty() { return chosen }
+  if grid.any(it => it.status.is_due()) { fail Refusal.nothing_without_the_left_out }
+  fail Refusal.nothing_due
 }
 
 fn without(grid: [Standing], fighters: Set<Int>) -> List<Standing> {

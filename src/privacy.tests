@@ -18,8 +18,8 @@ const not_about_the_game: [Str] = [
 const proof_source: [u8] = embed "privacy.stet"
 
 // This reads the calls themselves, since a second list of their names could name one that `make`
-// doesn't call. If the source is ever too different to read, every route is left out.
-fn left_out_of(source: Str, paths: [Text]) -> List<Text> {
+// doesn't call. If the source is ever too different to read, every route is unproved.
+fn unproved_among(source: Str, paths: [Text]) -> List<Text> {
   body = (source.cut_text("\nfn make(").1 else "").cut_text("\n}").0
   code = body.lines().map(line => Text(line.cut_text("//").0)).join("\n")
   paths.filter(path => {
@@ -32,11 +32,11 @@ test "the privacy proof calls every export about the game" with scenarios {
   play(() => {
     paths = served_routes().map(((_, path)) => copy path)
     expect paths.has("/_calls/board/grid")
-    expect left_out_of(proof_source.utf8_lossy(), paths) == []
+    expect unproved_among(proof_source.utf8_lossy(), paths) == []
   })
 }
 
-test "an export is left out unless `make` really calls it" {
+test "an export is unproved unless `make` really calls it" {
   source = """
     // A proof
     fn make(call: Call) \{
@@ -54,5 +54,5 @@ test "an export is left out unless `make` really calls it" {
     "/roster.csv",
   ]
 
-  expect left_out_of(source, missing + ["/_calls/fighters/set_retired", "/healthz"]) == missing
+  expect unproved_among(source, missing + ["/_calls/fighters/set_retired", "/healthz"]) == missing
 }
