@@ -105,10 +105,11 @@ pub fn State.standing(self, viewer: Teammate, pairing: Pairing) -> Standing {
       and @bears_out(result)
   }
 
-  Standing.of(@current(viewer, pairing), @all_reports_on(pairing))
+  Standing.of(@current(viewer, pairing), @reports_without_ids(pairing))
 }
 
-fn State.all_reports_on(self, pairing: Pairing) -> List<Report> {
+// The board reads these for every square, so they leave out the ids that `reports_on` has to copy.
+fn State.reports_without_ids(self, pairing: Pairing) -> List<Report> {
   claim every report in result {
     any id: Text { @report(id) == report }
   }

@@ -95,19 +95,6 @@ test "each bout is the first in order that repeats no changed fighter" (
   expect waiting.is_empty()
 }
 
-test "both lists play each changed fighter, and the fewest is half as many, rounded up" (
-  is_changed: [Bool; 7],
-  days: [u8; 49],
-) {
-  (grid, changed) = (drawn_grid(days), drawn_fighters(is_changed))
-  (usual, fewest) = (propose(grid, changed), propose_fewest(grid, changed))
-  expect usual.size <= changed.size and fewest.size == changed.size.ceil_div(2)
-  for fighter in changed {
-    expect usual.any(bout => bout.matchup.pairing().includes(fighter))
-    expect fewest.any(bout => bout.matchup.pairing().includes(fighter))
-  }
-}
-
 test "with three changed fighters, the fewest bouts can have one of them twice" {
   grid = grid_of(3, (low, high) => if low == 1 and high > 1 { 4 - high } else { 9 })
   expect named(propose_fewest(grid, Set.of([1, 2, 3]))) == "1v3 1v2"

@@ -27,15 +27,13 @@ pub data SheetBout {
 
 pub data Sheet { key number: Int, bouts: List<SheetBout>, people: List<Text>, is_mine: Bool }
 
-// The viewer's own sheet is first.
-
 pub data ShownPlaytest {
   id: Int,
   started_at: Moment,
   ended_at: Moment?,
   progress: Text,
-  left_out: List<Text>,  // their present names, in the board's order
-  sheets: List<Sheet>,
+  left_out: List<Text>,         // their present names, in the board's order
+  sheets: List<Sheet>,          // with the viewer's own first
   entrants: Map<Int, Entrant>,  // by the fighter's id
 }
 

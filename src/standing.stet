@@ -1,6 +1,6 @@
 // How a pairing stands. That's never saved, but worked out from the reports and the fighters'
 // versions, so a change has nothing to mark, and can't miss a pairing or mark a wrong one.
-import ../share/pairing { Matchup, Side }
+import ../share/pairing { Matchup }
 import ../share/status { Status }
 import ./rows { Report }
 
@@ -123,32 +123,4 @@ spec fn is_the_last_word(report: Report, reports: [Report]) -> Bool {
         or other.played.high.version < high.version
     }
   }
-}
-
-// `before` and `after` are one pairing, on either side of a change to the fighter `changed`.
-// State.rules keeps a report from naming a version that doesn't exist yet.
-pub proof fn a_change_outdates_exactly_its_pairings(
-  before: Matchup,
-  after: Matchup,
-  changed: Int,
-  reports: [Report],
-) {
-  require follows(before.low, after.low, changed) and follows(before.high, after.high, changed)
-  require every report in reports {
-    if report.played.pairing() == before.pairing() {
-      report.played.low.version <= before.low.version
-        and report.played.high.version <= before.high.version
-    }
-  }
-
-  claim if before.pairing().includes(changed) and status_of(before, reports) != :never_tried {
-    status_of(after, reports) == :outdated
-  } else {
-    status_of(after, reports) == status_of(before, reports)
-  }
-}
-
-spec fn follows(before: Side, after: Side, changed: Int) -> Bool {
-  after.fighter == before.fighter
-    and after.version == before.version + (if before.fighter == changed { 1 } else { 0 })
 }

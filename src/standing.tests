@@ -1,3 +1,4 @@
+import ../share/pairing { Side }
 import ../share/status { Verdict }
 import ./testing/teams { aiko, bruno }
 
