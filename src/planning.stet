@@ -106,6 +106,16 @@ fn choose(
 
 // A fighter who was ticked and then retired isn't among the `active`, and so is ignored.
 fn left_out_by(ticked: [Int], active: [ListedFighter]) -> List<Int> {
+  claim if succeeds {
+    every id: Int {
+      result.has(id) == (ticked.has(id) and active.any(it => it.id == id))
+    }
+  }
+
+  claim if succeeds {
+    every it in active { not (it.is_unplayed and ticked.has(it.id)) }
+  }
+
   fighters = active.filter(it => ticked.has(it.id))
   needed = fighters.filter(it => it.is_unplayed).map(it => Text(it.name))
   if not needed.is_empty() { fail Refusal.has_to_play(needed) }
@@ -118,6 +128,24 @@ fn bouts_to_play(
   left_out: [Int],
   room: Int,
 ) -> List<Standing> {
+  claim if succeeds { 0 < result.size <= room }
+  claim if succeeds and grid.all_distinct(it => it) { result.all_distinct(it => it) }
+  claim if succeeds {
+    every fighter in changed {
+      if not left_out.has(fighter) and grid.any(it => is_mirror_of(it, fighter)) {
+        result.any(bout => features(bout, fighter))
+      }
+    }
+  }
+
+  claim if succeeds {
+    every bout in result {
+      grid.has(bout)
+        and (plays_any(bout, changed) or bout.status.is_due())
+        and not left_out.any(fighter => features(bout, fighter))
+    }
+  }
+
   chosen = planner.propose_playtest(without(grid, Set.of(left_out)), changed, room)
   if chosen.size > room { fail Refusal.too_few_bouts(chosen.size) }
   if not chosen.is_empty() { return chosen }
