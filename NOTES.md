@@ -50,9 +50,9 @@ Anyone can make an account, and learns nothing about the game, from any call, un
 - On every screen, Escape or Cancel closes a form's dialog, and drops what was typed. A click outside it does nothing.
 
 ### Fighters
-- A new fighter starts at v1. A fighter is recently changed from when they're added or changed until somebody reports on that version, however long that takes.
+- A new fighter starts at v1, and counts as recently changed. That lasts until somebody reports on their latest version, however long it takes.
 - No two fighters have the same name, whatever its capitals, its invisible characters or the length of its spaces. A name can't be all invisible.
-- A change can't be taken back. Rewording its note, or editing a fighter's name or style, outdates nothing.
+- A change can't be taken back.
 - A retired fighter is off the grid and the session list, and can be brought back. Their own screen lists their pairings with every fighter, themself and other retired ones included, in the board's order. An active fighter's screen lists only active ones, and so does each list on the check-in form, apart from the fighter who is in that corner.
 - The roster's search goes by the name, the style, and the version and "Since then" as they're shown. It doesn't search "Last changed" or "Pairings".
 
@@ -60,12 +60,12 @@ Anyone can make an account, and learns nothing about the game, from any call, un
 - A mirror match is a pairing, on the grid's diagonal, and has one version for both sides.
 - A later "sound" doesn't clear a "broken". The pairing is broken until a fighter in it is changed, or the report is withdrawn.
 - A change leaves a pairing that nobody has tried as "never tried". A broken one becomes outdated, and is marked as a fix to confirm until someone reports on later versions, with neither fighter earlier.
-- A withdrawn report stays in the history, counts for nothing, and can't be restored.
+- A withdrawn report stays in the history, and can't be restored.
 - Reports have no quota, and a pairing's screen loads all of its own.
 
 ### The session list
 - A pairing that was never tried counts as neglected longest. The rest go by when their newest report was saved, even a late one on old versions. A tie goes to the pairing with more changed fighters, and then to one that isn't a mirror match.
-- "Most neglected" has at most one bout for each changed fighter. "Fewest bouts" matches the changed fighters with each other, by neglect. An odd one out gets their most neglected pairing, so one changed fighter may play twice.
+- "Fewest bouts" matches the changed fighters with each other, by neglect. An odd one out gets their most neglected pairing, so one changed fighter may play twice.
 - A fix to confirm that's on the list is marked there. Beside the list are all the other fixes, and the five most neglected of the other pairings that are outdated or never tried.
 - A bout on the list, or beside it, names its sheet if it's left in the open playtest at the same versions.
 - Several people can take the same bout. The others see who has for 12 hours, or until either fighter is changed. A playtest's bout keeps its versions, so there a change doesn't hide who took it at those.

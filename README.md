@@ -1,75 +1,92 @@
 # Sparring Since the Change
 
-A fighting game team's board of which pairings have been played since either fighter was last changed. Designers post a note when they adjust a fighter. Testers check in after sparring, and say whether the pairing felt sound or broken. The board draws every pairing as fresh, outdated, broken or never tried, and proposes the next session's bouts. For a playtest night, a designer deals the bouts that are due onto a sheet for each station, and everyone follows its progress. The designer can leave out fighters who are about to be reworked, unless they're recently changed.
+This is a web app for the team that makes a fighting game. It shows which pairings of fighters have been played since either fighter was last changed, and which to play next.
+
+Designers post a note when they adjust a fighter, which gives that fighter a new version. Testers check in after sparring, and say whether the pairing felt sound or broken. The board draws every pairing as fresh, outdated, broken or never tried. The session list proposes a few bouts that get every changed fighter played. For a playtest night, a designer deals the bouts that are due onto a sheet for each station, and everyone follows its progress.
+
+NOTES.md has the rules, and who may do what.
+
+## Trying it
+You need Stet, and Node 22.15 or later. Start the server in this folder:
 
     ADMIN_EMAIL=you@example.com ADMIN_PASSWORD=a-long-password stet run --watch
 
-Open http://127.0.0.1:8081 and sign in with those details, which make you the team's lead. Add the fighters, and then invite people, or let in those who make their own accounts. Mail is printed until you set up a relay. The server also starts with no settings, but then has no lead to let anyone in. It needs Node 22.15 or later.
+Open http://127.0.0.1:8081 and sign in with that address and password. You're the team's lead, so you can do all that a designer or a tester can.
 
-The screens follow changes as they're posted, so the check-in form asks which version was played if a fighter was changed while that tab was open. Taking a bout keeps its versions in any tab, and a bout that's left on your own playtest sheet starts at the sheet's. Otherwise, check the version that the form offers, since it has these limits:
+1. **Add two fighters.** Press "Set up the roster" and then "Add a fighter". Add Aiko, add Bruno, and press Done.
+2. **Open the Board.** It has three pairings that were never tried: Aiko against Bruno, and each fighter's mirror match. "Next session" proposes "Aiko v1 vs Bruno v1".
+3. **Check in.** Press "Check in", name Aiko and Bruno, choose Sound, and press "Save report". Their pairing is now fresh, and "Next session" says "No fighter is waiting to be played."
+4. **Post a change.** Press "Post a change", choose Aiko, type "Faster jab", and press Post. Aiko against Bruno is now outdated.
+5. **Open Session.** The list has "Aiko v2 vs Aiko v2", with your note, since a pairing that was never tried has waited longest. "Aiko v2 vs Bruno v1" is beside it, under "If there's time".
+
+To bring in the team, invite them on the People screen, or let in those who make their own accounts. Mail is printed until you set up a relay. The server also starts with no settings, but then has no lead to let anyone in.
+
+## What's proved
+`stet prove` shows these for every input. Here a withdrawn report counts for nothing, and an *active* fighter is one who isn't retired. A *recently changed* fighter is an active one with no report on their latest version.
+
+**The board** (share/pairing.stet, src/board.stet and src/promises.stet)
+- A pairing is the same whichever fighter is named first.
+- The grid has each pairing of the active fighters once, at their latest versions. Its status and when it was last played follow from its reports.
+- A pairing is fresh only if someone has reported on both fighters as they are now, and nobody says that those versions are broken.
+- Posting a change outdates each tried pairing on the grid that has that fighter, and alters no other status. Rewording a note, and editing or retiring a fighter, alter no version and no report.
+- A fighter's screen is sent their pairings with the active fighters, or with everyone if they're retired.
+
+**Checking in** (src/reports.stet, src/promises.stet and site/src/shown_versions.stet)
+- The server saves one report, on the versions that the form sent. If a change is posted first, the report is still accepted, and the pairing is outdated.
+- It refuses someone on the team only for a fighter or a version that never existed, two versions in a mirror match, or a note that's too long.
+- The form's rule for naming a fighter keeps the chosen version of anyone who stays on the form. It gives nobody else a later version than the tab remembers, unless the tester took that bout at it.
+
+**The session list** (src/session.stet)
+- It comes as "Most neglected" or as "Fewest bouts", and both play every recently changed fighter. Each bout is a pairing on the grid with such a fighter, and the bouts are in order of neglect.
+- "Most neglected" has each of those fighters once. It passes over a pairing only if one of its changed fighters has a bout that has waited as long.
+- "Fewest bouts" has half as many bouts as there are changed fighters, rounded up.
+
+**Playtests** (src/planning.stet, src/outcomes.stet and src/playtests.stet)
+- A playtest starts with a bout for every recently changed fighter, no pairing twice, and no more bouts than its sheets can hold. Each bout is between active fighters at their latest versions, and has no report on those.
+- Start leaves out just the active fighters among those that it's asked to, and no bout has one of them. It adds one playtest, and alters nothing else in the game.
+- Each bout on a sheet was chosen at Start, and never counts as played without a report on exactly its versions.
+
+**Who may do what** (src/privacy.stet and src/rules.stet)
+- Someone who hasn't been let in gets the same refusal from every call about the game, whatever is saved.
+- No fighter, change, report or playtest is erased, and no version is added without a note.
+- Nobody reports on a version that doesn't exist, or takes a bout at one. A taken bout keeps its versions.
+- A report is only altered by being withdrawn, by its tester or a lead. Only its author can reword a note.
+- Only a designer or a lead edits a fighter, posts a change, or starts or ends a playtest. A playtest keeps its bouts and who is left out, and one that has ended can't be reopened, joined or left.
+- Nobody posts, reports, takes or puts back a bout, or joins or leaves a sheet for another's account.
+
+The proofs take the libraries' word for how rows are kept, and for who is calling and in what role. They don't rule out a panic or a failed save, and say nothing of how long a refusal takes. Some assume that every report is on versions that exist, and that every version has a note. That's proved of each mutation, and checked on the rows that a new release starts with.
+
+## What's only tested
+`stet test` opens the page for several people at once and reads it back, through lost replies and restarts. It also takes random steps on the server and on the check-in form, and compares each with a plain model. Take whatever isn't listed above as only tested, and these in particular:
+- **Everything that the screens draw,** including names, titles, notes, counts, searches, and the order of the fighters.
+- **The rest of the check-in form.** That's what a tab remembers, whom the form asks about, that it uses a taken bout's versions, that it sends what it shows, and what it keeps through a reload or Back.
+- **The rest of the session list.** That's how ties are broken, the bout of an odd one out, the bouts beside the list, and who is shown as playing one.
+- **The rest of a playtest.** That's the planning form and its preview, when Start is refused, which other bouts are chosen, the dealing, that no bout or left-out name is missing, who is shown on a sheet, and which reports came before the end.
+- **That someone who may do a thing isn't refused,** such as withdrawing a report, taking a bout or editing the roster.
+- **Accounts.** Only a lead can let people in, give roles or learn an email address, and the calls for accounts, live updates and the page tell a stranger nothing about the game. A test also checks that the proof about strangers leaves out no other call.
+
+Three rules are checked on every save instead: only a lead can set someone else's name, no two fighters share a name, and only one playtest is open.
+
+`stet test --scripts` also runs the built server with 90 fighters, 5,000 reports and playtests of 360 bouts. Three tests, of a click outside a dialog and of layouts on a phone, run only with `stet test FILE --browser`.
+
+## The check-in form's limits
+The server can't know which build a tester really played. It takes their word for the versions, as it does for the verdict.
+
+The form asks which version was played if a fighter was changed while that tab was open. Taking a bout keeps its versions in any tab, and a bout that's left on your own playtest sheet starts at the sheet's. Otherwise, check the version that the form offers:
 - **A new tab, or a reload of any screen but that form, starts afresh.** It offers the latest version, with only a notice if that's under an hour old. A tab may also reload by itself, on a phone or when its session ends.
 - **A sheet gives its versions only until someone reports on that bout.** Until then they come before those on the screen that you pressed Check in on, and the form warns of a newer one.
 - **A bookmark of the form counts as a reload, and doesn't ask.** In a tab that was loaded before a change, it offers the old version, with a warning.
 - **In a browser that refuses storage,** a reloaded form keeps its versions, choices and questions, but offers the latest for a fighter who hasn't been on it.
 
-Each form keeps its own unsaved verdict and notes through Back, Forward and a reload. Pressing Check in again opens a new one. Where the page can't put notes back, as when their save may have worked, it quotes them in a notice. Without storage, a reload loses them.
-
-NOTES.md has the rules, and who may do what.
-
-## What's proved
-`stet prove` shows these for every input. All but two are about what the server saves and sends. What the screens draw from that, including the names and versions in a bout's title, is only tested. Below, a withdrawn report counts for nothing, an *active* fighter is one who isn't retired, and a *recently changed* one is active and has no report on their latest version.
-
-- **A pairing is the same whichever fighter is named first** (share/pairing.stet).
-- **The grid has each pairing of the active fighters once, and no other** (src/board.stet). Each has its fighters' latest versions, and its status and the time last played follow from its reports. It's fresh only if someone has reported on both fighters as they are now, and nobody says that those versions are broken.
-- **Posting a change outdates each tried pairing on the grid that includes the fighter, and alters no other status** (src/promises.stet). Rewording a note, and editing or retiring a fighter, alter no version and no report.
-- **Checking in saves one report, for the versions that the form sent** (src/reports.stet). Someone on the team is refused only for a fighter or a version that has never existed, two versions in a mirror match, or a note that's too long. If a change is posted first, the report is still accepted, and the pairing is outdated (src/promises.stet).
-- **A fighter's screen is sent every active fighter's pairing with them, or every fighter's if they're retired,** and no other (src/board.stet). The order, and that each leads to the check-in form, are only tested.
-- **Naming a fighter on the check-in form never alters a version that was chosen for one who stays on it** (site/src/shown_versions.stet). Choosing a version marks it as chosen in each corner that has that fighter.
-- **Naming a fighter never gives anyone else a later version than the tab remembers,** unless the tester took that bout at it (site/src/shown_versions.stet).
-  - If the bout isn't taken, a fighter whom the form is asking about gets no version. Any other gets that bout's version on the tester's own sheet, if it's left there and is no later than the tab remembers.
-  - The rest of the form is only tested: that its address keeps the choices through a reload or Back, what the tab remembers, whom it asks about, which bouts it's told are left, that a taken bout's versions are used, and that it sends the versions that it shows.
-- **Both session lists play every recently changed fighter** (src/session.stet and src/session_claims.stet). Each bout is a square of the grid that has such a fighter, and a list's bouts are in order of how long they've been neglected. How ties are broken is only tested.
-  - **"Most neglected" has each of those fighters exactly once.** It passes over a pairing only if one of that pairing's changed fighters has a bout that has waited as long.
-  - **"Fewest bouts" has half as many bouts as there are changed fighters, rounded up,** so no list could be shorter. It may pass over the pairing neglected longest, and with an odd number, one fighter may play twice. That the odd one out gets their most neglected pairing is only tested.
-- **A playtest starts with a bout for every recently changed fighter, and no pairing twice** (src/planning.stet). Each bout is between active fighters at their latest versions, and has no report on those. There are no more bouts than the sheets can hold in all. The preview, which other bouts are chosen, their order, the dealing, and when Start is refused are only tested.
-- **A playtest has no bout with a fighter whom it names as left out** (src/planning.stet and src/playtests.stet). Start leaves out just the active fighters among those that it's asked to, and is refused if one doesn't exist. That the form sends its ticks, and that the playtest names every one of them, in order, are only tested.
-- **Start adds one playtest and alters nothing else in the game,** whoever is left out (src/planning.stet). So the board's squares and the other playtests stay as they were. That the session list makes the same choices afterward is only tested.
-- **A playtest's bout never counts as played without a report on exactly its versions** (src/outcomes.stet and src/playtests.stet). Each bout on a sheet was chosen at Start, and is sound, broken, not needed, left or not played by the rules in NOTES.md. That no bout is missing from the sheets, the counts in the progress line, and which reports came before the playtest's end are only tested.
-- **Someone who hasn't been let in gets the same refusal from every call about the game,** whatever is saved (src/privacy.stet). The proof says nothing of how long a refusal takes. It lists those calls, and src/privacy.tests checks that none is missing. That the other calls, which are for accounts, live updates and the page itself, tell nothing about the game is only tested.
-- **No call can** do any of these (src/rules.stet), which are also checked on every save:
-  - erase a fighter, a change or a report, or add a version without a note
-  - alter a report, except that a lead can withdraw it, as can its tester while they're on the team
-  - report on a version that doesn't exist, take a bout at one, or move a taken bout to other versions
-  - let anyone below a designer edit a fighter or post a change, or anyone but its author reword a note
-  - let anyone post, report, or take or put back a bout for another's account. The name that's shown for an account is its owner's to choose, and may be the same as another's.
-  - erase a playtest, alter its bouts, their versions or who is left out, reopen it, or let anyone below a designer start or end one
-  - put someone else on a sheet or take them off, or alter who is on a playtest that has ended
-
-The proofs take the libraries' word for how rows and indexes are kept, and for who is calling and in what role. They don't rule out a panic, or a save that fails. Some rest on every report being on versions that exist, and every fighter's version having a note. That's proved of each mutation, and checked on the rows that a new release starts with (`State.invariants`).
-
-## What's only tested
-Nothing else about the page is proved. `stet test` opens it for several people at once, and reads back the grid, the counts and the lists. It also covers lost replies, restarts, and a change that's posted while a report is being written or sent, or a bout taken. src/check_in_form.tests takes random steps on the check-in form, and checks that no post alters the versions that it sends. It also takes them from when a tab is loaded, and checks that each report is for versions that the tester knew of, chose or took. src/version_question.tests checks when the form asks, and what it shows, and src/sheet_versions.tests does that for someone on a sheet.
-
-Three files check these on drawn inputs too:
-- src/chosen_versions.tests, that each fighter is at the version last chosen, or else at the one that the rules give.
-- src/form_history.tests, that each form in a tab's history shows and saves only its own verdict and notes. A scene can't go several steps at once, so it presses Back or Forward with the network down, which skips the screens between.
-- src/roster_search.tests, that the search lists just the rows that show its words.
-
-src/retired_pairings.tests checks in every pairing of three fighters by its links, whichever of them are retired.
-
-src/model.tests compares the server with a plain whiteboard over random steps, in which four people post, report, withdraw, take bouts, run playtests with or without some fighters, and add, rename and retire fighters. It and the scenes check these, which aren't proved:
-- The fixes to confirm and the five other bouts beside the list. The rule for whether one pairing has a fix is proved (src/standing.stet).
-- Who is shown as playing a bout, and that it stays taken until it's put back or checked in.
-- That someone who may withdraw a report, take a bout, reword a note or edit the roster isn't refused.
-- Who is shown on a sheet, the notes on its bouts, the list of past playtests, and the sheet that the session list names.
-- The order of the fighters, the names and notes that are shown, a pairing's history and the activity feed.
-
-That only a lead can let people in, give roles or learn an email address is tested (src/access.tests and src/people.tests). That only a lead can set someone else's name, that no two fighters share one, and that only one playtest is open are checked on every save. That spaces and invisible characters don't make a fighter's name different is only tested. `stet test --scripts` also runs the built server with 90 fighters, 5,000 reports and playtests of 360 bouts, one with 63 fighters left out. Three tests, of a click outside a dialog and of layouts on a phone, run only with `stet test FILE --browser`.
-
-The server can't know which build a tester really played. It takes their word for the versions, as it does for the verdict.
+Where the page can't put a form's unsaved notes back, as when their save may have worked, it quotes them in a notice. Without storage, a reload loses them.
 
 ## The code
-Start with src/rows.stet and src/state.stet for the data, and then src/standing.stet and src/planner.stet for the idea. src/planning.stet starts a playtest, and src/outcomes.stet says how its bouts stand. Most other files in src/ export what the screens in site/src/ call, and share/ has what both sides use. site/src/tab_memory.stet has the versions that a tab remembers, and the check-in form has the rest of what it knows of them in its address. src/facts.stet has the words that the claims are written in, and like src/promises.stet, src/privacy.stet, src/session_claims.stet and src/planner_lemmas.stet, it's never run. src/sample_team.tests sets up a team for taking screenshots. After changing a saved type, run `stet accept`.
+The server is in src/, the page is in site/src/, and share/ has what both use.
+- Start with src/rows.stet and src/state.stet for the data, and then src/standing.stet and src/planner.stet for the idea. After changing a saved type, run `stet accept`.
+- src/planning.stet starts a playtest, and src/outcomes.stet says how its bouts stand. Most other files in src/ export what the screens call.
+- site/src/form_state.stet says what the check-in form holds, and site/src/tab_memory.stet what a tab remembers.
+- src/facts.stet has the words that the claims are written in. Like src/promises.stet, src/privacy.stet, src/session_claims.stet and src/planner_lemmas.stet, it's never run.
+- Most tests are beside the code that they check, and src/model.tests compares the server with a whiteboard. src/check_in_form/ has the form's tests, in a file for each rule. src/testing/ has the fighters and the helpers that tests share, and a sample team for screenshots.
 
 The page uses Stet's look, combobox, data tables, dialogs, menus, tabs, toasts, tooltips and list keys. It leaves out these:
 - **extra/data_table, for the grid and the playtests.** The grid is a matrix with headings on both axes, and has no records to sort, search or turn into cards. A sheet and the past playtests are lists in a fixed order, with no columns.
